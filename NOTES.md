@@ -1,0 +1,44 @@
+# Notes
+
+## Open questions
+The brief is silent on these. Each has the answer that the app gives today.
+
+- **Can two stretches share one minimum fee?** No. Each stretch is charged by itself, even if a second one falls inside the first one's minimum period. Meetings share a fee by being in one stretch.
+- **May two meetings overlap?** No, since she can't be in both. That and the clock are the only reasons to refuse a time.
+- **Are there meetings at night?** No. They fall between 5:00 and 23:00, so the night is always a sufficient break, and a stretch belongs to one day.
+- **Is there a fee for canceling late?** Not in the app. Time that no meeting needs any more is given back to the interpreter, and costs nothing.
+- **What do interpreters see before they claim?** A stretch's times, its fee, and whether it's on site or remote. They see what a meeting is about once they're booked for it.
+
+## Rules that must always hold
+
+### Who may see and do what
+One server holds one person's calendar.
+
+| Person | Sees | Does |
+|-|-|-|
+| The owner, whose calendar it is | Everything | Sets the terms, lets people in, adds, changes or cancels any meeting, and releases an interpreter |
+| A colleague | When she's busy, what each stretch costs and whether it's covered. For their own meetings, the details and who is interpreting | Adds meetings, and changes or cancels their own |
+| An interpreter | Each stretch, its fee and who is on it. The details of the meetings that they're booked for | Claims a stretch, and withdraws from it |
+| Someone who has joined, and is waiting | Their own account | Waits for her to let them in |
+
+- A colleague never sees the title, place, notes or organizer of someone else's meeting, and can't change or cancel it.
+- Only the owner sets the terms and gives out roles.
+
+### Stretches and cost
+- Meetings without a sufficient break between them are one stretch. A break of exactly the sufficient length is enough.
+- A stretch runs from its first meeting's start to its last one's end, with the short gaps counted.
+- A stretch beyond the solo limit needs two interpreters. One of exactly that length needs one.
+- Each interpreter is paid for the whole stretch, rounded up to the billing step, and never for less than the minimum period.
+- The extra cost of a time is what the calendar would cost with it, less what it costs now. It may be nothing, or a saving.
+- Cost never blocks a meeting. Nor does the lack of an interpreter.
+- She is never in two meetings at once.
+
+### Cover
+- A stretch is covered only when as many interpreters as it needs each span all of it. Two who each have half don't cover it, and nobody counts twice.
+- A meeting is covered when its stretch is.
+- Nobody is booked for time that they didn't agree to. If a stretch grows, its interpreters have to claim it again.
+- Nobody can claim a stretch that's already covered.
+- An interpreter who has left doesn't count as cover.
+
+### The past
+- A day that's over never changes, and keeps the terms that it had.
