@@ -2,6 +2,10 @@
 import time
 import server/backend { Now, User }
 import ../share/terms { Terms }
+import ./access
 import ./state { State }
 
-export query terms(_: User, db: State, now: Now) -> Terms { db.terms_on(time.date(now)) }
+export query terms(user: User, db: State, now: Now) -> Terms {
+  _ = access.viewer(user)
+  db.terms_on(time.date(now))
+}

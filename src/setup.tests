@@ -1,14 +1,14 @@
 import test_tabs { open_tab }
 import server/scenarios
-import ./account { join_by_form }
+import ./account { sign_in_by_form }
 import ./main { play }
 
 test "a new server has the usual terms, and a sign-out clears every tab" with scenarios, test_tabs {
   play(() => {
     tab = open_tab("/")
-    join_by_form(tab, "ann")
+    sign_in_by_form(tab, "maya", "a-password")
     expect tab.is_visible("An interpreter charges $60.00 an hour.")
-    open_tab("/").click("Sign out")
+    open_tab("/account").click("Sign out")
     expect tab.is_visible("Sign in") and not tab.is_visible("Terms")
   })
 }

@@ -12,6 +12,8 @@ pub type UserName = Text
   where not it.is_blank() and it.char_count() <= 100, "Enter a name of up to 100 characters."
 
 pub type State {
+  pub owner_id: Text = "",  // This is empty until the server has been given ADMIN_EMAIL.
+
   // By user id. Show these to others, and not email addresses.
   pub names: store.Table<Text, UserName> = store.Table(),
 
@@ -25,34 +27,28 @@ pub const database = saved_state.Database<State>.new()
 
 // Users sign in with an email address that they've shown is theirs. Their session is in a cookie.
 pub const store_options: saved_state.Options = saved_state.Options {
-  members: members.Options {
-    token_transport: :cookie,
-    names: :confirmed_emails,
-    // So that an admin who leaves can be removed by another. Any admin can then demote or disable
-    // the rest, so say that in your README.
-    top_role: Role.admin.rank(),
-  },
+  members: members.Options { token_transport: :cookie, names: :confirmed_emails },
 }
 
 pub State is saved_state.Stored {
   keeps_members = true
   keeps_jobs = true
-  staff_role = Role.staff.rank()  // The lowest rank for an export that takes `Staff`.
+  staff_role = Role.owner.rank()  // So an export that takes `Staff` is only for the owner.
 
   // This runs after every change, whichever mutation, job or sign-up made it. If a rule is broken,
-  // nothing is saved. To add a rule, copy one of these, and test it in state.tests.
+  // nothing is saved.
   fn rules(before: State, after: State, edit tx: saved_state.Tx) {
-    // A new table won't compile until it's listed here. Give it a rule, or write `name: _`.
-    State { names, terms } = after
+    State { owner_id, names, terms } = after
+    is_owner = tx.role >= Role.owner.rank()
+
+    keeps_owner = before.owner_id.is_empty() or owner_id == before.owner_id
+    tx.guard_rule("the calendar never changes hands", keeps_owner)
 
     only_own_name = names.all_changes(before.names, (member_id, _, _) => member_id == tx.user_id)
-    tx.guard_rule(
-      "only staff can set someone else's name",
-      only_own_name or tx.role >= Role.staff.rank(),
-    )
+    tx.guard_rule("only the owner can set someone else's name", is_owner or only_own_name)
 
-    keeps_terms = terms.all_changes(before.terms, (_, _, _) => tx.role >= Role.admin.rank())
-    tx.guard_rule("only the owner sets the terms", keeps_terms)
+    keeps_terms = terms.all_changes(before.terms, (_, _, _) => false)
+    tx.guard_rule("only the owner sets the terms", is_owner or keeps_terms)
   }
 }
 

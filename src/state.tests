@@ -1,23 +1,27 @@
 // These tests break each rule in `State.rules` on purpose. The mutations never do, so nothing else
-// would notice if a rule were weakened or removed. The same works for a rule that you add.
+// would notice if a rule were weakened or removed.
 
-// Returns whether the rules let `user_id` make this edit.
-fn is_allowed(user_id: Str, role: Int = 0, make_edit: fn(edit State)) -> Bool {
-  before = State {}
-  var after = copy before, tx = saved_state.fake_tx(user_id, Moment.epoch(), role)
+const today = time.date(Moment.epoch())
+
+fn is_allowed(user_id: Str, role: Role, make_edit: fn(edit State)) -> Bool {
+  before = State { owner_id: "maya" }
+  var after = copy before, tx = saved_state.fake_tx(user_id, Moment.epoch(), role.rank())
   make_edit(edit after)
   saved_state.run_rules(before, after, edit tx)
-  tx.broken_rule is none  // It's an Error, whose text() is the rule's message, or else its name.
+  tx.broken_rule is none
 }
 
-test "only staff can set someone else's name" {
-  expect is_allowed("ann", current => current.names.put("ann", "Ann"))
-  expect not is_allowed("bo", current => current.names.put("ann", "Ann"))
-  expect is_allowed("bo", Role.staff.rank(), current => current.names.put("ann", "Ann"))
+test "the calendar never changes hands" {
+  expect not is_allowed("maya", each(:owner, :colleague), db => { db.owner_id = "bo" })
+}
+
+test "only the owner can set someone else's name" {
+  expect is_allowed("ann", :waiting, db => db.names.put("ann", "Ann"))
+  expect not is_allowed("bo", :colleague, db => db.names.put("ann", "Ann"))
+  expect is_allowed("maya", :owner, db => db.names.put("ann", "Ann"))
 }
 
 test "only the owner sets the terms" {
-  today = time.date(Moment.epoch())
-  expect is_allowed("maya", Role.admin.rank(), current => current.terms.put(today, usual_terms))
-  expect not is_allowed("bo", current => current.terms.put(today, usual_terms))
+  expect is_allowed("maya", :owner, db => db.terms.put(today, usual_terms))
+  expect not is_allowed("bo", :colleague, db => db.terms.put(today, usual_terms))
 }

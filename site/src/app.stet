@@ -2,7 +2,7 @@
 // import that file here.
 import calls { CallError }
 import site
-import ./layout { Layout }
+import ./layout { Card, Layout }
 import ./account_screen
 import ./people_screen
 import ./reset_screens
@@ -17,9 +17,21 @@ const config = site.Config {}
 view ErrorPage(error: CallError) at else in Layout {
   // If a session has just ended, the layout is already offering a sign-in.
   if error.kind is :signed_out and not Server.session_ended {
-    <SignInForm/>
+    <Card><SignInForm/></Card>
   } else {
-    <h1>{error.message}</h1>
-    <a href="/">"Go to the calendar"</a>
+    <Refusal error={error}/>
   }
+}
+
+view Refusal(error: CallError) {
+  // This opens the calendar for someone who is waiting, as soon as they're let in.
+  task live { await Server.follow_changes() }
+
+  <Card>
+    <h1>{error.message}</h1>
+    <div class="row">
+      <a href="/">"Go to the calendar"</a>
+      <button class="end" on.click={Server.sign_out("/")}>"Sign out"</button>
+    </div>
+  </Card>
 }

@@ -1,15 +1,14 @@
 // The terms on which interpreters work.
 import locale
 import ../../src/setup
-import ./layout { Layout }
+import ./layout { Shell }
 
-view TermsScreen() at "/" in Layout {
+view TermsScreen() at "/" in Shell {
   live terms = await Server.setup.terms()
 
   <title>"Terms"</title>
-  <header>
+  <main class="flow">
     <h1>"Terms"</h1>
-    <button on.click={Server.sign_out("/")}>"Sign out"</button>
-  </header>
-  <p>"An interpreter charges {locale.money(@terms.hourly_rate, "USD")} an hour."</p>
+    <p>"An interpreter charges {locale.money(@terms.hourly_rate, "USD")} an hour."</p>
+  </main>
 }
