@@ -28,7 +28,7 @@ One server holds one person's calendar.
 - Meetings without a sufficient break between them are one stretch. A break of exactly the sufficient length is enough.
 - A stretch runs from its first meeting's start to its last one's end, with the short gaps counted.
 - A stretch beyond the solo limit needs two interpreters. One of exactly that length needs one.
-- Each interpreter is paid for the whole stretch, rounded up to the billing step, and never for less than the minimum period.
+- Each interpreter is paid for the minimum period, or if the stretch is longer than that, for all of it, rounded up to the billing step.
 - The extra cost of a time is what the calendar would cost with it, less what it costs now. It may be nothing, or a saving.
 - Cost never blocks a meeting. Nor does the lack of an interpreter.
 - She is never in two meetings at once.

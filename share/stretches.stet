@@ -1,0 +1,79 @@
+// Groups a day's meetings into stretches, and works out what each needs and costs.
+import ./spans { Span }
+import ./terms { Money, Terms }
+
+// Returns the stretches in order. The meetings may come in any order, and may overlap.
+pub fn group(meetings: [Span], terms: Terms) -> List<Span> {
+  // No meeting is left out, and there's a sufficient break between any two stretches.
+  claim every meeting in meetings { result.any(stretch => stretch.contains(meeting)) }
+  claim every j in 0..result.size {
+    every i in 0..j { result[i].end + terms.sufficient_break <= result[j].start }
+  }
+
+  // Nobody pays for time before the first meeting or after the last, or for a sufficient break.
+  claim every stretch in result { is_unbroken(stretch, meetings, terms) }
+
+  var stretches = List<Span>()
+  in_order = meetings.sorted_by(meeting => meeting.start)
+  for done, meeting in in_order {
+    invariant every i in 0..done { stretches.any(stretch => stretch.contains(in_order[i])) }
+
+    spec earlier = stretches
+    if edit stretches.last() is some(last) and meeting.start < last.end + terms.sufficient_break {
+      last.end = max(last.end, meeting.end)
+    } else {
+      stretches.push(meeting)
+    }
+
+    // A stretch only ever grows, and this meeting is in the last one.
+    prove every i in 0..earlier.size { stretches[i].contains(earlier[i]) }
+    prove stretches[stretches.size - 1].contains(meeting)
+  }
+
+  stretches
+}
+
+spec fn is_unbroken(stretch: Span, meetings: [Span], terms: Terms) -> Bool {
+  longest_gap = terms.sufficient_break - 1
+  meetings.any(first => first.start == stretch.start)
+    and meetings.any(last => last.end == stretch.end)
+    and every minute in stretch.start..stretch.end {
+      meetings.any(meeting => meeting.start <= minute < meeting.end + longest_gap)
+    }
+}
+
+pub type Headcount = Int where 1 <= it <= 2
+
+pub fn interpreters_needed(stretch: Span, terms: Terms) -> Headcount {
+  if stretch.minutes() > terms.solo_limit { 2 } else { 1 }
+}
+
+// The time that each interpreter is paid for.
+pub fn billed_minutes(stretch: Span, terms: Terms) -> Int {
+  // An interpreter is paid for all of the stretch, and for at least the minimum period.
+  claim result >= stretch.end - stretch.start and result >= terms.minimum_period
+
+  // Beyond the minimum, it's the fewest whole steps that will do.
+  claim result == terms.minimum_period
+    or (result % terms.billing_step == 0
+      and result - terms.billing_step < stretch.end - stretch.start)
+
+  if stretch.minutes() <= terms.minimum_period { return terms.minimum_period }
+  stretch.minutes().ceil_div(terms.billing_step) * terms.billing_step
+}
+
+// What one interpreter charges for a stretch.
+pub fn fee(stretch: Span, terms: Terms) -> Money {
+  // That's the hourly rate for the billed time, to the nearest cent.
+  claim -30 < result.units * 60 - terms.hourly_rate.units * billed_minutes(stretch, terms) <= 30
+
+  Money.units((terms.hourly_rate.units * billed_minutes(stretch, terms) + 30) / 60)
+}
+
+pub fn cost(stretch: Span, terms: Terms) -> Money {
+  fee(stretch, terms) * interpreters_needed(stretch, terms)
+}
+
+pub fn cost_of_day(meetings: [Span], terms: Terms) -> Money {
+  group(meetings, terms).sum(stretch => cost(stretch, terms))
+}
