@@ -1,14 +1,14 @@
 import time
+import ./wall_time
 
 // Reads a span that's written as "09:00-10:30".
 pub fn span(text: Str) -> Span {
   (start, end) = text.cut('-')
-  Span { start: minute_of(start), end: minute_of(end else panic("a span has a dash")) }
+  Span { start: minute(start), end: minute(end else panic("a span has a dash")) }
 }
 
-fn minute_of(text: Str) -> Minute {
-  clock = time.TimeOfDay.parse(text) else panic("that isn't a time")
-  clock.hour * 60 + clock.minute
+pub fn minute(text: Str) -> Minute {
+  wall_time.minute_of(time.TimeOfDay.parse(text) else panic("that isn't a time"))
 }
 
 // Reads several, with spaces between them.

@@ -2,6 +2,9 @@
 import json { Json }
 
 pub type Money = Decimal(2)
+pub type Currency = usd | eur | gbp | cad | aud | nzd | chf | sek | nok | dkk | zar | inr | brl
+
+pub fn Currency.code(self) -> Text { @name.upper_ascii() }
 
 // A form shows the message that follows each `where`.
 pub type HourlyRate = Money where 0 <= it <= 100_000, "Enter a rate from 0 to 100,000."

@@ -4,6 +4,7 @@ import server/two_worlds
 import ./account { joined, signed_in }
 import ./main { play }
 import ./people { invited }
+import ./setup { move_to }
 
 // This fails if a user can see or change what's another's, or use what's only for the owner. It
 // finds each export by itself, and the list says what's meant to be shared.
@@ -12,7 +13,7 @@ test "each route keeps users apart" with scenarios {
   access_test.run(play, set_up_users, [
     :shared("/_calls/account/join"),
     :shared("/_calls/reset/*"),
-    :shared("/_calls/setup/terms"),
+    :shared("/_calls/setup/current"),
   ])
 }
 
@@ -41,11 +42,15 @@ fn set_up_users(name: Str) -> Customer {
   ((colleague, _), maya) = (invited(name, :colleague), signed_in("maya"))
   (waiting, signed_out) = (joined("new-{name}"), joined("old-{name}"))
   expect signed_out.post("/_calls/sign_out", "").status() == 204
+  move_to(maya, "Europe/London")
   (leaver, leaver_id) = invited("left-{name}", :colleague)
   Customer {
     people: [colleague],
     staff: [copy maya],
-    staff_only: ["/_calls/people/*"],
+    staff_only: [
+      "/_calls/people/*", "/_calls/setup/zones", "/_calls/setup/set_profile",
+      "/_calls/setup/set_terms",
+    ],
     refused: [(signed_out, "/_calls/account/me"), (waiting, not_for_the_waiting)],
     leavers: [(leaver, maya.new_call(Server.people.set_disabled(leaver_id, true)))],
   }

@@ -1,11 +1,69 @@
-// The terms on which interpreters work.
-import time
-import server/backend { Now, User }
-import ../share/terms { Terms }
+// What the owner sets: her name, her time zone, her currency, and the terms.
+import calls { Edit }
+import tzdata
+import server/backend { Now, Staff, Tx, User }
+import ../share/terms { Currency, Terms }
+import ../share/wall_time { WallTime }
 import ./access
+import ./account
+import ./account { UserName }
 import ./state { State }
 
-export query terms(user: User, db: State, now: Now) -> Terms {
+// The calendar goes by UTC until it has a `zone`.
+pub data Profile { name: UserName, zone: Text?, currency: Currency }
+
+// `terms` are today's. They're the usual ones until `has_own_terms`.
+pub data Setup { profile: Profile, terms: Terms, has_own_terms: Bool, now: WallTime }
+
+fn profile_of(db: State) -> Profile {
+  name = db.names.get(db.owner_id) else panic("only the owner can let anyone in")
+  Profile { name, zone: db.zone, currency: db.currency }
+}
+
+export query current(user: User, db: State, now: Now) -> Setup {
   _ = access.viewer(user)
-  db.terms_on(time.date(now))
+  wall_time = db.wall_time(now)
+  Setup {
+    profile: profile_of(db),
+    terms: db.terms_on(wall_time.date),
+    has_own_terms: db.terms.size() > 0,
+    now: wall_time,
+  }
+}
+
+export query zones(_: Staff) -> List<Text> { tzdata.names() }
+
+export mutation set_profile(
+  _: Staff,
+  edit db: State,
+  edit tx: Tx,
+  change: Edit<Profile>,
+) -> Profile {
+  profile = change.over(profile_of(db))
+  if tzdata.load(profile.zone else "") is none {
+    fail calls.invalid("Choose a time zone from the list.", field: "zone")
+  }
+
+  terms = db.terms_on(db.wall_time(tx.now).date)
+  db.names.put(db.owner_id, profile.name)
+  db.zone = profile.zone
+  db.currency = profile.currency
+
+  // In the new zone it may still be the day before she set these terms.
+  if terms != db.terms_on(db.wall_time(tx.now).date) { apply_terms(edit db, edit tx, terms) }
+  profile
+}
+
+// allow(mass-assignment): the owner is meant to set all of the terms.
+export mutation set_terms(_: Staff, edit db: State, edit tx: Tx, change: Edit<Terms>) -> Terms {
+  terms = change.over(db.terms_on(db.wall_time(tx.now).date))
+  apply_terms(edit db, edit tx, terms)
+  terms
+}
+
+// Makes these the terms for today and every later day.
+fn apply_terms(edit db: State, edit tx: Tx, terms: Terms) {
+  today = db.wall_time(tx.now).date
+  for date in db.terms.all().after(today).keys() { db.terms.remove(date) }
+  db.terms.put(today, terms)
 }

@@ -1,14 +1,77 @@
-import test_tabs { open_tab }
-import server/scenarios
-import ./account { sign_in_by_form }
+import test_tabs { css, open_tab }
+import server/scenarios { TestClient, wait }
+import ../share/terms { usual_terms }
+import ./account { sign_in_by_form, signed_in }
 import ./main { play }
+import ./people { invited }
 
-test "a new server has the usual terms, and a sign-out clears every tab" with scenarios, test_tabs {
+with scenarios
+
+pub fn change_terms(maya: TestClient, terms: Terms) {
+  seen = maya.send(Server.setup.current()).terms
+  _ = maya.send(Server.setup.set_terms(Edit.of(seen, terms)))
+}
+
+pub fn move_to(maya: TestClient, zone: Str) {
+  seen = maya.send(Server.setup.current()).profile
+  _ = maya.send(Server.setup.set_profile(Edit.of(seen, Profile { ..seen, name: "Maya", zone })))
+}
+
+test "a new server has the usual terms, and a sign-out clears every tab" with test_tabs {
   play(() => {
     tab = open_tab("/")
     sign_in_by_form(tab, "maya", "a-password")
-    expect tab.is_visible("An interpreter charges $60.00 an hour.")
+    expect tab.texts(css(".terms h2"))
+      == ["A break is 15 min", "A pair after 1 h", "$60 an hour each"]
     open_tab("/account").click("Sign out")
     expect tab.is_visible("Sign in") and not tab.is_visible("Terms")
+  })
+}
+
+test "the owner sets her terms, and a colleague reads them but has no form" with test_tabs {
+  play(() => {
+    tab = signed_in("maya").open_tab("/")
+    tab.type("Hourly rate", "72.50")
+    tab.type("Minimum period (min)", "90")
+    tab.type("Billing step (min)", "30")
+    tab.type("Solo limit (min)", "45")
+    tab.type("Sufficient break (min)", "0")
+    tab.click("Save terms")
+    expect tab.is_visible("Enter from 1 to 240 minutes.")
+    tab.type("Sufficient break (min)", "20")
+    tab.click("Save terms")
+    tab.type("Currency", "GBP")
+    tab.click("Save calendar")
+
+    (ann, _) = invited("ann", :colleague)
+    reading = ann.open_tab("/")
+    expect reading.texts(css(".terms h2"))
+      == ["A break is 20 min", "A pair after 45 min", "£72.50 an hour each"]
+    expect reading.has_text(css(".terms"), "at least 1 h 30 min, and then in steps of 30 min.")
+    expect not reading.is_visible("Save terms")
+    expect ann.send(Server.setup.set_terms(Edit.of(usual_terms, usual_terms))) fails e
+      and e.kind is :forbidden
+  })
+}
+
+test "the calendar goes by the owner's time zone, which has to be a real one" {
+  play(() => {
+    maya = signed_in("maya")
+    expect move_to(maya, "Mars/Olympus") fails e and e.message.contains("time zone")
+    move_to(maya, "Pacific/Honolulu")
+    now = maya.send(Server.setup.current()).now
+    expect "{now.date}" == "2027-02-28" and now.minute == 23 * 60
+  })
+}
+
+test "terms aren't lost if the owner then moves to a zone where it's still yesterday" {
+  play(() => {
+    maya = signed_in("maya")
+    change_terms(maya, Terms { ..usual_terms, hourly_rate: 70 })
+    move_to(maya, "Pacific/Honolulu")
+    expect maya.send(Server.setup.current()).terms.hourly_rate == 70
+    change_terms(maya, Terms { ..usual_terms, hourly_rate: 80 })
+    wait(2h)
+    expect maya.send(Server.setup.current()).terms.hourly_rate == 80
   })
 }

@@ -1,10 +1,12 @@
 // What the server saves, and the rules that it follows. Rows are held in memory, and each change is
 // synced to a log on disk before the reply is sent.
 import time { Date }
+import tzdata
 import server/members
 import server/saved_state
 import server/store
-import ../share/terms { Terms, usual_terms }
+import ../share/terms { Currency, Terms, usual_terms }
+import ../share/wall_time { minute_of, WallTime }
 import ./roles { Role }
 
 // A form shows the message that follows each `where`.
@@ -13,6 +15,8 @@ pub type UserName = Text
 
 pub type State {
   pub owner_id: Text = "",  // This is empty until the server has been given ADMIN_EMAIL.
+  pub zone: Text? = none,
+  pub currency: Currency = :usd,
 
   // By user id. Show these to others, and not email addresses.
   pub names: store.Table<Text, UserName> = store.Table(),
@@ -38,7 +42,7 @@ pub State is saved_state.Stored {
   // This runs after every change, whichever mutation, job or sign-up made it. If a rule is broken,
   // nothing is saved.
   fn rules(before: State, after: State, edit tx: saved_state.Tx) {
-    State { owner_id, names, terms } = after
+    State { owner_id, zone, currency, names, terms } = after
     is_owner = tx.role >= Role.owner.rank()
 
     keeps_owner = before.owner_id.is_empty() or owner_id == before.owner_id
@@ -48,10 +52,22 @@ pub State is saved_state.Stored {
     tx.guard_rule("only the owner can set someone else's name", is_owner or only_own_name)
 
     keeps_terms = terms.all_changes(before.terms, (_, _, _) => false)
+      and zone == before.zone
+      and currency == before.currency
     tx.guard_rule("only the owner sets the terms", is_owner or keeps_terms)
+
+    today = after.wall_time(tx.now).date
+    keeps_the_past = terms.all_changes(before.terms, (date, _, _) => date >= today)
+    tx.guard_rule("a day that's over never changes", keeps_the_past)
   }
 }
 
 pub fn State.terms_on(self, date: Date) -> Terms {
   @terms.all().through(date).reversed().limit(1).values().first() else usual_terms
+}
+
+pub fn State.wall_time(self, now: Moment) -> WallTime {
+  zone = tzdata.load(@zone else "UTC") else panic("a zone is looked up before it's saved")
+  local = zone.to_local(now)
+  WallTime { date: local.date, minute: minute_of(local.time) }
 }

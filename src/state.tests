@@ -2,6 +2,7 @@
 // would notice if a rule were weakened or removed.
 
 const today = time.date(Moment.epoch())
+const yesterday = time.date(Moment.epoch() - 24h)
 
 fn is_allowed(user_id: Str, role: Role, make_edit: fn(edit State)) -> Bool {
   before = State { owner_id: "maya" }
@@ -24,4 +25,10 @@ test "only the owner can set someone else's name" {
 test "only the owner sets the terms" {
   expect is_allowed("maya", :owner, db => db.terms.put(today, usual_terms))
   expect not is_allowed("bo", :colleague, db => db.terms.put(today, usual_terms))
+  expect not is_allowed("bo", :colleague, db => { db.zone = "Europe/Oslo" })
+  expect not is_allowed("bo", :colleague, db => { db.currency = :nok })
+}
+
+test "a day that's over never changes" {
+  expect not is_allowed("maya", :owner, db => db.terms.put(yesterday, usual_terms))
 }

@@ -1,14 +1,135 @@
-// The terms on which interpreters work.
+// The terms on which interpreters work. Everyone can read them, and the owner has the forms.
+import editing { Draft }
+import icons { Icon }
 import locale
-import ../../src/setup
-import ./layout { Shell }
+import text_search
+import widgets/combobox
+import widgets/toasts
+import ../../share/terms { Currency, Terms }
+import ../../src/account
+import ../../src/setup { Profile }
+import ./layout { Field, Shell }
+import ./wording { length, money }
 
 view TermsScreen() at "/" in Shell {
-  live terms = await Server.setup.terms()
+  live me = await Server.account.me()
+  live setup = await Server.setup.current()
 
   <title>"Terms"</title>
   <main class="flow">
-    <h1>"Terms"</h1>
-    <p>"An interpreter charges {locale.money(@terms.hourly_rate, "USD")} an hour."</p>
+    <hgroup>
+      <h1>"Terms"</h1>
+      <p>"How {@setup.profile.name}'s interpreters work, and what they charge."</p>
+    </hgroup>
+    <TermsExplained terms={@setup.terms} currency={@setup.profile.currency}/>
+    if @me.role is :owner {
+      <div class="columns">
+        <section><h2>"Your calendar"</h2><ProfileForm profile={@setup.profile}/></section>
+        <section class="wide"><h2>"Change the terms"</h2><TermsForm terms={@setup.terms}/></section>
+      </div>
+    }
   </main>
+}
+
+view TermsExplained(terms: Terms, currency: Currency) {
+  <ul class="terms">
+    <Term icon={icons.coffee} title="A break is {length(terms.sufficient_break)}">
+      "Meetings with less than that between them are one stretch, and share one fee."
+    </Term>
+    <Term icon={icons.users} title="A pair after {length(terms.solo_limit)}">
+      "Nobody interprets alone for longer. Two interpreters have to span all of a longer stretch."
+    </Term>
+    <Term icon={icons.receipt} title="{money(terms.hourly_rate, currency)} an hour each">
+      if terms.minimum_period > 0 {
+        "Each stretch is charged for at least {length(terms.minimum_period)}, and then "
+      } else {
+        "Each stretch is charged "
+      }
+      "in steps of {length(terms.billing_step)}."
+    </Term>
+  </ul>
+}
+
+view Term(icon: icons.Drawing, title: Str, children: view()) {
+  <li class="card stack"><Icon name={icon}/><h2>{title}</h2><p class="muted">children()</p></li>
+}
+
+view TermsForm(terms: Terms) {
+  var draft = Draft.of(terms)
+
+  <form
+    edits={edit @draft}
+    key={1}
+    on.submit={
+      await Server.setup.set_terms(form)
+      toasts.show("The new terms apply from today.", kind: :success)
+    }
+  >
+    <div class="fields">
+      <Field label="Hourly rate" inputmode="decimal" value={edit @draft.hourly_rate} required/>
+      <Field
+        label="Minimum period (min)"
+        type="number"
+        value={edit @draft.minimum_period}
+        required
+      />
+      <Field label="Billing step (min)" type="number" value={edit @draft.billing_step} required/>
+    </div>
+    <div class="fields">
+      <Field label="Solo limit (min)" type="number" value={edit @draft.solo_limit} required/>
+      <Field
+        label="Sufficient break (min)"
+        type="number"
+        value={edit @draft.sufficient_break}
+        required
+      />
+    </div>
+    <p class="muted">
+      "New terms regroup and reprice today and every later day. Earlier days keep theirs."
+    </p>
+    <footer><button class="primary">"Save terms"</button></footer>
+  </form>
+}
+
+view ProfileForm(profile: Profile) {
+  var draft = Draft.of(profile).preset((edit new) => {
+    if profile.zone is none { new.zone.set(locale.zone_name()) }
+  })
+
+  var search = ""
+  live zones = Server.setup.zones()
+  live options = @zones.map(names => {
+    names.map(zone_option).filter(option => text_search.contains(option.label, @search))
+  })
+
+  <form
+    edits={edit @draft}
+    key={2}
+    on.submit={
+      await Server.setup.set_profile(form)
+      toasts.show("Your calendar has been saved.", kind: :success)
+    }
+  >
+    <Field label="Your name" value={edit @draft.name} required autocomplete="name"/>
+    <label>
+      "Time zone"
+      <combobox.SelectField
+        value={edit @draft.zone}
+        options={@options}
+        saved={(profile.zone else locale.zone_name()).map(zone_option)}
+        on.search={@search = value}
+      />
+    </label>
+    <label>
+      "Currency"
+      <select value={edit @draft.currency}>
+        for currency in Currency.all { <option value={currency.name}>{currency.code()}</option> }
+      </select>
+    </label>
+    <footer><button>"Save calendar"</button></footer>
+  </form>
+}
+
+fn zone_option(name: Text) -> combobox.Option {
+  combobox.Option { value: name, label: name.replace("_", " ") }
 }

@@ -1,0 +1,14 @@
+// The date and the time on the owner's wall. Everything in the calendar goes by that.
+import time { Date, TimeOfDay }
+import ./spans { Minute }
+
+pub data WallTime { date: Date, minute: Minute }
+
+// Whether that minute has begun, or is over.
+pub fn WallTime.has_reached(self, date: Date, minute: Minute) -> Bool {
+  date < @date or (date == @date and minute <= @minute)
+}
+
+pub fn minute_of(clock: TimeOfDay) -> Minute { clock.hour * 60 + clock.minute }
+
+pub fn clock_at(minute: Minute) -> TimeOfDay { TimeOfDay.from_ms_since_midnight(minute * 60_000) }
