@@ -46,5 +46,6 @@ One server holds one person's calendar.
 ## Other rules
 - Every time is by the owner's clock, in the zone that she has set, and UTC until then. Changing the zone leaves each meeting at the same time on the clock.
 - New terms apply to all of today, and to every later day. Until she has set any, they're 60 an hour for at least two hours, in steps of 15 minutes, with a solo limit of an hour and a break of 15 minutes.
+- A meeting is at least five minutes long. Once it has begun it can't be changed or canceled, and none can be added at a time that has passed.
 - The currency is only a label. Changing it converts nothing.
 - A fee is rounded to the nearest cent, for each interpreter.

@@ -1,9 +1,13 @@
 // Who may see and do what. Queries and mutations ask these functions, and don't test the user
 // themselves. Those that are only for the owner take `Staff` instead.
 import calls
+import time { Date }
 import server/backend { User }
+import server/private_rows
+import ./day { Day, Details, Meeting }
 import ./roles
 import ./roles { Role }
+import ./state { State }
 
 // A caller who has been let in. Only this module can make one, so an export can't skip the check.
 pub check Viewer { pub readonly id: Text, pub readonly role: Role }
@@ -15,4 +19,33 @@ pub fn viewer(user: User) -> Viewer {
   }
 
   Viewer { id: user.id, role }
+}
+
+pub fn organizer(user: User) -> Viewer {
+  caller = viewer(user)
+  if caller.role is :interpreter { fail calls.forbidden("Interpreters can't add meetings.") }
+  caller
+}
+
+pub fn Viewer.may_change(self, meeting: Meeting) -> Bool {
+  @role is :owner or (@role is :colleague and meeting.organizer() == @id)
+}
+
+// Someone else's meeting gets the same answer as one that doesn't exist.
+pub fn meeting_to_change(db: State, viewer: Viewer, id: Str) -> (Date, Meeting) {
+  if db.find_meeting(id) is some((date, meeting)) and viewer.may_change(meeting) {
+    return (date, meeting)
+  }
+
+  fail calls.not_found("That meeting has been canceled, or isn't yours.")
+}
+
+// This is the only way to a meeting's details, as a claim in main.stet says.
+pub fn details(viewer: Viewer, _day: Day, meeting: Meeting) -> Details? {
+  claim if viewer.role is :colleague {
+    (result is not none) == (meeting.details.owner == viewer.id)
+  }
+
+  if not viewer.may_change(meeting) { return none }
+  meeting.details.read(private_rows.read_as(meeting.organizer()))
 }

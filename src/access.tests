@@ -2,6 +2,8 @@ import server/access_test { Customer }
 import server/scenarios { anonymous }
 import server/two_worlds
 import ./account { joined, signed_in }
+import ./helpers
+import ./helpers { tuesday, wednesday }
 import ./main { play }
 import ./people { invited }
 import ./setup { move_to }
@@ -42,8 +44,11 @@ fn set_up_users(name: Str) -> Customer {
   ((colleague, _), maya) = (invited(name, :colleague), signed_in("maya"))
   (waiting, signed_out) = (joined("new-{name}"), joined("old-{name}"))
   expect signed_out.post("/_calls/sign_out", "").status() == 204
-  move_to(maya, "Europe/London")
   (leaver, leaver_id) = invited("left-{name}", :colleague)
+  date = if name == access_test.names[0] { tuesday } else { wednesday }
+  _ = helpers.add(colleague, "Review with {name}", date, "10:00-11:00")
+  _ = helpers.add(leaver, "Farewell from {name}", date, "14:00-15:00")
+  move_to(maya, "Europe/London")
   Customer {
     people: [colleague],
     staff: [copy maya],

@@ -7,6 +7,7 @@ import server/saved_state
 import server/store
 import ../share/terms { Currency, Terms, usual_terms }
 import ../share/wall_time { minute_of, WallTime }
+import ./day { Day, Meeting }
 import ./roles { Role }
 
 // A form shows the message that follows each `where`.
@@ -23,6 +24,16 @@ pub type State {
 
   // By the day from which they apply, so that new terms don't change what earlier days cost.
   pub terms: store.Table<Date, Terms> = store.Table(),
+
+  pub days: store.Table<Date, Day, store.InMemory, DayIndexes> = store.Table(),
+}
+
+pub data DayIndexes { meeting: store.Index<Text> }
+
+pub DayIndexes is store.Indexes<Date, Day> {
+  fn add_keys(edit self, _date: Date, day: Day) {
+    for meeting in day.meetings { @meeting.add_unique(meeting.id) }
+  }
 }
 
 pub State is store.Tables
@@ -42,7 +53,7 @@ pub State is saved_state.Stored {
   // This runs after every change, whichever mutation, job or sign-up made it. If a rule is broken,
   // nothing is saved.
   fn rules(before: State, after: State, edit tx: saved_state.Tx) {
-    State { owner_id, zone, currency, names, terms } = after
+    State { owner_id, zone, currency, names, terms, days } = after
     is_owner = tx.role >= Role.owner.rank()
 
     keeps_owner = before.owner_id.is_empty() or owner_id == before.owner_id
@@ -56,10 +67,50 @@ pub State is saved_state.Stored {
       and currency == before.currency
     tx.guard_rule("only the owner sets the terms", is_owner or keeps_terms)
 
+    only_own_meetings = days.all_changes(before.days, (_, old_day, new_day) => {
+      keeps_others_meetings(old_day else Day {}, new_day else Day {}, tx.user_id)
+    })
+
+    tx.guard_rule("a colleague changes only their own meetings", is_owner or only_own_meetings)
+
+    no_clashes = days.all_changes(before.days, (_, old_day, new_day) => {
+      adds_no_clash(old_day else Day {}, new_day else Day {})
+    })
+
+    tx.guard_rule("she is never in two meetings at once", no_clashes)
+
     today = after.wall_time(tx.now).date
     keeps_the_past = terms.all_changes(before.terms, (date, _, _) => date >= today)
+      and days.all_changes(before.days, (date, _, _) => date >= today)
     tx.guard_rule("a day that's over never changes", keeps_the_past)
   }
+}
+
+fn keeps_others_meetings(before: Day, after: Day, user_id: Str) -> Bool {
+  before.meetings.all(meeting => meeting.organizer() == user_id or after.meetings.has(meeting))
+    and after.meetings.all(
+      meeting => meeting.organizer() == user_id or before.meetings.has(meeting)
+    )
+}
+
+fn adds_no_clash(before: Day, after: Day) -> Bool {
+  after.meetings.all(meeting => {
+    before.meetings.has(meeting)
+      or after.meetings.all(
+        other => other.id == meeting.id or not other.span.overlaps(meeting.span)
+      )
+  })
+}
+
+pub fn State.day(self, date: Date) -> Day { @days.get(date) else Day {} }
+
+pub fn State.put_day(edit self, date: Date, take day: Day) {
+  if day.is_empty() { @days.remove(date) } else { @days.put(date, day) }
+}
+
+pub fn State.find_meeting(self, id: Str) -> (Date, Meeting)? {
+  (date, _) = try @days.find(it => it.meeting, id)
+  (date, try @day(date).meetings.first_where(meeting => meeting.id == id))
 }
 
 pub fn State.terms_on(self, date: Date) -> Terms {

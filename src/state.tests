@@ -1,11 +1,14 @@
 // These tests break each rule in `State.rules` on purpose. The mutations never do, so nothing else
 // would notice if a rule were weakened or removed.
+import ./day { meeting }
 
 const today = time.date(Moment.epoch())
 const yesterday = time.date(Moment.epoch() - 24h)
 
+// Starts from a State in which Ann has one meeting today.
 fn is_allowed(user_id: Str, role: Role, make_edit: fn(edit State)) -> Bool {
-  before = State { owner_id: "maya" }
+  var before = State { owner_id: "maya" }
+  before.days.put(today, Day { meetings: [meeting("ann", "10:00-11:00")] })
   var after = copy before, tx = saved_state.fake_tx(user_id, Moment.epoch(), role.rank())
   make_edit(edit after)
   saved_state.run_rules(before, after, edit tx)
@@ -31,4 +34,35 @@ test "only the owner sets the terms" {
 
 test "a day that's over never changes" {
   expect not is_allowed("maya", :owner, db => db.terms.put(yesterday, usual_terms))
+  late = Day { meetings: [meeting("maya", "14:00-15:00")] }
+  expect not is_allowed("maya", :owner, db => db.days.put(yesterday, late))
+}
+
+fn set_meetings(edit db: State, meetings: List<Meeting>) {
+  db.days.put(today, Day { ..db.day(today), meetings })
+}
+
+test "a colleague changes only their own meetings" {
+  (anns, renamed) = (meeting("ann", "10:00-11:00"), meeting("ann", "10:00-11:00", title: "Lunch"))
+  expect is_allowed("ann", :colleague, db => set_meetings(edit db, [renamed]))
+  expect is_allowed("maya", :owner, db => set_meetings(edit db, [renamed]))
+  expect not is_allowed("bo", :colleague, db => set_meetings(edit db, [renamed]))
+  expect not is_allowed("bo", :colleague, db => db.days.remove(today))
+  expect not is_allowed("bo", :colleague, db => set_meetings(edit db, [
+    meeting("bo", "10:00-11:00"),
+  ]))
+  forged = meeting("ann", "14:00-15:00")
+  expect not is_allowed("bo", :colleague, db => set_meetings(edit db, [anns, forged]))
+}
+
+test "she is never in two meetings at once" {
+  anns = meeting("ann", "10:00-11:00")
+  expect is_allowed("maya", :owner, db => set_meetings(edit db, [
+    anns,
+    meeting("bo", "11:00-12:00"),
+  ]))
+  expect not is_allowed("maya", :owner, db => set_meetings(edit db, [
+    anns,
+    meeting("bo", "10:59-12:00"),
+  ]))
 }

@@ -1,0 +1,56 @@
+// One day of the calendar, as it's saved. Everything that decides a stretch is in this one row.
+import time { Date }
+import server/private_rows { Private }
+import ../share/spans { Span }
+import ../share/timing { working_hours }
+import ../share/wall_time { WallTime }
+
+// A form shows the message that follows each `where`.
+pub type Title = Text
+  where not it.is_blank() and it.char_count() <= 100, "Enter a title of up to 100 characters."
+
+pub type Place = Text where it.char_count() <= 300, "Keep this to 300 characters."
+pub type Notes = Text where it.char_count() <= 2_000, "Keep the notes to 2,000 characters."
+pub type Format = on_site | remote
+
+pub data Details { title: Title, place: Place, notes: Notes }
+
+// Only access.stet can look inside `details`, whose owner is the meeting's organizer.
+pub data Meeting { id: Text, span: Span, format: Format, details: Private<Details> }
+  where working_hours.contains(span)
+
+pub fn Meeting.organizer(self) -> Str { @details.owner }
+
+pub data Day { meetings: List<Meeting> = [] }
+
+pub fn Day.is_empty(self) -> Bool { @meetings.is_empty() }
+
+pub fn Day.busy(self) -> List<Span> { @meetings.map(meeting => meeting.span) }
+
+pub fn Day.without(self, meeting_id: Str) -> Day {
+  Day { ..self, meetings: @meetings.filter(meeting => meeting.id != meeting_id) }
+}
+
+// There's no case for cost, or for a lack of interpreters.
+pub type Obstacle = out_of_hours | already_begun | clash
+
+// Says why a meeting can't be at this time, if it can't.
+pub fn Day.obstacle(self, date: Date, span: Span, now: WallTime) -> Obstacle? {
+  spec is_ahead = date > now.date or (date == now.date and span.start > now.minute)
+  spec is_free = every other in @meetings {
+    other.span.end <= span.start or span.end <= other.span.start
+  }
+
+  claim (result is none) == (5 * 60 <= span.start and span.end <= 23 * 60 and is_ahead and is_free)
+
+  if not working_hours.contains(span) { return :out_of_hours }
+  if now.has_reached(date, span.start) { return :already_begun }
+  if @meetings.any(other => other.span.overlaps(span)) { return :clash }
+  none
+}
+
+pub table Obstacle.message(self) -> Str {
+  :out_of_hours  => "A meeting has to be between 5:00 in the morning and 11:00 at night."
+  :already_begun => "That time has already passed."
+  :clash         => "There's already a meeting at that time."
+}

@@ -1,0 +1,49 @@
+// What the scenes share. A scene starts on Monday 2027-03-01, just after 09:00.
+import calls { Edit, Seen }
+import time { Date }
+import server/scenarios { TestClient }
+import ../share/spans { span }
+import ../share/timing { Timing }
+import ./account { signed_in }
+import ./meetings { OwnMeeting, Plan }
+import ./people { invited }
+import ./setup { move_to }
+
+pub const monday = Date { year: 2027, month: 3, day: 1 }
+pub const tuesday = Date { year: 2027, month: 3, day: 2 }
+pub const wednesday = Date { year: 2027, month: 3, day: 3 }
+
+// Signs Maya in, and sets up her calendar.
+pub fn owner() -> TestClient {
+  maya = signed_in("maya")
+  move_to(maya, "UTC")
+  maya
+}
+
+pub fn colleague(name: Str) -> TestClient { invited(name, :colleague).0 }
+pub fn interpreter(name: Str) -> TestClient { invited(name, :interpreter).0 }
+
+pub fn timing(date: Date, hours: Str) -> Timing { Timing.of(date, span(hours)) }
+
+pub fn plan(title: Str, date: Date, hours: Str) -> Plan {
+  Plan { title, timing: timing(date, hours) }
+}
+
+// Returns the new meeting's id.
+pub fn add(organizer: TestClient, title: Str, date: Date, hours: Str) -> Text {
+  organizer.send(Server.meetings.add(plan(title, date, hours)))
+}
+
+pub fn saved(organizer: TestClient, id: Str) -> OwnMeeting {
+  organizer.send(Server.meetings.one(id)).meeting
+}
+
+pub fn reschedule(organizer: TestClient, id: Str, date: Date, hours: Str) {
+  seen = saved(organizer, id).plan
+  moved = Plan { ..seen, timing: timing(date, hours) }
+  _ = organizer.send(Server.meetings.change(id, Edit.of(seen, moved)))
+}
+
+pub fn cancel(organizer: TestClient, id: Str) {
+  organizer.send(Server.meetings.cancel(Seen.of(saved(organizer, id))))
+}
