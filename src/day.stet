@@ -2,8 +2,11 @@
 import time { Date }
 import server/private_rows { Private }
 import ../share/spans { Span }
+import ../share/stretches
+import ../share/terms { Terms }
 import ../share/timing { working_hours }
 import ../share/wall_time { WallTime }
+import ./cover { Booking }
 
 // A form shows the message that follows each `where`.
 pub type Title = Text
@@ -21,11 +24,23 @@ pub data Meeting { id: Text, span: Span, format: Format, details: Private<Detail
 
 pub fn Meeting.organizer(self) -> Str { @details.owner }
 
-pub data Day { meetings: List<Meeting> = [] }
-
-pub fn Day.is_empty(self) -> Bool { @meetings.is_empty() }
+pub data Day { meetings: List<Meeting> = [], bookings: List<Booking> = [] }
 
 pub fn Day.busy(self) -> List<Span> { @meetings.map(meeting => meeting.span) }
+
+pub fn Day.stretches(self, terms: Terms) -> List<Span> { stretches.group(@busy(), terms) }
+
+pub fn Day.meetings_in(self, span: Span) -> List<Meeting> {
+  @meetings.filter(meeting => meeting.span.overlaps(span)).sorted_by(meeting => meeting.span.start)
+}
+
+pub fn Day.has_booking(self, interpreter: Str, span: Span) -> Bool {
+  @bookings.any(booking => booking.is_for(interpreter, span))
+}
+
+pub fn Day.without_bookings(self, interpreter: Str, span: Span) -> Day {
+  Day { ..self, bookings: @bookings.filter(booking => not booking.is_for(interpreter, span)) }
+}
 
 pub fn Day.without(self, meeting_id: Str) -> Day {
   Day { ..self, meetings: @meetings.filter(meeting => meeting.id != meeting_id) }

@@ -66,4 +66,7 @@ fn apply_terms(edit db: State, edit tx: Tx, terms: Terms) {
   today = db.wall_time(tx.now).date
   for date in db.terms.all().after(today).keys() { db.terms.remove(date) }
   db.terms.put(today, terms)
+
+  // Saving a day again fits its bookings to the stretches that these terms give it.
+  for date in db.days.all().from(today).keys() { db.put_day(date, db.day(date)) }
 }

@@ -7,6 +7,7 @@ import server/saved_state
 import server/store
 import ../share/terms { Currency, Terms, usual_terms }
 import ../share/wall_time { minute_of, WallTime }
+import ./cover
 import ./day { Day, Meeting }
 import ./roles { Role }
 
@@ -79,6 +80,12 @@ pub State is saved_state.Stored {
 
     tx.guard_rule("she is never in two meetings at once", no_clashes)
 
+    only_agreed_time = days.all_changes(before.days, (_, old_day, new_day) => {
+      books_nobody_else(old_day else Day {}, new_day else Day {}, tx.user_id)
+    })
+
+    tx.guard_rule("nobody is booked for time that they didn't agree to", only_agreed_time)
+
     today = after.wall_time(tx.now).date
     keeps_the_past = terms.all_changes(before.terms, (date, _, _) => date >= today)
       and days.all_changes(before.days, (date, _, _) => date >= today)
@@ -102,10 +109,19 @@ fn adds_no_clash(before: Day, after: Day) -> Bool {
   })
 }
 
+fn books_nobody_else(before: Day, after: Day, user_id: Str) -> Bool {
+  after.bookings.all(booking => {
+    booking.interpreter == user_id or before.bookings.any(agreed => agreed.includes(booking))
+  })
+}
+
 pub fn State.day(self, date: Date) -> Day { @days.get(date) else Day {} }
 
-pub fn State.put_day(edit self, date: Date, take day: Day) {
-  if day.is_empty() { @days.remove(date) } else { @days.put(date, day) }
+// Saves a day, with its bookings cut down to the stretches that it now has.
+pub fn State.put_day(edit self, date: Date, day: Day) {
+  if day.meetings.is_empty() { return @days.remove(date) }
+  bookings = cover.trimmed(day.bookings, day.stretches(@terms_on(date)))
+  @days.put(date, Day { ..day, bookings })
 }
 
 pub fn State.find_meeting(self, id: Str) -> (Date, Meeting)? {

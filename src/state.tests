@@ -1,14 +1,19 @@
 // These tests break each rule in `State.rules` on purpose. The mutations never do, so nothing else
 // would notice if a rule were weakened or removed.
+import ./cover { Booking, booking }
 import ./day { meeting }
 
 const today = time.date(Moment.epoch())
 const yesterday = time.date(Moment.epoch() - 24h)
 
-// Starts from a State in which Ann has one meeting today.
+// Starts from a State in which Ann has one meeting today, which Ivy is booked for.
 fn is_allowed(user_id: Str, role: Role, make_edit: fn(edit State)) -> Bool {
   var before = State { owner_id: "maya" }
-  before.days.put(today, Day { meetings: [meeting("ann", "10:00-11:00")] })
+  before.days.put(today, Day {
+    meetings: [meeting("ann", "10:00-11:00")],
+    bookings: [booking("ivy", "10:00-11:00")],
+  })
+
   var after = copy before, tx = saved_state.fake_tx(user_id, Moment.epoch(), role.rank())
   make_edit(edit after)
   saved_state.run_rules(before, after, edit tx)
@@ -65,4 +70,16 @@ test "she is never in two meetings at once" {
     anns,
     meeting("bo", "10:59-12:00"),
   ]))
+}
+
+fn set_bookings(edit db: State, bookings: List<Booking>) {
+  db.days.put(today, Day { ..db.day(today), bookings })
+}
+
+test "nobody is booked for time that they didn't agree to" {
+  (shorter, longer) = (booking("ivy", "10:30-11:00"), booking("ivy", "10:00-11:01"))
+  expect is_allowed("ivy", :interpreter, db => set_bookings(edit db, [longer]))
+  expect is_allowed("maya", :owner, db => set_bookings(edit db, [shorter]))
+  expect not is_allowed("maya", :owner, db => set_bookings(edit db, [longer]))
+  expect not is_allowed("maya", :owner, db => set_bookings(edit db, [booking("jo", "10:00-11:00")]))
 }

@@ -1,0 +1,83 @@
+// Which interpreters are booked for what, and when that covers a stretch.
+import ../share/spans { Span }
+import ../share/stretches { interpreters_needed }
+import ../share/terms { Terms }
+
+// Time that an interpreter has agreed to. It isn't tied to a stretch, since those are regrouped
+// whenever a meeting or the terms change, and nobody may be taken to have agreed to more.
+pub data Booking { interpreter: Text, span: Span }
+
+// The interpreters who each span all of the stretch.
+pub fn team(bookings: [Booking], stretch: Span) -> List<Text> {
+  claim every booking in bookings { if spans_all(booking, stretch) { result.has(booking.interpreter) } }
+  claim every id in result { bookings.any(it => it.interpreter == id and spans_all(it, stretch)) }
+  claim every j in 0..result.size { every i in 0..j { result[i] != result[j] } }
+
+  var found = List<Text>()
+  for booking in bookings {
+    if booking.span.contains(stretch) and not found.has(booking.interpreter) {
+      found.push(booking.interpreter)
+    }
+  }
+
+  found
+}
+
+pub fn is_covered(bookings: [Booking], stretch: Span, terms: Terms) -> Bool {
+  claim result
+    == if stretch.end - stretch.start > terms.solo_limit {
+      any first in bookings {
+        any second in bookings {
+          spans_all(first, stretch)
+            and spans_all(second, stretch)
+            and first.interpreter != second.interpreter
+        }
+      }
+    } else {
+      any booking in bookings { spans_all(booking, stretch) }
+    }
+
+  team(bookings, stretch).size >= interpreters_needed(stretch, terms)
+}
+
+spec fn spans_all(booking: Booking, stretch: Span) -> Bool {
+  booking.span.start <= stretch.start and stretch.end <= booking.span.end
+}
+
+// Gives back any booked time that's no longer in a stretch. If it were kept, a meeting that was
+// added there later would look covered, by someone who had been told that they were free.
+pub fn trimmed(bookings: [Booking], stretches: [Span]) -> List<Booking> {
+  claim every piece in result {
+    bookings.any(booking => booking.includes(piece))
+      and stretches.any(stretch => stretch.contains(piece.span))
+  }
+
+  // Nobody loses time that's still needed.
+  claim every booking in bookings {
+    every stretch in stretches {
+      if booking.span.shared_with(stretch) is some(span) {
+        result.has(Booking { interpreter: booking.interpreter, span })
+      }
+    }
+  }
+
+  var pieces = List<Booking>()
+  for booking in bookings {
+    for stretch in stretches {
+      if booking.span.shared_with(stretch) is some(span) {
+        pieces.push(Booking { interpreter: booking.interpreter, span })
+      }
+    }
+  }
+
+  pieces
+}
+
+pub fn Booking.includes(self, other: Booking) -> Bool {
+  @interpreter == other.interpreter and @span.contains(other.span)
+}
+
+// Whether this is that interpreter's, and is for any of that time.
+pub fn Booking.is_for(self, interpreter: Str, span: Span) -> Bool {
+  @interpreter == interpreter and @span.overlaps(span)
+}
