@@ -4,6 +4,7 @@ import calls
 import time { Date }
 import server/backend { User }
 import server/private_rows
+import ../share/spans { Span }
 import ./day { Day, Details, Meeting }
 import ./roles
 import ./roles { Role }
@@ -41,11 +42,27 @@ pub fn meeting_to_change(db: State, viewer: Viewer, id: Str) -> (Date, Meeting) 
 }
 
 // This is the only way to a meeting's details, as a claim in main.stet says.
-pub fn details(viewer: Viewer, _day: Day, meeting: Meeting) -> Details? {
-  claim if viewer.role is :colleague {
-    (result is not none) == (meeting.details.owner == viewer.id)
+pub fn details(viewer: Viewer, day: Day, meeting: Meeting) -> Details? {
+  claim (result is not none) == match viewer.role {
+    :owner => true
+    :colleague => meeting.details.owner == viewer.id
+    :interpreter => any booking in day.bookings {
+      booking.interpreter == viewer.id
+        and booking.span.start < meeting.span.end
+        and meeting.span.start < booking.span.end
+    }
+    :waiting => false
   }
 
-  if not viewer.may_change(meeting) { return none }
+  is_interpreting = viewer.role is :interpreter and day.has_booking(viewer.id, meeting.span)
+  if not (viewer.may_change(meeting) or is_interpreting) { return none }
   meeting.details.read(private_rows.read_as(meeting.organizer()))
+}
+
+// Interpreters have to know whether to travel before they claim a stretch.
+pub fn Viewer.may_see_venues(self) -> Bool { @role is :owner | :interpreter }
+
+// A colleague sees who is interpreting only where they have a meeting.
+pub fn Viewer.may_see_team(self, day: Day, stretch: Span) -> Bool {
+  @role is :owner | :interpreter or day.meetings_in(stretch).any(meeting => @may_change(meeting))
 }

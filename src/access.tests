@@ -5,8 +5,10 @@ import ./account { joined, signed_in }
 import ./helpers
 import ./helpers { tuesday, wednesday }
 import ./main { play }
+import ./meetings { Plan }
 import ./people { invited }
 import ./setup { move_to }
+import ./agenda
 
 // This fails if a user can see or change what's another's, or use what's only for the owner. It
 // finds each export by itself, and the list says what's meant to be shared.
@@ -16,6 +18,8 @@ test "each route keeps users apart" with scenarios {
     :shared("/_calls/account/join"),
     :shared("/_calls/reset/*"),
     :shared("/_calls/setup/current"),
+    // Everyone sees when she's busy. A test below shows that they learn no more.
+    :shared_reply("/_calls/agenda/week"),
   ])
 }
 
@@ -31,6 +35,25 @@ test "only the owner can tell what a member's email address is" with scenarios {
       () => maya.post_call(Server.people.invite("Ann", "ann@example.com", :colleague)),
       () => maya.post_call(Server.people.invite("Ann", "amy@example.com", :colleague)),
     )
+  })
+}
+
+test "nobody else can tell what Ann's meeting is about, or whether it's remote" with scenarios {
+  set_time_limit(5m)
+  two_worlds.run(play, worlds => {
+    (ann, bo) = (helpers.colleague("ann"), helpers.colleague("bo"))
+    _ = helpers.add(bo, "Demo", tuesday, "11:00-11:30")
+    lunch = helpers.plan("Lunch", tuesday, "10:00-11:00")
+    review = Plan { ..lunch, title: "Pay review", format: :remote, place: "Zoom", notes: "A raise" }
+    _ = worlds.secretly_either(
+      owner: ann,
+      outsiders: [copy bo, anonymous()],
+      () => ann.post_call(Server.meetings.add(lunch)),
+      () => ann.post_call(Server.meetings.add(review)),
+    )
+
+    _ = bo.post_call(Server.agenda.week(tuesday))
+    _ = bo.post_call(Server.meetings.add(lunch))
   })
 }
 

@@ -9,9 +9,17 @@ pub data Booking { interpreter: Text, span: Span }
 
 // The interpreters who each span all of the stretch.
 pub fn team(bookings: [Booking], stretch: Span) -> List<Text> {
-  claim every booking in bookings { if spans_all(booking, stretch) { result.has(booking.interpreter) } }
-  claim every id in result { bookings.any(it => it.interpreter == id and spans_all(it, stretch)) }
-  claim every j in 0..result.size { every i in 0..j { result[i] != result[j] } }
+  claim every booking in bookings {
+    if spans_all(booking, stretch) { result.has(booking.interpreter) }
+  }
+
+  claim every id in result {
+    bookings.any(it => it.interpreter == id and spans_all(it, stretch))
+  }
+
+  claim every j in 0..result.size {
+    every i in 0..j { result[i] != result[j] }
+  }
 
   var found = List<Text>()
   for booking in bookings {

@@ -5,6 +5,7 @@ import server/scenarios { TestClient }
 import ../share/spans { span }
 import ../share/timing { Timing }
 import ./account { signed_in }
+import ./agenda { Stretch }
 import ./meetings { OwnMeeting, Plan }
 import ./people { invited }
 import ./setup { move_to }
@@ -46,4 +47,8 @@ pub fn reschedule(organizer: TestClient, id: Str, date: Date, hours: Str) {
 
 pub fn cancel(organizer: TestClient, id: Str) {
   organizer.send(Server.meetings.cancel(Seen.of(saved(organizer, id))))
+}
+
+pub fn stretches_of(viewer: TestClient, date: Date) -> List<Stretch> {
+  copy viewer.send(Server.agenda.week(date))[date.weekday() - 1].stretches
 }

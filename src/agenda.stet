@@ -1,0 +1,125 @@
+// The calendar as each person may see it.
+import time { Date }
+import server/backend { Now, User }
+import ../share/spans { Span }
+import ../share/stretches
+import ../share/terms { Money, Terms }
+import ../share/wall_time { WallTime }
+import ./access
+import ./access { Viewer }
+import ./account
+import ./cover
+import ./day { Day, Details, Format, Meeting }
+import ./state { State }
+
+pub type Venue = on_site | remote | mixed
+
+// What an interpreter agrees to by claiming a stretch. Colleagues aren't given the `venue`.
+pub data Offer { date: Date, span: Span, needed: Int, fee: Money, venue: Venue? }
+
+pub data About {
+  id: Text,
+  title: Text,
+  organizer: Text,
+  format: Format,
+  place: Text,
+  notes: Text,
+  may_change: Bool,
+}
+
+// Someone who may not see what it's about only learns that she's busy.
+pub data ShownMeeting { span: Span, about: About? }
+
+// Someone's booking in a stretch. It only counts toward cover if it `spans_all`.
+pub data Booked { id: Text, name: Text, span: Span, spans_all: Bool }
+
+pub type Progress = ahead | under_way | over
+
+// How much of a stretch the viewer is booked for.
+pub type Share = nothing | part | whole
+
+pub data Stretch {
+  offer: Offer,
+  billed_minutes: Int,
+  cost: Money,
+  team_size: Int,
+  is_covered: Bool,
+  progress: Progress,
+  meetings: List<ShownMeeting>,
+  booked: List<Booked>,
+  my_share: Share,
+}
+
+pub data ShownDay { key date: Date, stretches: List<Stretch> }
+
+// The week that has this date in it, or else this week, from Monday to Sunday.
+export query week(user: User, db: State, now: Now, date: Date?) -> List<ShownDay> {
+  (viewer, wall_time) = (access.viewer(user), db.wall_time(now))
+  monday = (date else wall_time.date).monday()
+  [0, 1, 2, 3, 4, 5, 6].filter_map(offset => monday.plus_days(offset)).map(day => {
+    ShownDay { date: day, stretches: stretches_on(db, viewer, day, wall_time) }
+  })
+}
+
+pub fn stretches_on(db: State, viewer: Viewer, date: Date, now: WallTime) -> List<Stretch> {
+  (day, terms) = (db.day(date), db.terms_on(date))
+  day.stretches(terms).map(span => Stretch {
+    offer: offer(viewer, date, day, span, terms),
+    billed_minutes: stretches.billed_minutes(span, terms),
+    cost: stretches.cost(span, terms),
+    team_size: cover.team(day.bookings, span).size,
+    is_covered: cover.is_covered(day.bookings, span, terms),
+    progress: progress(date, span, now),
+    meetings: day.meetings_in(span).map(meeting => shown_meeting(db, viewer, day, meeting)),
+    booked: if viewer.may_see_team(day, span) { booked_for(db, day, span) } else { [] },
+    my_share: share_of(viewer.id, day, span),
+  })
+}
+
+pub fn offer(viewer: Viewer, date: Date, day: Day, span: Span, terms: Terms) -> Offer {
+  Offer {
+    date,
+    span,
+    needed: stretches.interpreters_needed(span, terms),
+    fee: stretches.fee(span, terms),
+    venue: if viewer.may_see_venues() { venue_of(day.meetings_in(span)) } else { none },
+  }
+}
+
+fn venue_of(meetings: [Meeting]) -> Venue {
+  if meetings.all(meeting => meeting.format is :on_site) { return :on_site }
+  if meetings.all(meeting => meeting.format is :remote) { :remote } else { :mixed }
+}
+
+fn progress(date: Date, span: Span, now: WallTime) -> Progress {
+  if now.has_reached(date, span.end) { return :over }
+  if now.has_reached(date, span.start) { :under_way } else { :ahead }
+}
+
+fn shown_meeting(db: State, viewer: Viewer, day: Day, meeting: Meeting) -> ShownMeeting {
+  about = access.details(viewer, day, meeting).map(details => About {
+    id: meeting.id,
+    title: details.title,
+    organizer: account.name_of(db, meeting.organizer()),
+    format: meeting.format,
+    place: details.place,
+    notes: details.notes,
+    may_change: viewer.may_change(meeting),
+  })
+
+  ShownMeeting { span: meeting.span, about }
+}
+
+fn booked_for(db: State, day: Day, stretch: Span) -> List<Booked> {
+  day.bookings.filter(booking => booking.span.overlaps(stretch)).map(booking => Booked {
+    id: booking.interpreter,
+    name: account.name_of(db, booking.interpreter),
+    span: booking.span,
+    spans_all: booking.span.contains(stretch),
+  })
+}
+
+fn share_of(interpreter: Str, day: Day, stretch: Span) -> Share {
+  if cover.team(day.bookings, stretch).has(interpreter) { return :whole }
+  if day.has_booking(interpreter, stretch) { :part } else { :nothing }
+}
