@@ -1,12 +1,19 @@
 // The date and the time on the owner's wall. Everything in the calendar goes by that.
 import time { Date, TimeOfDay }
-import ./spans { Minute }
+import ./spans { Minute, Span }
 
 pub data WallTime { date: Date, minute: Minute }
 
 // Whether that minute has begun, or is over.
 pub fn WallTime.has_reached(self, date: Date, minute: Minute) -> Bool {
   date < @date or (date == @date and minute <= @minute)
+}
+
+pub type Progress = ahead | under_way | over
+
+pub fn WallTime.progress(self, date: Date, span: Span) -> Progress {
+  if @has_reached(date, span.end) { return :over }
+  if @has_reached(date, span.start) { :under_way } else { :ahead }
 }
 
 pub fn minute_of(clock: TimeOfDay) -> Minute { clock.hour * 60 + clock.minute }

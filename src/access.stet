@@ -2,7 +2,7 @@
 // themselves. Those that are only for the owner take `Staff` instead.
 import calls
 import time { Date }
-import server/backend { User }
+import server/backend { Tx, User }
 import server/private_rows
 import ../share/spans { Span }
 import ./day { Day, Details, Meeting }
@@ -13,20 +13,43 @@ import ./state { State }
 // A caller who has been let in. Only this module can make one, so an export can't skip the check.
 pub check Viewer { pub readonly id: Text, pub readonly role: Role }
 
-pub fn viewer(user: User) -> Viewer {
-  role = roles.with_rank(user.role)
+pub fn viewer(user: User) -> Viewer { let_in(user.id, user.role) }
+
+// The viewer for a mutation. A call has the role that it arrived with, and the owner may have
+// changed that while it waited for its turn.
+pub fn writer(tx: Tx) -> Viewer {
+  if tx.members.get(tx.user_id)?.role != tx.role {
+    fail calls.forbidden("Your role has just changed, so nothing was saved.")
+  }
+
+  let_in(tx.user_id, tx.role)
+}
+
+fn let_in(id: Str, rank: Int) -> Viewer {
+  role = roles.with_rank(rank)
   if role is :waiting {
     fail calls.forbidden("You've joined. The calendar will open once its owner has let you in.")
   }
 
-  Viewer { id: user.id, role }
+  Viewer { id, role }
 }
 
-pub fn organizer(user: User) -> Viewer {
-  caller = viewer(user)
+pub fn organizer(tx: Tx) -> Viewer {
+  caller = writer(tx)
   if caller.role is :interpreter { fail calls.forbidden("Interpreters can't add meetings.") }
   caller
 }
+
+pub fn interpreter(tx: Tx) -> Viewer {
+  caller = writer(tx)
+  if not caller.may_claim() {
+    fail calls.forbidden("Only interpreters can claim stretches.")
+  }
+
+  caller
+}
+
+pub fn Viewer.may_claim(self) -> Bool { @role is :interpreter }
 
 pub fn Viewer.may_change(self, meeting: Meeting) -> Bool {
   @role is :owner or (@role is :colleague and meeting.organizer() == @id)

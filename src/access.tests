@@ -62,6 +62,11 @@ const not_for_the_waiting = """
   /_calls/* except /_calls/account/* /_calls/reset/* /_calls/session /_calls/sign_out
   """
 
+const not_for_interpreters = """
+  /_calls/* except /_calls/account/* /_calls/reset/* /_calls/session /_calls/sign_out
+  /_calls/setup/current /_calls/agenda/* /_calls/bookings/claim_stretch /_calls/bookings/withdraw
+  """
+
 // This is called for each of two colleagues, on one server.
 fn set_up_users(name: Str) -> Customer {
   ((colleague, _), maya) = (invited(name, :colleague), signed_in("maya"))
@@ -71,15 +76,21 @@ fn set_up_users(name: Str) -> Customer {
   date = if name == access_test.names[0] { tuesday } else { wednesday }
   _ = helpers.add(colleague, "Review with {name}", date, "10:00-11:00")
   _ = helpers.add(leaver, "Farewell from {name}", date, "14:00-15:00")
+  interpreter = helpers.interpreter("signer-{name}")
+  helpers.claim_at(interpreter, date, "10:00")
   move_to(maya, "Europe/London")
   Customer {
     people: [colleague],
-    staff: [copy maya],
+    staff: [copy maya, copy interpreter],
     staff_only: [
-      "/_calls/people/*", "/_calls/setup/zones", "/_calls/setup/set_profile",
-      "/_calls/setup/set_terms",
+      "/_calls/people/*", "/_calls/bookings/*", "/_calls/setup/zones",
+      "/_calls/setup/set_profile", "/_calls/setup/set_terms",
     ],
-    refused: [(signed_out, "/_calls/account/me"), (waiting, not_for_the_waiting)],
+    refused: [
+      (signed_out, "/_calls/account/me"),
+      (waiting, not_for_the_waiting),
+      (interpreter, not_for_interpreters),
+    ],
     leavers: [(leaver, maya.new_call(Server.people.set_disabled(leaver_id, true)))],
   }
 }

@@ -4,7 +4,7 @@ import server/backend { Now, User }
 import ../share/spans { Span }
 import ../share/stretches
 import ../share/terms { Money, Terms }
-import ../share/wall_time { WallTime }
+import ../share/wall_time { Progress, WallTime }
 import ./access
 import ./access { Viewer }
 import ./account
@@ -33,8 +33,6 @@ pub data ShownMeeting { span: Span, about: About? }
 // Someone's booking in a stretch. It only counts toward cover if it `spans_all`.
 pub data Booked { id: Text, name: Text, span: Span, spans_all: Bool }
 
-pub type Progress = ahead | under_way | over
-
 // How much of a stretch the viewer is booked for.
 pub type Share = nothing | part | whole
 
@@ -48,6 +46,7 @@ pub data Stretch {
   meetings: List<ShownMeeting>,
   booked: List<Booked>,
   my_share: Share,
+  may_claim: Bool,
 }
 
 pub data ShownDay { key date: Date, stretches: List<Stretch> }
@@ -69,10 +68,12 @@ pub fn stretches_on(db: State, viewer: Viewer, date: Date, now: WallTime) -> Lis
     cost: stretches.cost(span, terms),
     team_size: cover.team(day.bookings, span).size,
     is_covered: cover.is_covered(day.bookings, span, terms),
-    progress: progress(date, span, now),
+    progress: now.progress(date, span),
     meetings: day.meetings_in(span).map(meeting => shown_meeting(db, viewer, day, meeting)),
     booked: if viewer.may_see_team(day, span) { booked_for(db, day, span) } else { [] },
     my_share: share_of(viewer.id, day, span),
+    may_claim: viewer.may_claim()
+      and day.claim_refusal(viewer.id, span, terms, now.progress(date, span)) is none,
   })
 }
 
@@ -89,11 +90,6 @@ pub fn offer(viewer: Viewer, date: Date, day: Day, span: Span, terms: Terms) -> 
 fn venue_of(meetings: [Meeting]) -> Venue {
   if meetings.all(meeting => meeting.format is :on_site) { return :on_site }
   if meetings.all(meeting => meeting.format is :remote) { :remote } else { :mixed }
-}
-
-fn progress(date: Date, span: Span, now: WallTime) -> Progress {
-  if now.has_reached(date, span.end) { return :over }
-  if now.has_reached(date, span.start) { :under_way } else { :ahead }
 }
 
 fn shown_meeting(db: State, viewer: Viewer, day: Day, meeting: Meeting) -> ShownMeeting {

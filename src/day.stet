@@ -5,7 +5,8 @@ import ../share/spans { Span }
 import ../share/stretches
 import ../share/terms { Terms }
 import ../share/timing { working_hours }
-import ../share/wall_time { WallTime }
+import ../share/wall_time { Progress, WallTime }
+import ./cover
 import ./cover { Booking }
 
 // A form shows the message that follows each `where`.
@@ -68,4 +69,31 @@ pub table Obstacle.message(self) -> Str {
   :out_of_hours  => "A meeting has to be between 5:00 in the morning and 11:00 at night."
   :already_begun => "That time has already passed."
   :clash         => "There's already a meeting at that time."
+}
+
+pub type ClaimRefusal = over | already_booked | already_covered | under_way
+
+// Says why this interpreter can't claim this stretch, if they can't.
+pub fn Day.claim_refusal(
+  self,
+  interpreter: Str,
+  stretch: Span,
+  terms: Terms,
+  progress: Progress,
+) -> ClaimRefusal? {
+  if progress is :over { return :over }
+  if cover.team(@bookings, stretch).has(interpreter) { return :already_booked }
+  if cover.is_covered(@bookings, stretch, terms) { return :already_covered }
+
+  // Someone who joins late can't span all of it.
+  first_minute = Span { start: stretch.start, end: stretch.start + 1 }
+  if progress is :under_way and not @has_booking(interpreter, first_minute) { return :under_way }
+  none
+}
+
+pub table ClaimRefusal.message(self) -> Str {
+  :over            => "That stretch is over."
+  :already_booked  => "You're already booked for that stretch."
+  :already_covered => "That stretch is already covered."
+  :under_way       => "That stretch has begun, so it's too late to work all of it."
 }

@@ -2,13 +2,14 @@
 import calls { Edit, Seen }
 import time { Date }
 import server/scenarios { TestClient }
-import ../share/spans { span }
+import ../share/spans { minute, span }
 import ../share/timing { Timing }
 import ./account { signed_in }
-import ./agenda { Stretch }
+import ./agenda { Offer, Stretch }
 import ./meetings { OwnMeeting, Plan }
 import ./people { invited }
 import ./setup { move_to }
+import ./bookings
 
 pub const monday = Date { year: 2027, month: 3, day: 1 }
 pub const tuesday = Date { year: 2027, month: 3, day: 2 }
@@ -51,4 +52,14 @@ pub fn cancel(organizer: TestClient, id: Str) {
 
 pub fn stretches_of(viewer: TestClient, date: Date) -> List<Stretch> {
   copy viewer.send(Server.agenda.week(date))[date.weekday() - 1].stretches
+}
+
+// The stretch that starts at this time.
+pub fn offer_at(viewer: TestClient, date: Date, start: Str) -> Offer {
+  found = stretches_of(viewer, date).first_where(it => it.offer.span.start == minute(start))
+  copy (found else panic("no stretch starts then")).offer
+}
+
+pub fn claim_at(claimant: TestClient, date: Date, start: Str) {
+  claimant.send(Server.bookings.claim_stretch(Seen.of(offer_at(claimant, date, start))))
 }

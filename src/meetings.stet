@@ -38,22 +38,16 @@ export query one(user: User, db: State, now: Now, id: Text) -> MeetingPage {
   }
 }
 
-export mutation add(user: User, edit db: State, edit tx: Tx, plan: Plan) -> Text {
-  viewer = access.organizer(user)
+export mutation add(edit db: State, edit tx: Tx, plan: Plan) -> Text {
+  viewer = access.organizer(tx)
   id = tx.new_id()
   date = plan.timing.date
   db.put_day(date, with_meeting(db, tx, db.day(date), id, viewer.id, plan))
   id
 }
 
-export mutation change(
-  user: User,
-  edit db: State,
-  edit tx: Tx,
-  id: Text,
-  change: Edit<Plan>,
-) -> Plan {
-  viewer = access.viewer(user)
+export mutation change(edit db: State, edit tx: Tx, id: Text, change: Edit<Plan>) -> Plan {
+  viewer = access.writer(tx)
   (old_date, meeting) = access.meeting_to_change(db, viewer, id)
   plan = change.over(plan_of(db, viewer, old_date, meeting))
   check_not_begun(db, tx, old_date, meeting)
@@ -65,8 +59,8 @@ export mutation change(
   plan
 }
 
-export mutation cancel(user: User, edit db: State, edit tx: Tx, seen: Seen<OwnMeeting>) {
-  (viewer, id) = (access.viewer(user), seen.value.id)
+export mutation cancel(edit db: State, edit tx: Tx, seen: Seen<OwnMeeting>) {
+  (viewer, id) = (access.writer(tx), seen.value.id)
   (date, meeting) = access.meeting_to_change(db, viewer, id)
   seen.check_unchanged(OwnMeeting { id, plan: plan_of(db, viewer, date, meeting) })
   check_not_begun(db, tx, date, meeting)

@@ -1,0 +1,72 @@
+// Claiming a stretch, and giving it up.
+import calls { Seen }
+import server/backend { Staff, Tx }
+import ./access
+import ./access { Viewer }
+import ./agenda
+import ./agenda { Offer }
+import ./cover { Booking }
+import ./state { State }
+
+// Someone who is booked for part of a stretch claims it in the same way, and then has all of it.
+export mutation claim_stretch(edit db: State, edit tx: Tx, seen: Seen<Offer>) {
+  viewer = access.interpreter(tx)
+  Offer { date, span, .. } = current_offer(db, viewer, seen)
+  (day, progress) = (db.day(date), db.wall_time(tx.now).progress(date, span))
+  if day.claim_refusal(viewer.id, span, db.terms_on(date), progress) is some(refusal) {
+    fail calls.invalid(refusal.message())
+  }
+
+  var claimed = day.without_bookings(viewer.id, span)
+  claimed.bookings.push(Booking { interpreter: viewer.id, span })
+  db.put_day(date, claimed)
+}
+
+export mutation withdraw(edit db: State, edit tx: Tx, seen: Seen<Offer>) {
+  viewer = access.interpreter(tx)
+  take_off(edit db, edit tx, viewer.id, current_offer(db, viewer, seen))
+}
+
+// The owner takes an interpreter off a stretch.
+export mutation release(
+  _: Staff,
+  edit db: State,
+  edit tx: Tx,
+  seen: Seen<Offer>,
+  interpreter: Text,
+) {
+  viewer = access.writer(tx)
+  take_off(edit db, edit tx, interpreter, current_offer(db, viewer, seen))
+}
+
+// Refuses unless the stretch is still as it was seen, so nobody agrees to another time or fee.
+fn current_offer(db: State, viewer: Viewer, seen: Seen<Offer>) -> Offer {
+  date = seen.value.date
+  (day, terms) = (db.day(date), db.terms_on(date))
+  span = day.stretches(terms).first_where(stretch => stretch.overlaps(seen.value.span))
+    else fail calls.invalid("That stretch's meetings have been moved or canceled.")
+  offer = agenda.offer(viewer, date, day, span, terms)
+  seen.check_unchanged(offer, message: "That stretch has changed. Please look at it again.")
+  offer
+}
+
+fn take_off(edit db: State, edit tx: Tx, interpreter: Str, offer: Offer) {
+  Offer { date, span, .. } = offer
+  day = db.day(date)
+  if not day.has_booking(interpreter, span) { fail calls.invalid("That booking has already gone.") }
+  if db.wall_time(tx.now).progress(date, span) is :over {
+    fail calls.invalid("That stretch is over, so its bookings stay as they were.")
+  }
+
+  db.put_day(date, day.without_bookings(interpreter, span))
+}
+
+// Someone who can no longer work here mustn't make a stretch look covered.
+pub fn release_all(edit db: State, edit tx: Tx, interpreter: Str) {
+  now = db.wall_time(tx.now)
+  for date in db.days.all().from(now.date).keys() {
+    var day = db.day(date)
+    day.bookings.retain(it => it.interpreter != interpreter or now.has_reached(date, it.span.end))
+    db.put_day(date, day)
+  }
+}

@@ -1,0 +1,205 @@
+import tasks
+import server/scenarios { TestClient, kill, start, wait }
+import ../share/spans { span, spans }
+import ../share/terms { Terms, usual_terms }
+import ./helpers
+import ./helpers {
+  claim_at, colleague, interpreter, monday, offer_at, owner, reschedule, stretches_of, tuesday,
+}
+import ./main { play }
+import ./people { invited }
+import ./setup { change_terms }
+
+with scenarios
+
+// Whether each of Tuesday's stretches is covered.
+fn covered(viewer: TestClient) -> List<Bool> {
+  stretches_of(viewer, tuesday).map(stretch => stretch.is_covered)
+}
+
+test "a long stretch is covered by two interpreters, and not by one who claims it twice" {
+  play(() => {
+    (maya, ivy, jo) = (owner(), interpreter("ivy"), interpreter("jo"))
+    _ = helpers.add(maya, "Planning", tuesday, "10:00-11:30")
+    claim_at(ivy, tuesday, "10:00")
+    expect claim_at(ivy, tuesday, "10:00") fails e and e.message.contains("already booked")
+    expect covered(maya) == [false]
+    claim_at(jo, tuesday, "10:00")
+    expect covered(maya) == [true]
+    expect claim_at(interpreter("kit"), tuesday, "10:00") fails e
+      and e.message.contains("already covered")
+  })
+}
+
+test "a stretch that grows isn't covered until it has been claimed again" {
+  play(() => {
+    (maya, ivy, jo) = (owner(), interpreter("ivy"), interpreter("jo"))
+    _ = helpers.add(maya, "Retro", tuesday, "10:00-11:00")
+    claim_at(ivy, tuesday, "10:00")
+    _ = helpers.add(colleague("bo"), "Demo", tuesday, "11:05-11:30")
+    claim_at(jo, tuesday, "10:00")
+    expect covered(maya) == [false] and stretches_of(ivy, tuesday)[0].my_share is :part
+    claim_at(ivy, tuesday, "10:00")
+    expect covered(maya) == [true]
+    expect stretches_of(maya, tuesday)[0].booked.map(it => it.span)
+      == spans("10:00-11:30 10:00-11:30")
+  })
+}
+
+test "two covered stretches that are joined are covered by neither interpreter" {
+  play(() => {
+    maya = owner()
+    for hours in ["10:00-10:30", "11:00-11:30"] { _ = helpers.add(maya, "Sync", tuesday, hours) }
+    claim_at(interpreter("ivy"), tuesday, "10:00")
+    claim_at(interpreter("jo"), tuesday, "11:00")
+    bridge = helpers.add(maya, "Bridge", tuesday, "10:30-11:00")
+    expect covered(maya) == [false] and stretches_of(maya, tuesday)[0].team_size == 0
+    helpers.cancel(maya, bridge)
+    expect covered(maya) == [true, true]
+  })
+}
+
+test "a stretch that splits stays covered, and each piece can be given up by itself" {
+  play(() => {
+    (maya, ivy) = (owner(), interpreter("ivy"))
+    for hours in ["10:00-10:20", "10:30-11:00"] { _ = helpers.add(maya, "Sync", tuesday, hours) }
+    claim_at(ivy, tuesday, "10:00")
+    change_terms(maya, Terms { ..usual_terms, sufficient_break: 10 })
+    expect covered(maya) == [true, true]
+    ivy.send(Server.bookings.withdraw(Seen.of(offer_at(ivy, tuesday, "10:00"))))
+    expect covered(maya) == [false, true]
+  })
+}
+
+test "time that has been given back doesn't cover a meeting that's added there later" {
+  play(() => {
+    (maya, ivy) = (owner(), interpreter("ivy"))
+    _ = helpers.add(maya, "Lunch", tuesday, "13:00-14:00")
+    id = helpers.add(maya, "Retro", tuesday, "10:00-11:00")
+    claim_at(ivy, tuesday, "10:00")
+    reschedule(maya, id, tuesday, "10:00-10:30")
+    expect covered(maya) == [true, false]
+    reschedule(maya, id, tuesday, "10:00-11:00")
+    expect covered(maya) == [false, false]
+    helpers.cancel(maya, id)
+    _ = helpers.add(maya, "Demo", tuesday, "10:00-10:30")
+    expect stretches_of(maya, tuesday)[0].booked.is_empty()
+  })
+}
+
+test "nobody claims a time or a fee that they haven't seen" {
+  play(() => {
+    (maya, ivy) = (owner(), interpreter("ivy"))
+    id = helpers.add(maya, "Retro", tuesday, "10:00-10:30")
+    claiming = Server.bookings.claim_stretch(Seen.of(offer_at(ivy, tuesday, "10:00")))
+    match each("longer", "cheaper", "gone") {
+      "longer" => reschedule(maya, id, tuesday, "10:00-10:45")
+      "cheaper" => change_terms(maya, Terms { ..usual_terms, hourly_rate: 10 })
+      else => helpers.cancel(maya, id)
+    }
+
+    expect ivy.send(claiming) fails e and e.message.starts_with("That stretch")
+    expect stretches_of(maya, tuesday).all(stretch => stretch.booked.is_empty())
+  })
+}
+
+test "a stretch that's under way can only be claimed by someone who was there at its start" {
+  play(() => {
+    (maya, ivy, jo) = (owner(), interpreter("ivy"), interpreter("jo"))
+    _ = helpers.add(maya, "Retro", monday, "10:00-10:30")
+    claim_at(ivy, monday, "10:00")
+    wait(70m)
+    _ = helpers.add(maya, "Follow-up", monday, "10:30-11:00")
+    expect claim_at(jo, monday, "10:00") fails e and e.message.contains("has begun")
+    claim_at(ivy, monday, "10:00")
+
+    wait(1h)
+    expect claim_at(jo, monday, "10:00") fails e and e.message.contains("is over")
+    expect ivy.send(Server.bookings.withdraw(Seen.of(offer_at(ivy, monday, "10:00")))) fails e
+      and e.message.contains("is over")
+  })
+}
+
+test "only interpreters claim, and only the owner releases someone else" {
+  play(() => {
+    (maya, ann, (ivy, ivy_id)) = (owner(), colleague("ann"), invited("ivy", :interpreter))
+    _ = helpers.add(ann, "Retro", tuesday, "10:00-11:00")
+    for other in [copy maya, copy ann] {
+      expect claim_at(other, tuesday, "10:00") fails e and e.kind is :forbidden
+    }
+
+    claim_at(ivy, tuesday, "10:00")
+    (seen, jo) = (Seen.of(offer_at(maya, tuesday, "10:00")), interpreter("jo"))
+    expect jo.send(Server.bookings.withdraw(seen)) fails e and e.message.contains("already gone")
+    for other in [ann, jo] {
+      expect other.send(Server.bookings.release(seen, ivy_id)) fails e and e.kind is :forbidden
+    }
+
+    maya.send(Server.bookings.release(seen, ivy_id))
+    expect covered(maya) == [false]
+  })
+}
+
+test "an interpreter sees the details while booked, and a colleague sees only their own team" {
+  play(() => {
+    (ann, bo, ivy) = (colleague("ann"), colleague("bo"), interpreter("ivy"))
+    _ = helpers.add(ann, "Retro", tuesday, "10:00-11:00")
+    _ = helpers.add(ann, "Pay review", tuesday, "14:00-15:00")
+    claim_at(ivy, tuesday, "10:00")
+    expect stretches_of(ivy, tuesday).map(it => it.meetings[0].about?.title else "")
+      == ["Retro", ""]
+    expect stretches_of(ann, tuesday)[0].booked.map(it => it.name) == ["ivy"]
+    expect stretches_of(bo, tuesday)[0].booked.is_empty() and covered(bo) == [true, false]
+    ivy.send(Server.bookings.withdraw(Seen.of(offer_at(ivy, tuesday, "10:00"))))
+    expect stretches_of(ivy, tuesday)[0].meetings[0].about is none
+  })
+}
+
+test "an interpreter who leaves no longer covers what's to come, but their past work stays" {
+  play(() => {
+    (maya, (ivy, ivy_id)) = (owner(), invited("ivy", :interpreter))
+    for date in [monday, tuesday] {
+      _ = helpers.add(maya, "Retro", date, "10:00-11:00")
+      claim_at(ivy, date, "10:00")
+    }
+
+    wait(3h)
+    maya.send(
+      each(Server.people.set_disabled(ivy_id, true), Server.people.set_role(ivy_id, :colleague))
+    )
+    expect stretches_of(maya, monday)[0].is_covered and covered(maya) == [false]
+  })
+}
+
+test "a claim that races with the interpreter's leaving doesn't cover the stretch" {
+  play(() => {
+    (maya, (ivy, ivy_id)) = (owner(), invited("ivy", :interpreter))
+    _ = helpers.add(maya, "Retro", tuesday, "10:00-11:00")
+    claiming = Server.bookings.claim_stretch(Seen.of(offer_at(ivy, tuesday, "10:00")))
+    leaving =
+      each(Server.people.set_disabled(ivy_id, true), Server.people.set_role(ivy_id, :colleague))
+    _ = simulate(only: [], () => {
+      tasks.map_index(2, i => if i == 0 {
+        maya.post_call(leaving)
+      } else {
+        ivy.post_call(claiming)
+      })
+    })
+
+    expect covered(maya) == [false]
+  })
+}
+
+test "four interpreters race for two seats, and exactly two get one, even after a restart" {
+  play(() => {
+    maya = owner()
+    _ = helpers.add(maya, "Planning", tuesday, "10:00-12:00")
+    racers = ["ivy", "jo", "kit", "lu"].map(name => interpreter(name))
+    claiming = Server.bookings.claim_stretch(Seen.of(offer_at(maya, tuesday, "10:00")))
+    replies = tasks.map_index(racers.size, i => racers[i].post_call(claiming))
+    expect replies.count(reply => reply.status() == 200) == 2
+    kill()
+    start([])
+    expect stretches_of(maya, tuesday)[0].booked.size == 2
+  })
+}
