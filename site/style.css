@@ -18,3 +18,7 @@ fieldset[name=code] { display: contents }
 .terms { display: grid; gap: 1rem; grid-template-columns: repeat(auto-fit, minmax(15rem, 1fr)); padding: 0; list-style: none }
 .terms li { --gap: 0.5rem; align-content: start }
 .terms svg { width: 1.75rem; height: 1.75rem; color: var(--primary-text) }
+
+.week-picker { --gap: 0.25rem }
+.legend { --gap: 0.5rem }
+.week > .alert { max-width: none }

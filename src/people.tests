@@ -8,14 +8,15 @@ import ./reset
 // Returns someone whom the owner has invited, and their account's id.
 pub fn invited(name: Str, role: GivenRole) -> (TestClient, Text) {
   (maya, since) = (signed_in("maya"), checkpoint())
-  maya.send(Server.people.invite(name, "{name}@example.com", role))
+  email = "{name.lower_ascii()}@example.com"
+  maya.send(Server.people.invite(name, email, role))
   anonymous().send(Server.reset.set_password(mailed_code(name, since), "a-password"))
-  (signed_in(name), id_of(maya, name))
+  (signed_in(name), id_of(maya, email))
 }
 
-fn id_of(owner: TestClient, name: Str) -> Text {
+fn id_of(owner: TestClient, email: Str) -> Text {
   everyone = owner.send(Server.people.list())
-  copy (everyone.first_where(it => it.email == "{name}@example.com") else panic("not listed")).id
+  copy (everyone.first_where(it => it.email == email) else panic("not listed")).id
 }
 
 test "the owner invites an interpreter, makes them a colleague, and disables them"

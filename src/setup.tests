@@ -19,7 +19,7 @@ pub fn move_to(maya: TestClient, zone: Str) {
 
 test "a new server has the usual terms, and a sign-out clears every tab" with test_tabs {
   play(() => {
-    tab = open_tab("/")
+    tab = open_tab("/terms")
     sign_in_by_form(tab, "maya", "a-password")
     expect tab.texts(css(".terms h2"))
       == ["A break is 15 min", "A pair after 1 h", "$60 an hour each"]
@@ -30,7 +30,7 @@ test "a new server has the usual terms, and a sign-out clears every tab" with te
 
 test "the owner sets her terms, and a colleague reads them but has no form" with test_tabs {
   play(() => {
-    tab = signed_in("maya").open_tab("/")
+    tab = signed_in("maya").open_tab("/terms")
     tab.type("Hourly rate", "72.50")
     tab.type("Minimum period (min)", "90")
     tab.type("Billing step (min)", "30")
@@ -44,7 +44,7 @@ test "the owner sets her terms, and a colleague reads them but has no form" with
     tab.click("Save calendar")
 
     (ann, _) = invited("ann", :colleague)
-    reading = ann.open_tab("/")
+    reading = ann.open_tab("/terms")
     expect reading.texts(css(".terms h2"))
       == ["A break is 20 min", "A pair after 45 min", "£72.50 an hour each"]
     expect reading.has_text(css(".terms"), "at least 1 h 30 min, and then in steps of 30 min.")

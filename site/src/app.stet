@@ -2,12 +2,13 @@
 // import that file here.
 import calls { CallError }
 import site
-import ./layout { Card, Layout }
 import ./account_screen
+import ./layout { Card, Layout }
 import ./people_screen
 import ./reset_screens
 import ./sign_in { SignInForm }
 import ./terms_screen
+import ./week_screen
 
 // The page's settings, which an ordinary app leaves as they are.
 const config = site.Config {}

@@ -27,11 +27,20 @@ pub view Shell(children: view()) in Layout {
 
   task live { await Server.follow_changes() }
 
+  // Stretches begin and end, and today becomes yesterday, without anyone's changing anything.
+  task follow_the_clock {
+    loop {
+      await sleep(1m)
+      Server.refresh()
+    }
+  }
+
   <div class="shell">
     <header>
       <a class="brand" href="/"><Icon name={icons.hand}/>"Working Week"</a>
       <nav>
-        <NavLink to="/" section="" icon={icons.scale} label="Terms"/>
+        <NavLink to="/" section="" icon={icons.calendar_days} label="Week"/>
+        <NavLink to="/terms" section="terms" icon={icons.scale} label="Terms"/>
         if @me.role is :owner {
           <NavLink to="/people" section="people" icon={icons.users} label="People"/>
         }

@@ -11,7 +11,7 @@ import ../../src/setup { Profile }
 import ./layout { Field, Shell }
 import ./wording { length, money }
 
-view TermsScreen() at "/" in Shell {
+view TermsScreen() at "/terms" in Shell {
   live me = await Server.account.me()
   live setup = await Server.setup.current()
 

@@ -1,6 +1,9 @@
-// How lengths of time and sums of money are written on every screen.
+// How dates, times and sums of money are written on every screen.
 import locale
+import time { Date }
+import ../../share/spans { Minute, Span }
 import ../../share/terms { Currency, Money }
+import ../../share/wall_time { clock_at }
 
 // A whole amount has no decimals, so that it fits in a narrow column.
 pub fn money(amount: Money, currency: Currency) -> Text {
@@ -14,3 +17,18 @@ pub fn length(minutes: Int) -> Text {
     (hours, rest) => "{hours} h {rest} min"
   }
 }
+
+pub fn clock(minute: Minute) -> Text { locale.time(clock_at(minute)) }
+
+// If both times end in AM or in PM, that's written once.
+pub fn hours(span: Span) -> Text {
+  (start, end) = (clock(span.start), clock(span.end))
+  suffix = end[(end.bytes.find_last_where(byte => byte.is_digit()) else -1) + 1..]
+  "{start.strip_suffix(suffix) else start}–{end}"
+}
+
+pub fn day_name(date: Date) -> Text {
+  "{locale.date(date, :short_weekday)}, {locale.date(date, :month_and_day)}"
+}
+
+pub fn day_and_hours(date: Date, span: Span) -> Text { "{day_name(date)}, {hours(span)}" }

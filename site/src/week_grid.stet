@@ -1,0 +1,88 @@
+// The week, drawn to scale. The style sheet places each block by the minutes in its `--from` and
+// `--for`, and on a phone it makes a list of them.
+import locale
+import ../../share/spans { Span }
+import ../../share/terms { Currency }
+import ../../src/agenda { ShownDay, ShownMeeting, Stretch }
+import ../../src/setup { Setup }
+import ./cover_status { status_of, StatusIcon }
+import ./wording { clock, day_and_hours, hours, money }
+
+pub view WeekGrid(days: List<ShownDay>, setup: Setup) {
+  live shown = hours_around(days.flat_map(day => day.stretches).map(it => it.offer.span))
+
+  <div class="week-grid" style.--for={@shown.minutes()}>
+    <div class="hours" aria-hidden="true">
+      for minute in @shown.start..@shown.end by 60 { <span>{clock(minute)}</span> }
+    </div>
+    for day in days if day.date.weekday() <= 5 or not day.stretches.is_empty() {
+      <DayColumn day={day} shown={@shown} setup={setup}/>
+    }
+  </div>
+}
+
+// Office hours, widened to whole hours around anything that's outside them.
+pub fn hours_around(spans: [Span]) -> Span {
+  var start = 9 * 60, end = 17 * 60
+  for span in spans { (start, end) = (min(start, span.start), max(end, span.end)) }
+  Span { start: start / 60 * 60, end: end.ceil_div(60) * 60 }
+}
+
+view DayColumn(day: ShownDay, shown: Span, setup: Setup) {
+  live currency = setup.profile.currency
+
+  <section
+    class="day"
+    class.today={day.date == setup.now.date}
+    class.past={day.date < setup.now.date}
+    aria-label={locale.date(day.date, :full)}
+  >
+    <h2>
+      <span>"{locale.date(day.date, :short_weekday)} " <b>{day.date.day}</b></span>
+      if not day.stretches.is_empty() {
+        <small>{money(day.stretches.sum(stretch => stretch.cost), @currency)}</small>
+      }
+    </h2>
+    <div class="track">
+      if day.stretches.is_empty() { <p class="muted narrow-only">"No meetings"</p> }
+      for stretch in day.stretches key stretch.offer.span.start {
+        <StretchBlock stretch={stretch} origin={shown.start} currency={@currency}/>
+      }
+    </div>
+  </section>
+}
+
+view StretchBlock(stretch: Stretch, origin: Int, currency: Currency) {
+  live span = stretch.offer.span
+  live status = status_of(stretch)
+
+  <div
+    class="stretch {@status.name}"
+    class.mine={stretch.my_share is not :nothing}
+    style.--from={@span.start - origin}
+    style.--for={@span.minutes()}
+    aria-label="{day_and_hours(stretch.offer.date, @span)}: {@status.label}"
+  >
+    <span class="meetings">
+      for meeting in stretch.meetings key meeting.span.start {
+        <MeetingBlock meeting={meeting} origin={@span.start}/>
+      }
+    </span>
+    <span class="rail">
+      <b><StatusIcon status={@status}/>"{stretch.team_size}/{stretch.offer.needed}"</b>
+      <small>{money(stretch.cost, currency)}</small>
+    </span>
+  </div>
+}
+
+view MeetingBlock(meeting: ShownMeeting, origin: Int) {
+  <span
+    class="meeting"
+    class.busy={meeting.about is none}
+    style.--from={meeting.span.start - origin}
+    style.--for={meeting.span.minutes()}
+  >
+    <b>{meeting.about?.title else "Busy"}</b>
+    <small>{hours(meeting.span)}</small>
+  </span>
+}

@@ -1,0 +1,107 @@
+// The first screen, which has one week of the calendar and its totals.
+import icons { Icon }
+import locale
+import time { Date }
+import ../../share/terms { Currency }
+import ../../src/account
+import ../../src/agenda { Stretch }
+import ../../src/roles { Role }
+import ../../src/setup
+import ./cover_status { open_seats, Status, StatusBadge }
+import ./layout { Shell }
+import ./week_grid { WeekGrid }
+import ./wording { money }
+
+view WeekScreen(date: Date? = none) at "/" in Shell {
+  live me = await Server.account.me()
+  live setup = await Server.setup.current()
+  live days = await Server.agenda.week(date)
+  live stretches = @days.flat_map(day => day.stretches)
+  live monday = @days[0].date
+  live heading = if @me.role is :owner { "Your week" } else { "{@setup.profile.name}'s week" }
+
+  <title>{@heading}</title>
+  <main class="flow week">
+    <header>
+      <hgroup>
+        <h1>{@heading}</h1>
+        <p>"From {locale.date(@monday, :long)} · {zone_label(@setup.profile.zone)} time"</p>
+      </hgroup>
+      <WeekPicker monday={@monday}/>
+    </header>
+    if @me.role is :owner and (@setup.profile.zone is none or not @setup.has_own_terms) {
+      <p class="alert primary">
+        <span>
+          "This calendar isn't set up yet. "
+          <a href="/terms">"Set your name, time zone and terms"</a>
+          ", so that colleagues see the right costs."
+        </span>
+      </p>
+    }
+    if @me.role is :interpreter {
+      <WorkTotals stretches={@stretches} currency={@setup.profile.currency}/>
+    } else {
+      <CoverTotals stretches={@stretches} role={@me.role} currency={@setup.profile.currency}/>
+    }
+    <WeekGrid days={@days} setup={@setup}/>
+    <p class="row legend">
+      for status in Status.all { <StatusBadge status={status}/> }
+      <small class="muted">"1/2 means that one of two interpreters spans the whole stretch."</small>
+    </p>
+  </main>
+}
+
+fn zone_label(zone: Text?) -> Text {
+  (region, city) = (zone else "UTC").cut_last('/')
+  (city else region).replace("_", " ")
+}
+
+view WeekPicker(monday: Date) {
+  <nav class="row week-picker" aria-label="Weeks">
+    <a
+      class="button icon"
+      href="/?date={monday.plus_days(-7) else monday}"
+      aria-label="Previous week"
+    >
+      <Icon name={icons.chevron_left}/>
+    </a>
+    <a class="button" href="/">"This week"</a>
+    <a class="button icon" href="/?date={monday.plus_days(7) else monday}" aria-label="Next week">
+      <Icon name={icons.chevron_right}/>
+    </a>
+  </nav>
+}
+
+// The meetings that are counted are the viewer's own, which for the owner is all of them.
+view CoverTotals(stretches: List<Stretch>, role: Role, currency: Currency) {
+  live meetings = stretches.sum(own_meetings)
+  live covered = stretches.filter(stretch => stretch.is_covered).sum(own_meetings)
+  live seats = stretches.filter(stretch => stretch.progress is not :over).sum(open_seats)
+  live pairs = stretches.count(stretch => stretch.offer.needed == 2)
+
+  <dl class="stats">
+    <div>
+      <dt>
+        if role is :owner { "Meetings covered" } else { "Your meetings covered" }
+      </dt>
+      <dd>"{@covered} of {@meetings}"</dd>
+    </div>
+    <div><dt>"Seats to fill"</dt><dd>{@seats}</dd></div>
+    <div><dt>"Stretches in pairs"</dt><dd>"{@pairs} of {stretches.size}"</dd></div>
+    <div><dt>"Cost of the week"</dt><dd>{money(stretches.sum(it => it.cost), currency)}</dd></div>
+  </dl>
+}
+
+fn own_meetings(stretch: Stretch) -> Int {
+  stretch.meetings.count(meeting => meeting.about is not none)
+}
+
+view WorkTotals(stretches: List<Stretch>, currency: Currency) {
+  live mine = stretches.filter(stretch => stretch.my_share is :whole)
+
+  <dl class="stats">
+    <div><dt>"Your stretches"</dt><dd>{@mine.size}</dd></div>
+    <div><dt>"Your fees"</dt><dd>{money(@mine.sum(it => it.offer.fee), currency)}</dd></div>
+    <div><dt>"Open to claim"</dt><dd>{stretches.count(stretch => stretch.may_claim)}</dd></div>
+  </dl>
+}
