@@ -22,3 +22,4 @@ fieldset[name=code] { display: contents }
 .week-picker { --gap: 0.25rem }
 .legend { --gap: 0.5rem }
 .week > .alert { max-width: none }
+.cards { display: grid; gap: 1rem; grid-template-columns: repeat(auto-fill, minmax(min(19rem, 100%), 1fr)) }

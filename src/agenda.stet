@@ -60,6 +60,15 @@ export query week(user: User, db: State, now: Now, date: Date?) -> List<ShownDay
   })
 }
 
+// Every stretch that isn't over, in order.
+export query upcoming(user: User, db: State, now: Now) -> List<Stretch> {
+  (viewer, wall_time) = (access.viewer(user), db.wall_time(now))
+  dates = db.days.all().from(wall_time.date).keys()
+  dates
+    .flat_map(date => stretches_on(db, viewer, date, wall_time))
+    .filter(stretch => stretch.progress is not :over)
+}
+
 pub fn stretches_on(db: State, viewer: Viewer, date: Date, now: WallTime) -> List<Stretch> {
   (day, terms) = (db.day(date), db.terms_on(date))
   day.stretches(terms).map(span => Stretch {

@@ -7,6 +7,7 @@ import ./layout { Card, Layout }
 import ./people_screen
 import ./reset_screens
 import ./sign_in { SignInForm }
+import ./stretches_screen
 import ./terms_screen
 import ./week_screen
 

@@ -26,3 +26,9 @@ pub view StatusBadge(status: Status) {
 }
 
 pub fn open_seats(stretch: Stretch) -> Int { max(0, stretch.offer.needed - stretch.team_size) }
+
+// How many interpreters could be released with the stretch still covered.
+pub fn spare_count(stretch: Stretch) -> Int {
+  if not stretch.is_covered { return 0 }
+  Set.of(stretch.booked.map(booked => booked.id)).size - stretch.offer.needed
+}

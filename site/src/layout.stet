@@ -40,6 +40,21 @@ pub view Shell(children: view()) in Layout {
       <a class="brand" href="/"><Icon name={icons.hand}/>"Working Week"</a>
       <nav>
         <NavLink to="/" section="" icon={icons.calendar_days} label="Week"/>
+        match @me.role {
+          :owner => <NavLink
+            to="/stretches"
+            section="stretches"
+            icon={icons.circle_check}
+            label="Cover"
+          />
+          :interpreter => <NavLink
+            to="/stretches"
+            section="stretches"
+            icon={icons.briefcase}
+            label="Your work"
+          />
+          else => {}
+        }
         <NavLink to="/terms" section="terms" icon={icons.scale} label="Terms"/>
         if @me.role is :owner {
           <NavLink to="/people" section="people" icon={icons.users} label="People"/>

@@ -58,6 +58,7 @@
 .stretch.half { --tone: var(--warning-mark) }
 .stretch.open { --tone: var(--destructive) }
 .stretch.open::after { border-style: dashed }
+.stretch:hover::after { border-width: 2.5px }
 .stretch.mine { box-shadow: 0 0 0 3px var(--primary) }
 
 .meetings { position: relative; flex: 1; min-width: 0 }

@@ -3,12 +3,12 @@
 import locale
 import ../../share/spans { Span }
 import ../../share/terms { Currency }
-import ../../src/agenda { ShownDay, ShownMeeting, Stretch }
+import ../../src/agenda { Offer, ShownDay, ShownMeeting, Stretch }
 import ../../src/setup { Setup }
 import ./cover_status { status_of, StatusIcon }
 import ./wording { clock, day_and_hours, hours, money }
 
-pub view WeekGrid(days: List<ShownDay>, setup: Setup) {
+pub view WeekGrid(days: List<ShownDay>, setup: Setup, on.open: Offer) {
   live shown = hours_around(days.flat_map(day => day.stretches).map(it => it.offer.span))
 
   <div class="week-grid" style.--for={@shown.minutes()}>
@@ -16,7 +16,7 @@ pub view WeekGrid(days: List<ShownDay>, setup: Setup) {
       for minute in @shown.start..@shown.end by 60 { <span>{clock(minute)}</span> }
     </div>
     for day in days if day.date.weekday() <= 5 or not day.stretches.is_empty() {
-      <DayColumn day={day} shown={@shown} setup={setup}/>
+      <DayColumn day={day} shown={@shown} setup={setup} on.open={on.open(value)}/>
     }
   </div>
 }
@@ -28,7 +28,7 @@ pub fn hours_around(spans: [Span]) -> Span {
   Span { start: start / 60 * 60, end: end.ceil_div(60) * 60 }
 }
 
-view DayColumn(day: ShownDay, shown: Span, setup: Setup) {
+view DayColumn(day: ShownDay, shown: Span, setup: Setup, on.open: Offer) {
   live currency = setup.profile.currency
 
   <section
@@ -46,22 +46,28 @@ view DayColumn(day: ShownDay, shown: Span, setup: Setup) {
     <div class="track">
       if day.stretches.is_empty() { <p class="muted narrow-only">"No meetings"</p> }
       for stretch in day.stretches key stretch.offer.span.start {
-        <StretchBlock stretch={stretch} origin={shown.start} currency={@currency}/>
+        <StretchBlock
+          stretch={stretch}
+          origin={shown.start}
+          currency={@currency}
+          on.click={on.open(stretch.offer)}
+        />
       }
     </div>
   </section>
 }
 
-view StretchBlock(stretch: Stretch, origin: Int, currency: Currency) {
+view StretchBlock(stretch: Stretch, origin: Int, currency: Currency, ...button) {
   live span = stretch.offer.span
   live status = status_of(stretch)
 
-  <div
-    class="stretch {@status.name}"
+  <button
+    class="plain stretch {@status.name}"
     class.mine={stretch.my_share is not :nothing}
     style.--from={@span.start - origin}
     style.--for={@span.minutes()}
     aria-label="{day_and_hours(stretch.offer.date, @span)}: {@status.label}"
+    ...
   >
     <span class="meetings">
       for meeting in stretch.meetings key meeting.span.start {
@@ -72,7 +78,7 @@ view StretchBlock(stretch: Stretch, origin: Int, currency: Currency) {
       <b><StatusIcon status={@status}/>"{stretch.team_size}/{stretch.offer.needed}"</b>
       <small>{money(stretch.cost, currency)}</small>
     </span>
-  </div>
+  </button>
 }
 
 view MeetingBlock(meeting: ShownMeeting, origin: Int) {

@@ -2,13 +2,15 @@
 import icons { Icon }
 import locale
 import time { Date }
+import widgets/dialog
 import ../../share/terms { Currency }
 import ../../src/account
-import ../../src/agenda { Stretch }
+import ../../src/agenda { Offer, Stretch }
 import ../../src/roles { Role }
 import ../../src/setup
 import ./cover_status { open_seats, Status, StatusBadge }
 import ./layout { Shell }
+import ./stretch_card { StretchCard }
 import ./week_grid { WeekGrid }
 import ./wording { money }
 
@@ -17,6 +19,7 @@ view WeekScreen(date: Date? = none) at "/" in Shell {
   live setup = await Server.setup.current()
   live days = await Server.agenda.week(date)
   live stretches = @days.flat_map(day => day.stretches)
+  var opened: Offer? = none
   live monday = @days[0].date
   live heading = if @me.role is :owner { "Your week" } else { "{@setup.profile.name}'s week" }
 
@@ -43,13 +46,30 @@ view WeekScreen(date: Date? = none) at "/" in Shell {
     } else {
       <CoverTotals stretches={@stretches} role={@me.role} currency={@setup.profile.currency}/>
     }
-    <WeekGrid days={@days} setup={@setup}/>
+    <WeekGrid days={@days} setup={@setup} on.open={@opened = value}/>
     <p class="row legend">
       for status in Status.all { <StatusBadge status={status}/> }
       <small class="muted">"1/2 means that one of two interpreters spans the whole stretch."</small>
     </p>
   </main>
+  if @opened is some(offer) {
+    <dialog.Sheet side={:right} aria-label="Stretch" on.close={@opened = none}>
+      <div class="stack">
+        <button class="ghost icon end" aria-label="Close" on.click={@opened = none}>
+          <Icon name={icons.x}/>
+        </button>
+        if @stretches.first_where(stretch => is_same(stretch.offer, offer)) is some(stretch) {
+          <StretchCard stretch={stretch} role={@me.role} currency={@setup.profile.currency}/>
+        } else {
+          <p class="empty">"This stretch's meetings have been moved or canceled."</p>
+        }
+      </div>
+    </dialog.Sheet>
+  }
 }
+
+// A stretch stays open while it grows or shrinks.
+fn is_same(a: Offer, b: Offer) -> Bool { a.date == b.date and a.span.overlaps(b.span) }
 
 fn zone_label(zone: Text?) -> Text {
   (region, city) = (zone else "UTC").cut_last('/')

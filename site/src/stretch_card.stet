@@ -1,0 +1,157 @@
+// All that someone may see of one stretch, with the buttons to claim it and give it up.
+import avatar { Avatar }
+import calls
+import icons { Icon }
+import widgets/dialog
+import widgets/toasts
+import ../../share/terms { Currency }
+import ../../src/agenda { Booked, Offer, ShownMeeting, Stretch, Venue }
+import ../../src/bookings
+import ../../src/roles { Role }
+import ./cover_status { open_seats, spare_count, status_of, StatusBadge }
+import ./wording { day_and_hours, day_name, hours, length, money }
+
+pub view StretchCard(stretch: Stretch, role: Role, currency: Currency, ...article) {
+  live offer = stretch.offer
+
+  <article class="stretch-card" ...>
+    <header>
+      <div>
+        <p class="muted">{day_name(@offer.date)}</p>
+        <h2>{hours(@offer.span)}</h2>
+      </div>
+      <StatusBadge status={status_of(stretch)}/>
+    </header>
+    <p class="facts">{facts(@offer).join(" · ")}</p>
+    <ul class="meetings">
+      for meeting in stretch.meetings key meeting.span.start { <MeetingRow meeting={meeting}/> }
+    </ul>
+    <Team stretch={stretch} may_release={role is :owner and stretch.progress is not :over}/>
+    <footer>
+      <p class="price">
+        if role is :interpreter {
+          <b>{money(@offer.fee, currency)}</b>
+          <small>"Your fee, for {length(stretch.billed_minutes)}"</small>
+        } else {
+          <b>{money(stretch.cost, currency)}</b>
+          <small>"{@offer.needed} × {length(stretch.billed_minutes)} billed"</small>
+        }
+      </p>
+      if role is :interpreter { <ClaimButtons stretch={stretch}/> }
+    </footer>
+  </article>
+}
+
+fn facts(offer: Offer) -> List<Text> {
+  var found: List<Text> = [length(offer.span.minutes())]
+  found.push(if offer.needed == 2 { "Needs a pair" } else { "One interpreter" })
+  if offer.venue is some(venue) { found.push(venue_label(venue)) }
+  found
+}
+
+table venue_label(venue: Venue) -> Str {
+  :on_site => "On site"
+  :remote  => "Remote"
+  :mixed   => "On site and remote"
+}
+
+view MeetingRow(meeting: ShownMeeting) {
+  <li>
+    if meeting.about is some(about) {
+      <b>{about.title}</b>
+      <small>"{hours(meeting.span)} · {about.organizer}"</small>
+      if not about.place.is_blank() {
+        <small class="place">
+          <Icon name={if about.format is :remote { icons.video } else { icons.map_pin }}/>
+          {about.place}
+        </small>
+      }
+      if not about.notes.is_blank() { <p class="notes">{about.notes}</p> }
+    } else {
+      <b class="muted">"Busy"</b>
+      <small>{hours(meeting.span)}</small>
+    }
+  </li>
+}
+
+view Team(stretch: Stretch, may_release: Bool) {
+  <ul class="team">
+    for booked in stretch.booked key (booked.id, booked.span.start) {
+      <BookedRow booked={booked} offer={stretch.offer} may_release={may_release}/>
+    }
+    if open_seats(stretch) > 0 {
+      <li class="muted">
+        <Icon name={icons.user_round_plus}/>
+        "{open_seats(stretch).with_noun("seat", "seats")} open"
+      </li>
+    }
+  </ul>
+  if may_release and spare_count(stretch) > 0 {
+    <p class="alert warning">
+      "More interpreters are booked than this needs. Release {spare_count(stretch)}, so that nobody comes for nothing."
+    </p>
+  }
+}
+
+view BookedRow(booked: Booked, offer: Offer, may_release: Bool) {
+  live decision = calls.deciding_on(offer)
+
+  <li>
+    <Avatar name={booked.name}/>
+    <span>
+      <b>{booked.name}</b>
+      if not booked.spans_all {
+        <small class="warning">"Only booked for {hours(booked.span)}"</small>
+      }
+    </span>
+    if may_release {
+      <button
+        class="ghost small end"
+        aria-label="Release {booked.name}"
+        on.click={
+          question = "Release {booked.name} from {day_and_hours(offer.date, offer.span)}?"
+          if await dialog.confirm(question, accept: "Release", is_destructive: true) {
+            await Server.bookings.release(@decision.seen, booked.id)
+          }
+        }
+      >
+        "Release"
+      </button>
+    }
+  </li>
+}
+
+view ClaimButtons(stretch: Stretch) {
+  live decision = calls.deciding_on(stretch.offer)
+  live name = day_and_hours(stretch.offer.date, stretch.offer.span)
+
+  if stretch.my_share is not :nothing and stretch.progress is not :over {
+    <button
+      aria-label="Withdraw from {@name}"
+      on.click={
+        if await dialog.confirm(
+          "Withdraw from {@name}?",
+          accept: "Withdraw",
+          is_destructive: true,
+        ) {
+          await Server.bookings.withdraw(@decision.seen)
+        }
+      }
+    >
+      "Withdraw"
+    </button>
+  }
+  if stretch.may_claim {
+    <button
+      class="primary"
+      aria-label="Claim {@name}"
+      on.click={
+        booked = "You're booked for {@name}."
+        await Server.bookings.claim_stretch(@decision.seen)
+        toasts.show(booked, kind: :success)
+      }
+    >
+      if stretch.my_share is :part { "Claim all of it" } else { "Claim" }
+    </button>
+  }
+}
