@@ -78,7 +78,9 @@ pub fn stretches_on(db: State, viewer: Viewer, date: Date, now: WallTime) -> Lis
     team_size: cover.team(day.bookings, span).size,
     is_covered: cover.is_covered(day.bookings, span, terms),
     progress: now.progress(date, span),
-    meetings: day.meetings_in(span).map(meeting => shown_meeting(db, viewer, day, meeting)),
+    meetings: day.meetings_in(span).map(
+      meeting => shown_meeting(db, viewer, day, meeting, now.has_reached(date, meeting.span.start))
+    ),
     booked: if viewer.may_see_team(day, span) { booked_for(db, day, span) } else { [] },
     my_share: share_of(viewer.id, day, span),
     may_claim: viewer.may_claim()
@@ -101,7 +103,13 @@ fn venue_of(meetings: [Meeting]) -> Venue {
   if meetings.all(meeting => meeting.format is :remote) { :remote } else { :mixed }
 }
 
-fn shown_meeting(db: State, viewer: Viewer, day: Day, meeting: Meeting) -> ShownMeeting {
+fn shown_meeting(
+  db: State,
+  viewer: Viewer,
+  day: Day,
+  meeting: Meeting,
+  has_begun: Bool,
+) -> ShownMeeting {
   about = access.details(viewer, day, meeting).map(details => About {
     id: meeting.id,
     title: details.title,
@@ -109,7 +117,7 @@ fn shown_meeting(db: State, viewer: Viewer, day: Day, meeting: Meeting) -> Shown
     format: meeting.format,
     place: details.place,
     notes: details.notes,
-    may_change: viewer.may_change(meeting),
+    may_change: viewer.may_change(meeting) and not has_begun,
   })
 
   ShownMeeting { span: meeting.span, about }

@@ -4,6 +4,7 @@ import calls { CallError }
 import site
 import ./account_screen
 import ./layout { Card, Layout }
+import ./meeting_screens
 import ./people_screen
 import ./reset_screens
 import ./sign_in { SignInForm }

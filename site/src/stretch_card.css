@@ -7,7 +7,8 @@ ul { display: grid; gap: 0.6rem; margin: 0; padding: 0; list-style: none }
 ul:empty { display: none }
 small { display: block }
 
-.meetings li { position: relative; padding-inline-start: 0.75rem; border-inline-start: 3px solid var(--border) }
+.meetings li { padding-inline-start: 0.75rem; border-inline-start: 3px solid var(--border) }
+.meetings .button { float: inline-end; margin-inline-start: 0.5rem }
 .place { display: flex; align-items: center; gap: 0.3rem }
 .notes { margin-top: 0.25rem; white-space: pre-wrap }
 

@@ -58,6 +58,11 @@ table venue_label(venue: Venue) -> Str {
 view MeetingRow(meeting: ShownMeeting) {
   <li>
     if meeting.about is some(about) {
+      if about.may_change {
+        <a class="button small" href="/meetings/{about.id}" aria-label="Change {about.title}">
+          "Change"
+        </a>
+      }
       <b>{about.title}</b>
       <small>"{hours(meeting.span)} · {about.organizer}"</small>
       if not about.place.is_blank() {

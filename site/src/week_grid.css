@@ -32,12 +32,15 @@
 }
 .past .track { background-color: color-mix(in oklab, var(--muted) 60%, transparent) }
 
-.stretch, .meeting {
+.stretch, .meeting, .slot {
   position: absolute;
   top: calc(var(--from) * var(--minute));
   height: calc(var(--for) * var(--minute));
   overflow: hidden;
 }
+
+.slot { --for: 30; inset-inline: 0.25rem; padding: 0.3rem 0.45rem; border-radius: 0.4rem; font-size: 0.78rem; text-decoration: none; opacity: 0 }
+.slot:hover { background: var(--selected); opacity: 1 }
 
 .stretch {
   display: flex;
@@ -84,7 +87,7 @@
 
 @media (width < 48rem) {
   .week-grid { display: grid }
-  .hours { display: none }
+  .hours, .slot { display: none }
   .day { border-inline-start: 0 }
   .day + .day { border-top: 1px solid var(--border) }
   .track { display: grid; gap: 0.6rem; height: auto; padding: 0 0.6rem 0.75rem; background: none }

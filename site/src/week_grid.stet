@@ -1,14 +1,16 @@
 // The week, drawn to scale. The style sheet places each block by the minutes in its `--from` and
 // `--for`, and on a phone it makes a list of them.
 import locale
+import time { Date }
 import ../../share/spans { Span }
 import ../../share/terms { Currency }
+import ../../share/wall_time { WallTime }
 import ../../src/agenda { Offer, ShownDay, ShownMeeting, Stretch }
 import ../../src/setup { Setup }
 import ./cover_status { status_of, StatusIcon }
-import ./wording { clock, day_and_hours, hours, money }
+import ./wording { clock, day_and_hours, day_name, hours, money }
 
-pub view WeekGrid(days: List<ShownDay>, setup: Setup, on.open: Offer) {
+pub view WeekGrid(days: List<ShownDay>, setup: Setup, may_add: Bool, on.open: Offer) {
   live shown = hours_around(days.flat_map(day => day.stretches).map(it => it.offer.span))
 
   <div class="week-grid" style.--for={@shown.minutes()}>
@@ -16,7 +18,7 @@ pub view WeekGrid(days: List<ShownDay>, setup: Setup, on.open: Offer) {
       for minute in @shown.start..@shown.end by 60 { <span>{clock(minute)}</span> }
     </div>
     for day in days if day.date.weekday() <= 5 or not day.stretches.is_empty() {
-      <DayColumn day={day} shown={@shown} setup={setup} on.open={on.open(value)}/>
+      <DayColumn day={day} shown={@shown} setup={setup} may_add={may_add} on.open={on.open(value)}/>
     }
   </div>
 }
@@ -28,7 +30,7 @@ pub fn hours_around(spans: [Span]) -> Span {
   Span { start: start / 60 * 60, end: end.ceil_div(60) * 60 }
 }
 
-view DayColumn(day: ShownDay, shown: Span, setup: Setup, on.open: Offer) {
+view DayColumn(day: ShownDay, shown: Span, setup: Setup, may_add: Bool, on.open: Offer) {
   live currency = setup.profile.currency
 
   <section
@@ -45,6 +47,9 @@ view DayColumn(day: ShownDay, shown: Span, setup: Setup, on.open: Offer) {
     </h2>
     <div class="track">
       if day.stretches.is_empty() { <p class="muted narrow-only">"No meetings"</p> }
+      if may_add {
+        <FreeSlots date={day.date} shown={shown} now={setup.now}/>
+      }
       for stretch in day.stretches key stretch.offer.span.start {
         <StretchBlock
           stretch={stretch}
@@ -55,6 +60,21 @@ view DayColumn(day: ShownDay, shown: Span, setup: Setup, on.open: Offer) {
       }
     </div>
   </section>
+}
+
+// These lie under the stretches. The Tab key skips them, since New meeting does the same job.
+view FreeSlots(date: Date, shown: Span, now: WallTime) {
+  for minute in shown.start..shown.end by 30 if not now.has_reached(date, minute) {
+    <a
+      class="slot"
+      href="/new-meeting?date={date}&start={minute}"
+      tabindex="-1"
+      aria-label="New meeting on {day_name(date)} at {clock(minute)}"
+      style.--from={minute - shown.start}
+    >
+      "+ {clock(minute)}"
+    </a>
+  }
 }
 
 view StretchBlock(stretch: Stretch, origin: Int, currency: Currency, ...button) {

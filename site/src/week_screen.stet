@@ -12,7 +12,7 @@ import ./cover_status { open_seats, Status, StatusBadge }
 import ./layout { Shell }
 import ./stretch_card { StretchCard }
 import ./week_grid { WeekGrid }
-import ./wording { money }
+import ./wording { money, zone_label }
 
 view WeekScreen(date: Date? = none) at "/" in Shell {
   live me = await Server.account.me()
@@ -20,6 +20,7 @@ view WeekScreen(date: Date? = none) at "/" in Shell {
   live days = await Server.agenda.week(date)
   live stretches = @days.flat_map(day => day.stretches)
   var opened: Offer? = none
+  live may_add = @me.role is not :interpreter
   live monday = @days[0].date
   live heading = if @me.role is :owner { "Your week" } else { "{@setup.profile.name}'s week" }
 
@@ -28,9 +29,14 @@ view WeekScreen(date: Date? = none) at "/" in Shell {
     <header>
       <hgroup>
         <h1>{@heading}</h1>
-        <p>"From {locale.date(@monday, :long)} · {zone_label(@setup.profile.zone)} time"</p>
+        <p>"From {locale.date(@monday, :long)} · {zone_label(@setup.profile.zone)}"</p>
       </hgroup>
       <WeekPicker monday={@monday}/>
+      if @may_add {
+        <a class="button primary" href="/new-meeting?date={@monday}">
+          <Icon name={icons.plus}/>"New meeting"
+        </a>
+      }
     </header>
     if @me.role is :owner and (@setup.profile.zone is none or not @setup.has_own_terms) {
       <p class="alert primary">
@@ -46,7 +52,7 @@ view WeekScreen(date: Date? = none) at "/" in Shell {
     } else {
       <CoverTotals stretches={@stretches} role={@me.role} currency={@setup.profile.currency}/>
     }
-    <WeekGrid days={@days} setup={@setup} on.open={@opened = value}/>
+    <WeekGrid days={@days} setup={@setup} may_add={@may_add} on.open={@opened = value}/>
     <p class="row legend">
       for status in Status.all { <StatusBadge status={status}/> }
       <small class="muted">"1/2 means that one of two interpreters spans the whole stretch."</small>
@@ -70,11 +76,6 @@ view WeekScreen(date: Date? = none) at "/" in Shell {
 
 // A stretch stays open while it grows or shrinks.
 fn is_same(a: Offer, b: Offer) -> Bool { a.date == b.date and a.span.overlaps(b.span) }
-
-fn zone_label(zone: Text?) -> Text {
-  (region, city) = (zone else "UTC").cut_last('/')
-  (city else region).replace("_", " ")
-}
 
 view WeekPicker(monday: Date) {
   <nav class="row week-picker" aria-label="Weeks">

@@ -32,3 +32,8 @@ pub fn day_name(date: Date) -> Text {
 }
 
 pub fn day_and_hours(date: Date, span: Span) -> Text { "{day_name(date)}, {hours(span)}" }
+
+pub fn zone_label(zone: Text?) -> Text {
+  (region, city) = (zone else "UTC").cut_last('/')
+  if city is some(name) { "{name.replace("_", " ")} time" } else { region }
+}

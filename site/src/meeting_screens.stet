@@ -1,0 +1,157 @@
+// The screens that add a meeting, and that change or cancel one.
+import calls
+import editing { Draft }
+import router
+import time { Date }
+import widgets/dialog
+import widgets/toasts
+import ../../share/spans { Minute }
+import ../../share/wall_time { clock_at, WallTime }
+import ../../src/meetings { OwnMeeting, Plan }
+import ../../src/setup
+import ./layout { Field, Shell }
+import ./wording { zone_label }
+
+view NewMeeting(date: Date? = none, start: Minute? = none) at "/new-meeting" in Shell {
+  live setup = await Server.setup.current()
+  var draft = Draft<Plan>.blank().preset((edit new) => {
+    soon = first_offer(@setup.now, date else @setup.now.date)
+    new.timing.date.set(soon.date)
+    new.timing.start.set(clock_at(start else soon.minute))
+    new.timing.minutes.set(30)
+  })
+
+  <title>"New meeting"</title>
+  <main class="flow">
+    <hgroup>
+      <h1>"New meeting"</h1>
+      <p>"Times are in {zone_label(@setup.profile.zone)}."</p>
+    </hgroup>
+    <form
+      class="planner"
+      edits={edit @draft}
+      key={1}
+      on.submit={
+        week = @draft.timing.date.value()
+        _ = await Server.meetings.add(form)
+        leave(week, "The meeting has been added.")
+      }
+    >
+      <PlanFields plan={edit @draft}/>
+      <footer>
+        <button type="button" on.click={leave(date, none)}>"Back"</button>
+        <button class="primary">"Add meeting"</button>
+      </footer>
+    </form>
+  </main>
+}
+
+// The time that the form starts with, which is the next whole hour in the office.
+fn first_offer(now: WallTime, date: Date) -> WallTime {
+  if date > now.date { return WallTime { date, minute: 10 * 60 } }
+  if now.minute >= 16 * 60 {
+    return WallTime { date: now.date.plus_days(1) else date, minute: 10 * 60 }
+  }
+
+  WallTime { date: now.date, minute: max(9, now.minute / 60 + 1) * 60 }
+}
+
+// Goes to the week that has this date in it.
+fn leave(date: Date?, message: Str?) {
+  if message is some(text) { toasts.show(text, kind: :success) }
+  if date is some(day) { router.push("/?date={day}") } else { router.push("/") }
+}
+
+view MeetingScreen(id: Text) at "/meetings/{id}" in Shell {
+  live setup = await Server.setup.current()
+  live page = await Server.meetings.one(id)
+
+  <title>"Change a meeting"</title>
+  <main class="flow">
+    <hgroup>
+      <h1>"Change a meeting"</h1>
+      <p>"Organized by {@page.organizer}. Times are in {zone_label(@setup.profile.zone)}."</p>
+    </hgroup>
+    if @page.has_begun {
+      <p class="alert">"This meeting has begun, so it can't be changed or canceled."</p>
+    } else {
+      <MeetingEditor meeting={@page.meeting}/>
+    }
+  </main>
+}
+
+view MeetingEditor(meeting: OwnMeeting) {
+  var draft = Draft.of(meeting.plan)
+  live decision = calls.deciding_on(meeting)
+
+  action cancel_meeting() {
+    skip if running
+
+    date = meeting.plan.timing.date
+    is_sure = await dialog.confirm(
+      "Cancel “{meeting.plan.title}”?",
+      detail: "Any interpreters are released from the time that's no longer needed.",
+      accept: "Cancel it",
+      decline: "Keep it",
+      is_destructive: true,
+    )
+
+    if not is_sure { return }
+    await Server.meetings.cancel(@decision.seen)
+    leave(date, "The meeting has been canceled.")
+  }
+
+  <form
+    class="planner"
+    edits={edit @draft}
+    key={meeting.id}
+    on.submit={
+      week = @draft.timing.date.value()
+      await Server.meetings.change(meeting.id, form)
+      leave(week, "The meeting has been saved.")
+    }
+  >
+    <PlanFields plan={edit @draft}/>
+    <footer>
+      <button type="button" class="ghost danger" on.click={cancel_meeting()}>
+        "Cancel meeting"
+      </button>
+      <button type="button" class="end" on.click={leave(meeting.plan.timing.date, none)}>
+        "Back"
+      </button>
+      <button class="primary">"Save"</button>
+    </footer>
+  </form>
+}
+
+view PlanFields(edit plan: Draft<Plan>) {
+  <div class="stack">
+    <Field label="Title" value={edit @plan.title} required autofocus autocomplete="off"/>
+    <div class="fields">
+      <Field label="Date" type="date" value={edit @plan.timing.date} required/>
+      <Field label="Start" type="time" value={edit @plan.timing.start} required/>
+      <Field label="Minutes" type="number" value={edit @plan.timing.minutes} required/>
+    </div>
+  </div>
+  <div class="stack">
+    <div class="fields">
+      <label>
+        "Format"
+        <select value={edit @plan.format}>
+          <option value="on_site">"On site"</option>
+          <option value="remote">"Remote"</option>
+        </select>
+      </label>
+      <Field label="Room or link" value={edit @plan.place} autocomplete="off"/>
+    </div>
+    <label>
+      "Notes for the interpreters"
+      <textarea
+        rows="3"
+        placeholder="The agenda, names and jargon"
+        value={edit @plan.notes}
+      ></textarea>
+    </label>
+    <small class="muted">"Other colleagues see only that this time is busy."</small>
+  </div>
+}

@@ -1,0 +1,95 @@
+import test_tabs { css }
+import server/scenarios { wait }
+import ./helpers
+import ./helpers { colleague, interpreter, monday, owner, saved, stretches_of, tuesday, wednesday }
+import ./main { play }
+
+with scenarios, test_tabs
+
+test "a colleague adds a meeting, changes it, and cancels it" {
+  play(() => {
+    tab = colleague("ann").open_tab("/")
+    tab.click("New meeting")
+    expect tab.value("Date") == "2027-03-01" and tab.value("Start") == "10:00"
+    tab.type("Title", "Retro")
+    tab.type("Date", "2027-03-09")
+    tab.type("Minutes", "45")
+    tab.type("Notes for the interpreters", "We'll say “CI” a lot.")
+    tab.click("Add meeting")
+    expect tab.address() == "/?date=2027-03-09"
+
+    tab.click("Tue, Mar 9, 10:00–10:45 AM: Not covered")
+    expect tab.is_visible("We'll say “CI” a lot.")
+    tab.click("Change Retro")
+    tab.type("Start", "14:00")
+    tab.click("Save")
+    tab.click("Tue, Mar 9, 2:00–2:45 PM: Not covered")
+    tab.click("Change Retro")
+    tab.click("Cancel meeting")
+    tab.click("Cancel it")
+    expect tab.address() == "/?date=2027-03-09" and tab.count(css(".stretch")) == 0
+  })
+}
+
+test "a click on a free time starts a meeting there, but not in the past or for an interpreter" {
+  play(() => {
+    tab = colleague("ann").open_tab("/")
+    expect not tab.is_visible("New meeting on Mon, Mar 1 at 9:00 AM")
+    tab.click("New meeting on Wed, Mar 3 at 1:30 PM")
+    expect tab.value("Date") == "2027-03-03" and tab.value("Start") == "13:30"
+
+    ivys = interpreter("ivy").open_tab("/")
+    expect ivys.count(css(".slot")) == 0 and not ivys.is_visible("New meeting")
+  })
+}
+
+test "a time that has just been taken is refused, and what was typed stays" {
+  play(() => {
+    tab = colleague("ann").open_tab("/new-meeting?date=2027-03-02&start=600")
+    tab.type("Title", "Retro")
+    _ = helpers.add(colleague("bo"), "Demo", tuesday, "10:15-11:00")
+    tab.click("Add meeting")
+    expect tab.has_text(css(".form-error"), "There's already a meeting at that time.")
+    expect tab.value("Title") == "Retro"
+  })
+}
+
+test "a meeting is added once, whatever the network does" {
+  play(() => {
+    ann = colleague("ann")
+    tab = ann.open_tab("/new-meeting?date=2027-03-03")
+    tab.type("Title", "Retro")
+    tab.set_network(each(:lost_request(1), :lost_reply(1), :repeat(5s)))
+    tab.click("Add meeting")
+    wait(45s)
+    expect stretches_of(ann, wednesday).size == 1 and tab.address() == "/?date=2027-03-03"
+  })
+}
+
+test "an organizer's new title doesn't undo the owner's move" {
+  play(() => {
+    (maya, ann) = (owner(), colleague("ann"))
+    id = helpers.add(ann, "Retro", tuesday, "10:00-11:00")
+    tab = ann.open_tab("/meetings/{id}")
+    tab.type("Title", "Review")
+    helpers.reschedule(maya, id, tuesday, "14:00-15:00")
+    tab.click("Save")
+    expect saved(ann, id).plan.title == "Retro"
+    tab.click("Save")
+    expect saved(ann, id).plan == helpers.plan("Review", tuesday, "14:00-15:00")
+  })
+}
+
+test "there's no form for someone else's meeting, or for one that has begun" {
+  play(() => {
+    ann = colleague("ann")
+    id = helpers.add(ann, "Retro", monday, "10:00-11:00")
+    expect colleague("bo").open_tab("/meetings/{id}").has_text(css("h1"), "isn't yours")
+    wait(1h)
+    tab = ann.open_tab("/meetings/{id}")
+    expect tab.has_text(css(".alert"), "has begun") and not tab.is_visible("Save")
+    tab.visit("/")
+    tab.click("Mon, Mar 1, 10:00–11:00 AM: Not covered")
+    expect not tab.is_visible("Change Retro")
+  })
+}
