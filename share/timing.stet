@@ -6,6 +6,9 @@ import ./wall_time { clock_at, minute_of }
 // The night is longer than any sufficient break, so no stretch runs from one day into the next.
 pub const working_hours = Span { start: 5 * 60, end: 23 * 60 }
 
+// Times are only suggested within these, and a drawing of a day shows at least these.
+pub const office_hours = Span { start: 9 * 60, end: 17 * 60 }
+
 pub type StartTime = TimeOfDay where it.second == 0 and it.ms == 0, "Leave out the seconds."
 pub type Length = Int where 5 <= it <= 1_080, "Enter from 5 to 1,080 minutes."
 

@@ -9,6 +9,7 @@ import ./meetings { Plan }
 import ./people { invited }
 import ./setup { move_to }
 import ./agenda
+import ./quotes
 
 // This fails if a user can see or change what's another's, or use what's only for the owner. It
 // finds each export by itself, and the list says what's meant to be shared.
@@ -21,6 +22,7 @@ test "each route keeps users apart" with scenarios {
     // Everyone sees when she's busy. A test below shows that they learn no more.
     :shared_reply("/_calls/agenda/week"),
     :shared_reply("/_calls/agenda/upcoming"),
+    :shared_reply("/_calls/quotes/propose"),
   ])
 }
 
@@ -54,6 +56,7 @@ test "nobody else can tell what Ann's meeting is about, or whether it's remote" 
     )
 
     _ = bo.post_call(Server.agenda.week(tuesday))
+    _ = bo.post_call(Server.quotes.propose(helpers.timing(tuesday, "09:30-10:00"), none))
     _ = bo.post_call(Server.meetings.add(lunch))
   })
 }
@@ -65,7 +68,8 @@ const not_for_the_waiting = """
 
 const not_for_interpreters = """
   /_calls/* except /_calls/account/* /_calls/reset/* /_calls/session /_calls/sign_out
-  /_calls/setup/current /_calls/agenda/* /_calls/bookings/claim_stretch /_calls/bookings/withdraw
+  /_calls/setup/current /_calls/agenda/* /_calls/quotes/*
+  /_calls/bookings/claim_stretch /_calls/bookings/withdraw
   """
 
 // This is called for each of two colleagues, on one server.

@@ -7,6 +7,7 @@ import ./agenda
 import ./bookings
 import ./meetings
 import ./people
+import ./quotes
 import ./reset
 import ./setup
 import ./state { database }
@@ -25,6 +26,7 @@ pub fn add(edit router: backend.Router) {
   bookings.add_routes(edit router)
   meetings.add_routes(edit router)
   people.add_routes(edit router)
+  quotes.add_routes(edit router)
   reset.add_routes(edit router)
   setup.add_routes(edit router)
   backend.add_sign_out(edit router, database)

@@ -6,6 +6,7 @@ import time { Date }
 import widgets/dialog
 import widgets/toasts
 import ../../share/spans { Minute }
+import ../../share/timing { office_hours }
 import ../../share/wall_time { clock_at, WallTime }
 import ../../src/meetings { OwnMeeting, Plan }
 import ../../src/setup
@@ -49,11 +50,12 @@ view NewMeeting(date: Date? = none, start: Minute? = none) at "/new-meeting" in 
 // The time that the form starts with, which is the next whole hour in the office.
 fn first_offer(now: WallTime, date: Date) -> WallTime {
   if date > now.date { return WallTime { date, minute: 10 * 60 } }
-  if now.minute >= 16 * 60 {
+  next_hour = (now.minute / 60 + 1) * 60
+  if next_hour >= office_hours.end {
     return WallTime { date: now.date.plus_days(1) else date, minute: 10 * 60 }
   }
 
-  WallTime { date: now.date, minute: max(9, now.minute / 60 + 1) * 60 }
+  WallTime { date: now.date, minute: max(office_hours.start, next_hour) }
 }
 
 // Goes to the week that has this date in it.

@@ -4,6 +4,7 @@ import locale
 import time { Date }
 import ../../share/spans { Span }
 import ../../share/terms { Currency }
+import ../../share/timing { office_hours }
 import ../../share/wall_time { WallTime }
 import ../../src/agenda { Offer, ShownDay, ShownMeeting, Stretch }
 import ../../src/setup { Setup }
@@ -25,7 +26,7 @@ pub view WeekGrid(days: List<ShownDay>, setup: Setup, may_add: Bool, on.open: Of
 
 // Office hours, widened to whole hours around anything that's outside them.
 pub fn hours_around(spans: [Span]) -> Span {
-  var start = 9 * 60, end = 17 * 60
+  var start = office_hours.start, end = office_hours.end
   for span in spans { (start, end) = (min(start, span.start), max(end, span.end)) }
   Span { start: start / 60 * 60, end: end.ceil_div(60) * 60 }
 }

@@ -1,0 +1,45 @@
+// What one more meeting would do to a day's interpreting.
+import ../share/spans { Span }
+import ../share/stretches { cost_of_day, group, interpreters_needed }
+import ../share/terms { Money, Terms }
+import ./cover
+import ./day { Day }
+
+// This is negative if the meeting joins stretches that each paid a minimum.
+pub fn extra_cost(others: [Span], span: Span, terms: Terms) -> Money {
+  cost_of_day(others + [span], terms) - cost_of_day(others, terms)
+}
+
+pub type Effect =
+  | stands_alone
+  | shares_a_fee    // It joins other meetings, and the day costs no more than without it.
+  | needs_a_second  // It joins meetings that one interpreter could have worked alone.
+  | lengthens       // It joins other meetings, and takes them past the time that's paid for.
+
+// `stretch` is the one that the meeting would be in, and `neighbors` how many others are in that.
+pub data Impact { effect: Effect, stretch: Span, needed: Int, neighbors: Int }
+
+pub fn impact(others: [Span], span: Span, terms: Terms) -> Impact {
+  stretch = group(others + [span], terms).first_where(it => it.contains(span))
+    else panic("every meeting is in a stretch")
+  needed = interpreters_needed(stretch, terms)
+  joined = group(others, terms).filter(it => stretch.contains(it))
+  effect: Effect = if joined.is_empty() {
+    :stands_alone
+  } else if joined.all(it => interpreters_needed(it, terms) < needed) {
+    :needs_a_second
+  } else if extra_cost(others, span, terms) <= 0 {
+    :shares_a_fee
+  } else {
+    :lengthens
+  }
+
+  Impact { effect, stretch, needed, neighbors: others.count(other => stretch.contains(other)) }
+}
+
+// How many of the other meetings are covered on this day as it is, and wouldn't be in `stretch`.
+pub fn cover_lost(day: Day, others: [Span], stretch: Span, terms: Terms) -> Int {
+  if cover.is_covered(day.bookings, stretch, terms) { return 0 }
+  covered = day.stretches(terms).filter(it => cover.is_covered(day.bookings, it, terms))
+  others.count(other => stretch.contains(other) and covered.any(it => it.contains(other)))
+}

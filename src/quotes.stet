@@ -1,0 +1,113 @@
+// The extra cost of a proposed time, and other times that would cost less. It's only advice, and
+// saving a meeting never asks for it.
+import time { Date }
+import server/backend { Now, User }
+import ../share/spans { Span }
+import ../share/terms { Money }
+import ../share/timing { office_hours, Timing }
+import ../share/wall_time { minute_of, WallTime }
+import ./access
+import ./cover
+import ./day { Meeting, Obstacle }
+import ./impact
+import ./impact { Impact }
+import ./state { State }
+
+// `is_covered` says that interpreters who are already booked would span it.
+pub data Quote {
+  date: Date,
+  span: Span,
+  extra_cost: Money,
+  impact: Impact,
+  is_covered: Bool,
+  cover_lost: Int,
+}
+
+pub type Answer = quoted(Quote) | refused(Text)
+
+// `busy` has the day's other meetings.
+pub data Proposal { answer: Answer, busy: List<Span>, alternatives: List<Quote> }
+
+// The saved meeting that's being moved. Its present time counts as free, and its cost as saved.
+data Moving { date: Date, meeting: Meeting }
+
+export query propose(
+  user: User,
+  db: State,
+  now: Now,
+  timing: Timing,
+  meeting_id: Text?,
+) -> Proposal {
+  viewer = access.viewer(user)
+  var moving: Moving? = none
+  if meeting_id is some(id) {
+    (date, meeting) = access.meeting_to_change(db, viewer, id)
+    moving = Moving { date, meeting }
+  }
+
+  wall_time = db.wall_time(now)
+  answer: Answer = match timing.span() {
+    some(span) => answer_for(db, wall_time, timing.date, span, moving)
+    none => :refused(Obstacle.out_of_hours.message())
+  }
+
+  Proposal {
+    alternatives: alternatives(db, wall_time, timing, moving)
+      .filter(other => is_better(other, answer)),
+    answer,
+    busy: db.day(timing.date).without(meeting_id else "").busy(),
+  }
+}
+
+fn answer_for(db: State, now: WallTime, date: Date, span: Span, moving: Moving?) -> Answer {
+  (day, terms) = (db.day(date), db.terms_on(date))
+  rest = day.without(moving?.meeting.id else "")
+  if rest.obstacle(date, span, now) is some(obstacle) { return :refused(obstacle.message()) }
+
+  others = rest.busy()
+  outcome = impact.impact(others, span, terms)
+  :quoted(Quote {
+    date,
+    span,
+    extra_cost: impact.extra_cost(others, span, terms) - present_cost(db, moving),
+    is_covered: cover.is_covered(day.bookings, outcome.stretch, terms),
+    cover_lost: impact.cover_lost(day, others, outcome.stretch, terms),
+    impact: outcome,
+  })
+}
+
+fn present_cost(db: State, moving: Moving?) -> Money {
+  Moving { date, meeting } = moving else return 0
+  impact.extra_cost(db.day(date).without(meeting.id).busy(), meeting.span, db.terms_on(date))
+}
+
+fn is_better(other: Quote, answer: Answer) -> Bool {
+  match answer {
+    :quoted(quote) => (other.extra_cost, other.cover_lost) < (quote.extra_cost, quote.cover_lost)
+    :refused(_) => true
+  }
+}
+
+// The best time on that day and on each weekday in the six days after it. The three cheapest of
+// those are returned, and the soonest wins a tie.
+fn alternatives(db: State, now: WallTime, timing: Timing, moving: Moving?) -> List<Quote> {
+  first = if timing.date < now.date { now.date } else { timing.date }
+  later =
+    first.through(first.plus_days(6) else first).filter(it => it == first or it.weekday() <= 5)
+  var best = later.filter_map(date => best_on(db, now, Timing { ..timing, date }, moving))
+  best.sort_by(quote => (quote.extra_cost, quote.cover_lost))
+  best.truncate(3)
+  best
+}
+
+// Of the cheapest times that day, this is the nearest to the one that was asked for.
+fn best_on(db: State, now: WallTime, timing: Timing, moving: Moving?) -> Quote? {
+  var quotes = List<Quote>()
+  for start in office_hours.start..=office_hours.end - timing.minutes by 5 {
+    span = Span { start, end: start + timing.minutes }
+    if answer_for(db, now, timing.date, span, moving) is :quoted(quote) { quotes.push(quote) }
+  }
+
+  wanted = minute_of(timing.start)
+  quotes.min_by(quote => (quote.extra_cost, quote.cover_lost, (quote.span.start - wanted).abs()))
+}
