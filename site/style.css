@@ -23,3 +23,12 @@ fieldset[name=code] { display: contents }
 .legend { --gap: 0.5rem }
 .week > .alert { max-width: none }
 .cards { display: grid; gap: 1rem; grid-template-columns: repeat(auto-fill, minmax(min(19rem, 100%), 1fr)) }
+
+/* A meeting's form has its quote at the side, or on a phone, just under the time. */
+.planner { display: grid; gap: 1.25rem 3rem; max-width: none; align-items: start }
+.planner > aside { padding: 1.25rem; border-radius: var(--radius); background: var(--muted) }
+@media (width >= 56rem) {
+  .planner { grid-template: auto auto 1fr / 1fr 1fr }
+  .planner > * { grid-column: 1 }
+  .planner > aside { grid-area: 1 / 2 / 4 }
+}

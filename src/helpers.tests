@@ -1,5 +1,6 @@
 // What the scenes share. A scene starts on Monday 2027-03-01, just after 09:00.
 import calls { Edit, Seen }
+import test_tabs { BrowserTab, css }
 import time { Date }
 import server/scenarios { TestClient }
 import ../share/spans { minute, span }
@@ -62,4 +63,10 @@ pub fn offer_at(viewer: TestClient, date: Date, start: Str) -> Offer {
 
 pub fn claim_at(claimant: TestClient, date: Date, start: Str) {
   claimant.send(Server.bookings.claim_stretch(Seen.of(offer_at(claimant, date, start))))
+}
+
+// Whether a block starts that many minutes into what holds it, and is that long.
+pub fn is_drawn_at(tab: BrowserTab, selector: Str, offset: Int, minutes: Int) -> Bool {
+  style = tab.attribute(css(selector), "style") else ""
+  style.contains("--from: {offset};") and style.contains("--for: {minutes};")
 }

@@ -1,8 +1,9 @@
 import test_tabs { css }
-import server/scenarios { wait }
+import server/scenarios { becomes_true, wait }
 import ./helpers
 import ./helpers { colleague, interpreter, monday, owner, saved, stretches_of, tuesday, wednesday }
 import ./main { play }
+import ./sample_week { sample_week }
 
 with scenarios, test_tabs
 
@@ -91,5 +92,53 @@ test "there's no form for someone else's meeting, or for one that has begun" {
     tab.visit("/")
     tab.click("Mon, Mar 1, 10:00–11:00 AM: Not covered")
     expect not tab.is_visible("Change Retro")
+  })
+}
+
+test "the form shows the extra cost of each time that's typed, and why" {
+  play(() => {
+    tab = sample_week().bo.open_tab("/new-meeting?date=2027-03-04&start=780")
+    expect tab.texts(css(".amount")) == ["$120 extra"] and tab.has_text(css(".reason"), "by itself")
+
+    tab.type("Start", "10:30")
+    expect tab.texts(css(".amount")) == ["No extra cost"]
+    expect tab.texts(css(".reason"))
+      == ["It joins 1 other meeting in one stretch, 10:00–11:00 AM (1 h), and shares the fee."]
+
+    tab.type("Start", "10:40")
+    expect tab.texts(css(".amount")) == ["$120 extra"]
+    expect tab.has_text(css(".reason"), "(1 h 10 min), which then needs a second interpreter")
+    expect tab.has_text(css(".alert"), "1 other meeting would lose cover")
+    expect helpers.is_drawn_at(tab, ".lane .together", 60, 70)
+    expect helpers.is_drawn_at(tab, ".lane .proposed", 100, 30)
+
+    // The dearer time can still be had.
+    tab.type("Title", "Demo")
+    tab.click("Add meeting")
+    expect tab.texts(css(".stats dd"))[3] == "$1,140"
+  })
+}
+
+test "a cheaper time can be chosen with one press, and a move shows its saving" {
+  play(() => {
+    cast = sample_week()
+    id = helpers.add(cast.bo, "Demo", wednesday, "16:00-16:30")
+    tab = cast.bo.open_tab("/meetings/{id}")
+    expect tab.texts(css(".amount")) == ["No extra cost"]
+    tab.click("Choose Wed, Mar 3, 2:30–3:00 PM")
+    expect tab.value("Start") == "14:30" and tab.texts(css(".amount")) == ["Saves $120"]
+    tab.click("Save")
+    expect tab.texts(css(".stats dd"))[3] == "$1,020"
+  })
+}
+
+test "the quote follows what others add, and says when a time can't be had" {
+  play(() => {
+    tab = colleague("ann").open_tab("/new-meeting?date=2027-03-02&start=600")
+    _ = helpers.add(colleague("bo"), "Demo", tuesday, "10:15-11:00")
+    expect becomes_true(15s, () => tab.is_visible("There's already a meeting at that time."))
+    expect tab.is_visible("Free times") and tab.count(css(".amount")) == 0
+    tab.type("Minutes", "")
+    expect tab.has_text(css("aside"), "Enter a date, a start and a length")
   })
 }

@@ -52,8 +52,8 @@ test "blocks are drawn to scale, and the grid widens for an early meeting or a w
     expect tab.count(css(".day")) == 5 and tab.count(css(".stretch")) == 0
     tab.click("Next week")
     expect tab.count(css(".day")) == 6 and tab.texts(css(".hours span"))[0] == "7:00 AM"
-    expect tab.attribute(css(".stretch"), "style") == "--from: 20; --for: 70;"
-    expect tab.attribute(css(".meeting:last-child"), "style") == "--from: 50; --for: 20;"
+    expect helpers.is_drawn_at(tab, ".stretch", 20, 70)
+    expect helpers.is_drawn_at(tab, ".meeting:last-child", 50, 20)
     expect tab.texts(css(".meeting small")) == ["7:20–8:00 AM", "8:10–8:30 AM"]
   })
 }

@@ -6,11 +6,13 @@ import time { Date }
 import widgets/dialog
 import widgets/toasts
 import ../../share/spans { Minute }
+import ../../share/terms { Currency }
 import ../../share/timing { office_hours }
 import ../../share/wall_time { clock_at, WallTime }
 import ../../src/meetings { OwnMeeting, Plan }
 import ../../src/setup
 import ./layout { Field, Shell }
+import ./quote_panel { QuotePanel }
 import ./wording { zone_label }
 
 view NewMeeting(date: Date? = none, start: Minute? = none) at "/new-meeting" in Shell {
@@ -38,7 +40,7 @@ view NewMeeting(date: Date? = none, start: Minute? = none) at "/new-meeting" in 
         leave(week, "The meeting has been added.")
       }
     >
-      <PlanFields plan={edit @draft}/>
+      <PlanFields plan={edit @draft} meeting_id={none} currency={@setup.profile.currency}/>
       <footer>
         <button type="button" on.click={leave(date, none)}>"Back"</button>
         <button class="primary">"Add meeting"</button>
@@ -77,12 +79,12 @@ view MeetingScreen(id: Text) at "/meetings/{id}" in Shell {
     if @page.has_begun {
       <p class="alert">"This meeting has begun, so it can't be changed or canceled."</p>
     } else {
-      <MeetingEditor meeting={@page.meeting}/>
+      <MeetingEditor meeting={@page.meeting} currency={@setup.profile.currency}/>
     }
   </main>
 }
 
-view MeetingEditor(meeting: OwnMeeting) {
+view MeetingEditor(meeting: OwnMeeting, currency: Currency) {
   var draft = Draft.of(meeting.plan)
   live decision = calls.deciding_on(meeting)
 
@@ -113,7 +115,7 @@ view MeetingEditor(meeting: OwnMeeting) {
       leave(week, "The meeting has been saved.")
     }
   >
-    <PlanFields plan={edit @draft}/>
+    <PlanFields plan={edit @draft} meeting_id={meeting.id} currency={currency}/>
     <footer>
       <button type="button" class="ghost danger" on.click={cancel_meeting()}>
         "Cancel meeting"
@@ -126,7 +128,7 @@ view MeetingEditor(meeting: OwnMeeting) {
   </form>
 }
 
-view PlanFields(edit plan: Draft<Plan>) {
+view PlanFields(edit plan: Draft<Plan>, meeting_id: Text?, currency: Currency) {
   <div class="stack">
     <Field label="Title" value={edit @plan.title} required autofocus autocomplete="off"/>
     <div class="fields">
@@ -135,6 +137,19 @@ view PlanFields(edit plan: Draft<Plan>) {
       <Field label="Minutes" type="number" value={edit @plan.timing.minutes} required/>
     </div>
   </div>
+  <aside class="stack" aria-label="Interpreting">
+    <h2>"Interpreting at this time"</h2>
+    if @plan.timing.value() is some(timing) {
+      <QuotePanel
+        timing={timing}
+        meeting_id={meeting_id}
+        currency={currency}
+        on.pick={@plan.timing.set(value)}
+      />
+    } else {
+      <p class="muted">"Enter a date, a start and a length to see what it would cost."</p>
+    }
+  </aside>
   <div class="stack">
     <div class="fields">
       <label>

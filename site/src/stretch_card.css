@@ -1,11 +1,13 @@
 .stretch-card { display: flex; flex-direction: column; gap: 0.85rem; min-width: 0; overflow-wrap: anywhere }
+.stretch-card :is(header, h2, p, ul) { margin: 0 }
 header { display: flex; flex-wrap: wrap; align-items: start; justify-content: space-between; gap: 0.5rem }
 h2 { font-size: 1.2rem }
-.facts { margin-top: -0.6rem; color: var(--muted-foreground) }
+.stretch-card .facts { margin-top: -0.7rem; color: var(--muted-foreground) }
 
 ul { display: grid; gap: 0.6rem; margin: 0; padding: 0; list-style: none }
 ul:empty { display: none }
 small { display: block }
+small:not(.warning) { color: var(--muted-foreground) }
 
 .meetings li { padding-inline-start: 0.75rem; border-inline-start: 3px solid var(--border) }
 .meetings .button { float: inline-end; margin-inline-start: 0.5rem }

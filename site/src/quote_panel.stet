@@ -1,0 +1,104 @@
+// What the time in a meeting's form would do to the interpreting. It follows what's typed.
+import calls
+import icons { Icon }
+import ../../share/spans { Span }
+import ../../share/terms { Currency, Money }
+import ../../share/timing { Timing }
+import ../../src/quotes { Answer, Quote }
+import ./day_strip { DayStrip }
+import ./wording { day_and_hours, hours, length, money }
+
+pub view QuotePanel(timing: Timing, meeting_id: Text?, currency: Currency, on.pick: Timing) {
+  live latest = Server.quotes.propose(timing, meeting_id)
+  live kept = calls.keep_previous(@latest)
+
+  <div class="stack quote" class.stale={@latest is none}>
+    if @kept.value is some(proposal) {
+      <div class="stack" role="status">
+        match proposal.answer {
+          :quoted(quote) => <Price quote={quote} busy={proposal.busy} currency={currency}/>
+          :refused(reason) => {
+            <p class="alert danger">{reason}</p>
+            <DayStrip busy={proposal.busy} proposed={timing.span()} stretch={none}/>
+          }
+        }
+      </div>
+      if not proposal.alternatives.is_empty() {
+        <h3>
+          if proposal.answer is :quoted(_) { "Better times" } else { "Free times" }
+        </h3>
+        <div class="alternatives">
+          for other in proposal.alternatives key other.date {
+            <Alternative
+              quote={other}
+              currency={currency}
+              on.click={on.pick(Timing.of(other.date, other.span))}
+            />
+          }
+        </div>
+      }
+    }
+    <small class="muted">
+      "Cost never blocks a meeting, so choose the time that the work needs."
+    </small>
+  </div>
+}
+
+fn heading(answer: Answer) -> Str {
+  match answer {
+    :quoted(quote) if quote.cover_lost > 0 => "Times that cost less, or keep the cover"
+    :quoted(_) => "Times that cost less"
+    :refused(_) => "Free times"
+  }
+}
+
+view Price(quote: Quote, busy: List<Span>, currency: Currency) {
+  <p class="amount" class.success={quote.extra_cost <= 0}>
+    {difference(quote.extra_cost, currency)}
+  </p>
+  <p class="reason">{reason(quote)}</p>
+  <DayStrip busy={busy} proposed={quote.span} stretch={quote.impact.stretch}/>
+  if quote.is_covered {
+    <p class="alert success">
+      <Icon name={icons.circle_check}/>"Interpreters are already booked for this time."
+    </p>
+  } else if quote.cover_lost > 0 {
+    <p class="alert warning">
+      <Icon name={icons.triangle_alert}/>
+      "{quote.cover_lost.with_noun("other meeting", "other meetings")} would lose cover, until interpreters claim the whole stretch."
+    </p>
+  }
+}
+
+fn difference(amount: Money, currency: Currency) -> Text {
+  if amount == 0 { return "No extra cost" }
+  if amount < 0 { "Saves {money(-amount, currency)}" } else { "{money(amount, currency)} extra" }
+}
+
+fn reason(quote: Quote) -> Text {
+  impact = quote.impact
+  stretch = "{hours(impact.stretch)} ({length(impact.stretch.minutes())})"
+  joins = "It joins {impact.neighbors.with_noun("other meeting", "other meetings")} in one stretch, {stretch}"
+  match impact.effect {
+    :stands_alone if impact.needed == 2 =>
+      "It's a stretch by itself, and is long enough to need two interpreters."
+    :stands_alone => "It's a stretch by itself, with its own fee for one interpreter."
+    :shares_a_fee => "{joins}, and shares the fee."
+    :needs_a_second => "{joins}, which then needs a second interpreter throughout."
+    :lengthens => "{joins}, which adds to the time that's paid for."
+  }
+}
+
+view Alternative(quote: Quote, currency: Currency, ...button) {
+  live name = day_and_hours(quote.date, quote.span)
+
+  <button type="button" aria-label="Choose {@name}" ...>
+    <span>
+      {@name}
+      if quote.cover_lost > 0 {
+        <small class="warning">"Interpreters would have to claim it again"</small>
+      }
+    </span>
+    <b class.success={quote.extra_cost <= 0}>{difference(quote.extra_cost, currency)}</b>
+  </button>
+}
