@@ -23,6 +23,7 @@ test "each route keeps users apart" with scenarios {
     :shared_reply("/_calls/agenda/week"),
     :shared_reply("/_calls/agenda/upcoming"),
     :shared_reply("/_calls/quotes/propose"),
+    :shared_input("/_calls/quotes/propose", "date"),
   ])
 }
 
@@ -64,11 +65,12 @@ test "nobody else can tell what Ann's meeting is about, or whether it's remote" 
 // Each lists what a role may use after `except`, so that a route that's added later is refused too.
 const not_for_the_waiting = """
   /_calls/* except /_calls/account/* /_calls/reset/* /_calls/session /_calls/sign_out
+  /_calls/updates/unread_count
   """
 
 const not_for_interpreters = """
   /_calls/* except /_calls/account/* /_calls/reset/* /_calls/session /_calls/sign_out
-  /_calls/setup/current /_calls/agenda/* /_calls/quotes/*
+  /_calls/setup/current /_calls/agenda/* /_calls/quotes/* /_calls/updates/*
   /_calls/bookings/claim_stretch /_calls/bookings/withdraw
   """
 
@@ -79,7 +81,8 @@ fn set_up_users(name: Str) -> Customer {
   expect signed_out.post("/_calls/sign_out", "").status() == 204
   (leaver, leaver_id) = invited("left-{name}", :colleague)
   date = if name == access_test.names[0] { tuesday } else { wednesday }
-  _ = helpers.add(colleague, "Review with {name}", date, "10:00-11:00")
+  id = helpers.add(colleague, "Review with {name}", date, "09:00-10:00")
+  helpers.reschedule(maya, id, date, "10:00-11:00")
   _ = helpers.add(leaver, "Farewell from {name}", date, "14:00-15:00")
   interpreter = helpers.interpreter("signer-{name}")
   helpers.claim_at(interpreter, date, "10:00")

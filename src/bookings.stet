@@ -6,6 +6,7 @@ import ./access { Viewer }
 import ./agenda
 import ./agenda { Offer }
 import ./cover { Booking }
+import ./day_changes
 import ./state { State }
 
 // Someone who is booked for part of a stretch claims it in the same way, and then has all of it.
@@ -19,7 +20,7 @@ export mutation claim_stretch(edit db: State, edit tx: Tx, seen: Seen<Offer>) {
 
   var claimed = day.without_bookings(viewer.id, span)
   claimed.bookings.push(Booking { interpreter: viewer.id, span })
-  db.put_day(date, claimed)
+  day_changes.save(edit db, edit tx, date, claimed)
 }
 
 export mutation withdraw(edit db: State, edit tx: Tx, seen: Seen<Offer>) {
@@ -58,7 +59,7 @@ fn take_off(edit db: State, edit tx: Tx, interpreter: Str, offer: Offer) {
     fail calls.invalid("That stretch is over, so its bookings stay as they were.")
   }
 
-  db.put_day(date, day.without_bookings(interpreter, span))
+  day_changes.save(edit db, edit tx, date, day.without_bookings(interpreter, span))
 }
 
 // Someone who can no longer work here mustn't make a stretch look covered.
@@ -67,6 +68,6 @@ pub fn release_all(edit db: State, edit tx: Tx, interpreter: Str) {
   for date in db.days.all().from(now.date).keys() {
     var day = db.day(date)
     day.bookings.retain(it => it.interpreter != interpreter or now.has_reached(date, it.span.end))
-    db.put_day(date, day)
+    day_changes.save(edit db, edit tx, date, day)
   }
 }

@@ -3,12 +3,16 @@ import calls { Edit, Seen }
 import time { Date }
 import server/backend { Now, Tx, User }
 import server/private_rows { Private }
+import ../share/news { News, Occasion }
+import ../share/spans { Span }
 import ../share/timing { Timing }
 import ./access
 import ./access { Viewer }
 import ./account
-import ./day { Day, Details, Format, Meeting, Notes, Obstacle, Place, Title }
+import ./day { Details, Format, Meeting, Notes, Obstacle, Place, Title }
+import ./day_changes
 import ./state { State }
+import ./updates
 
 // All that an organizer says about a meeting.
 pub data Plan {
@@ -39,23 +43,34 @@ export query one(user: User, db: State, now: Now, id: Text) -> MeetingPage {
 }
 
 export mutation add(edit db: State, edit tx: Tx, plan: Plan) -> Text {
-  viewer = access.organizer(tx)
-  id = tx.new_id()
-  date = plan.timing.date
-  db.put_day(date, with_meeting(db, tx, db.day(date), id, viewer.id, plan))
+  (viewer, id) = (access.organizer(tx), tx.new_id())
+  occasion = free_time(db, tx, id, plan.timing)
+  put_meeting(edit db, edit tx, occasion.date, plan.meeting(id, viewer.id, occasion.span))
+  announce(edit db, edit tx, viewer.id, :meeting_added(account.name_of(db, viewer.id), occasion))
   id
 }
 
 export mutation change(edit db: State, edit tx: Tx, id: Text, change: Edit<Plan>) -> Plan {
   viewer = access.writer(tx)
-  (old_date, meeting) = access.meeting_to_change(db, viewer, id)
-  plan = change.over(plan_of(db, viewer, old_date, meeting))
-  check_not_begun(db, tx, old_date, meeting)
+  (date, meeting) = access.meeting_to_change(db, viewer, id)
+  old_plan = plan_of(db, viewer, date, meeting)
+  plan = change.over(old_plan)
+  if plan == old_plan { return plan }
+  check_not_begun(db, tx, date, meeting)
 
-  date = plan.timing.date
-  new_day = with_meeting(db, tx, db.day(date).without(id), id, meeting.organizer(), plan)
-  if date != old_date { db.put_day(old_date, db.day(old_date).without(id)) }
-  db.put_day(date, new_day)
+  // Within a day it's moved in one step, so that its interpreters keep the time that it still has.
+  (was, occasion) = (Occasion { date, span: meeting.span }, free_time(db, tx, id, plan.timing))
+  if occasion.date != date { remove_meeting(edit db, edit tx, date, id) }
+  put_meeting(edit db, edit tx, occasion.date, plan.meeting(id, meeting.organizer(), occasion.span))
+
+  name = account.name_of(db, viewer.id)
+  news: News = if occasion == was {
+    :meeting_edited(name, was)
+  } else {
+    :meeting_moved(name, was, occasion)
+  }
+
+  announce(edit db, edit tx, meeting.organizer(), news)
   plan
 }
 
@@ -64,7 +79,11 @@ export mutation cancel(edit db: State, edit tx: Tx, seen: Seen<OwnMeeting>) {
   (date, meeting) = access.meeting_to_change(db, viewer, id)
   seen.check_unchanged(OwnMeeting { id, plan: plan_of(db, viewer, date, meeting) })
   check_not_begun(db, tx, date, meeting)
-  db.put_day(date, db.day(date).without(id))
+  remove_meeting(edit db, edit tx, date, id)
+
+  news =
+    News.meeting_canceled(account.name_of(db, viewer.id), Occasion { date, span: meeting.span })
+  announce(edit db, edit tx, meeting.organizer(), news)
 }
 
 fn check_not_begun(db: State, tx: Tx, date: Date, meeting: Meeting) {
@@ -73,15 +92,33 @@ fn check_not_begun(db: State, tx: Tx, date: Date, meeting: Meeting) {
   }
 }
 
-// Returns the day with one more meeting, or refuses the time.
-fn with_meeting(db: State, tx: Tx, day: Day, id: Str, organizer: Str, plan: Plan) -> Day {
-  span = plan.timing.span() else fail calls.invalid(Obstacle.out_of_hours.message())
-  if day.obstacle(plan.timing.date, span, db.wall_time(tx.now)) is some(obstacle) {
+// Refuses a time that the meeting with this id can't have.
+fn free_time(db: State, tx: Tx, id: Str, timing: Timing) -> Occasion {
+  date = timing.date
+  span = timing.span() else fail calls.invalid(Obstacle.out_of_hours.message())
+  if db.day(date).without(id).obstacle(date, span, db.wall_time(tx.now)) is some(obstacle) {
     fail calls.invalid(obstacle.message())
   }
 
-  details = Private(organizer, Details { title: plan.title, place: plan.place, notes: plan.notes })
-  var fuller = copy day
-  fuller.meetings.push(Meeting { id, span, format: plan.format, details })
-  fuller
+  Occasion { date, span }
+}
+
+fn Plan.meeting(self, id: Str, organizer: Str, span: Span) -> Meeting {
+  details = Details { title: @title, place: @place, notes: @notes }
+  Meeting { id, span, format: @format, details: Private(organizer, details) }
+}
+
+fn put_meeting(edit db: State, edit tx: Tx, date: Date, meeting: Meeting) {
+  var day = db.day(date).without(meeting.id)
+  day.meetings.push(meeting)
+  day_changes.save(edit db, edit tx, date, day)
+}
+
+fn remove_meeting(edit db: State, edit tx: Tx, date: Date, id: Str) {
+  day_changes.save(edit db, edit tx, date, db.day(date).without(id))
+}
+
+fn announce(edit db: State, edit tx: Tx, organizer: Str, news: News) {
+  updates.tell_owner(edit db, edit tx, news)
+  if organizer != db.owner_id { updates.tell(edit db, edit tx, organizer, news) }
 }

@@ -7,7 +7,9 @@ import ../share/wall_time { WallTime }
 import ./access
 import ./account
 import ./account { UserName }
+import ./day_changes
 import ./state { State }
+import ./updates
 
 // The calendar goes by UTC until it has a `zone`.
 pub data Profile { name: UserName, zone: Text?, currency: Currency }
@@ -64,9 +66,18 @@ export mutation set_terms(_: Staff, edit db: State, edit tx: Tx, change: Edit<Te
 // Makes these the terms for today and every later day.
 fn apply_terms(edit db: State, edit tx: Tx, terms: Terms) {
   today = db.wall_time(tx.now).date
+  old_terms = db.terms_on(today)
   for date in db.terms.all().after(today).keys() { db.terms.remove(date) }
   db.terms.put(today, terms)
+  if terms == old_terms { return }
 
-  // Saving a day again fits its bookings to the stretches that these terms give it.
-  for date in db.days.all().from(today).keys() { db.put_day(date, db.day(date)) }
+  // Saving a day again fits its bookings to the stretches that it now has.
+  var booked = Set<Text>()
+  for date in db.days.all().from(today).keys() {
+    day = db.day(date)
+    for booking in day.bookings { booked.add(booking.interpreter) }
+    day_changes.save(edit db, edit tx, date, day, old_terms: old_terms)
+  }
+
+  for interpreter in booked { updates.tell(edit db, edit tx, interpreter, :new_terms) }
 }

@@ -5,6 +5,7 @@ import tzdata
 import server/members
 import server/saved_state
 import server/store
+import ../share/news { News }
 import ../share/terms { Currency, Terms, usual_terms }
 import ../share/wall_time { minute_of, WallTime }
 import ./cover
@@ -27,7 +28,10 @@ pub type State {
   pub terms: store.Table<Date, Terms> = store.Table(),
 
   pub days: store.Table<Date, Day, store.InMemory, DayIndexes> = store.Table(),
+  pub updates: store.Table<(Text, Text), Update> = store.Table(),  // by person and id
 }
+
+pub data Update { news: News, at: Moment, is_read: Bool = false }
 
 pub data DayIndexes { meeting: store.Index<Text> }
 
@@ -54,7 +58,7 @@ pub State is saved_state.Stored {
   // This runs after every change, whichever mutation, job or sign-up made it. If a rule is broken,
   // nothing is saved.
   fn rules(before: State, after: State, edit tx: saved_state.Tx) {
-    State { owner_id, zone, currency, names, terms, days } = after
+    State { owner_id, zone, currency, names, terms, days, updates: _ } = after
     is_owner = tx.role >= Role.owner.rank()
 
     keeps_owner = before.owner_id.is_empty() or owner_id == before.owner_id

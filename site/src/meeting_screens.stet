@@ -9,11 +9,11 @@ import ../../share/spans { Minute }
 import ../../share/terms { Currency }
 import ../../share/timing { office_hours }
 import ../../share/wall_time { clock_at, WallTime }
+import ../../share/wording { zone_label }
 import ../../src/meetings { OwnMeeting, Plan }
 import ../../src/setup
 import ./layout { Field, Shell }
 import ./quote_panel { QuotePanel }
-import ./wording { zone_label }
 
 view NewMeeting(date: Date? = none, start: Minute? = none) at "/new-meeting" in Shell {
   live setup = await Server.setup.current()

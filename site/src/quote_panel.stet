@@ -4,9 +4,9 @@ import icons { Icon }
 import ../../share/spans { Span }
 import ../../share/terms { Currency, Money }
 import ../../share/timing { Timing }
+import ../../share/wording { day_and_hours, hours, length, money }
 import ../../src/quotes { Answer, Quote }
 import ./day_strip { DayStrip }
-import ./wording { day_and_hours, hours, length, money }
 
 pub view QuotePanel(timing: Timing, meeting_id: Text?, currency: Currency, on.pick: Timing) {
   live latest = Server.quotes.propose(timing, meeting_id)

@@ -5,11 +5,11 @@ import icons { Icon }
 import widgets/dialog
 import widgets/toasts
 import ../../share/terms { Currency }
+import ../../share/wording { day_and_hours, day_name, hours, length, money }
 import ../../src/agenda { Booked, Offer, ShownMeeting, Stretch, Venue }
 import ../../src/bookings
 import ../../src/roles { Role }
 import ./cover_status { open_seats, spare_count, status_of, StatusBadge }
-import ./wording { day_and_hours, day_name, hours, length, money }
 
 pub view StretchCard(stretch: Stretch, role: Role, currency: Currency, ...article) {
   live offer = stretch.offer

@@ -6,10 +6,10 @@ import text_search
 import widgets/combobox
 import widgets/toasts
 import ../../share/terms { Currency, Terms }
+import ../../share/wording { length, money }
 import ../../src/account
 import ../../src/setup { Profile }
 import ./layout { Field, Shell }
-import ./wording { length, money }
 
 view TermsScreen() at "/terms" in Shell {
   live me = await Server.account.me()

@@ -6,10 +6,10 @@ import ../../share/spans { Span }
 import ../../share/terms { Currency }
 import ../../share/timing { office_hours }
 import ../../share/wall_time { WallTime }
+import ../../share/wording { clock, day_and_hours, day_name, hours, money }
 import ../../src/agenda { Offer, ShownDay, ShownMeeting, Stretch }
 import ../../src/setup { Setup }
 import ./cover_status { status_of, StatusIcon }
-import ./wording { clock, day_and_hours, day_name, hours, money }
 
 pub view WeekGrid(days: List<ShownDay>, setup: Setup, may_add: Bool, on.open: Offer) {
   live shown = hours_around(days.flat_map(day => day.stretches).map(it => it.offer.span))

@@ -4,6 +4,7 @@ import locale
 import time { Date }
 import widgets/dialog
 import ../../share/terms { Currency }
+import ../../share/wording { money, zone_label }
 import ../../src/account
 import ../../src/agenda { Offer, Stretch }
 import ../../src/roles { Role }
@@ -12,7 +13,6 @@ import ./cover_status { open_seats, Status, StatusBadge }
 import ./layout { Shell }
 import ./stretch_card { StretchCard }
 import ./week_grid { WeekGrid }
-import ./wording { money, zone_label }
 
 view WeekScreen(date: Date? = none) at "/" in Shell {
   live me = await Server.account.me()

@@ -1,9 +1,9 @@
-// How dates, times and sums of money are written on every screen.
+// How dates, times and sums of money are written on every screen, and in mail.
 import locale
 import time { Date }
-import ../../share/spans { Minute, Span }
-import ../../share/terms { Currency, Money }
-import ../../share/wall_time { clock_at }
+import ./spans { Minute, Span }
+import ./terms { Currency, Money }
+import ./wall_time { clock_at }
 
 // A whole amount has no decimals, so that it fits in a narrow column.
 pub fn money(amount: Money, currency: Currency) -> Text {

@@ -1,0 +1,69 @@
+// What someone is told when another person's change affects them. It has times and names, and never
+// what a meeting is about.
+import json { Json }
+import locale
+import time { Date }
+import ./spans { Span }
+import ./wording { day_and_hours, hours }
+
+pub data Occasion { date: Date, span: Span }
+
+pub type News =
+  | booking_canceled(Occasion)
+  | booking_released(Occasion)
+  | booking_shortened(was: Occasion, left: List<Span>)
+  | booking_outgrown(was: Occasion, stretch: Span)
+  | booking_altered(Occasion)
+  | cover_lost(Occasion)
+  | meeting_added(name: Text, occasion: Occasion)
+  | meeting_moved(name: Text, was: Occasion, occasion: Occasion)
+  | meeting_edited(name: Text, occasion: Occasion)
+  | meeting_canceled(name: Text, occasion: Occasion)
+  | new_terms
+
+pub News is Json
+pub Occasion is Json
+
+pub fn News.headline(self) -> Text {
+  match self {
+    :booking_canceled(_) => "Your booking is canceled"
+    :booking_released(_) => "You've been released from a booking"
+    :booking_shortened(_, _) => "Your booking is shorter"
+    :booking_outgrown(_, _) => "Your stretch needs claiming again"
+    :booking_altered(_) => "A meeting in your booking has changed"
+    :cover_lost(_) => "A stretch has lost its cover"
+    :meeting_added(name, _) => "{name} added a meeting"
+    :meeting_moved(name, _, _) => "{name} moved a meeting"
+    :meeting_edited(name, _) => "{name} changed a meeting's details"
+    :meeting_canceled(name, _) => "{name} canceled a meeting"
+    :new_terms => "The terms have changed"
+  }
+}
+
+pub fn News.detail(self) -> Text {
+  match self {
+    :booking_canceled(was) | :booking_released(was) => "You're no longer booked for {was.text()}."
+    :booking_shortened(was, left) => "{was.text()} is now just {locale.list(left.map(hours))}."
+    :booking_outgrown(was, stretch) =>
+      "You agreed to {was.text()}. The stretch is now {hours(stretch)}."
+    :booking_altered(it) => "You're still booked for {it.text()}. Please check the details."
+    :cover_lost(it) => "{it.text()} needs interpreters who span all of it."
+    :meeting_added(_, it) | :meeting_edited(_, it) => "It's on {it.text()}."
+    :meeting_moved(_, was, it) => "It was on {was.text()}, and is now on {it.text()}."
+    :meeting_canceled(_, was) => "It was on {was.text()}."
+    :new_terms => "They apply to the stretches that you've claimed. Please check your fees."
+  }
+}
+
+// The day to look at, if it's about one.
+pub fn News.date(self) -> Date? {
+  match self {
+    :booking_canceled(it) | :booking_released(it) | :booking_altered(it) | :cover_lost(it) =>
+      it.date
+    :booking_shortened(it, _) | :booking_outgrown(it, _) | :meeting_moved(_, _, it) => it.date
+    :meeting_added(_, it) | :meeting_edited(_, it) | :meeting_canceled(_, it) => it.date
+    :new_terms => none
+  }
+}
+
+fn Occasion.text(self) -> Text { day_and_hours(@date, @span) }

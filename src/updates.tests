@@ -1,0 +1,109 @@
+import calls { Edit, Seen }
+import messages
+import server/saved_state
+import server/scenarios { TestClient }
+import ../share/terms { Terms, usual_terms }
+import ./helpers
+import ./helpers {
+  claim_at, colleague, interpreter, offer_at, owner, reschedule, tuesday, wednesday,
+}
+import ./main { play }
+import ./meetings { Plan }
+import ./people { invited }
+import ./setup { change_terms }
+import ./bookings
+
+with scenarios
+
+// Returns what's unread, oldest first, and marks it as read.
+fn read_news(person: TestClient) -> List<Text> {
+  unread = person.send(Server.updates.list()).filter(update => not update.is_read).reversed()
+  person.send(Server.updates.mark_read(unread.map(update => update.id)))
+  with Intl = messages.English {} {
+    unread.map(update => "{update.news.headline()}: {update.news.detail()}")
+  }
+}
+
+test "an interpreter is told of each change to their booking, and of nothing else" {
+  play(() => {
+    (ann, ivy) = (colleague("ann"), interpreter("ivy"))
+    id = helpers.add(ann, "Retro", tuesday, "10:00-11:00")
+    claim_at(ivy, tuesday, "10:00")
+    _ = helpers.add(ann, "Lunch", tuesday, "12:00-13:00")
+    expect read_news(ivy).is_empty()
+
+    seen = helpers.saved(ann, id).plan
+    _ = ann.send(Server.meetings.change(id, Edit.of(seen, Plan { ..seen, place: "Room 9" })))
+    reschedule(ann, id, tuesday, "10:00-10:30")
+    reschedule(ann, id, tuesday, "10:15-10:45")
+    reschedule(ann, id, wednesday, "10:15-10:45")
+    expect read_news(ivy) == [
+      "A meeting in your booking has changed: You're still booked for Tue, Mar 2, 10:00–11:00 AM. Please check the details.",
+      "Your booking is shorter: Tue, Mar 2, 10:00–11:00 AM is now just 10:00–10:30 AM.",
+      "Your stretch needs claiming again: You agreed to Tue, Mar 2, 10:00–10:30 AM. The stretch is now 10:15–10:45 AM.",
+      "Your booking is canceled: You're no longer booked for Tue, Mar 2, 10:15–10:30 AM.",
+    ]
+  })
+}
+
+test "the owner is told of her colleagues' meetings, and whenever a stretch loses its cover" {
+  play(() => {
+    (maya, ann, ivy) = (owner(), colleague("ann"), interpreter("ivy"))
+    _ = helpers.add(maya, "Retro", tuesday, "10:00-10:30")
+    claim_at(ivy, tuesday, "10:00")
+    id = helpers.add(ann, "Demo", tuesday, "10:30-11:00")
+    claim_at(ivy, tuesday, "10:00")
+    helpers.cancel(ann, id)
+    ivy.send(Server.bookings.withdraw(Seen.of(offer_at(ivy, tuesday, "10:00"))))
+    expect read_news(maya) == [
+      "A stretch has lost its cover: Tue, Mar 2, 10:00–11:00 AM needs interpreters who span all of it.",
+      "ann added a meeting: It's on Tue, Mar 2, 10:30–11:00 AM.",
+      "ann canceled a meeting: It was on Tue, Mar 2, 10:30–11:00 AM.",
+      "A stretch has lost its cover: Tue, Mar 2, 10:00–10:30 AM needs interpreters who span all of it.",
+    ]
+  })
+}
+
+test "an organizer is told when the owner moves their meeting, and an interpreter when released" {
+  play(() => {
+    (maya, ann, (ivy, ivy_id)) = (owner(), colleague("ann"), invited("ivy", :interpreter))
+    id = helpers.add(ann, "Retro", tuesday, "10:00-11:00")
+    reschedule(maya, id, wednesday, "14:00-15:00")
+    claim_at(ivy, wednesday, "14:00")
+    maya.send(Server.bookings.release(Seen.of(offer_at(maya, wednesday, "14:00")), ivy_id))
+    expect read_news(ann) == [
+      "Maya moved a meeting: It was on Tue, Mar 2, 10:00–11:00 AM, and is now on Wed, Mar 3, 2:00–3:00 PM.",
+    ]
+    expect read_news(ivy) == [
+      "You've been released from a booking: You're no longer booked for Wed, Mar 3, 2:00–3:00 PM.",
+    ]
+  })
+}
+
+test "new terms are told once to each interpreter who has a booking, with any that they split" {
+  play(() => {
+    (maya, ivy, jo) = (owner(), interpreter("ivy"), interpreter("jo"))
+    for hours in ["10:00-10:20", "10:30-11:00", "14:00-15:00"] {
+      _ = helpers.add(maya, "Sync", tuesday, hours)
+    }
+
+    for start in ["10:00", "14:00"] { claim_at(ivy, tuesday, start) }
+    for _ in 0..2 {
+      change_terms(maya, Terms { ..usual_terms, sufficient_break: 10 })
+    }
+
+    news = read_news(ivy)
+    expect news.size == 2 and news[0].ends_with("is now just 10:00–10:20 AM and 10:30–11:00 AM.")
+    expect news[1].starts_with("The terms have changed") and read_news(jo).is_empty()
+  })
+}
+
+test "an update is dropped after ninety days" {
+  var db = State {}
+  for day in [0, 2, 91] {
+    var tx = saved_state.fake_tx("ann", Moment.epoch() + 24h * day)
+    tell(edit db, edit tx, "ivy", :new_terms)
+  }
+
+  expect db.updates.size() == 2
+}
