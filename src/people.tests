@@ -47,7 +47,9 @@ test "a newcomer waits, and the calendar opens when the owner lets them in"
     newcomer = open_tab("/")
     join_by_form(newcomer, "bo")
     expect newcomer.has_text(css("h1"), "once its owner has let you in")
-    signed_in("maya").open_tab("/people").click("Let bo@example.com in as colleague")
+    tab = signed_in("maya").open_tab("/")
+    tab.click("People, 1 new")
+    tab.click("Let bo@example.com in as colleague")
     expect becomes_true(15s, () => newcomer.is_visible("Terms"))
   })
 }

@@ -3,6 +3,7 @@ import server/backend { Tx, User }
 import ../share/news { News }
 import ./access
 import ./state { State, Update }
+import ./update_mail
 
 const kept_for = 24h * 90
 
@@ -14,7 +15,9 @@ pub fn tell(edit db: State, edit tx: Tx, person: Str, news: News) {
     db.updates.remove(key)
   }
 
-  db.updates.insert((person, tx.new_id()), Update { news, at: tx.now })
+  id = tx.new_id()
+  db.updates.insert((person, id), Update { news, at: tx.now })
+  update_mail.add(edit tx, person, id)
 }
 
 pub fn tell_owner(edit db: State, edit tx: Tx, news: News) {

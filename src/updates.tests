@@ -1,7 +1,8 @@
 import calls { Edit, Seen }
 import messages
+import test_tabs { css }
 import server/saved_state
-import server/scenarios { TestClient }
+import server/scenarios { TestClient, becomes_true, wait }
 import ../share/terms { Terms, usual_terms }
 import ./helpers
 import ./helpers {
@@ -106,4 +107,19 @@ test "an update is dropped after ninety days" {
   }
 
   expect db.updates.size() == 2
+}
+
+test "an unread update is counted on every screen until it's marked as read" with test_tabs {
+  play(() => {
+    tab = owner().open_tab("/")
+    _ = helpers.add(colleague("ann"), "Retro", tuesday, "10:00-11:00")
+    expect becomes_true(15s, () => tab.is_visible("Updates, 1 new"))
+    wait(1s)
+    tab.click("Updates, 1 new")
+    expect tab.texts(css("main li b")) == ["ann added a meeting"] and tab.is_visible("New")
+    tab.click("Mark all as read")
+    expect tab.count(css(".count")) == 0 and not tab.is_visible("New")
+    tab.click("See the week")
+    expect tab.address() == "/?date=2027-03-02"
+  })
 }

@@ -10,6 +10,7 @@ import ./reset_screens
 import ./sign_in { SignInForm }
 import ./stretches_screen
 import ./terms_screen
+import ./updates_screen
 import ./week_screen
 
 // The page's settings, which an ordinary app leaves as they are.

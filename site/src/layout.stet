@@ -1,10 +1,10 @@
 // What the screens share.
 import avatar { Avatar }
 import icons { Icon }
-import router
 import widgets/dialog
 import widgets/toasts
 import ../../src/account
+import ./navigation { Navigation }
 import ./sign_in { SignInAgain }
 
 // Goes around every screen.
@@ -38,28 +38,7 @@ pub view Shell(children: view()) in Layout {
   <div class="shell">
     <header>
       <a class="brand" href="/"><Icon name={icons.hand}/>"Working Week"</a>
-      <nav>
-        <NavLink to="/" section="" icon={icons.calendar_days} label="Week"/>
-        match @me.role {
-          :owner => <NavLink
-            to="/stretches"
-            section="stretches"
-            icon={icons.circle_check}
-            label="Cover"
-          />
-          :interpreter => <NavLink
-            to="/stretches"
-            section="stretches"
-            icon={icons.briefcase}
-            label="Your work"
-          />
-          else => {}
-        }
-        <NavLink to="/terms" section="terms" icon={icons.scale} label="Terms"/>
-        if @me.role is :owner {
-          <NavLink to="/people" section="people" icon={icons.users} label="People"/>
-        }
-      </nav>
+      <Navigation role={@me.role}/>
       <a class="row me" href="/account" aria-label="Your account">
         <Avatar name={@me.name}/>
         <span class="wide-only">{@me.name}</span>
@@ -67,14 +46,6 @@ pub view Shell(children: view()) in Layout {
     </header>
     children()
   </div>
-}
-
-view NavLink(to: Href, section: Str, icon: icons.Drawing, label: Str) {
-  live is_current = (router.segments().first() else "") == section
-
-  <a href={to} aria-current={if @is_current { "page" }}>
-    <Icon name={icon}/>{label}
-  </a>
 }
 
 // A card in the middle of the window, for someone who isn't in the calendar.

@@ -1,0 +1,19 @@
+a { position: relative }
+.count {
+  position: absolute;
+  top: 0;
+  inset-inline-start: 1.1rem;
+  min-width: 1rem;
+  padding-inline: 0.25rem;
+  border-radius: 1rem;
+  background: var(--primary);
+  color: var(--primary-foreground);
+  font-size: 0.65rem;
+  font-weight: 700;
+  line-height: 1rem;
+  text-align: center;
+}
+
+@media (width < 48rem) {
+  .count { inset-inline-start: 55%; top: 0.15rem }
+}

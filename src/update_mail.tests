@@ -1,0 +1,41 @@
+import calls
+import server/scenarios { becomes_true, checkpoint, kill, last_as_reply, start, wait }
+import ./helpers
+import ./helpers { claim_at, colleague, interpreter, tuesday }
+import ./main { play }
+import ./account
+
+with scenarios
+
+test "a canceled booking is mailed to its interpreter, even after a restart, and has no details" {
+  play(() => {
+    ann = colleague("ann")
+    id = helpers.add(ann, "Pay review", tuesday, "10:00-11:00")
+    claim_at(interpreter("ivy"), tuesday, "10:00")
+    since = checkpoint()
+    helpers.cancel(ann, id)
+    kill()
+    start([])
+
+    expect becomes_true(10m, () => not since.outgoing_calls("MAIL ivy@example.com").is_empty())
+    expect last_as_reply(since.outgoing_calls("MAIL ivy@example.com")).body.lines() == [
+      "You're no longer booked for Tue, Mar 2, 10:00–11:00 AM.",
+      "",
+      "https://app.example/?date=2027-03-02",
+    ]
+
+    wait(1m)
+    expect since.outgoing_calls("MAIL ann@example.com").is_empty()
+  })
+}
+
+test "a name with a line break in it doesn't stop the owner's mail" {
+  play(() => {
+    ann = colleague("ann")
+    _ = ann.send(Server.account.rename(calls.Edit.of("ann", "ann\r\nBcc: mal@example.com")))
+    since = checkpoint()
+    _ = helpers.add(ann, "Retro", tuesday, "10:00-11:00")
+    expect becomes_true(1m, () => not since.outgoing_calls("MAIL maya@example.com").is_empty())
+    expect since.outgoing_calls("MAIL mal@example.com").is_empty()
+  })
+}
