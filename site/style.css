@@ -19,7 +19,7 @@ fieldset[name=code] { display: contents }
 .terms li { --gap: 0.5rem; align-content: start }
 .terms svg { width: 1.75rem; height: 1.75rem; color: var(--primary-text) }
 
-.week-picker { --gap: 0.25rem }
+.pager { --gap: 0.25rem }
 .legend { --gap: 0.5rem }
 .week > .alert { max-width: none }
 .cards { display: grid; gap: 1rem; grid-template-columns: repeat(auto-fill, minmax(min(19rem, 100%), 1fr)) }

@@ -20,8 +20,7 @@ test "each route keeps users apart" with scenarios {
     :shared("/_calls/reset/*"),
     :shared("/_calls/setup/current"),
     // Everyone sees when she's busy. A test below shows that they learn no more.
-    :shared_reply("/_calls/agenda/week"),
-    :shared_reply("/_calls/agenda/upcoming"),
+    :shared_reply("/_calls/agenda/*"),
     :shared_reply("/_calls/quotes/propose"),
     :shared_input("/_calls/quotes/propose", "date"),
   ])

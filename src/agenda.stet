@@ -60,6 +60,14 @@ export query week(user: User, db: State, now: Now, date: Date?) -> List<ShownDay
   })
 }
 
+// The stretches of the month that has this date in it, or else of this month, in order.
+export query month(user: User, db: State, now: Now, date: Date?) -> List<Stretch> {
+  (viewer, wall_time) = (access.viewer(user), db.wall_time(now))
+  wanted = (date else wall_time.date).year_month()
+  dates = wanted.first_day().through(wanted.last_day())
+  dates.flat_map(day => stretches_on(db, viewer, day, wall_time))
+}
+
 // Every stretch that isn't over, in order.
 export query upcoming(user: User, db: State, now: Now) -> List<Stretch> {
   (viewer, wall_time) = (access.viewer(user), db.wall_time(now))
@@ -69,7 +77,7 @@ export query upcoming(user: User, db: State, now: Now) -> List<Stretch> {
     .filter(stretch => stretch.progress is not :over)
 }
 
-pub fn stretches_on(db: State, viewer: Viewer, date: Date, now: WallTime) -> List<Stretch> {
+fn stretches_on(db: State, viewer: Viewer, date: Date, now: WallTime) -> List<Stretch> {
   (day, terms) = (db.day(date), db.terms_on(date))
   day.stretches(terms).map(span => Stretch {
     offer: offer(viewer, date, day, span, terms),

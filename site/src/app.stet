@@ -3,6 +3,7 @@
 import calls { CallError }
 import site
 import ./account_screen
+import ./costs_screen
 import ./layout { Card, Layout }
 import ./meeting_screens
 import ./people_screen

@@ -55,6 +55,19 @@ pub view Card(children: view()) {
 
 pub view CardLayout(children: view()) in Layout { <Card>children()</Card> }
 
+// Goes from one week or month to another.
+pub view Pager(unit: Str, previous: Href, current: Href, next: Href) {
+  <div class="row pager">
+    <a class="button icon" href={previous} aria-label="Previous {unit}">
+      <Icon name={icons.chevron_left}/>
+    </a>
+    <a class="button" href={current}>"This {unit}"</a>
+    <a class="button icon" href={next} aria-label="Next {unit}">
+      <Icon name={icons.chevron_right}/>
+    </a>
+  </div>
+}
+
 // An input and its label. If what's typed is refused, Stet puts the reason after the label, inside
 // the div.
 pub view Field(label: Str, ...input) {<div><label>{label} <input .../></label></div>}

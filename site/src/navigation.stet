@@ -13,9 +13,10 @@ pub view Navigation(role: Role) {
       <NavLink to="/" icon={icons.calendar_days} label="Week"/>
       if role is :owner {
         <NavLink to="/stretches" icon={icons.circle_check} label="Cover"/>
-      }
-      if role is :interpreter {
+        <NavLink to="/costs" icon={icons.wallet} label="Costs"/>
+      } else if role is :interpreter {
         <NavLink to="/stretches" icon={icons.briefcase} label="Your work"/>
+        <NavLink to="/costs" icon={icons.wallet} label="Fees"/>
       }
       <NavLink to="/updates" icon={icons.bell} label="Updates" count={@unread else 0}/>
       <NavLink to="/terms" icon={icons.scale} label="Terms"/>

@@ -10,7 +10,7 @@ import ../../src/agenda { Offer, Stretch }
 import ../../src/roles { Role }
 import ../../src/setup
 import ./cover_status { open_seats, Status, StatusBadge }
-import ./layout { Shell }
+import ./layout { Pager, Shell }
 import ./stretch_card { StretchCard }
 import ./week_grid { WeekGrid }
 
@@ -31,7 +31,12 @@ view WeekScreen(date: Date? = none) at "/" in Shell {
         <h1>{@heading}</h1>
         <p>"From {locale.date(@monday, :long)} · {zone_label(@setup.profile.zone)}"</p>
       </hgroup>
-      <WeekPicker monday={@monday}/>
+      <Pager
+        unit="week"
+        previous="/?date={@monday.plus_days(-7) else @monday}"
+        current="/"
+        next="/?date={@monday.plus_days(7) else @monday}"
+      />
       if @may_add {
         <a class="button primary" href="/new-meeting?date={@monday}">
           <Icon name={icons.plus}/>"New meeting"
@@ -76,22 +81,6 @@ view WeekScreen(date: Date? = none) at "/" in Shell {
 
 // A stretch stays open while it grows or shrinks.
 fn is_same(a: Offer, b: Offer) -> Bool { a.date == b.date and a.span.overlaps(b.span) }
-
-view WeekPicker(monday: Date) {
-  <nav class="row week-picker" aria-label="Weeks">
-    <a
-      class="button icon"
-      href="/?date={monday.plus_days(-7) else monday}"
-      aria-label="Previous week"
-    >
-      <Icon name={icons.chevron_left}/>
-    </a>
-    <a class="button" href="/">"This week"</a>
-    <a class="button icon" href="/?date={monday.plus_days(7) else monday}" aria-label="Next week">
-      <Icon name={icons.chevron_right}/>
-    </a>
-  </nav>
-}
 
 // The meetings that are counted are the viewer's own, which for the owner is all of them.
 view CoverTotals(stretches: List<Stretch>, role: Role, currency: Currency) {

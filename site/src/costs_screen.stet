@@ -1,0 +1,150 @@
+// A month's stretches, to check invoices against. An interpreter sees their own, and their fees.
+import avatar { Avatar }
+import fields
+import locale
+import time { Date }
+import extra/data_table
+import ../../share/spans { Minute }
+import ../../share/terms { Currency, Money }
+import ../../share/wording { day_name, hours, length, money }
+import ../../src/account
+import ../../src/agenda { Booked, Stretch }
+import ../../src/setup
+import ./cover_status { Status, status_of, StatusBadge }
+import ./layout { Pager, Shell }
+
+view CostsScreen(date: Date? = none) at "/costs" in Shell {
+  live me = await Server.account.me()
+  live setup = await Server.setup.current()
+  live month = await Server.agenda.month(date)
+  live first = (date else @setup.now.date).with_day(1)
+  live is_interpreter = @me.role is :interpreter
+  live stretches = @month.filter(stretch => not @is_interpreter or stretch.my_share is :whole)
+  live rows = @stretches.map(stretch => row_of(stretch, @is_interpreter))
+  live currency = @setup.profile.currency
+  live heading = if @is_interpreter { "Your fees" } else { "Costs" }
+
+  <title>{@heading}</title>
+  <main class="flow">
+    <header>
+      <hgroup><h1>{@heading}</h1><p>{locale.date(@first, :month_and_year)}</p></hgroup>
+      <Pager
+        unit="month"
+        previous="/costs?date={@first.plus_months(-1) else @first}"
+        current="/costs"
+        next="/costs?date={@first.plus_months(1) else @first}"
+      />
+    </header>
+    <Totals rows={@rows} currency={@currency}/>
+    <CostTable rows={@rows} currency={@currency}/>
+    if @me.role is :owner {
+      <ByInterpreter stretches={@stretches} currency={@currency}/>
+    }
+  </main>
+}
+
+data CostRow {
+  date: Date,
+  start: Minute,
+  hours: Text,
+  team: Text,
+  status: Status,
+  billed_minutes: Int,
+  amount: Money,
+  is_over: Bool,
+}
+
+CostRow is fields.Fields
+
+fn row_of(stretch: Stretch, is_own_fee: Bool) -> CostRow {
+  seats = if is_own_fee { 1 } else { stretch.offer.needed }
+  CostRow {
+    date: stretch.offer.date,
+    start: stretch.offer.span.start,
+    hours: hours(stretch.offer.span),
+    team: team_of(stretch).map(booked => booked.name).join(", "),
+    status: status_of(stretch),
+    billed_minutes: stretch.billed_minutes * seats,
+    amount: if is_own_fee { stretch.offer.fee } else { stretch.cost },
+    is_over: stretch.progress is :over,
+  }
+}
+
+fn team_of(stretch: Stretch) -> List<Booked> { stretch.booked.filter(booked => booked.spans_all) }
+
+view Totals(rows: List<CostRow>, currency: Currency) {
+  live past = rows.filter(row => row.is_over).sum(row => row.amount)
+  live total = rows.sum(row => row.amount)
+
+  <dl class="stats">
+    <div><dt>"So far"</dt><dd>{money(@past, currency)}</dd></div>
+    <div><dt>"Still to come"</dt><dd>{money(@total - @past, currency)}</dd></div>
+    <div><dt>"Whole month"</dt><dd>{money(@total, currency)}</dd></div>
+    <div><dt>"Time billed"</dt><dd>{length(rows.sum(row => row.billed_minutes))}</dd></div>
+  </dl>
+}
+
+view CostTable(rows: List<CostRow>, currency: Currency) {
+  live columns = [
+    data_table.column("date", "Day"),
+    data_table.column("start", "Time", also_shows: ["hours"]),
+    data_table.column("team", "Interpreters"),
+    data_table.column("status", "Cover"),
+    data_table.column("billed_minutes", "Billed"),
+    data_table.column("amount", "Amount"),
+  ]
+
+  live table =
+    data_table.table(rows, row => "{row.date} {row.start}", @columns, default_sort: "date")
+
+  <data_table.DataTable table={@table} label="Stretches" empty="There are no stretches this month.">
+    view cell(row, field) {
+      match field {
+        "date" => <a href="/?date={row.date}">{day_name(row.date)}</a>
+        "start" => "{row.hours}"
+        "status" => <StatusBadge status={row.status}/>
+        "billed_minutes" => "{length(row.billed_minutes)}"
+        "amount" => "{money(row.amount, currency)}"
+        else => "{row.team}"
+      }
+    }
+  </data_table.DataTable>
+}
+
+data Earnings { key id: Text, name: Text, stretches: Int = 0, fees: Money = 0 }
+
+// The highest comes first.
+fn earnings_from(stretches: [Stretch]) -> List<Earnings> {
+  var by_id = Map<Text, Earnings>()
+  for stretch in stretches {
+    for booked in team_of(stretch) {
+      edit earnings = by_id.get_or_insert(booked.id, Earnings { id: booked.id, name: booked.name })
+      earnings.stretches += 1
+      earnings.fees += stretch.offer.fee
+    }
+  }
+
+  by_id.values().sorted_by(earnings => -earnings.fees)
+}
+
+view ByInterpreter(stretches: List<Stretch>, currency: Currency) {
+  live everyone = earnings_from(stretches)
+
+  <section>
+    <h2>"By interpreter"</h2>
+    <p class="muted">
+      "These are the fees for stretches that each has claimed in full. The costs above count every seat that's needed, filled or not."
+    </p>
+    <ul class="list earnings">
+      for earnings in @everyone {
+        <li>
+          <Avatar name={earnings.name}/>
+          <div>
+            {earnings.name}<small>{earnings.stretches.with_noun("stretch", "stretches")}</small>
+          </div>
+          <b class="number">{money(earnings.fees, currency)}</b>
+        </li>
+      }
+    </ul>
+  </section>
+}
