@@ -3,6 +3,7 @@
 // Nothing here sets a password or an address, since whoever can do that can sign in as anyone, and
 // read what's private to them. People choose their own passwords, by a link that's mailed to them.
 import fields
+import logging
 import server/backend { After, Staff, Tx }
 import server/members
 import server/password_reset
@@ -27,6 +28,10 @@ pub fn add_owner() {
       draft.state.names.insert(owner.id, "Owner")
     },
   )
+
+  if database.state().owner_id.is_empty() {
+    logging.warn("nobody can be let in yet. Set ADMIN_EMAIL and ADMIN_PASSWORD to add the owner")
+  }
 }
 
 pub type GivenRole = Role where it is :colleague | :interpreter, "Choose colleague or interpreter."

@@ -1,5 +1,4 @@
-// The page. Each screen is a view with an address. To add one, write it in a file of its own and
-// import that file here.
+// The page. Each screen is a view with an address, in one of the files that's imported here.
 import calls { CallError }
 import site
 import ./account_screen
@@ -8,13 +7,12 @@ import ./layout { Card, Layout }
 import ./meeting_screens
 import ./people_screen
 import ./reset_screens
-import ./sign_in { SignInForm }
 import ./stretches_screen
 import ./terms_screen
 import ./updates_screen
 import ./week_screen
+import ./welcome { Welcome }
 
-// The page's settings, which an ordinary app leaves as they are.
 const config = site.Config {}
 
 // This takes a screen's place if there's no such address, or if a query that the screen awaits is
@@ -22,7 +20,7 @@ const config = site.Config {}
 view ErrorPage(error: CallError) at else in Layout {
   // If a session has just ended, the layout is already offering a sign-in.
   if error.kind is :signed_out and not Server.session_ended {
-    <Card><SignInForm/></Card>
+    <Welcome/>
   } else {
     <Refusal error={error}/>
   }
