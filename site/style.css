@@ -32,3 +32,5 @@ fieldset[name=code] { display: contents }
   .planner > * { grid-column: 1 }
   .planner > aside { grid-area: 1 / 2 / 4 }
 }
+
+.stats { margin-bottom: 0.75rem }

@@ -2,10 +2,10 @@
 import avatar { Avatar }
 import fields
 import locale
-import time { Date }
+import time { Date, TimeOfDay }
 import extra/data_table
-import ../../share/spans { Minute }
 import ../../share/terms { Currency, Money }
+import ../../share/wall_time { clock_at }
 import ../../share/wording { day_name, hours, length, money }
 import ../../src/account
 import ../../src/agenda { Booked, Stretch }
@@ -45,7 +45,7 @@ view CostsScreen(date: Date? = none) at "/costs" in Shell {
 
 data CostRow {
   date: Date,
-  start: Minute,
+  start: TimeOfDay,
   hours: Text,
   team: Text,
   status: Status,
@@ -60,7 +60,7 @@ fn row_of(stretch: Stretch, is_own_fee: Bool) -> CostRow {
   seats = if is_own_fee { 1 } else { stretch.offer.needed }
   CostRow {
     date: stretch.offer.date,
-    start: stretch.offer.span.start,
+    start: clock_at(stretch.offer.span.start),
     hours: hours(stretch.offer.span),
     team: team_of(stretch).map(booked => booked.name).join(", "),
     status: status_of(stretch),

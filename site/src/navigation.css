@@ -1,8 +1,5 @@
 a { position: relative }
 .count {
-  position: absolute;
-  top: 0;
-  inset-inline-start: 1.1rem;
   min-width: 1rem;
   padding-inline: 0.25rem;
   border-radius: 1rem;
@@ -15,5 +12,5 @@ a { position: relative }
 }
 
 @media (width < 48rem) {
-  .count { inset-inline-start: 55%; top: 0.15rem }
+  .count { position: absolute; inset-inline-start: 55%; top: 0.15rem }
 }

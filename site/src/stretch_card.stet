@@ -24,7 +24,9 @@ pub view StretchCard(stretch: Stretch, role: Role, currency: Currency, ...articl
     </header>
     <p class="facts">{facts(@offer).join(" · ")}</p>
     <ul class="meetings">
-      for meeting in stretch.meetings key meeting.span.start { <MeetingRow meeting={meeting}/> }
+      for meeting in stretch.meetings key meeting.span.start {
+        <MeetingRow meeting={meeting} role={role}/>
+      }
     </ul>
     <Team stretch={stretch} may_release={role is :owner and stretch.progress is not :over}/>
     <footer>
@@ -55,7 +57,7 @@ table venue_label(venue: Venue) -> Str {
   :mixed   => "On site and remote"
 }
 
-view MeetingRow(meeting: ShownMeeting) {
+view MeetingRow(meeting: ShownMeeting, role: Role) {
   <li>
     if meeting.about is some(about) {
       if about.may_change {
@@ -74,7 +76,10 @@ view MeetingRow(meeting: ShownMeeting) {
       if not about.notes.is_blank() { <p class="notes">{about.notes}</p> }
     } else {
       <b class="muted">"Busy"</b>
-      <small>{hours(meeting.span)}</small>
+      <small>
+        {hours(meeting.span)}
+        if role is :interpreter { " · details once you're booked" }
+      </small>
     }
   </li>
 }

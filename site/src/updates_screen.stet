@@ -1,5 +1,7 @@
 // What other people have changed that affects this person.
+import icons { Icon }
 import widgets/relative_time
+import ../../share/news { News }
 import ../../src/updates { ShownUpdate }
 import ./layout { Shell }
 
@@ -26,6 +28,7 @@ view UpdatesScreen() at "/updates" in Shell {
 
 view UpdateRow(update: ShownUpdate) {
   <li>
+    <NewsIcon news={update.news}/>
     <div>
       <span class="row">
         <b>{update.news.headline()}</b>
@@ -40,4 +43,18 @@ view UpdateRow(update: ShownUpdate) {
       <a class="button small" href="/terms">"See the terms"</a>
     }
   </li>
+}
+
+// News that calls for someone to act stands out from the rest.
+view NewsIcon(news: News) {
+  match news {
+    :cover_lost(_) | :booking_outgrown(_, _) => <Icon class="warning" name={icons.triangle_alert}/>
+    :booking_canceled(_) | :booking_released(_) | :meeting_canceled(_, _) => <Icon
+      class="danger"
+      name={icons.calendar_x}
+    />
+    :meeting_added(_, _) => <Icon class="muted" name={icons.calendar_plus}/>
+    :new_terms => <Icon class="muted" name={icons.scale}/>
+    else => <Icon class="muted" name={icons.calendar_clock}/>
+  }
 }
