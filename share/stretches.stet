@@ -71,6 +71,10 @@ pub fn fee(stretch: Span, terms: Terms) -> Money {
 }
 
 pub fn cost(stretch: Span, terms: Terms) -> Money {
+  claim result.units
+    == fee(stretch, terms).units
+      * if stretch.end - stretch.start > terms.solo_limit { 2 } else { 1 }
+
   fee(stretch, terms) * interpreters_needed(stretch, terms)
 }
 

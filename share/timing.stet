@@ -1,10 +1,15 @@
 // When a meeting is, as someone types it.
 import time { Date, TimeOfDay }
 import ./spans { Span }
+import ./terms { Terms }
 import ./wall_time { clock_at, minute_of }
 
-// The night is longer than any sufficient break, so no stretch runs from one day into the next.
 pub const working_hours = Span { start: 5 * 60, end: 23 * 60 }
+
+// The night is a sufficient break even when the clocks go forward, so a stretch is within one day.
+pub proof fn night_is_a_break(terms: Terms) {
+  claim 24 * 60 - working_hours.minutes() - 60 >= terms.sufficient_break
+}
 
 // Times are only suggested within these, and a drawing of a day shows at least these.
 pub const office_hours = Span { start: 9 * 60, end: 17 * 60 }
@@ -16,6 +21,12 @@ pub data Timing { date: Date, start: StartTime, minutes: Length }
 
 // Returns none unless it's within working hours.
 pub fn Timing.span(self) -> Span? {
+  spec first = @start.hour * 60 + @start.minute
+  claim match result {
+    some(span) => span.start == first and span.end == first + @minutes
+    none => first < 5 * 60 or first + @minutes > 23 * 60
+  }
+
   start = minute_of(@start)
   end = start + @minutes
   if working_hours.start <= start and end <= working_hours.end { Span { start, end } } else { none }

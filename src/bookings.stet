@@ -65,9 +65,7 @@ fn take_off(edit db: State, edit tx: Tx, interpreter: Str, offer: Offer) {
 // Someone who can no longer work here mustn't make a stretch look covered.
 pub fn release_all(edit db: State, edit tx: Tx, interpreter: Str) {
   now = db.wall_time(tx.now)
-  for date in db.days.all().from(now.date).keys() {
-    var day = db.day(date)
-    day.bookings.retain(it => it.interpreter != interpreter or now.has_reached(date, it.span.end))
-    day_changes.save(edit db, edit tx, date, day)
-  }
+  day_changes.save_ahead(edit db, edit tx, db.terms_on(now.date), (date, booking) => {
+    booking.interpreter != interpreter or now.has_reached(date, booking.span.end)
+  })
 }

@@ -43,8 +43,8 @@ pub fn Day.without_bookings(self, interpreter: Str, span: Span) -> Day {
   Day { ..self, bookings: @bookings.filter(booking => not booking.is_for(interpreter, span)) }
 }
 
-pub fn Day.without(self, meeting_id: Str) -> Day {
-  Day { ..self, meetings: @meetings.filter(meeting => meeting.id != meeting_id) }
+pub fn Day.without(self, meeting: Meeting) -> Day {
+  Day { ..self, meetings: @meetings.filter(other => other != meeting) }
 }
 
 // There's no case for cost, or for a lack of interpreters.
@@ -81,6 +81,12 @@ pub fn Day.claim_refusal(
   terms: Terms,
   progress: Progress,
 ) -> ClaimRefusal? {
+  // A stretch that's ahead can be claimed just if it isn't covered, by anyone who isn't on it.
+  spec is_covered = cover.is_covered(@bookings, stretch, terms)
+  spec is_on_it = @bookings.any(it => it.interpreter == interpreter and it.span.contains(stretch))
+  claim if is_covered or is_on_it or progress is :over { result is not none }
+  claim if progress is :ahead and not is_covered and not is_on_it { result is none }
+
   if progress is :over { return :over }
   if cover.team(@bookings, stretch).has(interpreter) { return :already_booked }
   if cover.is_covered(@bookings, stretch, terms) { return :already_covered }

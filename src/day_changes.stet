@@ -24,6 +24,9 @@ fn Grouped.new(day: Day, terms: Terms) -> Grouped {
 
 // Pass `old_terms` if this change has replaced the day's terms.
 pub fn save(edit db: State, edit tx: Tx, date: Date, day: Day, old_terms: Terms? = none) {
+  claim db.days.differs_only_at(old db.days, date)
+  claim identical(db.day(date).meetings, day.meetings) and is_within(db.day(date), day)
+
   terms = db.terms_on(date)
   before = Grouped(db.day(date), old_terms else terms)
   db.put_day(date, day)
@@ -40,6 +43,46 @@ pub fn save(edit db: State, edit tx: Tx, date: Date, day: Day, old_terms: Terms?
       updates.tell_owner(edit db, edit tx, :cover_lost(Occasion { date, span }))
     }
   }
+}
+
+// Saves today and every later day again, with only the bookings that `keeps` accepts. That also
+// fits them to the stretches that each day now has.
+pub fn save_ahead(
+  edit db: State,
+  edit tx: Tx,
+  old_terms: Terms,
+  keeps: pure fn(Date, Booking) -> Bool,
+) {
+  spec first = (old db).wall_time((old tx).now).date
+  claim every date: Date {
+    if date < first { identical(db.days.row(date), (old db).days.row(date)) }
+  }
+
+  claim every date: Date {
+    identical(db.day(date).meetings, (old db).day(date).meetings)
+  }
+
+  claim every date: Date { is_within(db.day(date), (old db).day(date)) }
+
+  today = db.wall_time(tx.now).date
+  for date in db.days.all().keys() {
+    invariant every it: Date {
+      if it < first { identical(db.days.row(it), (old db).days.row(it)) }
+    }
+
+    invariant every it: Date { identical(db.day(it).meetings, (old db).day(it).meetings) }
+    invariant every it: Date { is_within(db.day(it), (old db).day(it)) }
+
+    if date < today { continue }
+    var day = db.day(date)
+    day.bookings.retain(booking => keeps(date, booking))
+    save(edit db, edit tx, date, day, old_terms: old_terms)
+  }
+}
+
+// Whether each of a day's bookings is part of one that it had earlier.
+spec fn is_within(day: Day, earlier: Day) -> Bool {
+  day.bookings.all(booking => earlier.bookings.any(agreed => agreed.includes(booking)))
 }
 
 fn news_of_booking(date: Date, booking: Booking, before: Grouped, after: Grouped) -> News? {

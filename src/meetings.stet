@@ -4,12 +4,11 @@ import time { Date }
 import server/backend { Now, Tx, User }
 import server/private_rows { Private }
 import ../share/news { News, Occasion }
-import ../share/spans { Span }
 import ../share/timing { Timing }
 import ./access
 import ./access { Viewer }
 import ./account
-import ./day { Details, Format, Meeting, Notes, Obstacle, Place, Title }
+import ./day { Day, Details, Format, Meeting, Notes, Obstacle, Place, Title }
 import ./day_changes
 import ./state { State }
 import ./updates
@@ -44,8 +43,7 @@ export query one(user: User, db: State, now: Now, id: Text) -> MeetingPage {
 
 export mutation add(edit db: State, edit tx: Tx, plan: Plan) -> Text {
   (viewer, id) = (access.organizer(tx), tx.new_id())
-  occasion = free_time(db, tx, id, plan.timing)
-  put_meeting(edit db, edit tx, occasion.date, plan.meeting(id, viewer.id, occasion.span))
+  occasion = schedule(edit db, edit tx, db.day(plan.timing.date), id, viewer.id, plan)
   announce(edit db, edit tx, viewer.id, :meeting_added(account.name_of(db, viewer.id), occasion))
   id
 }
@@ -59,10 +57,11 @@ export mutation change(edit db: State, edit tx: Tx, id: Text, change: Edit<Plan>
   check_not_begun(db, tx, date, meeting)
 
   // Within a day it's moved in one step, so that its interpreters keep the time that it still has.
-  (was, occasion) = (Occasion { date, span: meeting.span }, free_time(db, tx, id, plan.timing))
-  if occasion.date != date { remove_meeting(edit db, edit tx, date, id) }
-  put_meeting(edit db, edit tx, occasion.date, plan.meeting(id, meeting.organizer(), occasion.span))
+  if plan.timing.date != date { remove(edit db, edit tx, date, meeting) }
+  rest = db.day(plan.timing.date).without(meeting)
+  occasion = schedule(edit db, edit tx, rest, id, meeting.organizer(), plan)
 
+  was = Occasion { date, span: meeting.span }
   name = account.name_of(db, viewer.id)
   news: News = if occasion == was {
     :meeting_edited(name, was)
@@ -79,7 +78,7 @@ export mutation cancel(edit db: State, edit tx: Tx, seen: Seen<OwnMeeting>) {
   (date, meeting) = access.meeting_to_change(db, viewer, id)
   seen.check_unchanged(OwnMeeting { id, plan: plan_of(db, viewer, date, meeting) })
   check_not_begun(db, tx, date, meeting)
-  remove_meeting(edit db, edit tx, date, id)
+  remove(edit db, edit tx, date, meeting)
 
   news =
     News.meeting_canceled(account.name_of(db, viewer.id), Occasion { date, span: meeting.span })
@@ -92,30 +91,35 @@ fn check_not_begun(db: State, tx: Tx, date: Date, meeting: Meeting) {
   }
 }
 
-// Refuses a time that the meeting with this id can't have.
-fn free_time(db: State, tx: Tx, id: Str, timing: Timing) -> Occasion {
-  date = timing.date
-  span = timing.span() else fail calls.invalid(Obstacle.out_of_hours.message())
-  if db.day(date).without(id).obstacle(date, span, db.wall_time(tx.now)) is some(obstacle) {
+// Saves the plan's day as `rest` with this meeting in it, or refuses the time.
+fn schedule(
+  edit db: State,
+  edit tx: Tx,
+  rest: Day,
+  id: Str,
+  organizer: Str,
+  plan: Plan,
+) -> Occasion {
+  // Cost never blocks a meeting, and nor does anything else but the time.
+  claim succeeds
+    == (plan.timing.span() is some(wanted)
+      and rest.obstacle(plan.timing.date, wanted, (old db).wall_time(tx.now)) is none)
+
+  date = plan.timing.date
+  span = plan.timing.span() else fail calls.invalid(Obstacle.out_of_hours.message())
+  if rest.obstacle(date, span, db.wall_time(tx.now)) is some(obstacle) {
     fail calls.invalid(obstacle.message())
   }
 
+  details = Private(organizer, Details { title: plan.title, place: plan.place, notes: plan.notes })
+  var day = copy rest
+  day.meetings.push(Meeting { id, span, format: plan.format, details })
+  day_changes.save(edit db, edit tx, date, day)
   Occasion { date, span }
 }
 
-fn Plan.meeting(self, id: Str, organizer: Str, span: Span) -> Meeting {
-  details = Details { title: @title, place: @place, notes: @notes }
-  Meeting { id, span, format: @format, details: Private(organizer, details) }
-}
-
-fn put_meeting(edit db: State, edit tx: Tx, date: Date, meeting: Meeting) {
-  var day = db.day(date).without(meeting.id)
-  day.meetings.push(meeting)
-  day_changes.save(edit db, edit tx, date, day)
-}
-
-fn remove_meeting(edit db: State, edit tx: Tx, date: Date, id: Str) {
-  day_changes.save(edit db, edit tx, date, db.day(date).without(id))
+fn remove(edit db: State, edit tx: Tx, date: Date, meeting: Meeting) {
+  day_changes.save(edit db, edit tx, date, db.day(date).without(meeting))
 }
 
 fn announce(edit db: State, edit tx: Tx, organizer: Str, news: News) {

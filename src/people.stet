@@ -24,7 +24,7 @@ pub fn add_owner() {
     database,
     Role.owner.rank(),
     (draft, owner) => {
-      draft.state.owner_id = owner.id
+      if draft.state.owner_id.is_empty() { draft.state.owner_id = owner.id }
       draft.state.names.insert(owner.id, "Owner")
     },
   )

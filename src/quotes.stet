@@ -8,7 +8,7 @@ import ../share/timing { office_hours, Timing }
 import ../share/wall_time { minute_of, WallTime }
 import ./access
 import ./cover
-import ./day { Meeting, Obstacle }
+import ./day { Day, Meeting, Obstacle }
 import ./impact
 import ./impact { Impact }
 import ./state { State }
@@ -55,13 +55,13 @@ export query propose(
     alternatives: alternatives(db, wall_time, timing, moving)
       .filter(other => is_better(other, answer)),
     answer,
-    busy: db.day(timing.date).without(meeting_id else "").busy(),
+    busy: rest_of(db.day(timing.date), moving).busy(),
   }
 }
 
 fn answer_for(db: State, now: WallTime, date: Date, span: Span, moving: Moving?) -> Answer {
   (day, terms) = (db.day(date), db.terms_on(date))
-  rest = day.without(moving?.meeting.id else "")
+  rest = rest_of(day, moving)
   if rest.obstacle(date, span, now) is some(obstacle) { return :refused(obstacle.message()) }
 
   others = rest.busy()
@@ -76,9 +76,13 @@ fn answer_for(db: State, now: WallTime, date: Date, span: Span, moving: Moving?)
   })
 }
 
+fn rest_of(day: Day, moving: Moving?) -> Day {
+  if moving is some(it) { day.without(it.meeting) } else { day }
+}
+
 fn present_cost(db: State, moving: Moving?) -> Money {
   Moving { date, meeting } = moving else return 0
-  impact.extra_cost(db.day(date).without(meeting.id).busy(), meeting.span, db.terms_on(date))
+  impact.extra_cost(db.day(date).without(meeting).busy(), meeting.span, db.terms_on(date))
 }
 
 fn is_better(other: Quote, answer: Answer) -> Bool {

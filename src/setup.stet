@@ -1,5 +1,6 @@
 // What the owner sets: her name, her time zone, her currency, and the terms.
 import calls { Edit }
+import time { Date }
 import tzdata
 import server/backend { Now, Staff, Tx, User }
 import ../share/terms { Currency, Terms }
@@ -65,19 +66,30 @@ export mutation set_terms(_: Staff, edit db: State, edit tx: Tx, change: Edit<Te
 
 // Makes these the terms for today and every later day.
 fn apply_terms(edit db: State, edit tx: Tx, terms: Terms) {
+  // Earlier days keep their terms and their bookings.
+  spec first = (old db).wall_time((old tx).now).date
+  claim every date: Date {
+    if date < first { identical(db.terms.row(date), (old db).terms.row(date)) }
+  }
+
+  claim every date: Date {
+    if date < first { identical(db.days.row(date), (old db).days.row(date)) }
+  }
+
+  claim db.wall_time(tx.now).date == first
+
   today = db.wall_time(tx.now).date
   old_terms = db.terms_on(today)
-  for date in db.terms.all().after(today).keys() { db.terms.remove(date) }
+  for date in db.terms.all().keys() {
+    if date > today { db.terms.remove(date) }
+  }
+
   db.terms.put(today, terms)
   if terms == old_terms { return }
 
-  // Saving a day again fits its bookings to the stretches that it now has.
-  var booked = Set<Text>()
-  for date in db.days.all().from(today).keys() {
-    day = db.day(date)
-    for booking in day.bookings { booked.add(booking.interpreter) }
-    day_changes.save(edit db, edit tx, date, day, old_terms: old_terms)
+  day_changes.save_ahead(edit db, edit tx, old_terms, (_, _) => true)
+  bookings = db.days.all().from(today).values().flat_map(day => day.bookings)
+  for interpreter in Set.of(bookings.map(booking => booking.interpreter)) {
+    updates.tell(edit db, edit tx, interpreter, :new_terms)
   }
-
-  for interpreter in booked { updates.tell(edit db, edit tx, interpreter, :new_terms) }
 }

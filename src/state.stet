@@ -55,45 +55,55 @@ pub State is saved_state.Stored {
   keeps_jobs = true
   staff_role = Role.owner.rank()  // So an export that takes `Staff` is only for the owner.
 
-  // This runs after every change, whichever mutation, job or sign-up made it. If a rule is broken,
-  // nothing is saved.
+  // These are proved for every mutation, including any that's added later. They also run after
+  // each change, and if one is broken, nothing is saved.
   fn rules(before: State, after: State, edit tx: saved_state.Tx) {
     State { owner_id, zone, currency, names, terms, days, updates: _ } = after
     is_owner = tx.role >= Role.owner.rank()
 
     keeps_owner = before.owner_id.is_empty() or owner_id == before.owner_id
-    tx.guard_rule("the calendar never changes hands", keeps_owner)
+    kept_owner = tx.keeps_rule("the calendar never changes hands", keeps_owner)
+    proved require kept_owner
 
     only_own_name = names.all_changes(before.names, (member_id, _, _) => member_id == tx.user_id)
-    tx.guard_rule("only the owner can set someone else's name", is_owner or only_own_name)
+    kept_names =
+      tx.keeps_rule("only the owner can set someone else's name", is_owner or only_own_name)
+    proved require kept_names
 
     keeps_terms = terms.all_changes(before.terms, (_, _, _) => false)
       and zone == before.zone
       and currency == before.currency
-    tx.guard_rule("only the owner sets the terms", is_owner or keeps_terms)
+    kept_terms = tx.keeps_rule("only the owner sets the terms", is_owner or keeps_terms)
+    proved require kept_terms
 
     only_own_meetings = days.all_changes(before.days, (_, old_day, new_day) => {
       keeps_others_meetings(old_day else Day {}, new_day else Day {}, tx.user_id)
     })
 
-    tx.guard_rule("a colleague changes only their own meetings", is_owner or only_own_meetings)
+    kept_meetings =
+      tx.keeps_rule("a colleague changes only their own meetings", is_owner or only_own_meetings)
+    proved require kept_meetings
 
     no_clashes = days.all_changes(before.days, (_, old_day, new_day) => {
       adds_no_clash(old_day else Day {}, new_day else Day {})
     })
 
-    tx.guard_rule("she is never in two meetings at once", no_clashes)
+    kept_apart = tx.keeps_rule("she is never in two meetings at once", no_clashes)
+    proved require kept_apart
 
     only_agreed_time = days.all_changes(before.days, (_, old_day, new_day) => {
       books_nobody_else(old_day else Day {}, new_day else Day {}, tx.user_id)
     })
 
-    tx.guard_rule("nobody is booked for time that they didn't agree to", only_agreed_time)
+    kept_bookings =
+      tx.keeps_rule("nobody is booked for time that they didn't agree to", only_agreed_time)
+    proved require kept_bookings
 
     today = after.wall_time(tx.now).date
     keeps_the_past = terms.all_changes(before.terms, (date, _, _) => date >= today)
       and days.all_changes(before.days, (date, _, _) => date >= today)
-    tx.guard_rule("a day that's over never changes", keeps_the_past)
+    kept_past = tx.keeps_rule("a day that's over never changes", keeps_the_past)
+    proved require kept_past
   }
 }
 
@@ -107,9 +117,7 @@ fn keeps_others_meetings(before: Day, after: Day, user_id: Str) -> Bool {
 fn adds_no_clash(before: Day, after: Day) -> Bool {
   after.meetings.all(meeting => {
     before.meetings.has(meeting)
-      or after.meetings.all(
-        other => other.id == meeting.id or not other.span.overlaps(meeting.span)
-      )
+      or after.meetings.all(other => other == meeting or not other.span.overlaps(meeting.span))
   })
 }
 
@@ -137,8 +145,10 @@ pub fn State.terms_on(self, date: Date) -> Terms {
   @terms.all().through(date).reversed().limit(1).values().first() else usual_terms
 }
 
-pub fn State.wall_time(self, now: Moment) -> WallTime {
-  zone = tzdata.load(@zone else "UTC") else panic("a zone is looked up before it's saved")
+pub fn State.wall_time(self, now: Moment) -> WallTime { wall_time_in(@zone, now) }
+
+fn wall_time_in(zone_name: Text?, now: Moment) -> WallTime {
+  zone = tzdata.load(zone_name else "UTC") else panic("a zone is looked up before it's saved")
   local = zone.to_local(now)
   WallTime { date: local.date, minute: minute_of(local.time) }
 }

@@ -24,9 +24,7 @@ pub view QuotePanel(timing: Timing, meeting_id: Text?, currency: Currency, on.pi
         }
       </div>
       if not proposal.alternatives.is_empty() {
-        <h3>
-          if proposal.answer is :quoted(_) { "Better times" } else { "Free times" }
-        </h3>
+        <h3>{heading(proposal.answer)}</h3>
         <div class="alternatives">
           for other in proposal.alternatives key other.date {
             <Alternative
