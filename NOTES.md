@@ -50,6 +50,7 @@ One server holds one person's calendar.
 - Up to three other times are suggested, from 9:00 to 17:00 on that day or a weekday in the next six days, and at most one on each day. One is only suggested if it costs less, or costs the same and takes cover from fewer meetings, or if the proposed time can't be had.
 - An interpreter claims all of a stretch, at the time, fee and venue that they saw. Once it has begun, only someone who was booked for its start can claim the rest. They can withdraw, or be released, until it's over.
 - When a stretch shrinks or splits, its bookings are cut down to fit, and stay that way. An interpreter who is no longer needed for the time that's left stays booked until they withdraw or the owner releases them.
+- The calendar's costs count every seat that a stretch needs, filled or not. An interpreter's fees are for the time that they're booked for, even if their stretch has outgrown it.
 - Disabling an interpreter, or making them a colleague, ends their bookings that aren't over. A disabled colleague's meetings stay, for the owner to cancel.
 - The currency is only a label. Changing it converts nothing.
 - A fee is rounded to the nearest cent, for each interpreter.

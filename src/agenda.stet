@@ -30,8 +30,17 @@ pub data About {
 // Someone who may not see what it's about only learns that she's busy.
 pub data ShownMeeting { span: Span, about: About? }
 
-// Someone's booking in a stretch. It only counts toward cover if it `spans_all`.
-pub data Booked { id: Text, name: Text, span: Span, spans_all: Bool }
+// Someone's booking in a stretch. It only counts toward cover if it `spans_all`, but it has its fee
+// either way, since that time was agreed.
+pub data Booked {
+  id: Text,
+  name: Text,
+  is_mine: Bool,
+  span: Span,
+  spans_all: Bool,
+  billed_minutes: Int,
+  fee: Money,
+}
 
 // How much of a stretch the viewer is booked for.
 pub type Share = nothing | part | whole
@@ -89,7 +98,7 @@ fn stretches_on(db: State, viewer: Viewer, date: Date, now: WallTime) -> List<St
     meetings: day.meetings_in(span).map(
       meeting => shown_meeting(db, viewer, day, meeting, now.has_reached(date, meeting.span.start))
     ),
-    booked: if viewer.may_see_team(day, span) { booked_for(db, day, span) } else { [] },
+    booked: booked_for(db, viewer, day, span, terms),
     my_share: share_of(viewer.id, day, span),
     may_claim: viewer.may_claim()
       and day.claim_refusal(viewer.id, span, terms, now.progress(date, span)) is none,
@@ -131,12 +140,16 @@ fn shown_meeting(
   ShownMeeting { span: meeting.span, about }
 }
 
-fn booked_for(db: State, day: Day, stretch: Span) -> List<Booked> {
+fn booked_for(db: State, viewer: Viewer, day: Day, stretch: Span, terms: Terms) -> List<Booked> {
+  if not viewer.may_see_team(day, stretch) { return [] }
   day.bookings.filter(booking => booking.span.overlaps(stretch)).map(booking => Booked {
     id: booking.interpreter,
     name: account.name_of(db, booking.interpreter),
+    is_mine: booking.interpreter == viewer.id,
     span: booking.span,
     spans_all: booking.span.contains(stretch),
+    billed_minutes: stretches.billed_minutes(booking.span, terms),
+    fee: stretches.fee(booking.span, terms),
   })
 }
 

@@ -23,7 +23,7 @@ test "the owner sees a month's costs, and what each interpreter has claimed of t
     expect tab.texts(css("tbody tr:nth-child(2) td"))
       == ["Tue, Mar 2", "10:00 AM–12:25 PM", "Ivy, Jo", "Covered", "5 h", "$300"]
     expect tab.texts(css(".earnings b")) == ["$390", "$270"]
-    expect tab.texts(css(".earnings small")) == ["3 stretches", "2 stretches"]
+    expect tab.texts(css(".earnings small")) == ["3 bookings", "2 bookings"]
 
     tab.click("Next month")
     expect tab.texts(css(".stats dd")) == ["$0", "$360", "$360", "6 h"]
@@ -38,5 +38,16 @@ test "an interpreter sees their own fees, and not what the pair costs" {
     tab.click("Fees")
     expect tab.texts(css("tbody td:last-child")) == ["$150", "$120"]
     expect tab.texts(css(".stats dd")) == ["$0", "$270", "$270", "4 h 30 min"]
+  })
+}
+
+test "an interpreter whose stretch has grown keeps the fee for the time that they agreed to" {
+  play(() => {
+    cast = sample_week()
+    _ = helpers.add(cast.ann, "Workshop", helpers.wednesday, "14:30-16:00")
+    tab = cast.jo.open_tab("/costs")
+    expect tab.texts(css("tbody tr:last-child td"))
+      == ["Wed, Mar 3", "1:00–2:30 PM", "Jo (part)", "Not covered", "2 h", "$120"]
+    expect cast.maya.open_tab("/costs").texts(css(".earnings b")) == ["$390", "$270"]
   })
 }

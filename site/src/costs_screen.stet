@@ -8,7 +8,7 @@ import ../../share/terms { Currency, Money }
 import ../../share/wall_time { clock_at }
 import ../../share/wording { day_name, hours, length, money }
 import ../../src/account
-import ../../src/agenda { Booked, Stretch }
+import ../../src/agenda { Stretch }
 import ../../src/setup
 import ./cover_status { Status, status_of, StatusBadge }
 import ./layout { Pager, Shell }
@@ -19,8 +19,7 @@ view CostsScreen(date: Date? = none) at "/costs" in Shell {
   live month = await Server.agenda.month(date)
   live first = (date else @setup.now.date).with_day(1)
   live is_interpreter = @me.role is :interpreter
-  live stretches = @month.filter(stretch => not @is_interpreter or stretch.my_share is :whole)
-  live rows = @stretches.map(stretch => row_of(stretch, @is_interpreter))
+  live rows = if @is_interpreter { @month.flat_map(fee_rows) } else { @month.map(cost_row) }
   live currency = @setup.profile.currency
   live heading = if @is_interpreter { "Your fees" } else { "Costs" }
 
@@ -38,7 +37,7 @@ view CostsScreen(date: Date? = none) at "/costs" in Shell {
     <Totals rows={@rows} currency={@currency}/>
     <CostTable rows={@rows} currency={@currency}/>
     if @me.role is :owner {
-      <ByInterpreter stretches={@stretches} currency={@currency}/>
+      <ByInterpreter stretches={@month} currency={@currency}/>
     }
   </main>
 }
@@ -56,21 +55,30 @@ data CostRow {
 
 CostRow is fields.Fields
 
-fn row_of(stretch: Stretch, is_own_fee: Bool) -> CostRow {
-  seats = if is_own_fee { 1 } else { stretch.offer.needed }
+fn cost_row(stretch: Stretch) -> CostRow {
+  names = stretch.booked.map(it => if it.spans_all { it.name } else { "{it.name} (part)" })
   CostRow {
     date: stretch.offer.date,
     start: clock_at(stretch.offer.span.start),
     hours: hours(stretch.offer.span),
-    team: team_of(stretch).map(booked => booked.name).join(", "),
+    team: names.join(", "),
     status: status_of(stretch),
-    billed_minutes: stretch.billed_minutes * seats,
-    amount: if is_own_fee { stretch.offer.fee } else { stretch.cost },
+    billed_minutes: stretch.billed_minutes * stretch.offer.needed,
+    amount: stretch.cost,
     is_over: stretch.progress is :over,
   }
 }
 
-fn team_of(stretch: Stretch) -> List<Booked> { stretch.booked.filter(booked => booked.spans_all) }
+// A row for each of the viewer's own bookings in a stretch.
+fn fee_rows(stretch: Stretch) -> List<CostRow> {
+  stretch.booked.filter(booked => booked.is_mine).map(booked => CostRow {
+    ..cost_row(stretch),
+    start: clock_at(booked.span.start),
+    hours: hours(booked.span),
+    billed_minutes: booked.billed_minutes,
+    amount: booked.fee,
+  })
+}
 
 view Totals(rows: List<CostRow>, currency: Currency) {
   live past = rows.filter(row => row.is_over).sum(row => row.amount)
@@ -111,16 +119,16 @@ view CostTable(rows: List<CostRow>, currency: Currency) {
   </data_table.DataTable>
 }
 
-data Earnings { key id: Text, name: Text, stretches: Int = 0, fees: Money = 0 }
+data Earnings { key id: Text, name: Text, bookings: Int = 0, fees: Money = 0 }
 
 // The highest comes first.
 fn earnings_from(stretches: [Stretch]) -> List<Earnings> {
   var by_id = Map<Text, Earnings>()
   for stretch in stretches {
-    for booked in team_of(stretch) {
+    for booked in stretch.booked {
       edit earnings = by_id.get_or_insert(booked.id, Earnings { id: booked.id, name: booked.name })
-      earnings.stretches += 1
-      earnings.fees += stretch.offer.fee
+      earnings.bookings += 1
+      earnings.fees += booked.fee
     }
   }
 
@@ -133,14 +141,14 @@ view ByInterpreter(stretches: List<Stretch>, currency: Currency) {
   <section>
     <h2>"By interpreter"</h2>
     <p class="muted">
-      "These are the fees for stretches that each has claimed in full. The costs above count every seat that's needed, filled or not."
+      "These are the fees for the time that each is booked for. The costs above count every seat that's needed, filled or not."
     </p>
     <ul class="list earnings">
       for earnings in @everyone {
         <li>
           <Avatar name={earnings.name}/>
           <div>
-            {earnings.name}<small>{earnings.stretches.with_noun("stretch", "stretches")}</small>
+            {earnings.name}<small>{earnings.bookings.with_noun("booking", "bookings")}</small>
           </div>
           <b class="number">{money(earnings.fees, currency)}</b>
         </li>

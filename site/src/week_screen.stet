@@ -107,11 +107,11 @@ fn own_meetings(stretch: Stretch) -> Int {
 }
 
 view WorkTotals(stretches: List<Stretch>, currency: Currency) {
-  live mine = stretches.filter(stretch => stretch.my_share is :whole)
+  live mine = stretches.flat_map(stretch => stretch.booked).filter(booked => booked.is_mine)
 
   <dl class="stats">
-    <div><dt>"Your stretches"</dt><dd>{@mine.size}</dd></div>
-    <div><dt>"Your fees"</dt><dd>{money(@mine.sum(it => it.offer.fee), currency)}</dd></div>
+    <div><dt>"Your bookings"</dt><dd>{@mine.size}</dd></div>
+    <div><dt>"Your fees"</dt><dd>{money(@mine.sum(it => it.fee), currency)}</dd></div>
     <div><dt>"Open to claim"</dt><dd>{stretches.count(stretch => stretch.may_claim)}</dd></div>
   </dl>
 }
