@@ -25,6 +25,7 @@ pub data About {
   place: Text,
   notes: Text,
   may_change: Bool,
+  may_repeat: Bool,
 }
 
 // Someone who may not see what it's about only learns that she's busy.
@@ -135,6 +136,7 @@ fn shown_meeting(
     place: details.place,
     notes: details.notes,
     may_change: viewer.may_change(meeting) and not has_begun,
+    may_repeat: viewer.may_change(meeting),
   })
 
   ShownMeeting { span: meeting.span, about }

@@ -1,5 +1,7 @@
 import test_tabs { css }
+import time { Date }
 import server/scenarios { becomes_true, wait }
+import ./account { signed_in }
 import ./helpers
 import ./helpers { colleague, interpreter, monday, owner, saved, stretches_of, tuesday, wednesday }
 import ./main { play }
@@ -140,5 +142,21 @@ test "the quote follows what others add, and says when a time can't be had" {
     expect tab.is_visible("Free times") and tab.count(css(".amount")) == 0
     tab.type("Minutes", "")
     expect tab.has_text(css("aside"), "Enter a date, a start and a length")
+  })
+}
+
+test "a meeting is repeated on the next such weekday, with its details and a quote of its own" {
+  play(() => {
+    _ = sample_week()
+    (days, date) = each((0, "2027-03-09"), (9, "2027-03-16"))
+    wait(24h * days)
+    tab = signed_in("ann").open_tab("/?date=2027-03-02")
+    tab.click("Tue, Mar 2, 10:00 AM–12:25 PM: Covered")
+    tab.click("Repeat Sprint planning")
+    expect tab.value("Date") == date and tab.texts(css(".amount")) == ["$240 extra"]
+    tab.click("Add meeting")
+
+    repeated = copy stretches_of(signed_in("ann"), Date.parse(date) else never)[0]
+    expect repeated.meetings[0].about?.notes == "Bring the roadmap." and not repeated.is_covered
   })
 }

@@ -7,28 +7,49 @@ import widgets/dialog
 import widgets/toasts
 import ../../share/spans { Minute }
 import ../../share/terms { Currency }
-import ../../share/timing { office_hours }
+import ../../share/timing { office_hours, Timing }
 import ../../share/wall_time { clock_at, WallTime }
 import ../../share/wording { zone_label }
 import ../../src/meetings { OwnMeeting, Plan }
-import ../../src/setup
-import ./layout { Field, Shell }
-import ./quote_panel { QuotePanel }
+import ../../src/setup { Setup }
+import ./layout { Shell }
+import ./plan_fields { PlanFields }
 
 view NewMeeting(date: Date? = none, start: Minute? = none) at "/new-meeting" in Shell {
   live setup = await Server.setup.current()
+  live soon = first_offer(@setup.now, date else @setup.now.date)
+  live timing = Timing { date: @soon.date, start: clock_at(start else @soon.minute), minutes: 30 }
+
+  <AddingForm timing={@timing} like={none} setup={@setup}/>
+}
+
+// A regular meeting is booked a week at a time, since each week has its own cost and its own cover.
+view RepeatMeeting(id: Text) at "/meetings/{id}/repeat" in Shell {
+  live setup = await Server.setup.current()
+  live page = await Server.meetings.one(id)
+  live plan = @page.meeting.plan
+  live date = next_time(@plan.timing.date, @setup.now.date)
+
+  <AddingForm timing={Timing { ..@plan.timing, date: @date }} like={@plan} setup={@setup}/>
+}
+
+// The first day with the same weekday that's after both this one and today.
+fn next_time(date: Date, today: Date) -> Date {
+  weeks = max(0, time.days_between(date, today)) / 7 + 1
+  date.plus_days(weeks * 7) else date
+}
+
+view AddingForm(timing: Timing, like: Plan?, setup: Setup) {
   var draft = Draft<Plan>.blank().preset((edit new) => {
-    soon = first_offer(@setup.now, date else @setup.now.date)
-    new.timing.date.set(soon.date)
-    new.timing.start.set(clock_at(start else soon.minute))
-    new.timing.minutes.set(30)
+    if like is some(plan) { new.set(plan) }
+    new.timing.set(timing)
   })
 
   <title>"New meeting"</title>
   <main class="flow">
     <hgroup>
       <h1>"New meeting"</h1>
-      <p>"Times are in {zone_label(@setup.profile.zone)}."</p>
+      <p>"Times are in {zone_label(setup.profile.zone)}."</p>
     </hgroup>
     <form
       class="planner"
@@ -40,9 +61,9 @@ view NewMeeting(date: Date? = none, start: Minute? = none) at "/new-meeting" in 
         leave(week, "The meeting has been added.")
       }
     >
-      <PlanFields plan={edit @draft} meeting_id={none} currency={@setup.profile.currency}/>
+      <PlanFields plan={edit @draft} meeting_id={none} currency={setup.profile.currency}/>
       <footer>
-        <button type="button" on.click={leave(date, none)}>"Back"</button>
+        <button type="button" on.click={leave(timing.date, none)}>"Back"</button>
         <button class="primary">"Add meeting"</button>
       </footer>
     </form>
@@ -126,49 +147,4 @@ view MeetingEditor(meeting: OwnMeeting, currency: Currency) {
       <button class="primary">"Save"</button>
     </footer>
   </form>
-}
-
-view PlanFields(edit plan: Draft<Plan>, meeting_id: Text?, currency: Currency) {
-  <div class="stack">
-    <Field label="Title" value={edit @plan.title} required autofocus autocomplete="off"/>
-    <div class="fields">
-      <Field label="Date" type="date" value={edit @plan.timing.date} required/>
-      <Field label="Start" type="time" value={edit @plan.timing.start} required/>
-      <Field label="Minutes" type="number" value={edit @plan.timing.minutes} required/>
-    </div>
-  </div>
-  <aside class="stack" aria-label="Interpreting">
-    <h2>"Interpreting at this time"</h2>
-    if @plan.timing.value() is some(timing) {
-      <QuotePanel
-        timing={timing}
-        meeting_id={meeting_id}
-        currency={currency}
-        on.pick={@plan.timing.set(value)}
-      />
-    } else {
-      <p class="muted">"Enter a date, a start and a length to see what it would cost."</p>
-    }
-  </aside>
-  <div class="stack">
-    <div class="fields">
-      <label>
-        "Format"
-        <select value={edit @plan.format}>
-          <option value="on_site">"On site"</option>
-          <option value="remote">"Remote"</option>
-        </select>
-      </label>
-      <Field label="Room or link" value={edit @plan.place} autocomplete="off"/>
-    </div>
-    <label>
-      "Notes for the interpreters"
-      <textarea
-        rows="3"
-        placeholder="The agenda, names and jargon"
-        value={edit @plan.notes}
-      ></textarea>
-    </label>
-    <small class="muted">"Other colleagues see only that this time is busy."</small>
-  </div>
 }

@@ -10,7 +10,8 @@ small { display: block }
 small:not(.warning) { color: var(--muted-foreground) }
 
 .meetings li { padding-inline-start: 0.75rem; border-inline-start: 3px solid var(--border) }
-.meetings .button { float: inline-end; margin-inline-start: 0.5rem }
+.links { --gap: 1rem; font-size: 0.9em }
+.links a { padding-block: 0.25rem }
 .place { display: flex; align-items: center; gap: 0.3rem }
 .notes { margin-top: 0.25rem; white-space: pre-wrap }
 

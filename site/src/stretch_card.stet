@@ -60,11 +60,6 @@ table venue_label(venue: Venue) -> Str {
 view MeetingRow(meeting: ShownMeeting, role: Role) {
   <li>
     if meeting.about is some(about) {
-      if about.may_change {
-        <a class="button small" href="/meetings/{about.id}" aria-label="Change {about.title}">
-          "Change"
-        </a>
-      }
       <b>{about.title}</b>
       <small>"{hours(meeting.span)} · {about.organizer}"</small>
       if not about.place.is_blank() {
@@ -74,6 +69,14 @@ view MeetingRow(meeting: ShownMeeting, role: Role) {
         </small>
       }
       if not about.notes.is_blank() { <p class="notes">{about.notes}</p> }
+      <div class="row links">
+        if about.may_change {
+          <a href="/meetings/{about.id}" aria-label="Change {about.title}">"Change"</a>
+        }
+        if about.may_repeat {
+          <a href="/meetings/{about.id}/repeat" aria-label="Repeat {about.title}">"Repeat"</a>
+        }
+      </div>
     } else {
       <b class="muted">"Busy"</b>
       <small>
