@@ -34,6 +34,8 @@ test "the owner invites an interpreter, makes them a colleague, and disables the
     expect ann.send(Server.account.me()).role is :interpreter
     tab.click("Change ann@example.com")
     tab.click("Make colleague")
+    expect ann.send(Server.account.me()).role is :interpreter
+    tab.click("End them")
     expect ann.send(Server.account.me()).role is :colleague
     tab.click("Change ann@example.com")
     tab.click("Disable")

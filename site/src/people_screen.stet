@@ -2,6 +2,7 @@
 import avatar { Avatar }
 import icons { Icon }
 import extra/data_table
+import widgets/dialog
 import widgets/menus
 import ../../src/people { GivenRole, Person }
 import ./layout { Field, Shell }
@@ -85,14 +86,24 @@ view RoleBadges(person: Person) {
 }
 
 view PersonMenu(person: Person) {
+  action set_role(role: GivenRole) {
+    skip if running
+
+    if await may_end_bookings(person) { await Server.people.set_role(person.id, role) }
+  }
+
+  action set_disabled(is_disabled: Bool) {
+    skip if running
+
+    if await may_end_bookings(person) { await Server.people.set_disabled(person.id, is_disabled) }
+  }
+
   <menus.Menu class="ghost icon" aria-label="Change {person.email}">
     view label() { <Icon name={icons.ellipsis}/> }
     for role in given_roles if role != person.role key role {
-      <menus.MenuItem on.click={await Server.people.set_role(person.id, role)}>
-        "Make {role.name}"
-      </menus.MenuItem>
+      <menus.MenuItem on.click={set_role(role)}>"Make {role.name}"</menus.MenuItem>
     }
-    <menus.MenuItem on.click={await Server.people.set_disabled(person.id, not person.is_disabled)}>
+    <menus.MenuItem on.click={set_disabled(not person.is_disabled)}>
       if person.is_disabled { "Enable" } else { "Disable" }
     </menus.MenuItem>
     if person.is_invited {
@@ -101,6 +112,17 @@ view PersonMenu(person: Person) {
       </menus.MenuItem>
     }
   </menus.Menu>
+}
+
+// Any change to a working interpreter ends their bookings, and undoing it doesn't bring them back.
+fn may_end_bookings(person: Person) -> Bool {
+  if person.role is not :interpreter or person.is_disabled { return true }
+  await dialog.confirm(
+    "End {person.name}'s bookings?",
+    detail: "The stretches that they've claimed will be open to other interpreters again.",
+    accept: "End them",
+    is_destructive: true,
+  )
 }
 
 view InviteForm() {
