@@ -26,7 +26,7 @@ test "each route keeps users apart" with scenarios {
   ])
 }
 
-// The test above lets a `:shared` route send anything. This one plays a scene twice, changing only
+// The first test lets a `:shared` route send anything. This one plays a scene twice, changing only
 // a secret, and fails if any route then sends an outsider something different.
 test "only the owner can tell what a member's email address is" with scenarios {
   set_time_limit(5m)
@@ -41,7 +41,7 @@ test "only the owner can tell what a member's email address is" with scenarios {
   })
 }
 
-test "nobody else can tell what Ann's meeting is about, or whether it's remote" with scenarios {
+test "a colleague can't tell what Ann's meeting is about, or whether it's remote" with scenarios {
   set_time_limit(5m)
   two_worlds.run(play, worlds => {
     (ann, bo) = (helpers.colleague("ann"), helpers.colleague("bo"))
@@ -59,6 +59,31 @@ test "nobody else can tell what Ann's meeting is about, or whether it's remote" 
     _ = bo.post_call(Server.quotes.propose(helpers.timing(tuesday, "09:30-10:00"), none))
     _ = bo.post_call(Server.meetings.add(lunch))
   })
+}
+
+// Claiming the stretch is meant to tell them.
+test "an interpreter can't tell what a meeting is about, even beside their own booking"
+    with scenarios {
+  set_time_limit(5m)
+  two_worlds.run(
+    play,
+    worlds => {
+      (ann, ivy) = (helpers.colleague("ann"), helpers.interpreter("ivy"))
+      _ = helpers.add(ann, "Demo", tuesday, "11:00-11:30")
+      helpers.claim_at(ivy, tuesday, "11:00")
+      lunch = helpers.plan("Lunch", tuesday, "10:00-11:00")
+      review = Plan { ..lunch, title: "Pay review", place: "Room 2", notes: "A raise" }
+      _ = worlds.secretly_either(
+        owner: ann,
+        outsiders: [copy ivy],
+        () => ann.post_call(Server.meetings.add(lunch)),
+        () => ann.post_call(Server.meetings.add(review)),
+      )
+
+      _ = ivy.post_call(Server.agenda.week(tuesday))
+    },
+    except: ["POST /_calls/bookings/claim_stretch"],
+  )
 }
 
 // Each lists what a role may use after `except`, so that a route that's added later is refused too.

@@ -9,6 +9,8 @@ import ./helpers {
 import ./main { play }
 import ./people { invited }
 import ./setup { change_terms }
+import ./meetings
+import ./updates
 
 with scenarios
 
@@ -201,5 +203,22 @@ test "four interpreters race for two seats, and exactly two get one, even after 
     kill()
     start([])
     expect stretches_of(maya, tuesday)[0].booked.size == 2
+  })
+}
+
+test "a stretch never looks covered after it has grown, whatever happens to the server meanwhile" {
+  set_time_limit(5m)
+  play(() => {
+    maya = owner()
+    _ = helpers.add(maya, "Retro", tuesday, "10:00-10:30")
+    ivy = interpreter("ivy")
+    claim_at(ivy, tuesday, "10:00")
+    same_call = maya.with_header("idempotency-key", "demo")
+    adding = Server.meetings.add(helpers.plan("Demo", tuesday, "10:30-11:00"))
+    _ = simulate(() => same_call.post_call(adding))
+    _ = same_call.send(adding)
+
+    expect stretches_of(maya, tuesday).map(it => (it.meetings.size, it.is_covered)) == [(2, false)]
+    expect ivy.send(Server.updates.list()).size == 1
   })
 }
