@@ -160,3 +160,12 @@ test "a meeting is repeated on the next such weekday, with its details and a quo
     expect repeated.meetings[0].about?.notes == "Bring the roadmap." and not repeated.is_covered
   })
 }
+
+test "a time in the gap of a covered stretch is shown as already covered" {
+  play(() => {
+    tab = sample_week().bo.open_tab("/new-meeting?date=2027-03-02&start=690")
+    tab.type("Minutes", "10")
+    expect tab.texts(css(".amount")) == ["No extra cost"]
+    expect tab.texts(css(".alert")) == ["Interpreters are already booked for this time."]
+  })
+}

@@ -103,3 +103,12 @@ test "a stretch leaves the list once it's over, with nobody's changing anything"
     expect tab.is_visible("Yours (2)")
   })
 }
+
+test "an interpreter is told that a stretch is partly on site and partly remote" {
+  play(() => {
+    cast = sample_week()
+    _ = helpers.add(cast.bo, "Demo", tuesday, "15:30-15:45")
+    expect cast.ivy.open_tab("/stretches").texts(css(".facts"))[0]
+      == "45 min · One interpreter · On site and remote"
+  })
+}

@@ -3,6 +3,7 @@ import server/scenarios { becomes_true, checkpoint, kill, last_as_reply, start, 
 import ./helpers
 import ./helpers { claim_at, colleague, interpreter, tuesday }
 import ./main { play }
+import ./people { invited }
 import ./account
 
 with scenarios
@@ -37,5 +38,17 @@ test "a name with a line break in it doesn't stop the owner's mail" {
     _ = helpers.add(ann, "Retro", tuesday, "10:00-11:00")
     expect becomes_true(1m, () => not since.outgoing_calls("MAIL maya@example.com").is_empty())
     expect since.outgoing_calls("MAIL mal@example.com").is_empty()
+  })
+}
+
+test "someone who has been disabled is sent no mail" {
+  play(() => {
+    (maya, (ivy, ivy_id)) = (helpers.owner(), invited("ivy", :interpreter))
+    _ = helpers.add(maya, "Retro", tuesday, "10:00-11:00")
+    claim_at(ivy, tuesday, "10:00")
+    since = checkpoint()
+    maya.send(Server.people.set_disabled(ivy_id, true))
+    wait(1m)
+    expect since.outgoing_calls("MAIL ivy@example.com").is_empty()
   })
 }

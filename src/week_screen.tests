@@ -1,5 +1,5 @@
 import test_tabs { css }
-import server/scenarios { becomes_true }
+import server/scenarios { becomes_true, wait }
 import ./account { signed_in }
 import ./helpers
 import ./helpers { claim_at, wednesday }
@@ -66,5 +66,13 @@ test "a new calendar leads its owner to the terms" {
     tab.click("Save terms")
     tab.click("Week")
     expect tab.count(css(".alert")) == 0
+  })
+}
+
+test "a seat in a stretch that's over is no longer one to fill" {
+  play(() => {
+    cast = sample_week()
+    wait(31h)
+    expect cast.maya.open_tab("/").texts(css(".stats dd")) == ["5 of 8", "2", "2 of 6", "$1,020"]
   })
 }
