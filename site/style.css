@@ -2,10 +2,11 @@
 
 @palette { color: #4f46b8 }
 
-.lone { display: grid; place-items: center; min-height: 100dvh; padding: 1rem }
+.lone { display: grid; place-items: center; min-height: 80dvh; padding: 1rem }
 .lone > .card { width: 100%; max-width: 26rem }
 .lone h1 { font-size: 1.4rem }
 .me { color: inherit; text-decoration: none }
+@media (width < 64rem) { .me .name { display: none } }
 .fields { display: grid; gap: 1rem; grid-template-columns: repeat(auto-fit, minmax(9rem, 1fr)); align-items: start }
 
 .signed-out { visibility: hidden }

@@ -1,5 +1,6 @@
 // The page. Each screen is a view with an address, in one of the files that's imported here.
 import calls { CallError }
+import router
 import site
 import ./account_screen
 import ./costs_screen
@@ -22,19 +23,12 @@ view ErrorPage(error: CallError) at else in Layout {
   if error.kind is :signed_out and not Server.session_ended {
     <Welcome/>
   } else {
-    <Refusal error={error}/>
+    <Card>
+      <h1>{error.message}</h1>
+      <div class="row">
+        if not router.segments().is_empty() { <a href="/">"Go to the calendar"</a> }
+        <button class="end" on.click={Server.sign_out("/")}>"Sign out"</button>
+      </div>
+    </Card>
   }
-}
-
-view Refusal(error: CallError) {
-  // This opens the calendar for someone who is waiting, as soon as they're let in.
-  task live { await Server.follow_changes() }
-
-  <Card>
-    <h1>{error.message}</h1>
-    <div class="row">
-      <a href="/">"Go to the calendar"</a>
-      <button class="end" on.click={Server.sign_out("/")}>"Sign out"</button>
-    </div>
-  </Card>
 }

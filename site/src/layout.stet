@@ -41,7 +41,7 @@ pub view Shell(children: view()) in Layout {
       <Navigation role={@me.role}/>
       <a class="row me" href="/account" aria-label="Your account">
         <Avatar name={@me.name}/>
-        <span class="wide-only">{@me.name}</span>
+        <span class="name">{@me.name}</span>
       </a>
     </header>
     children()

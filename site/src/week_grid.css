@@ -36,6 +36,7 @@
   position: absolute;
   top: calc(var(--from) * var(--minute));
   height: calc(var(--for) * var(--minute));
+  min-height: 1.2rem;
   overflow: hidden;
 }
 
@@ -48,7 +49,6 @@
   gap: 0;
   inset-inline-start: 0.25rem;
   width: calc(100% - 0.5rem);
-  min-height: 0.75rem;
   padding: 0;
   border-radius: 0.4rem;
   background: color-mix(in oklab, var(--tone) 24%, var(--card));
@@ -85,7 +85,10 @@
 .rail :global(svg) { width: 0.85rem; height: 0.85rem }
 .rail small { color: inherit; font-size: 0.7rem }
 
-@media (width < 48rem) {
+.no-meetings { display: none }
+
+@media (width < 64rem) {
+  .no-meetings { display: block }
   .week-grid { display: grid }
   .hours, .slot { display: none }
   .day { border-inline-start: 0 }

@@ -1,5 +1,5 @@
 // The week, drawn to scale. The style sheet places each block by the minutes in its `--from` and
-// `--for`, and on a phone it makes a list of them.
+// `--for`, and in a narrow window it makes a list of them.
 import locale
 import time { Date }
 import ../../share/spans { Span }
@@ -47,7 +47,7 @@ view DayColumn(day: ShownDay, shown: Span, setup: Setup, may_add: Bool, on.open:
       }
     </h2>
     <div class="track">
-      if day.stretches.is_empty() { <p class="muted narrow-only">"No meetings"</p> }
+      if day.stretches.is_empty() { <p class="muted no-meetings">"No meetings"</p> }
       if may_add {
         <FreeSlots date={day.date} shown={shown} now={setup.now}/>
       }
