@@ -14,10 +14,19 @@ pub fn Span.contains(self, other: Span) -> Bool {
   @start <= other.start and other.end <= @end
 }
 
-pub fn Span.overlaps(self, other: Span) -> Bool { @start < other.end and other.start < @end }
+pub fn Span.overlaps(self, other: Span) -> Bool {
+  claim result == (max(@start, other.start) < min(@end, other.end))
+
+  @start < other.end and other.start < @end
+}
 
 // The time that the two have in common, if there is any.
 pub fn Span.shared_with(self, other: Span) -> Span? {
+  claim every minute: Minute {
+    (result is some(shared) and shared.start <= minute < shared.end)
+      == (@start <= minute < @end and other.start <= minute < other.end)
+  }
+
   if not @overlaps(other) { return none }
   Span { start: max(@start, other.start), end: min(@end, other.end) }
 }

@@ -53,10 +53,12 @@ pub fn billed_minutes(stretch: Span, terms: Terms) -> Int {
   // An interpreter is paid for all of the stretch, and for at least the minimum period.
   claim result >= stretch.end - stretch.start and result >= terms.minimum_period
 
-  // Beyond the minimum, it's the fewest whole steps that will do.
-  claim result == terms.minimum_period
-    or (result % terms.billing_step == 0
-      and result - terms.billing_step < stretch.end - stretch.start)
+  // Nobody pays for more than the minimum, or beyond that, for more whole steps than it takes.
+  claim if stretch.end - stretch.start <= terms.minimum_period {
+    result == terms.minimum_period
+  } else {
+    result % terms.billing_step == 0 and result - terms.billing_step < stretch.end - stretch.start
+  }
 
   if stretch.minutes() <= terms.minimum_period { return terms.minimum_period }
   stretch.minutes().ceil_div(terms.billing_step) * terms.billing_step
