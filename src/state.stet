@@ -10,6 +10,7 @@ import ../share/terms { Currency, Terms, usual_terms }
 import ../share/wall_time { minute_of, WallTime }
 import ./cover
 import ./day { Day, Meeting }
+import ./day_rules
 import ./roles { Role }
 
 // A form shows the message that follows each `where`.
@@ -77,27 +78,44 @@ pub State is saved_state.Stored {
     proved require kept_terms
 
     only_own_meetings = days.all_changes(before.days, (_, old_day, new_day) => {
-      keeps_others_meetings(old_day else Day {}, new_day else Day {}, tx.user_id)
+      day_rules.keeps_others_meetings(old_day else Day {}, new_day else Day {}, tx.user_id)
     })
 
     kept_meetings =
       tx.keeps_rule("a colleague changes only their own meetings", is_owner or only_own_meetings)
     proved require kept_meetings
 
+    same_meetings = days.all_changes(before.days, (_, old_day, new_day) => {
+      (old_day else Day {}).meetings == (new_day else Day {}).meetings
+    })
+
+    may_organize = is_owner or tx.role == Role.colleague.rank()
+    kept_organizers =
+      tx.keeps_rule("only the owner and colleagues change meetings", may_organize or same_meetings)
+    proved require kept_organizers
+
     no_clashes = days.all_changes(before.days, (_, old_day, new_day) => {
-      adds_no_clash(old_day else Day {}, new_day else Day {})
+      day_rules.adds_no_clash(old_day else Day {}, new_day else Day {})
     })
 
     kept_apart = tx.keeps_rule("she is never in two meetings at once", no_clashes)
     proved require kept_apart
 
     only_agreed_time = days.all_changes(before.days, (_, old_day, new_day) => {
-      books_nobody_else(old_day else Day {}, new_day else Day {}, tx.user_id)
+      day_rules.books_nobody_else(old_day else Day {}, new_day else Day {}, tx.user_id)
     })
 
     kept_bookings =
       tx.keeps_rule("nobody is booked for time that they didn't agree to", only_agreed_time)
     proved require kept_bookings
+
+    no_new_time = days.all_changes(before.days, (_, old_day, new_day) => {
+      day_rules.books_nobody(old_day else Day {}, new_day else Day {})
+    })
+
+    is_interpreter = tx.role == Role.interpreter.rank()
+    kept_claimants = tx.keeps_rule("only an interpreter is booked", is_interpreter or no_new_time)
+    proved require kept_claimants
 
     today = after.wall_time(tx.now).date
     keeps_the_past = terms.all_changes(before.terms, (date, _, _) => date >= today)
@@ -105,26 +123,6 @@ pub State is saved_state.Stored {
     kept_past = tx.keeps_rule("a day that's over never changes", keeps_the_past)
     proved require kept_past
   }
-}
-
-fn keeps_others_meetings(before: Day, after: Day, user_id: Str) -> Bool {
-  before.meetings.all(meeting => meeting.organizer() == user_id or after.meetings.has(meeting))
-    and after.meetings.all(
-      meeting => meeting.organizer() == user_id or before.meetings.has(meeting)
-    )
-}
-
-fn adds_no_clash(before: Day, after: Day) -> Bool {
-  after.meetings.all(meeting => {
-    before.meetings.has(meeting)
-      or after.meetings.all(other => other == meeting or not other.span.overlaps(meeting.span))
-  })
-}
-
-fn books_nobody_else(before: Day, after: Day, user_id: Str) -> Bool {
-  after.bookings.all(booking => {
-    booking.interpreter == user_id or before.bookings.any(agreed => agreed.includes(booking))
-  })
 }
 
 pub fn State.day(self, date: Date) -> Day { @days.get(date) else Day {} }

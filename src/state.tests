@@ -1,5 +1,6 @@
 // These tests break each rule in `State.rules` on purpose. The mutations never do, so nothing else
-// would notice if a rule were weakened or removed.
+// would notice if a rule were weakened or removed. Each names the rule that it expects, so that
+// another can't stand in for it.
 import ./cover { Booking, booking }
 import ./day { meeting }
 
@@ -7,7 +8,7 @@ const today = time.date(Moment.epoch())
 const yesterday = time.date(Moment.epoch() - 24h)
 
 // Starts from a State in which Ann has one meeting today, which Ivy is booked for.
-fn is_allowed(user_id: Str, role: Role, make_edit: fn(edit State)) -> Bool {
+fn broken_rule(user_id: Str, role: Role, make_edit: fn(edit State)) -> Text? {
   var before = State { owner_id: "maya" }
   before.days.put(today, Day {
     meetings: [meeting("ann", "10:00-11:00")],
@@ -17,69 +18,92 @@ fn is_allowed(user_id: Str, role: Role, make_edit: fn(edit State)) -> Bool {
   var after = copy before, tx = saved_state.fake_tx(user_id, Moment.epoch(), role.rank())
   make_edit(edit after)
   saved_state.run_rules(before, after, edit tx)
-  tx.broken_rule is none
+  tx.broken_rule.map(error => Text(error.text()))
 }
 
 test "the calendar never changes hands" {
-  expect not is_allowed("maya", each(:owner, :colleague), db => { db.owner_id = "bo" })
+  expect broken_rule("maya", each(:owner, :colleague), db => { db.owner_id = "bo" })
+    == "the calendar never changes hands"
 }
 
 test "only the owner can set someone else's name" {
-  expect is_allowed("ann", :waiting, db => db.names.put("ann", "Ann"))
-  expect not is_allowed("bo", :colleague, db => db.names.put("ann", "Ann"))
-  expect is_allowed("maya", :owner, db => db.names.put("ann", "Ann"))
+  rule = "only the owner can set someone else's name"
+  expect broken_rule("ann", :waiting, db => db.names.put("ann", "Ann")) is none
+  expect broken_rule("bo", :colleague, db => db.names.put("ann", "Ann")) == rule
+  expect broken_rule("maya", :owner, db => db.names.put("ann", "Ann")) is none
 }
 
 test "only the owner sets the terms" {
-  expect is_allowed("maya", :owner, db => db.terms.put(today, usual_terms))
-  expect not is_allowed("bo", :colleague, db => db.terms.put(today, usual_terms))
-  expect not is_allowed("bo", :colleague, db => { db.zone = "Europe/Oslo" })
-  expect not is_allowed("bo", :colleague, db => { db.currency = :nok })
+  rule = "only the owner sets the terms"
+  expect broken_rule("maya", :owner, db => db.terms.put(today, usual_terms)) is none
+  expect broken_rule("bo", :colleague, db => db.terms.put(today, usual_terms)) == rule
+  expect broken_rule("bo", :colleague, db => { db.zone = "Europe/Oslo" }) == rule
+  expect broken_rule("bo", :colleague, db => { db.currency = :nok }) == rule
 }
 
 test "a day that's over never changes" {
-  expect not is_allowed("maya", :owner, db => db.terms.put(yesterday, usual_terms))
+  rule = "a day that's over never changes"
+  expect broken_rule("maya", :owner, db => db.terms.put(yesterday, usual_terms)) == rule
   late = Day { meetings: [meeting("maya", "14:00-15:00")] }
-  expect not is_allowed("maya", :owner, db => db.days.put(yesterday, late))
+  expect broken_rule("maya", :owner, db => db.days.put(yesterday, late)) == rule
 }
 
 fn set_meetings(edit db: State, meetings: List<Meeting>) {
   db.days.put(today, Day { ..db.day(today), meetings })
 }
 
+fn add_meeting(edit db: State, added: Meeting) {
+  set_meetings(edit db, db.day(today).meetings + [added])
+}
+
 test "a colleague changes only their own meetings" {
-  (anns, renamed) = (meeting("ann", "10:00-11:00"), meeting("ann", "10:00-11:00", title: "Lunch"))
-  expect is_allowed("ann", :colleague, db => set_meetings(edit db, [renamed]))
-  expect is_allowed("maya", :owner, db => set_meetings(edit db, [renamed]))
-  expect not is_allowed("bo", :colleague, db => set_meetings(edit db, [renamed]))
-  expect not is_allowed("bo", :colleague, db => db.days.remove(today))
-  expect not is_allowed("bo", :colleague, db => set_meetings(edit db, [
-    meeting("bo", "10:00-11:00"),
-  ]))
+  rule = "a colleague changes only their own meetings"
+  (renamed, taken) = (meeting("ann", "10:00-11:00", title: "Lunch"), meeting("bo", "10:00-11:00"))
   forged = meeting("ann", "14:00-15:00")
-  expect not is_allowed("bo", :colleague, db => set_meetings(edit db, [anns, forged]))
+  expect broken_rule("ann", :colleague, db => set_meetings(edit db, [renamed])) is none
+  expect broken_rule("maya", :owner, db => set_meetings(edit db, [renamed])) is none
+  expect broken_rule("bo", :colleague, db => set_meetings(edit db, [renamed])) == rule
+  expect broken_rule("bo", :colleague, db => db.days.remove(today)) == rule
+  expect broken_rule("bo", :colleague, db => set_meetings(edit db, [taken])) == rule
+  expect broken_rule("bo", :colleague, db => add_meeting(edit db, forged)) == rule
+}
+
+test "only the owner and colleagues change meetings" {
+  rule = "only the owner and colleagues change meetings"
+  (role, own) = (each(Role.waiting, :interpreter), meeting("ann", "14:00-15:00"))
+  expect broken_rule("ann", :colleague, db => add_meeting(edit db, own)) is none
+  expect broken_rule("ann", role, db => add_meeting(edit db, own)) == rule
+  expect broken_rule("ann", role, db => db.days.remove(today)) == rule
 }
 
 test "she is never in two meetings at once" {
-  anns = meeting("ann", "10:00-11:00")
-  expect is_allowed("maya", :owner, db => set_meetings(edit db, [
-    anns,
-    meeting("bo", "11:00-12:00"),
-  ]))
-  expect not is_allowed("maya", :owner, db => set_meetings(edit db, [
-    anns,
-    meeting("bo", "10:59-12:00"),
-  ]))
+  rule = "she is never in two meetings at once"
+  (touching, overlapping) = (meeting("bo", "11:00-12:00"), meeting("bo", "10:59-12:00"))
+  expect broken_rule("maya", :owner, db => add_meeting(edit db, touching)) is none
+  expect broken_rule("maya", :owner, db => add_meeting(edit db, overlapping)) == rule
 }
 
 fn set_bookings(edit db: State, bookings: List<Booking>) {
   db.days.put(today, Day { ..db.day(today), bookings })
 }
 
+fn add_booking(edit db: State, added: Booking) {
+  set_bookings(edit db, db.day(today).bookings + [added])
+}
+
 test "nobody is booked for time that they didn't agree to" {
+  rule = "nobody is booked for time that they didn't agree to"
   (shorter, longer) = (booking("ivy", "10:30-11:00"), booking("ivy", "10:00-11:01"))
-  expect is_allowed("ivy", :interpreter, db => set_bookings(edit db, [longer]))
-  expect is_allowed("maya", :owner, db => set_bookings(edit db, [shorter]))
-  expect not is_allowed("maya", :owner, db => set_bookings(edit db, [longer]))
-  expect not is_allowed("maya", :owner, db => set_bookings(edit db, [booking("jo", "10:00-11:00")]))
+  jos = booking("jo", "10:00-11:00")
+  expect broken_rule("ivy", :interpreter, db => set_bookings(edit db, [longer])) is none
+  expect broken_rule("maya", :owner, db => set_bookings(edit db, [shorter])) is none
+  expect broken_rule("maya", :owner, db => set_bookings(edit db, [longer])) == rule
+  expect broken_rule("maya", :owner, db => set_bookings(edit db, [jos])) == rule
+}
+
+test "only an interpreter is booked" {
+  own = booking("jo", "10:00-11:00")
+  expect broken_rule("jo", :interpreter, db => add_booking(edit db, own)) is none
+  expect broken_rule("jo", each(:waiting, :colleague, :owner), db => add_booking(edit db, own))
+    == "only an interpreter is booked"
 }
