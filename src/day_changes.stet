@@ -7,6 +7,7 @@ import ../share/terms { Terms }
 import ./cover
 import ./cover { Booking }
 import ./day { Day }
+import ./day_rules
 import ./state { State }
 import ./updates
 
@@ -26,6 +27,9 @@ fn Grouped.new(day: Day, terms: Terms) -> Grouped {
 pub fn save(edit db: State, edit tx: Tx, date: Date, day: Day, old_terms: Terms? = none) {
   claim db.days.differs_only_at(old db.days, date)
   claim identical(db.day(date).meetings, day.meetings) and is_within(db.day(date), day)
+  claim every booking in day.bookings {
+    day_rules.is_kept(booking, db.day(date), db.terms_on(date))
+  }
 
   terms = db.terms_on(date)
   before = Grouped(db.day(date), old_terms else terms)

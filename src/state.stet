@@ -117,6 +117,19 @@ pub State is saved_state.Stored {
     kept_claimants = tx.keeps_rule("only an interpreter is booked", is_interpreter or no_new_time)
     proved require kept_claimants
 
+    only_own_bookings = days.all_changes(before.days, (date, old_day, new_day) => {
+      day_rules.keeps_others_bookings(
+        old_day else Day {},
+        new_day else Day {},
+        after.terms_on(date),
+        tx.user_id,
+      )
+    })
+
+    kept_others_time =
+      tx.keeps_rule("only the owner releases someone else", is_owner or only_own_bookings)
+    proved require kept_others_time
+
     today = after.wall_time(tx.now).date
     keeps_the_past = terms.all_changes(before.terms, (date, _, _) => date >= today)
       and days.all_changes(before.days, (date, _, _) => date >= today)
@@ -139,8 +152,10 @@ pub fn State.find_meeting(self, id: Str) -> (Date, Meeting)? {
   (date, try @day(date).meetings.first_where(meeting => meeting.id == id))
 }
 
-pub fn State.terms_on(self, date: Date) -> Terms {
-  @terms.all().through(date).reversed().limit(1).values().first() else usual_terms
+pub fn State.terms_on(self, date: Date) -> Terms { terms_in(@terms, date) }
+
+fn terms_in(terms: store.Table<Date, Terms>, date: Date) -> Terms {
+  terms.all().through(date).reversed().limit(1).values().first() else usual_terms
 }
 
 pub fn State.wall_time(self, now: Moment) -> WallTime { wall_time_in(@zone, now) }

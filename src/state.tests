@@ -107,3 +107,23 @@ test "only an interpreter is booked" {
   expect broken_rule("jo", each(:waiting, :colleague, :owner), db => add_booking(edit db, own))
     == "only an interpreter is booked"
 }
+
+test "only the owner releases someone else" {
+  rule = "only the owner releases someone else"
+  left =
+    each([], ["10:00-10:59"], ["10:00-10:20", "10:30-11:00"]).map(hours => booking("ivy", hours))
+  expect broken_rule("ivy", :interpreter, db => set_bookings(edit db, left)) is none
+  expect broken_rule("maya", :owner, db => set_bookings(edit db, left)) is none
+  expect broken_rule("jo", :interpreter, db => set_bookings(edit db, left)) == rule
+  expect broken_rule("ann", :colleague, db => set_bookings(edit db, left)) == rule
+}
+
+test "a colleague who shortens a meeting takes just that time from its interpreter" {
+  shortened = [meeting("ann", "10:00-10:30")]
+  fitted = Day { meetings: shortened, bookings: [booking("ivy", "10:00-10:30")] }
+  cut_short = Day { meetings: shortened, bookings: [booking("ivy", "10:00-10:29")] }
+  expect broken_rule("ann", :colleague, db => db.days.put(today, fitted)) is none
+  expect broken_rule("ann", :colleague, db => db.days.remove(today)) is none
+  expect broken_rule("ann", :colleague, db => db.days.put(today, cut_short))
+    == "only the owner releases someone else"
+}
