@@ -8,6 +8,7 @@ The brief is silent on these. Each has the answer that the app gives today.
 - **Are there meetings at night?** No. They fall between 5:00 and 23:00, so the night is always a sufficient break, and a stretch belongs to one day.
 - **Is there a fee for canceling late?** Not in the app. Time that no meeting needs any more is given back to the interpreter, and costs nothing.
 - **What do interpreters see before they claim?** A stretch's times, its fee, and whether it's on site or remote. They see what a meeting is about once they're booked for it.
+- **Can a change of time zone reopen the past?** Yes. What has begun or is over goes by the zone that she has now. So if she moves to one where it's still yesterday, that day is open again, and takes her present terms.
 
 ## Rules that must always hold
 

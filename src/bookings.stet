@@ -64,8 +64,8 @@ fn take_off(edit db: State, edit tx: Tx, interpreter: Str, offer: Offer) {
 
 // Someone who can no longer work here mustn't make a stretch look covered.
 pub fn release_all(edit db: State, edit tx: Tx, interpreter: Str) {
-  now = db.wall_time(tx.now)
-  day_changes.save_ahead(edit db, edit tx, db.terms_on(now.date), (date, booking) => {
+  (now, terms) = (db.wall_time(tx.now), copy db.terms)
+  day_changes.save_ahead(edit db, edit tx, terms, (date, booking) => {
     booking.interpreter != interpreter or now.has_reached(date, booking.span.end)
   })
 }

@@ -6,6 +6,8 @@ import ../share/spans { Span }
 import ../share/terms { Terms }
 import ./cover
 import ./cover { Booking }
+import ./dated_terms
+import ./dated_terms { DatedTerms }
 import ./day { Day }
 import ./day_rules
 import ./state { State }
@@ -54,7 +56,7 @@ pub fn save(edit db: State, edit tx: Tx, date: Date, day: Day, old_terms: Terms?
 pub fn save_ahead(
   edit db: State,
   edit tx: Tx,
-  old_terms: Terms,
+  old_terms: DatedTerms,
   keeps: pure fn(Date, Booking) -> Bool,
 ) {
   spec first = (old db).wall_time((old tx).now).date
@@ -80,7 +82,7 @@ pub fn save_ahead(
     if date < today { continue }
     var day = db.day(date)
     day.bookings.retain(booking => keeps(date, booking))
-    save(edit db, edit tx, date, day, old_terms: old_terms)
+    save(edit db, edit tx, date, day, old_terms: dated_terms.on(old_terms, date))
   }
 }
 

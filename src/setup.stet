@@ -8,6 +8,8 @@ import ../share/wall_time { WallTime }
 import ./access
 import ./account
 import ./account { UserName }
+import ./dated_terms
+import ./dated_terms { DatedTerms }
 import ./day_changes
 import ./state { State }
 import ./updates
@@ -53,7 +55,8 @@ export mutation set_profile(
   db.currency = profile.currency
 
   // In the new zone it may still be the day before she set these terms.
-  if terms != db.terms_on(db.wall_time(tx.now).date) { apply_terms(edit db, edit tx, terms) }
+  today = db.wall_time(tx.now).date
+  if db.terms.all().keys().any(first => first > today) { apply_terms(edit db, edit tx, terms) }
   profile
 }
 
@@ -77,18 +80,23 @@ fn apply_terms(edit db: State, edit tx: Tx, terms: Terms) {
   }
 
   claim db.wall_time(tx.now).date == first
-
-  today = db.wall_time(tx.now).date
-  old_terms = db.terms_on(today)
-  for date in db.terms.all().keys() {
-    if date > today { db.terms.remove(date) }
+  claim every date: Date {
+    if db.terms_on(date) returns new and (old db).terms_on(date) returns was {
+      new == if date < first { was } else { terms }
+    }
   }
 
-  db.terms.put(today, terms)
-  if terms == old_terms { return }
-
+  today = db.wall_time(tx.now).date
+  old_terms = copy db.terms
+  dated_terms.set_from(edit db.terms, today, terms)
   day_changes.save_ahead(edit db, edit tx, old_terms, (_, _) => true)
-  bookings = db.days.all().from(today).values().flat_map(day => day.bookings)
+  tell_of_new_terms(edit db, edit tx, today, old_terms)
+}
+
+fn tell_of_new_terms(edit db: State, edit tx: Tx, today: Date, old_terms: DatedTerms) {
+  ahead = db.days.all().from(today).keys()
+  repriced = ahead.filter(date => dated_terms.on(old_terms, date) != db.terms_on(date))
+  bookings = repriced.flat_map(date => db.day(date).bookings)
   for interpreter in Set.of(bookings.map(booking => booking.interpreter)) {
     updates.tell(edit db, edit tx, interpreter, :new_terms)
   }

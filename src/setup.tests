@@ -1,7 +1,10 @@
 import test_tabs { css, open_tab }
 import server/scenarios { TestClient, wait }
+import ../share/spans { spans }
 import ../share/terms { usual_terms }
 import ./account { sign_in_by_form, signed_in }
+import ./helpers
+import ./helpers { monday }
 import ./main { play }
 import ./people { invited }
 
@@ -73,5 +76,24 @@ test "terms aren't lost if the owner then moves to a zone where it's still yeste
     change_terms(maya, Terms { ..usual_terms, hourly_rate: 80 })
     wait(2h)
     expect maya.send(Server.setup.current()).terms.hourly_rate == 80
+  })
+}
+
+// For an hour each day, three dates are in use at once.
+test "a day's bookings are fitted to its terms, even after a move across two dates" {
+  play(() => {
+    (maya, ivy) = (helpers.owner(), helpers.interpreter("ivy"))
+    for hours in ["14:00-14:20", "14:40-15:00"] { _ = helpers.add(maya, "Sync", monday, hours) }
+    change_terms(maya, Terms { ..usual_terms, sufficient_break: 30 })
+    helpers.claim_at(ivy, monday, "14:00")
+    wait(65m)
+    move_to(maya, "Pacific/Kiritimati")
+    change_terms(maya, usual_terms)
+    move_to(maya, "Pacific/Pago_Pago")
+    if each(false, true) { change_terms(maya, usual_terms) }
+
+    booked = helpers.stretches_of(maya, monday).flat_map(stretch => stretch.booked)
+    expect booked.map(it => it.span) == spans("14:00-14:20 14:40-15:00")
+    expect ivy.send(Server.updates.list()).any(update => update.news is :booking_shortened(_, _))
   })
 }

@@ -6,9 +6,10 @@ import server/members
 import server/saved_state
 import server/store
 import ../share/news { News }
-import ../share/terms { Currency, Terms, usual_terms }
+import ../share/terms { Currency, Terms }
 import ../share/wall_time { minute_of, WallTime }
 import ./cover
+import ./dated_terms
 import ./day { Day, Meeting }
 import ./day_rules
 import ./roles { Role }
@@ -152,11 +153,7 @@ pub fn State.find_meeting(self, id: Str) -> (Date, Meeting)? {
   (date, try @day(date).meetings.first_where(meeting => meeting.id == id))
 }
 
-pub fn State.terms_on(self, date: Date) -> Terms { terms_in(@terms, date) }
-
-fn terms_in(terms: store.Table<Date, Terms>, date: Date) -> Terms {
-  terms.all().through(date).reversed().limit(1).values().first() else usual_terms
-}
+pub fn State.terms_on(self, date: Date) -> Terms { dated_terms.on(@terms, date) }
 
 pub fn State.wall_time(self, now: Moment) -> WallTime { wall_time_in(@zone, now) }
 

@@ -1,6 +1,7 @@
 // These tests break each rule in `State.rules` on purpose. The mutations never do, so nothing else
 // would notice if a rule were weakened or removed. Each names the rule that it expects, so that
 // another can't stand in for it.
+import ../share/terms { usual_terms }
 import ./cover { Booking, booking }
 import ./day { meeting }
 
