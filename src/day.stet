@@ -8,6 +8,7 @@ import ../share/timing { working_hours }
 import ../share/wall_time { Progress, WallTime }
 import ./cover
 import ./cover { Booking }
+import ./day_rules
 
 // A form shows the message that follows each `where`.
 pub type Title = Text
@@ -44,6 +45,8 @@ pub fn Day.without_bookings(self, interpreter: Str, span: Span) -> Day {
 }
 
 pub fn Day.without(self, meeting: Meeting) -> Day {
+  claim if day_rules.are_apart(@meetings) { day_rules.are_apart(result.meetings) }
+
   Day { ..self, meetings: @meetings.filter(other => other != meeting) }
 }
 

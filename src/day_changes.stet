@@ -29,6 +29,7 @@ fn Grouped.new(day: Day, terms: Terms) -> Grouped {
 pub fn save(edit db: State, edit tx: Tx, date: Date, day: Day, old_terms: Terms? = none) {
   claim db.days.differs_only_at(old db.days, date)
   claim identical(db.day(date).meetings, day.meetings) and is_within(db.day(date), day)
+  claim day_rules.is_fitted(db.day(date), db.terms_on(date))
   claim every booking in day.bookings {
     day_rules.is_kept(booking, db.day(date), db.terms_on(date))
   }
@@ -69,9 +70,27 @@ pub fn save_ahead(
   }
 
   claim every date: Date { is_within(db.day(date), (old db).day(date)) }
+  claim every date: Date {
+    if date >= first and db.days.row(date) is some(day) and db.terms_on(date) returns terms {
+      day_rules.is_fitted(day, terms)
+    }
+  }
 
   today = db.wall_time(tx.now).date
-  for date in db.days.all().keys() {
+  dates = db.days.keys_in(:all)
+  for done, date in dates {
+    invariant every it: Date {
+      if db.days.row(it) is not none { dates.has(it) }
+    }
+
+    invariant every i in 0..done {
+      if dates[i] >= first
+          and db.days.row(dates[i]) is some(day)
+          and db.terms_on(dates[i]) returns terms {
+        day_rules.is_fitted(day, terms)
+      }
+    }
+
     invariant every it: Date {
       if it < first { identical(db.days.row(it), (old db).days.row(it)) }
     }

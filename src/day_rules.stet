@@ -1,8 +1,8 @@
-// What a change may do to one day. `State.rules` applies these to each day that has changed, and no
-// mutation calls them, so a slip in a mutation isn't repeated here.
+// What a change may do to one day. The store's rules and invariants apply these to each day that
+// has changed. No mutation runs them, so a slip in one isn't repeated here.
 import ../share/terms { Terms }
 import ./cover { Booking }
-import ./day { Day }
+import ./day { Day, Meeting }
 
 pub fn keeps_others_meetings(before: Day, after: Day, user_id: Str) -> Bool {
   before.meetings.all(meeting => meeting.organizer() == user_id or after.meetings.has(meeting))
@@ -11,11 +11,10 @@ pub fn keeps_others_meetings(before: Day, after: Day, user_id: Str) -> Bool {
     )
 }
 
-pub fn adds_no_clash(before: Day, after: Day) -> Bool {
-  after.meetings.all(meeting => {
-    before.meetings.has(meeting)
-      or after.meetings.all(other => other == meeting or not other.span.overlaps(meeting.span))
-  })
+pub fn are_apart(meetings: [Meeting]) -> Bool {
+  every j in 0..meetings.size {
+    every i in 0..j { not meetings[i].span.overlaps(meetings[j].span) }
+  }
 }
 
 pub fn books_nobody_else(before: Day, after: Day, user_id: Str) -> Bool {
@@ -41,4 +40,10 @@ pub fn is_kept(booking: Booking, after: Day, terms: Terms) -> Bool {
     some(span) => after.bookings.any(it => it.includes(Booking { ..booking, span }))
     none => true
   })
+}
+
+// Booked time that's in no stretch would make a meeting that's added there later look covered.
+pub fn is_fitted(day: Day, terms: Terms) -> Bool {
+  stretches = day.stretches(terms)
+  day.bookings.all(booking => stretches.any(stretch => stretch.contains(booking.span)))
 }

@@ -10,6 +10,7 @@ import ./access { Viewer }
 import ./account
 import ./day { Day, Details, Format, Meeting, Notes, Obstacle, Place, Title }
 import ./day_changes
+import ./day_rules
 import ./state { State }
 import ./updates
 
@@ -104,6 +105,9 @@ fn schedule(
   claim succeeds
     == (plan.timing.span() is some(wanted)
       and rest.obstacle(plan.timing.date, wanted, (old db).wall_time(tx.now)) is none)
+  claim if succeeds and day_rules.are_apart(rest.meetings) {
+    day_rules.are_apart(db.day(plan.timing.date).meetings)
+  }
 
   date = plan.timing.date
   span = plan.timing.span() else fail calls.invalid(Obstacle.out_of_hours.message())

@@ -11,6 +11,7 @@ import ./account { UserName }
 import ./dated_terms
 import ./dated_terms { DatedTerms }
 import ./day_changes
+import ./day_rules
 import ./state { State }
 import ./updates
 
@@ -83,6 +84,12 @@ fn apply_terms(edit db: State, edit tx: Tx, terms: Terms) {
   claim every date: Date {
     if db.terms_on(date) returns new and (old db).terms_on(date) returns was {
       new == if date < first { was } else { terms }
+    }
+  }
+
+  claim every date: Date {
+    if date >= first and db.days.row(date) is some(day) and db.terms_on(date) returns new {
+      day_rules.is_fitted(day, new)
     }
   }
 

@@ -95,13 +95,6 @@ pub State is saved_state.Stored {
       tx.keeps_rule("only the owner and colleagues change meetings", may_organize or same_meetings)
     proved require kept_organizers
 
-    no_clashes = days.all_changes(before.days, (_, old_day, new_day) => {
-      day_rules.adds_no_clash(old_day else Day {}, new_day else Day {})
-    })
-
-    kept_apart = tx.keeps_rule("she is never in two meetings at once", no_clashes)
-    proved require kept_apart
-
     only_agreed_time = days.all_changes(before.days, (_, old_day, new_day) => {
       day_rules.books_nobody_else(old_day else Day {}, new_day else Day {}, tx.user_id)
     })
@@ -137,6 +130,34 @@ pub State is saved_state.Stored {
     kept_past = tx.keeps_rule("a day that's over never changes", keeps_the_past)
     proved require kept_past
   }
+
+  // These are proved too, and a new release tests them on all the rows that it starts with.
+  fn invariants(before: State, after: State, edit checks: saved_state.Checks) {
+    State { terms, days, .. } = after
+
+    // A proof starts from any rows at all, so this excuses a day that already had a clash. A start
+    // excuses none, since every row is new to it.
+    no_clashes = days.all_changes(before.days, (_, old_day, new_day) => {
+      day_rules.are_apart((new_day else Day {}).meetings)
+        or not day_rules.are_apart((old_day else Day {}).meetings)
+    })
+
+    kept_apart = checks.keeps_rule("she is never in two meetings at once", no_clashes)
+    proved require kept_apart
+
+    // A day's stretches change with its row, and with the terms of that day or an earlier one.
+    all_fit = days.all_changes(before.days, (date, _, _) => after.has_fitted_bookings(date))
+      and terms.all_changes(before.terms, (first, _, _) => {
+        days.keys_in(:all).all(date => date < first or after.has_fitted_bookings(date))
+      })
+
+    kept_fit = checks.keeps_rule("every booking lies inside a stretch", all_fit)
+    proved require kept_fit
+  }
+}
+
+fn State.has_fitted_bookings(self, date: Date) -> Bool {
+  day_rules.is_fitted(@day(date), @terms_on(date))
 }
 
 pub fn State.day(self, date: Date) -> Day { @days.get(date) else Day {} }

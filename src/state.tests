@@ -1,6 +1,6 @@
-// These tests break each rule in `State.rules` on purpose. The mutations never do, so nothing else
-// would notice if a rule were weakened or removed. Each names the rule that it expects, so that
-// another can't stand in for it.
+// These tests break each of the State's rules and invariants on purpose. The mutations never do, so
+// nothing else would notice if a rule were weakened or removed. Each names the rule that it
+// expects, so that another can't stand in for it.
 import ../share/terms { usual_terms }
 import ./cover { Booking, booking }
 import ./day { meeting }
@@ -8,12 +8,17 @@ import ./day { meeting }
 const today = time.date(Moment.epoch())
 const yesterday = time.date(Moment.epoch() - 24h)
 
-// Starts from a State in which Ann has one meeting today, which Ivy is booked for.
-fn broken_rule(user_id: Str, role: Role, make_edit: fn(edit State)) -> Text? {
+// Starts from a State in which Ann has a meeting today from 10:00 to 11:00, and Ivy is `booked`.
+fn broken_rule(
+  user_id: Str,
+  role: Role,
+  make_edit: fn(edit State),
+  booked: Str = "10:00-11:00",
+) -> Text? {
   var before = State { owner_id: "maya" }
   before.days.put(today, Day {
     meetings: [meeting("ann", "10:00-11:00")],
-    bookings: [booking("ivy", "10:00-11:00")],
+    bookings: [booking("ivy", booked)],
   })
 
   var after = copy before, tx = saved_state.fake_tx(user_id, Moment.epoch(), role.rank())
@@ -82,6 +87,8 @@ test "she is never in two meetings at once" {
   (touching, overlapping) = (meeting("bo", "11:00-12:00"), meeting("bo", "10:59-12:00"))
   expect broken_rule("maya", :owner, db => add_meeting(edit db, touching)) is none
   expect broken_rule("maya", :owner, db => add_meeting(edit db, overlapping)) == rule
+  expect broken_rule("ann", :colleague, db => add_meeting(edit db, meeting("ann", "10:00-11:00")))
+    == rule
 }
 
 fn set_bookings(edit db: State, bookings: List<Booking>) {
@@ -94,11 +101,17 @@ fn add_booking(edit db: State, added: Booking) {
 
 test "nobody is booked for time that they didn't agree to" {
   rule = "nobody is booked for time that they didn't agree to"
-  (shorter, longer) = (booking("ivy", "10:30-11:00"), booking("ivy", "10:00-11:01"))
+  (shorter, whole) = (booking("ivy", "10:30-11:00"), booking("ivy", "10:00-11:00"))
   jos = booking("jo", "10:00-11:00")
-  expect broken_rule("ivy", :interpreter, db => set_bookings(edit db, [longer])) is none
+  expect broken_rule(
+    "ivy",
+    :interpreter,
+    db => set_bookings(edit db, [whole]),
+    booked: "10:00-10:59",
+  ) is none
   expect broken_rule("maya", :owner, db => set_bookings(edit db, [shorter])) is none
-  expect broken_rule("maya", :owner, db => set_bookings(edit db, [longer])) == rule
+  expect broken_rule("maya", :owner, db => set_bookings(edit db, [whole]), booked: "10:00-10:59")
+    == rule
   expect broken_rule("maya", :owner, db => set_bookings(edit db, [jos])) == rule
 }
 
@@ -127,4 +140,25 @@ test "a colleague who shortens a meeting takes just that time from its interpret
   expect broken_rule("ann", :colleague, db => db.days.remove(today)) is none
   expect broken_rule("ann", :colleague, db => db.days.put(today, cut_short))
     == "only the owner releases someone else"
+}
+
+test "every booking lies inside a stretch" {
+  rule = "every booking lies inside a stretch"
+  outside = booking("ivy", each("09:59-11:00", "10:00-11:01", "14:00-15:00"))
+  expect broken_rule("ivy", :interpreter, db => set_bookings(edit db, [outside])) == rule
+  left =
+    each([], ["10:00-10:59"], ["10:00-10:20", "10:35-11:00"]).map(hours => meeting("ann", hours))
+  expect broken_rule("ann", :colleague, db => set_meetings(edit db, left)) == rule
+}
+
+test "new terms can't split a stretch and leave its booking across the break" {
+  var before = State { owner_id: "maya" }
+  date = each(today, time.date(Moment.epoch() + 24h * 30))
+  meetings = [meeting("ann", "10:00-10:20"), meeting("ann", "10:30-11:00")]
+  before.days.put(date, Day { meetings, bookings: [booking("ivy", "10:00-11:00")] })
+
+  var after = copy before, tx = saved_state.fake_tx("maya", Moment.epoch(), Role.owner.rank())
+  after.terms.put(today, Terms { ..usual_terms, sufficient_break: 10 })
+  saved_state.run_rules(before, after, edit tx)
+  expect tx.broken_rule?.text() == "every booking lies inside a stretch"
 }
