@@ -6,12 +6,18 @@ pub data WallTime { date: Date, minute: Minute }
 
 // Whether that minute has begun, or is over.
 pub fn WallTime.has_reached(self, date: Date, minute: Minute) -> Bool {
+  // The store's rules and the mutations both call this, so only this claim would notice a slip.
+  claim result == ((date, minute) <= (@date, @minute))
+
   date < @date or (date == @date and minute <= @minute)
 }
 
 pub type Progress = ahead | under_way | over
 
 pub fn WallTime.progress(self, date: Date, span: Span) -> Progress {
+  claim (result is :ahead) == ((@date, @minute) < (date, span.start))
+  claim (result is :over) == ((@date, @minute) >= (date, span.end))
+
   if @has_reached(date, span.end) { return :over }
   if @has_reached(date, span.start) { :under_way } else { :ahead }
 }

@@ -1,6 +1,8 @@
 // What a change may do to one day. The store's rules and invariants apply these to each day that
 // has changed. No mutation runs them, so a slip in one isn't repeated here.
+import time { Date }
 import ../share/terms { Terms }
+import ../share/wall_time { WallTime }
 import ./cover { Booking }
 import ./day { Day, Meeting }
 
@@ -8,6 +10,14 @@ pub fn keeps_others_meetings(before: Day, after: Day, user_id: Str) -> Bool {
   before.meetings.all(meeting => meeting.organizer() == user_id or after.meetings.has(meeting))
     and after.meetings.all(
       meeting => meeting.organizer() == user_id or before.meetings.has(meeting)
+    )
+}
+
+// Nor is one added at a time that has passed.
+pub fn keeps_begun_meetings(before: Day, after: Day, date: Date, now: WallTime) -> Bool {
+  before.meetings.all(it => not now.has_reached(date, it.span.start) or after.meetings.has(it))
+    and after.meetings.all(
+      it => not now.has_reached(date, it.span.start) or before.meetings.has(it)
     )
 }
 

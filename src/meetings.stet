@@ -58,8 +58,9 @@ export mutation change(edit db: State, edit tx: Tx, id: Text, change: Edit<Plan>
   check_not_begun(db, tx, date, meeting)
 
   // Within a day it's moved in one step, so that its interpreters keep the time that it still has.
-  if plan.timing.date != date { remove(edit db, edit tx, date, meeting) }
-  rest = db.day(plan.timing.date).without(meeting)
+  is_same_day = plan.timing.date == date
+  if not is_same_day { remove(edit db, edit tx, date, meeting) }
+  rest = if is_same_day { db.day(date).without(meeting) } else { db.day(plan.timing.date) }
   occasion = schedule(edit db, edit tx, rest, id, meeting.organizer(), plan)
 
   was = Occasion { date, span: meeting.span }

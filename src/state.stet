@@ -124,11 +124,19 @@ pub State is saved_state.Stored {
       tx.keeps_rule("only the owner releases someone else", is_owner or only_own_bookings)
     proved require kept_others_time
 
-    today = after.wall_time(tx.now).date
+    now = after.wall_time(tx.now)
+    today = now.date
     keeps_the_past = terms.all_changes(before.terms, (date, _, _) => date >= today)
       and days.all_changes(before.days, (date, _, _) => date >= today)
     kept_past = tx.keeps_rule("a day that's over never changes", keeps_the_past)
     proved require kept_past
+
+    keeps_begun = days.all_changes(before.days, (date, old_day, new_day) => {
+      day_rules.keeps_begun_meetings(old_day else Day {}, new_day else Day {}, date, now)
+    })
+
+    kept_begun = tx.keeps_rule("a meeting that has begun never changes", keeps_begun)
+    proved require kept_begun
   }
 
   // These are proved too, and a new release tests them on all the rows that it starts with.

@@ -1,6 +1,7 @@
 // These tests break each of the State's rules and invariants on purpose. The mutations never do, so
 // nothing else would notice if a rule were weakened or removed. Each names the rule that it
 // expects, so that another can't stand in for it.
+import ../share/spans { minute }
 import ../share/terms { usual_terms }
 import ./cover { Booking, booking }
 import ./day { meeting }
@@ -14,6 +15,7 @@ fn broken_rule(
   role: Role,
   make_edit: fn(edit State),
   booked: Str = "10:00-11:00",
+  at: Str = "00:00",
 ) -> Text? {
   var before = State { owner_id: "maya" }
   before.days.put(today, Day {
@@ -21,7 +23,8 @@ fn broken_rule(
     bookings: [booking("ivy", booked)],
   })
 
-  var after = copy before, tx = saved_state.fake_tx(user_id, Moment.epoch(), role.rank())
+  now = Moment.epoch() + 1m * minute(at)
+  var after = copy before, tx = saved_state.fake_tx(user_id, now, role.rank())
   make_edit(edit after)
   saved_state.run_rules(before, after, edit tx)
   tx.broken_rule.map(error => Text(error.text()))
@@ -80,6 +83,25 @@ test "only the owner and colleagues change meetings" {
   expect broken_rule("ann", :colleague, db => add_meeting(edit db, own)) is none
   expect broken_rule("ann", role, db => add_meeting(edit db, own)) == rule
   expect broken_rule("ann", role, db => db.days.remove(today)) == rule
+}
+
+test "a meeting that has begun never changes" {
+  changed = match each("rename", "postpone", "cancel") {
+    "rename" => Day { meetings: [meeting("ann", "10:00-11:00", title: "Lunch")] }
+    "postpone" => Day { meetings: [meeting("ann", "14:00-15:00")] }
+    else => Day {}
+  }
+
+  expect broken_rule("maya", :owner, db => db.days.put(today, changed), at: "09:59") is none
+  expect broken_rule("maya", :owner, db => db.days.put(today, changed), at: each("10:00", "12:00"))
+    == "a meeting that has begun never changes"
+}
+
+test "no meeting is added at a time that has passed" {
+  early = meeting("bo", "09:00-09:30")
+  expect broken_rule("bo", :colleague, db => add_meeting(edit db, early), at: "08:59") is none
+  expect broken_rule("bo", :colleague, db => add_meeting(edit db, early), at: "09:00")
+    == "a meeting that has begun never changes"
 }
 
 test "she is never in two meetings at once" {
