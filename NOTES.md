@@ -52,7 +52,7 @@ One server holds one person's calendar.
 - An interpreter claims all of a stretch, at the time, fee and venue that they saw. Once it has begun, only someone who was booked for its start can claim the rest. They can withdraw, or be released, until it's over.
 - When a stretch shrinks or splits, its bookings are cut down to fit, and stay that way. An interpreter who is no longer needed for the time that's left stays booked until they withdraw or the owner releases them.
 - The calendar's costs count every seat that a stretch needs, filled or not. An interpreter's fees are for the time that they're booked for, even if their stretch has outgrown it.
-- Disabling an interpreter, or making them a colleague, ends their bookings that aren't over. A disabled colleague's meetings stay, for the owner to cancel.
+- Disabling an interpreter, or making them a colleague, ends their bookings that aren't over, and any that a new time zone later puts ahead again. A disabled colleague's meetings stay, for the owner to cancel.
 - The currency is only a label. Changing it converts nothing.
 - A fee is rounded to the nearest cent, for each interpreter.
 - People are told of others' changes, in the app for 90 days and by email, with times but never titles. An interpreter hears when a booking is canceled, released, shortened or outgrown, when a meeting in it changes, and of new terms. The owner hears of each colleague's change to a meeting, and when a stretch loses its cover. An organizer hears when the owner changes their meeting.

@@ -1,11 +1,14 @@
 // Claiming a stretch, and giving it up.
 import calls { Seen }
+import time { Date }
 import server/backend { Staff, Tx }
+import ../share/wall_time { WallTime }
 import ./access
 import ./access { Viewer }
 import ./agenda
 import ./agenda { Offer }
 import ./cover { Booking }
+import ./dated_terms { DatedTerms }
 import ./day_changes
 import ./state { State }
 
@@ -64,8 +67,27 @@ fn take_off(edit db: State, edit tx: Tx, interpreter: Str, offer: Offer) {
 
 // Someone who can no longer work here mustn't make a stretch look covered.
 pub fn release_all(edit db: State, edit tx: Tx, interpreter: Str) {
+  claim is_released(db, interpreter, (old db).wall_time((old tx).now))
+
   (now, terms) = (db.wall_time(tx.now), copy db.terms)
   day_changes.save_ahead(edit db, edit tx, terms, (date, booking) => {
     booking.interpreter != interpreter or now.has_reached(date, booking.span.end)
   })
+}
+
+// The same for everyone who isn't an interpreter now. It also fits bookings to any new terms.
+pub fn release_leavers(edit db: State, edit tx: Tx, old_terms: DatedTerms) {
+  (now, working) = (db.wall_time(tx.now), access.working_interpreters(tx))
+  day_changes.save_ahead(edit db, edit tx, old_terms, (date, booking) => {
+    working.has(booking.interpreter) or now.has_reached(date, booking.span.end)
+  })
+}
+
+// Whether all of their bookings are over.
+pub spec fn is_released(db: State, interpreter: Str, now: WallTime) -> Bool {
+  every date: Date {
+    every booking in db.day(date).bookings {
+      booking.interpreter != interpreter or now.has_reached(date, booking.span.end)
+    }
+  }
 }

@@ -8,7 +8,7 @@ import ./helpers {
 }
 import ./main { play }
 import ./people { invited }
-import ./setup { change_terms }
+import ./setup { change_terms, move_to }
 import ./meetings
 import ./updates
 
@@ -170,6 +170,26 @@ test "an interpreter who leaves no longer covers what's to come, but their past 
       each(Server.people.set_disabled(ivy_id, true), Server.people.set_role(ivy_id, :colleague))
     )
     expect stretches_of(maya, monday)[0].is_covered and covered(maya) == [false]
+  })
+}
+
+test "an interpreter who has left doesn't cover a stretch that a new time zone puts ahead again" {
+  play(() => {
+    (maya, (ivy, ivy_id)) = (owner(), invited("ivy", :interpreter))
+    for hours in ["10:00-11:00", "11:30-11:45"] { _ = helpers.add(maya, "Sync", monday, hours) }
+    claim_at(ivy, monday, "10:00")
+    claim_at(interpreter("jo"), monday, "11:30")
+    wait(3h)
+    maya.send(
+      each(Server.people.set_disabled(ivy_id, true), Server.people.set_role(ivy_id, :colleague))
+    )
+
+    move_to(maya, "Europe/Oslo")
+    expect stretches_of(maya, monday).map(it => (it.progress, it.is_covered))
+      == [(:over, true), (:over, true)]
+    move_to(maya, "America/New_York")
+    expect stretches_of(maya, monday).map(it => (it.progress, it.is_covered))
+      == [(:ahead, false), (:ahead, true)]
   })
 }
 

@@ -71,24 +71,18 @@ pub fn save_ahead(
 
   claim every date: Date { is_within(db.day(date), (old db).day(date)) }
   claim every date: Date {
-    if date >= first and db.days.row(date) is some(day) and db.terms_on(date) returns terms {
-      day_rules.is_fitted(day, terms)
-    }
+    if date >= first { is_saved_again(db, (old db).day(date), date, keeps) }
   }
 
   today = db.wall_time(tx.now).date
   dates = db.days.keys_in(:all)
   for done, date in dates {
     invariant every it: Date {
-      if db.days.row(it) is not none { dates.has(it) }
+      if not dates[..done].has(it) { identical(db.days.row(it), (old db).days.row(it)) }
     }
 
     invariant every i in 0..done {
-      if dates[i] >= first
-          and db.days.row(dates[i]) is some(day)
-          and db.terms_on(dates[i]) returns terms {
-        day_rules.is_fitted(day, terms)
-      }
+      if dates[i] >= first { is_saved_again(db, (old db).day(dates[i]), dates[i], keeps) }
     }
 
     invariant every it: Date {
@@ -103,6 +97,21 @@ pub fn save_ahead(
     day.bookings.retain(booking => keeps(date, booking))
     save(edit db, edit tx, date, day, old_terms: dated_terms.on(old_terms, date))
   }
+}
+
+// Whether a day has just the earlier bookings that `keeps` accepts, fitted to its stretches.
+spec fn is_saved_again(
+  db: State,
+  earlier: Day,
+  date: Date,
+  keeps: pure fn(Date, Booking) -> Bool,
+) -> Bool {
+  day = db.day(date)
+  day.bookings.all(piece => earlier.bookings.any(it => keeps(date, it) and it.includes(piece)))
+    and if db.terms_on(date) returns terms {
+      day_rules.is_fitted(day, terms)
+        and earlier.bookings.all(it => not keeps(date, it) or day_rules.is_kept(it, day, terms))
+    }
 }
 
 // Whether each of a day's bookings is part of one that it had earlier.

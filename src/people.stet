@@ -94,6 +94,10 @@ export mutation withdraw(staff: Staff, edit db: State, edit tx: Tx, id: Text) {
 }
 
 export mutation set_role(staff: Staff, edit db: State, edit tx: Tx, id: Text, role: GivenRole) {
+  claim if succeeds and role is not :interpreter {
+    bookings.is_released(db, id, (old db).wall_time((old tx).now))
+  }
+
   members.set_role(edit tx, id, role.rank(), members.as_staff(staff), database)
   if role is not :interpreter { bookings.release_all(edit db, edit tx, id) }
 }
@@ -106,6 +110,10 @@ export mutation set_disabled(
   id: Text,
   is_disabled: Bool,
 ) {
+  claim if succeeds and is_disabled {
+    bookings.is_released(db, id, (old db).wall_time((old tx).now))
+  }
+
   if is_disabled {
     members.disable(edit tx, id, members.as_staff(staff), database)
     bookings.release_all(edit db, edit tx, id)

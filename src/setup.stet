@@ -8,10 +8,10 @@ import ../share/wall_time { WallTime }
 import ./access
 import ./account
 import ./account { UserName }
+import ./bookings
 import ./dated_terms
 import ./dated_terms { DatedTerms }
 import ./day_changes
-import ./day_rules
 import ./state { State }
 import ./updates
 
@@ -50,61 +50,46 @@ export mutation set_profile(
     fail calls.invalid("Choose a time zone from the list.", field: "zone")
   }
 
-  terms = db.terms_on(db.wall_time(tx.now).date)
+  (old_terms, terms) = (copy db.terms, db.terms_on(db.wall_time(tx.now).date))
   db.names.put(db.owner_id, profile.name)
   db.zone = profile.zone
   db.currency = profile.currency
 
   // In the new zone it may still be the day before she set these terms.
   today = db.wall_time(tx.now).date
-  if db.terms.all().keys().any(first => first > today) { apply_terms(edit db, edit tx, terms) }
+  if db.terms.keys_in(:all).any(first => first > today) {
+    dated_terms.set_from(edit db.terms, today, terms)
+  }
+
+  // And the last booking of someone who has left may be ahead again.
+  bookings.release_leavers(edit db, edit tx, old_terms)
+  tell_of_new_terms(edit db, edit tx, today, old_terms)
   profile
 }
 
 // allow(mass-assignment): the owner is meant to set all of the terms.
 export mutation set_terms(_: Staff, edit db: State, edit tx: Tx, change: Edit<Terms>) -> Terms {
-  terms = change.over(db.terms_on(db.wall_time(tx.now).date))
-  apply_terms(edit db, edit tx, terms)
-  terms
-}
-
-// Makes these the terms for today and every later day.
-fn apply_terms(edit db: State, edit tx: Tx, terms: Terms) {
-  // Earlier days keep their terms and their bookings.
+  // Earlier days keep their terms, and today and every later day have the new ones.
   spec first = (old db).wall_time((old tx).now).date
   claim every date: Date {
-    if date < first { identical(db.terms.row(date), (old db).terms.row(date)) }
-  }
-
-  claim every date: Date {
-    if date < first { identical(db.days.row(date), (old db).days.row(date)) }
-  }
-
-  claim db.wall_time(tx.now).date == first
-  claim every date: Date {
-    if db.terms_on(date) returns new and (old db).terms_on(date) returns was {
-      new == if date < first { was } else { terms }
+    if succeeds and db.terms_on(date) returns new and (old db).terms_on(date) returns was {
+      new == if date < first { was } else { result }
     }
   }
 
-  claim every date: Date {
-    if date >= first and db.days.row(date) is some(day) and db.terms_on(date) returns new {
-      day_rules.is_fitted(day, new)
-    }
-  }
-
-  today = db.wall_time(tx.now).date
-  old_terms = copy db.terms
+  (old_terms, today) = (copy db.terms, db.wall_time(tx.now).date)
+  terms = change.over(db.terms_on(today))
   dated_terms.set_from(edit db.terms, today, terms)
   day_changes.save_ahead(edit db, edit tx, old_terms, (_, _) => true)
   tell_of_new_terms(edit db, edit tx, today, old_terms)
+  terms
 }
 
 fn tell_of_new_terms(edit db: State, edit tx: Tx, today: Date, old_terms: DatedTerms) {
   ahead = db.days.all().from(today).keys()
   repriced = ahead.filter(date => dated_terms.on(old_terms, date) != db.terms_on(date))
-  bookings = repriced.flat_map(date => db.day(date).bookings)
-  for interpreter in Set.of(bookings.map(booking => booking.interpreter)) {
+  booked = repriced.flat_map(date => db.day(date).bookings)
+  for interpreter in Set.of(booked.map(booking => booking.interpreter)) {
     updates.tell(edit db, edit tx, interpreter, :new_terms)
   }
 }
