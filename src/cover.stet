@@ -60,6 +60,8 @@ pub fn trimmed(bookings: [Booking], stretches: [Span]) -> List<Booking> {
       and stretches.any(stretch => stretch.contains(piece.span))
   }
 
+  claim every piece in result { is_piece(piece, bookings, stretches) }
+
   // Nobody loses time that's still needed.
   claim every booking in bookings {
     every stretch in stretches {
@@ -79,6 +81,15 @@ pub fn trimmed(bookings: [Booking], stretches: [Span]) -> List<Booking> {
   }
 
   pieces
+}
+
+// Whether it's all that one of the bookings has of one of the stretches.
+pub spec fn is_piece(piece: Booking, bookings: [Booking], stretches: [Span]) -> Bool {
+  any booking in bookings {
+    any stretch in stretches {
+      piece.interpreter == booking.interpreter and booking.span.shared_with(stretch) == piece.span
+    }
+  }
 }
 
 pub fn Booking.includes(self, other: Booking) -> Bool {

@@ -30,6 +30,10 @@ pub fn save(edit db: State, edit tx: Tx, date: Date, day: Day, old_terms: Terms?
   claim db.days.differs_only_at(old db.days, date)
   claim identical(db.day(date).meetings, day.meetings) and is_within(db.day(date), day)
   claim day_rules.is_fitted(db.day(date), db.terms_on(date))
+  claim every piece in db.day(date).bookings {
+    cover.is_piece(piece, day.bookings, day.stretches(db.terms_on(date)))
+  }
+
   claim every booking in day.bookings {
     day_rules.is_kept(booking, db.day(date), db.terms_on(date))
   }

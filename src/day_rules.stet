@@ -3,6 +3,7 @@
 import time { Date }
 import ../share/terms { Terms }
 import ../share/wall_time { WallTime }
+import ./cover
 import ./cover { Booking }
 import ./day { Day, Meeting }
 
@@ -35,12 +36,43 @@ pub fn books_nobody(before: Day, after: Day) -> Bool {
   after.bookings.all(booking => was_agreed(before, booking))
 }
 
+pub fn books_only_open_stretches(
+  before: Day,
+  after: Day,
+  terms: Terms,
+  date: Date,
+  now: WallTime,
+) -> Bool {
+  after.bookings.all(booking => {
+    was_agreed(before, booking)
+      or (after.stretches(terms).has(booking.span)
+        and not cover.is_covered(before.bookings, booking.span, terms)
+        and not now.has_reached(date, booking.span.end))
+  })
+}
+
 fn was_agreed(before: Day, booking: Booking) -> Bool {
   before.bookings.any(agreed => agreed.includes(booking))
 }
 
 pub fn keeps_others_bookings(before: Day, after: Day, terms: Terms, user_id: Str) -> Bool {
   before.bookings.all(booking => booking.interpreter == user_id or is_kept(booking, after, terms))
+}
+
+// A booking is open to change for as long as it, or a stretch that it's part of, isn't over.
+pub fn keeps_finished_bookings(
+  before: Day,
+  after: Day,
+  terms: Terms,
+  date: Date,
+  now: WallTime,
+) -> Bool {
+  before.bookings.all(booking => {
+    not now.has_reached(date, booking.span.end)
+      or after.stretches(terms)
+        .any(it => it.overlaps(booking.span) and not now.has_reached(date, it.end))
+      or is_kept(booking, after, terms)
+  })
 }
 
 // A change to a meeting may take time from a booking, but only if no stretch has that time any

@@ -137,6 +137,33 @@ pub State is saved_state.Stored {
 
     kept_begun = tx.keeps_rule("a meeting that has begun never changes", keeps_begun)
     proved require kept_begun
+
+    only_open_seats = days.all_changes(before.days, (date, old_day, new_day) => {
+      day_rules.books_only_open_stretches(
+        old_day else Day {},
+        new_day else Day {},
+        after.terms_on(date),
+        date,
+        now,
+      )
+    })
+
+    kept_seats =
+      tx.keeps_rule("a claim is for a whole stretch that isn't covered or over", only_open_seats)
+    proved require kept_seats
+
+    keeps_work_done = days.all_changes(before.days, (date, old_day, new_day) => {
+      day_rules.keeps_finished_bookings(
+        old_day else Day {},
+        new_day else Day {},
+        after.terms_on(date),
+        date,
+        now,
+      )
+    })
+
+    kept_work = tx.keeps_rule("nobody is taken off a stretch that's over", keeps_work_done)
+    proved require kept_work
   }
 
   // These are proved too, and a new release tests them on all the rows that it starts with.

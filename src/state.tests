@@ -138,10 +138,41 @@ test "nobody is booked for time that they didn't agree to" {
 }
 
 test "only an interpreter is booked" {
-  own = booking("jo", "10:00-11:00")
-  expect broken_rule("jo", :interpreter, db => add_booking(edit db, own)) is none
-  expect broken_rule("jo", each(:waiting, :colleague, :owner), db => add_booking(edit db, own))
+  (own, role) = (booking("jo", "10:00-11:00"), each(Role.waiting, :colleague, :owner))
+  expect broken_rule("jo", :interpreter, db => add_booking(edit db, own), booked: "10:00-10:30")
+    is none
+  expect broken_rule("jo", role, db => add_booking(edit db, own), booked: "10:00-10:30")
     == "only an interpreter is booked"
+}
+
+// Jo books these hours of Ann's meeting.
+fn claim_breaks(hours: Str, booked: Str, at: Str) -> Text? {
+  broken_rule(
+    "jo",
+    :interpreter,
+    db => add_booking(edit db, booking("jo", hours)),
+    booked: booked,
+    at: at,
+  )
+}
+
+test "a claim is for a whole stretch that isn't covered or over" {
+  rule = "a claim is for a whole stretch that isn't covered or over"
+  expect claim_breaks("10:00-11:00", booked: "10:00-10:30", at: "10:59") is none
+  expect claim_breaks("10:00-11:00", booked: "10:00-10:30", at: "11:00") == rule
+  expect claim_breaks("10:00-11:00", booked: "10:00-11:00", at: "09:00") == rule
+  for hours in ["10:30-11:00", "09:59-11:00", "10:00-11:01", "14:00-15:00"] {
+    expect claim_breaks(hours, booked: "10:00-10:30", at: "09:00") == rule
+  }
+}
+
+test "nobody is taken off a stretch that's over" {
+  (user_id, role) = each(("maya", Role.owner), ("ivy", Role.interpreter))
+  booked = each("10:00-11:00", "10:00-10:30")
+  expect broken_rule(user_id, role, db => set_bookings(edit db, []), booked: booked, at: "10:59")
+    is none
+  expect broken_rule(user_id, role, db => set_bookings(edit db, []), booked: booked, at: "11:00")
+    == "nobody is taken off a stretch that's over"
 }
 
 test "only the owner releases someone else" {
@@ -166,8 +197,6 @@ test "a colleague who shortens a meeting takes just that time from its interpret
 
 test "every booking lies inside a stretch" {
   rule = "every booking lies inside a stretch"
-  outside = booking("ivy", each("09:59-11:00", "10:00-11:01", "14:00-15:00"))
-  expect broken_rule("ivy", :interpreter, db => set_bookings(edit db, [outside])) == rule
   left =
     each([], ["10:00-10:59"], ["10:00-10:20", "10:35-11:00"]).map(hours => meeting("ann", hours))
   expect broken_rule("ann", :colleague, db => set_meetings(edit db, left)) == rule
