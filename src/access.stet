@@ -18,6 +18,10 @@ pub fn viewer(user: User) -> Viewer { let_in(user.id, user.role) }
 // The viewer for a mutation. A call has the role that it arrived with, and the owner may have
 // changed that while it waited for its turn.
 pub fn writer(tx: Tx) -> Viewer {
+  spec role = roles.with_rank(tx.role)
+  claim succeeds == (tx.members.get(tx.user_id)?.role == tx.role and role is not :waiting)
+  claim if succeeds { result.id == tx.user_id and result.role == role }
+
   if tx.members.get(tx.user_id)?.role != tx.role {
     fail calls.forbidden("Your role has just changed, so nothing was saved.")
   }
@@ -64,6 +68,12 @@ pub fn Viewer.may_change(self, meeting: Meeting) -> Bool {
 
 // Someone else's meeting gets the same answer as one that doesn't exist.
 pub fn meeting_to_change(db: State, viewer: Viewer, id: Str) -> (Date, Meeting) {
+  claim succeeds
+    == (db.find_meeting(id) is some((_, found))
+      and (viewer.role is :owner
+        or (viewer.role is :colleague and found.details.owner == viewer.id)))
+  claim if succeeds { db.find_meeting(id) == some(result) }
+
   if db.find_meeting(id) is some((date, meeting)) and viewer.may_change(meeting) {
     return (date, meeting)
   }

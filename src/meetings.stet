@@ -11,6 +11,7 @@ import ./account
 import ./day { Day, Details, Format, Meeting, Notes, Obstacle, Place, Title }
 import ./day_changes
 import ./day_rules
+import ./roles { Role }
 import ./state { State }
 import ./updates
 
@@ -43,6 +44,9 @@ export query one(user: User, db: State, now: Now, id: Text) -> MeetingPage {
 }
 
 export mutation add(edit db: State, edit tx: Tx, plan: Plan) -> Text {
+  // Cost never blocks a meeting. Only who asks and the time can.
+  claim succeeds == (is_organizer(old tx) and is_free(old db, (old tx).now, plan.timing, none))
+
   (viewer, id) = (access.organizer(tx), tx.new_id())
   occasion = schedule(edit db, edit tx, db.day(plan.timing.date), id, viewer.id, plan)
   announce(edit db, edit tx, viewer.id, :meeting_added(account.name_of(db, viewer.id), occasion))
@@ -50,6 +54,17 @@ export mutation add(edit db: State, edit tx: Tx, plan: Plan) -> Text {
 }
 
 export mutation change(edit db: State, edit tx: Tx, id: Text, change: Edit<Plan>) -> Plan {
+  // Nor does it block a change, to a meeting that's theirs and is as they saw it.
+  claim if access.writer(old tx) returns viewer
+      and access.meeting_to_change(old db, viewer, id) returns (date, meeting)
+      and plan_of(old db, viewer, date, meeting) returns was
+      and change.over(was) returns plan {
+    succeeds
+      == (plan == was
+        or (not (old db).wall_time((old tx).now).has_reached(date, meeting.span.start)
+          and is_free(old db, (old tx).now, plan.timing, some((date, meeting)))))
+  }
+
   viewer = access.writer(tx)
   (date, meeting) = access.meeting_to_change(db, viewer, id)
   old_plan = plan_of(db, viewer, date, meeting)
@@ -85,6 +100,25 @@ export mutation cancel(edit db: State, edit tx: Tx, seen: Seen<OwnMeeting>) {
   news =
     News.meeting_canceled(account.name_of(db, viewer.id), Occasion { date, span: meeting.span })
   announce(edit db, edit tx, meeting.organizer(), news)
+}
+
+spec fn is_organizer(tx: Tx) -> Bool {
+  (tx.role == Role.owner.rank() or tx.role == Role.colleague.rank())
+    and tx.members.get(tx.user_id)?.role == tx.role
+}
+
+// Whether the time is within working hours, is still ahead, and overlaps no meeting but the one
+// that's `moving`.
+spec fn is_free(db: State, now: Moment, timing: Timing, moving: (Date, Meeting)?) -> Bool {
+  start = timing.start.hour * 60 + timing.start.minute
+  end = start + timing.minutes
+  clock = db.wall_time(now)
+  5 * 60 <= start
+    and end <= 23 * 60
+    and (timing.date, start) > (clock.date, clock.minute)
+    and every other in db.day(timing.date).meetings {
+      moving == some((timing.date, other)) or other.span.end <= start or end <= other.span.start
+    }
 }
 
 fn check_not_begun(db: State, tx: Tx, date: Date, meeting: Meeting) {

@@ -61,7 +61,11 @@ test "a meeting that has begun can't be changed or canceled" {
 test "cost never blocks a meeting" {
   play(() => {
     change_terms(owner(), Terms { ..usual_terms, hourly_rate: 100_000, solo_limit: 1 })
-    _ = helpers.add(colleague("ann"), "Offsite", tuesday, "05:00-23:00")
+    ann = colleague("ann")
+    _ = helpers.add(ann, "Offsite", tuesday, "05:00-23:00")
+    id = helpers.add(ann, "Check-in", monday, "10:00-10:05")
+    reschedule(ann, id, monday, "10:00-23:00")
+    reschedule(ann, id, helpers.wednesday, "05:00-23:00")
   })
 }
 
