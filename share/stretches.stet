@@ -1,5 +1,6 @@
 // Groups a day's meetings into stretches, and works out what each needs and costs.
 import ./spans { Span }
+import ./stretch_lemmas
 import ./terms { Money, Terms }
 
 // Returns the stretches in order. The meetings may come in any order, and may overlap.
@@ -12,6 +13,8 @@ pub fn group(meetings: [Span], terms: Terms) -> List<Span> {
 
   // Nobody pays for time before the first meeting or after the last, or for a sufficient break.
   claim every stretch in result { is_unbroken(stretch, meetings, terms) }
+
+  claim are_the_stretches(result, meetings, terms)
 
   var stretches = List<Span>()
   in_order = meetings.sorted_by(meeting => meeting.start)
@@ -30,16 +33,33 @@ pub fn group(meetings: [Span], terms: Terms) -> List<Span> {
     prove stretches[stretches.size - 1].contains(meeting)
   }
 
+  proof stretch_lemmas.none_is_missing(stretches, meetings, terms)
   stretches
 }
 
-spec fn is_unbroken(stretch: Span, meetings: [Span], terms: Terms) -> Bool {
+pub spec fn is_unbroken(stretch: Span, meetings: [Span], terms: Terms) -> Bool {
   longest_gap = terms.sufficient_break - 1
   meetings.any(first => first.start == stretch.start)
     and meetings.any(last => last.end == stretch.end)
     and every minute in stretch.start..stretch.end {
       meetings.any(meeting => meeting.start <= minute < meeting.end + longest_gap)
     }
+}
+
+// What a stretch is, with no word of how to find one.
+pub spec fn is_stretch(span: Span, meetings: [Span], terms: Terms) -> Bool {
+  is_unbroken(span, meetings, terms)
+    and meetings.all(meeting => span.contains(meeting) or has_break(span, meeting, terms))
+}
+
+pub spec fn has_break(a: Span, b: Span, terms: Terms) -> Bool {
+  a.end + terms.sufficient_break <= b.start or b.end + terms.sufficient_break <= a.start
+}
+
+// Whether the list has each of the meetings' stretches once, and nothing else.
+pub spec fn are_the_stretches(list: [Span], meetings: [Span], terms: Terms) -> Bool {
+  list.all_distinct(it => it)
+    and every span: Span { list.has(span) == is_stretch(span, meetings, terms) }
 }
 
 pub type Headcount = Int where 1 <= it <= 2
@@ -81,5 +101,23 @@ pub fn cost(stretch: Span, terms: Terms) -> Money {
 }
 
 pub fn cost_of_day(meetings: [Span], terms: Terms) -> Money {
-  group(meetings, terms).sum(stretch => cost(stretch, terms))
+  // Each stretch is charged once, and nothing else is.
+  claim every list: List<Span> {
+    if are_the_stretches(list, meetings, terms) { result.units == total_cents(list, terms) }
+  }
+
+  found = group(meetings, terms)
+  prove every list: List<Span> {
+    if are_the_stretches(list, meetings, terms) {
+      total_cents(found, terms) == total_cents(list, terms)
+    }
+  } by {
+    stretch_lemmas.order_is_ignored(found, list, meetings, terms)
+  }
+
+  found.sum(stretch => cost(stretch, terms))
+}
+
+pub spec fn total_cents(stretches: [Span], terms: Terms) -> Int {
+  stretches.sum(it => cost(it, terms).units)
 }

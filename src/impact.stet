@@ -1,13 +1,45 @@
 // What one more meeting would do to a day's interpreting.
 import ../share/spans { Span }
-import ../share/stretches { cost_of_day, group, interpreters_needed }
+import ../share/stretch_lemmas
+import ../share/stretches {
+  are_the_stretches, cost, cost_of_day, group, has_break, interpreters_needed, is_stretch,
+  total_cents,
+}
 import ../share/terms { Money, Terms }
 import ./cover
 import ./day { Day }
 
 // This is negative if the meeting joins stretches that each paid a minimum.
 pub fn extra_cost(others: [Span], span: Span, terms: Terms) -> Money {
-  cost_of_day(others + [span], terms) - cost_of_day(others, terms)
+  // It's the cost of the meeting's stretch, less that of the stretches which that one takes in.
+  spec before = group(others, terms)
+  claim every joined: Span {
+    if joined.contains(span) and is_stretch(joined, others + [span], terms) {
+      result.units
+        == cost(joined, terms).units - total_cents(before.filter(it => joined.contains(it)), terms)
+    }
+  }
+
+  // So nobody is charged for the rest of the day, or for a gap that's already paid for.
+  claim if others.all(other => has_break(other, span, terms)) { result == cost(span, terms) }
+  claim if before.any(stretch => stretch.contains(span)) { result == 0 }
+
+  meetings = others + [span]
+  extra = cost_of_day(meetings, terms) - cost_of_day(others, terms)
+  spec after = group(meetings, terms)
+  prove extra.units == total_cents(after, terms) - total_cents(before, terms)
+  prove every joined: Span {
+    if joined.contains(span) and is_stretch(joined, meetings, terms) {
+      extra.units
+        == cost(joined, terms).units - total_cents(before.filter(it => joined.contains(it)), terms)
+    }
+  } by {
+    stretch_lemmas.joining(others, span, joined, before, after, terms)
+  }
+
+  proof stretch_lemmas.standing_alone(others, span, before, after, terms)
+  proof stretch_lemmas.filling_a_gap(others, span, before, after, terms)
+  extra
 }
 
 pub type Effect =
