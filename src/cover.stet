@@ -52,6 +52,24 @@ spec fn spans_all(booking: Booking, stretch: Span) -> Bool {
   booking.span.start <= stretch.start and stretch.end <= booking.span.end
 }
 
+// Whether the same people span the stretch in both lists.
+pub spec fn has_same_team(a: [Booking], b: [Booking], stretch: Span) -> Bool {
+  a.all(it => not spans_all(it, stretch) or is_on(b, it.interpreter, stretch))
+    and b.all(it => not spans_all(it, stretch) or is_on(a, it.interpreter, stretch))
+}
+
+spec fn is_on(bookings: [Booking], interpreter: Str, stretch: Span) -> Bool {
+  bookings.any(it => it.interpreter == interpreter and spans_all(it, stretch))
+}
+
+pub proof fn same_team_same_cover(a: [Booking], b: [Booking], stretch: Span, terms: Terms) {
+  require has_same_team(a, b, stretch)
+  claim if is_covered(a, stretch, terms) returns first
+      and is_covered(b, stretch, terms) returns second {
+    first == second
+  }
+}
+
 // Gives back any booked time that's no longer in a stretch. If it were kept, a meeting that was
 // added there later would look covered, by someone who had been told that they were free.
 pub fn trimmed(bookings: [Booking], stretches: [Span]) -> List<Booking> {
@@ -70,6 +88,9 @@ pub fn trimmed(bookings: [Booking], stretches: [Span]) -> List<Booking> {
       }
     }
   }
+
+  // So this neither gives a stretch its cover, nor takes that away.
+  claim every stretch in stretches { has_same_team(result, bookings, stretch) }
 
   var pieces = List<Booking>()
   for booking in bookings {

@@ -38,6 +38,10 @@ pub fn save(edit db: State, edit tx: Tx, date: Date, day: Day, old_terms: Terms?
     day_rules.is_kept(booking, db.day(date), db.terms_on(date))
   }
 
+  claim every stretch in day.stretches(db.terms_on(date)) {
+    cover.has_same_team(db.day(date).bookings, day.bookings, stretch)
+  }
+
   terms = db.terms_on(date)
   before = Grouped(db.day(date), old_terms else terms)
   db.put_day(date, day)

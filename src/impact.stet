@@ -11,7 +11,9 @@ import ./day { Day }
 
 // This is negative if the meeting joins stretches that each paid a minimum.
 pub fn extra_cost(others: [Span], span: Span, terms: Terms) -> Money {
-  // It's the cost of the meeting's stretch, less that of the stretches which that one takes in.
+  claim result == cost_of_day(others + [span], terms) - cost_of_day(others, terms)
+
+  // That's the cost of the meeting's stretch, less that of the stretches which that one takes in.
   spec before = group(others, terms)
   claim every joined: Span {
     if joined.contains(span) and is_stretch(joined, others + [span], terms) {
@@ -52,6 +54,8 @@ pub type Effect =
 pub data Impact { effect: Effect, stretch: Span, needed: Int, neighbors: Int }
 
 pub fn impact(others: [Span], span: Span, terms: Terms) -> Impact {
+  claim result.stretch.contains(span) and is_stretch(result.stretch, others + [span], terms)
+
   stretch = group(others + [span], terms).first_where(it => it.contains(span))
     else panic("every meeting is in a stretch")
   needed = interpreters_needed(stretch, terms)

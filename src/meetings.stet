@@ -8,6 +8,7 @@ import ../share/timing { Timing }
 import ./access
 import ./access { Viewer }
 import ./account
+import ./cover
 import ./day { Day, Details, Format, Meeting, Notes, Obstacle, Place, Title }
 import ./day_changes
 import ./day_rules
@@ -65,6 +66,20 @@ export mutation change(edit db: State, edit tx: Tx, id: Text, change: Edit<Plan>
           and is_free(old db, (old tx).now, plan.timing, some((date, meeting)))))
   }
 
+  // Unless nothing changed, it has left its old time, and has the one that's returned.
+  claim if succeeds
+      and (old db).find_meeting(id) is some((date, meeting))
+      and not db.day(date).meetings.has(meeting) {
+    left = (old db).day(date).without(meeting)
+    is_free(old db, (old tx).now, result.timing, some((date, meeting)))
+      and if result.timing.date == date {
+        is_saved(db, left, result.timing)
+      } else {
+        is_saved(db, (old db).day(result.timing.date), result.timing)
+          and identical(db.day(date).meetings, left.meetings)
+      }
+  }
+
   viewer = access.writer(tx)
   (date, meeting) = access.meeting_to_change(db, viewer, id)
   old_plan = plan_of(db, viewer, date, meeting)
@@ -109,7 +124,7 @@ spec fn is_organizer(tx: Tx) -> Bool {
 
 // Whether the time is within working hours, is still ahead, and overlaps no meeting but the one
 // that's `moving`.
-spec fn is_free(db: State, now: Moment, timing: Timing, moving: (Date, Meeting)?) -> Bool {
+pub spec fn is_free(db: State, now: Moment, timing: Timing, moving: (Date, Meeting)?) -> Bool {
   start = timing.start.hour * 60 + timing.start.minute
   end = start + timing.minutes
   clock = db.wall_time(now)
@@ -144,6 +159,10 @@ fn schedule(
     day_rules.are_apart(db.day(plan.timing.date).meetings)
   }
 
+  claim if succeeds {
+    is_saved(db, rest, plan.timing) and db.days.differs_only_at((old db).days, plan.timing.date)
+  }
+
   date = plan.timing.date
   span = plan.timing.span() else fail calls.invalid(Obstacle.out_of_hours.message())
   if rest.obstacle(date, span, db.wall_time(tx.now)) is some(obstacle) {
@@ -155,6 +174,16 @@ fn schedule(
   day.meetings.push(Meeting { id, span, format: plan.format, details })
   day_changes.save(edit db, edit tx, date, day)
   Occasion { date, span }
+}
+
+// Whether that day is `rest` with a meeting at this time, and with the cover that `rest` gives it.
+spec fn is_saved(db: State, rest: Day, timing: Timing) -> Bool {
+  (day, terms) = (db.day(timing.date), db.terms_on(timing.date))
+  timing.span() is some(span)
+    and identical(day.busy(), rest.busy() + [span])
+    and every stretch in day.stretches(terms) {
+      cover.has_same_team(day.bookings, rest.bookings, stretch)
+    }
 }
 
 fn remove(edit db: State, edit tx: Tx, date: Date, meeting: Meeting) {

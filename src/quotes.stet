@@ -3,6 +3,8 @@
 import time { Date }
 import server/backend { Now, User }
 import ../share/spans { Span }
+import ../share/stretches
+import ../share/stretches { cost_of_day }
 import ../share/terms { Money }
 import ../share/timing { office_hours, Timing }
 import ../share/wall_time { minute_of, WallTime }
@@ -11,6 +13,7 @@ import ./cover
 import ./day { Day, Meeting, Obstacle }
 import ./impact
 import ./impact { Impact }
+import ./meetings
 import ./state { State }
 
 // `is_covered` says that interpreters who are already booked would span it.
@@ -38,6 +41,18 @@ export query propose(
   timing: Timing,
   meeting_id: Text?,
 ) -> Proposal {
+  // A time is quoted just if it could be saved.
+  spec found = if meeting_id is some(id) { db.find_meeting(id) } else { none }
+  claim if succeeds {
+    (result.answer is :quoted(_)) == meetings.is_free(db, now, timing, found)
+  }
+
+  claim if succeeds and result.answer is :quoted(quote) {
+    quote.date == timing.date
+      and quote.span == timing.span()
+      and is_sound(db, quote, found.map(((date, meeting)) => Moving { date, meeting }))
+  }
+
   viewer = access.viewer(user)
   var moving: Moving? = none
   if meeting_id is some(id) {
@@ -51,17 +66,31 @@ export query propose(
     none => :refused(Obstacle.out_of_hours.message())
   }
 
+  prove identical(moving, found.map(((date, meeting)) => Moving { date, meeting }))
+  prove every other in db.day(timing.date).meetings {
+    found == some((timing.date, other)) or rest_of(db, timing.date, moving).meetings.has(other)
+  }
+
+  prove every other in rest_of(db, timing.date, moving).meetings {
+    found != some((timing.date, other)) and db.day(timing.date).meetings.has(other)
+  }
+
   Proposal {
     alternatives: alternatives(db, wall_time, timing, moving)
       .filter(other => is_better(other, answer)),
     answer,
-    busy: rest_of(db.day(timing.date), moving).busy(),
+    busy: rest_of(db, timing.date, moving).busy(),
   }
 }
 
 fn answer_for(db: State, now: WallTime, date: Date, span: Span, moving: Moving?) -> Answer {
+  claim (result is :quoted(_)) == (rest_of(db, date, moving).obstacle(date, span, now) is none)
+  claim if result is :quoted(quote) {
+    quote.date == date and quote.span == span and is_sound(db, quote, moving)
+  }
+
   (day, terms) = (db.day(date), db.terms_on(date))
-  rest = rest_of(day, moving)
+  rest = rest_of(db, date, moving)
   if rest.obstacle(date, span, now) is some(obstacle) { return :refused(obstacle.message()) }
 
   others = rest.busy()
@@ -76,13 +105,29 @@ fn answer_for(db: State, now: WallTime, date: Date, span: Span, moving: Moving?)
   })
 }
 
-fn rest_of(day: Day, moving: Moving?) -> Day {
-  if moving is some(it) { day.without(it.meeting) } else { day }
+// Whether a quote's cost and its word on cover are those of the day with this meeting in it.
+spec fn is_sound(db: State, quote: Quote, moving: Moving?) -> Bool {
+  (others, terms, stretch) =
+    (rest_of(db, quote.date, moving).busy(), db.terms_on(quote.date), quote.impact.stretch)
+  quote.extra_cost.units
+      == impact.extra_cost(others, quote.span, terms).units - present_cost(db, moving).units
+    and stretch.contains(quote.span)
+    and stretches.is_stretch(stretch, others + [quote.span], terms)
+    and quote.is_covered == cover.is_covered(db.day(quote.date).bookings, stretch, terms)
+}
+
+fn rest_of(db: State, date: Date, moving: Moving?) -> Day {
+  if moving is some(it) and it.date == date {
+    db.day(date).without(it.meeting)
+  } else {
+    db.day(date)
+  }
 }
 
 fn present_cost(db: State, moving: Moving?) -> Money {
   Moving { date, meeting } = moving else return 0
-  impact.extra_cost(db.day(date).without(meeting).busy(), meeting.span, db.terms_on(date))
+  (day, terms) = (db.day(date), db.terms_on(date))
+  cost_of_day(day.busy(), terms) - cost_of_day(day.without(meeting).busy(), terms)
 }
 
 fn is_better(other: Quote, answer: Answer) -> Bool {

@@ -1,0 +1,95 @@
+// Proves that a quote says what saving the meeting will do. Each function asks the page's own query
+// for a quote, makes the page's own mutation, and compares the two. Nothing calls this code.
+import calls { Edit }
+import time { Date }
+import server/backend { Now, Tx, User }
+import ../share/stretches { cost_of_day }
+import ../share/terms { Money }
+import ../share/timing { Timing }
+import ./cover
+import ./impact
+import ./meetings
+import ./meetings { Plan }
+import ./quotes
+import ./quotes { Quote }
+import ./state { State }
+
+pub fn adding_does_as_quoted(user: User, edit db: State, edit tx: Tx, now: Now, plan: Plan) -> Bool
+    fails nothing {
+  claim result
+
+  if now != tx.now { return true }
+  (before, date) = (copy db, plan.timing.date)
+  answer = quotes.propose(user, db, now, plan.timing, none).answer catch _ { return true }
+  _ = meetings.add(edit db, edit tx, plan) catch _ { return true }
+  :quoted(quote) = answer else return false
+  extra = cost_on(db, date) - cost_on(before, date)
+  (day, terms, stretch) = (db.day(date), db.terms_on(date), quote.impact.stretch)
+  prove identical(db.terms, before.terms)
+  prove plan.timing.span() == quote.span and quote.date == date
+  prove identical(day.busy(), before.day(date).busy() + [quote.span])
+  prove quote.extra_cost == extra
+  prove day.stretches(terms).has(stretch)
+  proof cover.same_team_same_cover(day.bookings, before.day(date).bookings, stretch, terms)
+  is_as_quoted(quote, db, date, extra)
+}
+
+pub fn moving_does_as_quoted(
+  user: User,
+  edit db: State,
+  edit tx: Tx,
+  now: Now,
+  id: Text,
+  timing: Timing,
+  change: Edit<Plan>,
+) -> Bool fails nothing {
+  claim result
+
+  if now != tx.now { return true }
+  (before, date) = (copy db, timing.date)
+  (old_date, meeting) = db.find_meeting(id) else return true
+  answer = quotes.propose(user, db, now, timing, id).answer catch _ { return true }
+  plan = meetings.change(edit db, edit tx, id, change) catch _ { return true }
+  is_unchanged = db.day(old_date).meetings.has(meeting)
+  if plan.timing != timing or is_unchanged { return true }
+
+  prove identical(db.terms, before.terms)
+  prove answer is :quoted(_)
+  :quoted(quote) = answer else return false
+  var extra = cost_on(db, date) - cost_on(before, date)
+  if old_date != date { extra += cost_on(db, old_date) - cost_on(before, old_date) }
+  (day, terms, stretch) = (db.day(date), db.terms_on(date), quote.impact.stretch)
+  prove plan.timing.span() == quote.span and quote.date == date
+  prove if old_date == date {
+    identical(day.busy(), before.day(date).without(meeting).busy() + [quote.span])
+  }
+
+  prove if old_date != date {
+    identical(day.busy(), before.day(date).busy() + [quote.span])
+  }
+
+  prove if old_date != date {
+    identical(db.day(old_date).busy(), before.day(old_date).without(meeting).busy())
+  }
+
+  // Both come to what it adds at its new time, less what it cost at its old one.
+  left = before.day(old_date).without(meeting).busy()
+  others = if old_date == date { copy left } else { before.day(date).busy() }
+  saved = cost_on(before, old_date) - cost_of_day(left, before.terms_on(old_date))
+  added = impact.extra_cost(others, quote.span, terms)
+  prove quote.extra_cost.units == added.units - saved.units
+  prove extra.units == added.units - saved.units
+  prove day.stretches(terms).has(stretch)
+  proof cover.same_team_same_cover(day.bookings, before.day(date).bookings, stretch, terms)
+  is_as_quoted(quote, db, date, extra)
+}
+
+fn cost_on(db: State, date: Date) -> Money { cost_of_day(db.day(date).busy(), db.terms_on(date)) }
+
+fn is_as_quoted(quote: Quote, db: State, date: Date, extra: Money) -> Bool {
+  (day, terms, stretch) = (db.day(date), db.terms_on(date), quote.impact.stretch)
+  quote.extra_cost == extra
+    and day.stretches(terms).has(stretch)
+    and stretch.contains(quote.span)
+    and quote.is_covered == cover.is_covered(day.bookings, stretch, terms)
+}
