@@ -53,6 +53,24 @@ export query propose(
       and is_sound(db, quote, found.map(((date, meeting)) => Moving { date, meeting }))
   }
 
+  // A suggestion is a time that's free, is quoted like any other, and improves on the one asked
+  // for.
+  claim if succeeds {
+    result.alternatives.size <= 3 and every other in result.alternatives {
+      is_offered(
+        db,
+        db.wall_time(now),
+        other,
+        timing.minutes,
+        found.map(((date, meeting)) => Moving { date, meeting }),
+      )
+        and if result.answer is :quoted(quote) {
+          other.extra_cost < quote.extra_cost
+            or (other.extra_cost == quote.extra_cost and other.cover_lost < quote.cover_lost)
+        }
+    }
+  }
+
   viewer = access.viewer(user)
   var moving: Moving? = none
   if meeting_id is some(id) {
@@ -130,6 +148,15 @@ fn present_cost(db: State, moving: Moving?) -> Money {
   cost_of_day(day.busy(), terms) - cost_of_day(day.without(meeting).busy(), terms)
 }
 
+spec fn is_offered(db: State, now: WallTime, quote: Quote, minutes: Int, moving: Moving?) -> Bool {
+  Span { start, end } = quote.span
+  9 * 60 <= start
+    and end <= 17 * 60
+    and end - start == minutes
+    and rest_of(db, quote.date, moving).obstacle(quote.date, quote.span, now) is none
+    and is_sound(db, quote, moving)
+}
+
 fn is_better(other: Quote, answer: Answer) -> Bool {
   match answer {
     :quoted(quote) => (other.extra_cost, other.cover_lost) < (quote.extra_cost, quote.cover_lost)
@@ -140,6 +167,8 @@ fn is_better(other: Quote, answer: Answer) -> Bool {
 // The best time on that day and on each weekday in the six days after it. The three cheapest of
 // those are returned, and the soonest wins a tie.
 fn alternatives(db: State, now: WallTime, timing: Timing, moving: Moving?) -> List<Quote> {
+  claim result.size <= 3 and result.all(quote => is_offered(db, now, quote, timing.minutes, moving))
+
   first = if timing.date < now.date { now.date } else { timing.date }
   later =
     first.through(first.plus_days(6) else first).filter(it => it == first or it.weekday() <= 5)
@@ -151,8 +180,12 @@ fn alternatives(db: State, now: WallTime, timing: Timing, moving: Moving?) -> Li
 
 // Of the cheapest times that day, this is the nearest to the one that was asked for.
 fn best_on(db: State, now: WallTime, timing: Timing, moving: Moving?) -> Quote? {
+  claim if result is some(quote) { is_offered(db, now, quote, timing.minutes, moving) }
+
   var quotes = List<Quote>()
   for start in office_hours.start..=office_hours.end - timing.minutes by 5 {
+    invariant quotes.all(quote => is_offered(db, now, quote, timing.minutes, moving))
+
     span = Span { start, end: start + timing.minutes }
     if answer_for(db, now, timing.date, span, moving) is :quoted(quote) { quotes.push(quote) }
   }
