@@ -1,115 +1,289 @@
-// Plays random changes to one day on the real server, beside a plain model in which each
-// interpreter has a set of minutes that they've agreed to.
-import calls { Seen }
-import server/scenarios { TestClient }
-import ../share/terms { Terms, usual_terms }
-import ./agenda { Stretch }
+// Plays random changes on the real server and on the plain calendar, while time passes. Each has to
+// be accepted by both or by neither, and then everyone has to see what the plain calendar has.
+import calls { Edit, Seen }
+import time { Date }
+import server/scenarios { TestClient, wait }
+import ../share/spans { Span }
+import ../share/terms { Money, Terms }
+import ../share/timing { Timing }
+import ./account { signed_in }
+import ./agenda { Offer, Stretch }
 import ./bookings
 import ./helpers
-import ./helpers { interpreter, owner, stretches_of, tuesday }
+import ./helpers { monday }
 import ./main { play }
+import ./meetings { Plan }
+import ./people { invited }
+import ./plain_calendar { Calendar, day_length, Entry, Period, Person, Standing }
 import ./setup { change_terms }
 import ./updates
 
-type Pick = Int where 0 <= it <= 11
-type Who = Int where 0 <= it <= 2
+// These are positions in `names`.
+const maya = 0
+const ann = 1
+const names: List<Text> = ["maya", "ann", "ivy", "jo", "kit"]
 
-type Step =
-  | add(slot: Pick, length: Pick)
-  | move(meeting: Pick, slot: Pick, length: Pick)
-  | cancel(meeting: Pick)
+pub type Pick = Int where 0 <= it <= 11
+type Who = Int where 2 <= it <= 4  // They start as interpreters.
+
+pub data When { day: Pick, slot: Pick, length: Pick }
+
+pub type Step =
+  | add(by: Pick, when: When)
+  | move(by: Pick, meeting: Pick, when: When)
+  | cancel(by: Pick, meeting: Pick)
   | claims(who: Who, stretch: Pick)
   | both_claim(stretch: Pick)
   | withdraws(who: Who, stretch: Pick)
-  | new_terms(solo_limit: Pick, sufficient_break: Pick)
+  | is_released(who: Who, stretch: Pick)
+  | new_terms(solo_limit: Pick, sufficient_break: Pick, price: Pick)
+  | time_passes(length: Pick)
+  | role_changes(who: Who, is_disabled: Bool)
 
-type Trial { maya: TestClient, team: List<TestClient>, agreed: List<Set<Int>> }
+// `ids` are the accounts of the people in the `model`, apart from Maya's.
+pub data Trial { clients: List<TestClient>, ids: List<Text>, model: Calendar }
 
-fn hours_from(slot: Pick, length: Pick) -> Text {
-  (start, end) = (600 + slot * 15, 610 + slot * 15 + length * 5)
-  "{start / 60}:{(start % 60).zero_pad(2)}-{end / 60}:{(end % 60).zero_pad(2)}"
+pub fn Trial.new() -> Trial {
+  standings: List<Standing> = [:owner, :colleague, :interpreter, :interpreter, :interpreter]
+  var clients: List<TestClient> = [helpers.owner()], ids: List<Text> = [""]
+  for who in ann..names.size {
+    (client, id) = invited(names[who], if who == ann { :colleague } else { :interpreter })
+    clients.push(client)
+    ids.push(id)
+  }
+
+  model = Calendar { now: 0, people: standings.map(standing => Person { standing }) }
+  var trial = Trial { clients, ids, model }
+  trial.wait_until(9 * 60 + 50)
+  trial
 }
 
-fn minutes_of(stretch: Stretch) -> List<Int> {
-  List.filled_by(stretch.offer.span.minutes(), i => stretch.offer.span.start + i)
+// The steps take far less than a minute, so the model's clock can stand still between waits.
+fn Trial.wait_until(edit self, minute: Int) {
+  midnight = time.parse("{monday}T00:00:00Z") else panic("that's a time")
+  wait(midnight + 1m * minute + 1s - Clock.now(), jumps: 1)
+  @model.now = minute
 }
 
-fn pick_from<T: Copy + Owned>(items: [T], pick: Pick) -> T? {
+pub fn date_of(period: Period) -> Date { monday.plus_days(period.day()) else panic("too late") }
+
+pub fn timing_of(period: Period) -> Timing {
+  start = period.start % day_length
+  Timing.of(date_of(period), Span { start, end: start + period.end - period.start })
+}
+
+pub fn period_of(date: Date, span: Span) -> Period {
+  midnight = (date.day - monday.day) * day_length
+  Period { start: midnight + span.start, end: midnight + span.end }
+}
+
+// Most meetings are close together, today or tomorrow, so that they join and clash.
+pub fn Trial.period(self, when: When) -> Period {
+  day = @model.today() + [0, 0, 0, 0, 0, 0, 1, 1, 1, 1, 2, 5][when.day]
+  start = day * day_length + 10 * 60 + when.slot * 15
+  Period { start, end: start + 10 + when.length * 5 }
+}
+
+pub fn pick_from<T: Copy + Owned>(items: [T], pick: Pick) -> T? {
   if items.is_empty() { none } else { copy items[pick % items.size] }
 }
 
-fn Trial.stretch(self, pick: Pick) -> Stretch? { pick_from(stretches_of(@maya, tuesday), pick) }
+fn organizer(pick: Pick) -> Int { [maya, ann, maya, ann, maya, 4][pick % 6] }
 
-fn Trial.meeting_id(self, pick: Pick) -> Text? {
-  meetings = stretches_of(@maya, tuesday).flat_map(stretch => stretch.meetings)
-  pick_from(meetings, pick)?.about?.id
+// A refusal has to be one that a mutation chose, and not a broken rule or a panic.
+fn is_accepted(call: fn() fails calls.CallError) -> Bool {
+  call() catch calls.CallError(refusal) {
+    expect refusal.kind is :invalid | :forbidden | :not_found | :signed_out
+    return false
+  }
+
+  true
 }
 
-fn Trial.claim_for(edit self, who: Who, pick: Pick) {
-  stretch = @stretch(pick) else return
-  @team[who].send(Server.bookings.claim_stretch(Seen.of(stretch.offer)))
-  expect not stretch.is_covered
-  for minute in minutes_of(stretch) { @agreed[who].add(minute) }
+fn Trial.shown_to(self, who: Int) -> List<Stretch> { @clients[who].send(Server.agenda.month(none)) }
+
+fn Trial.offer(self, stretch: Period) -> Seen<Offer> {
+  offers = @shown_to(maya).map(it => it.offer)
+  Seen.of(offers.first_where(it => period_of(it.date, it.span) == stretch) else panic("not shown"))
 }
 
-fn Trial.play(edit self, step: Step) {
+fn Trial.add(edit self, by: Int, period: Period) {
+  adding = Server.meetings.add(Plan { title: "Sync", timing: timing_of(period) })
+  var id = ""
+  is_added = is_accepted(() => { id = @clients[by].send(adding) })
+  expect is_added == (@model.may_organize(by) and @model.has_room(period, ""))
+  if is_added { @model.put(Entry { id, organizer: by, period }) }
+}
+
+fn Trial.move(edit self, by: Int, entry: Entry, period: Period) {
+  seen = helpers.saved(@clients[maya], entry.id).plan
+  moving =
+    Server.meetings.change(entry.id, Edit.of(seen, Plan { ..seen, timing: timing_of(period) }))
+  is_moved = is_accepted(() => { _ = @clients[by].send(moving) })
+  has_room = period == entry.period or @model.has_room(period, entry.id)
+  expect is_moved == (@model.may_change(by, entry) and has_room)
+  if is_moved { @model.put(Entry { ..entry, period }) }
+}
+
+fn Trial.cancel(edit self, by: Int, entry: Entry) {
+  canceling = Server.meetings.cancel(Seen.of(helpers.saved(@clients[maya], entry.id)))
+  is_canceled = is_accepted(() => @clients[by].send(canceling))
+  expect is_canceled == (@model.may_change(by, entry) and @model.now < entry.period.start)
+  if is_canceled { @model.entries.retain(other => other != entry) }
+}
+
+fn Trial.claim_for(edit self, who: Who, stretch: Period) {
+  claiming = Server.bookings.claim_stretch(@offer(stretch))
+  is_claimed = is_accepted(() => @clients[who].send(claiming))
+  expect is_claimed == @model.may_claim(who, stretch)
+  if is_claimed {
+    for minute in stretch.minutes() { @model.people[who].agreed.add(minute) }
+  }
+}
+
+fn Trial.take_off(edit self, by: Int, who: Who, stretch: Period) {
+  seen = @offer(stretch)
+  call = if by == maya {
+    Server.bookings.release(seen, @ids[who])
+  } else {
+    Server.bookings.withdraw(seen)
+  }
+
+  is_off = is_accepted(() => @clients[by].send(call))
+  may_ask = @model.people[by].standing is :owner | :interpreter
+  expect is_off == (may_ask and @model.may_take_off(who, stretch))
+  if is_off { @model.take_off(who, stretch) }
+}
+
+// An interpreter is disabled or made a colleague, and anyone else is an interpreter again.
+fn Trial.change_role(edit self, who: Who, is_disabled: Bool) {
+  (was, id) = (@model.people[who].standing, @ids[who])
+  standing: Standing = if was is not :interpreter {
+    :interpreter
+  } else if is_disabled {
+    :disabled
+  } else {
+    :colleague
+  }
+
+  @clients[maya].send(match (was, standing) {
+    (_, :disabled) => Server.people.set_disabled(id, true)
+    (:disabled, _) => Server.people.set_disabled(id, false)
+    (_, :colleague) => Server.people.set_role(id, :colleague)
+    else => Server.people.set_role(id, :interpreter)
+  })
+
+  if was is :disabled { @clients[who] = signed_in(names[who]) }
+  @model.set_standing(who, standing)
+}
+
+fn Trial.take_step(edit self, step: Step) {
+  (entries, stretches) = (copy @model.entries, @model.stretches())
   match step {
-    :add(slot, length) => _ = helpers.add(@maya, "Sync", tuesday, hours_from(slot, length))
-    :move(pick, slot, length) =>
-      helpers.reschedule(@maya, @meeting_id(pick) else return, tuesday, hours_from(slot, length))
-    :cancel(pick) => helpers.cancel(@maya, @meeting_id(pick) else return)
-    :claims(who, pick) => @claim_for(who, pick)
-    :both_claim(pick) => for who in [0, 1] { @claim_for(who, pick) }
-    :withdraws(who, pick) => {
-      stretch = @stretch(pick) else return
-      @team[who].send(Server.bookings.withdraw(Seen.of(stretch.offer)))
-      for minute in minutes_of(stretch) { _ = @agreed[who].swap_remove(minute) }
+    :add(by, when) => @add(organizer(by), @period(when))
+    :move(by, pick, when) =>
+      @move(organizer(by), pick_from(entries, pick) else return, @period(when))
+    :cancel(by, pick) => @cancel(organizer(by), pick_from(entries, pick) else return)
+    :claims(who, pick) => @claim_for(who, pick_from(stretches, pick) else return)
+    :both_claim(pick) => for who in [2, 3] {
+      @claim_for(who, pick_from(stretches, pick) else return)
     }
-    :new_terms(limit, pause) => change_terms(@maya, Terms {
-      ..usual_terms,
-      solo_limit: 20 + limit * 10,
-      sufficient_break: 1 + pause * 3,
+    :withdraws(who, pick) => @take_off(who, who, pick_from(stretches, pick) else return)
+    :is_released(who, pick) => @take_off(maya, who, pick_from(stretches, pick) else return)
+    :role_changes(who, is_disabled) => @change_role(who, is_disabled)
+    :new_terms(limit, pause, price) => {
+      terms = Terms {
+        hourly_rate: Money.units(3_333 + price * 1_001),
+        minimum_period: price % 4 * 40,
+        billing_step: 1 + price % 3 * 14,
+        solo_limit: 20 + limit * 10,
+        sufficient_break: 1 + pause * 3,
+      }
+
+      change_terms(@clients[maya], terms)
+      @model.terms.push((@model.today(), terms))
+    }
+
+    // It's a little later, or else ten to ten tomorrow.
+    :time_passes(length) => @wait_until(
+      if length >= 10 {
+        (@model.today() + 1) * day_length + 9 * 60 + 50
+      } else {
+        @model.now + 5 + length * 5
+      }
+    )
+  }
+}
+
+// This is none for someone who can't sign in.
+fn Trial.unread_count(self, who: Int) -> Int? {
+  if @model.people[who].standing is :disabled { return none }
+  @clients[who].send(Server.updates.unread_count())
+}
+
+fn Trial.check_stretches(self) {
+  shown = @shown_to(maya)
+  expect shown.map(it => period_of(it.offer.date, it.offer.span)) == @model.stretches()
+  for i, stretch in @model.stretches() {
+    expect shown[i].team_size == @model.team_size(stretch)
+    expect shown[i].is_covered == @model.is_covered(stretch)
+    expect shown[i].cost.units == @model.cents(stretch)
+  }
+
+  for who in 2..names.size {
+    booked = shown.flat_map(stretch => {
+      stretch.booked
+        .filter(it => it.id == @ids[who])
+        .flat_map(it => period_of(stretch.offer.date, it.span).minutes())
     })
+
+    expect booked.sorted() == @model.people[who].agreed.keys().sorted()
   }
 }
 
-fn Trial.update_counts(self) -> List<Int> {
-  @team.map(it => it.send(Server.updates.unread_count()))
+fn Trial.check_details(self, who: Int) {
+  person = @model.people[who]
+  if person.standing is :disabled { return }
+  readable = @model.entries.filter(entry => {
+    @model.may_change(who, entry)
+      or (person.standing is :interpreter and person.is_booked_in(entry.period))
+  })
+
+  opened = @shown_to(who).flat_map(stretch => stretch.meetings).filter_map(it => it.about?.id)
+  expect opened == readable.sorted_by(entry => entry.period.start).map(entry => entry.id)
 }
 
-// Time that's in no stretch is given back, and its interpreter has to have been told.
-fn Trial.give_back(edit self, counts_before: [Int]) {
-  (needed, counts) = (Set.of(stretches_of(@maya, tuesday).flat_map(minutes_of)), @update_counts())
-  for who in 0..3 {
-    size_before = @agreed[who].size
-    @agreed[who].retain(minute => needed.has(minute))
-    expect @agreed[who].size == size_before or counts[who] > counts_before[who]
+pub fn Trial.play(edit self, step: Step) {
+  before = copy @model
+  counts = List.filled_by(names.size, who => @unread_count(who))
+  @take_step(step)
+  @model.give_back()
+  @check_stretches()
+  for who in 0..names.size {
+    @check_details(who)
+
+    // Whoever loses time by someone else's change is told.
+    has_lost_time = @model.people[who].agreed.size < before.people[who].agreed.size
+    if has_lost_time and step is not :withdraws(_, _) and @unread_count(who) is some(count) {
+      expect count > (counts[who] else count)
+    }
   }
 }
 
-fn Trial.check_cover(self) {
-  solo_limit = @maya.send(Server.setup.current()).terms.solo_limit
-  for stretch in stretches_of(@maya, tuesday) {
-    minutes = minutes_of(stretch)
-    spanning = @agreed.count(agreed => minutes.all(minute => agreed.has(minute)))
-    expect stretch.team_size == spanning
-    expect stretch.is_covered == (spanning >= if minutes.size > solo_limit { 2 } else { 1 })
-  }
-}
+// There's a covered stretch today, and a longer one with a seat open tomorrow.
+pub const opening: List<Step> = [
+  :add(0, When { day: 0, slot: 0, length: 4 }),
+  :add(1, When { day: 0, slot: 3, length: 2 }),
+  :add(1, When { day: 6, slot: 2, length: 7 }),
+  :add(0, When { day: 6, slot: 5, length: 3 }),
+  :claims(2, 0),
+  :claims(4, 2),
+]
 
-test "cover is always what the interpreters have agreed to" (steps: [Step; 16]) with scenarios {
+test "cover is always what the interpreters have agreed to" (steps: [Step; 24]) with scenarios {
   set_time_limit(5m)
   play(() => {
-    team = ["ivy", "jo", "kit"].map(name => interpreter(name))
-    var trial = Trial { maya: owner(), team, agreed: List.filled(3, Set<Int>()) }
-    opening: List<Step> = [:add(0, 4), :add(3, 2), :claims(0, 0)]
-    for step in opening + steps[..] {
-      counts = trial.update_counts()
-
-      // A clash, or a stretch that's already covered, is refused and changes nothing.
-      trial.play(step) catch calls.CallError(refusal) { expect refusal.kind is :invalid }
-      trial.give_back(counts)
-      trial.check_cover()
-    }
+    var trial = Trial()
+    for step in opening + steps[..] { trial.play(step) }
   })
 }

@@ -1,0 +1,130 @@
+// A slow, plain calendar, written from NOTES.md, which the tests compare the server with. It calls
+// none of the server's code. Every time is in minutes since the midnight that began the first
+// Monday, and each interpreter has a set of the minutes that they've agreed to.
+import ../share/terms { Terms, usual_terms }
+
+pub const day_length = 1_440
+
+pub data Period { start: Int, end: Int }
+
+pub fn Period.day(self) -> Int { @start / day_length }
+pub fn Period.minutes(self) -> List<Int> { List.filled_by(@end - @start, i => @start + i) }
+pub fn Period.has(self, other: Period) -> Bool { @start <= other.start and other.end <= @end }
+
+pub type Standing = owner | colleague | interpreter | disabled
+pub data Person { standing: Standing, agreed: Set<Int> = Set() }
+
+// `organizer` is a position in `people`.
+pub data Entry { id: Text, organizer: Int, period: Period }
+
+pub data Calendar {
+  now: Int,
+  people: List<Person>,
+  entries: List<Entry> = [],
+  terms: List<(Int, Terms)> = [],  // with the day on which they were set
+}
+
+pub fn Calendar.today(self) -> Int { @now / day_length }
+
+pub fn Calendar.terms_on(self, day: Int) -> Terms {
+  @terms.last_where(((first, _)) => first <= day)?.1 else usual_terms
+}
+
+pub fn Calendar.stretches(self) -> List<Period> {
+  var found = List<Period>()
+  for period in @entries.map(entry => entry.period).sorted_by(period => period.start) {
+    pause = @terms_on(period.day()).sufficient_break
+    if edit found.last() is some(last) and period.start - last.end < pause {
+      last.end = period.end
+    } else {
+      found.push(period)
+    }
+  }
+
+  found
+}
+
+pub fn Calendar.stretch_of(self, period: Period) -> Period {
+  @stretches().first_where(stretch => stretch.has(period)) else panic("it isn't in the calendar")
+}
+
+pub fn Calendar.needed(self, stretch: Period) -> Int {
+  if stretch.end - stretch.start > @terms_on(stretch.day()).solo_limit { 2 } else { 1 }
+}
+
+pub fn Calendar.cents(self, stretch: Period) -> Int {
+  (terms, length) = (@terms_on(stretch.day()), stretch.end - stretch.start)
+  var paid_for = 0
+  while paid_for < length { paid_for += terms.billing_step }
+  if length <= terms.minimum_period { paid_for = terms.minimum_period }
+  (terms.hourly_rate.units * paid_for * 2 + 60) / 120 * @needed(stretch)
+}
+
+fn Person.spans(self, stretch: Period) -> Bool {
+  every minute in stretch.start..stretch.end { @agreed.has(minute) }
+}
+
+pub fn Person.is_booked_in(self, period: Period) -> Bool {
+  any minute in period.start..period.end { @agreed.has(minute) }
+}
+
+pub fn Calendar.team_size(self, stretch: Period) -> Int { @people.count(it => it.spans(stretch)) }
+
+pub fn Calendar.is_covered(self, stretch: Period) -> Bool { @team_size(stretch) >= @needed(stretch) }
+
+pub fn Calendar.may_organize(self, who: Int) -> Bool { @people[who].standing is :owner | :colleague }
+
+pub fn Calendar.may_change(self, who: Int, entry: Entry) -> Bool {
+  @people[who].standing is :owner or (@may_organize(who) and entry.organizer == who)
+}
+
+// Whether a new meeting, or the one that has this id, can be put there.
+pub fn Calendar.has_room(self, period: Period, id: Str) -> Bool {
+  midnight = period.day() * day_length
+  Period { start: midnight + 5 * 60, end: midnight + 23 * 60 }.has(period)
+    and period.start > @now
+    and @entries.all(it => if it.id == id {
+      it.period.start > @now
+    } else {
+      it.period.end <= period.start or period.end <= it.period.start
+    })
+}
+
+pub fn Calendar.put(edit self, entry: Entry) {
+  @entries.retain(other => other.id != entry.id)
+  @entries.push(entry)
+}
+
+pub fn Calendar.may_claim(self, who: Int, stretch: Period) -> Bool {
+  person = @people[who]
+  person.standing is :interpreter
+    and not person.spans(stretch)
+    and not @is_covered(stretch)
+    and @now < stretch.end
+    and (@now < stretch.start or person.agreed.has(stretch.start))
+}
+
+pub fn Calendar.may_take_off(self, who: Int, stretch: Period) -> Bool {
+  @people[who].is_booked_in(stretch) and @now < stretch.end
+}
+
+pub fn Calendar.take_off(edit self, who: Int, stretch: Period) {
+  @people[who].agreed.retain(minute => not (stretch.start <= minute < stretch.end))
+}
+
+// Someone who stops interpreting keeps only the bookings that are over.
+pub fn Calendar.set_standing(edit self, who: Int, standing: Standing) {
+  edit person = @people[who]
+  person.standing = standing
+  if standing is :interpreter { return }
+
+  var first = @now
+  while person.agreed.has(first) and person.agreed.has(first - 1) { first -= 1 }
+  person.agreed.retain(minute => minute < first)
+}
+
+// Time that's in no stretch goes back to its interpreter.
+pub fn Calendar.give_back(edit self) {
+  needed = Set.of(@stretches().flat_map(stretch => stretch.minutes()))
+  for edit person in @people { person.agreed.retain(minute => needed.has(minute)) }
+}
