@@ -60,10 +60,7 @@ export mutation change(edit db: State, edit tx: Tx, id: Text, change: Edit<Plan>
       and access.meeting_to_change(old db, viewer, id) returns (date, meeting)
       and plan_of(old db, viewer, date, meeting) returns was
       and change.over(was) returns plan {
-    succeeds
-      == (plan == was
-        or (not (old db).wall_time((old tx).now).has_reached(date, meeting.span.start)
-          and is_free(old db, (old tx).now, plan.timing, some((date, meeting)))))
+    succeeds == (plan == was or is_free(old db, (old tx).now, plan.timing, some((date, meeting))))
   }
 
   // Unless nothing changed, it has left its old time, and has the one that's returned.
@@ -123,7 +120,7 @@ spec fn is_organizer(tx: Tx) -> Bool {
 }
 
 // Whether the time is within working hours, is still ahead, and overlaps no meeting but the one
-// that's `moving`.
+// that's `moving`, which mustn't have begun.
 pub spec fn is_free(db: State, now: Moment, timing: Timing, moving: (Date, Meeting)?) -> Bool {
   start = timing.start.hour * 60 + timing.start.minute
   end = start + timing.minutes
@@ -131,14 +128,17 @@ pub spec fn is_free(db: State, now: Moment, timing: Timing, moving: (Date, Meeti
   5 * 60 <= start
     and end <= 23 * 60
     and (timing.date, start) > (clock.date, clock.minute)
+    and (if moving is some((date, it)) { (date, it.span.start) > (clock.date, clock.minute) })
     and every other in db.day(timing.date).meetings {
       moving == some((timing.date, other)) or other.span.end <= start or end <= other.span.start
     }
 }
 
+pub const begun_message = "That meeting has begun, so it can't be changed or canceled."
+
 fn check_not_begun(db: State, tx: Tx, date: Date, meeting: Meeting) {
   if db.wall_time(tx.now).has_reached(date, meeting.span.start) {
-    fail calls.invalid("That meeting has begun, so it can't be changed or canceled.")
+    fail calls.invalid(begun_message)
   }
 }
 

@@ -70,9 +70,13 @@ pub fn Person.is_booked_in(self, period: Period) -> Bool {
 
 pub fn Calendar.team_size(self, stretch: Period) -> Int { @people.count(it => it.spans(stretch)) }
 
-pub fn Calendar.is_covered(self, stretch: Period) -> Bool { @team_size(stretch) >= @needed(stretch) }
+pub fn Calendar.is_covered(self, stretch: Period) -> Bool {
+  @team_size(stretch) >= @needed(stretch)
+}
 
-pub fn Calendar.may_organize(self, who: Int) -> Bool { @people[who].standing is :owner | :colleague }
+pub fn Calendar.may_organize(self, who: Int) -> Bool {
+  @people[who].standing is :owner | :colleague
+}
 
 pub fn Calendar.may_change(self, who: Int, entry: Entry) -> Bool {
   @people[who].standing is :owner or (@may_organize(who) and entry.organizer == who)

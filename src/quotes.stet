@@ -71,14 +71,18 @@ export query propose(
     }
   }
 
-  viewer = access.viewer(user)
+  (viewer, wall_time) = (access.viewer(user), db.wall_time(now))
   var moving: Moving? = none
   if meeting_id is some(id) {
     (date, meeting) = access.meeting_to_change(db, viewer, id)
     moving = Moving { date, meeting }
   }
 
-  wall_time = db.wall_time(now)
+  busy = rest_of(db, timing.date, moving).busy()
+  if moving is some(it) and wall_time.has_reached(it.date, it.meeting.span.start) {
+    return Proposal { answer: :refused(meetings.begun_message), busy, alternatives: [] }
+  }
+
   answer: Answer = match timing.span() {
     some(span) => answer_for(db, wall_time, timing.date, span, moving)
     none => :refused(Obstacle.out_of_hours.message())
@@ -97,7 +101,7 @@ export query propose(
     alternatives: alternatives(db, wall_time, timing, moving)
       .filter(other => is_better(other, answer)),
     answer,
-    busy: rest_of(db, timing.date, moving).busy(),
+    busy,
   }
 }
 

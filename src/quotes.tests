@@ -1,10 +1,12 @@
 import calls { Edit }
-import server/scenarios { TestClient }
+import server/scenarios { TestClient, wait }
 import ../share/spans { span }
+import ../share/terms { Terms }
 import ./helpers
 import ./helpers { claim_at, colleague, interpreter, monday, owner, timing, tuesday, wednesday }
 import ./main { play }
 import ./meetings { Plan }
+import ./setup { change_terms }
 import ./agenda
 
 with scenarios
@@ -45,6 +47,39 @@ test "a quote says when other people's meetings would lose their cover" {
   })
 }
 
+test "a move's quote says whether it stays covered, and who else would lose their cover" {
+  play(() => {
+    (ann, bo) = (colleague("ann"), colleague("bo"))
+    _ = helpers.add(bo, "Demo", tuesday, "10:00-10:20")
+    id = helpers.add(ann, "Retro", tuesday, "10:30-11:00")
+    _ = helpers.add(bo, "Forum", wednesday, "10:00-10:20")
+    ivy = interpreter("ivy")
+    for date in [tuesday, wednesday] { claim_at(ivy, date, "10:00") }
+    expect quote(ann, tuesday, "10:20-10:50", id) is Quote { cover_lost: 0, is_covered: true, .. }
+    expect quote(ann, tuesday, "10:40-11:00", id) is Quote { cover_lost: 0, is_covered: true, .. }
+    expect quote(ann, tuesday, "10:30-11:01", id) is Quote { cover_lost: 1, is_covered: false, .. }
+    expect quote(ann, tuesday, "14:00-14:30", id) is Quote { cover_lost: 0, is_covered: false, .. }
+    expect quote(ann, wednesday, "10:30-11:00", id)
+      is Quote { cover_lost: 1, is_covered: false, .. }
+
+    // The nearest time that keeps Bo's cover costs no more, so it's offered.
+    offered = ask(ann, tuesday, "09:30-10:00", id).alternatives
+    expect offered.map(it => (it.date, it.span, it.extra_cost, it.cover_lost))
+      == [(tuesday, span("10:20-10:50"), 0, 0)]
+  })
+}
+
+test "a meeting that has begun is neither quoted a move nor offered one" {
+  play(() => {
+    ann = colleague("ann")
+    id = helpers.add(ann, "Retro", monday, "10:00-10:30")
+    wait(1h)
+    proposal = ask(ann, tuesday, "10:00-10:30", id)
+    expect proposal.answer is :refused(reason) and reason.contains("has begun")
+    expect proposal.alternatives.is_empty()
+  })
+}
+
 test "cheaper times are offered, and none if this is as cheap as any" {
   play(() => {
     ann = colleague("ann")
@@ -77,10 +112,12 @@ fn cost_of_week(maya: TestClient) -> Money {
 
 test "a time is saved just if it's quoted, and the week's cost changes by the quote" (
   steps: [Step; 8],
+  terms: Terms?,
 ) {
   set_time_limit(5m)
   play(() => {
     maya = owner()
+    if terms is some(own) { change_terms(maya, own) }
     var ids = List<Text>()
     for step in steps {
       start = 10 * 60 + Int(step.start) % 36 * 5

@@ -1,0 +1,106 @@
+// Compares quotes and suggested times with the plain calendar, which tries each time on a copy.
+import server/scenarios
+import ./cover_model { date_of, opening, period_of, Pick, pick_from, Step, timing_of, Trial, When }
+import ./main { play }
+import ./plain_calendar { Calendar, day_length, Entry, Period }
+import ./quotes
+import ./quotes { Quote }
+
+data Outcome {
+  period: Period,
+  cents: Int,
+  stretch: Period,
+  needed: Int,
+  neighbors: Int,
+  is_covered: Bool,
+  cover_lost: Int,
+}
+
+fn outcome_in(quote: Quote) -> Outcome {
+  Outcome {
+    period: period_of(quote.date, quote.span),
+    cents: quote.extra_cost.units,
+    stretch: period_of(quote.date, quote.impact.stretch),
+    needed: quote.impact.needed,
+    neighbors: quote.impact.neighbors,
+    is_covered: quote.is_covered,
+    cover_lost: quote.cover_lost,
+  }
+}
+
+fn total_cents(calendar: Calendar) -> Int { calendar.stretches().sum(it => calendar.cents(it)) }
+
+fn has_cover(calendar: Calendar, entry: Entry) -> Bool {
+  calendar.is_covered(calendar.stretch_of(entry.period))
+}
+
+// What putting that meeting there would do, if it can be put there. A new one's id is "".
+fn outcome_of(before: Calendar, id: Str, period: Period) -> Outcome? {
+  if not before.has_room(period, id) { return none }
+  var after = copy before
+  after.put(Entry { id, organizer: 0, period })
+  (stretch, others) = (after.stretch_of(period), before.entries.filter(it => it.id != id))
+  Outcome {
+    period,
+    cents: total_cents(after) - total_cents(before),
+    stretch,
+    needed: after.needed(stretch),
+    neighbors: others.count(other => stretch.has(other.period)),
+    is_covered: after.is_covered(stretch),
+    cover_lost: others.count(other => has_cover(before, other) and not has_cover(after, other)),
+  }
+}
+
+fn suggestions(calendar: Calendar, id: Str, asked: Period) -> List<Outcome> {
+  (length, answer) = (asked.end - asked.start, outcome_of(calendar, id, asked))
+  var best = List<Outcome>()
+  for later in 0..=6 {
+    day = asked.day() + later
+    if later > 0 and day % 7 >= 5 { continue }
+    var better = List<Outcome>()
+    for minute in 9 * 60..=17 * 60 - length by 5 {
+      start = day * day_length + minute
+      other = outcome_of(calendar, id, Period { start, end: start + length }) else continue
+      if answer is some(it) and (other.cents, other.cover_lost) >= (it.cents, it.cover_lost) {
+        continue
+      }
+
+      better.push(other)
+    }
+
+    wanted = asked.start + later * day_length
+    nearest = better.min_by(it => (it.cents, it.cover_lost, (it.period.start - wanted).abs()))
+    if nearest is some(it) { best.push(it) }
+  }
+
+  best.sort_by(it => (it.cents, it.cover_lost, it.period.start))
+  best.truncate(3)
+  best
+}
+
+fn check_proposal(trial: Trial, moving: Text?, asked: Period) {
+  proposal = trial.clients[0].send(Server.quotes.propose(timing_of(asked), moving))
+  id = moving else ""
+  answer = if proposal.answer is :quoted(quote) { some(outcome_in(quote)) } else { none }
+  expect answer == outcome_of(trial.model, id, asked)
+  expect proposal.alternatives.map(outcome_in) == suggestions(trial.model, id, asked)
+
+  others = trial.model.entries.filter(it => it.id != id and it.period.day() == asked.day())
+  expect proposal.busy.map(span => period_of(date_of(asked), span)).sorted_by(it => it.start)
+    == others.map(it => it.period).sorted_by(it => it.start)
+}
+
+test "a new meeting and a move get the plain calendar's quote and suggestions" (
+  steps: [Step; 10],
+  questions: [(Pick, When); 2],
+) with scenarios {
+  set_time_limit(5m)
+  play(() => {
+    var trial = Trial()
+    for step in opening + steps[..] { trial.play(step) }
+    for (pick, when) in questions {
+      check_proposal(trial, none, trial.period(when))
+      check_proposal(trial, pick_from(trial.model.entries, pick)?.id, trial.period(when))
+    }
+  })
+}
