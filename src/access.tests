@@ -10,6 +10,7 @@ import ./people { invited }
 import ./setup { move_to }
 import ./agenda
 import ./quotes
+import ./updates
 
 // This fails if a user can see or change what's another's, or use what's only for the owner. It
 // finds each export by itself, and the list says what's meant to be shared.
@@ -59,6 +60,46 @@ test "a colleague can't tell what Ann's meeting is about, or whether it's remote
     _ = bo.post_call(Server.quotes.propose(helpers.timing(tuesday, "09:30-10:00"), none))
     _ = bo.post_call(Server.meetings.add(lunch))
   })
+}
+
+// The owner is told of a colleague's meeting and not of her own, so the two save different rows.
+test "neither a colleague nor an interpreter can tell who organized a meeting" with scenarios {
+  set_time_limit(5m)
+  other_name = each("cy", "maya")
+  two_worlds.run(
+    play,
+    worlds => {
+      (maya, ann, bo) = (helpers.owner(), helpers.colleague("ann"), helpers.colleague("bo"))
+      other = if other_name == "maya" { copy maya } else { helpers.colleague(other_name) }
+      ivy = helpers.interpreter("ivy")
+      id = helpers.add(bo, "Demo", tuesday, "11:00-11:30")
+      helpers.claim_at(ivy, tuesday, "11:00")
+      lunch = helpers.plan("Lunch", tuesday, "10:00-11:00")
+      _ = worlds.secretly_either(
+        owner: maya,
+        outsiders: [copy bo, copy ivy],
+        () => ann.post_call(Server.meetings.add(lunch)),
+        () => other.post_call(Server.meetings.add(lunch)),
+      )
+
+      // They clash with it, price a time beside it, and are given new ids after it.
+      _ = bo.post_call(Server.meetings.add(lunch))
+      _ = helpers.add(bo, "Stand-up", tuesday, "09:30-10:00")
+      helpers.reschedule(maya, id, tuesday, "11:05-11:30")
+      for outsider in [copy bo, copy ivy] {
+        _ = outsider.post_call(Server.agenda.week(tuesday))
+        _ = outsider.post_call(Server.updates.list())
+        for hours in ["09:00-09:30", "10:30-11:00"] {
+          _ = outsider.post_call(Server.quotes.propose(helpers.timing(tuesday, hours), none))
+        }
+      }
+
+      _ = bo.post_call(Server.quotes.propose(helpers.timing(tuesday, "11:00-11:30"), id))
+      helpers.reschedule(bo, id, tuesday, "11:00-11:30")
+      helpers.cancel(bo, id)
+    },
+    except: ["POST /_calls/bookings/claim_stretch"],
+  )
 }
 
 // Claiming the stretch is meant to tell them.
