@@ -122,6 +122,17 @@ test "a stretch that's under way can only be claimed by someone who was there at
   })
 }
 
+test "someone who is booked for only the end of a stretch can't claim it once it has begun" {
+  play(() => {
+    (maya, ivy) = (owner(), interpreter("ivy"))
+    _ = helpers.add(maya, "Retro", monday, "10:30-11:00")
+    claim_at(ivy, monday, "10:30")
+    _ = helpers.add(maya, "Stand-up", monday, "10:00-10:30")
+    wait(70m)
+    expect claim_at(ivy, monday, "10:00") fails e and e.message.contains("has begun")
+  })
+}
+
 test "only interpreters claim, and only the owner releases someone else" {
   play(() => {
     (maya, ann, (ivy, ivy_id)) = (owner(), colleague("ann"), invited("ivy", :interpreter))

@@ -90,6 +90,13 @@ pub fn Day.claim_refusal(
   claim if is_covered or is_on_it or progress is :over { result is not none }
   claim if progress is :ahead and not is_covered and not is_on_it { result is none }
 
+  // Once it has begun, they also have to have been booked for its start.
+  claim if progress is :under_way and not is_covered and not is_on_it {
+    (result is none) == @bookings.any(
+      it => it.interpreter == interpreter and it.span.start <= stretch.start < it.span.end
+    )
+  }
+
   if progress is :over { return :over }
   if cover.team(@bookings, stretch).has(interpreter) { return :already_booked }
   if cover.is_covered(@bookings, stretch, terms) { return :already_covered }
