@@ -5,7 +5,7 @@ import server/backend { Now, User }
 import ../share/spans { Span }
 import ../share/stretches
 import ../share/stretches { cost_of_day }
-import ../share/terms { Money }
+import ../share/terms { Money, Terms }
 import ../share/timing { office_hours, Timing }
 import ../share/wall_time { minute_of, WallTime }
 import ./access
@@ -32,7 +32,27 @@ pub type Answer = quoted(Quote) | refused(Text)
 pub data Proposal { answer: Answer, busy: List<Span>, alternatives: List<Quote> }
 
 // The saved meeting that's being moved. Its present time counts as free, and its cost as saved.
-data Moving { date: Date, meeting: Meeting }
+type Moving = (Date, Meeting)
+
+// What all of one day's quotes share. `rest` is the day without the meeting that's being moved.
+data Setting { date: Date, day: Day, rest: Day, terms: Terms, saved: Money }
+
+fn Setting.new(db: State, date: Date, moving: Moving?) -> Setting {
+  day = db.day(date)
+  rest = if moving is some((old_date, it)) and old_date == date {
+    day.without(it)
+  } else {
+    copy day
+  }
+
+  Setting { date, day, rest, terms: db.terms_on(date), saved: present_cost(db, moving) }
+}
+
+fn present_cost(db: State, moving: Moving?) -> Money {
+  (date, meeting) = moving else return 0
+  (day, terms) = (db.day(date), db.terms_on(date))
+  cost_of_day(day.busy(), terms) - cost_of_day(day.without(meeting).busy(), terms)
+}
 
 export query propose(
   user: User,
@@ -48,22 +68,13 @@ export query propose(
   }
 
   claim if succeeds and result.answer is :quoted(quote) {
-    quote.date == timing.date
-      and quote.span == timing.span()
-      and is_sound(db, quote, found.map(((date, meeting)) => Moving { date, meeting }))
+    quote.span == timing.span() and is_sound(Setting(db, timing.date, found), quote)
   }
 
-  // A suggestion is a time that's free, is quoted like any other, and improves on the one asked
-  // for.
+  // A suggestion is free, is quoted like any other time, and improves on the one asked for.
   claim if succeeds {
     result.alternatives.size <= 3 and every other in result.alternatives {
-      is_offered(
-        db,
-        db.wall_time(now),
-        other,
-        timing.minutes,
-        found.map(((date, meeting)) => Moving { date, meeting }),
-      )
+      is_offered(Setting(db, other.date, found), db.wall_time(now), other, timing.minutes)
         and if result.answer is :quoted(quote) {
           other.extra_cost < quote.extra_cost
             or (other.extra_cost == quote.extra_cost and other.cover_lost < quote.cover_lost)
@@ -73,27 +84,25 @@ export query propose(
 
   (viewer, wall_time) = (access.viewer(user), db.wall_time(now))
   var moving: Moving? = none
-  if meeting_id is some(id) {
-    (date, meeting) = access.meeting_to_change(db, viewer, id)
-    moving = Moving { date, meeting }
-  }
+  if meeting_id is some(id) { moving = access.meeting_to_change(db, viewer, id) }
 
-  busy = rest_of(db, timing.date, moving).busy()
-  if moving is some(it) and wall_time.has_reached(it.date, it.meeting.span.start) {
+  setting = Setting(db, timing.date, moving)
+  busy = setting.rest.busy()
+  if moving is some((date, meeting)) and wall_time.has_reached(date, meeting.span.start) {
     return Proposal { answer: :refused(meetings.begun_message), busy, alternatives: [] }
   }
 
   answer: Answer = match timing.span() {
-    some(span) => answer_for(db, wall_time, timing.date, span, moving)
+    some(span) => answer_for(setting, wall_time, span)
     none => :refused(Obstacle.out_of_hours.message())
   }
 
-  prove identical(moving, found.map(((date, meeting)) => Moving { date, meeting }))
+  prove identical(moving, found)
   prove every other in db.day(timing.date).meetings {
-    found == some((timing.date, other)) or rest_of(db, timing.date, moving).meetings.has(other)
+    found == some((timing.date, other)) or setting.rest.meetings.has(other)
   }
 
-  prove every other in rest_of(db, timing.date, moving).meetings {
+  prove every other in setting.rest.meetings {
     found != some((timing.date, other)) and db.day(timing.date).meetings.has(other)
   }
 
@@ -105,14 +114,11 @@ export query propose(
   }
 }
 
-fn answer_for(db: State, now: WallTime, date: Date, span: Span, moving: Moving?) -> Answer {
-  claim (result is :quoted(_)) == (rest_of(db, date, moving).obstacle(date, span, now) is none)
-  claim if result is :quoted(quote) {
-    quote.date == date and quote.span == span and is_sound(db, quote, moving)
-  }
+fn answer_for(setting: Setting, now: WallTime, span: Span) -> Answer {
+  claim (result is :quoted(_)) == (setting.rest.obstacle(setting.date, span, now) is none)
+  claim if result is :quoted(quote) { quote.span == span and is_sound(setting, quote) }
 
-  (day, terms) = (db.day(date), db.terms_on(date))
-  rest = rest_of(db, date, moving)
+  Setting { date, day, rest, terms, saved } = setting
   if rest.obstacle(date, span, now) is some(obstacle) { return :refused(obstacle.message()) }
 
   others = rest.busy()
@@ -120,7 +126,7 @@ fn answer_for(db: State, now: WallTime, date: Date, span: Span, moving: Moving?)
   :quoted(Quote {
     date,
     span,
-    extra_cost: impact.extra_cost(others, span, terms) - present_cost(db, moving),
+    extra_cost: impact.extra_cost(others, span, terms) - saved,
     is_covered: cover.is_covered(day.bookings, outcome.stretch, terms),
     cover_lost: impact.cover_lost(day, others, outcome.stretch, terms),
     impact: outcome,
@@ -128,37 +134,24 @@ fn answer_for(db: State, now: WallTime, date: Date, span: Span, moving: Moving?)
 }
 
 // Whether a quote's cost and its word on cover are those of the day with this meeting in it.
-spec fn is_sound(db: State, quote: Quote, moving: Moving?) -> Bool {
-  (others, terms, stretch) =
-    (rest_of(db, quote.date, moving).busy(), db.terms_on(quote.date), quote.impact.stretch)
-  quote.extra_cost.units
-      == impact.extra_cost(others, quote.span, terms).units - present_cost(db, moving).units
+// quotes_kept.stet goes on from this to what saving the meeting does.
+spec fn is_sound(setting: Setting, quote: Quote) -> Bool {
+  Setting { date, day, rest, terms, saved } = setting
+  (others, stretch) = (rest.busy(), quote.impact.stretch)
+  quote.date == date
+    and quote.extra_cost.units == impact.extra_cost(others, quote.span, terms).units - saved.units
     and stretch.contains(quote.span)
     and stretches.is_stretch(stretch, others + [quote.span], terms)
-    and quote.is_covered == cover.is_covered(db.day(quote.date).bookings, stretch, terms)
+    and quote.is_covered == cover.is_covered(day.bookings, stretch, terms)
 }
 
-fn rest_of(db: State, date: Date, moving: Moving?) -> Day {
-  if moving is some(it) and it.date == date {
-    db.day(date).without(it.meeting)
-  } else {
-    db.day(date)
-  }
-}
-
-fn present_cost(db: State, moving: Moving?) -> Money {
-  Moving { date, meeting } = moving else return 0
-  (day, terms) = (db.day(date), db.terms_on(date))
-  cost_of_day(day.busy(), terms) - cost_of_day(day.without(meeting).busy(), terms)
-}
-
-spec fn is_offered(db: State, now: WallTime, quote: Quote, minutes: Int, moving: Moving?) -> Bool {
+spec fn is_offered(setting: Setting, now: WallTime, quote: Quote, minutes: Int) -> Bool {
   Span { start, end } = quote.span
   9 * 60 <= start
     and end <= 17 * 60
     and end - start == minutes
-    and rest_of(db, quote.date, moving).obstacle(quote.date, quote.span, now) is none
-    and is_sound(db, quote, moving)
+    and setting.rest.obstacle(quote.date, quote.span, now) is none
+    and is_sound(setting, quote)
 }
 
 fn is_better(other: Quote, answer: Answer) -> Bool {
@@ -171,27 +164,28 @@ fn is_better(other: Quote, answer: Answer) -> Bool {
 // The best time on that day and on each weekday in the six days after it. The three cheapest of
 // those are returned, and the soonest wins a tie.
 fn alternatives(db: State, now: WallTime, timing: Timing, moving: Moving?) -> List<Quote> {
-  claim result.size <= 3 and result.all(quote => is_offered(db, now, quote, timing.minutes, moving))
+  claim result.size <= 3
+    and result.all(it => is_offered(Setting(db, it.date, moving), now, it, timing.minutes))
 
   first = if timing.date < now.date { now.date } else { timing.date }
   later =
     first.through(first.plus_days(6) else first).filter(it => it == first or it.weekday() <= 5)
-  var best = later.filter_map(date => best_on(db, now, Timing { ..timing, date }, moving))
+  var best = later.filter_map(date => best_on(Setting(db, date, moving), now, timing))
   best.sort_by(quote => (quote.extra_cost, quote.cover_lost))
   best.truncate(3)
   best
 }
 
 // Of the cheapest times that day, this is the nearest to the one that was asked for.
-fn best_on(db: State, now: WallTime, timing: Timing, moving: Moving?) -> Quote? {
-  claim if result is some(quote) { is_offered(db, now, quote, timing.minutes, moving) }
+fn best_on(setting: Setting, now: WallTime, timing: Timing) -> Quote? {
+  claim if result is some(quote) { is_offered(setting, now, quote, timing.minutes) }
 
   var quotes = List<Quote>()
   for start in office_hours.start..=office_hours.end - timing.minutes by 5 {
-    invariant quotes.all(quote => is_offered(db, now, quote, timing.minutes, moving))
+    invariant quotes.all(quote => is_offered(setting, now, quote, timing.minutes))
 
     span = Span { start, end: start + timing.minutes }
-    if answer_for(db, now, timing.date, span, moving) is :quoted(quote) { quotes.push(quote) }
+    if answer_for(setting, now, span) is :quoted(quote) { quotes.push(quote) }
   }
 
   wanted = minute_of(timing.start)
