@@ -47,6 +47,10 @@ export query one(user: User, db: State, now: Now, id: Text) -> MeetingPage {
 export mutation add(edit db: State, edit tx: Tx, plan: Plan) -> Text {
   // Cost never blocks a meeting. Only who asks and the time can.
   claim succeeds == (is_organizer(old tx) and is_free(old db, (old tx).now, plan.timing, none))
+  claim if succeeds {
+    is_saved(db, (old db).day(plan.timing.date), plan.timing)
+      and db.days.differs_only_at((old db).days, plan.timing.date)
+  }
 
   (viewer, id) = (access.organizer(tx), tx.new_id())
   occasion = schedule(edit db, edit tx, db.day(plan.timing.date), id, viewer.id, plan)
@@ -61,14 +65,20 @@ export mutation change(edit db: State, edit tx: Tx, id: Text, change: Edit<Plan>
       and plan_of(old db, viewer, date, meeting) returns was
       and change.over(was) returns plan {
     succeeds == (plan == was or is_free(old db, (old tx).now, plan.timing, some((date, meeting))))
+      and if succeeds { result == plan }
   }
 
-  // Unless nothing changed, it has left its old time, and has the one that's returned.
+  // A meeting that's moved leaves its old time, and no other day changes.
   claim if succeeds
       and (old db).find_meeting(id) is some((date, meeting))
-      and not db.day(date).meetings.has(meeting) {
+      and (result.timing.date != date or result.timing.span() != meeting.span) {
     left = (old db).day(date).without(meeting)
     is_free(old db, (old tx).now, result.timing, some((date, meeting)))
+      and (every day: Date {
+        day == date
+          or day == result.timing.date
+          or identical(db.days.row(day), (old db).days.row(day))
+      })
       and if result.timing.date == date {
         is_saved(db, left, result.timing)
       } else {

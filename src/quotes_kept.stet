@@ -50,8 +50,8 @@ pub fn moving_does_as_quoted(
   (old_date, meeting) = db.find_meeting(id) else return true
   answer = quotes.propose(user, db, now, timing, id).answer catch _ { return true }
   plan = meetings.change(edit db, edit tx, id, change) catch _ { return true }
-  is_unchanged = db.day(old_date).meetings.has(meeting)
-  if plan.timing != timing or is_unchanged { return true }
+  is_moved = timing.date != old_date or timing.span() != meeting.span
+  if plan.timing != timing or not is_moved { return true }
 
   prove identical(db.terms, before.terms)
   prove answer is :quoted(_)
