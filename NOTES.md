@@ -24,6 +24,7 @@ One server holds one person's calendar.
 
 - A colleague never sees the title, place, notes or organizer of someone else's meeting, and can't change or cancel it.
 - Only the owner sets the terms and gives out roles.
+- Only an interpreter can be booked, and only the owner takes someone else off time that a stretch still has.
 
 ### Stretches and cost
 - Meetings without a sufficient break between them are one stretch. A break of exactly the sufficient length is enough.
@@ -38,16 +39,19 @@ One server holds one person's calendar.
 - A stretch is covered only when as many interpreters as it needs each span all of it. Two who each have half don't cover it, and nobody counts twice.
 - A meeting is covered when its stretch is.
 - Nobody is booked for time that they didn't agree to. If a stretch grows, its interpreters have to claim it again.
+- Every booking lies inside a stretch, so a meeting that's added later never looks covered by time that was given back.
 - Nobody can claim a stretch that's already covered.
 - An interpreter who has left doesn't count as cover.
 
 ### The past
 - A day that's over never changes, and keeps the terms that it had.
+- A meeting that has begun can't be changed or canceled, and none can be added at a time that has passed.
+- Nobody is put on a stretch that's over, or taken off one.
 
 ## Other rules
 - Every time is by the owner's clock, in the zone that she has set, and UTC until then. Changing the zone leaves each meeting at the same time on the clock.
 - New terms apply to all of today, and to every later day. Until she has set any, they're 60 an hour for at least two hours, in steps of 15 minutes, with a solo limit of an hour and a break of 15 minutes.
-- A meeting is at least five minutes long. Once it has begun it can't be changed or canceled, and none can be added at a time that has passed.
+- A meeting is at least five minutes long.
 - Up to three other times are suggested, from 9:00 to 17:00 on that day (or today, if it's over) or a weekday in the next six days, and at most one on each day. One is only suggested if it costs less, or costs the same and takes cover from fewer meetings, or if the proposed time can't be had. A meeting that has begun gets no quote and no suggestions.
 - An interpreter claims all of a stretch, at the time, fee and venue that they saw. Once it has begun, only someone who was booked for its start can claim the rest. They can withdraw, or be released, until it's over.
 - When a stretch shrinks or splits, its bookings are cut down to fit, and stay that way. An interpreter who is no longer needed for the time that's left stays booked until they withdraw or the owner releases them.

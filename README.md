@@ -13,28 +13,45 @@ NOTES.md has the rules, and the questions that the brief left open.
 
 Open http://127.0.0.1:8081, sign in with those, and fill in the Terms screen. Invite colleagues and interpreters from People, or let them in there once they've joined. Until mail is set up, each message is printed in the log. The server also starts with no settings, but then has no owner to let anyone in. `stet run --watch` and `stet test` need Node 22.15 or later.
 
-Start reading at share/stretches.stet, which groups and prices meetings, and src/cover.stet, which decides cover. src/state.stet has the saved data and its rules, src/access.stet says who may see and do what, and site/ is the page.
+Start reading at share/stretches.stet, which groups and prices meetings, and src/cover.stet, which decides cover. src/state.stet has the saved data and its rules, with their details in src/day_rules.stet, src/access.stet says who may see and do what, and site/ is the page.
 
 ## What's proved
-Of every change that the server can save:
-- Nobody but the owner changes the terms, or someone else's meeting.
+Of every change that the server can save, including by a mutation that's added later. These are also checked as each change is saved:
+- Nobody but the owner changes the terms, or someone else's meeting. Only she and colleagues change meetings at all.
 - No change puts her in two meetings at once.
-- Nobody is booked, or has a booking lengthened, by anyone but themselves.
-- A day that's over never changes. Working out today's date in her time zone is only tested.
+- Nobody is booked, or has a booking lengthened, by anyone but themselves. They have to be an interpreter, and it has to be for all of a stretch that isn't covered or over.
+- Every booking lies inside a stretch, however the meetings or the terms change.
+- Only the owner takes someone else off time that a stretch still has. Nobody is taken off a stretch that's over.
+- A day that's over never changes, and keeps its terms. Nor does a meeting that has begun, and none is added at a time that has passed.
+
+Of the mutations and the quote, as the page calls them:
+- The owner or a colleague can add a meeting exactly when its time is within working hours, is still ahead, and overlaps no other. The same goes for changing one that they may change, if it hasn't begun and is as they saw it. So cost never blocks either.
+- A time is quoted exactly when it could be had. Adding a meeting there, or moving one there, changes the calendar's cost by just the quote. The meeting is then in the stretch that the quote showed, which is covered just if the quote said so.
+- At most three other times are suggested. Each is free, from 9:00 to 17:00, of the same length, and quoted in the same way. If the proposed time could be had, each costs less, or costs the same and is quoted as taking cover from fewer meetings.
+- New terms apply to today and every later day, and to no earlier one.
+- Disabling an interpreter, or making them a colleague, leaves them no booking that isn't over.
 
 Of the functions that decide:
 - Every meeting is in a stretch. There's a sufficient break between any two stretches, and none inside one.
 - A stretch is covered exactly when one interpreter spans all of it, or beyond the solo limit, two different ones do.
-- A fee is the hourly rate for the minimum period, or for the stretch rounded up to the billing step. A stretch beyond the solo limit costs two fees.
+- A fee is the hourly rate for the minimum period, or for the stretch rounded up to the billing step. A stretch beyond the solo limit costs two fees, and a day costs each of its stretches once.
+- One more meeting adds the cost of its stretch, less that of the stretches which it joins. By itself it costs just its own fees, and in a stretch's gap it costs nothing.
 - When bookings are fitted to changed stretches, nobody loses time that's still in a stretch, or keeps time that isn't.
-- A time is refused exactly when it's outside working hours, has begun, or overlaps another meeting. So cost never blocks one.
-- A stretch that's covered can't be claimed. One that's ahead and isn't covered can be, by any interpreter who isn't on it.
+- A stretch that's covered or over can't be claimed. Any other can be, by an interpreter who isn't on it, though once it has begun they have to have been booked for its start.
 - Only one function opens a meeting's title, place and notes. It does so just for the owner, the colleague who organized it, and an interpreter who is booked during it.
 
+### Where the proofs stop
+- They take the time on her clock, and the meeting that an id names, from two helpers that are only tested. What's over or has begun goes by her present time zone, as NOTES.md says.
+- A quote holds for the calendar as it was when it was given. Someone else's change may come before the save.
+- They say nothing of a call that panics, or that the server refuses because it's full. They trust Stet's libraries for the store and for who is calling.
+- They're about changes, and not rows that another release saved. A new release checks those rows for clashes and for bookings outside a stretch, and doesn't start if it finds one.
+
 ## What's only tested
-- That the queries and mutations give those functions the right rows and the right person, and send on their answers. Cover is compared with a plain model over random changes, and other tests look for any way to learn what someone else's meeting is about.
-- The extra cost of a time, which is compared with what saving it really does to the week's cost, and the suggested times.
-- Which role may add meetings or claim stretches, the updates and their mail, races, lost replies and crashes.
+- What the week, the month and the list of stretches show, and that a valid claim, withdrawal or cancellation is accepted. These are compared with a plain calendar over random changes, while days pass and roles change.
+- How many other meetings a time would take cover from, and that the suggested times are the best ones on the right days. These are compared with the same plain calendar. The reason that a quote gives has cases by hand.
+- That no reply shows what someone else's meeting is about, or who organized it. Scenes are played twice with only that changed, and the replies compared. They don't compare mail or timing.
+- That a new time zone doesn't bring back the cover of an interpreter who has left.
+- That only the owner gives out roles, that nobody claims a fee they haven't seen, the updates and their mail, races, lost replies and crashes.
 - The page. Its tests read back each screen's figures and lists.
 
 ## Ready-made parts
