@@ -39,4 +39,15 @@ pub fn set_from(edit saved: DatedTerms, first: Date, terms: Terms) {
   }
 
   saved.put(first, terms)
+  prove every date: Date {
+    if date >= first { is_latest(saved, first, date) }
+  }
+
+  prove every date: Date {
+    every day: Date {
+      if date < first {
+        is_latest(saved, day, date) == is_latest(old saved, day, date)
+      }
+    }
+  }
 }

@@ -59,7 +59,8 @@ pub fn moving_does_as_quoted(
   var extra = cost_on(db, date) - cost_on(before, date)
   if old_date != date { extra += cost_on(db, old_date) - cost_on(before, old_date) }
   (day, terms, stretch) = (db.day(date), db.terms_on(date), quote.impact.stretch)
-  prove plan.timing.span() == quote.span and quote.date == date
+  prove identical(plan.timing, timing)
+  prove quote.date == date and quote.span == timing.span()
   prove if old_date == date {
     identical(day.busy(), before.day(date).without(meeting).busy() + [quote.span])
   }

@@ -45,6 +45,8 @@ export mutation set_profile(
   edit tx: Tx,
   change: Edit<Profile>,
 ) -> Profile {
+  claim if succeeds { is_refitted(db, old db, db.wall_time(tx.now).date) }
+
   profile = change.over(profile_of(db))
   if tzdata.load(profile.zone else "") is none {
     fail calls.invalid("Choose a time zone from the list.", field: "zone")
@@ -77,12 +79,25 @@ export mutation set_terms(_: Staff, edit db: State, edit tx: Tx, change: Edit<Te
     }
   }
 
+  claim if succeeds { is_refitted(db, old db, first) }
+
   (old_terms, today) = (copy db.terms, db.wall_time(tx.now).date)
   terms = change.over(db.terms_on(today))
   dated_terms.set_from(edit db.terms, today, terms)
   day_changes.save_ahead(edit db, edit tx, old_terms, (_, _) => true)
   tell_of_new_terms(edit db, edit tx, today, old_terms)
   terms
+}
+
+// Whether no terms changed before that day, and the bookings from then on fit their stretches.
+spec fn is_refitted(db: State, earlier: State, first: Date) -> Bool {
+  every date: Date {
+    if date < first {
+      identical(db.terms.row(date), earlier.terms.row(date))
+    } else if db.has_fitted_bookings(date) returns is_fitted {
+      is_fitted
+    }
+  }
 }
 
 fn tell_of_new_terms(edit db: State, edit tx: Tx, today: Date, old_terms: DatedTerms) {

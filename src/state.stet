@@ -191,7 +191,7 @@ pub State is saved_state.Stored {
   }
 }
 
-fn State.has_fitted_bookings(self, date: Date) -> Bool {
+pub fn State.has_fitted_bookings(self, date: Date) -> Bool {
   day_rules.is_fitted(@day(date), @terms_on(date))
 }
 
