@@ -253,3 +253,21 @@ test "a stretch never looks covered after it has grown, whatever happens to the 
     expect ivy.send(Server.updates.list()).size == 1
   })
 }
+
+test "a booking that's over stays, even when a later meeting puts its stretch under way again" {
+  play(() => {
+    (maya, ann, (ivy, ivy_id)) = (owner(), colleague("ann"), invited("ivy", :interpreter))
+    _ = helpers.add(maya, "Retro", monday, "10:00-10:30")
+    claim_at(ivy, monday, "10:00")
+    wait(95m)
+    id = helpers.add(ann, "Follow-up", monday, "10:40-11:00")
+
+    seen = Seen.of(offer_at(ivy, monday, "10:00"))
+    (caller, call) =
+      each((ivy, Server.bookings.withdraw(seen)), (maya, Server.bookings.release(seen, ivy_id)))
+    expect caller.send(call) fails e and e.message.contains("is over")
+    helpers.cancel(ann, id)
+    expect stretches_of(maya, monday).map(it => (it.is_covered, it.booked.sum(one => one.fee)))
+      == [(true, 120)]
+  })
+}
