@@ -59,7 +59,7 @@ pub fn keeps_others_bookings(before: Day, after: Day, terms: Terms, user_id: Str
   before.bookings.all(booking => booking.interpreter == user_id or is_kept(booking, after, terms))
 }
 
-// A booking is open to change for as long as it, or a stretch that it's part of, isn't over.
+// This goes by the booking's own end, since a later meeting can put its stretch under way again.
 pub fn keeps_finished_bookings(
   before: Day,
   after: Day,
@@ -67,12 +67,7 @@ pub fn keeps_finished_bookings(
   date: Date,
   now: WallTime,
 ) -> Bool {
-  before.bookings.all(booking => {
-    not now.has_reached(date, booking.span.end)
-      or after.stretches(terms)
-        .any(it => it.overlaps(booking.span) and not now.has_reached(date, it.end))
-      or is_kept(booking, after, terms)
-  })
+  before.bookings.all(it => not now.has_reached(date, it.span.end) or is_kept(it, after, terms))
 }
 
 // A change to a meeting may take time from a booking, but only if no stretch has that time any

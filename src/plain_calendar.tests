@@ -108,23 +108,29 @@ pub fn Calendar.may_claim(self, who: Int, stretch: Period) -> Bool {
     and (@now < stretch.start or person.agreed.has(stretch.start))
 }
 
+// Their minutes before this one are in bookings that are over.
+fn Calendar.first_unfinished(self, who: Int) -> Int {
+  var first = @now
+  while @people[who].agreed.has(first) and @people[who].agreed.has(first - 1) { first -= 1 }
+  first
+}
+
 pub fn Calendar.may_take_off(self, who: Int, stretch: Period) -> Bool {
-  @people[who].is_booked_in(stretch) and @now < stretch.end
+  @people[who].is_booked_in(Period { ..stretch, start: max(stretch.start, @now) })
 }
 
 pub fn Calendar.take_off(edit self, who: Int, stretch: Period) {
-  @people[who].agreed.retain(minute => not (stretch.start <= minute < stretch.end))
+  first = max(stretch.start, @first_unfinished(who))
+  @people[who].agreed.retain(minute => not (first <= minute < stretch.end))
 }
 
 // Someone who stops interpreting keeps only the bookings that are over.
 pub fn Calendar.set_standing(edit self, who: Int, standing: Standing) {
-  edit person = @people[who]
-  person.standing = standing
+  @people[who].standing = standing
   if standing is :interpreter { return }
 
-  var first = @now
-  while person.agreed.has(first) and person.agreed.has(first - 1) { first -= 1 }
-  person.agreed.retain(minute => minute < first)
+  first = @first_unfinished(who)
+  @people[who].agreed.retain(minute => minute < first)
 }
 
 // Time that's in no stretch goes back to its interpreter.

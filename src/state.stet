@@ -162,7 +162,7 @@ pub State is saved_state.Stored {
       )
     })
 
-    kept_work = tx.keeps_rule("nobody is taken off a stretch that's over", keeps_work_done)
+    kept_work = tx.keeps_rule("nobody loses a booking that's over", keeps_work_done)
     proved require kept_work
   }
 

@@ -166,13 +166,14 @@ test "a claim is for a whole stretch that isn't covered or over" {
   }
 }
 
-test "nobody is taken off a stretch that's over" {
+test "nobody loses a booking that's over" {
   (user_id, role) = each(("maya", Role.owner), ("ivy", Role.interpreter))
-  booked = each("10:00-11:00", "10:00-10:30")
-  expect broken_rule(user_id, role, db => set_bookings(edit db, []), booked: booked, at: "10:59")
+  (last, end) = each(("10:59", "11:00"), ("10:29", "10:30"))
+  booked = "10:00-{end}"
+  expect broken_rule(user_id, role, db => set_bookings(edit db, []), booked: booked, at: last)
     is none
-  expect broken_rule(user_id, role, db => set_bookings(edit db, []), booked: booked, at: "11:00")
-    == "nobody is taken off a stretch that's over"
+  expect broken_rule(user_id, role, db => set_bookings(edit db, []), booked: booked, at: end)
+    == "nobody loses a booking that's over"
 }
 
 test "only the owner releases someone else" {
