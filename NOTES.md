@@ -46,14 +46,14 @@ One server holds one person's calendar.
 ### The past
 - A day that's over never changes, and keeps the terms that it had.
 - A meeting that has begun can't be changed or canceled, and none can be added at a time that has passed.
-- Nobody is put on a stretch that's over, or taken off one.
+- Nobody is put on a stretch that's over, or loses a booking that's over, even if a later meeting makes its stretch go on.
 
 ## Other rules
 - Every time is by the owner's clock, in the zone that she has set, and UTC until then. Changing the zone leaves each meeting at the same time on the clock.
 - New terms apply to all of today, and to every later day. Until she has set any, they're 60 an hour for at least two hours, in steps of 15 minutes, with a solo limit of an hour and a break of 15 minutes.
 - A meeting is at least five minutes long.
 - Up to three other times are suggested, from 9:00 to 17:00 on that day (or today, if it's over) or a weekday in the next six days, and at most one on each day. One is only suggested if it costs less, or costs the same and takes cover from fewer meetings, or if the proposed time can't be had. A meeting that has begun gets no quote and no suggestions.
-- An interpreter claims all of a stretch, at the time, fee and venue that they saw. Once it has begun, only someone who was booked for its start can claim the rest. They can withdraw, or be released, until it's over.
+- An interpreter claims all of a stretch, at the time, fee and venue that they saw. Once it has begun, only someone who was booked for its start can claim the rest. They can withdraw, or be released, until their booking is over.
 - When a stretch shrinks or splits, its bookings are cut down to fit, and stay that way. An interpreter who is no longer needed for the time that's left stays booked until they withdraw or the owner releases them.
 - The calendar's costs count every seat that a stretch needs, filled or not. An interpreter's fees are for the time that they're booked for, even if their stretch has outgrown it.
 - Disabling an interpreter, or making them a colleague, ends their bookings that aren't over, and any that a new time zone later puts ahead again. A disabled colleague's meetings stay, for the owner to cancel.

@@ -21,7 +21,7 @@ Of every change that the server can save, including by a mutation that's added l
 - No change puts her in two meetings at once.
 - Nobody is booked, or has a booking lengthened, by anyone but themselves. They have to be an interpreter, and it has to be for all of a stretch that isn't covered or over.
 - Every booking lies inside a stretch, however the meetings or the terms change.
-- Only the owner takes someone else off time that a stretch still has. Nobody is taken off a stretch that's over.
+- Only the owner takes someone else off time that a stretch still has. Nobody loses a booking that's over, apart from any gap in it that no stretch has any more.
 - A day that's over never changes, and keeps its terms. Nor does a meeting that has begun, and none is added at a time that has passed.
 
 Of the mutations and the quote, as the page calls them:

@@ -39,6 +39,7 @@ pub data Booked {
   is_mine: Bool,
   span: Span,
   spans_all: Bool,
+  is_over: Bool,
   billed_minutes: Int,
   fee: Money,
 }
@@ -99,7 +100,7 @@ fn stretches_on(db: State, viewer: Viewer, date: Date, now: WallTime) -> List<St
     meetings: day.meetings_in(span).map(
       meeting => shown_meeting(db, viewer, day, meeting, now.has_reached(date, meeting.span.start))
     ),
-    booked: booked_for(db, viewer, day, span, terms),
+    booked: booked_for(db, viewer, date, span, now),
     my_share: share_of(viewer.id, day, span),
     may_claim: viewer.may_claim()
       and day.claim_refusal(viewer.id, span, terms, now.progress(date, span)) is none,
@@ -142,7 +143,8 @@ fn shown_meeting(
   ShownMeeting { span: meeting.span, about }
 }
 
-fn booked_for(db: State, viewer: Viewer, day: Day, stretch: Span, terms: Terms) -> List<Booked> {
+fn booked_for(db: State, viewer: Viewer, date: Date, stretch: Span, now: WallTime) -> List<Booked> {
+  (day, terms) = (db.day(date), db.terms_on(date))
   if not viewer.may_see_team(day, stretch) { return [] }
   day.bookings.filter(booking => booking.span.overlaps(stretch)).map(booking => Booked {
     id: booking.interpreter,
@@ -150,6 +152,7 @@ fn booked_for(db: State, viewer: Viewer, day: Day, stretch: Span, terms: Terms) 
     is_mine: booking.interpreter == viewer.id,
     span: booking.span,
     spans_all: booking.span.contains(stretch),
+    is_over: now.has_reached(date, booking.span.end),
     billed_minutes: stretches.billed_minutes(booking.span, terms),
     fee: stretches.fee(booking.span, terms),
   })

@@ -9,6 +9,7 @@ import ./agenda
 import ./agenda { Offer }
 import ./cover { Booking }
 import ./dated_terms { DatedTerms }
+import ./day { Day }
 import ./day_changes
 import ./state { State }
 
@@ -21,9 +22,10 @@ export mutation claim_stretch(edit db: State, edit tx: Tx, seen: Seen<Offer>) {
     fail calls.invalid(refusal.message())
   }
 
-  var claimed = day.without_bookings(viewer.id, span)
-  claimed.bookings.push(Booking { interpreter: viewer.id, span })
-  day_changes.save(edit db, edit tx, date, claimed)
+  whole = Booking { interpreter: viewer.id, span }
+  var bookings = day.bookings.filter(booking => not whole.includes(booking))
+  bookings.push(whole)
+  day_changes.save(edit db, edit tx, date, Day { ..day, bookings })
 }
 
 export mutation withdraw(edit db: State, edit tx: Tx, seen: Seen<Offer>) {
@@ -56,13 +58,18 @@ fn current_offer(db: State, viewer: Viewer, seen: Seen<Offer>) -> Offer {
 
 fn take_off(edit db: State, edit tx: Tx, interpreter: Str, offer: Offer) {
   Offer { date, span, .. } = offer
-  day = db.day(date)
+  (day, now) = (db.day(date), db.wall_time(tx.now))
   if not day.has_booking(interpreter, span) { fail calls.invalid("That booking has already gone.") }
-  if db.wall_time(tx.now).progress(date, span) is :over {
-    fail calls.invalid("That stretch is over, so its bookings stay as they were.")
+
+  // A booking for the first part of a stretch can be over before the stretch is.
+  bookings = day.bookings.filter(
+    it => not it.is_for(interpreter, span) or now.has_reached(date, it.span.end)
+  )
+  if bookings.size == day.bookings.size {
+    fail calls.invalid("That booking is over, so it stays as it was.")
   }
 
-  day_changes.save(edit db, edit tx, date, day.without_bookings(interpreter, span))
+  day_changes.save(edit db, edit tx, date, Day { ..day, bookings })
 }
 
 // Someone who can no longer work here mustn't make a stretch look covered.

@@ -40,10 +40,6 @@ pub fn Day.has_booking(self, interpreter: Str, span: Span) -> Bool {
   @bookings.any(booking => booking.is_for(interpreter, span))
 }
 
-pub fn Day.without_bookings(self, interpreter: Str, span: Span) -> Day {
-  Day { ..self, bookings: @bookings.filter(booking => not booking.is_for(interpreter, span)) }
-}
-
 pub fn Day.without(self, meeting: Meeting) -> Day {
   claim if day_rules.are_apart(@meetings) { day_rules.are_apart(result.meetings) }
 

@@ -112,3 +112,15 @@ test "an interpreter is told that a stretch is partly on site and partly remote"
       == "45 min · One interpreter · On site and remote"
   })
 }
+
+test "nobody is offered a way to end a booking that's over, though its stretch goes on" {
+  play(() => {
+    cast = sample_week()
+    wait(95m)
+    _ = helpers.add(cast.bo, "Follow-up", monday, "10:40-11:00")
+    ivys = cast.ivy.open_tab("/stretches?show=unfinished")
+    expect ivys.texts(css("article button")) == ["Claim all of it"]
+    mayas = cast.maya.open_tab("/stretches")
+    expect mayas.is_visible("Only booked for 9:30–10:30 AM") and not mayas.is_visible("Release Ivy")
+  })
+}

@@ -30,5 +30,6 @@ pub fn open_seats(stretch: Stretch) -> Int { max(0, stretch.offer.needed - stret
 // How many interpreters could be released with the stretch still covered.
 pub fn spare_count(stretch: Stretch) -> Int {
   if not stretch.is_covered { return 0 }
-  Set.of(stretch.booked.map(booked => booked.id)).size - stretch.offer.needed
+  working = stretch.booked.filter(booked => not booked.is_over)
+  max(0, Set.of(working.map(booked => booked.id)).size - stretch.offer.needed)
 }

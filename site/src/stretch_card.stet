@@ -28,7 +28,7 @@ pub view StretchCard(stretch: Stretch, role: Role, currency: Currency, ...articl
         <MeetingRow meeting={meeting} role={role}/>
       }
     </ul>
-    <Team stretch={stretch} may_release={role is :owner and stretch.progress is not :over}/>
+    <Team stretch={stretch} may_release={role is :owner}/>
     <footer>
       <p class="price">
         if role is :interpreter {
@@ -117,7 +117,7 @@ view BookedRow(booked: Booked, offer: Offer, may_release: Bool) {
         <small class="warning">"Only booked for {hours(booked.span)}"</small>
       }
     </span>
-    if may_release {
+    if may_release and not booked.is_over {
       <button
         class="ghost small end"
         aria-label="Release {booked.name}"
@@ -138,7 +138,7 @@ view ClaimButtons(stretch: Stretch) {
   live decision = calls.deciding_on(stretch.offer)
   live name = day_and_hours(stretch.offer.date, stretch.offer.span)
 
-  if stretch.my_share is not :nothing and stretch.progress is not :over {
+  if stretch.booked.any(booked => booked.is_mine and not booked.is_over) {
     <button
       aria-label="Withdraw from {@name}"
       on.click={
