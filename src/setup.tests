@@ -97,3 +97,35 @@ test "a day's bookings are fitted to its terms, even after a move across two dat
     expect ivy.send(Server.updates.list()).any(update => update.news is :booking_shortened(_, _))
   })
 }
+
+test "a new zone is refused while it would reopen a finished meeting, or skip one that's ahead" {
+  play(() => {
+    (maya, ann) = (helpers.owner(), helpers.colleague("ann"))
+    (hours, zone) = each(("10:00-11:00", "America/New_York"), ("14:00-15:00", "Asia/Tokyo"))
+    _ = helpers.add(ann, "Retro", monday, hours)
+    helpers.claim_at(helpers.interpreter("ivy"), monday, hours[..5])
+    wait(3h)
+    was = helpers.stretches_of(maya, monday)
+    expect move_to(maya, zone) fails e and e.message.contains("between the two clocks")
+    expect helpers.stretches_of(maya, monday) == was
+
+    wait(5h)
+    move_to(maya, zone)
+    expect helpers.stretches_of(maya, monday).map(it => it.progress) == [:over]
+  })
+}
+
+test "yesterday's work keeps its fee if the owner moves to a zone where it's still that day" {
+  play(() => {
+    (maya, ivy) = (helpers.owner(), helpers.interpreter("ivy"))
+    _ = helpers.add(maya, "Retro", monday, "10:00-11:00")
+    helpers.claim_at(ivy, monday, "10:00")
+    wait(16h)
+    change_terms(maya, Terms { ..usual_terms, hourly_rate: 10 })
+    move_to(maya, "America/New_York")
+    expect helpers.stretches_of(ivy, monday)[0].booked.map(it => it.fee) == [120]
+
+    wait(4h)
+    expect maya.send(Server.setup.current()).terms.hourly_rate == 10
+  })
+}
