@@ -22,6 +22,11 @@ pub fn keeps_begun_meetings(before: Day, after: Day, date: Date, now: WallTime) 
     )
 }
 
+pub fn has_same_progress(day: Day, date: Date, was: WallTime, now: WallTime) -> Bool {
+  day.meetings.all(it => was.progress(date, it.span) == now.progress(date, it.span))
+    and day.bookings.all(it => was.progress(date, it.span) == now.progress(date, it.span))
+}
+
 pub fn are_apart(meetings: [Meeting]) -> Bool {
   every j in 0..meetings.size {
     every i in 0..j { not meetings[i].span.overlaps(meetings[j].span) }

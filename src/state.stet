@@ -164,6 +164,20 @@ pub State is saved_state.Stored {
 
     kept_work = tx.keeps_rule("nobody loses a booking that's over", keeps_work_done)
     proved require kept_work
+
+    // Those rules go by her clock, so moving the clock mustn't be a way around them.
+    keeps_progress = zone == before.zone or before.days.keys_in(:all).all(date => {
+      day_rules.has_same_progress(before.day(date), date, before.wall_time(tx.now), now)
+    })
+
+    kept_progress =
+      tx.keeps_rule("a new zone doesn't change what has begun or is over", keeps_progress)
+    proved require kept_progress
+
+    keeps_prices = zone == before.zone
+      or before.days.keys_in(:all).all(date => after.terms_on(date) == before.terms_on(date))
+    kept_prices = tx.keeps_rule("a new zone doesn't change any meeting's terms", keeps_prices)
+    proved require kept_prices
   }
 
   // These are proved too, and a new release tests them on all the rows that it starts with.

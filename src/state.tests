@@ -2,7 +2,7 @@
 // nothing else would notice if a rule were weakened or removed. Each names the rule that it
 // expects, so that another can't stand in for it.
 import ../share/spans { minute }
-import ../share/terms { usual_terms }
+import ../share/terms { Money, usual_terms }
 import ./cover { Booking, booking }
 import ./day { meeting }
 
@@ -174,6 +174,33 @@ test "nobody loses a booking that's over" {
     is none
   expect broken_rule(user_id, role, db => set_bookings(edit db, []), booked: booked, at: end)
     == "nobody loses a booking that's over"
+}
+
+// The owner sets her clock back by an hour, or with "Etc/GMT-1", forward.
+fn move_breaks(zone: Str, at: Str, booked: Str = "10:00-11:00") -> Text? {
+  broken_rule("maya", :owner, db => { db.zone = Text(zone) }, booked: booked, at: at)
+}
+
+test "a new zone doesn't change what has begun or is over" {
+  rule = "a new zone doesn't change what has begun or is over"
+  for at in ["09:59", "12:00"] { expect move_breaks("Etc/GMT+1", at) is none }
+  for at in ["10:00", "11:59"] { expect move_breaks("Etc/GMT+1", at) == rule }
+  for at in ["08:59", "11:00"] { expect move_breaks("Etc/GMT-1", at) is none }
+  for at in ["09:00", "10:59"] { expect move_breaks("Etc/GMT-1", at) == rule }
+
+  // In 1970 this zone was 44 minutes behind, so the meeting is under way by both clocks.
+  expect move_breaks("Africa/Monrovia", "10:50") is none
+  expect move_breaks("Africa/Monrovia", "10:50", booked: "10:00-10:30") == rule
+}
+
+test "a new zone doesn't change any meeting's terms" {
+  (rate, rule) = each((60, none), (10, some("a new zone doesn't change any meeting's terms")))
+  broken = broken_rule("maya", :owner, db => {
+    db.zone = "Europe/Oslo"
+    db.terms.put(today, Terms { ..usual_terms, hourly_rate: Money.units(rate * 100) })
+  })
+
+  expect broken == rule
 }
 
 test "only the owner releases someone else" {
