@@ -8,7 +8,7 @@ The brief is silent on these. Each has the answer that the app gives today.
 - **Are there meetings at night?** No. They fall between 5:00 and 23:00, so the night is always a sufficient break, and a stretch belongs to one day.
 - **Is there a fee for canceling late?** Not in the app. Time that no meeting needs any more is given back to the interpreter, and costs nothing.
 - **What do interpreters see before they claim?** A stretch's times, its fee, and whether it's on site or remote. They see what a meeting is about once they're booked for it.
-- **Can a change of time zone reopen the past?** Yes. What has begun or is over goes by the zone that she has now. So if she moves to one where it's still yesterday, that day is open again, and takes her present terms.
+- **Can she change the time zone at any hour?** No. It's refused while a meeting falls between the old clock and the new one, even the first time, so she should change it before she travels. Allowing it would let finished work be canceled, and its fee lost.
 
 ## Rules that must always hold
 
@@ -45,18 +45,19 @@ One server holds one person's calendar.
 
 ### The past
 - A day that's over never changes, and keeps the terms that it had.
+- A new time zone never changes whether a meeting or a booking has begun or is over, or any meeting's terms.
 - A meeting that has begun can't be changed or canceled, and none can be added at a time that has passed.
 - Nobody is put on a stretch that's over, or loses a booking that's over, even if a later meeting makes its stretch go on.
 
 ## Other rules
-- Every time is by the owner's clock, in the zone that she has set, and UTC until then. Changing the zone leaves each meeting at the same time on the clock.
+- Every time is by the owner's clock, in the zone that she has set, and UTC until then. Changing the zone leaves each meeting at the same time on the clock. If it's still yesterday there, that day is today again for the hours that it has left. It takes her latest terms only if it has no meetings.
 - New terms apply to all of today, and to every later day. Until she has set any, they're 60 an hour for at least two hours, in steps of 15 minutes, with a solo limit of an hour and a break of 15 minutes.
 - A meeting is at least five minutes long.
 - Up to three other times are suggested, from 9:00 to 17:00 on that day (or today, if it's over) or a weekday in the next six days, and at most one on each day. One is only suggested if it costs less, or costs the same and takes cover from fewer meetings, or if the proposed time can't be had. A meeting that has begun gets no quote and no suggestions.
 - An interpreter claims all of a stretch, at the time, fee and venue that they saw. Once it has begun, only someone who was booked for its start can claim the rest. They can withdraw, or be released, until their booking is over.
 - When a stretch shrinks or splits, its bookings are cut down to fit, and stay that way. An interpreter who is no longer needed for the time that's left stays booked until they withdraw or the owner releases them.
 - The calendar's costs count every seat that a stretch needs, filled or not. An interpreter's fees are for the time that they're booked for, even if their stretch has outgrown it.
-- Disabling an interpreter, or making them a colleague, ends their bookings that aren't over, and any that a new time zone later puts ahead again. A disabled colleague's meetings stay, for the owner to cancel.
+- Disabling an interpreter, or making them a colleague, ends their bookings that aren't over. A disabled colleague's meetings stay, for the owner to cancel.
 - The currency is only a label. Changing it converts nothing.
 - A fee is rounded to the nearest cent, for each interpreter.
 - People are told of others' changes, in the app for 90 days and by email, with times but never titles. An interpreter hears when a booking is canceled, released, shortened or outgrown, when a meeting in it changes, and of new terms. The owner hears of each colleague's change to a meeting, and when a stretch loses its cover. An organizer hears when the owner changes their meeting.

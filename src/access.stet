@@ -53,13 +53,6 @@ pub fn interpreter(tx: Tx) -> Viewer {
   caller
 }
 
-// The ids of those who could claim a stretch now.
-pub fn working_interpreters(tx: Tx) -> List<Text> {
-  working =
-    tx.members.list().items.filter(it => it.role == Role.interpreter.rank() and not it.disabled)
-  working.map(member => member.id)
-}
-
 pub fn Viewer.may_claim(self) -> Bool { @role is :interpreter }
 
 pub fn Viewer.may_change(self, meeting: Meeting) -> Bool {

@@ -8,7 +8,6 @@ import ./access { Viewer }
 import ./agenda
 import ./agenda { Offer }
 import ./cover { Booking }
-import ./dated_terms { DatedTerms }
 import ./day { Day }
 import ./day_changes
 import ./state { State }
@@ -79,14 +78,6 @@ pub fn release_all(edit db: State, edit tx: Tx, interpreter: Str) {
   (now, terms) = (db.wall_time(tx.now), copy db.terms)
   day_changes.save_ahead(edit db, edit tx, terms, (date, booking) => {
     booking.interpreter != interpreter or now.has_reached(date, booking.span.end)
-  })
-}
-
-// The same for everyone who isn't an interpreter now. It also fits bookings to any new terms.
-pub fn release_leavers(edit db: State, edit tx: Tx, old_terms: DatedTerms) {
-  (now, working) = (db.wall_time(tx.now), access.working_interpreters(tx))
-  day_changes.save_ahead(edit db, edit tx, old_terms, (date, booking) => {
-    working.has(booking.interpreter) or now.has_reached(date, booking.span.end)
   })
 }
 

@@ -184,7 +184,7 @@ test "an interpreter who leaves no longer covers what's to come, but their past 
   })
 }
 
-test "an interpreter who has left doesn't cover a stretch that a new time zone puts ahead again" {
+test "no new time zone puts the work of an interpreter who has left ahead again, or erases it" {
   play(() => {
     (maya, (ivy, ivy_id)) = (owner(), invited("ivy", :interpreter))
     for hours in ["10:00-11:00", "11:30-11:45"] { _ = helpers.add(maya, "Sync", monday, hours) }
@@ -198,9 +198,11 @@ test "an interpreter who has left doesn't cover a stretch that a new time zone p
     move_to(maya, "Europe/Oslo")
     expect stretches_of(maya, monday).map(it => (it.progress, it.is_covered))
       == [(:over, true), (:over, true)]
+    expect move_to(maya, "America/New_York") fails e and e.kind is :invalid
+    wait(5h)
     move_to(maya, "America/New_York")
     expect stretches_of(maya, monday).map(it => (it.progress, it.is_covered))
-      == [(:ahead, false), (:ahead, true)]
+      == [(:over, true), (:over, true)]
   })
 }
 

@@ -15,7 +15,7 @@ import ./main { play }
 import ./meetings { Plan }
 import ./people { invited }
 import ./plain_calendar { Calendar, day_length, Entry, Period, Person, Standing }
-import ./setup { change_terms }
+import ./setup { change_terms, move_to }
 import ./updates
 
 // These are positions in `names`.
@@ -39,9 +39,15 @@ pub type Step =
   | new_terms(solo_limit: Pick, sufficient_break: Pick, price: Pick)
   | time_passes(length: Pick)
   | role_changes(who: Who, is_disabled: Bool)
+  | new_zone(Pick)
 
 // `ids` are the accounts of the people in the `model`, apart from Maya's.
-pub data Trial { clients: List<TestClient>, ids: List<Text>, model: Calendar }
+pub data Trial {
+  clients: List<TestClient>,
+  ids: List<Text>,
+  model: Calendar,
+  hours_behind: Int = 0,
+}
 
 pub fn Trial.new() -> Trial {
   standings: List<Standing> = [:owner, :colleague, :interpreter, :interpreter, :interpreter]
@@ -61,7 +67,7 @@ pub fn Trial.new() -> Trial {
 // The steps take far less than a minute, so the model's clock can stand still between waits.
 fn Trial.wait_until(edit self, minute: Int) {
   midnight = time.parse("{monday}T00:00:00Z") else panic("that's a time")
-  wait(midnight + 1m * minute + 1s - Clock.now(), jumps: 1)
+  wait(midnight + 1h * @hours_behind + 1m * minute + 1s - Clock.now(), jumps: 1)
   @model.now = minute
 }
 
@@ -177,6 +183,14 @@ fn Trial.change_role(edit self, who: Who, is_disabled: Bool) {
   @model.set_standing(who, standing)
 }
 
+fn Trial.change_zone(edit self, hours_behind: Int) {
+  now = @model.now - 60 * (hours_behind - @hours_behind)
+  zone: Text = if hours_behind == 0 { "UTC" } else { "Etc/GMT+{hours_behind}" }
+  is_moved = is_accepted(() => move_to(@clients[maya], zone))
+  expect is_moved == @model.may_set_clock(now)
+  if is_moved { (@model.now, @hours_behind) = (now, hours_behind) }
+}
+
 fn Trial.take_step(edit self, step: Step) {
   (entries, stretches) = (copy @model.entries, @model.stretches())
   match step {
@@ -191,6 +205,7 @@ fn Trial.take_step(edit self, step: Step) {
     :withdraws(who, pick) => @take_off(who, who, pick_from(stretches, pick) else return)
     :is_released(who, pick) => @take_off(maya, who, pick_from(stretches, pick) else return)
     :role_changes(who, is_disabled) => @change_role(who, is_disabled)
+    :new_zone(pick) => @change_zone(pick % 3)
     :new_terms(limit, pause, price) => {
       terms = Terms {
         hourly_rate: Money.units(3_333 + price * 1_001),

@@ -40,6 +40,19 @@ pub fn Day.has_booking(self, interpreter: Str, span: Span) -> Bool {
   @bookings.any(booking => booking.is_for(interpreter, span))
 }
 
+// Whether any meeting or booking is neither ahead by both clocks, nor over by both.
+pub fn Day.is_busy_between(self, date: Date, first: WallTime, second: WallTime) -> Bool {
+  claim result or day_rules.has_same_progress(self, date, first, second)
+
+  @meetings.any(it => is_between(date, it.span, first, second))
+    or @bookings.any(it => is_between(date, it.span, first, second))
+}
+
+fn is_between(date: Date, span: Span, first: WallTime, second: WallTime) -> Bool {
+  (first.has_reached(date, span.start) or second.has_reached(date, span.start))
+    and not (first.has_reached(date, span.end) and second.has_reached(date, span.end))
+}
+
 pub fn Day.without(self, meeting: Meeting) -> Day {
   claim if day_rules.are_apart(@meetings) { day_rules.are_apart(result.meetings) }
 

@@ -94,6 +94,14 @@ pub fn Calendar.has_room(self, period: Period, id: Str) -> Bool {
     })
 }
 
+// Whether a new zone may set the clock to that time.
+pub fn Calendar.may_set_clock(self, time: Int) -> Bool {
+  time == @now or every minute in min(time, @now)..=max(time, @now) {
+    @entries.all(it => not (it.period.start <= minute < it.period.end))
+      and @people.all(person => not person.agreed.has(minute))
+  }
+}
+
 pub fn Calendar.put(edit self, entry: Entry) {
   @entries.retain(other => other.id != entry.id)
   @entries.push(entry)

@@ -8,7 +8,6 @@ import ../share/wall_time { WallTime }
 import ./access
 import ./account
 import ./account { UserName }
-import ./bookings
 import ./dated_terms
 import ./dated_terms { DatedTerms }
 import ./day_changes
@@ -45,27 +44,48 @@ export mutation set_profile(
   edit tx: Tx,
   change: Edit<Profile>,
 ) -> Profile {
-  claim if succeeds { is_refitted(db, old db, db.wall_time(tx.now).date) }
+  claim if succeeds {
+    identical(db.terms, (old db).terms) and identical(db.days, (old db).days)
+      or is_refitted(db, old db, db.wall_time(tx.now).date)
+  }
+
+  claim every date: Date {
+    if succeeds
+        and (old db).days.row(date) is not none
+        and db.terms_on(date) returns new
+        and (old db).terms_on(date) returns was {
+      new == was
+    }
+  }
 
   profile = change.over(profile_of(db))
   if tzdata.load(profile.zone else "") is none {
     fail calls.invalid("Choose a time zone from the list.", field: "zone")
   }
 
-  (old_terms, terms) = (copy db.terms, db.terms_on(db.wall_time(tx.now).date))
+  earlier = db.wall_time(tx.now)
   db.names.put(db.owner_id, profile.name)
   db.zone = profile.zone
   db.currency = profile.currency
 
-  // In the new zone it may still be the day before she set these terms.
-  today = db.wall_time(tx.now).date
-  if db.terms.keys_in(:all).any(first => first > today) {
-    dated_terms.set_from(edit db.terms, today, terms)
+  // Moving back over a meeting would reopen finished work, and moving forward would finish it.
+  (now, dates) = (db.wall_time(tx.now), db.days.keys_in(:all))
+  if earlier != now and dates.any(date => db.day(date).is_busy_between(date, earlier, now)) {
+    fail calls.invalid(
+      "A meeting falls between the two clocks. Change the zone once it's over by both.",
+      field: "zone",
+    )
   }
 
-  // And the last booking of someone who has left may be ahead again.
-  bookings.release_leavers(edit db, edit tx, old_terms)
-  tell_of_new_terms(edit db, edit tx, today, old_terms)
+  // In the new zone it may still be the day before she set her terms. They then begin at once,
+  // unless that day's meetings were worked on other terms.
+  if db.terms.keys_in(:all).last() is some(first) and first > now.date {
+    terms = db.terms_on(first)
+    if dates.all(date => date < now.date or db.terms_on(date) == terms) {
+      apply_terms(edit db, edit tx, terms)
+    }
+  }
+
   profile
 }
 
@@ -81,12 +101,17 @@ export mutation set_terms(_: Staff, edit db: State, edit tx: Tx, change: Edit<Te
 
   claim if succeeds { is_refitted(db, old db, first) }
 
+  terms = change.over(db.terms_on(db.wall_time(tx.now).date))
+  apply_terms(edit db, edit tx, terms)
+  terms
+}
+
+// This is inline so that the proofs of the store's rules can see each step.
+inline fn apply_terms(edit db: State, edit tx: Tx, terms: Terms) {
   (old_terms, today) = (copy db.terms, db.wall_time(tx.now).date)
-  terms = change.over(db.terms_on(today))
   dated_terms.set_from(edit db.terms, today, terms)
   day_changes.save_ahead(edit db, edit tx, old_terms, (_, _) => true)
   tell_of_new_terms(edit db, edit tx, today, old_terms)
-  terms
 }
 
 // Whether no terms changed before that day, and the bookings from then on fit their stretches.

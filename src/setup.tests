@@ -4,7 +4,7 @@ import ../share/spans { spans }
 import ../share/terms { usual_terms }
 import ./account { sign_in_by_form, signed_in }
 import ./helpers
-import ./helpers { monday }
+import ./helpers { monday, tuesday }
 import ./main { play }
 import ./people { invited }
 
@@ -83,16 +83,21 @@ test "terms aren't lost if the owner then moves to a zone where it's still yeste
 test "a day's bookings are fitted to its terms, even after a move across two dates" {
   play(() => {
     (maya, ivy) = (helpers.owner(), helpers.interpreter("ivy"))
-    for hours in ["14:00-14:20", "14:40-15:00"] { _ = helpers.add(maya, "Sync", monday, hours) }
+    both: List<Text> = ["14:00-14:20", "14:40-15:00"]
+    for hours in both { _ = helpers.add(maya, "Sync", tuesday, hours) }
     change_terms(maya, Terms { ..usual_terms, sufficient_break: 30 })
-    helpers.claim_at(ivy, monday, "14:00")
+    helpers.claim_at(ivy, tuesday, "14:00")
     wait(65m)
     move_to(maya, "Pacific/Kiritimati")
     change_terms(maya, usual_terms)
     move_to(maya, "Pacific/Pago_Pago")
     if each(false, true) { change_terms(maya, usual_terms) }
 
-    booked = helpers.stretches_of(maya, monday).flat_map(stretch => stretch.booked)
+    // The day between has her latest terms too.
+    for hours in both { _ = helpers.add(maya, "Sync", monday, hours) }
+    expect helpers.stretches_of(maya, monday).size == 2
+
+    booked = helpers.stretches_of(maya, tuesday).flat_map(stretch => stretch.booked)
     expect booked.map(it => it.span) == spans("14:00-14:20 14:40-15:00")
     expect ivy.send(Server.updates.list()).any(update => update.news is :booking_shortened(_, _))
   })
