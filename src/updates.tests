@@ -11,7 +11,7 @@ import ./helpers {
 import ./main { play }
 import ./meetings { Plan }
 import ./people { invited }
-import ./setup { change_terms }
+import ./setup { change_terms, move_to }
 import ./bookings
 
 with scenarios
@@ -121,5 +121,17 @@ test "an unread update is counted on every screen until it's marked as read" wit
     expect tab.count(css(".count")) == 0 and not tab.is_visible("New")
     tab.click("See the week")
     expect tab.address() == "/?date=2027-03-02"
+  })
+}
+
+test "an interpreter is told when a new zone moves their booking by five hours" {
+  play(() => {
+    (maya, ivy) = (owner(), interpreter("ivy"))
+    _ = helpers.add(maya, "Retro", tuesday, "10:00-11:00")
+    claim_at(ivy, tuesday, "10:00")
+    move_to(maya, "America/New_York")
+    expect read_news(ivy) == [
+      "The calendar is now in New York time: Each meeting and booking keeps its time on the clock. Please check yours.",
+    ]
   })
 }
