@@ -2,11 +2,13 @@ import test_tabs { css, open_tab }
 import server/scenarios { TestClient, wait }
 import ../share/spans { spans }
 import ../share/terms { usual_terms }
+import ../share/wall_time { minute_of }
 import ./account { sign_in_by_form, signed_in }
 import ./helpers
 import ./helpers { monday, tuesday }
 import ./main { play }
 import ./people { invited }
+import ./bookings
 
 with scenarios
 
@@ -132,5 +134,42 @@ test "yesterday's work keeps its fee if the owner moves to a zone where it's sti
 
     wait(4h)
     expect maya.send(Server.setup.current()).terms.hourly_rate == 10
+  })
+}
+
+// When Tuesday's first stretch really begins, and its fee as the page writes it.
+fn deal_shown_to(viewer: TestClient) -> (Moment, Text) {
+  (profile, offer) =
+    (viewer.send(Server.setup.current()).profile, helpers.stretches_of(viewer, tuesday)[0].offer)
+  zone = tzdata.load(profile.zone else "UTC") else panic("it was saved")
+  in_utc = time.parse("{offer.date}T00:00:00Z") else panic("that's a time")
+  ahead = 1m * (minute_of(zone.to_local(in_utc + 12h).time) - 12 * 60)
+  (in_utc + 1m * offer.span.start - ahead, "{offer.fee} {profile.currency.code()}")
+}
+
+test "whatever the owner sets, nobody claims or keeps a time or a fee that they don't know of" {
+  play(() => {
+    (maya, ann) = (signed_in("maya"), helpers.colleague("ann"))
+    (ivy, jo) = (helpers.interpreter("ivy"), helpers.interpreter("jo"))
+    _ = helpers.add(ann, "Planning", tuesday, "10:00-12:00")
+    helpers.claim_at(ivy, tuesday, "10:00")
+    claiming = Server.bookings.claim_stretch(calls.Seen.of(helpers.offer_at(jo, tuesday, "10:00")))
+    was = deal_shown_to(ivy)
+
+    // Every field is listed, so that one that's added later has to be tried too.
+    profile = Profile {
+      name: "Maya",
+      zone: each("UTC", "Europe/Oslo", "America/New_York"),
+      currency: each(Currency.usd, :inr),
+    }
+
+    seen = maya.send(Server.setup.current()).profile
+    _ = maya.send(Server.setup.set_profile(Edit.of(seen, profile)))
+    change_terms(maya, Terms { ..usual_terms, hourly_rate: each(usual_terms.hourly_rate, 70) })
+
+    deal = deal_shown_to(ivy)
+    expect (ivy.send(Server.updates.unread_count()) > 0) == (deal != was)
+    expect (ann.send(Server.updates.unread_count()) > 0) == (deal.0 != was.0)
+    expect (jo.post_call(claiming).status() == 200) == (deal == was)
   })
 }
