@@ -54,10 +54,10 @@ One server holds one person's calendar.
 - New terms apply to all of today, and to every later day. Until she has set any, they're 60 an hour for at least two hours, in steps of 15 minutes, with a solo limit of an hour and a break of 15 minutes.
 - A meeting is at least five minutes long.
 - Up to three other times are suggested, from 9:00 to 17:00 on that day (or today, if it's over) or a weekday in the next six days, and at most one on each day. One is only suggested if it costs less, or costs the same and takes cover from fewer meetings, or if the proposed time can't be had. A meeting that has begun gets no quote and no suggestions.
-- An interpreter claims all of a stretch, at the time, fee and venue that they saw. Once it has begun, only someone who was booked for its start can claim the rest. They can withdraw, or be released, until their booking is over.
+- An interpreter claims all of a stretch, at the time, zone, fee, currency and venue that they saw. Once it has begun, only someone who was booked for its start can claim the rest. They can withdraw, or be released, until their booking is over.
 - When a stretch shrinks or splits, its bookings are cut down to fit, and stay that way. An interpreter who is no longer needed for the time that's left stays booked until they withdraw or the owner releases them.
 - The calendar's costs count every seat that a stretch needs, filled or not. An interpreter's fees are for the time that they're booked for, even if their stretch has outgrown it.
 - Disabling an interpreter, or making them a colleague, ends their bookings that aren't over. A disabled colleague's meetings stay, for the owner to cancel.
 - The currency is only a label. Changing it converts nothing.
 - A fee is rounded to the nearest cent, for each interpreter.
-- People are told of others' changes, in the app for 90 days and by email, with times but never titles. An interpreter hears when a booking is canceled, released, shortened or outgrown, when a meeting in it changes, and of new terms. The owner hears of each colleague's change to a meeting, and when a stretch loses its cover. An organizer hears when the owner changes their meeting.
+- People are told of others' changes, in the app for 90 days and by email, with times but never titles. An interpreter hears when a booking is canceled, released, shortened or outgrown, when a meeting in it changes, and of new terms or a new currency. A new zone is told to everyone who has a meeting or a booking to come. The owner hears of each colleague's change to a meeting, and when a stretch loses its cover. An organizer hears when the owner changes their meeting.

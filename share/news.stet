@@ -4,7 +4,7 @@ import json { Json }
 import locale
 import time { Date }
 import ./spans { Span }
-import ./wording { day_and_hours, hours }
+import ./wording { day_and_hours, hours, zone_label }
 
 pub data Occasion { date: Date, span: Span }
 
@@ -20,6 +20,7 @@ pub type News =
   | meeting_edited(name: Text, occasion: Occasion)
   | meeting_canceled(name: Text, occasion: Occasion)
   | new_terms
+  | new_zone(zone: Text, first: Date)  // `first` is their next day that it affects.
 
 pub News is Json
 pub Occasion is Json
@@ -37,6 +38,7 @@ pub fn News.headline(self) -> Text {
     :meeting_edited(name, _) => "{name} changed a meeting's details"
     :meeting_canceled(name, _) => "{name} canceled a meeting"
     :new_terms => "The terms have changed"
+    :new_zone(zone, _) => "The calendar is now in {zone_label(zone)}"
   }
 }
 
@@ -52,6 +54,7 @@ pub fn News.detail(self) -> Text {
     :meeting_moved(_, was, it) => "It was on {was.text()}, and is now on {it.text()}."
     :meeting_canceled(_, was) => "It was on {was.text()}."
     :new_terms => "They apply to the stretches that you've claimed. Please check your fees."
+    :new_zone(_, _) => "Each meeting and booking keeps its time on the clock. Please check yours."
   }
 }
 
@@ -62,6 +65,7 @@ pub fn News.date(self) -> Date? {
       it.date
     :booking_shortened(it, _) | :booking_outgrown(it, _) | :meeting_moved(_, _, it) => it.date
     :meeting_added(_, it) | :meeting_edited(_, it) | :meeting_canceled(_, it) => it.date
+    :new_zone(_, first) => first
     :new_terms => none
   }
 }

@@ -3,7 +3,7 @@ import time { Date }
 import server/backend { Now, User }
 import ../share/spans { Span }
 import ../share/stretches
-import ../share/terms { Money, Terms }
+import ../share/terms { Currency, Money }
 import ../share/wall_time { Progress, WallTime }
 import ./access
 import ./access { Viewer }
@@ -15,7 +15,15 @@ import ./state { State }
 pub type Venue = on_site | remote | mixed
 
 // What an interpreter agrees to by claiming a stretch. Colleagues aren't given the `venue`.
-pub data Offer { date: Date, span: Span, needed: Int, fee: Money, venue: Venue? }
+pub data Offer {
+  date: Date,
+  span: Span,
+  zone: Text,
+  needed: Int,
+  fee: Money,
+  currency: Currency,
+  venue: Venue?,
+}
 
 pub data About {
   id: Text,
@@ -91,7 +99,7 @@ export query upcoming(user: User, db: State, now: Now) -> List<Stretch> {
 fn stretches_on(db: State, viewer: Viewer, date: Date, now: WallTime) -> List<Stretch> {
   (day, terms) = (db.day(date), db.terms_on(date))
   day.stretches(terms).map(span => Stretch {
-    offer: offer(viewer, date, day, span, terms),
+    offer: offer(db, viewer, date, span),
     billed_minutes: stretches.billed_minutes(span, terms),
     cost: stretches.cost(span, terms),
     team_size: cover.team(day.bookings, span).size,
@@ -107,12 +115,15 @@ fn stretches_on(db: State, viewer: Viewer, date: Date, now: WallTime) -> List<St
   })
 }
 
-pub fn offer(viewer: Viewer, date: Date, day: Day, span: Span, terms: Terms) -> Offer {
+pub fn offer(db: State, viewer: Viewer, date: Date, span: Span) -> Offer {
+  (day, terms) = (db.day(date), db.terms_on(date))
   Offer {
     date,
     span,
+    zone: db.zone_name(),
     needed: stretches.interpreters_needed(span, terms),
     fee: stretches.fee(span, terms),
+    currency: db.currency,
     venue: if viewer.may_see_venues() { venue_of(day.meetings_in(span)) } else { none },
   }
 }

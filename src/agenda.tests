@@ -1,6 +1,6 @@
 import server/scenarios { wait }
 import ../share/spans { span, spans }
-import ../share/terms { usual_terms }
+import ../share/terms { Terms, usual_terms }
 import ./helpers
 import ./helpers { colleague, interpreter, monday, owner, stretches_of, tuesday, wednesday }
 import ./main { play }

@@ -50,7 +50,7 @@ fn current_offer(db: State, viewer: Viewer, seen: Seen<Offer>) -> Offer {
   (day, terms) = (db.day(date), db.terms_on(date))
   span = day.stretches(terms).first_where(stretch => stretch.overlaps(seen.value.span))
     else fail calls.invalid("That stretch's meetings have been moved or canceled.")
-  offer = agenda.offer(viewer, date, day, span, terms)
+  offer = agenda.offer(db, viewer, date, span)
   seen.check_unchanged(offer, message: "That stretch has changed. Please look at it again.")
   offer
 }

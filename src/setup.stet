@@ -9,7 +9,6 @@ import ./access
 import ./account
 import ./account { UserName }
 import ./dated_terms
-import ./dated_terms { DatedTerms }
 import ./day_changes
 import ./state { State }
 import ./updates
@@ -58,7 +57,8 @@ export mutation set_profile(
     }
   }
 
-  profile = change.over(profile_of(db))
+  old_profile = profile_of(db)
+  profile = change.over(old_profile)
   if tzdata.load(profile.zone else "") is none {
     fail calls.invalid("Choose a time zone from the list.", field: "zone")
   }
@@ -76,6 +76,8 @@ export mutation set_profile(
       field: "zone",
     )
   }
+
+  tell_of_new_profile(edit db, edit tx, old_profile, now)
 
   // In the new zone it may still be the day before she set her terms. They then begin at once,
   // unless that day's meetings were worked on other terms.
@@ -111,25 +113,49 @@ inline fn apply_terms(edit db: State, edit tx: Tx, terms: Terms) {
   (old_terms, today) = (copy db.terms, db.wall_time(tx.now).date)
   dated_terms.set_from(edit db.terms, today, terms)
   day_changes.save_ahead(edit db, edit tx, old_terms, (_, _) => true)
-  tell_of_new_terms(edit db, edit tx, today, old_terms)
+  ahead = db.days.all().from(today).keys()
+  repriced = ahead.filter(date => dated_terms.on(old_terms, date) != db.terms_on(date))
+  tell_of_new_fees(edit db, edit tx, repriced)
 }
 
-// Whether no terms changed before that day, and the bookings from then on fit their stretches.
+// Whether nothing changed before that day, and the bookings from then on fit their stretches.
 spec fn is_refitted(db: State, earlier: State, first: Date) -> Bool {
   every date: Date {
     if date < first {
       identical(db.terms.row(date), earlier.terms.row(date))
+        and identical(db.days.row(date), earlier.days.row(date))
     } else if db.has_fitted_bookings(date) returns is_fitted {
       is_fitted
     }
   }
 }
 
-fn tell_of_new_terms(edit db: State, edit tx: Tx, today: Date, old_terms: DatedTerms) {
-  ahead = db.days.all().from(today).keys()
-  repriced = ahead.filter(date => dated_terms.on(old_terms, date) != db.terms_on(date))
-  booked = repriced.flat_map(date => db.day(date).bookings)
+fn tell_of_new_profile(edit db: State, edit tx: Tx, was: Profile, now: WallTime) {
+  if db.zone_name() != (was.zone else "UTC") { tell_of_new_zone(edit db, edit tx, now) }
+  if db.currency != was.currency {
+    ahead = db.days.all().from(now.date).keys()
+    tell_of_new_fees(edit db, edit tx, ahead)
+  }
+}
+
+fn tell_of_new_fees(edit db: State, edit tx: Tx, dates: [Date]) {
+  booked = dates.flat_map(date => db.day(date).bookings)
   for interpreter in Set.of(booked.map(booking => booking.interpreter)) {
     updates.tell(edit db, edit tx, interpreter, :new_terms)
+  }
+}
+
+// Whatever is still to come has kept its time on her clock, and so has moved on everyone else's.
+fn tell_of_new_zone(edit db: State, edit tx: Tx, now: WallTime) {
+  var told = Set<Text>()
+  for date in db.days.all().from(now.date).keys() {
+    day = db.day(date)
+    commitments = day.meetings.map(it => (Text(it.organizer()), it.span))
+      + day.bookings.map(it => (it.interpreter, it.span))
+    for (person, span) in commitments {
+      if now.has_reached(date, span.end) or told.has(person) { continue }
+      told.add(person)
+      updates.tell(edit db, edit tx, person, :new_zone(db.zone_name(), date))
+    }
   }
 }

@@ -225,6 +225,8 @@ pub fn State.find_meeting(self, id: Str) -> (Date, Meeting)? {
 
 pub fn State.terms_on(self, date: Date) -> Terms { dated_terms.on(@terms, date) }
 
+pub fn State.zone_name(self) -> Text { copy @zone else "UTC" }
+
 pub fn State.wall_time(self, now: Moment) -> WallTime { wall_time_in(@zone, now) }
 
 fn wall_time_in(zone_name: Text?, now: Moment) -> WallTime {

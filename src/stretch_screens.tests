@@ -4,6 +4,7 @@ import ./helpers
 import ./helpers { claim_at, monday, stretches_of, tuesday, wednesday }
 import ./main { play }
 import ./sample_week { sample_week }
+import ./setup { move_to }
 
 with scenarios, test_tabs
 
@@ -122,5 +123,13 @@ test "nobody is offered a way to end a booking that's over, though its stretch g
     expect ivys.texts(css("article button")) == ["Claim all of it"]
     mayas = cast.maya.open_tab("/stretches")
     expect mayas.is_visible("Only booked for 9:30–10:30 AM") and not mayas.is_visible("Release Ivy")
+  })
+}
+
+test "the list of stretches says which clock its times are by" {
+  play(() => {
+    move_to(helpers.owner(), "America/New_York")
+    tab = helpers.interpreter("ivy").open_tab("/stretches")
+    expect tab.has_text(css("hgroup"), "Times are in New York time.")
   })
 }

@@ -4,14 +4,13 @@ import calls
 import icons { Icon }
 import widgets/dialog
 import widgets/toasts
-import ../../share/terms { Currency }
 import ../../share/wording { day_and_hours, day_name, hours, length, money }
 import ../../src/agenda { Booked, Offer, ShownMeeting, Stretch, Venue }
 import ../../src/bookings
 import ../../src/roles { Role }
 import ./cover_status { open_seats, spare_count, status_of, StatusBadge }
 
-pub view StretchCard(stretch: Stretch, role: Role, currency: Currency, ...article) {
+pub view StretchCard(stretch: Stretch, role: Role, ...article) {
   live offer = stretch.offer
 
   <article class="stretch-card" ...>
@@ -32,10 +31,10 @@ pub view StretchCard(stretch: Stretch, role: Role, currency: Currency, ...articl
     <footer>
       <p class="price">
         if role is :interpreter {
-          <b>{money(@offer.fee, currency)}</b>
+          <b>{money(@offer.fee, @offer.currency)}</b>
           <small>"Your fee, for {length(stretch.billed_minutes)}"</small>
         } else {
-          <b>{money(stretch.cost, currency)}</b>
+          <b>{money(stretch.cost, @offer.currency)}</b>
           <small>"{@offer.needed} × {length(stretch.billed_minutes)} billed"</small>
         }
       </p>

@@ -1,6 +1,7 @@
 // The stretches that are still to come, in any week. Interpreters find work here, and the owner
 // sees what's left to cover.
 import widgets/tabs
+import ../../share/wording { zone_label }
 import ../../src/account
 import ../../src/agenda { Stretch }
 import ../../src/setup
@@ -45,7 +46,9 @@ view StretchesScreen(edit show: Shelf? = none) at "/stretches" in Shell {
   <main class="flow">
     <hgroup>
       <h1>{@heading}</h1>
-      <p>"The stretches that are still to come, soonest first."</p>
+      <p>
+        "The stretches that are still to come, soonest first. Times are in {zone_label(@setup.profile.zone)}."
+      </p>
     </hgroup>
     <tabs.Tabs
       id="shelves"
@@ -62,12 +65,7 @@ view StretchesScreen(edit show: Shelf? = none) at "/stretches" in Shell {
       if @shown.is_empty() { <p class="empty">{@shelf.if_empty}</p> }
       <div class="cards">
         for stretch in @shown key (stretch.offer.date, stretch.offer.span.start) {
-          <StretchCard
-            class="card"
-            stretch={stretch}
-            role={@me.role}
-            currency={@setup.profile.currency}
-          />
+          <StretchCard class="card" stretch={stretch} role={@me.role}/>
         }
       </div>
     </tabs.Panel>

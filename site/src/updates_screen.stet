@@ -48,7 +48,10 @@ view UpdateRow(update: ShownUpdate) {
 // News that calls for someone to act stands out from the rest.
 view NewsIcon(news: News) {
   match news {
-    :cover_lost(_) | :booking_outgrown(_, _) => <Icon class="warning" name={icons.triangle_alert}/>
+    :cover_lost(_) | :booking_outgrown(_, _) | :new_zone(_, _) => <Icon
+      class="warning"
+      name={icons.triangle_alert}
+    />
     :booking_canceled(_) | :booking_released(_) | :meeting_canceled(_, _) => <Icon
       class="danger"
       name={icons.calendar_x}

@@ -70,7 +70,7 @@ view WeekScreen(date: Date? = none) at "/" in Shell {
           <Icon name={icons.x}/>
         </button>
         if @stretches.first_where(stretch => is_same(stretch.offer, offer)) is some(stretch) {
-          <StretchCard stretch={stretch} role={@me.role} currency={@setup.profile.currency}/>
+          <StretchCard stretch={stretch} role={@me.role}/>
         } else {
           <p class="empty">"This stretch's meetings have been moved or canceled."</p>
         }
