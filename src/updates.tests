@@ -135,3 +135,18 @@ test "an interpreter is told when a new zone moves their booking by five hours" 
     ]
   })
 }
+
+test "an interpreter is told that a meeting has changed, even if their booking is shorter too" {
+  play(() => {
+    (ann, ivy) = (colleague("ann"), interpreter("ivy"))
+    remote = Plan { ..helpers.plan("Retro", tuesday, "10:00-11:00"), format: :remote }
+    id = ann.send(Server.meetings.add(remote))
+    claim_at(ivy, tuesday, "10:00")
+    on_site = helpers.plan("Retro", tuesday, "10:00-10:55")
+    _ = ann.send(Server.meetings.change(id, Edit.of(remote, on_site)))
+    expect read_news(ivy) == [
+      "Your booking is shorter: Tue, Mar 2, 10:00–11:00 AM is now just 10:00–10:55 AM.",
+      "A meeting in your booking has changed: You're still booked for Tue, Mar 2, 10:00–10:55 AM. Please check the details.",
+    ]
+  })
+}
