@@ -3,6 +3,7 @@
 import calls { Edit, Seen }
 import time { Date }
 import server/scenarios { TestClient, wait }
+import ../share/news { News }
 import ../share/spans { Span }
 import ../share/terms { Money, Terms }
 import ../share/timing { Timing }
@@ -30,7 +31,7 @@ pub data When { day: Pick, slot: Pick, length: Pick }
 
 pub type Step =
   | add(by: Pick, when: When)
-  | move(by: Pick, meeting: Pick, when: When)
+  | move(by: Pick, meeting: Pick, when: When, is_remote: Bool)
   | cancel(by: Pick, meeting: Pick)
   | claims(who: Who, stretch: Pick)
   | both_claim(stretch: Pick)
@@ -121,14 +122,20 @@ fn Trial.add(edit self, by: Int, period: Period) {
   if is_added { @model.put(Entry { id, organizer: by, period }) }
 }
 
-fn Trial.move(edit self, by: Int, entry: Entry, period: Period) {
+fn Trial.move(edit self, by: Int, entry: Entry, period: Period, is_remote: Bool) {
   seen = helpers.saved(@clients[maya], entry.id).plan
-  moving =
-    Server.meetings.change(entry.id, Edit.of(seen, Plan { ..seen, timing: timing_of(period) }))
+  plan = Plan {
+    ..seen,
+    timing: timing_of(period),
+    format: if is_remote { :remote } else { :on_site },
+  }
+
+  moving = Server.meetings.change(entry.id, Edit.of(seen, plan))
   is_moved = is_accepted(() => { _ = @clients[by].send(moving) })
-  has_room = period == entry.period or @model.has_room(period, entry.id)
+  moved = Entry { ..entry, period, is_remote }
+  has_room = moved == entry or @model.has_room(period, entry.id)
   expect is_moved == (@model.may_change(by, entry) and has_room)
-  if is_moved { @model.put(Entry { ..entry, period }) }
+  if is_moved { @model.put(moved) }
 }
 
 fn Trial.cancel(edit self, by: Int, entry: Entry) {
@@ -195,8 +202,8 @@ fn Trial.take_step(edit self, step: Step) {
   (entries, stretches) = (copy @model.entries, @model.stretches())
   match step {
     :add(by, when) => @add(organizer(by), @period(when))
-    :move(by, pick, when) =>
-      @move(organizer(by), pick_from(entries, pick) else return, @period(when))
+    :move(by, pick, when, is_remote) =>
+      @move(organizer(by), pick_from(entries, pick) else return, @period(when), is_remote)
     :cancel(by, pick) => @cancel(organizer(by), pick_from(entries, pick) else return)
     :claims(who, pick) => @claim_for(who, pick_from(stretches, pick) else return)
     :both_claim(pick) => for who in [2, 3] {
@@ -230,10 +237,32 @@ fn Trial.take_step(edit self, step: Step) {
   }
 }
 
-// This is none for someone who can't sign in.
-fn Trial.unread_count(self, who: Int) -> Int? {
-  if @model.people[who].standing is :disabled { return none }
-  @clients[who].send(Server.updates.unread_count())
+// Returns what's unread, and marks it as read.
+fn Trial.read_news(self, who: Int) -> List<News> {
+  unread = @clients[who].send(Server.updates.list()).filter(update => not update.is_read)
+  if not unread.is_empty() {
+    @clients[who].send(Server.updates.mark_read(unread.map(it => it.id)))
+  }
+
+  unread.map(update => update.news)
+}
+
+fn Trial.check_news(self, who: Int, before: Calendar, step: Step) {
+  person = @model.people[who]
+  if person.standing is :disabled { return }
+  news = @read_news(who)
+
+  // Whoever loses time by someone else's change is told.
+  has_lost_time = person.agreed.size < before.people[who].agreed.size
+  if has_lost_time and step is not :withdraws(_, _) { expect not news.is_empty() }
+
+  // So is whoever has to work a meeting in another way than they agreed to.
+  for entry in @model.entries {
+    is_altered = before.entries.any(it => it.id == entry.id and it.is_remote != entry.is_remote)
+    if is_altered and person.is_booked_in(entry.period) {
+      expect news.any(it => it is :booking_altered(_))
+    }
+  }
 }
 
 fn Trial.check_stretches(self) {
@@ -270,18 +299,12 @@ fn Trial.check_details(self, who: Int) {
 
 pub fn Trial.play(edit self, step: Step) {
   before = copy @model
-  counts = List.filled_by(names.size, who => @unread_count(who))
   @take_step(step)
   @model.give_back()
   @check_stretches()
   for who in 0..names.size {
     @check_details(who)
-
-    // Whoever loses time by someone else's change is told.
-    has_lost_time = @model.people[who].agreed.size < before.people[who].agreed.size
-    if has_lost_time and step is not :withdraws(_, _) and @unread_count(who) is some(count) {
-      expect count > (counts[who] else count)
-    }
+    @check_news(who, before, step)
   }
 }
 
@@ -300,5 +323,16 @@ test "cover is always what the interpreters have agreed to" (steps: [Step; 24]) 
   play(() => {
     var trial = Trial()
     for step in opening + steps[..] { trial.play(step) }
+  })
+}
+
+// Random steps seldom move a meeting that has an interpreter.
+test "a colleague shortens, lengthens or moves a covered meeting" with scenarios {
+  set_time_limit(5m)
+  when = When { day: each(0, 6), slot: each(3, 4, 9), length: each(0, 2, 5) }
+  last_steps: List<Step> = [:claims(3, 1), :move(1, 1, when, is_remote: true)]
+  play(() => {
+    var trial = Trial()
+    for step in opening + last_steps { trial.play(step) }
   })
 }

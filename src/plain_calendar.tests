@@ -15,7 +15,7 @@ pub type Standing = owner | colleague | interpreter | disabled
 pub data Person { standing: Standing, agreed: Set<Int> = Set() }
 
 // `organizer` is a position in `people`.
-pub data Entry { id: Text, organizer: Int, period: Period }
+pub data Entry { id: Text, organizer: Int, period: Period, is_remote: Bool = false }
 
 pub data Calendar {
   now: Int,
