@@ -8,7 +8,7 @@ import ./cover
 import ./cover { Booking }
 import ./dated_terms
 import ./dated_terms { DatedTerms }
-import ./day { Day }
+import ./day { Day, Meeting }
 import ./day_rules
 import ./state { State }
 import ./updates
@@ -48,7 +48,7 @@ pub fn save(edit db: State, edit tx: Tx, date: Date, day: Day, old_terms: Terms?
   after = Grouped(db.day(date), terms)
 
   for booking in before.day.bookings {
-    if news_of_booking(date, booking, before, after) is some(news) {
+    for news in news_of_booking(date, booking, before, after) {
       updates.tell(edit db, edit tx, booking.interpreter, news)
     }
   }
@@ -127,23 +127,43 @@ spec fn is_within(day: Day, earlier: Day) -> Bool {
   day.bookings.all(booking => earlier.bookings.any(agreed => agreed.includes(booking)))
 }
 
-fn news_of_booking(date: Date, booking: Booking, before: Grouped, after: Grouped) -> News? {
+fn news_of_booking(date: Date, booking: Booking, before: Grouped, after: Grouped) -> List<News> {
   was = Occasion { date, span: booking.span }
   left =
     after.day.bookings.filter(it => it.is_for(booking.interpreter, booking.span)).map(it => it.span)
-  stretches = after.stretches.filter(stretch => stretch.overlaps(booking.span))
+  resized = news_of_time(was, left, before, after) else {
+    is_altered = before.day.meetings_in(booking.span) != after.day.meetings_in(booking.span)
+    return if is_altered { [:booking_altered(was)] } else { [] }
+  }
+
+  // That only gives the new times, and the same save may have moved a meeting on site.
+  var news: List<News> = [resized]
+  for span in left {
+    if after.day.meetings_in(span).any(it => is_new_or_edited(it, before.day)) {
+      news.push(:booking_altered(Occasion { date, span }))
+    }
+  }
+
+  news
+}
+
+// `left` is what remains of the booking.
+fn news_of_time(was: Occasion, left: List<Span>, before: Grouped, after: Grouped) -> News? {
+  stretches = after.stretches.filter(stretch => stretch.overlaps(was.span))
   if stretches.is_empty() { return :booking_canceled(was) }
   if left.is_empty() { return :booking_released(was) }
 
   for stretch in stretches {
-    if not booking.span.contains(stretch) and not before.stretches.has(stretch) {
+    if not was.span.contains(stretch) and not before.stretches.has(stretch) {
       return :booking_outgrown(was, stretch)
     }
   }
 
-  if left != [booking.span] { return :booking_shortened(was, left) }
-  is_altered = before.day.meetings_in(booking.span) != after.day.meetings_in(booking.span)
-  if is_altered { :booking_altered(was) } else { none }
+  if left != [was.span] { :booking_shortened(was, left) } else { none }
+}
+
+fn is_new_or_edited(meeting: Meeting, earlier: Day) -> Bool {
+  not earlier.meetings.any(it => Meeting { ..it, span: meeting.span } == meeting)
 }
 
 fn has_lost_cover(stretch: Span, before: Grouped, after: Grouped) -> Bool {
