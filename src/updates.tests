@@ -150,3 +150,17 @@ test "an interpreter is told that a meeting has changed, even if their booking i
     ]
   })
 }
+
+test "the owner is told when a covered meeting is moved to a time that has no cover" {
+  play(() => {
+    (maya, ann) = (owner(), colleague("ann"))
+    id = helpers.add(ann, "Retro", tuesday, "10:00-11:00")
+    claim_at(interpreter("ivy"), tuesday, "10:00")
+    _ = read_news(maya)
+    (date, hours) =
+      each((tuesday, "10:15-11:15"), (tuesday, "14:00-15:00"), (wednesday, "10:00-11:00"))
+    reschedule(ann, id, date, hours)
+    expect read_news(maya).map(news => Text(news.cut(':').0))
+      == ["A stretch has lost its cover", "ann moved a meeting"]
+  })
+}
