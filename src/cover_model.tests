@@ -247,6 +247,14 @@ fn Trial.read_news(self, who: Int) -> List<News> {
   unread.map(update => update.news)
 }
 
+fn is_someone_elses(step: Step) -> Bool {
+  match step {
+    :add(by, _) | :move(by, _, _, _) | :cancel(by, _) => organizer(by) != maya
+    :claims(_, _) | :both_claim(_) | :withdraws(_, _) => true
+    else => false
+  }
+}
+
 fn Trial.check_news(self, who: Int, before: Calendar, step: Step) {
   person = @model.people[who]
   if person.standing is :disabled { return }
@@ -262,6 +270,17 @@ fn Trial.check_news(self, who: Int, before: Calendar, step: Step) {
     if is_altered and person.is_booked_in(entry.period) {
       expect news.any(it => it is :booking_altered(_))
     }
+  }
+
+  // The owner is warned once of each meeting that someone else's change leaves without its cover.
+  if who != maya or not is_someone_elses(step) { return }
+  for entry in @model.entries {
+    had_cover = before.entries.any(it => it.id == entry.id and before.has_cover(it))
+    warnings = news.count(
+      it => it is :cover_lost(lost) and period_of(lost.date, lost.span).has(entry.period)
+    )
+
+    if @model.has_cover(entry) { expect warnings == 0 } else if had_cover { expect warnings == 1 }
   }
 }
 

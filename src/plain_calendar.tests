@@ -74,6 +74,8 @@ pub fn Calendar.is_covered(self, stretch: Period) -> Bool {
   @team_size(stretch) >= @needed(stretch)
 }
 
+pub fn Calendar.has_cover(self, entry: Entry) -> Bool { @is_covered(@stretch_of(entry.period)) }
+
 pub fn Calendar.may_organize(self, who: Int) -> Bool {
   @people[who].standing is :owner | :colleague
 }

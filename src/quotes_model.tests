@@ -30,10 +30,6 @@ fn outcome_in(quote: Quote) -> Outcome {
 
 fn total_cents(calendar: Calendar) -> Int { calendar.stretches().sum(it => calendar.cents(it)) }
 
-fn has_cover(calendar: Calendar, entry: Entry) -> Bool {
-  calendar.is_covered(calendar.stretch_of(entry.period))
-}
-
 // What putting that meeting there would do, if it can be put there. A new one's id is "".
 fn outcome_of(before: Calendar, id: Str, period: Period) -> Outcome? {
   if not before.has_room(period, id) { return none }
@@ -47,7 +43,7 @@ fn outcome_of(before: Calendar, id: Str, period: Period) -> Outcome? {
     needed: after.needed(stretch),
     neighbors: others.count(other => stretch.has(other.period)),
     is_covered: after.is_covered(stretch),
-    cover_lost: others.count(other => has_cover(before, other) and not has_cover(after, other)),
+    cover_lost: others.count(other => before.has_cover(other) and not after.has_cover(other)),
   }
 }
 
