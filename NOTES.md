@@ -60,4 +60,4 @@ One server holds one person's calendar.
 - Disabling an interpreter, or making them a colleague, ends their bookings that aren't over. A disabled colleague's meetings stay, for the owner to cancel.
 - The currency is only a label. Changing it converts nothing.
 - A fee is rounded to the nearest cent, for each interpreter.
-- People are told of others' changes, in the app for 90 days and by email, with times but never titles. An interpreter hears when a booking is canceled, released, shortened or outgrown, when a meeting in it changes, and of new terms or a new currency. A new zone is told to everyone who has a meeting or a booking to come. The owner hears of each colleague's change to a meeting, and when a stretch loses its cover. An organizer hears when the owner changes their meeting.
+- People are told of others' changes, in the app for 90 days and by email, with times but never titles. An interpreter hears when a booking is canceled, released, shortened or outgrown, when a meeting in it changes, and of new terms or a new currency. A new zone is told to everyone who has a meeting or a booking to come. The owner hears of each colleague's change to a meeting, and when a stretch loses its cover or a meeting is moved out of its own. An organizer hears when the owner changes their meeting.

@@ -60,6 +60,21 @@ pub fn save(edit db: State, edit tx: Tx, date: Date, day: Day, old_terms: Terms?
   }
 }
 
+// Call this once a move has been saved, with the days as they were. `save` only notices lost cover
+// where a stretch overlaps a covered one, and a meeting may have been moved well away from its own.
+pub fn tell_of_move(edit db: State, edit tx: Tx, earlier: State, was: Occasion, moved: Occasion) {
+  before = Grouped(earlier.day(was.date), earlier.terms_on(was.date))
+  if not before.covered.any(it => it.contains(was.span)) { return }
+
+  (date, terms) = (moved.date, db.terms_on(moved.date))
+  (old_day, new_day) = (Grouped(earlier.day(date), terms), Grouped(db.day(date), terms))
+  span = new_day.stretches.first_where(it => it.contains(moved.span))
+    else panic("every meeting is in a stretch")
+  if not new_day.covered.has(span) and not has_lost_cover(span, old_day, new_day) {
+    updates.tell_owner(edit db, edit tx, :cover_lost(Occasion { date, span }))
+  }
+}
+
 // Saves today and every later day again, with only the bookings that `keeps` accepts. That also
 // fits them to the stretches that each day now has.
 pub fn save_ahead(

@@ -95,12 +95,13 @@ export mutation change(edit db: State, edit tx: Tx, id: Text, change: Edit<Plan>
   check_not_begun(db, tx, date, meeting)
 
   // Within a day it's moved in one step, so that its interpreters keep the time that it still has.
-  is_same_day = plan.timing.date == date
+  (earlier, is_same_day) = (copy db, plan.timing.date == date)
   if not is_same_day { remove(edit db, edit tx, date, meeting) }
   rest = if is_same_day { db.day(date).without(meeting) } else { db.day(plan.timing.date) }
   occasion = schedule(edit db, edit tx, rest, id, meeting.organizer(), plan)
 
   was = Occasion { date, span: meeting.span }
+  day_changes.tell_of_move(edit db, edit tx, earlier, was, occasion)
   name = account.name_of(db, viewer.id)
   news: News = if occasion == was {
     :meeting_edited(name, was)
