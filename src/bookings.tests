@@ -273,3 +273,16 @@ test "a booking that's over stays, even when a later meeting puts its stretch un
       == [(true, 120)]
   })
 }
+
+test "a colleague can't learn who is interpreting someone else's meeting by adjoining it" {
+  play(() => {
+    (ann, bo, ivy) = (colleague("ann"), colleague("bo"), interpreter("ivy"))
+    _ = helpers.add(ann, "Pay review", tuesday, "10:00-11:00")
+    claim_at(ivy, tuesday, "10:00")
+    _ = helpers.add(bo, "Demo", tuesday, "11:10-11:15")
+    expect stretches_of(bo, tuesday)[0].booked.is_empty()
+
+    claim_at(ivy, tuesday, "10:00")
+    expect stretches_of(bo, tuesday)[0].booked.map(it => it.name) == ["ivy"]
+  })
+}
