@@ -312,8 +312,20 @@ fn Trial.check_details(self, who: Int) {
       or (person.standing is :interpreter and person.is_booked_in(entry.period))
   })
 
-  opened = @shown_to(who).flat_map(stretch => stretch.meetings).filter_map(it => it.about?.id)
+  shown = @shown_to(who)
+  opened = shown.flat_map(stretch => stretch.meetings).filter_map(it => it.about?.id)
   expect opened == readable.sorted_by(entry => entry.period.start).map(entry => entry.id)
+
+  // A colleague is shown just the interpreters of their own meetings.
+  for stretch in shown {
+    period = period_of(stretch.offer.date, stretch.offer.span)
+    own = readable.map(entry => entry.period).filter(it => period.has(it))
+    visible = if person.standing is :colleague { own } else { [period] }
+    for other in 2..names.size {
+      expect stretch.booked.any(it => it.id == @ids[other])
+        == visible.any(it => @model.people[other].is_booked_in(it))
+    }
+  }
 }
 
 pub fn Trial.play(edit self, step: Step) {
@@ -348,7 +360,7 @@ test "cover is always what the interpreters have agreed to" (steps: [Step; 24]) 
 // Random steps seldom move a meeting that has an interpreter.
 test "a colleague shortens, lengthens or moves a covered meeting" with scenarios {
   set_time_limit(5m)
-  when = When { day: each(0, 6), slot: each(3, 4, 9), length: each(0, 2, 5) }
+  when = When { day: each(0, 6), slot: each(2, 3, 4, 9), length: each(0, 2, 5) }
   last_steps: List<Step> = [:claims(3, 1), :move(1, 1, when, is_remote: true)]
   play(() => {
     var trial = Trial()
