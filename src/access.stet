@@ -4,7 +4,7 @@ import calls
 import time { Date }
 import server/backend { Tx, User }
 import server/private_rows
-import ../share/spans { Span }
+import ./cover { Booking }
 import ./day { Day, Details, Meeting }
 import ./roles
 import ./roles { Role }
@@ -95,7 +95,7 @@ pub fn details(viewer: Viewer, day: Day, meeting: Meeting) -> Details? {
 // Interpreters have to know whether to travel before they claim a stretch.
 pub fn Viewer.may_see_venues(self) -> Bool { @role is :owner | :interpreter }
 
-// A colleague sees who is interpreting only where they have a meeting.
-pub fn Viewer.may_see_team(self, day: Day, stretch: Span) -> Bool {
-  @role is :owner | :interpreter or day.meetings_in(stretch).any(meeting => @may_change(meeting))
+// A colleague sees who is interpreting only their own meetings.
+pub fn Viewer.may_see_booking(self, day: Day, booking: Booking) -> Bool {
+  @role is :owner | :interpreter or day.meetings_in(booking.span).any(it => @may_change(it))
 }

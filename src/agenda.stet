@@ -156,8 +156,8 @@ fn shown_meeting(
 
 fn booked_for(db: State, viewer: Viewer, date: Date, stretch: Span, now: WallTime) -> List<Booked> {
   (day, terms) = (db.day(date), db.terms_on(date))
-  if not viewer.may_see_team(day, stretch) { return [] }
-  day.bookings.filter(booking => booking.span.overlaps(stretch)).map(booking => Booked {
+  shown = day.bookings.filter(it => it.span.overlaps(stretch) and viewer.may_see_booking(day, it))
+  shown.map(booking => Booked {
     id: booking.interpreter,
     name: account.name_of(db, booking.interpreter),
     is_mine: booking.interpreter == viewer.id,
