@@ -1,5 +1,5 @@
 import test_tabs { css, open_tab }
-import server/scenarios { TestClient, anonymous, becomes_true, checkpoint }
+import server/scenarios { TestClient, anonymous, becomes_true, checkpoint, start }
 import ./account { join_by_form, joined, mailed_code, signed_in }
 import ./main { play }
 import ./people
@@ -67,5 +67,14 @@ test "only the owner sees the people and gives roles, and she can't give her own
 
     as_owner = `{"id":"ID","role":"owner"}`.replace("ID", ann_id)
     expect maya.post("/_calls/people/set_role", as_owner).contains("colleague or interpreter")
+  })
+}
+
+test "a start with another ADMIN_EMAIL doesn't add a second owner" with scenarios {
+  play(() => {
+    _ = signed_in("maya")
+    start(["ADMIN_EMAIL=mal@example.com"])
+    expect anonymous().send(Server.account.sign_in("mal@example.com", "a-password")) fails _
+    expect signed_in("maya").send(Server.people.list()).is_empty()
   })
 }
