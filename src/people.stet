@@ -23,15 +23,21 @@ pub fn add_owner() {
     "ADMIN_PASSWORD",
     database,
     Role.owner.rank(),
-    (draft, owner) => {
-      if draft.state.owner_id.is_empty() { draft.state.owner_id = owner.id }
-      draft.state.names.insert(owner.id, "Owner")
-    },
+    (draft, owner) => give_calendar_to(edit draft.state, owner.id),
   )
 
   if database.state().owner_id.is_empty() {
     logging.warn("nobody can be let in yet. Set ADMIN_EMAIL and ADMIN_PASSWORD to add the owner")
   }
+}
+
+// This is part of the only change that gives the owner's role. Access goes by that role, and her
+// updates by `owner_id`, so the two have to be the same person's.
+fn give_calendar_to(edit db: State, id: Str) {
+  claim if succeeds { db.owner_id == id }
+
+  if db.owner_id.is_empty() { db.owner_id = Text(id) }
+  db.names.insert(id, "Owner")
 }
 
 pub type GivenRole = Role where it is :colleague | :interpreter, "Choose colleague or interpreter."
