@@ -2,6 +2,7 @@
 //
 // Nothing here sets a password or an address, since whoever can do that can sign in as anyone, and
 // read what's private to them. People choose their own passwords, by a link that's mailed to them.
+import error
 import fields
 import logging
 import server/backend { After, Staff, Tx }
@@ -36,7 +37,8 @@ pub fn add_owner() {
 fn give_calendar_to(edit db: State, id: Str) {
   claim if succeeds { db.owner_id == id }
 
-  if db.owner_id.is_empty() { db.owner_id = Text(id) }
+  if not db.owner_id.is_empty() { fail error.other("this calendar already has an owner") }
+  db.owner_id = Text(id)
   db.names.insert(id, "Owner")
 }
 
