@@ -29,8 +29,8 @@ Of the mutations and the quote, as the page calls them:
 - The owner or a colleague can add a meeting exactly when its time is within working hours, is still ahead, and overlaps no other. The same goes for changing one that they may change, if it hasn't begun and is as they saw it. So cost never blocks either.
 - A time is quoted exactly when it could be had. Adding a meeting there, or moving one there, changes the calendar's cost by just the quote. The meeting is then in the stretch that the quote showed, which is covered just if the quote said so.
 - At most three other times are suggested. Each is free, from 9:00 to 17:00, of the same length, and quoted in the same way. If the proposed time could be had, each costs less, or costs the same and is quoted as taking cover from fewer meetings.
-- New terms apply to today and every later day, and to no earlier one.
-- Disabling an interpreter, or making them a colleague, leaves them no booking that isn't over.
+- New terms apply to today and every later day, and to no earlier one. Neither they nor a claim take any time that a stretch still has from anyone.
+- Disabling an interpreter, or making them a colleague, leaves them no booking that isn't over. The function that ends those takes no needed time from anyone else.
 
 Of the functions that decide:
 - Every meeting is in a stretch. There's a sufficient break between any two stretches, and none inside one.

@@ -10,10 +10,20 @@ import ./agenda { Offer }
 import ./cover { Booking }
 import ./day { Day }
 import ./day_changes
+import ./day_rules
 import ./state { State }
 
 // Someone who is booked for part of a stretch claims it in the same way, and then has all of it.
 export mutation claim_stretch(edit db: State, edit tx: Tx, seen: Seen<Offer>) {
+  // It's for an open stretch on the day that they saw, and nobody loses any time by it.
+  spec wanted = seen.value.date
+  claim if succeeds { db.days.differs_only_at((old db).days, wanted) }
+  claim if succeeds and db.terms_on(wanted) returns terms and db.wall_time(tx.now) returns now {
+    day_rules.books_only_open_stretches((old db).day(wanted), db.day(wanted), terms, wanted, now)
+  }
+
+  claim if succeeds { keeps_bookings(db, old db, wanted, none) }
+
   viewer = access.interpreter(tx)
   Offer { date, span, .. } = current_offer(db, viewer, seen)
   (day, progress) = (db.day(date), db.wall_time(tx.now).progress(date, span))
@@ -24,7 +34,16 @@ export mutation claim_stretch(edit db: State, edit tx: Tx, seen: Seen<Offer>) {
   whole = Booking { interpreter: viewer.id, span }
   var bookings = day.bookings.filter(booking => not whole.includes(booking))
   bookings.push(whole)
+  spec earlier = day.bookings
+  spec stretches = day.stretches(db.terms_on(date))
+  prove stretches.has(span) and stretches.all(it => it == span or not it.overlaps(span))
   day_changes.save(edit db, edit tx, date, Day { ..day, bookings })
+
+  // Fitting the bookings leaves the new one whole, since no other stretch overlaps it.
+  prove identical(db.day(date).stretches(db.terms_on(date)), stretches)
+  prove every piece in db.day(date).bookings {
+    piece.span == span or earlier.any(agreed => agreed.includes(piece))
+  }
 }
 
 export mutation withdraw(edit db: State, edit tx: Tx, seen: Seen<Offer>) {
@@ -74,6 +93,11 @@ fn take_off(edit db: State, edit tx: Tx, interpreter: Str, offer: Offer) {
 // Someone who can no longer work here mustn't make a stretch look covered.
 pub fn release_all(edit db: State, edit tx: Tx, interpreter: Str) {
   claim is_released(db, interpreter, (old db).wall_time((old tx).now))
+  claim every date: Date {
+    if date >= (old db).wall_time((old tx).now).date {
+      keeps_bookings(db, old db, date, interpreter)
+    }
+  }
 
   (now, terms) = (db.wall_time(tx.now), copy db.terms)
   day_changes.save_ahead(edit db, edit tx, terms, (date, booking) => {
@@ -87,5 +111,13 @@ pub spec fn is_released(db: State, interpreter: Str, now: WallTime) -> Bool {
     every booking in db.day(date).bookings {
       booking.interpreter != interpreter or now.has_reached(date, booking.span.end)
     }
+  }
+}
+
+// Whether everyone else still has all of their time that's in one of that day's stretches.
+pub spec fn keeps_bookings(db: State, earlier: State, date: Date, except: Str?) -> Bool {
+  if db.terms_on(date) returns terms {
+    earlier.day(date).bookings
+      .all(it => except == it.interpreter or day_rules.is_kept(it, db.day(date), terms))
   }
 }

@@ -8,6 +8,7 @@ import ../share/wall_time { WallTime }
 import ./access
 import ./account
 import ./account { UserName }
+import ./bookings
 import ./dated_terms
 import ./day_changes
 import ./state { State }
@@ -102,6 +103,9 @@ export mutation set_terms(_: Staff, edit db: State, edit tx: Tx, change: Edit<Te
   }
 
   claim if succeeds { is_refitted(db, old db, first) }
+  claim every date: Date {
+    if succeeds and date >= first { bookings.keeps_bookings(db, old db, date, none) }
+  }
 
   terms = change.over(db.terms_on(db.wall_time(tx.now).date))
   apply_terms(edit db, edit tx, terms)
