@@ -3,12 +3,19 @@
 ## Open questions
 The brief is silent on these. Each has the answer that the app gives today.
 
+- **Should new terms reprice work that was done earlier today?** They do. If she lowers the rate from 60 to 10 at 14:00, a fee of 120 for that morning becomes 20, and a shorter solo limit makes the morning show as not covered. They could instead start tomorrow once a meeting has begun, but then she couldn't correct a mistake in today's.
+- **Is someone who leaves a stretch partway paid for what they worked?** No. Withdrawing, being released or being disabled at 12:50 removes all of a booking from 10:00 to 13:00, and its fee. The time that has passed could be kept instead, but then someone who never came would keep the minimum fee.
+- **Can anyone step in once a stretch has begun?** Only someone who was booked for its start. So if an interpreter drops out, or a late addition makes it need a pair, its remaining meetings can't get another through the app. The alternative is to let others claim the rest, which still wouldn't count as cover.
+- **Does a booking still count when its venue, fee or time zone changes?** Yes. The interpreter is told, and the stretch stays covered until they withdraw, even if a remote meeting is now on site. They could be made to claim it again instead.
+- **Should the form warn that a move loses the meeting's own cover?** It only warns about other meetings, and suggestions only count those. The owner is told after the save.
 - **Can two stretches share one minimum fee?** No. Each stretch is charged by itself, even if a second one falls inside the first one's minimum period. Meetings share a fee by being in one stretch.
 - **May two meetings overlap?** No, since she can't be in both. That and the clock are the only reasons to refuse a time.
 - **Are there meetings at night?** No. They fall between 5:00 and 23:00, so the night is always a sufficient break, and a stretch belongs to one day.
 - **Is there a fee for canceling late?** Not in the app. Time that no meeting needs any more is given back to the interpreter, and costs nothing.
-- **What do interpreters see before they claim?** A stretch's times, its fee, and whether it's on site or remote. They see what a meeting is about once they're booked for it.
+- **What do interpreters see before they claim?** A stretch's times, its fee, and whether it's on site or remote. They see what a meeting is about once they're booked for it. So any interpreter can read an uncovered meeting by claiming it and withdrawing, and she isn't told unless that covered it. She could be told of every claim instead.
 - **Can she change the time zone at any hour?** No. It's refused while a meeting falls between the old clock and the new one, even the first time, so she should change it before she travels. Allowing it would let finished work be canceled, and its fee lost.
+- **How does she change her email address?** She can't, and there's never a second owner. A new ADMIN_EMAIL could hand the calendar over and disable the old account instead.
+- **Is there a limit on one colleague's meetings or changes?** No. Each one mails her, and a script can add thousands in seconds. She can disable its account, but has to cancel them one at a time.
 
 ## Rules that must always hold
 
@@ -58,6 +65,6 @@ One server holds one person's calendar.
 - When a stretch shrinks or splits, its bookings are cut down to fit, and stay that way. An interpreter who is no longer needed for the time that's left stays booked until they withdraw or the owner releases them.
 - The calendar's costs count every seat that a stretch needs, filled or not. An interpreter's fees are for the time that they're booked for, even if their stretch has outgrown it.
 - Disabling an interpreter, or making them a colleague, ends their bookings that aren't over. A disabled colleague's meetings stay, for the owner to cancel.
-- The currency is only a label. Changing it converts nothing.
+- The currency is only a label. Changing it converts nothing, and relabels earlier months too.
 - A fee is rounded to the nearest cent, for each interpreter.
-- People are told of others' changes, in the app for 90 days and by email, with times but never titles. An interpreter hears when a booking is canceled, released, shortened or outgrown, when a meeting in it changes, and of new terms or a new currency. A new zone is told to everyone who has a meeting or a booking to come. The owner hears of each colleague's change to a meeting, and when a stretch loses its cover or a meeting is moved out of its own. An organizer hears when the owner changes their meeting.
+- People are told of others' changes, in the app for at least 90 days and by email, with times but never titles. An interpreter hears when a booking is canceled, released, shortened or outgrown, when a meeting in it changes, and of new terms or a new currency. A new zone is told to everyone who has a meeting or a booking to come. The owner hears of each colleague's change to a meeting, and when a stretch loses its cover or a meeting is moved out of its own. An organizer hears when the owner changes their meeting.

@@ -22,7 +22,7 @@ Of every change that the server can save, including by a mutation that's added l
 - Nobody is booked, or has a booking lengthened, by anyone but themselves. They have to be an interpreter, and it has to be for all of a stretch that isn't covered or over.
 - Every booking lies inside a stretch, however the meetings or the terms change.
 - Only the owner takes someone else off time that a stretch still has. Nobody loses a booking that's over, apart from any gap in it that no stretch has any more.
-- A day that's over never changes, and keeps its terms. Nor does a meeting that has begun, and none is added at a time that has passed.
+- A day that's over by her clock never changes, and keeps its terms. Nor does a meeting that has begun, and none is added at a time that has passed.
 - A new time zone doesn't change whether any meeting or booking has begun or is over, or the terms of any day that has meetings.
 
 Of the mutations and the quote, as the page calls them:
@@ -39,10 +39,12 @@ Of the functions that decide:
 - One more meeting adds the cost of its stretch, less that of the stretches which it joins. By itself it costs just its own fees, and in a stretch's gap it costs nothing.
 - When bookings are fitted to changed stretches, nobody loses time that's still in a stretch, or keeps time that isn't.
 - A stretch that's covered or over can't be claimed. Any other can be, by an interpreter who isn't on it, though once it has begun they have to have been booked for its start.
+- The function that sets up the owner's account refuses a second one.
 - Only one function opens a meeting's title, place and notes. It does so just for the owner, the colleague who organized it, and an interpreter who is booked during it.
 
 ### Where the proofs stop
 - They take the time on her clock, and the meeting that an id names, from two helpers that are only tested. A day is over by her present time zone, so a move west can give yesterday its last hours back.
+- They keep a finished booking's time, but not its fee, which new terms change until its day is over.
 - A quote holds for the calendar as it was when it was given. Someone else's change may come before the save.
 - They say nothing of a call that panics, or that the server refuses because it's full. They trust Stet's libraries for the store and for who is calling.
 - They're about changes, and not rows that another release saved. A new release checks those rows for clashes and for bookings outside a stretch, and doesn't start if it finds one.
@@ -51,6 +53,7 @@ Of the functions that decide:
 - What the week, the month and the list of stretches show, and that a valid claim, withdrawal, cancellation or new zone is accepted. These are compared with a plain calendar over random changes, while days pass and roles change.
 - How many other meetings a time would take cover from, and that the suggested times are the best ones on the right days. These are compared with the same plain calendar. The reason that a quote gives has cases by hand.
 - That no reply shows what someone else's meeting is about, or who organized it. Scenes are played twice with only that changed, and the replies compared. They don't compare mail or timing.
+- Which interpreters a colleague is shown, that she's warned of each meeting that loses its cover, and that an interpreter hears of a new venue. These are compared with the plain calendar too.
 - That only the owner gives out roles, that nobody claims a time or a fee they haven't seen, the updates and their mail, races, lost replies and crashes.
 - The page. Its tests read back each screen's figures and lists.
 
