@@ -53,7 +53,7 @@ Of the functions that decide:
 - What the week, the month and the list of stretches show, and that a valid claim, withdrawal, cancellation or new zone is accepted. These are compared with a plain calendar over random changes, while days pass and roles change.
 - How many other meetings a time would take cover from, and that the suggested times are the best ones on the right days. These are compared with the same plain calendar. The reason that a quote gives has cases by hand.
 - That no reply shows what someone else's meeting is about, or who organized it. Scenes are played twice with only that changed, and the replies compared. They don't compare mail or timing.
-- Which interpreters a colleague is shown, that she's warned of each meeting that loses its cover, and that an interpreter hears of a new venue. These are compared with the plain calendar too.
+- Which interpreters a colleague is shown, that she's warned of each meeting that someone else's change leaves without its cover, and that an interpreter hears of a new venue. These are compared with the plain calendar too.
 - That only the owner gives out roles, that nobody claims a time or a fee they haven't seen, the updates and their mail, races, lost replies and crashes.
 - The page. Its tests read back each screen's figures and lists.
 

@@ -173,3 +173,16 @@ test "whatever the owner sets, nobody claims or keeps a time or a fee that they 
     expect (jo.post_call(claiming).status() == 200) == (deal == was)
   })
 }
+
+test "the form says why a zone is refused, and keeps the old one" with test_tabs {
+  play(() => {
+    maya = helpers.owner()
+    _ = helpers.add(maya, "Retro", monday, "10:00-11:00")
+    tab = maya.open_tab("/terms")
+    tab.type("Time zone", "Tokyo")
+    tab.click("Asia/Tokyo")
+    tab.click("Save calendar")
+    expect tab.has_text(css("main"), "A meeting falls between the two clocks.")
+    expect maya.send(Server.setup.current()).profile.zone == "UTC"
+  })
+}

@@ -111,15 +111,17 @@ view ProfileForm(profile: Profile) {
     }
   >
     <Field label="Your name" value={edit @draft.name} required autocomplete="name"/>
-    <label>
-      "Time zone"
-      <combobox.SelectField
-        value={edit @draft.zone}
-        options={@options}
-        saved={(profile.zone else locale.zone_name()).map(zone_option)}
-        on.search={@search = value}
-      />
-    </label>
+    <div>
+      <label>
+        "Time zone"
+        <combobox.SelectField
+          value={edit @draft.zone}
+          options={@options}
+          saved={(profile.zone else locale.zone_name()).map(zone_option)}
+          on.search={@search = value}
+        />
+      </label>
+    </div>
     <label>
       "Currency"
       <select value={edit @draft.currency}>
