@@ -286,3 +286,22 @@ test "a colleague can't learn who is interpreting someone else's meeting by adjo
     expect stretches_of(bo, tuesday)[0].booked.map(it => it.name) == ["ivy"]
   })
 }
+
+test "a remote booking keeps its fee but isn't cover, while its meeting is on site" {
+  play(() => {
+    (maya, ann, ivy) = (owner(), colleague("ann"), interpreter("ivy"))
+    id = helpers.add_remote(ann, "Retro", tuesday, "10:00-11:00")
+    claim_at(ivy, tuesday, "10:00")
+    helpers.set_format(ann, id, :on_site)
+    expect covered(maya) == [false]
+    expect stretches_of(maya, tuesday)[0].booked.map(it => (it.name, it.fee)) == [("ivy", 120)]
+
+    match each("ivy", "jo", "remote") {
+      "ivy" => claim_at(ivy, tuesday, "10:00")
+      "jo" => claim_at(interpreter("jo"), tuesday, "10:00")
+      else => helpers.set_format(ann, id, :remote)
+    }
+
+    expect covered(maya) == [true]
+  })
+}

@@ -7,6 +7,7 @@ import ../share/spans { minute, span }
 import ../share/timing { Timing }
 import ./account { signed_in }
 import ./agenda { Offer, Stretch }
+import ./day { Format }
 import ./meetings { OwnMeeting, Plan }
 import ./people { invited }
 import ./setup { move_to }
@@ -37,6 +38,10 @@ pub fn add(organizer: TestClient, title: Str, date: Date, hours: Str) -> Text {
   organizer.send(Server.meetings.add(plan(title, date, hours)))
 }
 
+pub fn add_remote(organizer: TestClient, title: Str, date: Date, hours: Str) -> Text {
+  organizer.send(Server.meetings.add(Plan { ..plan(title, date, hours), format: :remote }))
+}
+
 pub fn saved(organizer: TestClient, id: Str) -> OwnMeeting {
   organizer.send(Server.meetings.one(id)).meeting
 }
@@ -45,6 +50,11 @@ pub fn reschedule(organizer: TestClient, id: Str, date: Date, hours: Str) {
   seen = saved(organizer, id).plan
   moved = Plan { ..seen, timing: timing(date, hours) }
   _ = organizer.send(Server.meetings.change(id, Edit.of(seen, moved)))
+}
+
+pub fn set_format(organizer: TestClient, id: Str, format: Format) {
+  seen = saved(organizer, id).plan
+  _ = organizer.send(Server.meetings.change(id, Edit.of(seen, Plan { ..seen, format })))
 }
 
 pub fn cancel(organizer: TestClient, id: Str) {
