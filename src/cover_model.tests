@@ -10,6 +10,7 @@ import ../share/timing { Timing }
 import ./account { signed_in }
 import ./agenda { Offer, Stretch }
 import ./bookings
+import ./day { Format }
 import ./helpers
 import ./helpers { monday }
 import ./main { play }
@@ -30,8 +31,9 @@ type Who = Int where 2 <= it <= 4  // They start as interpreters.
 pub data When { day: Pick, slot: Pick, length: Pick }
 
 pub type Step =
-  | add(by: Pick, when: When)
+  | add(by: Pick, when: When, is_remote: Bool)
   | move(by: Pick, meeting: Pick, when: When, is_remote: Bool)
+  | switch_format(by: Pick, meeting: Pick)
   | cancel(by: Pick, meeting: Pick)
   | claims(who: Who, stretch: Pick)
   | both_claim(stretch: Pick)
@@ -114,22 +116,22 @@ fn Trial.offer(self, stretch: Period) -> Seen<Offer> {
   Seen.of(offers.first_where(it => period_of(it.date, it.span) == stretch) else panic("not shown"))
 }
 
-fn Trial.add(edit self, by: Int, period: Period) {
-  adding = Server.meetings.add(Plan { title: "Sync", timing: timing_of(period) })
+pub fn format_of(is_remote: Bool) -> Format {
+  if is_remote { :remote } else { :on_site }
+}
+
+fn Trial.add(edit self, by: Int, period: Period, is_remote: Bool) {
+  plan = Plan { title: "Sync", timing: timing_of(period), format: format_of(is_remote) }
+  adding = Server.meetings.add(plan)
   var id = ""
   is_added = is_accepted(() => { id = @clients[by].send(adding) })
   expect is_added == (@model.may_organize(by) and @model.has_room(period, ""))
-  if is_added { @model.put(Entry { id, organizer: by, period }) }
+  if is_added { @model.put(Entry { id, organizer: by, period, is_remote }) }
 }
 
 fn Trial.move(edit self, by: Int, entry: Entry, period: Period, is_remote: Bool) {
   seen = helpers.saved(@clients[maya], entry.id).plan
-  plan = Plan {
-    ..seen,
-    timing: timing_of(period),
-    format: if is_remote { :remote } else { :on_site },
-  }
-
+  plan = Plan { ..seen, timing: timing_of(period), format: format_of(is_remote) }
   moving = Server.meetings.change(entry.id, Edit.of(seen, plan))
   is_moved = is_accepted(() => { _ = @clients[by].send(moving) })
   moved = Entry { ..entry, period, is_remote }
@@ -149,9 +151,7 @@ fn Trial.claim_for(edit self, who: Who, stretch: Period) {
   claiming = Server.bookings.claim_stretch(@offer(stretch))
   is_claimed = is_accepted(() => @clients[who].send(claiming))
   expect is_claimed == @model.may_claim(who, stretch)
-  if is_claimed {
-    for minute in stretch.minutes() { @model.people[who].agreed.add(minute) }
-  }
+  if is_claimed { @model.book(who, stretch) }
 }
 
 fn Trial.take_off(edit self, by: Int, who: Who, stretch: Period) {
@@ -201,9 +201,13 @@ fn Trial.change_zone(edit self, hours_behind: Int) {
 fn Trial.take_step(edit self, step: Step) {
   (entries, stretches) = (copy @model.entries, @model.stretches())
   match step {
-    :add(by, when) => @add(organizer(by), @period(when))
+    :add(by, when, is_remote) => @add(organizer(by), @period(when), is_remote)
     :move(by, pick, when, is_remote) =>
       @move(organizer(by), pick_from(entries, pick) else return, @period(when), is_remote)
+    :switch_format(by, pick) => {
+      entry = pick_from(entries, pick) else return
+      @move(organizer(by), entry, entry.period, not entry.is_remote)
+    }
     :cancel(by, pick) => @cancel(organizer(by), pick_from(entries, pick) else return)
     :claims(who, pick) => @claim_for(who, pick_from(stretches, pick) else return)
     :both_claim(pick) => for who in [2, 3] {
@@ -249,7 +253,8 @@ fn Trial.read_news(self, who: Int) -> List<News> {
 
 fn is_someone_elses(step: Step) -> Bool {
   match step {
-    :add(by, _) | :move(by, _, _, _) | :cancel(by, _) => organizer(by) != maya
+    :add(by, _, _) | :move(by, _, _, _) | :switch_format(by, _) | :cancel(by, _) =>
+      organizer(by) != maya
     :claims(_, _) | :both_claim(_) | :withdraws(_, _) => true
     else => false
   }
@@ -269,6 +274,18 @@ fn Trial.check_news(self, who: Int, before: Calendar, step: Step) {
     is_altered = before.entries.any(it => it.id == entry.id and it.is_remote != entry.is_remote)
     if is_altered and person.is_booked_in(entry.period) {
       expect news.any(it => it is :booking_altered(_))
+    }
+  }
+
+  // Whoever counted toward a meeting's cover, and is still booked but doesn't, is asked again.
+  for entry in @model.entries {
+    stretch = @model.stretch_of(entry.period)
+    did_count = before.entries.any(
+      it => it.id == entry.id and before.counts(who, before.stretch_of(it.period))
+    )
+
+    if did_count and person.spans(stretch) and not @model.counts(who, stretch) {
+      expect news.any(it => it.headline().contains("needs claiming again"))
     }
   }
 
@@ -339,12 +356,12 @@ pub fn Trial.play(edit self, step: Step) {
   }
 }
 
-// There's a covered stretch today, and a longer one with a seat open tomorrow.
+// There's a covered stretch today, and a longer, remote one with a seat open tomorrow.
 pub const opening: List<Step> = [
-  :add(0, When { day: 0, slot: 0, length: 4 }),
-  :add(1, When { day: 0, slot: 3, length: 2 }),
-  :add(1, When { day: 6, slot: 2, length: 7 }),
-  :add(0, When { day: 6, slot: 5, length: 3 }),
+  :add(0, When { day: 0, slot: 0, length: 4 }, is_remote: false),
+  :add(1, When { day: 0, slot: 3, length: 2 }, is_remote: false),
+  :add(1, When { day: 6, slot: 2, length: 7 }, is_remote: true),
+  :add(0, When { day: 6, slot: 5, length: 3 }, is_remote: true),
   :claims(2, 0),
   :claims(4, 2),
 ]
@@ -365,5 +382,38 @@ test "a colleague shortens, lengthens or moves a covered meeting" with scenarios
   play(() => {
     var trial = Trial()
     for step in opening + last_steps { trial.play(step) }
+  })
+}
+
+// Nor do they often cover a remote stretch first. This one has a gap from 10:10 to 10:30 tomorrow.
+pub const remote_opening: List<Step> = [
+  :new_terms(solo_limit: 4, sufficient_break: 11, price: 3),
+  :add(1, When { day: 6, slot: 0, length: 0 }, is_remote: true),
+  :add(1, When { day: 6, slot: 2, length: 4 }, is_remote: true),
+  :add(1, When { day: 6, slot: 9, length: 0 }, is_remote: false),
+  :claims(2, 0),
+]
+
+test "a covered, remote stretch gets a meeting on site in each way, and is then claimed"
+    with scenarios {
+  set_time_limit(5m)
+  gap = When { day: 6, slot: 1, length: 0 }
+  change: Step = each(
+    :switch_format(1, 0),
+    :move(1, 1, When { day: 6, slot: 2, length: 1 }, is_remote: false),
+    :move(1, 1, When { day: 6, slot: 2, length: 5 }, is_remote: false),
+    :move(1, 2, gap, is_remote: false),
+    :add(1, gap, is_remote: false),
+  )
+
+  last_steps: List<Step> = [
+    change,
+    :claims(each(2, 3), 0),
+    :switch_format(1, 0),
+    :switch_format(1, 0),
+  ]
+  play(() => {
+    var trial = Trial()
+    for step in remote_opening + last_steps { trial.play(step) }
   })
 }

@@ -12,7 +12,9 @@ pub fn Period.minutes(self) -> List<Int> { List.filled_by(@end - @start, i => @s
 pub fn Period.has(self, other: Period) -> Bool { @start <= other.start and other.end <= @end }
 
 pub type Standing = owner | colleague | interpreter | disabled
-pub data Person { standing: Standing, agreed: Set<Int> = Set() }
+
+// `will_travel` has the minutes that they last claimed as part of a stretch with a meeting on site.
+pub data Person { standing: Standing, agreed: Set<Int> = Set(), will_travel: Set<Int> = Set() }
 
 // `organizer` is a position in `people`.
 pub data Entry { id: Text, organizer: Int, period: Period, is_remote: Bool = false }
@@ -60,7 +62,7 @@ pub fn Calendar.cents(self, stretch: Period) -> Int {
   (terms.hourly_rate.units * paid_for * 2 + 60) / 120 * @needed(stretch)
 }
 
-fn Person.spans(self, stretch: Period) -> Bool {
+pub fn Person.spans(self, stretch: Period) -> Bool {
   every minute in stretch.start..stretch.end { @agreed.has(minute) }
 }
 
@@ -68,7 +70,25 @@ pub fn Person.is_booked_in(self, period: Period) -> Bool {
   any minute in period.start..period.end { @agreed.has(minute) }
 }
 
-pub fn Calendar.team_size(self, stretch: Period) -> Int { @people.count(it => it.spans(stretch)) }
+fn Calendar.has_meeting_on_site(self, stretch: Period) -> Bool {
+  @entries.any(it => stretch.has(it.period) and not it.is_remote)
+}
+
+pub fn Calendar.counts(self, who: Int, stretch: Period) -> Bool {
+  person = @people[who]
+  person.spans(stretch)
+    and (not @has_meeting_on_site(stretch)
+      or every minute in stretch.start..stretch.end { person.will_travel.has(minute) })
+}
+
+pub fn Calendar.team_size(self, stretch: Period) -> Int {
+  var size = 0
+  for who in 0..@people.size {
+    if @counts(who, stretch) { size += 1 }
+  }
+
+  size
+}
 
 pub fn Calendar.is_covered(self, stretch: Period) -> Bool {
   @team_size(stretch) >= @needed(stretch)
@@ -112,10 +132,19 @@ pub fn Calendar.put(edit self, entry: Entry) {
 pub fn Calendar.may_claim(self, who: Int, stretch: Period) -> Bool {
   person = @people[who]
   person.standing is :interpreter
-    and not person.spans(stretch)
+    and not @counts(who, stretch)
     and not @is_covered(stretch)
     and @now < stretch.end
     and (@now < stretch.start or person.agreed.has(stretch.start))
+}
+
+pub fn Calendar.book(edit self, who: Int, stretch: Period) {
+  will_travel = @has_meeting_on_site(stretch)
+  edit person = @people[who]
+  for minute in stretch.minutes() {
+    person.agreed.add(minute)
+    if will_travel { person.will_travel.add(minute) } else { person.will_travel.swap_remove(minute) }
+  }
 }
 
 // Their minutes before this one are in bookings that are over.
