@@ -6,7 +6,7 @@ The brief is silent on these. Each has the answer that the app gives today.
 - **Should new terms reprice work that was done earlier today?** They do. If she lowers the rate from 60 to 10 at 14:00, a fee of 120 for that morning becomes 20, and a shorter solo limit makes the morning show as not covered. They could instead start tomorrow once a meeting has begun, but then she couldn't correct a mistake in today's.
 - **Is someone who leaves a stretch partway paid for what they worked?** No. Withdrawing, being released or being disabled at 12:50 removes all of a booking from 10:00 to 13:00, and its fee. The time that has passed could be kept instead, but then someone who never came would keep the minimum fee.
 - **Can anyone step in once a stretch has begun?** Only someone who was booked for its start. So if an interpreter drops out, or a late addition makes it need a pair, its remaining meetings can't get another through the app. The alternative is to let others claim the rest, which still wouldn't count as cover.
-- **Does a booking still count when its venue, fee or time zone changes?** Yes. The interpreter is told, and the stretch stays covered until they withdraw, even if a remote meeting is now on site. They could be made to claim it again instead.
+- **Does a booking still count when its fee or time zone changes?** Yes. The interpreter is told, and the stretch stays covered until they withdraw. They could be made to claim it again instead.
 - **Should the form warn that a move loses the meeting's own cover?** It only warns about other meetings, and suggestions only count those. The owner is told after the save.
 - **Can two stretches share one minimum fee?** No. Each stretch is charged by itself, even if a second one falls inside the first one's minimum period. Meetings share a fee by being in one stretch.
 - **May two meetings overlap?** No, since she can't be in both. That and the clock are the only reasons to refuse a time.
@@ -45,6 +45,7 @@ One server holds one person's calendar.
 ### Cover
 - A stretch is covered only when as many interpreters as it needs each span all of it. Two who each have half don't cover it, and nobody counts twice.
 - A meeting is covered when its stretch is.
+- Nobody counts as cover for a meeting on site after agreeing only to remote work.
 - Nobody is booked for time that they didn't agree to. If a stretch grows, its interpreters have to claim it again.
 - Every booking lies inside a stretch, so a meeting that's added later never looks covered by time that was given back.
 - Nobody can claim a stretch that's already covered.
@@ -62,9 +63,11 @@ One server holds one person's calendar.
 - A meeting is at least five minutes long.
 - Up to three other times are suggested, from 9:00 to 17:00 on that day (or today, if it's over) or a weekday in the next six days, and at most one on each day. One is only suggested if it costs less, or costs the same and takes cover from fewer meetings, or if the proposed time can't be had. A meeting that has begun gets no quote and no suggestions.
 - An interpreter claims all of a stretch, at the time, zone, fee, currency and venue that they saw. Once it has begun, only someone who was booked for its start can claim the rest. They can withdraw, or be released, until their booking is over.
+- Someone who claims a stretch that's all remote has agreed only to remote work. While it has any meeting on site, they stay booked with their fee, but don't count, and they or others can claim it. If it's all remote again, they count again. A claim of an on-site or mixed stretch counts for any venue, as does a booking that was saved before venues were recorded. A new claim replaces whatever they had agreed to in that stretch.
+- Quotes and suggestions go by the format in the form. A colleague may guess a stretch's venue from its cover, but isn't shown it.
 - When a stretch shrinks or splits, its bookings are cut down to fit, and stay that way. An interpreter who is no longer needed for the time that's left stays booked until they withdraw or the owner releases them.
 - The calendar's costs count every seat that a stretch needs, filled or not. An interpreter's fees are for the time that they're booked for, even if their stretch has outgrown it.
 - Disabling an interpreter, or making them a colleague, ends their bookings that aren't over. A disabled colleague's meetings stay, for the owner to cancel.
 - The currency is only a label. Changing it converts nothing, and relabels earlier months too.
 - A fee is rounded to the nearest cent, for each interpreter.
-- People are told of others' changes, in the app for at least 90 days and by email, with times but never titles. An interpreter hears when a booking is canceled, released, shortened or outgrown, when a meeting in it changes, and of new terms or a new currency. A new zone is told to everyone who has a meeting or a booking to come. The owner hears of each colleague's change to a meeting, and when a stretch loses its cover or a meeting is moved out of its own. An organizer hears when the owner changes their meeting.
+- People are told of others' changes, in the app for at least 90 days and by email, with times but never titles. An interpreter hears when a booking is canceled, released, shortened or outgrown, when a meeting on site stops it from counting, when a meeting in it changes, and of new terms or a new currency. A new zone is told to everyone who has a meeting or a booking to come. The owner hears of each colleague's change to a meeting, and when a stretch loses its cover or a meeting is moved out of its own. An organizer hears when the owner changes their meeting.

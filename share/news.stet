@@ -21,6 +21,7 @@ pub type News =
   | meeting_canceled(name: Text, occasion: Occasion)
   | new_terms
   | new_zone(zone: Text, first: Date)  // `first` is their next day that it affects.
+  | booking_on_site(Occasion)
 
 pub News is Json
 pub Occasion is Json
@@ -30,7 +31,7 @@ pub fn News.headline(self) -> Text {
     :booking_canceled(_) => "Your booking is canceled"
     :booking_released(_) => "You've been released from a booking"
     :booking_shortened(_, _) => "Your booking is shorter"
-    :booking_outgrown(_, _) => "Your stretch needs claiming again"
+    :booking_outgrown(_, _) | :booking_on_site(_) => "Your stretch needs claiming again"
     :booking_altered(_) => "A meeting in your booking has changed"
     :cover_lost(_) => "A stretch has lost its cover"
     :meeting_added(name, _) => "{name} added a meeting"
@@ -48,6 +49,8 @@ pub fn News.detail(self) -> Text {
     :booking_shortened(was, left) => "{was.text()} is now just {locale.list(left.map(hours))}."
     :booking_outgrown(was, stretch) =>
       "You agreed to {was.text()}. The stretch is now {hours(stretch)}."
+    :booking_on_site(it) =>
+      "You agreed to remote work for {it.text()}. That stretch now has a meeting on site."
     :booking_altered(it) => "You're still booked for {it.text()}. Please check the details."
     :cover_lost(it) => "{it.text()} needs interpreters who span all of it."
     :meeting_added(_, it) | :meeting_edited(_, it) => "It's on {it.text()}."
@@ -65,6 +68,7 @@ pub fn News.date(self) -> Date? {
       it.date
     :booking_shortened(it, _) | :booking_outgrown(it, _) | :meeting_moved(_, _, it) => it.date
     :meeting_added(_, it) | :meeting_edited(_, it) | :meeting_canceled(_, it) => it.date
+    :booking_on_site(it) => it.date
     :new_zone(_, first) => first
     :new_terms => none
   }

@@ -57,7 +57,7 @@ test "a colleague can't tell what Ann's meeting is about, or whether it's remote
     )
 
     _ = bo.post_call(Server.agenda.week(tuesday))
-    _ = bo.post_call(Server.quotes.propose(helpers.timing(tuesday, "09:30-10:00"), none))
+    _ = bo.post_call(Server.quotes.propose(helpers.timing(tuesday, "09:30-10:00"), :on_site, none))
     _ = bo.post_call(Server.meetings.add(lunch))
   })
 }
@@ -90,11 +90,13 @@ test "neither a colleague nor an interpreter can tell who organized a meeting" w
         _ = outsider.post_call(Server.agenda.week(tuesday))
         _ = outsider.post_call(Server.updates.list())
         for hours in ["09:00-09:30", "10:30-11:00"] {
-          _ = outsider.post_call(Server.quotes.propose(helpers.timing(tuesday, hours), none))
+          _ = outsider.post_call(
+            Server.quotes.propose(helpers.timing(tuesday, hours), :on_site, none)
+          )
         }
       }
 
-      _ = bo.post_call(Server.quotes.propose(helpers.timing(tuesday, "11:00-11:30"), id))
+      _ = bo.post_call(Server.quotes.propose(helpers.timing(tuesday, "11:00-11:30"), :on_site, id))
       helpers.reschedule(bo, id, tuesday, "11:00-11:30")
       helpers.cancel(bo, id)
     },

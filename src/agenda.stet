@@ -8,7 +8,6 @@ import ../share/wall_time { Progress, WallTime }
 import ./access
 import ./access { Viewer }
 import ./account
-import ./cover
 import ./day { Day, Details, Format, Meeting }
 import ./state { State }
 
@@ -102,8 +101,8 @@ fn stretches_on(db: State, viewer: Viewer, date: Date, now: WallTime) -> List<St
     offer: offer(db, viewer, date, span),
     billed_minutes: stretches.billed_minutes(span, terms),
     cost: stretches.cost(span, terms),
-    team_size: cover.team(day.bookings, span).size,
-    is_covered: cover.is_covered(day.bookings, span, terms),
+    team_size: day.team(span).size,
+    is_covered: day.is_covered(span, terms),
     progress: now.progress(date, span),
     meetings: day.meetings_in(span).map(
       meeting => shown_meeting(db, viewer, day, meeting, now.has_reached(date, meeting.span.start))
@@ -170,6 +169,6 @@ fn booked_for(db: State, viewer: Viewer, date: Date, stretch: Span, now: WallTim
 }
 
 fn share_of(interpreter: Str, day: Day, stretch: Span) -> Share {
-  if cover.team(day.bookings, stretch).has(interpreter) { return :whole }
+  if day.team(stretch).has(interpreter) { return :whole }
   if day.has_booking(interpreter, stretch) { :part } else { :nothing }
 }

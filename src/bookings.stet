@@ -13,13 +13,18 @@ import ./day_changes
 import ./day_rules
 import ./state { State }
 
-// Someone who is booked for part of a stretch claims it in the same way, and then has all of it.
+// Someone who is booked for part of a stretch, or only for remote work, claims it in the same way.
+// That takes the place of what they had.
 export mutation claim_stretch(edit db: State, edit tx: Tx, seen: Seen<Offer>) {
   // It's for an open stretch on the day that they saw, and nobody loses any time by it.
   spec wanted = seen.value.date
   claim if succeeds { db.days.differs_only_at((old db).days, wanted) }
   claim if succeeds and db.terms_on(wanted) returns terms and db.wall_time(tx.now) returns now {
     day_rules.books_only_open_stretches((old db).day(wanted), db.day(wanted), terms, wanted, now)
+  }
+
+  claim if succeeds {
+    day_rules.books_the_venue_claimed((old db).day(wanted), db.day(wanted))
   }
 
   claim if succeeds { keeps_bookings(db, old db, wanted, none) }
@@ -31,8 +36,9 @@ export mutation claim_stretch(edit db: State, edit tx: Tx, seen: Seen<Offer>) {
     fail calls.invalid(refusal.message())
   }
 
-  whole = Booking { interpreter: viewer.id, span }
-  var bookings = day.bookings.filter(booking => not whole.includes(booking))
+  whole = Booking { interpreter: viewer.id, span, is_remote_only: day.is_remote(span) }
+  var bookings = day.bookings.filter(booking => not whole.has_time_of(booking))
+  spec claimed = whole
   bookings.push(whole)
   spec earlier = day.bookings
   spec stretches = day.stretches(db.terms_on(date))
@@ -42,7 +48,8 @@ export mutation claim_stretch(edit db: State, edit tx: Tx, seen: Seen<Offer>) {
   // Fitting the bookings leaves the new one whole, since no other stretch overlaps it.
   prove identical(db.day(date).stretches(db.terms_on(date)), stretches)
   prove every piece in db.day(date).bookings {
-    piece.span == span or earlier.any(agreed => agreed.includes(piece))
+    (piece.span == span and claimed.includes(piece))
+      or earlier.any(agreed => agreed.includes(piece))
   }
 }
 

@@ -5,16 +5,27 @@ import ../share/terms { Terms }
 
 // Time that an interpreter has agreed to. It isn't tied to a stretch, since those are regrouped
 // whenever a meeting or the terms change, and nobody may be taken to have agreed to more.
-pub data Booking { interpreter: Text, span: Span }
+pub data Booking {
+  interpreter: Text,
+  span: Span,
+  is_remote_only: Bool = false,  // The stretch was all remote when they claimed it.
+}
 
-// The interpreters who each span all of the stretch.
-pub fn team(bookings: [Booking], stretch: Span) -> List<Text> {
+// Whether it counts toward a stretch's cover. `is_remote` says that none of that is on site.
+pub fn Booking.counts(self, stretch: Span, is_remote: Bool) -> Bool {
+  claim result == (spans_all(self, stretch) and if @is_remote_only { is_remote })
+
+  @span.contains(stretch) and (is_remote or not @is_remote_only)
+}
+
+// The interpreters who count toward the stretch's cover.
+pub fn team(bookings: [Booking], stretch: Span, is_remote: Bool) -> List<Text> {
   claim every booking in bookings {
-    if spans_all(booking, stretch) { result.has(booking.interpreter) }
+    if booking.counts(stretch, is_remote) { result.has(booking.interpreter) }
   }
 
   claim every id in result {
-    bookings.any(it => it.interpreter == id and spans_all(it, stretch))
+    bookings.any(it => it.interpreter == id and it.counts(stretch, is_remote))
   }
 
   claim every j in 0..result.size {
@@ -23,7 +34,7 @@ pub fn team(bookings: [Booking], stretch: Span) -> List<Text> {
 
   var found = List<Text>()
   for booking in bookings {
-    if booking.span.contains(stretch) and not found.has(booking.interpreter) {
+    if booking.counts(stretch, is_remote) and not found.has(booking.interpreter) {
       found.push(booking.interpreter)
     }
   }
@@ -31,41 +42,51 @@ pub fn team(bookings: [Booking], stretch: Span) -> List<Text> {
   found
 }
 
-pub fn is_covered(bookings: [Booking], stretch: Span, terms: Terms) -> Bool {
+pub fn is_covered(bookings: [Booking], stretch: Span, is_remote: Bool, terms: Terms) -> Bool {
   claim result
     == if stretch.end - stretch.start > terms.solo_limit {
       any first in bookings {
         any second in bookings {
-          spans_all(first, stretch)
-            and spans_all(second, stretch)
+          first.counts(stretch, is_remote)
+            and second.counts(stretch, is_remote)
             and first.interpreter != second.interpreter
         }
       }
     } else {
-      any booking in bookings { spans_all(booking, stretch) }
+      any booking in bookings { booking.counts(stretch, is_remote) }
     }
 
-  team(bookings, stretch).size >= interpreters_needed(stretch, terms)
+  team(bookings, stretch, is_remote).size >= interpreters_needed(stretch, terms)
 }
 
 spec fn spans_all(booking: Booking, stretch: Span) -> Bool {
   booking.span.start <= stretch.start and stretch.end <= booking.span.end
 }
 
-// Whether the same people span the stretch in both lists.
+// Whether the same people span the stretch in both lists, for the same venues.
 pub spec fn has_same_team(a: [Booking], b: [Booking], stretch: Span) -> Bool {
-  a.all(it => not spans_all(it, stretch) or is_on(b, it.interpreter, stretch))
-    and b.all(it => not spans_all(it, stretch) or is_on(a, it.interpreter, stretch))
+  a.all(it => not spans_all(it, stretch) or is_on(b, it, stretch))
+    and b.all(it => not spans_all(it, stretch) or is_on(a, it, stretch))
 }
 
-spec fn is_on(bookings: [Booking], interpreter: Str, stretch: Span) -> Bool {
-  bookings.any(it => it.interpreter == interpreter and spans_all(it, stretch))
+spec fn is_on(bookings: [Booking], other: Booking, stretch: Span) -> Bool {
+  bookings.any(it => {
+    it.interpreter == other.interpreter
+      and it.is_remote_only == other.is_remote_only
+      and spans_all(it, stretch)
+  })
 }
 
-pub proof fn same_team_same_cover(a: [Booking], b: [Booking], stretch: Span, terms: Terms) {
+pub proof fn same_team_same_cover(
+  a: [Booking],
+  b: [Booking],
+  stretch: Span,
+  is_remote: Bool,
+  terms: Terms,
+) {
   require has_same_team(a, b, stretch)
-  claim if is_covered(a, stretch, terms) returns first
-      and is_covered(b, stretch, terms) returns second {
+  claim if is_covered(a, stretch, is_remote, terms) returns first
+      and is_covered(b, stretch, is_remote, terms) returns second {
     first == second
   }
 }
@@ -83,9 +104,7 @@ pub fn trimmed(bookings: [Booking], stretches: [Span]) -> List<Booking> {
   // Nobody loses time that's still needed.
   claim every booking in bookings {
     every stretch in stretches {
-      if booking.span.shared_with(stretch) is some(span) {
-        result.has(Booking { interpreter: booking.interpreter, span })
-      }
+      if booking.span.shared_with(stretch) is some(span) { result.has(Booking { ..booking, span }) }
     }
   }
 
@@ -96,7 +115,7 @@ pub fn trimmed(bookings: [Booking], stretches: [Span]) -> List<Booking> {
   for booking in bookings {
     for stretch in stretches {
       if booking.span.shared_with(stretch) is some(span) {
-        pieces.push(Booking { interpreter: booking.interpreter, span })
+        pieces.push(Booking { ..booking, span })
       }
     }
   }
@@ -108,12 +127,17 @@ pub fn trimmed(bookings: [Booking], stretches: [Span]) -> List<Booking> {
 pub spec fn is_piece(piece: Booking, bookings: [Booking], stretches: [Span]) -> Bool {
   any booking in bookings {
     any stretch in stretches {
-      piece.interpreter == booking.interpreter and booking.span.shared_with(stretch) == piece.span
+      booking.includes(piece) and booking.span.shared_with(stretch) == piece.span
     }
   }
 }
 
+// Whether whoever agreed to this has agreed to that too.
 pub fn Booking.includes(self, other: Booking) -> Bool {
+  @has_time_of(other) and @is_remote_only == other.is_remote_only
+}
+
+pub fn Booking.has_time_of(self, other: Booking) -> Bool {
   @interpreter == other.interpreter and @span.contains(other.span)
 }
 

@@ -6,7 +6,7 @@ pub fn booking(interpreter: Str, hours: Str) -> Booking {
 }
 
 fn covers(bookings: [Booking], hours: Str) -> Bool {
-  is_covered(bookings, span(hours), usual_terms)
+  is_covered(bookings, span(hours), false, usual_terms)
 }
 
 test "one interpreter covers a stretch up to the solo limit, if they span it" {
@@ -22,6 +22,14 @@ test "a longer stretch takes two different interpreters, who each span all of it
   expect not covers([ivy, ivy], "09:00-11:00")
   expect not covers([ivy, booking("jo", "09:01-11:00")], "09:00-11:00")
   expect not covers([booking("ivy", "09:00-10:00"), booking("jo", "10:00-11:00")], "09:00-11:00")
+}
+
+test "someone who agreed only to remote work counts just for a remote stretch" {
+  (stretch, jo) = (span("09:00-11:00"), booking("jo", "09:00-11:00"))
+  ivy = Booking { ..booking("ivy", "09:00-11:00"), is_remote_only: true }
+  expect team([ivy, jo], stretch, is_remote: true) == ["ivy", "jo"]
+  expect team([ivy, jo], stretch, is_remote: false) == ["jo"]
+  expect trimmed([ivy], spans("09:00-10:00")).map(it => it.is_remote_only) == [true]
 }
 
 test "a booking is cut down to the stretches that are left, and never grows" {

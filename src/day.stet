@@ -36,6 +36,42 @@ pub fn Day.meetings_in(self, span: Span) -> List<Meeting> {
   @meetings.filter(meeting => meeting.span.overlaps(span)).sorted_by(meeting => meeting.span.start)
 }
 
+// Whether no meeting in that time is on site.
+pub fn Day.is_remote(self, span: Span) -> Bool {
+  claim result == every meeting in @meetings {
+    meeting.format is not :on_site
+      or meeting.span.end <= span.start
+      or span.end <= meeting.span.start
+  }
+
+  @meetings.all(meeting => meeting.format is :remote or not meeting.span.overlaps(span))
+}
+
+pub fn Day.team(self, stretch: Span) -> List<Text> {
+  cover.team(@bookings, stretch, @is_remote(stretch))
+}
+
+pub fn Day.is_covered(self, stretch: Span, terms: Terms) -> Bool {
+  // At each meeting on site, as many as it needs have agreed to be there in person.
+  claim every meeting in @meetings {
+    if result and meeting.format is :on_site and stretch.contains(meeting.span) {
+      any first in @bookings {
+        any second in @bookings {
+          is_in_person(first, meeting)
+            and is_in_person(second, meeting)
+            and if stretch.minutes() > terms.solo_limit { first.interpreter != second.interpreter }
+        }
+      }
+    }
+  }
+
+  cover.is_covered(@bookings, stretch, @is_remote(stretch), terms)
+}
+
+spec fn is_in_person(booking: Booking, meeting: Meeting) -> Bool {
+  booking.span.contains(meeting.span) and not booking.is_remote_only
+}
+
 pub fn Day.has_booking(self, interpreter: Str, span: Span) -> Bool {
   @bookings.any(booking => booking.is_for(interpreter, span))
 }
@@ -94,8 +130,9 @@ pub fn Day.claim_refusal(
   progress: Progress,
 ) -> ClaimRefusal? {
   // A stretch that's ahead can be claimed just if it isn't covered, by anyone who isn't on it.
-  spec is_covered = cover.is_covered(@bookings, stretch, terms)
-  spec is_on_it = @bookings.any(it => it.interpreter == interpreter and it.span.contains(stretch))
+  spec is_covered = @is_covered(stretch, terms)
+  spec is_on_it =
+    @bookings.any(it => it.interpreter == interpreter and it.counts(stretch, @is_remote(stretch)))
   claim if is_covered or is_on_it or progress is :over { result is not none }
   claim if progress is :ahead and not is_covered and not is_on_it { result is none }
 
@@ -107,8 +144,8 @@ pub fn Day.claim_refusal(
   }
 
   if progress is :over { return :over }
-  if cover.team(@bookings, stretch).has(interpreter) { return :already_booked }
-  if cover.is_covered(@bookings, stretch, terms) { return :already_covered }
+  if @team(stretch).has(interpreter) { return :already_booked }
+  if @is_covered(stretch, terms) { return :already_covered }
 
   // Someone who joins late can't span all of it.
   first_minute = Span { start: stretch.start, end: stretch.start + 1 }

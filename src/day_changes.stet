@@ -18,11 +18,12 @@ data Grouped { day: Day, stretches: List<Span>, covered: List<Span> }
 
 fn Grouped.new(day: Day, terms: Terms) -> Grouped {
   stretches = day.stretches(terms)
-  Grouped {
-    day,
-    covered: stretches.filter(it => cover.is_covered(day.bookings, it, terms)),
-    stretches,
-  }
+  Grouped { day, covered: stretches.filter(it => day.is_covered(it, terms)), stretches }
+}
+
+// The stretches that this booking spans and doesn't count for, since they have a meeting on site.
+fn Grouped.out_of_reach(self, booking: Booking) -> List<Span> {
+  @stretches.filter(it => booking.span.contains(it) and not booking.counts(it, @day.is_remote(it)))
 }
 
 // Pass `old_terms` if this change has replaced the day's terms.
@@ -48,7 +49,8 @@ pub fn save(edit db: State, edit tx: Tx, date: Date, day: Day, old_terms: Terms?
   after = Grouped(db.day(date), terms)
 
   for booking in before.day.bookings {
-    for news in news_of_booking(date, booking, before, after) {
+    for news in news_of_booking(date, booking, before, after)
+        + news_of_venue(date, booking, before, after) {
       updates.tell(edit db, edit tx, booking.interpreter, news)
     }
   }
@@ -175,6 +177,13 @@ fn news_of_time(was: Occasion, left: List<Span>, before: Grouped, after: Grouped
   }
 
   if left != [was.span] { :booking_shortened(was, left) } else { none }
+}
+
+fn news_of_venue(date: Date, booking: Booking, before: Grouped, after: Grouped) -> List<News> {
+  known = before.out_of_reach(booking)
+  after.out_of_reach(booking)
+    .filter(span => not known.any(it => it.contains(span)))
+    .map(span => News.booking_on_site(Occasion { date, span }))
 }
 
 fn is_new_or_edited(meeting: Meeting, earlier: Day) -> Bool {

@@ -51,9 +51,18 @@ pub fn books_only_open_stretches(
   after.bookings.all(booking => {
     was_agreed(before, booking)
       or (after.stretches(terms).has(booking.span)
-        and not cover.is_covered(before.bookings, booking.span, terms)
+        and not cover.is_covered(
+          before.bookings,
+          booking.span,
+          after.is_remote(booking.span),
+          terms,
+        )
         and not now.has_reached(date, booking.span.end))
   })
+}
+
+pub fn books_the_venue_claimed(before: Day, after: Day) -> Bool {
+  after.bookings.all(it => was_agreed(before, it) or it.is_remote_only == after.is_remote(it.span))
 }
 
 fn was_agreed(before: Day, booking: Booking) -> Bool {
@@ -79,7 +88,7 @@ pub fn keeps_finished_bookings(
 // more.
 pub fn is_kept(booking: Booking, after: Day, terms: Terms) -> Bool {
   after.stretches(terms).all(stretch => match booking.span.shared_with(stretch) {
-    some(span) => after.bookings.any(it => it.includes(Booking { ..booking, span }))
+    some(span) => after.bookings.any(it => it.has_time_of(Booking { ..booking, span }))
     none => true
   })
 }

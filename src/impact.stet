@@ -6,7 +6,6 @@ import ../share/stretches {
   total_cents,
 }
 import ../share/terms { Money, Terms }
-import ./cover
 import ./day { Day }
 
 // This is negative if the meeting joins stretches that each paid a minimum.
@@ -73,9 +72,8 @@ pub fn impact(others: [Span], span: Span, terms: Terms) -> Impact {
   Impact { effect, stretch, needed, neighbors: others.count(other => stretch.contains(other)) }
 }
 
-// How many of the other meetings are covered on this day as it is, and wouldn't be in `stretch`.
-pub fn cover_lost(day: Day, others: [Span], stretch: Span, terms: Terms) -> Int {
-  if cover.is_covered(day.bookings, stretch, terms) { return 0 }
-  covered = day.stretches(terms).filter(it => cover.is_covered(day.bookings, it, terms))
+// How many of the other meetings in `stretch` are covered on this day as it is.
+pub fn cover_at_stake(day: Day, others: [Span], stretch: Span, terms: Terms) -> Int {
+  covered = day.stretches(terms).filter(it => day.is_covered(it, terms))
   others.count(other => stretch.contains(other) and covered.any(it => it.contains(other)))
 }

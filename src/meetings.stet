@@ -4,6 +4,7 @@ import time { Date }
 import server/backend { Now, Tx, User }
 import server/private_rows { Private }
 import ../share/news { News, Occasion }
+import ../share/spans { Span }
 import ../share/timing { Timing }
 import ./access
 import ./access { Viewer }
@@ -48,7 +49,7 @@ export mutation add(edit db: State, edit tx: Tx, plan: Plan) -> Text {
   // Cost never blocks a meeting. Only who asks and the time can.
   claim succeeds == (is_organizer(old tx) and is_free(old db, (old tx).now, plan.timing, none))
   claim if succeeds {
-    is_saved(db, (old db).day(plan.timing.date), plan.timing)
+    is_saved(db, (old db).day(plan.timing.date), plan)
       and db.days.differs_only_at((old db).days, plan.timing.date)
   }
 
@@ -68,10 +69,12 @@ export mutation change(edit db: State, edit tx: Tx, id: Text, change: Edit<Plan>
       and if succeeds { result == plan }
   }
 
-  // A meeting that's moved leaves its old time, and no other day changes.
+  // A meeting that's given a new time or format leaves its old time, and no other day changes.
   claim if succeeds
       and (old db).find_meeting(id) is some((date, meeting))
-      and (result.timing.date != date or result.timing.span() != meeting.span) {
+      and (result.timing.date != date
+        or result.timing.span() != meeting.span
+        or result.format != meeting.format) {
     left = (old db).day(date).without(meeting)
     is_free(old db, (old tx).now, result.timing, some((date, meeting)))
       and (every day: Date {
@@ -80,9 +83,9 @@ export mutation change(edit db: State, edit tx: Tx, id: Text, change: Edit<Plan>
           or identical(db.days.row(day), (old db).days.row(day))
       })
       and if result.timing.date == date {
-        is_saved(db, left, result.timing)
+        is_saved(db, left, result)
       } else {
-        is_saved(db, (old db).day(result.timing.date), result.timing)
+        is_saved(db, (old db).day(result.timing.date), result)
           and identical(db.day(date).meetings, left.meetings)
       }
   }
@@ -171,7 +174,7 @@ fn schedule(
   }
 
   claim if succeeds {
-    is_saved(db, rest, plan.timing) and db.days.differs_only_at((old db).days, plan.timing.date)
+    is_saved(db, rest, plan) and db.days.differs_only_at((old db).days, plan.timing.date)
   }
 
   date = plan.timing.date
@@ -187,11 +190,17 @@ fn schedule(
   Occasion { date, span }
 }
 
-// Whether that day is `rest` with a meeting at this time, and with the cover that `rest` gives it.
-spec fn is_saved(db: State, rest: Day, timing: Timing) -> Bool {
-  (day, terms) = (db.day(timing.date), db.terms_on(timing.date))
-  timing.span() is some(span)
+// Whether that day is `rest` with a meeting at this time and in this format, and with the
+// interpreters that `rest` gives it.
+spec fn is_saved(db: State, rest: Day, plan: Plan) -> Bool {
+  (day, terms) = (db.day(plan.timing.date), db.terms_on(plan.timing.date))
+  plan.timing.span() is some(span)
     and identical(day.busy(), rest.busy() + [span])
+    and (every around: Span {
+      if around.contains(span) {
+        day.is_remote(around) == (plan.format is :remote and rest.is_remote(around))
+      }
+    })
     and every stretch in day.stretches(terms) {
       cover.has_same_team(day.bookings, rest.bookings, stretch)
     }

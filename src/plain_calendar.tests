@@ -143,7 +143,11 @@ pub fn Calendar.book(edit self, who: Int, stretch: Period) {
   edit person = @people[who]
   for minute in stretch.minutes() {
     person.agreed.add(minute)
-    if will_travel { person.will_travel.add(minute) } else { person.will_travel.swap_remove(minute) }
+    if will_travel {
+      person.will_travel.add(minute)
+    } else {
+      person.will_travel.swap_remove(minute)
+    }
   }
 }
 

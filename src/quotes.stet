@@ -10,13 +10,13 @@ import ../share/timing { office_hours, Timing }
 import ../share/wall_time { minute_of, WallTime }
 import ./access
 import ./cover
-import ./day { Day, Meeting, Obstacle }
+import ./day { Day, Format, Meeting, Obstacle }
 import ./impact
 import ./impact { Impact }
 import ./meetings
 import ./state { State }
 
-// `is_covered` says that interpreters who are already booked would span it.
+// `is_covered` says that interpreters who are already booked would cover it.
 pub data Quote {
   date: Date,
   span: Span,
@@ -35,9 +35,9 @@ pub data Proposal { answer: Answer, busy: List<Span>, alternatives: List<Quote> 
 type Moving = (Date, Meeting)
 
 // What all of one day's quotes share. `rest` is the day without the meeting that's being moved.
-data Setting { date: Date, day: Day, rest: Day, terms: Terms, saved: Money }
+data Setting { date: Date, day: Day, rest: Day, terms: Terms, saved: Money, format: Format }
 
-fn Setting.new(db: State, date: Date, moving: Moving?) -> Setting {
+fn Setting.new(db: State, date: Date, format: Format, moving: Moving?) -> Setting {
   day = db.day(date)
   rest = if moving is some((old_date, it)) and old_date == date {
     day.without(it)
@@ -45,7 +45,12 @@ fn Setting.new(db: State, date: Date, moving: Moving?) -> Setting {
     copy day
   }
 
-  Setting { date, day, rest, terms: db.terms_on(date), saved: present_cost(db, moving) }
+  Setting { date, day, rest, terms: db.terms_on(date), saved: present_cost(db, moving), format }
+}
+
+// Whether the stretch would be covered, with the proposed meeting in it.
+fn Setting.would_cover(self, stretch: Span) -> Bool {
+  cover.is_covered(@day.bookings, stretch, @format is :remote and @rest.is_remote(stretch), @terms)
 }
 
 fn present_cost(db: State, moving: Moving?) -> Money {
@@ -59,6 +64,7 @@ export query propose(
   db: State,
   now: Now,
   timing: Timing,
+  format: Format,
   meeting_id: Text?,
 ) -> Proposal {
   // A time is quoted just if it could be saved.
@@ -68,13 +74,13 @@ export query propose(
   }
 
   claim if succeeds and result.answer is :quoted(quote) {
-    quote.span == timing.span() and is_sound(Setting(db, timing.date, found), quote)
+    quote.span == timing.span() and is_sound(Setting(db, timing.date, format, found), quote)
   }
 
   // A suggestion is free, is quoted like any other time, and improves on the one asked for.
   claim if succeeds {
     result.alternatives.size <= 3 and every other in result.alternatives {
-      is_offered(Setting(db, other.date, found), db.wall_time(now), other, timing.minutes)
+      is_offered(Setting(db, other.date, format, found), db.wall_time(now), other, timing.minutes)
         and if result.answer is :quoted(quote) {
           other.extra_cost < quote.extra_cost
             or (other.extra_cost == quote.extra_cost and other.cover_lost < quote.cover_lost)
@@ -86,7 +92,7 @@ export query propose(
   var moving: Moving? = none
   if meeting_id is some(id) { moving = access.meeting_to_change(db, viewer, id) }
 
-  setting = Setting(db, timing.date, moving)
+  setting = Setting(db, timing.date, format, moving)
   busy = setting.rest.busy()
   if moving is some((date, meeting)) and wall_time.has_reached(date, meeting.span.start) {
     return Proposal { answer: :refused(meetings.begun_message), busy, alternatives: [] }
@@ -107,7 +113,7 @@ export query propose(
   }
 
   Proposal {
-    alternatives: alternatives(db, wall_time, timing, moving)
+    alternatives: alternatives(db, wall_time, timing, format, moving)
       .filter(other => is_better(other, answer)),
     answer,
     busy,
@@ -118,17 +124,22 @@ fn answer_for(setting: Setting, now: WallTime, span: Span) -> Answer {
   claim (result is :quoted(_)) == (setting.rest.obstacle(setting.date, span, now) is none)
   claim if result is :quoted(quote) { quote.span == span and is_sound(setting, quote) }
 
-  Setting { date, day, rest, terms, saved } = setting
+  Setting { date, day, rest, terms, saved, .. } = setting
   if rest.obstacle(date, span, now) is some(obstacle) { return :refused(obstacle.message()) }
 
   others = rest.busy()
   outcome = impact.impact(others, span, terms)
+  is_covered = setting.would_cover(outcome.stretch)
   :quoted(Quote {
     date,
     span,
     extra_cost: impact.extra_cost(others, span, terms) - saved,
-    is_covered: cover.is_covered(day.bookings, outcome.stretch, terms),
-    cover_lost: impact.cover_lost(day, others, outcome.stretch, terms),
+    is_covered,
+    cover_lost: if is_covered {
+      0
+    } else {
+      impact.cover_at_stake(day, others, outcome.stretch, terms)
+    },
     impact: outcome,
   })
 }
@@ -136,13 +147,13 @@ fn answer_for(setting: Setting, now: WallTime, span: Span) -> Answer {
 // Whether a quote's cost and its word on cover are those of the day with this meeting in it.
 // quotes_kept.stet goes on from this to what saving the meeting does.
 spec fn is_sound(setting: Setting, quote: Quote) -> Bool {
-  Setting { date, day, rest, terms, saved } = setting
+  Setting { date, rest, terms, saved, .. } = setting
   (others, stretch) = (rest.busy(), quote.impact.stretch)
   quote.date == date
     and quote.extra_cost.units == impact.extra_cost(others, quote.span, terms).units - saved.units
     and stretch.contains(quote.span)
     and stretches.is_stretch(stretch, others + [quote.span], terms)
-    and quote.is_covered == cover.is_covered(day.bookings, stretch, terms)
+    and quote.is_covered == setting.would_cover(stretch)
 }
 
 spec fn is_offered(setting: Setting, now: WallTime, quote: Quote, minutes: Int) -> Bool {
@@ -163,14 +174,20 @@ fn is_better(other: Quote, answer: Answer) -> Bool {
 
 // The best time on that day and on each weekday in the six days after it. The three cheapest of
 // those are returned, and the soonest wins a tie.
-fn alternatives(db: State, now: WallTime, timing: Timing, moving: Moving?) -> List<Quote> {
+fn alternatives(
+  db: State,
+  now: WallTime,
+  timing: Timing,
+  format: Format,
+  moving: Moving?,
+) -> List<Quote> {
   claim result.size <= 3
-    and result.all(it => is_offered(Setting(db, it.date, moving), now, it, timing.minutes))
+    and result.all(it => is_offered(Setting(db, it.date, format, moving), now, it, timing.minutes))
 
   first = if timing.date < now.date { now.date } else { timing.date }
   later =
     first.through(first.plus_days(6) else first).filter(it => it == first or it.weekday() <= 5)
-  var best = later.filter_map(date => best_on(Setting(db, date, moving), now, timing))
+  var best = later.filter_map(date => best_on(Setting(db, date, format, moving), now, timing))
   best.sort_by(quote => (quote.extra_cost, quote.cover_lost))
   best.truncate(3)
   best

@@ -11,12 +11,25 @@ import ./agenda
 
 with scenarios
 
-fn ask(asker: TestClient, date: Date, hours: Str, moving: Text? = none) -> Proposal {
-  asker.send(Server.quotes.propose(timing(date, hours), moving))
+fn ask(
+  asker: TestClient,
+  date: Date,
+  hours: Str,
+  moving: Text? = none,
+  format: Format = :on_site,
+) -> Proposal {
+  asker.send(Server.quotes.propose(timing(date, hours), format, moving))
 }
 
-fn quote(asker: TestClient, date: Date, hours: Str, moving: Text? = none) -> Quote {
-  :quoted(found) = ask(asker, date, hours, moving).answer else panic("that time was refused")
+fn quote(
+  asker: TestClient,
+  date: Date,
+  hours: Str,
+  moving: Text? = none,
+  format: Format = :on_site,
+) -> Quote {
+  :quoted(found) =
+    ask(asker, date, hours, moving, format).answer else panic("that time was refused")
   found
 }
 
@@ -44,6 +57,21 @@ test "a quote says when other people's meetings would lose their cover" {
     expect quote(ann, tuesday, "10:20-10:30") is Quote { cover_lost: 0, is_covered: true, .. }
     expect quote(ann, tuesday, "11:00-11:30") is Quote { cover_lost: 0, is_covered: false, .. }
     expect quote(ann, tuesday, "14:30-15:00").cover_lost == 0
+  })
+}
+
+test "the gap in a remote stretch is covered for a remote meeting, and not for one on site" {
+  play(() => {
+    (ann, bo) = (colleague("ann"), colleague("bo"))
+    for hours in ["10:00-10:20", "10:30-11:00"] {
+      _ = helpers.add_remote(ann, "Sync", tuesday, hours)
+    }
+
+    claim_at(interpreter("ivy"), tuesday, "10:00")
+    (format, is_covered, cover_lost) = each((Format.remote, true, 0), (Format.on_site, false, 2))
+    found = quote(bo, tuesday, "10:20-10:30", format: format)
+    expect found.extra_cost == 0
+      and (found.is_covered, found.cover_lost) == (is_covered, cover_lost)
   })
 }
 
@@ -124,7 +152,7 @@ test "a time is saved just if it's quoted, and the week's cost changes by the qu
       date = if step.is_tuesday { tuesday } else { wednesday }
       wanted = Timing.of(date, Span { start, end: start + 10 + Int(step.length) % 12 * 5 })
       moving = copy ids.get(Int(step.moves) % 8)
-      answer = maya.send(Server.quotes.propose(wanted, moving)).answer
+      answer = maya.send(Server.quotes.propose(wanted, :on_site, moving)).answer
       before = cost_of_week(maya)
       refusal = save(maya, wanted, moving, edit ids)
       match answer {

@@ -7,6 +7,7 @@ import ../share/stretches { cost_of_day }
 import ../share/terms { Money }
 import ../share/timing { Timing }
 import ./cover
+import ./day { Format }
 import ./impact
 import ./meetings
 import ./meetings { Plan }
@@ -20,7 +21,10 @@ pub fn adding_does_as_quoted(user: User, edit db: State, edit tx: Tx, now: Now, 
 
   if now != tx.now { return true }
   (before, date) = (copy db, plan.timing.date)
-  answer = quotes.propose(user, db, now, plan.timing, none).answer catch _ { return true }
+  answer = quotes.propose(user, db, now, plan.timing, plan.format, none).answer catch _ {
+    return true
+  }
+
   _ = meetings.add(edit db, edit tx, plan) catch _ { return true }
   :quoted(quote) = answer else return false
   extra = cost_on(db, date) - cost_on(before, date)
@@ -30,7 +34,13 @@ pub fn adding_does_as_quoted(user: User, edit db: State, edit tx: Tx, now: Now, 
   prove identical(day.busy(), before.day(date).busy() + [quote.span])
   prove quote.extra_cost == extra
   prove day.stretches(terms).has(stretch)
-  proof cover.same_team_same_cover(day.bookings, before.day(date).bookings, stretch, terms)
+  proof cover.same_team_same_cover(
+    day.bookings,
+    before.day(date).bookings,
+    stretch,
+    day.is_remote(stretch),
+    terms,
+  )
   is_as_quoted(quote, db, date, extra)
 }
 
@@ -41,6 +51,7 @@ pub fn moving_does_as_quoted(
   now: Now,
   id: Text,
   timing: Timing,
+  format: Format,
   change: Edit<Plan>,
 ) -> Bool fails nothing {
   claim result
@@ -48,10 +59,10 @@ pub fn moving_does_as_quoted(
   if now != tx.now { return true }
   (before, date) = (copy db, timing.date)
   (old_date, meeting) = db.find_meeting(id) else return true
-  answer = quotes.propose(user, db, now, timing, id).answer catch _ { return true }
+  answer = quotes.propose(user, db, now, timing, format, id).answer catch _ { return true }
   plan = meetings.change(edit db, edit tx, id, change) catch _ { return true }
-  is_moved = timing.date != old_date or timing.span() != meeting.span
-  if plan.timing != timing or not is_moved { return true }
+  is_moved = timing.date != old_date or timing.span() != meeting.span or format != meeting.format
+  if plan.timing != timing or plan.format != format or not is_moved { return true }
 
   prove identical(db.terms, before.terms)
   prove answer is :quoted(_)
@@ -81,7 +92,13 @@ pub fn moving_does_as_quoted(
   prove quote.extra_cost.units == added.units - saved.units
   prove extra.units == added.units - saved.units
   prove day.stretches(terms).has(stretch)
-  proof cover.same_team_same_cover(day.bookings, before.day(date).bookings, stretch, terms)
+  proof cover.same_team_same_cover(
+    day.bookings,
+    before.day(date).bookings,
+    stretch,
+    day.is_remote(stretch),
+    terms,
+  )
   is_as_quoted(quote, db, date, extra)
 }
 
@@ -92,5 +109,5 @@ fn is_as_quoted(quote: Quote, db: State, date: Date, extra: Money) -> Bool {
   quote.extra_cost == extra
     and day.stretches(terms).has(stretch)
     and stretch.contains(quote.span)
-    and quote.is_covered == cover.is_covered(day.bookings, stretch, terms)
+    and quote.is_covered == day.is_covered(stretch, terms)
 }

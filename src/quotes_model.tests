@@ -1,6 +1,9 @@
 // Compares quotes and suggested times with the plain calendar, which tries each time on a copy.
 import server/scenarios
-import ./cover_model { date_of, opening, period_of, Pick, pick_from, Step, timing_of, Trial, When }
+import ./cover_model {
+  date_of, format_of, opening, period_of, Pick, pick_from, remote_opening, Step, timing_of, Trial,
+  When,
+}
 import ./main { play }
 import ./plain_calendar { Calendar, day_length, Entry, Period }
 import ./quotes
@@ -31,10 +34,10 @@ fn outcome_in(quote: Quote) -> Outcome {
 fn total_cents(calendar: Calendar) -> Int { calendar.stretches().sum(it => calendar.cents(it)) }
 
 // What putting that meeting there would do, if it can be put there. A new one's id is "".
-fn outcome_of(before: Calendar, id: Str, period: Period) -> Outcome? {
+fn outcome_of(before: Calendar, id: Str, period: Period, is_remote: Bool) -> Outcome? {
   if not before.has_room(period, id) { return none }
   var after = copy before
-  after.put(Entry { id, organizer: 0, period })
+  after.put(Entry { id, organizer: 0, period, is_remote })
   (stretch, others) = (after.stretch_of(period), before.entries.filter(it => it.id != id))
   Outcome {
     period,
@@ -47,8 +50,8 @@ fn outcome_of(before: Calendar, id: Str, period: Period) -> Outcome? {
   }
 }
 
-fn suggestions(calendar: Calendar, id: Str, asked: Period) -> List<Outcome> {
-  (length, answer) = (asked.end - asked.start, outcome_of(calendar, id, asked))
+fn suggestions(calendar: Calendar, id: Str, asked: Period, is_remote: Bool) -> List<Outcome> {
+  (length, answer) = (asked.end - asked.start, outcome_of(calendar, id, asked, is_remote))
   var best = List<Outcome>()
   for later in 0..=6 {
     day = asked.day() + later
@@ -56,7 +59,8 @@ fn suggestions(calendar: Calendar, id: Str, asked: Period) -> List<Outcome> {
     var better = List<Outcome>()
     for minute in 9 * 60..=17 * 60 - length by 5 {
       start = day * day_length + minute
-      other = outcome_of(calendar, id, Period { start, end: start + length }) else continue
+      other =
+        outcome_of(calendar, id, Period { start, end: start + length }, is_remote) else continue
       if answer is some(it) and (other.cents, other.cover_lost) >= (it.cents, it.cover_lost) {
         continue
       }
@@ -74,12 +78,13 @@ fn suggestions(calendar: Calendar, id: Str, asked: Period) -> List<Outcome> {
   best
 }
 
-fn check_proposal(trial: Trial, moving: Text?, asked: Period) {
-  proposal = trial.clients[0].send(Server.quotes.propose(timing_of(asked), moving))
+fn check_proposal(trial: Trial, moving: Text?, asked: Period, is_remote: Bool) {
+  proposal =
+    trial.clients[0].send(Server.quotes.propose(timing_of(asked), format_of(is_remote), moving))
   id = moving else ""
   answer = if proposal.answer is :quoted(quote) { some(outcome_in(quote)) } else { none }
-  expect answer == outcome_of(trial.model, id, asked)
-  expect proposal.alternatives.map(outcome_in) == suggestions(trial.model, id, asked)
+  expect answer == outcome_of(trial.model, id, asked, is_remote)
+  expect proposal.alternatives.map(outcome_in) == suggestions(trial.model, id, asked, is_remote)
 
   others = trial.model.entries.filter(it => it.id != id and it.period.day() == asked.day())
   expect proposal.busy.map(span => period_of(date_of(asked), span)).sorted_by(it => it.start)
@@ -88,15 +93,27 @@ fn check_proposal(trial: Trial, moving: Text?, asked: Period) {
 
 test "a new meeting and a move get the plain calendar's quote and suggestions" (
   steps: [Step; 10],
-  questions: [(Pick, When); 2],
+  questions: [(Pick, When, Bool); 2],
 ) with scenarios {
   set_time_limit(5m)
   play(() => {
     var trial = Trial()
     for step in opening + steps[..] { trial.play(step) }
-    for (pick, when) in questions {
-      check_proposal(trial, none, trial.period(when))
-      check_proposal(trial, pick_from(trial.model.entries, pick)?.id, trial.period(when))
+    for (pick, when, is_remote) in questions {
+      check_proposal(trial, none, trial.period(when), is_remote)
+      check_proposal(trial, pick_from(trial.model.entries, pick)?.id, trial.period(when), is_remote)
+    }
+  })
+}
+
+test "so do times in and around a covered, remote stretch" with scenarios {
+  set_time_limit(5m)
+  play(() => {
+    var trial = Trial()
+    for step in remote_opening { trial.play(step) }
+    asked = trial.period(When { day: 6, slot: each(0, 1, 4), length: 0 })
+    for moving in [none, some(trial.model.entries[0].id), some(trial.model.entries[2].id)] {
+      for is_remote in [false, true] { check_proposal(trial, moving, asked, is_remote) }
     }
   })
 }

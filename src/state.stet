@@ -152,6 +152,14 @@ pub State is saved_state.Stored {
       tx.keeps_rule("a claim is for a whole stretch that isn't covered or over", only_open_seats)
     proved require kept_seats
 
+    only_agreed_venues = days.all_changes(before.days, (_, old_day, new_day) => {
+      day_rules.books_the_venue_claimed(old_day else Day {}, new_day else Day {})
+    })
+
+    kept_venues =
+      tx.keeps_rule("a claim is for remote work just if its stretch is remote", only_agreed_venues)
+    proved require kept_venues
+
     keeps_work_done = days.all_changes(before.days, (date, old_day, new_day) => {
       day_rules.keeps_finished_bookings(
         old_day else Day {},

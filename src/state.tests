@@ -4,7 +4,7 @@
 import ../share/spans { minute }
 import ../share/terms { Money, usual_terms }
 import ./cover { Booking, booking }
-import ./day { meeting }
+import ./day { Format, meeting }
 
 const today = time.date(Moment.epoch())
 const yesterday = time.date(Moment.epoch() - 24h)
@@ -164,6 +164,28 @@ test "a claim is for a whole stretch that isn't covered or over" {
   for hours in ["10:30-11:00", "09:59-11:00", "10:00-11:01", "14:00-15:00"] {
     expect claim_breaks(hours, booked: "10:00-10:30", at: "09:00") == rule
   }
+}
+
+test "a claim is for remote work just if its stretch is remote" {
+  (format, is_remote_only) = (each(Format.on_site, :remote), each(false, true))
+  var before = State { owner_id: "maya" }
+  before.days.put(today, Day { meetings: [Meeting { ..meeting("ann", "10:00-11:00"), format }] })
+
+  var after = copy before, tx = saved_state.fake_tx("jo", Moment.epoch(), Role.interpreter.rank())
+  add_booking(edit after, Booking { ..booking("jo", "10:00-11:00"), is_remote_only })
+  saved_state.run_rules(before, after, edit tx)
+  expect tx.broken_rule?.text()
+    == if is_remote_only == (format is :remote) {
+      none
+    } else {
+      some("a claim is for remote work just if its stretch is remote")
+    }
+}
+
+test "nobody else changes which venues someone agreed to" {
+  remote_only = Booking { ..booking("ivy", "10:00-11:00"), is_remote_only: true }
+  expect broken_rule("maya", :owner, db => set_bookings(edit db, [remote_only]))
+    == "nobody is booked for time that they didn't agree to"
 }
 
 test "nobody loses a booking that's over" {

@@ -4,6 +4,7 @@ import test_tabs { css }
 import server/saved_state
 import server/scenarios { TestClient, becomes_true, wait }
 import ../share/terms { Terms, usual_terms }
+import ./day { Format }
 import ./helpers
 import ./helpers {
   claim_at, colleague, interpreter, offer_at, owner, reschedule, tuesday, wednesday,
@@ -147,6 +148,7 @@ test "an interpreter is told that a meeting has changed, even if their booking i
     expect read_news(ivy) == [
       "Your booking is shorter: Tue, Mar 2, 10:00–11:00 AM is now just 10:00–10:55 AM.",
       "A meeting in your booking has changed: You're still booked for Tue, Mar 2, 10:00–10:55 AM. Please check the details.",
+      "Your stretch needs claiming again: You agreed to remote work for Tue, Mar 2, 10:00–10:55 AM. That stretch now has a meeting on site.",
     ]
   })
 }
@@ -162,5 +164,36 @@ test "the owner is told when a covered meeting is moved to a time that has no co
     reschedule(ann, id, date, hours)
     expect read_news(maya).map(news => Text(news.cut(':').0))
       == ["A stretch has lost its cover", "ann moved a meeting"]
+  })
+}
+
+test "when a remote meeting goes on site, its interpreter is asked once, and the owner is warned" {
+  play(() => {
+    (maya, ann, ivy) = (owner(), colleague("ann"), interpreter("ivy"))
+    id = helpers.add_remote(ann, "Retro", tuesday, "10:00-11:00")
+    claim_at(ivy, tuesday, "10:00")
+    _ = read_news(maya)
+    helpers.set_format(ann, id, :on_site)
+    expect read_news(maya).map(news => Text(news.cut(':').0))
+      == ["A stretch has lost its cover", "ann changed a meeting's details"]
+
+    _ = helpers.add(ann, "Lunch", tuesday, "12:00-13:00")
+    claim_at(ivy, tuesday, "10:00")
+    expect read_news(ivy).map(news => Text(news.cut(':').0))
+      == ["A meeting in your booking has changed", "Your stretch needs claiming again"]
+  })
+}
+
+test "a claim on site counts for any venue, and its interpreter is told of each change" {
+  play(() => {
+    (maya, ann, ivy) = (owner(), colleague("ann"), interpreter("ivy"))
+    id = helpers.add(ann, "Retro", tuesday, "10:00-11:00")
+    claim_at(ivy, tuesday, "10:00")
+    for format in [Format.remote, :on_site] {
+      helpers.set_format(ann, id, format)
+      expect helpers.stretches_of(maya, tuesday)[0].is_covered
+      expect read_news(ivy).map(news => Text(news.cut(':').0))
+        == ["A meeting in your booking has changed"]
+    }
   })
 }

@@ -22,9 +22,10 @@ pub view PlanFields(edit plan: Draft<Plan>, meeting_id: Text?, currency: Currenc
         "Compared with its present time"
       }
     </h2>
-    if @plan.timing.value() is some(timing) {
+    if @plan.timing.value() is some(timing) and @plan.format.value() is some(format) {
       <QuotePanel
         timing={timing}
+        format={format}
         meeting_id={meeting_id}
         currency={currency}
         on.pick={@plan.timing.set(value)}

@@ -1,15 +1,23 @@
-// What the time in a meeting's form would do to the interpreting. It follows what's typed.
+// What the time and the format in a meeting's form would do to the interpreting. It follows what's
+// typed.
 import calls
 import icons { Icon }
 import ../../share/spans { Span }
 import ../../share/terms { Currency, Money }
 import ../../share/timing { Timing }
 import ../../share/wording { day_and_hours, hours, length, money }
+import ../../src/day { Format }
 import ../../src/quotes { Answer, Quote }
 import ./day_strip { DayStrip }
 
-pub view QuotePanel(timing: Timing, meeting_id: Text?, currency: Currency, on.pick: Timing) {
-  live latest = Server.quotes.propose(timing, meeting_id)
+pub view QuotePanel(
+  timing: Timing,
+  format: Format,
+  meeting_id: Text?,
+  currency: Currency,
+  on.pick: Timing,
+) {
+  live latest = Server.quotes.propose(timing, format, meeting_id)
   live kept = calls.keep_previous(@latest)
 
   <div class="stack quote" class.stale={@latest is none}>
