@@ -38,21 +38,22 @@ pub data About {
 // Someone who may not see what it's about only learns that she's busy.
 pub data ShownMeeting { span: Span, about: About? }
 
-// Someone's booking in a stretch. It only counts toward cover if it `spans_all`, but it has its fee
-// either way, since that time was agreed.
+// Someone's booking in a stretch. It has its fee whether or not it `counts` toward cover, since
+// that time was agreed.
 pub data Booked {
   id: Text,
   name: Text,
   is_mine: Bool,
   span: Span,
   spans_all: Bool,
+  counts: Bool,
   is_over: Bool,
   billed_minutes: Int,
   fee: Money,
 }
 
-// How much of a stretch the viewer is booked for.
-pub type Share = nothing | part | whole
+// How much of a stretch the viewer has agreed to.
+pub type Share = nothing | part | remote_only | whole
 
 pub data Stretch {
   offer: Offer,
@@ -162,6 +163,7 @@ fn booked_for(db: State, viewer: Viewer, date: Date, stretch: Span, now: WallTim
     is_mine: booking.interpreter == viewer.id,
     span: booking.span,
     spans_all: booking.span.contains(stretch),
+    counts: booking.counts(stretch, day.is_remote(stretch)),
     is_over: now.has_reached(date, booking.span.end),
     billed_minutes: stretches.billed_minutes(booking.span, terms),
     fee: stretches.fee(booking.span, terms),
@@ -170,5 +172,6 @@ fn booked_for(db: State, viewer: Viewer, date: Date, stretch: Span, now: WallTim
 
 fn share_of(interpreter: Str, day: Day, stretch: Span) -> Share {
   if day.team(stretch).has(interpreter) { return :whole }
-  if day.has_booking(interpreter, stretch) { :part } else { :nothing }
+  booking = day.bookings.first_where(it => it.is_for(interpreter, stretch)) else return :nothing
+  if booking.span.contains(stretch) { :remote_only } else { :part }
 }

@@ -169,3 +169,21 @@ test "a time in the gap of a covered stretch is shown as already covered" {
     expect tab.texts(css(".alert")) == ["Interpreters are already booked for this time."]
   })
 }
+
+test "the quote follows the format in the form" {
+  play(() => {
+    ann = colleague("ann")
+    for hours in ["10:00-10:20", "10:30-11:00"] {
+      _ = helpers.add_remote(ann, "Sync", tuesday, hours)
+    }
+
+    helpers.claim_at(interpreter("ivy"), tuesday, "10:00")
+    tab = colleague("bo").open_tab("/new-meeting?date=2027-03-02&start=620")
+    tab.type("Minutes", "10")
+    expect tab.texts(css(".amount")) == ["No extra cost"]
+    expect tab.has_text(css(".alert"), "2 other meetings would lose cover")
+    tab.type("Format", "Remote")
+    expect tab.texts(css(".amount")) == ["No extra cost"]
+    expect tab.texts(css(".alert")) == ["Interpreters are already booked for this time."]
+  })
+}

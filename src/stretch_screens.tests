@@ -31,7 +31,8 @@ test "an interpreter claims a stretch, sees what it's about, and withdraws" {
   play(() => {
     cast = sample_week()
     tab = cast.ivy.open_tab("/stretches")
-    expect tab.texts(css("[role=tab]")) == ["Open (3)", "Yours (3)", "Grown since you claimed (0)"]
+    expect tab.texts(css("[role=tab]"))
+      == ["Open (3)", "Yours (3)", "Changed since you claimed (0)"]
     expect tab.texts(css(".facts"))[0] == "30 min · One interpreter · Remote"
     expect tab.texts(css(".price b")) == ["$120", "$120", "$120"]
     expect not tab.is_visible("Supplier call")
@@ -52,8 +53,34 @@ test "an interpreter whose stretch has grown is asked to claim all of it" {
     tab = cast.ivy.open_tab("/stretches?show=unfinished")
     expect tab.is_visible("Only booked for 9:30–10:30 AM") and tab.is_visible("2 seats open")
     tab.click("Claim Mon, Mar 1, 9:30–11:00 AM")
-    expect tab.is_visible("None of your stretches has grown.")
+    expect tab.is_visible("None of your stretches needs claiming again.")
     expect stretches_of(cast.maya, monday)[0].team_size == 1
+  })
+}
+
+test "a remote interpreter is asked to claim a stretch on site, and a colleague isn't told why" {
+  play(() => {
+    (maya, ann, ivy) = (helpers.owner(), helpers.colleague("ann"), helpers.interpreter("ivy"))
+    for hours in ["10:00-10:20", "10:30-11:00"] {
+      _ = helpers.add_remote(ann, "Sync", tuesday, hours)
+    }
+
+    claim_at(ivy, tuesday, "10:00")
+    _ = helpers.add(helpers.colleague("bo"), "Demo", tuesday, "10:20-10:30")
+
+    anns = ann.open_tab("/")
+    anns.click("Tue, Mar 2, 10:00–11:00 AM: Not covered")
+    expect anns.texts(css("dialog .facts")) == ["1 h · One interpreter"]
+    expect anns.texts(css("dialog .team small")) == ["Doesn't count as cover"]
+    expect maya.open_tab("/costs").texts(css("tbody td"))
+      == ["Tue, Mar 2", "10:00–11:00 AM", "ivy (not counted)", "Not covered", "2 h", "$120"]
+
+    tab = ivy.open_tab("/stretches?show=unfinished")
+    expect tab.is_visible("Only booked for remote work") and tab.is_visible("1 seat open")
+    expect tab.texts(css("article button")) == ["Withdraw", "Claim it on site"]
+    tab.click("Claim Tue, Mar 2, 10:00–11:00 AM")
+    expect tab.is_visible("Changed since you claimed (0)")
+    expect stretches_of(maya, tuesday)[0].is_covered
   })
 }
 

@@ -8,7 +8,7 @@ import ../../share/terms { Currency, Money }
 import ../../share/wall_time { clock_at }
 import ../../share/wording { day_name, hours, length, money }
 import ../../src/account
-import ../../src/agenda { Stretch }
+import ../../src/agenda { Booked, Stretch }
 import ../../src/setup
 import ./cover_status { Status, status_of, StatusBadge }
 import ./layout { Pager, Shell }
@@ -56,17 +56,21 @@ data CostRow {
 CostRow is fields.Fields
 
 fn cost_row(stretch: Stretch) -> CostRow {
-  names = stretch.booked.map(it => if it.spans_all { it.name } else { "{it.name} (part)" })
   CostRow {
     date: stretch.offer.date,
     start: clock_at(stretch.offer.span.start),
     hours: hours(stretch.offer.span),
-    team: names.join(", "),
+    team: stretch.booked.map(team_label).join(", "),
     status: status_of(stretch),
     billed_minutes: stretch.billed_minutes * stretch.offer.needed,
     amount: stretch.cost,
     is_over: stretch.progress is :over,
   }
+}
+
+fn team_label(booked: Booked) -> Text {
+  if not booked.spans_all { return "{booked.name} (part)" }
+  if booked.counts { booked.name } else { "{booked.name} (not counted)" }
 }
 
 // A row for each of the viewer's own bookings in a stretch.

@@ -114,6 +114,10 @@ view BookedRow(booked: Booked, offer: Offer, may_release: Bool) {
       <b>{booked.name}</b>
       if not booked.spans_all {
         <small class="warning">"Only booked for {hours(booked.span)}"</small>
+      } else if not booked.counts {
+        <small class="warning">
+          if offer.venue is none { "Doesn't count as cover" } else { "Only booked for remote work" }
+        </small>
       }
     </span>
     if may_release and not booked.is_over {
@@ -163,7 +167,11 @@ view ClaimButtons(stretch: Stretch) {
         toasts.show(booked, kind: :success)
       }
     >
-      if stretch.my_share is :part { "Claim all of it" } else { "Claim" }
+      match stretch.my_share {
+        :part => "Claim all of it"
+        :remote_only => "Claim it on site"
+        else => "Claim"
+      }
     </button>
   }
 }

@@ -9,18 +9,18 @@ import ./cover_status { spare_count }
 import ./layout { Shell }
 import ./stretch_card { StretchCard }
 
-table Shelf  | label: Str                | if_empty: Str {
-  open       | "Open"                    | "There's nothing to claim right now."
-  unfinished | "Grown since you claimed" | "None of your stretches has grown."
-  mine       | "Yours"                   | "The stretches that you claim will be here."
-  uncovered  | "Not covered"             | "Everything that's coming up is covered."
-  overbooked | "Overbooked"              | "No stretch has more interpreters than it needs."
+table Shelf  | label: Str                  | if_empty: Str {
+  open       | "Open"                      | "There's nothing to claim right now."
+  unfinished | "Changed since you claimed" | "None of your stretches needs claiming again."
+  mine       | "Yours"                     | "The stretches that you claim will be here."
+  uncovered  | "Not covered"               | "Everything that's coming up is covered."
+  overbooked | "Overbooked"                | "No stretch has more interpreters than it needs."
 }
 
 fn Shelf.has(self, stretch: Stretch) -> Bool {
   match self {
     :open => stretch.may_claim
-    :unfinished => stretch.my_share is :part
+    :unfinished => stretch.my_share is :part | :remote_only
     :mine => stretch.my_share is not :nothing
     :uncovered => not stretch.is_covered
     :overbooked => spare_count(stretch) > 0
