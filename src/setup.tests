@@ -1,7 +1,7 @@
 import test_tabs { css, open_tab }
 import server/scenarios { TestClient, wait }
 import ../share/spans { spans }
-import ../share/terms { usual_terms }
+import ../share/terms { Money, usual_terms }
 import ../share/wall_time { minute_of }
 import ./account { sign_in_by_form, signed_in }
 import ./helpers
@@ -184,5 +184,31 @@ test "the form says why a zone is refused, and keeps the old one" with test_tabs
     tab.click("Save calendar")
     expect tab.has_text(css("main"), "A meeting falls between the two clocks.")
     expect maya.send(Server.setup.current()).profile.zone == "UTC"
+  })
+}
+
+const dearer = Terms { ..usual_terms, hourly_rate: 90, solo_limit: 45 }
+
+// Whether that day's stretch is covered, and what it costs.
+fn outcome_on(maya: TestClient, date: Date) -> (Bool, Money) {
+  stretch = copy helpers.stretches_of(maya, date)[0]
+  (stretch.is_covered, stretch.cost)
+}
+
+test "new terms start tomorrow once a meeting has begun, and only those affected are told" {
+  play(() => {
+    (maya, ivy, jo) = (helpers.owner(), helpers.interpreter("ivy"), helpers.interpreter("jo"))
+    for (date, interpreter) in [(monday, copy ivy), (tuesday, copy jo)] {
+      _ = helpers.add(maya, "Retro", date, "09:30-10:30")
+      helpers.claim_at(interpreter, date, "09:30")
+    }
+
+    (delay, has_begun) = each((29m, false), (30m, true), (95m, true))
+    wait(delay)
+    change_terms(maya, dearer)
+    expect outcome_on(maya, monday) == if has_begun { (true, 120) } else { (false, 360) }
+    expect outcome_on(maya, tuesday) == (false, 360)
+    expect ivy.send(Server.updates.unread_count()) == if has_begun { 0 } else { 1 }
+    expect jo.send(Server.updates.list()).map(update => update.news) == [:new_terms]
   })
 }
