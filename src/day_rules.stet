@@ -22,6 +22,10 @@ pub fn keeps_begun_meetings(before: Day, after: Day, date: Date, now: WallTime) 
     )
 }
 
+pub fn is_all_ahead(day: Day, date: Date, now: WallTime) -> Bool {
+  day.meetings.all(it => not now.has_reached(date, it.span.start))
+}
+
 pub fn has_same_progress(day: Day, date: Date, was: WallTime, now: WallTime) -> Bool {
   day.meetings.all(it => was.progress(date, it.span) == now.progress(date, it.span))
     and day.bookings.all(it => was.progress(date, it.span) == now.progress(date, it.span))

@@ -138,6 +138,16 @@ pub State is saved_state.Stored {
     kept_begun = tx.keeps_rule("a meeting that has begun never changes", keeps_begun)
     proved require kept_begun
 
+    // Earlier days' terms can't change at all, so this only has to look at today's.
+    keeps_begun_terms = terms.all_changes(before.terms, (_, _, _) => {
+      day_rules.is_all_ahead(before.day(today), today, now)
+        or after.terms_on(today) == before.terms_on(today)
+    })
+
+    kept_begun_terms =
+      tx.keeps_rule("a meeting's terms never change once it has begun", keeps_begun_terms)
+    proved require kept_begun_terms
+
     only_open_seats = days.all_changes(before.days, (date, old_day, new_day) => {
       day_rules.books_only_open_stretches(
         old_day else Day {},

@@ -8,6 +8,7 @@ import ./day { Format, meeting }
 
 const today = time.date(Moment.epoch())
 const yesterday = time.date(Moment.epoch() - 24h)
+const tomorrow = time.date(Moment.epoch() + 24h)
 
 // Starts from a State in which Ann has a meeting today from 10:00 to 11:00, and Ivy is `booked`.
 fn broken_rule(
@@ -95,6 +96,14 @@ test "a meeting that has begun never changes" {
   expect broken_rule("maya", :owner, db => db.days.put(today, changed), at: "09:59") is none
   expect broken_rule("maya", :owner, db => db.days.put(today, changed), at: each("10:00", "12:00"))
     == "a meeting that has begun never changes"
+}
+
+test "a meeting's terms never change once it has begun" {
+  (dearer, at) = (Terms { ..usual_terms, hourly_rate: 90 }, each("10:00", "12:00"))
+  expect broken_rule("maya", :owner, db => db.terms.put(today, dearer), at: "09:59") is none
+  expect broken_rule("maya", :owner, db => db.terms.put(tomorrow, dearer), at: at) is none
+  expect broken_rule("maya", :owner, db => db.terms.put(today, dearer), at: at)
+    == "a meeting's terms never change once it has begun"
 }
 
 test "no meeting is added at a time that has passed" {
