@@ -3,7 +3,6 @@
 ## Open questions
 The brief is silent on these. Each has the answer that the app gives today.
 
-- **Should new terms reprice work that was done earlier today?** They do. If she lowers the rate from 60 to 10 at 14:00, a fee of 120 for that morning becomes 20, and a shorter solo limit makes the morning show as not covered. They could instead start tomorrow once a meeting has begun, but then she couldn't correct a mistake in today's.
 - **Is someone who leaves a stretch partway paid for what they worked?** No. Withdrawing, being released or being disabled at 12:50 removes all of a booking from 10:00 to 13:00, and its fee. The time that has passed could be kept instead, but then someone who never came would keep the minimum fee.
 - **Can anyone step in once a stretch has begun?** Only someone who was booked for its start. So if an interpreter drops out, or a late addition makes it need a pair, its remaining meetings can't get another through the app. The alternative is to let others claim the rest, which still wouldn't count as cover.
 - **Does a booking still count when its fee or time zone changes?** Yes. The interpreter is told, and the stretch stays covered until they withdraw. They could be made to claim it again instead.
@@ -54,12 +53,13 @@ One server holds one person's calendar.
 ### The past
 - A day that's over never changes, and keeps the terms that it had.
 - A new time zone never changes whether a meeting or a booking has begun or is over, or any meeting's terms.
+- A meeting's terms never change once it has begun.
 - A meeting that has begun can't be changed or canceled, and none can be added at a time that has passed.
 - Nobody is put on a stretch that's over, or loses a booking that's over, even if a later meeting makes its stretch go on.
 
 ## Other rules
 - Every time is by the owner's clock, in the zone that she has set, and UTC until then. Changing the zone leaves each meeting at the same time on the clock. If it's still yesterday there, that day is today again for the hours that it has left. It takes her latest terms only if it has no meetings.
-- New terms apply to all of today, and to every later day. Until she has set any, they're 60 an hour for at least two hours, in steps of 15 minutes, with a solo limit of an hour and a break of 15 minutes.
+- New terms start today, or tomorrow once any of today's meetings has begun, and apply to every later day. The Terms screen says which before she saves. While new terms are waiting, it shows everyone those and their first day, and saving again replaces them. Until she has set any, they're 60 an hour for at least two hours, in steps of 15 minutes, with a solo limit of an hour and a break of 15 minutes.
 - A meeting is at least five minutes long.
 - Up to three other times are suggested, from 9:00 to 17:00 on that day (or today, if it's over) or a weekday in the next six days, and at most one on each day. One is only suggested if it costs less, or costs the same and takes cover from fewer meetings, or if the proposed time can't be had. A meeting that has begun gets no quote and no suggestions.
 - An interpreter claims all of a stretch, at the time, zone, fee, currency and venue that they saw. Once it has begun, only someone who was booked for its start can claim the rest. They can withdraw, or be released, until their booking is over.
@@ -70,4 +70,4 @@ One server holds one person's calendar.
 - Disabling an interpreter, or making them a colleague, ends their bookings that aren't over. A disabled colleague's meetings stay, for the owner to cancel.
 - The currency is only a label. Changing it converts nothing, and relabels earlier months too.
 - A fee is rounded to the nearest cent, for each interpreter.
-- People are told of others' changes, in the app for at least 90 days and by email, with times but never titles. An interpreter hears when a booking is canceled, released, shortened or outgrown, when a meeting on site stops it from counting, when a meeting in it changes, and of new terms or a new currency. A new zone is told to everyone who has a meeting or a booking to come. The owner hears of each colleague's change to a meeting, and when a stretch loses its cover or a meeting is moved out of its own. An organizer hears when the owner changes their meeting.
+- People are told of others' changes, in the app for at least 90 days and by email, with times but never titles. An interpreter hears when a booking is canceled, released, shortened or outgrown, when a meeting on site stops it from counting, when a meeting in it changes, of new terms for a day that they're booked on, and of a new currency. A new zone is told to everyone who has a meeting or a booking to come. The owner hears of each colleague's change to a meeting, and when a stretch loses its cover or a meeting is moved out of its own. An organizer hears when the owner changes their meeting.

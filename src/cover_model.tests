@@ -227,7 +227,7 @@ fn Trial.take_step(edit self, step: Step) {
       }
 
       change_terms(@clients[maya], terms)
-      @model.terms.push((@model.today(), terms))
+      @model.set_terms(terms)
     }
 
     // It's a little later, or else ten to ten tomorrow.
@@ -269,7 +269,12 @@ fn Trial.check_news(self, who: Int, before: Calendar, step: Step) {
   has_lost_time = person.agreed.size < before.people[who].agreed.size
   if has_lost_time and step is not :withdraws(_, _) { expect not news.is_empty() }
 
-  // So is whoever has to work a meeting in another way than they agreed to.
+  // New terms are told to just those who are booked on a day that they change.
+  is_repriced = person.agreed.keys()
+    .any(it => @model.terms_on(it / day_length) != before.terms_on(it / day_length))
+  expect news.has(:new_terms) == is_repriced
+
+  // Whoever has to work a meeting in another way than they agreed to is told.
   for entry in @model.entries {
     is_altered = before.entries.any(it => it.id == entry.id and it.is_remote != entry.is_remote)
     if is_altered and person.is_booked_in(entry.period) {

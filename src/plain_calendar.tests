@@ -23,13 +23,18 @@ pub data Calendar {
   now: Int,
   people: List<Person>,
   entries: List<Entry> = [],
-  terms: List<(Int, Terms)> = [],  // with the day on which they were set
+  terms: List<(Int, Terms)> = [],  // in the order that they were set, with their first day
 }
 
 pub fn Calendar.today(self) -> Int { @now / day_length }
 
 pub fn Calendar.terms_on(self, day: Int) -> Terms {
   @terms.last_where(((first, _)) => first <= day)?.1 else usual_terms
+}
+
+pub fn Calendar.set_terms(edit self, terms: Terms) {
+  has_begun = @entries.any(it => it.period.day() == @today() and it.period.start <= @now)
+  @terms.push((if has_begun { @today() + 1 } else { @today() }, terms))
 }
 
 pub fn Calendar.stretches(self) -> List<Period> {

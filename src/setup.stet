@@ -17,8 +17,17 @@ import ./updates
 // The calendar goes by UTC until it has a `zone`.
 pub data Profile { name: UserName, zone: Text?, currency: Currency }
 
-// `terms` are today's. They're the usual ones until `has_own_terms`.
-pub data Setup { profile: Profile, terms: Terms, has_own_terms: Bool, now: WallTime }
+// Terms that have been saved, and whose `first` day hasn't come.
+pub data Waiting { terms: Terms, first: Date }
+
+pub data Setup {
+  profile: Profile,
+  terms: Terms,  // These are today's. They're the usual ones until she has her own.
+  waiting: Waiting?,
+  has_own_terms: Bool,
+  next_start: Date,  // when terms that were saved now would start
+  now: WallTime,
+}
 
 fn profile_of(db: State) -> Profile {
   name = db.names.get(db.owner_id) else panic("only the owner can let anyone in")
@@ -31,9 +40,30 @@ export query current(user: User, db: State, now: Now) -> Setup {
   Setup {
     profile: profile_of(db),
     terms: db.terms_on(wall_time.date),
+    waiting: waiting_terms(db, wall_time.date),
     has_own_terms: db.terms.size() > 0,
+    next_start: next_start(db, wall_time),
     now: wall_time,
   }
+}
+
+fn waiting_terms(db: State, today: Date) -> Waiting? {
+  first = try db.terms.keys_in(:all).last()
+  terms = db.terms_on(first)
+  if terms == db.terms_on(today) { none } else { Waiting { terms, first } }
+}
+
+fn next_start(db: State, now: WallTime) -> Date {
+  claim every date: Date { (date < result) == is_settled(db, now, date) }
+
+  has_begun = db.day(now.date).meetings.any(it => now.has_reached(now.date, it.span.start))
+  if has_begun { now.date.plus_days(1) else panic("there's no tomorrow") } else { now.date }
+}
+
+// Whether the day is over, or one of its meetings has begun.
+spec fn is_settled(db: State, now: WallTime, date: Date) -> Bool {
+  date < now.date
+    or (date == now.date and db.day(date).meetings.any(it => it.span.start <= now.minute))
 }
 
 export query zones(_: Staff) -> List<Text> { tzdata.names() }
@@ -85,7 +115,7 @@ export mutation set_profile(
   if db.terms.keys_in(:all).last() is some(first) and first > now.date {
     terms = db.terms_on(first)
     if dates.all(date => date < now.date or db.terms_on(date) == terms) {
-      apply_terms(edit db, edit tx, terms)
+      apply_terms(edit db, edit tx, now.date, terms)
     }
   }
 
@@ -94,30 +124,31 @@ export mutation set_profile(
 
 // allow(mass-assignment): the owner is meant to set all of the terms.
 export mutation set_terms(_: Staff, edit db: State, edit tx: Tx, change: Edit<Terms>) -> Terms {
-  // Earlier days keep their terms, and today and every later day have the new ones.
-  spec first = (old db).wall_time((old tx).now).date
+  // A day that's settled keeps its terms, and every other day has the new ones.
+  spec clock = (old db).wall_time((old tx).now)
   claim every date: Date {
     if succeeds and db.terms_on(date) returns new and (old db).terms_on(date) returns was {
-      new == if date < first { was } else { result }
+      new == if is_settled(old db, clock, date) { was } else { result }
     }
   }
 
-  claim if succeeds { is_refitted(db, old db, first) }
+  claim if succeeds { is_refitted(db, old db, clock.date) }
   claim every date: Date {
-    if succeeds and date >= first { bookings.keeps_bookings(db, old db, date, none) }
+    if succeeds and date >= clock.date { bookings.keeps_bookings(db, old db, date, none) }
   }
 
-  terms = change.over(db.terms_on(db.wall_time(tx.now).date))
-  apply_terms(edit db, edit tx, terms)
+  now = db.wall_time(tx.now)
+  terms = change.over(waiting_terms(db, now.date)?.terms else db.terms_on(now.date))
+  apply_terms(edit db, edit tx, next_start(db, now), terms)
   terms
 }
 
 // This is inline so that the proofs of the store's rules can see each step.
-inline fn apply_terms(edit db: State, edit tx: Tx, terms: Terms) {
-  (old_terms, today) = (copy db.terms, db.wall_time(tx.now).date)
-  dated_terms.set_from(edit db.terms, today, terms)
+inline fn apply_terms(edit db: State, edit tx: Tx, first: Date, terms: Terms) {
+  old_terms = copy db.terms
+  dated_terms.set_from(edit db.terms, first, terms)
   day_changes.save_ahead(edit db, edit tx, old_terms, (_, _) => true)
-  ahead = db.days.all().from(today).keys()
+  ahead = db.days.all().from(first).keys()
   repriced = ahead.filter(date => dated_terms.on(old_terms, date) != db.terms_on(date))
   tell_of_new_fees(edit db, edit tx, repriced)
 }

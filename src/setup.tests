@@ -13,7 +13,8 @@ import ./bookings
 with scenarios
 
 pub fn change_terms(maya: TestClient, terms: Terms) {
-  seen = maya.send(Server.setup.current()).terms
+  shown = maya.send(Server.setup.current())
+  seen = shown.waiting?.terms else shown.terms
   _ = maya.send(Server.setup.set_terms(Edit.of(seen, terms)))
 }
 
@@ -210,5 +211,53 @@ test "new terms start tomorrow once a meeting has begun, and only those affected
     expect outcome_on(maya, tuesday) == (false, 360)
     expect ivy.send(Server.updates.unread_count()) == if has_begun { 0 } else { 1 }
     expect jo.send(Server.updates.list()).map(update => update.news) == [:new_terms]
+  })
+}
+
+test "the Terms screen says when new terms start, and shows everyone those that are waiting"
+    with test_tabs {
+  play(() => {
+    maya = helpers.owner()
+    _ = helpers.add(maya, "Retro", monday, "09:30-10:30")
+    tab = maya.open_tab("/terms")
+    expect tab.has_text(css("section.wide"), "New terms start today")
+    wait(95m)
+    expect tab.has_text(css("section.wide"), "New terms start tomorrow")
+    tab.type("Hourly rate", "80")
+    tab.type("Solo limit (min)", "45")
+    tab.click("Save terms")
+    expect tab.is_visible("The new terms apply from tomorrow.")
+
+    tab.reload()
+    expect tab.value("Solo limit (min)") == "45"
+    tab.type("Hourly rate", "90")
+    tab.click("Save terms")
+    reading = helpers.interpreter("ivy").open_tab("/terms")
+    expect reading.texts(css("main h2")) == [
+      "From Tue, Mar 2", "A break is 15 min", "A pair after 45 min", "$90 an hour each",
+      "Until then", "A break is 15 min", "A pair after 1 h", "$60 an hour each",
+    ]
+
+    wait(14h)
+    reading.reload()
+    expect reading.texts(css("main h2"))
+      == ["A break is 15 min", "A pair after 45 min", "$90 an hour each"]
+  })
+}
+
+test "waiting terms outlast a save of her profile, and saving today's again takes them back" {
+  play(() => {
+    (maya, jo) = (helpers.owner(), helpers.interpreter("jo"))
+    for date in [monday, tuesday] { _ = helpers.add(maya, "Retro", date, "09:30-10:30") }
+    helpers.claim_at(jo, tuesday, "09:30")
+    wait(3h)
+    change_terms(maya, dearer)
+    move_to(maya, each("UTC", "Europe/Oslo"))
+    expect maya.send(Server.setup.current()).waiting == Waiting { terms: dearer, first: tuesday }
+
+    change_terms(maya, usual_terms)
+    expect maya.send(Server.setup.current()).waiting is none
+    expect outcome_on(maya, tuesday) == (true, 120)
+    expect jo.send(Server.updates.list()).count(update => update.news is :new_terms) == 2
   })
 }

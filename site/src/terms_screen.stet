@@ -6,9 +6,9 @@ import text_search
 import widgets/combobox
 import widgets/toasts
 import ../../share/terms { Currency, Terms }
-import ../../share/wording { length, money }
+import ../../share/wording { day_name, length, money }
 import ../../src/account
-import ../../src/setup { Profile }
+import ../../src/setup { Profile, Setup }
 import ./layout { Field, Shell }
 
 view TermsScreen() at "/terms" in Shell {
@@ -21,11 +21,22 @@ view TermsScreen() at "/terms" in Shell {
       <h1>"Terms"</h1>
       <p>"How {@setup.profile.name}'s interpreters work, and what they charge."</p>
     </hgroup>
-    <TermsExplained terms={@setup.terms} currency={@setup.profile.currency}/>
+    if @setup.waiting is some(waiting) {
+      <section>
+        <h2>"From {day_name(waiting.first)}"</h2>
+        <TermsExplained terms={waiting.terms} currency={@setup.profile.currency}/>
+      </section>
+      <section>
+        <h2>"Until then"</h2>
+        <TermsExplained terms={@setup.terms} currency={@setup.profile.currency}/>
+      </section>
+    } else {
+      <TermsExplained terms={@setup.terms} currency={@setup.profile.currency}/>
+    }
     if @me.role is :owner {
       <div class="columns">
         <section><h2>"Your calendar"</h2><ProfileForm profile={@setup.profile}/></section>
-        <section class="wide"><h2>"Change the terms"</h2><TermsForm terms={@setup.terms}/></section>
+        <section class="wide"><h2>"Change the terms"</h2><TermsForm setup={@setup}/></section>
       </div>
     }
   </main>
@@ -54,15 +65,21 @@ view Term(icon: icons.Drawing, title: Str, children: view()) {
   <li class="card stack"><Icon name={icon}/><h2>{title}</h2><p class="muted">children()</p></li>
 }
 
-view TermsForm(terms: Terms) {
-  var draft = Draft.of(terms)
+fn start_name(setup: Setup) -> Str {
+  if setup.next_start == setup.now.date { "today" } else { "tomorrow" }
+}
+
+view TermsForm(setup: Setup) {
+  var draft = Draft.of(setup.waiting?.terms else setup.terms)
 
   <form
     edits={edit @draft}
     key={1}
     on.submit={
       await Server.setup.set_terms(form)
-      toasts.show("The new terms apply from today.", kind: :success)
+      // A meeting may have begun since the form was drawn.
+      saved = await Server.setup.current()
+      toasts.show("The new terms apply from {start_name(saved)}.", kind: :success)
     }
   >
     <div class="fields">
@@ -85,7 +102,9 @@ view TermsForm(terms: Terms) {
       />
     </div>
     <p class="muted">
-      "New terms regroup and reprice today and every later day. Earlier days keep theirs."
+      if setup.next_start > setup.now.date { "One of today's meetings has begun. " }
+      "New terms start {start_name(setup)}, and regroup and reprice every day from then on. Earlier days keep theirs."
+      if setup.waiting is not none { " Saving replaces the terms that are waiting." }
     </p>
     <footer><button class="primary">"Save terms"</button></footer>
   </form>
