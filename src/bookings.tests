@@ -1,13 +1,15 @@
 import tasks
 import server/scenarios { TestClient, kill, start, wait }
-import ../share/spans { span, spans }
-import ../share/terms { Terms, usual_terms }
+import ../share/spans { Span, span, spans }
+import ../share/terms { Money, Terms, usual_terms }
+import ./account { signed_in }
 import ./helpers
 import ./helpers {
   claim_at, colleague, interpreter, monday, offer_at, owner, reschedule, stretches_of, tuesday,
 }
 import ./main { play }
 import ./people { invited }
+import ./roles { Role }
 import ./setup { change_terms, move_to }
 import ./meetings
 import ./updates
@@ -303,5 +305,56 @@ test "a remote booking keeps its fee but isn't cover, while its meeting is on si
     }
 
     expect covered(maya) == [true]
+  })
+}
+
+// The hours, the billed minutes and the fee of each booking in Monday's first stretch.
+fn mondays_bookings(maya: TestClient) -> List<(Span, Int, Money)> {
+  stretches_of(maya, monday)[0].booked.map(it => (it.span, it.billed_minutes, it.fee))
+}
+
+test "someone who leaves partway is paid for the time that has passed, and can't rejoin" {
+  play(() => {
+    (maya, (ivy, ivy_id)) = (owner(), invited("ivy", :interpreter))
+    _ = helpers.add(maya, "Workshop", monday, "10:00-13:00")
+    claim_at(ivy, monday, "10:00")
+    claim_at(interpreter("jo"), monday, "10:00")
+    (delay, kept): (Duration, List<(Span, Int, Money)>) = each(
+      (60m, []),
+      (80m, [(span("10:00-10:20"), 120, 120)]),
+      (220m, [(span("10:00-12:40"), 165, 165)]),
+    )
+
+    wait(delay)
+    seen = Seen.of(offer_at(ivy, monday, "10:00"))
+    match each("withdraws", "is released", "is disabled", "is made a colleague") {
+      "withdraws" => ivy.send(Server.bookings.withdraw(seen))
+      "is released" => maya.send(Server.bookings.release(seen, ivy_id))
+      "is disabled" => for is_disabled in [true, false] {
+        maya.send(Server.people.set_disabled(ivy_id, is_disabled))
+      }
+      else => for role in [Role.colleague, :interpreter] {
+        maya.send(Server.people.set_role(ivy_id, role))
+      }
+    }
+
+    expect mondays_bookings(maya) == kept + [(span("10:00-13:00"), 180, 180)]
+    expect not stretches_of(maya, monday)[0].is_covered
+    expect claim_at(signed_in("ivy"), monday, "10:00") fails e and e.kind is :invalid
+  })
+}
+
+test "someone who leaves a stretch that they'd lengthened keeps the first meeting and its details" {
+  play(() => {
+    (maya, ann, ivy) = (owner(), colleague("ann"), interpreter("ivy"))
+    _ = helpers.add(ann, "Retro", monday, "10:00-10:30")
+    claim_at(ivy, monday, "10:00")
+    wait(95m)
+    _ = helpers.add(ann, "Follow-up", monday, "10:40-11:00")
+    claim_at(ivy, monday, "10:00")
+    wait(3m)
+    ivy.send(Server.bookings.withdraw(Seen.of(offer_at(ivy, monday, "10:00"))))
+    expect mondays_bookings(maya) == [(span("10:00-10:38"), 120, 120)]
+    expect stretches_of(ivy, monday)[0].meetings.map(it => it.about?.title else "") == ["Retro", ""]
   })
 }
