@@ -22,6 +22,17 @@ pub fn WallTime.progress(self, date: Date, span: Span) -> Progress {
   if @has_reached(date, span.start) { :under_way } else { :ahead }
 }
 
+// The part of that time which has passed, if any has.
+pub fn WallTime.passed(self, date: Date, span: Span) -> Span? {
+  claim every minute: Minute {
+    (result is some(part) and part.start <= minute < part.end)
+      == (span.start <= minute < span.end and (date, minute) < (@date, @minute))
+  }
+
+  if @has_reached(date, span.end) { return span }
+  if date == @date and span.start < @minute { Span { ..span, end: @minute } } else { none }
+}
+
 pub fn minute_of(clock: TimeOfDay) -> Minute { clock.hour * 60 + clock.minute }
 
 pub fn clock_at(minute: Minute) -> TimeOfDay { TimeOfDay.from_ms_since_midnight(minute * 60_000) }

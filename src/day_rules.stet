@@ -77,15 +77,17 @@ pub fn keeps_others_bookings(before: Day, after: Day, terms: Terms, user_id: Str
   before.bookings.all(booking => booking.interpreter == user_id or is_kept(booking, after, terms))
 }
 
-// This goes by the booking's own end, since a later meeting can put its stretch under way again.
-pub fn keeps_finished_bookings(
+pub fn keeps_passed_time(
   before: Day,
   after: Day,
   terms: Terms,
   date: Date,
   now: WallTime,
 ) -> Bool {
-  before.bookings.all(it => not now.has_reached(date, it.span.end) or is_kept(it, after, terms))
+  before.bookings.all(booking => match now.passed(date, booking.span) {
+    some(span) => is_kept(Booking { ..booking, span }, after, terms)
+    none => true
+  })
 }
 
 // A change to a meeting may take time from a booking, but only if no stretch has that time any

@@ -171,7 +171,7 @@ pub State is saved_state.Stored {
     proved require kept_venues
 
     keeps_work_done = days.all_changes(before.days, (date, old_day, new_day) => {
-      day_rules.keeps_finished_bookings(
+      day_rules.keeps_passed_time(
         old_day else Day {},
         new_day else Day {},
         after.terms_on(date),
@@ -180,7 +180,7 @@ pub State is saved_state.Stored {
       )
     })
 
-    kept_work = tx.keeps_rule("nobody loses a booking that's over", keeps_work_done)
+    kept_work = tx.keeps_rule("nobody loses booked time that has passed", keeps_work_done)
     proved require kept_work
 
     // Those rules go by her clock, so moving the clock mustn't be a way around them.

@@ -1,7 +1,7 @@
 // These tests break each of the State's rules and invariants on purpose. The mutations never do, so
 // nothing else would notice if a rule were weakened or removed. Each names the rule that it
 // expects, so that another can't stand in for it.
-import ../share/spans { minute }
+import ../share/spans { minute, spans }
 import ../share/terms { Money, usual_terms }
 import ./cover { Booking, booking }
 import ./day { Format, meeting }
@@ -197,14 +197,27 @@ test "nobody else changes which venues someone agreed to" {
     == "nobody is booked for time that they didn't agree to"
 }
 
-test "nobody loses a booking that's over" {
-  (user_id, role) = each(("maya", Role.owner), ("ivy", Role.interpreter))
-  (last, end) = each(("10:59", "11:00"), ("10:29", "10:30"))
-  booked = "10:00-{end}"
-  expect broken_rule(user_id, role, db => set_bookings(edit db, []), booked: booked, at: last)
-    is none
-  expect broken_rule(user_id, role, db => set_bookings(edit db, []), booked: booked, at: end)
-    == "nobody loses a booking that's over"
+// Ivy's booking is cut down to these hours, by her or by the owner.
+fn leaving_breaks(left: Str, at: Str, booked: Str = "10:00-11:00") -> List<Text?> {
+  bookings = spans(left).map(span => Booking { interpreter: "ivy", span })
+  [("maya", Role.owner), ("ivy", Role.interpreter)].map(((user_id, role)) => {
+    broken_rule(user_id, role, db => set_bookings(edit db, bookings), booked: booked, at: at)
+  })
+}
+
+test "nobody loses booked time that has passed" {
+  rule = "nobody loses booked time that has passed"
+  for (left, at) in [("", "10:00"), ("10:00-10:20", "10:20"), ("10:00-10:59", "10:59")] {
+    expect leaving_breaks(left, at).all(it => it is none)
+  }
+
+  for (left, at) in [
+    ("", "10:01"), ("10:00-10:19", "10:20"), ("10:01-11:00", "10:20"), ("", "11:00"),
+  ] {
+    expect leaving_breaks(left, at).all(it => it == rule)
+  }
+
+  expect leaving_breaks("", "10:30", booked: "10:00-10:30").all(it => it == rule)
 }
 
 // The owner sets her clock back by an hour, or with "Etc/GMT-1", forward.
