@@ -3,7 +3,6 @@
 ## Open questions
 The brief is silent on these. Each has the answer that the app gives today.
 
-- **Is someone who leaves a stretch partway paid for what they worked?** No. Withdrawing, being released or being disabled at 12:50 removes all of a booking from 10:00 to 13:00, and its fee. The time that has passed could be kept instead, but then someone who never came would keep the minimum fee.
 - **Can anyone step in once a stretch has begun?** Only someone who was booked for its start. So if an interpreter drops out, or a late addition makes it need a pair, its remaining meetings can't get another through the app. The alternative is to let others claim the rest, which still wouldn't count as cover.
 - **Does a booking still count when its fee or time zone changes?** Yes. The interpreter is told, and the stretch stays covered until they withdraw. They could be made to claim it again instead.
 - **Should the form warn that a move loses the meeting's own cover?** It only warns about other meetings, and suggestions only count those. The owner is told after the save.
@@ -55,7 +54,8 @@ One server holds one person's calendar.
 - A new time zone never changes whether a meeting or a booking has begun or is over, or any meeting's terms.
 - A meeting's terms never change once it has begun.
 - A meeting that has begun can't be changed or canceled, and none can be added at a time that has passed.
-- Nobody is put on a stretch that's over, or loses a booking that's over, even if a later meeting makes its stretch go on.
+- Nobody is put on a stretch that's over.
+- Nobody loses booked time that has passed and is still in a stretch.
 
 ## Other rules
 - Every time is by the owner's clock, in the zone that she has set, and UTC until then. Changing the zone leaves each meeting at the same time on the clock. If it's still yesterday there, that day is today again for the hours that it has left. It takes her latest terms only if it has no meetings.
@@ -67,7 +67,8 @@ One server holds one person's calendar.
 - Quotes and suggestions go by the format in the form. A colleague may guess a stretch's venue from its cover, but isn't shown it.
 - When a stretch shrinks or splits, its bookings are cut down to fit, and stay that way. An interpreter who is no longer needed for the time that's left stays booked until they withdraw or the owner releases them.
 - The calendar's costs count every seat that a stretch needs, filled or not. An interpreter's fees are for the time that they're booked for, even if their stretch has outgrown it.
-- Disabling an interpreter, or making them a colleague, ends their bookings that aren't over. A disabled colleague's meetings stay, for the owner to cancel.
+- Once a booking has begun, withdrawing, release, disabling and a change of role all end it at that minute. Any time that has passed stays, and is paid like any booking of that length. They can still read the meetings in that time, and can't rejoin the stretch.
+- Disabling an interpreter, or making them a colleague, ends all of their bookings that aren't over. A disabled colleague's meetings stay, for the owner to cancel.
 - The currency is only a label. Changing it converts nothing, and relabels earlier months too.
 - A fee is rounded to the nearest cent, for each interpreter.
 - People are told of others' changes, in the app for at least 90 days and by email, with times but never titles. An interpreter hears when a booking is canceled, released, shortened or outgrown, when a meeting on site stops it from counting, when a meeting in it changes, of new terms for a day that they're booked on, and of a new currency. A new zone is told to everyone who has a meeting or a booking to come. The owner hears of each colleague's change to a meeting, and when a stretch loses its cover or a meeting is moved out of its own. An organizer hears when the owner changes their meeting.

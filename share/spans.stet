@@ -6,6 +6,8 @@ pub type Minute = Int where 0 <= it <= 1_440
 // It includes its start and not its end, so one span can begin as another ends.
 pub data Span { start: Minute, end: Minute } where start < end
 
+pub const whole_day = Span { start: 0, end: 1_440 }
+
 pub fn Span.minutes(self) -> Minute { @end - @start }
 
 pub fn Span.contains(self, other: Span) -> Bool {

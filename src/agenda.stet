@@ -53,7 +53,7 @@ pub data Booked {
 }
 
 // How much of a stretch the viewer has agreed to.
-pub type Share = nothing | part | remote_only | whole
+pub type Share = nothing | part | remote_only | whole | left
 
 pub data Stretch {
   offer: Offer,
@@ -172,6 +172,7 @@ fn booked_for(db: State, viewer: Viewer, date: Date, stretch: Span, now: WallTim
 
 fn share_of(interpreter: Str, day: Day, stretch: Span) -> Share {
   if day.team(stretch).has(interpreter) { return :whole }
+  if day.was_left_by(interpreter, stretch) { return :left }
   booking = day.bookings.first_where(it => it.is_for(interpreter, stretch)) else return :nothing
   if booking.span.contains(stretch) { :remote_only } else { :part }
 }

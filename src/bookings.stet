@@ -87,14 +87,14 @@ fn take_off(edit db: State, edit tx: Tx, interpreter: Str, offer: Offer) {
   if not day.has_booking(interpreter, span) { fail calls.invalid("That booking has already gone.") }
 
   // A booking for the first part of a stretch can be over before the stretch is.
-  bookings = day.bookings.filter(
-    it => not it.is_for(interpreter, span) or now.has_reached(date, it.span.end)
+  ending = day.bookings.filter(
+    it => it.is_for(interpreter, span) and not now.has_reached(date, it.span.end)
   )
-  if bookings.size == day.bookings.size {
+  if ending.is_empty() {
     fail calls.invalid("That booking is over, so it stays as it was.")
   }
 
-  day_changes.save(edit db, edit tx, date, Day { ..day, bookings })
+  day_changes.save(edit db, edit tx, date, day.after_leaving(interpreter, span, date, now))
 }
 
 // Someone who can no longer work here mustn't make a stretch look covered.
@@ -106,10 +106,8 @@ pub fn release_all(edit db: State, edit tx: Tx, interpreter: Str) {
     }
   }
 
-  (now, terms) = (db.wall_time(tx.now), copy db.terms)
-  day_changes.save_ahead(edit db, edit tx, terms, (date, booking) => {
-    booking.interpreter != interpreter or now.has_reached(date, booking.span.end)
-  })
+  terms = copy db.terms
+  day_changes.save_ahead(edit db, edit tx, terms, leaver: interpreter)
 }
 
 // Whether all of their bookings are over.

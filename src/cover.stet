@@ -9,6 +9,7 @@ pub data Booking {
   interpreter: Text,
   span: Span,
   is_remote_only: Bool = false,  // The stretch was all remote when they claimed it.
+  has_left: Bool = false,        // It was ended partway, and `span` is the time that had passed.
 }
 
 // Whether it counts toward a stretch's cover. `is_remote` says that none of that is on site.
@@ -134,7 +135,9 @@ pub spec fn is_piece(piece: Booking, bookings: [Booking], stretches: [Span]) -> 
 
 // Whether whoever agreed to this has agreed to that too.
 pub fn Booking.includes(self, other: Booking) -> Bool {
-  @has_time_of(other) and @is_remote_only == other.is_remote_only
+  @has_time_of(other)
+    and @is_remote_only == other.is_remote_only
+    and (other.has_left or not @has_left)
 }
 
 pub fn Booking.has_time_of(self, other: Booking) -> Bool {

@@ -294,6 +294,13 @@ fn Trial.check_news(self, who: Int, before: Calendar, step: Step) {
     }
   }
 
+  // Nobody is asked to claim a stretch that they've left.
+  for item in news {
+    if item is :booking_outgrown(was, _) {
+      expect not @model.has_left(who, period_of(was.date, was.span))
+    }
+  }
+
   // The owner is warned once of each meeting that someone else's change leaves without its cover.
   if who != maya or not is_someone_elses(step) { return }
   for entry in @model.entries {
@@ -420,5 +427,29 @@ test "a covered, remote stretch gets a meeting on site in each way, and is then 
   play(() => {
     var trial = Trial()
     for step in remote_opening + last_steps { trial.play(step) }
+  })
+}
+
+// Nor do they often leave partway. Ivy has 10:00 to 10:30 today, and Jo 10:45 to 11:05.
+test "an interpreter leaves while booked, and the stretch then changes" with scenarios {
+  set_time_limit(5m)
+  bridge = Step.add(1, When { day: 0, slot: 2, length: 0 }, is_remote: false)
+  leaving: Step = each(:withdraws(2, 0), :is_released(2, 0), :role_changes(2, is_disabled: true))
+  last_steps: List<Step> = [
+    :claims(3, 1),
+    :time_passes(each(1, 4)),
+    bridge,
+    :claims(2, 0),
+    :time_passes(each(0, 3)),
+    leaving,
+    :cancel(1, 1),
+    :add(1, When { day: 0, slot: 3, length: 5 }, is_remote: false),
+    :claims(2, 0),
+    :withdraws(2, 0),
+  ]
+
+  play(() => {
+    var trial = Trial()
+    for step in opening + last_steps { trial.play(step) }
   })
 }

@@ -76,6 +76,21 @@ pub fn Day.has_booking(self, interpreter: Str, span: Span) -> Bool {
   @bookings.any(booking => booking.is_for(interpreter, span))
 }
 
+pub fn Day.was_left_by(self, interpreter: Str, stretch: Span) -> Bool {
+  @bookings.any(booking => booking.is_for(interpreter, stretch) and booking.has_left)
+}
+
+// This day once that interpreter's bookings in `span` have been ended at this minute.
+pub fn Day.after_leaving(take self, interpreter: Str, span: Span, date: Date, now: WallTime) -> Day {
+  bookings = @bookings.filter_map(booking => {
+    if not booking.is_for(interpreter, span) { return some(copy booking) }
+    passed = try now.passed(date, booking.span)
+    Booking { ..booking, span: passed, has_left: booking.has_left or passed != booking.span }
+  })
+
+  Day { ..self, bookings }
+}
+
 // Whether any meeting or booking is neither ahead by both clocks, nor over by both.
 pub fn Day.is_busy_between(self, date: Date, first: WallTime, second: WallTime) -> Bool {
   claim result or day_rules.has_same_progress(self, date, first, second)
@@ -119,7 +134,7 @@ pub table Obstacle.message(self) -> Str {
   :clash         => "There's already a meeting at that time."
 }
 
-pub type ClaimRefusal = over | already_booked | already_covered | under_way
+pub type ClaimRefusal = over | already_booked | already_covered | has_left | under_way
 
 // Says why this interpreter can't claim this stretch, if they can't.
 pub fn Day.claim_refusal(
@@ -129,15 +144,17 @@ pub fn Day.claim_refusal(
   terms: Terms,
   progress: Progress,
 ) -> ClaimRefusal? {
-  // A stretch that's ahead can be claimed just if it isn't covered, by anyone who isn't on it.
+  // A stretch that's ahead can be claimed just if it isn't covered, by anyone who isn't on it and
+  // hasn't left it.
   spec is_covered = @is_covered(stretch, terms)
   spec is_on_it =
     @bookings.any(it => it.interpreter == interpreter and it.counts(stretch, @is_remote(stretch)))
-  claim if is_covered or is_on_it or progress is :over { result is not none }
-  claim if progress is :ahead and not is_covered and not is_on_it { result is none }
+  spec is_open = not is_covered and not is_on_it and not @was_left_by(interpreter, stretch)
+  claim if not is_open or progress is :over { result is not none }
+  claim if progress is :ahead and is_open { result is none }
 
   // Once it has begun, they also have to have been booked for its start.
-  claim if progress is :under_way and not is_covered and not is_on_it {
+  claim if progress is :under_way and is_open {
     (result is none) == @bookings.any(
       it => it.interpreter == interpreter and it.span.start <= stretch.start < it.span.end
     )
@@ -146,6 +163,7 @@ pub fn Day.claim_refusal(
   if progress is :over { return :over }
   if @team(stretch).has(interpreter) { return :already_booked }
   if @is_covered(stretch, terms) { return :already_covered }
+  if @was_left_by(interpreter, stretch) { return :has_left }
 
   // Someone who joins late can't span all of it.
   first_minute = Span { start: stretch.start, end: stretch.start + 1 }
@@ -157,5 +175,6 @@ pub table ClaimRefusal.message(self) -> Str {
   :over            => "That stretch is over."
   :already_booked  => "You're already booked for that stretch."
   :already_covered => "That stretch is already covered."
+  :has_left        => "Your booking in that stretch has been ended, so you can't rejoin it."
   :under_way       => "That stretch has begun, so it's too late to work all of it."
 }

@@ -2,8 +2,9 @@
 import time { Date }
 import server/backend { Tx }
 import ../share/news { News, Occasion }
-import ../share/spans { Span }
+import ../share/spans { Span, whole_day }
 import ../share/terms { Terms }
+import ../share/wall_time { WallTime }
 import ./cover
 import ./cover { Booking }
 import ./dated_terms
@@ -77,15 +78,11 @@ pub fn tell_of_move(edit db: State, edit tx: Tx, earlier: State, was: Occasion, 
   }
 }
 
-// Saves today and every later day again, with only the bookings that `keeps` accepts. That also
-// fits them to the stretches that each day now has.
-pub fn save_ahead(
-  edit db: State,
-  edit tx: Tx,
-  old_terms: DatedTerms,
-  keeps: pure fn(Date, Booking) -> Bool,
-) {
-  spec first = (old db).wall_time((old tx).now).date
+// Saves today and every later day again, with any leaver's bookings ended at this minute. That also
+// fits the bookings to the stretches that each day now has.
+pub fn save_ahead(edit db: State, edit tx: Tx, old_terms: DatedTerms, leaver: Str?) {
+  spec clock = (old db).wall_time((old tx).now)
+  spec first = clock.date
   claim every date: Date {
     if date < first { identical(db.days.row(date), (old db).days.row(date)) }
   }
@@ -96,10 +93,10 @@ pub fn save_ahead(
 
   claim every date: Date { is_within(db.day(date), (old db).day(date)) }
   claim every date: Date {
-    if date >= first { is_saved_again(db, (old db).day(date), date, keeps) }
+    if date >= first { is_saved_again(db, (old db).day(date), date, clock, leaver) }
   }
 
-  today = db.wall_time(tx.now).date
+  now = db.wall_time(tx.now)
   dates = db.days.keys_in(:all)
   for done, date in dates {
     invariant every it: Date {
@@ -107,7 +104,9 @@ pub fn save_ahead(
     }
 
     invariant every i in 0..done {
-      if dates[i] >= first { is_saved_again(db, (old db).day(dates[i]), dates[i], keeps) }
+      if dates[i] >= first {
+        is_saved_again(db, (old db).day(dates[i]), dates[i], clock, leaver)
+      }
     }
 
     invariant every it: Date {
@@ -117,25 +116,23 @@ pub fn save_ahead(
     invariant every it: Date { identical(db.day(it).meetings, (old db).day(it).meetings) }
     invariant every it: Date { is_within(db.day(it), (old db).day(it)) }
 
-    if date < today { continue }
+    if date < now.date { continue }
     var day = db.day(date)
-    day.bookings.retain(booking => keeps(date, booking))
+    if leaver is some(id) { day = day.after_leaving(id, whole_day, date, now) }
     save(edit db, edit tx, date, day, old_terms: dated_terms.on(old_terms, date))
   }
 }
 
-// Whether a day has just the earlier bookings that `keeps` accepts, fitted to its stretches.
-spec fn is_saved_again(
-  db: State,
-  earlier: Day,
-  date: Date,
-  keeps: pure fn(Date, Booking) -> Bool,
-) -> Bool {
+// Whether a day's bookings fit its stretches, and all that has gone is the leaver's time to come.
+spec fn is_saved_again(db: State, earlier: Day, date: Date, now: WallTime, leaver: Str?) -> Bool {
   day = db.day(date)
-  day.bookings.all(piece => earlier.bookings.any(it => keeps(date, it) and it.includes(piece)))
+  day.bookings.all(it => leaver != it.interpreter or now.has_reached(date, it.span.end))
     and if db.terms_on(date) returns terms {
       day_rules.is_fitted(day, terms)
-        and earlier.bookings.all(it => not keeps(date, it) or day_rules.is_kept(it, day, terms))
+        and earlier.bookings.all(
+          it => leaver == it.interpreter or day_rules.is_kept(it, day, terms)
+        )
+        and day_rules.keeps_passed_time(earlier, day, terms, date, now)
     }
 }
 
@@ -146,8 +143,12 @@ spec fn is_within(day: Day, earlier: Day) -> Bool {
 
 fn news_of_booking(date: Date, booking: Booking, before: Grouped, after: Grouped) -> List<News> {
   was = Occasion { date, span: booking.span }
-  left =
-    after.day.bookings.filter(it => it.is_for(booking.interpreter, booking.span)).map(it => it.span)
+  pieces = after.day.bookings.filter(it => it.is_for(booking.interpreter, booking.span))
+  if pieces.last() is some(kept) and kept.has_left {
+    return news_for_leaver(was, kept.span, had_left: booking.has_left)
+  }
+
+  left = pieces.map(it => it.span)
   resized = news_of_time(was, left, before, after) else {
     is_altered = before.day.meetings_in(booking.span) != after.day.meetings_in(booking.span)
     return if is_altered { [:booking_altered(was)] } else { [] }
@@ -162,6 +163,13 @@ fn news_of_booking(date: Date, booking: Booking, before: Grouped, after: Grouped
   }
 
   news
+}
+
+// Someone who has left can't claim the stretch again, so they only hear of time that they lose.
+fn news_for_leaver(was: Occasion, kept: Span, had_left: Bool) -> List<News> {
+  if kept == was.span { return [] }
+  if had_left { return [:booking_shortened(was, [kept])] }
+  [:booking_released(Occasion { ..was, span: Span { ..was.span, start: kept.end } })]
 }
 
 // `left` is what remains of the booking.

@@ -77,13 +77,7 @@ pub fn keeps_others_bookings(before: Day, after: Day, terms: Terms, user_id: Str
   before.bookings.all(booking => booking.interpreter == user_id or is_kept(booking, after, terms))
 }
 
-pub fn keeps_passed_time(
-  before: Day,
-  after: Day,
-  terms: Terms,
-  date: Date,
-  now: WallTime,
-) -> Bool {
+pub fn keeps_passed_time(before: Day, after: Day, terms: Terms, date: Date, now: WallTime) -> Bool {
   before.bookings.all(booking => match now.passed(date, booking.span) {
     some(span) => is_kept(Booking { ..booking, span }, after, terms)
     none => true

@@ -13,8 +13,12 @@ pub fn Period.has(self, other: Period) -> Bool { @start <= other.start and other
 
 pub type Standing = owner | colleague | interpreter | disabled
 
-// `will_travel` has the minutes that they last claimed as part of a stretch with a meeting on site.
-pub data Person { standing: Standing, agreed: Set<Int> = Set(), will_travel: Set<Int> = Set() }
+pub data Person {
+  standing: Standing,
+  agreed: Set<Int> = Set(),
+  will_travel: Set<Int> = Set(),  // They last claimed these in a stretch with a meeting on site.
+  cut_short: Set<Int> = Set(),    // These are in bookings that they left partway.
+}
 
 // `organizer` is a position in `people`.
 pub data Entry { id: Text, organizer: Int, period: Period, is_remote: Bool = false }
@@ -141,6 +145,7 @@ pub fn Calendar.may_claim(self, who: Int, stretch: Period) -> Bool {
     and not @is_covered(stretch)
     and @now < stretch.end
     and (@now < stretch.start or person.agreed.has(stretch.start))
+    and not @has_left(who, stretch)
 }
 
 pub fn Calendar.book(edit self, who: Int, stretch: Period) {
@@ -156,11 +161,8 @@ pub fn Calendar.book(edit self, who: Int, stretch: Period) {
   }
 }
 
-// Their minutes before this one are in bookings that are over.
-fn Calendar.first_unfinished(self, who: Int) -> Int {
-  var first = @now
-  while @people[who].agreed.has(first) and @people[who].agreed.has(first - 1) { first -= 1 }
-  first
+pub fn Calendar.has_left(self, who: Int, stretch: Period) -> Bool {
+  any minute in stretch.start..stretch.end { @people[who].cut_short.has(minute) }
 }
 
 pub fn Calendar.may_take_off(self, who: Int, stretch: Period) -> Bool {
@@ -168,21 +170,32 @@ pub fn Calendar.may_take_off(self, who: Int, stretch: Period) -> Bool {
 }
 
 pub fn Calendar.take_off(edit self, who: Int, stretch: Period) {
-  first = max(stretch.start, @first_unfinished(who))
-  @people[who].agreed.retain(minute => not (first <= minute < stretch.end))
+  now = @now
+  edit person = @people[who]
+  if stretch.start <= now and person.agreed.has(now) {
+    var minute = now - 1
+    while person.agreed.has(minute) {
+      person.cut_short.add(minute)
+      minute -= 1
+    }
+  }
+
+  person.agreed.retain(minute => not (max(stretch.start, now) <= minute < stretch.end))
 }
 
-// Someone who stops interpreting keeps only the bookings that are over.
+// Someone who stops interpreting keeps only the time that has passed.
 pub fn Calendar.set_standing(edit self, who: Int, standing: Standing) {
   @people[who].standing = standing
   if standing is :interpreter { return }
 
-  first = @first_unfinished(who)
-  @people[who].agreed.retain(minute => minute < first)
+  for stretch in @stretches() { @take_off(who, stretch) }
 }
 
 // Time that's in no stretch goes back to its interpreter.
 pub fn Calendar.give_back(edit self) {
   needed = Set.of(@stretches().flat_map(stretch => stretch.minutes()))
-  for edit person in @people { person.agreed.retain(minute => needed.has(minute)) }
+  for edit person in @people {
+    person.agreed.retain(minute => needed.has(minute))
+    person.cut_short.retain(minute => needed.has(minute))
+  }
 }

@@ -147,7 +147,7 @@ export mutation set_terms(_: Staff, edit db: State, edit tx: Tx, change: Edit<Te
 inline fn apply_terms(edit db: State, edit tx: Tx, first: Date, terms: Terms) {
   old_terms = copy db.terms
   dated_terms.set_from(edit db.terms, first, terms)
-  day_changes.save_ahead(edit db, edit tx, old_terms, (_, _) => true)
+  day_changes.save_ahead(edit db, edit tx, old_terms, leaver: none)
   ahead = db.days.all().from(first).keys()
   repriced = ahead.filter(date => dated_terms.on(old_terms, date) != db.terms_on(date))
   tell_of_new_fees(edit db, edit tx, repriced)

@@ -160,3 +160,21 @@ test "the list of stretches says which clock its times are by" {
     expect tab.has_text(css("hgroup"), "Times are in New York time.")
   })
 }
+
+test "someone who withdraws partway sees the fee that they keep, and no way back" {
+  play(() => {
+    (maya, ivy) = (helpers.owner(), helpers.interpreter("ivy"))
+    _ = helpers.add(maya, "Workshop", monday, "10:00-13:00")
+    claim_at(ivy, monday, "10:00")
+    wait(220m)
+    tab = ivy.open_tab("/stretches?show=mine")
+    tab.click("Withdraw from Mon, Mar 1, 10:00 AM–1:00 PM")
+    tab.click("Withdraw")
+    expect tab.texts(css("[role=tab]"))
+      == ["Open (0)", "Yours (1)", "Changed since you claimed (0)"]
+    expect tab.is_visible("Only booked for 10:00 AM–12:40 PM")
+      and tab.count(css("article button")) == 0
+    expect tab.texts(css(".price > *")) == ["$165", "Your fee, for 2 h 45 min"]
+    expect maya.open_tab("/costs").texts(css(".earnings b")) == ["$165"]
+  })
+}

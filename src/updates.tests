@@ -7,7 +7,7 @@ import ../share/terms { Terms, usual_terms }
 import ./day { Format }
 import ./helpers
 import ./helpers {
-  claim_at, colleague, interpreter, offer_at, owner, reschedule, tuesday, wednesday,
+  claim_at, colleague, interpreter, monday, offer_at, owner, reschedule, tuesday, wednesday,
 }
 import ./main { play }
 import ./meetings { Plan }
@@ -195,5 +195,19 @@ test "a claim on site counts for any venue, and its interpreter is told of each 
       expect read_news(ivy).map(news => Text(news.cut(':').0))
         == ["A meeting in your booking has changed"]
     }
+  })
+}
+
+test "someone who is released partway is told which time has gone, and isn't asked back" {
+  play(() => {
+    (maya, (ivy, ivy_id)) = (owner(), invited("ivy", :interpreter))
+    _ = helpers.add(maya, "Retro", monday, "10:00-11:00")
+    claim_at(ivy, monday, "10:00")
+    wait(80m)
+    maya.send(Server.bookings.release(Seen.of(offer_at(maya, monday, "10:00")), ivy_id))
+    _ = helpers.add(maya, "Follow-up", monday, "11:00-11:30")
+    expect read_news(ivy) == [
+      "You've been released from a booking: You're no longer booked for Mon, Mar 1, 10:20–11:00 AM.",
+    ]
   })
 }

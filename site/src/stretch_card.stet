@@ -30,7 +30,11 @@ pub view StretchCard(stretch: Stretch, role: Role, ...article) {
     <Team stretch={stretch} may_release={role is :owner}/>
     <footer>
       <p class="price">
-        if role is :interpreter {
+        if stretch.my_share is :left {
+          mine = stretch.booked.filter(booked => booked.is_mine)
+          <b>{money(mine.sum(it => it.fee), @offer.currency)}</b>
+          <small>"Your fee, for {length(mine.sum(it => it.billed_minutes))}"</small>
+        } else if role is :interpreter {
           <b>{money(@offer.fee, @offer.currency)}</b>
           <small>"Your fee, for {length(stretch.billed_minutes)}"</small>
         } else {
