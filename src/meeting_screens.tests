@@ -187,3 +187,42 @@ test "the quote follows the format in the form" {
     expect tab.texts(css(".alert")) == ["Interpreters are already booked for this time."]
   })
 }
+
+test "the form says when a move would send this meeting's interpreter home, and never blocks it" {
+  play(() => {
+    (maya, ann) = (owner(), colleague("ann"))
+    id = helpers.add(ann, "Retro", tuesday, "10:00-10:30")
+    helpers.claim_at(interpreter("ivy"), tuesday, "10:00")
+    _ = helpers.add(maya, "Sync", wednesday, "14:00-14:15")
+    tab = ann.open_tab("/meetings/{id}")
+    tab.type("Start", "14:00")
+    expect tab.texts(css(".amount")) == ["No extra cost"]
+    expect tab.texts(css(".alert"))
+      == ["This meeting would lose its cover, until interpreters claim the whole stretch."]
+    expect tab.texts(css(".alternatives b")) == ["Saves $120", "No extra cost"]
+    expect tab.texts(css(".alternatives :first-child small"))
+      == ["This meeting would lose its cover"]
+    expect tab.count(css(".alternatives small")) == 1
+    expect tab.is_visible("Choose Tue, Mar 2, 10:00–10:30 AM")
+
+    tab.click("Choose Wed, Mar 3, 2:15–2:45 PM")
+    tab.click("Save")
+    expect saved(ann, id).plan.timing == helpers.timing(wednesday, "14:15-14:45")
+  })
+}
+
+test "the form says when going on site would take this meeting's cover, and that of others" {
+  play(() => {
+    ann = colleague("ann")
+    (hours, losers) = each(
+      ("10:00-11:00", "This meeting would lose its cover"),
+      ("10:00-10:30 10:30-11:00", "This meeting and 1 other would lose cover"),
+    )
+    ids = hours.split(' ').list().map(it => helpers.add_remote(ann, "Sync", tuesday, it))
+    helpers.claim_at(interpreter("ivy"), tuesday, "10:00")
+    tab = ann.open_tab("/meetings/{ids[0]}")
+    expect tab.texts(css(".alert")) == ["Interpreters are already booked for this time."]
+    tab.type("Format", "On site")
+    expect tab.texts(css(".alert")) == ["{losers}, until interpreters claim the whole stretch."]
+  })
+}
