@@ -39,6 +39,11 @@ fn outcome_of(before: Calendar, id: Str, period: Period, is_remote: Bool) -> Out
   var after = copy before
   after.put(Entry { id, organizer: 0, period, is_remote })
   (stretch, others) = (after.stretch_of(period), before.entries.filter(it => it.id != id))
+  losers = after.entries.filter(entry => {
+    before.entries.any(it => it.id == entry.id and before.has_cover(it))
+      and not after.has_cover(entry)
+  })
+
   Outcome {
     period,
     cents: total_cents(after) - total_cents(before),
@@ -46,7 +51,7 @@ fn outcome_of(before: Calendar, id: Str, period: Period, is_remote: Bool) -> Out
     needed: after.needed(stretch),
     neighbors: others.count(other => stretch.has(other.period)),
     is_covered: after.is_covered(stretch),
-    cover_lost: others.count(other => before.has_cover(other) and not after.has_cover(other)),
+    cover_lost: losers.size,
   }
 }
 
