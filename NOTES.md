@@ -5,7 +5,6 @@ The brief is silent on these. Each has the answer that the app gives today.
 
 - **Can anyone step in once a stretch has begun?** Only someone who was booked for its start. So if an interpreter drops out, or a late addition makes it need a pair, its remaining meetings can't get another through the app. The alternative is to let others claim the rest, which still wouldn't count as cover.
 - **Does a booking still count when its fee or time zone changes?** Yes. The interpreter is told, and the stretch stays covered until they withdraw. They could be made to claim it again instead.
-- **Should the form warn that a move loses the meeting's own cover?** It only warns about other meetings, and suggestions only count those. The owner is told after the save.
 - **Can two stretches share one minimum fee?** No. Each stretch is charged by itself, even if a second one falls inside the first one's minimum period. Meetings share a fee by being in one stretch.
 - **May two meetings overlap?** No, since she can't be in both. That and the clock are the only reasons to refuse a time.
 - **Are there meetings at night?** No. They fall between 5:00 and 23:00, so the night is always a sufficient break, and a stretch belongs to one day.
@@ -62,6 +61,7 @@ One server holds one person's calendar.
 - New terms start today, or tomorrow once any of today's meetings has begun, and apply to every later day. The Terms screen says which before she saves. While new terms are waiting, it shows everyone those and their first day, and saving again replaces them. Until she has set any, they're 60 an hour for at least two hours, in steps of 15 minutes, with a solo limit of an hour and a break of 15 minutes.
 - A meeting is at least five minutes long.
 - Up to three other times are suggested, from 9:00 to 17:00 on that day (or today, if it's over) or a weekday in the next six days, and at most one on each day. One is only suggested if it costs less, or costs the same and takes cover from fewer meetings, or if the proposed time can't be had. A meeting that has begun gets no quote and no suggestions.
+- When a change would take a meeting's own cover, the form says so, and how many others would lose theirs. It counts as one more meeting that loses cover when suggestions are chosen and ordered, and such a suggestion is marked. It never blocks the change.
 - An interpreter claims all of a stretch, at the time, zone, fee, currency and venue that they saw. Once it has begun, only someone who was booked for its start can claim the rest. They can withdraw, or be released, until their booking is over.
 - Someone who claims a stretch that's all remote has agreed only to remote work. While it has any meeting on site, they stay booked with their fee, but don't count, and they or others can claim it. If it's all remote again, they count again. A claim of an on-site or mixed stretch counts for any venue, as does a booking that was saved before venues were recorded. A new claim replaces whatever they had agreed to in that stretch.
 - Quotes and suggestions go by the format in the form. A colleague may guess a stretch's venue from its cover, but isn't shown it.

@@ -68,6 +68,11 @@ pub fn Day.is_covered(self, stretch: Span, terms: Terms) -> Bool {
   cover.is_covered(@bookings, stretch, @is_remote(stretch), terms)
 }
 
+// A meeting is covered when its stretch is.
+pub fn Day.has_cover(self, meeting: Meeting, terms: Terms) -> Bool {
+  @stretches(terms).any(stretch => stretch.contains(meeting.span) and @is_covered(stretch, terms))
+}
+
 spec fn is_in_person(booking: Booking, meeting: Meeting) -> Bool {
   booking.span.contains(meeting.span) and not booking.is_remote_only
 }
@@ -81,7 +86,13 @@ pub fn Day.was_left_by(self, interpreter: Str, stretch: Span) -> Bool {
 }
 
 // This day once that interpreter's bookings in `span` have been ended at this minute.
-pub fn Day.after_leaving(take self, interpreter: Str, span: Span, date: Date, now: WallTime) -> Day {
+pub fn Day.after_leaving(
+  take self,
+  interpreter: Str,
+  span: Span,
+  date: Date,
+  now: WallTime,
+) -> Day {
   bookings = @bookings.filter_map(booking => {
     if not booking.is_for(interpreter, span) { return some(copy booking) }
     passed = try now.passed(date, booking.span)

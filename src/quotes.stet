@@ -23,7 +23,8 @@ pub data Quote {
   extra_cost: Money,
   impact: Impact,
   is_covered: Bool,
-  cover_lost: Int,
+  loses_own_cover: Bool,
+  cover_lost: Int,  // how many meetings would lose their cover, including this one
 }
 
 pub type Answer = quoted(Quote) | refused(Text)
@@ -35,7 +36,15 @@ pub data Proposal { answer: Answer, busy: List<Span>, alternatives: List<Quote> 
 type Moving = (Date, Meeting)
 
 // What all of one day's quotes share. `rest` is the day without the meeting that's being moved.
-data Setting { date: Date, day: Day, rest: Day, terms: Terms, saved: Money, format: Format }
+data Setting {
+  date: Date,
+  day: Day,
+  rest: Day,
+  terms: Terms,
+  saved: Money,
+  format: Format,
+  had_cover: Bool,
+}
 
 fn Setting.new(db: State, date: Date, format: Format, moving: Moving?) -> Setting {
   day = db.day(date)
@@ -45,7 +54,15 @@ fn Setting.new(db: State, date: Date, format: Format, moving: Moving?) -> Settin
     copy day
   }
 
-  Setting { date, day, rest, terms: db.terms_on(date), saved: present_cost(db, moving), format }
+  Setting {
+    date,
+    day,
+    rest,
+    terms: db.terms_on(date),
+    saved: present_cost(db, moving),
+    format,
+    had_cover: has_cover(db, moving),
+  }
 }
 
 // Whether the stretch would be covered, with the proposed meeting in it.
@@ -57,6 +74,11 @@ fn present_cost(db: State, moving: Moving?) -> Money {
   (date, meeting) = moving else return 0
   (day, terms) = (db.day(date), db.terms_on(date))
   cost_of_day(day.busy(), terms) - cost_of_day(day.without(meeting).busy(), terms)
+}
+
+fn has_cover(db: State, moving: Moving?) -> Bool {
+  (date, meeting) = moving else return false
+  db.day(date).has_cover(meeting, db.terms_on(date))
 }
 
 export query propose(
@@ -130,16 +152,20 @@ fn answer_for(setting: Setting, now: WallTime, span: Span) -> Answer {
   others = rest.busy()
   outcome = impact.impact(others, span, terms)
   is_covered = setting.would_cover(outcome.stretch)
+  loses_own_cover = setting.had_cover and not is_covered
+  others_lost = if is_covered {
+    0
+  } else {
+    impact.cover_at_stake(day, others, outcome.stretch, terms)
+  }
+
   :quoted(Quote {
     date,
     span,
     extra_cost: impact.extra_cost(others, span, terms) - saved,
     is_covered,
-    cover_lost: if is_covered {
-      0
-    } else {
-      impact.cover_at_stake(day, others, outcome.stretch, terms)
-    },
+    loses_own_cover,
+    cover_lost: others_lost + if loses_own_cover { 1 } else { 0 },
     impact: outcome,
   })
 }
@@ -154,6 +180,8 @@ spec fn is_sound(setting: Setting, quote: Quote) -> Bool {
     and stretch.contains(quote.span)
     and stretches.is_stretch(stretch, others + [quote.span], terms)
     and quote.is_covered == setting.would_cover(stretch)
+    and quote.loses_own_cover == (setting.had_cover and not quote.is_covered)
+    and if quote.loses_own_cover { quote.cover_lost >= 1 }
 }
 
 spec fn is_offered(setting: Setting, now: WallTime, quote: Quote, minutes: Int) -> Bool {

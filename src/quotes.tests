@@ -75,7 +75,7 @@ test "the gap in a remote stretch is covered for a remote meeting, and not for o
   })
 }
 
-test "a move's quote says whether it stays covered, and who else would lose their cover" {
+test "a move's quote says whether it stays covered, and counts it among those that lose cover" {
   play(() => {
     (ann, bo) = (colleague("ann"), colleague("bo"))
     _ = helpers.add(bo, "Demo", tuesday, "10:00-10:20")
@@ -85,10 +85,10 @@ test "a move's quote says whether it stays covered, and who else would lose thei
     for date in [tuesday, wednesday] { claim_at(ivy, date, "10:00") }
     expect quote(ann, tuesday, "10:20-10:50", id) is Quote { cover_lost: 0, is_covered: true, .. }
     expect quote(ann, tuesday, "10:40-11:00", id) is Quote { cover_lost: 0, is_covered: true, .. }
-    expect quote(ann, tuesday, "10:30-11:01", id) is Quote { cover_lost: 1, is_covered: false, .. }
-    expect quote(ann, tuesday, "14:00-14:30", id) is Quote { cover_lost: 0, is_covered: false, .. }
+    expect quote(ann, tuesday, "10:30-11:01", id) is Quote { cover_lost: 2, is_covered: false, .. }
+    expect quote(ann, tuesday, "14:00-14:30", id) is Quote { cover_lost: 1, is_covered: false, .. }
     expect quote(ann, wednesday, "10:30-11:00", id)
-      is Quote { cover_lost: 1, is_covered: false, .. }
+      is Quote { cover_lost: 2, is_covered: false, .. }
 
     // The nearest time that keeps Bo's cover costs no more, so it's offered.
     offered = ask(ann, tuesday, "09:30-10:00", id).alternatives

@@ -99,7 +99,9 @@ pub fn moving_does_as_quoted(
     day.is_remote(stretch),
     terms,
   )
+  had_cover = before.day(old_date).has_cover(meeting, before.terms_on(old_date))
   is_as_quoted(quote, db, date, extra)
+    and quote.loses_own_cover == (had_cover and not day.is_covered(stretch, terms))
 }
 
 fn cost_on(db: State, date: Date) -> Money { cost_of_day(db.day(date).busy(), db.terms_on(date)) }

@@ -16,6 +16,7 @@ data Outcome {
   needed: Int,
   neighbors: Int,
   is_covered: Bool,
+  loses_own_cover: Bool,
   cover_lost: Int,
 }
 
@@ -27,6 +28,7 @@ fn outcome_in(quote: Quote) -> Outcome {
     needed: quote.impact.needed,
     neighbors: quote.impact.neighbors,
     is_covered: quote.is_covered,
+    loses_own_cover: quote.loses_own_cover,
     cover_lost: quote.cover_lost,
   }
 }
@@ -51,6 +53,7 @@ fn outcome_of(before: Calendar, id: Str, period: Period, is_remote: Bool) -> Out
     needed: after.needed(stretch),
     neighbors: others.count(other => stretch.has(other.period)),
     is_covered: after.is_covered(stretch),
+    loses_own_cover: losers.any(it => it.id == id),
     cover_lost: losers.size,
   }
 }

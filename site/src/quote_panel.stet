@@ -71,9 +71,19 @@ view Price(quote: Quote, busy: List<Span>, currency: Currency) {
   } else if quote.cover_lost > 0 {
     <p class="alert warning">
       <Icon name={icons.triangle_alert}/>
-      "{quote.cover_lost.with_noun("other meeting", "other meetings")} would lose cover, until interpreters claim the whole stretch."
+      "{loss(quote)}, until interpreters claim the whole stretch."
     </p>
   }
+}
+
+fn loss(quote: Quote) -> Text {
+  if not quote.loses_own_cover {
+    return "{quote.cover_lost.with_noun("other meeting", "other meetings")} would lose cover"
+  }
+
+  others = quote.cover_lost - 1
+  if others == 0 { return "This meeting would lose its cover" }
+  "This meeting and {others.with_noun("other", "others")} would lose cover"
 }
 
 fn difference(amount: Money, currency: Currency) -> Text {
@@ -101,7 +111,9 @@ view Alternative(quote: Quote, currency: Currency, ...button) {
   <button type="button" aria-label="Choose {@name}" ...>
     <span>
       {@name}
-      if quote.cover_lost > 0 {
+      if quote.loses_own_cover {
+        <small class="warning">{loss(quote)}</small>
+      } else if quote.cover_lost > 0 {
         <small class="warning">"Interpreters would have to claim it again"</small>
       }
     </span>
