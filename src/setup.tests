@@ -216,12 +216,13 @@ test "new terms start tomorrow once a meeting has begun, and only those affected
 
 test "the Terms screen says when new terms start, and shows everyone those that are waiting"
     with test_tabs {
+  set_time_limit(5m)
   play(() => {
     maya = helpers.owner()
     _ = helpers.add(maya, "Retro", monday, "09:30-10:30")
     tab = maya.open_tab("/terms")
     expect tab.has_text(css("section.wide"), "New terms start today")
-    wait(95m)
+    wait(35m)
     expect tab.has_text(css("section.wide"), "New terms start tomorrow")
     tab.type("Hourly rate", "80")
     tab.type("Solo limit (min)", "45")
@@ -238,10 +239,12 @@ test "the Terms screen says when new terms start, and shows everyone those that 
       "Until then", "A break is 15 min", "A pair after 1 h", "$60 an hour each",
     ]
 
-    wait(14h)
-    reading.reload()
-    expect reading.texts(css("main h2"))
+    tab.close()
+    reading.close()
+    wait(15h)
+    expect maya.open_tab("/terms").texts(css(".terms h2"))
       == ["A break is 15 min", "A pair after 45 min", "$90 an hour each"]
+    expect maya.send(Server.setup.current()).waiting is none
   })
 }
 
