@@ -5,6 +5,8 @@ import ./helpers { claim_at, colleague, interpreter, tuesday }
 import ./main { play }
 import ./people { invited }
 import ./account
+import ./bookings
+import ./updates
 
 with scenarios
 
@@ -50,5 +52,23 @@ test "someone who has been disabled is sent no mail" {
     maya.send(Server.people.set_disabled(ivy_id, true))
     wait(1m)
     expect since.outgoing_calls("MAIL ivy@example.com").is_empty()
+  })
+}
+
+test "the owner hears by name of someone who gives up one seat of a pair, with no title" {
+  play(() => {
+    (maya, ivy) = (helpers.owner(), interpreter("ivy"))
+    _ = helpers.add(maya, "Pay review", tuesday, "10:00-12:00")
+    claim_at(ivy, tuesday, "10:00")
+    since = checkpoint()
+    ivy.send(Server.bookings.withdraw(calls.Seen.of(helpers.offer_at(ivy, tuesday, "10:00"))))
+    expect maya.send(Server.updates.list()).map(it => it.news.headline()) == ["ivy has withdrawn"]
+
+    expect becomes_true(1m, () => not since.outgoing_calls("MAIL maya@example.com").is_empty())
+    expect last_as_reply(since.outgoing_calls("MAIL maya@example.com")).body.lines() == [
+      "ivy was booked for Tue, Mar 2, 10:00 AM–12:00 PM.",
+      "",
+      "https://app.example/?date=2027-03-02",
+    ]
   })
 }
