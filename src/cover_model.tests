@@ -301,6 +301,14 @@ fn Trial.check_news(self, who: Int, before: Calendar, step: Step) {
     }
   }
 
+  // The owner hears by name of anyone who gives up time, and nobody else does.
+  for other in 2..names.size {
+    has_withdrawn = step is :withdraws(_, _)
+      and @model.people[other].agreed.size < before.people[other].agreed.size
+    expect news.any(it => it.headline() == "{names[other]} has withdrawn")
+      == (has_withdrawn and who == maya)
+  }
+
   // The owner is warned once of each meeting that someone else's change leaves without its cover.
   if who != maya or not is_someone_elses(step) { return }
   for entry in @model.entries {
