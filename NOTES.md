@@ -9,7 +9,7 @@ The brief is silent on these. Each has the answer that the app gives today.
 - **May two meetings overlap?** No, since she can't be in both. That and the clock are the only reasons to refuse a time.
 - **Are there meetings at night?** No. They fall between 5:00 and 23:00, so the night is always a sufficient break, and a stretch belongs to one day.
 - **Is there a fee for canceling late?** Not in the app. Time that no meeting needs any more is given back to the interpreter, and costs nothing.
-- **What do interpreters see before they claim?** A stretch's times, its fee, and whether it's on site or remote. They see what a meeting is about once they're booked for it. So any interpreter can read an uncovered meeting by claiming it and withdrawing, and she isn't told unless that covered it. She could be told of every claim instead.
+- **What do interpreters see before they claim?** A stretch's times, its fee, and whether it's on site or remote. They see what a meeting is about once they're booked for it. So any interpreter can read an uncovered meeting by claiming it and withdrawing, though she's told that they did.
 - **Can she change the time zone at any hour?** No. It's refused while a meeting falls between the old clock and the new one, even the first time, so she should change it before she travels. Allowing it would let finished work be canceled, and its fee lost.
 - **How does she change her email address?** She can't, and there's never a second owner. A new ADMIN_EMAIL could hand the calendar over and disable the old account instead.
 - **Is there a limit on one colleague's meetings or changes?** No. Each one mails her, and a script can add thousands in seconds. She can disable its account, but has to cancel them one at a time.
@@ -71,4 +71,4 @@ One server holds one person's calendar.
 - Disabling an interpreter, or making them a colleague, ends all of their bookings that aren't over. A disabled colleague's meetings stay, for the owner to cancel.
 - The currency is only a label. Changing it converts nothing, and relabels earlier months too.
 - A fee is rounded to the nearest cent, for each interpreter.
-- People are told of others' changes, in the app for at least 90 days and by email, with times but never titles. An interpreter hears when a booking is canceled, released, shortened or outgrown, when a meeting on site stops it from counting, when a meeting in it changes, of new terms for a day that they're booked on, and of a new currency. A new zone is told to everyone who has a meeting or a booking to come. The owner hears of each colleague's change to a meeting, and when a stretch loses its cover or a meeting is moved out of its own. An organizer hears when the owner changes their meeting.
+- People are told of others' changes, in the app for at least 90 days and by email, with times but never titles. An interpreter hears when a booking is canceled, released, shortened or outgrown, when a meeting on site stops it from counting, when a meeting in it changes, of new terms for a day that they're booked on, and of a new currency. A new zone is told to everyone who has a meeting or a booking to come. The owner hears of each colleague's change to a meeting, of every withdrawal with its name and time, and when a stretch loses its cover or a meeting is moved out of its own. An organizer hears when the owner changes their meeting.

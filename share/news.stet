@@ -3,8 +3,8 @@
 import json { Json }
 import locale
 import time { Date }
-import ./spans { Span }
-import ./wording { day_and_hours, hours, zone_label }
+import ./spans { Minute, Span }
+import ./wording { clock, day_and_hours, hours, zone_label }
 
 pub data Occasion { date: Date, span: Span }
 
@@ -22,6 +22,8 @@ pub type News =
   | new_terms
   | new_zone(zone: Text, first: Date)  // `first` is their next day that it affects.
   | booking_on_site(Occasion)
+  // `left_at` is none if it hadn't begun.
+  | withdrawal(name: Text, was: Occasion, left_at: Minute?)
 
 pub News is Json
 pub Occasion is Json
@@ -34,6 +36,7 @@ pub fn News.headline(self) -> Text {
     :booking_outgrown(_, _) | :booking_on_site(_) => "Your stretch needs claiming again"
     :booking_altered(_) => "A meeting in your booking has changed"
     :cover_lost(_) => "A stretch has lost its cover"
+    :withdrawal(name, _, _) => "{name} has withdrawn"
     :meeting_added(name, _) => "{name} added a meeting"
     :meeting_moved(name, _, _) => "{name} moved a meeting"
     :meeting_edited(name, _) => "{name} changed a meeting's details"
@@ -53,6 +56,9 @@ pub fn News.detail(self) -> Text {
       "You agreed to remote work for {it.text()}. That stretch now has a meeting on site."
     :booking_altered(it) => "You're still booked for {it.text()}. Please check the details."
     :cover_lost(it) => "{it.text()} needs interpreters who span all of it."
+    :withdrawal(name, was, none) => "{name} was booked for {was.text()}."
+    :withdrawal(name, was, some(minute)) =>
+      "{name} was booked for {was.text()}, and left at {clock(minute)}."
     :meeting_added(_, it) | :meeting_edited(_, it) => "It's on {it.text()}."
     :meeting_moved(_, was, it) => "It was on {was.text()}, and is now on {it.text()}."
     :meeting_canceled(_, was) => "It was on {was.text()}."
@@ -68,7 +74,7 @@ pub fn News.date(self) -> Date? {
       it.date
     :booking_shortened(it, _) | :booking_outgrown(it, _) | :meeting_moved(_, _, it) => it.date
     :meeting_added(_, it) | :meeting_edited(_, it) | :meeting_canceled(_, it) => it.date
-    :booking_on_site(it) => it.date
+    :booking_on_site(it) | :withdrawal(_, it, _) => it.date
     :new_zone(_, first) => first
     :new_terms => none
   }

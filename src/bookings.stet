@@ -2,9 +2,11 @@
 import calls { Seen }
 import time { Date }
 import server/backend { Staff, Tx }
+import ../share/news { Occasion }
 import ../share/wall_time { WallTime }
 import ./access
 import ./access { Viewer }
+import ./account
 import ./agenda
 import ./agenda { Offer }
 import ./cover { Booking }
@@ -12,6 +14,7 @@ import ./day { Day }
 import ./day_changes
 import ./day_rules
 import ./state { State }
+import ./updates
 
 // Someone who is booked for part of a stretch, or only for remote work, claims it in the same way.
 // That takes the place of what they had.
@@ -55,7 +58,16 @@ export mutation claim_stretch(edit db: State, edit tx: Tx, seen: Seen<Offer>) {
 
 export mutation withdraw(edit db: State, edit tx: Tx, seen: Seen<Offer>) {
   viewer = access.interpreter(tx)
-  take_off(edit db, edit tx, viewer.id, current_offer(db, viewer, seen))
+  offer = current_offer(db, viewer, seen)
+  (date, now, name) = (offer.date, db.wall_time(tx.now), account.name_of(db, viewer.id))
+  for booking in take_off(edit db, edit tx, viewer.id, offer) {
+    left_at = now.passed(date, booking.span)?.end
+    updates.tell_owner(
+      edit db,
+      edit tx,
+      :withdrawal(name, Occasion { date, span: booking.span }, left_at),
+    )
+  }
 }
 
 // The owner takes an interpreter off a stretch.
@@ -67,7 +79,7 @@ export mutation release(
   interpreter: Text,
 ) {
   viewer = access.writer(tx)
-  take_off(edit db, edit tx, interpreter, current_offer(db, viewer, seen))
+  _ = take_off(edit db, edit tx, interpreter, current_offer(db, viewer, seen))
 }
 
 // Refuses unless the stretch is still as it was seen, so nobody agrees to another time or fee.
@@ -81,7 +93,8 @@ fn current_offer(db: State, viewer: Viewer, seen: Seen<Offer>) -> Offer {
   offer
 }
 
-fn take_off(edit db: State, edit tx: Tx, interpreter: Str, offer: Offer) {
+// Returns the bookings that it ended, as they were.
+fn take_off(edit db: State, edit tx: Tx, interpreter: Str, offer: Offer) -> List<Booking> {
   Offer { date, span, .. } = offer
   (day, now) = (db.day(date), db.wall_time(tx.now))
   if not day.has_booking(interpreter, span) { fail calls.invalid("That booking has already gone.") }
@@ -95,6 +108,7 @@ fn take_off(edit db: State, edit tx: Tx, interpreter: Str, offer: Offer) {
   }
 
   day_changes.save(edit db, edit tx, date, day.after_leaving(interpreter, span, date, now))
+  ending
 }
 
 // Someone who can no longer work here mustn't make a stretch look covered.

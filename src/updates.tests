@@ -62,6 +62,7 @@ test "the owner is told of her colleagues' meetings, and whenever a stretch lose
       "ann added a meeting: It's on Tue, Mar 2, 10:30–11:00 AM.",
       "ann canceled a meeting: It was on Tue, Mar 2, 10:30–11:00 AM.",
       "A stretch has lost its cover: Tue, Mar 2, 10:00–10:30 AM needs interpreters who span all of it.",
+      "ivy has withdrawn: ivy was booked for Tue, Mar 2, 10:00–10:30 AM.",
     ]
   })
 }
@@ -208,6 +209,19 @@ test "someone who is released partway is told which time has gone, and isn't ask
     _ = helpers.add(maya, "Follow-up", monday, "11:00-11:30")
     expect read_news(ivy) == [
       "You've been released from a booking: You're no longer booked for Mon, Mar 1, 10:20–11:00 AM.",
+    ]
+  })
+}
+
+test "the owner is told when someone who withdrew partway left" {
+  play(() => {
+    (maya, ivy) = (owner(), interpreter("ivy"))
+    _ = helpers.add(maya, "Workshop", monday, "10:00-13:00")
+    claim_at(ivy, monday, "10:00")
+    wait(220m)
+    ivy.send(Server.bookings.withdraw(Seen.of(offer_at(ivy, monday, "10:00"))))
+    expect read_news(maya) == [
+      "ivy has withdrawn: ivy was booked for Mon, Mar 1, 10:00 AM–1:00 PM, and left at 12:40 PM.",
     ]
   })
 }
