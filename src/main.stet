@@ -10,16 +10,22 @@ import server/compression
 import server/config
 import server/earlier_pages
 import server/http
+import server/members
 import server/private_rows
 import server/saved_state
 import ./access
 import ./people
 import ./quotes_kept
+import ./roles { Role }
 import ./routes
 import ./state { database }
 
 // Only access.details can look inside a meeting's details. This doesn't cover a copy of them.
 claim never uses private_rows.read_as except [access.details]
+
+// There's never a second owner. people.add_owner sets up the first, and nothing else gives her
+// role.
+claim before members.set_role(_, _, rank, _, _) { rank < Role.owner.rank() }
 
 fn main() {
   system.private_file_modes()  // so that this machine's other users can't read what it saves

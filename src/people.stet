@@ -85,7 +85,8 @@ export mutation invite(
   After(Invitation { name, email, role })
 }
 
-data Invitation { name: UserName, email: Text, role: Role }
+type Invitation { name: UserName, email: Text, role: Role }
+  claim @role is not :owner
 
 Invitation is backend.Change {
   fn save(self, staff: Staff, edit db: State, edit tx: Tx) {

@@ -70,6 +70,15 @@ test "only the owner sees the people and gives roles, and she can't give her own
   })
 }
 
+test "the owner can't invite a second owner" with scenarios {
+  play(() => {
+    maya = signed_in("maya")
+    as_owner = `{"name":"Mal","email":"mal@example.com","role":"owner"}`
+    expect maya.post("/_calls/people/invite", as_owner).contains("Choose colleague or interpreter.")
+    expect maya.send(Server.people.list()).is_empty()
+  })
+}
+
 test "a start with another ADMIN_EMAIL doesn't add a second owner" with scenarios {
   play(() => {
     _ = signed_in("maya")

@@ -67,6 +67,11 @@ pub State is saved_state.Stored {
     kept_owner = tx.keeps_rule("the calendar never changes hands", keeps_owner)
     proved require kept_owner
 
+    // This one is only checked. The claim that proves it of every call is in main.stet.
+    only_one_owner =
+      tx.members.new_roles().all(given => given.role < Role.owner.rank() or given.id == owner_id)
+    tx.guard_rule("there's never a second owner", only_one_owner)
+
     only_own_name = names.all_changes(before.names, (member_id, _, _) => member_id == tx.user_id)
     kept_names =
       tx.keeps_rule("only the owner can set someone else's name", is_owner or only_own_name)

@@ -1,6 +1,7 @@
 // These tests break each of the State's rules and invariants on purpose. The mutations never do, so
 // nothing else would notice if a rule were weakened or removed. Each names the rule that it
 // expects, so that another can't stand in for it.
+import server/password_reset
 import ../share/spans { minute, spans }
 import ../share/terms { Money, usual_terms }
 import ./cover { Booking, booking }
@@ -34,6 +35,16 @@ fn broken_rule(
 test "the calendar never changes hands" {
   expect broken_rule("maya", each(:owner, :colleague), db => { db.owner_id = "bo" })
     == "the calendar never changes hands"
+}
+
+test "there's never a second owner" {
+  (db, role) = (State { owner_id: "maya" }, each(Role.colleague, :owner))
+  var tx = saved_state.fake_tx("maya", Moment.epoch(), Role.owner.rank())
+  invited = password_reset.invite(edit tx, "mal@example.com", members.allowed_by_app(), database)
+  members.set_role(edit tx, invited.id, role.rank(), members.allowed_by_app(), database)
+  saved_state.run_rules(db, db, edit tx)
+  expect tx.broken_rule?.text()
+    == if role is :owner { some("there's never a second owner") } else { none }
 }
 
 test "only the owner can set someone else's name" {
