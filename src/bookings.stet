@@ -30,6 +30,10 @@ export mutation claim_stretch(edit db: State, edit tx: Tx, seen: Seen<Offer>) {
     day_rules.books_the_venue_claimed((old db).day(wanted), db.day(wanted))
   }
 
+  claim if succeeds {
+    day_rules.books_nobody_else((old db).day(wanted), db.day(wanted), tx.user_id)
+  }
+
   claim if succeeds { keeps_bookings(db, old db, wanted, none) }
 
   viewer = access.interpreter(tx)
@@ -95,6 +99,28 @@ fn current_offer(db: State, viewer: Viewer, seen: Seen<Offer>) -> Offer {
 
 // Returns the bookings that it ended, as they were.
 fn take_off(edit db: State, edit tx: Tx, interpreter: Str, offer: Offer) -> List<Booking> {
+  // Their time to come in that stretch goes, and nothing else does.
+  spec earlier = (old db).day(offer.date)
+  claim if succeeds { db.days.differs_only_at((old db).days, offer.date) }
+  claim if succeeds {
+    identical(db.day(offer.date).meetings, earlier.meetings)
+      and day_rules.books_nobody(earlier, db.day(offer.date))
+      and keeps_bookings(db, old db, offer.date, interpreter)
+  }
+
+  claim if succeeds
+      and db.terms_on(offer.date) returns terms
+      and db.wall_time(tx.now) returns clock {
+    day_rules.is_fitted(db.day(offer.date), terms)
+      and day_rules.keeps_passed_time(earlier, db.day(offer.date), terms, offer.date, clock)
+  }
+
+  claim if succeeds and db.wall_time(tx.now) returns clock {
+    db.day(offer.date).bookings.all(
+      it => not it.is_for(interpreter, offer.span) or clock.has_reached(offer.date, it.span.end)
+    )
+  }
+
   Offer { date, span, .. } = offer
   (day, now) = (db.day(date), db.wall_time(tx.now))
   if not day.has_booking(interpreter, span) { fail calls.invalid("That booking has already gone.") }

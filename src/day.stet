@@ -93,6 +93,21 @@ pub fn Day.after_leaving(
   date: Date,
   now: WallTime,
 ) -> Day {
+  claim identical(result.meetings, (old self).meetings) and day_rules.books_nobody(old self, result)
+
+  // They have no time to come there, and keep what has passed. No other booking changes.
+  claim every it in result.bookings {
+    not it.is_for(interpreter, span) or now.has_reached(date, it.span.end)
+  }
+
+  claim every booking in (old self).bookings {
+    if not booking.is_for(interpreter, span) {
+      result.bookings.has(booking)
+    } else if now.passed(date, booking.span) is some(passed) {
+      result.bookings.any(it => it.interpreter == interpreter and it.span == passed)
+    }
+  }
+
   bookings = @bookings.filter_map(booking => {
     if not booking.is_for(interpreter, span) { return some(copy booking) }
     passed = try now.passed(date, booking.span)

@@ -48,6 +48,11 @@ pub fn save(edit db: State, edit tx: Tx, date: Date, day: Day, old_terms: Terms?
   before = Grouped(db.day(date), old_terms else terms)
   db.put_day(date, day)
   after = Grouped(db.day(date), terms)
+  tell_of_change(edit db, edit tx, date, before, after)
+}
+
+fn tell_of_change(edit db: State, edit tx: Tx, date: Date, before: Grouped, after: Grouped) {
+  claim identical(db, State { ..old db, updates: db.updates })
 
   for booking in before.day.bookings {
     for news in news_of_booking(date, booking, before, after)
@@ -117,10 +122,26 @@ pub fn save_ahead(edit db: State, edit tx: Tx, old_terms: DatedTerms, leaver: St
     invariant every it: Date { is_within(db.day(it), (old db).day(it)) }
 
     if date < now.date { continue }
-    var day = db.day(date)
-    if leaver is some(id) { day = day.after_leaving(id, whole_day, date, now) }
-    save(edit db, edit tx, date, day, old_terms: dated_terms.on(old_terms, date))
+    save_again(edit db, edit tx, date, dated_terms.on(old_terms, date), now, leaver)
   }
+}
+
+fn save_again(
+  edit db: State,
+  edit tx: Tx,
+  date: Date,
+  old_terms: Terms,
+  now: WallTime,
+  leaver: Str?,
+) {
+  spec earlier = (old db).day(date)
+  claim db.days.differs_only_at(old db.days, date)
+  claim identical(db.day(date).meetings, earlier.meetings) and is_within(db.day(date), earlier)
+  claim is_saved_again(db, earlier, date, now, leaver)
+
+  var day = db.day(date)
+  if leaver is some(id) { day = day.after_leaving(id, whole_day, date, now) }
+  save(edit db, edit tx, date, day, old_terms: old_terms)
 }
 
 // Whether a day's bookings fit its stretches, and all that has gone is the leaver's time to come.

@@ -78,9 +78,12 @@ pub fn keeps_others_bookings(before: Day, after: Day, terms: Terms, user_id: Str
 }
 
 pub fn keeps_passed_time(before: Day, after: Day, terms: Terms, date: Date, now: WallTime) -> Bool {
-  before.bookings.all(booking => match now.passed(date, booking.span) {
-    some(span) => is_kept(Booking { ..booking, span }, after, terms)
-    none => true
+  // Keeping all of a booking keeps what has passed too. Saying so lets most proofs stop there.
+  before.bookings.all(booking => {
+    is_kept(booking, after, terms) or match now.passed(date, booking.span) {
+      some(span) => is_kept(Booking { ..booking, span }, after, terms)
+      none => true
+    }
   })
 }
 

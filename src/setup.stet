@@ -11,6 +11,7 @@ import ./account { UserName }
 import ./bookings
 import ./dated_terms
 import ./day_changes
+import ./day_rules
 import ./state { State }
 import ./updates
 
@@ -74,6 +75,21 @@ export mutation set_profile(
   edit tx: Tx,
   change: Edit<Profile>,
 ) -> Profile {
+  // A day whose row or terms this changes has its bookings fitted again.
+  claim every date: Date {
+    if succeeds and db.has_fitted_bookings(date) returns is_fitted {
+      is_fitted or identical(db.days.row(date), (old db).days.row(date))
+    }
+  }
+
+  claim every first: Date {
+    every date: Date {
+      if succeeds and first <= date and db.has_fitted_bookings(date) returns is_fitted {
+        is_fitted or identical(db.terms.row(first), (old db).terms.row(first))
+      }
+    }
+  }
+
   claim if succeeds {
     identical(db.terms, (old db).terms) and identical(db.days, (old db).days)
       or is_refitted(db, old db, db.wall_time(tx.now).date)
@@ -85,6 +101,14 @@ export mutation set_profile(
         and db.terms_on(date) returns new
         and (old db).terms_on(date) returns was {
       new == was
+    }
+  }
+
+  claim if succeeds
+      and (old db).wall_time(tx.now) returns was
+      and db.wall_time(tx.now) returns new {
+    was == new or every date in (old db).days.keys_in(:all) {
+      day_rules.has_same_progress((old db).day(date), date, was, new)
     }
   }
 
@@ -143,8 +167,26 @@ export mutation set_terms(_: Staff, edit db: State, edit tx: Tx, change: Edit<Te
   terms
 }
 
-// This is inline so that the proofs of the store's rules can see each step.
-inline fn apply_terms(edit db: State, edit tx: Tx, first: Date, terms: Terms) {
+fn apply_terms(edit db: State, edit tx: Tx, first: Date, terms: Terms) {
+  spec today = (old db).wall_time((old tx).now).date
+  proved require first >= db.wall_time(tx.now).date
+  claim identical(db, State { ..old db, terms: db.terms, days: db.days, updates: db.updates })
+  claim is_refitted(db, old db, today)
+  claim every date: Date {
+    if db.terms_on(date) returns new and (old db).terms_on(date) returns was {
+      new == if date < first { was } else { terms }
+    }
+  }
+
+  claim every date: Date {
+    identical(db.day(date).meetings, (old db).day(date).meetings)
+      and day_rules.books_nobody((old db).day(date), db.day(date))
+  }
+
+  claim every date: Date {
+    if date >= today { bookings.keeps_bookings(db, old db, date, none) }
+  }
+
   old_terms = copy db.terms
   dated_terms.set_from(edit db.terms, first, terms)
   day_changes.save_ahead(edit db, edit tx, old_terms, leaver: none)
@@ -166,6 +208,8 @@ spec fn is_refitted(db: State, earlier: State, first: Date) -> Bool {
 }
 
 fn tell_of_new_profile(edit db: State, edit tx: Tx, was: Profile, now: WallTime) {
+  claim identical(db, State { ..old db, updates: db.updates })
+
   if db.zone_name() != (was.zone else "UTC") { tell_of_new_zone(edit db, edit tx, now) }
   if db.currency != was.currency {
     ahead = db.days.all().from(now.date).keys()
