@@ -48,14 +48,14 @@ view UpdateRow(update: ShownUpdate) {
 // News that calls for someone to act stands out from the rest.
 view NewsIcon(news: News) {
   match news {
-    :cover_lost(_) | :booking_outgrown(_, _) | :new_zone(_, _) => <Icon
+    :cover_lost(_) | :booking_outgrown(_, _) | :booking_on_site(_) | :new_zone(_, _) => <Icon
       class="warning"
       name={icons.triangle_alert}
     />
-    :booking_canceled(_) | :booking_released(_) | :meeting_canceled(_, _) => <Icon
-      class="danger"
-      name={icons.calendar_x}
-    />
+    :booking_canceled(_)
+      | :booking_released(_)
+      | :withdrawal(_, _, _)
+      | :meeting_canceled(_, _) => <Icon class="danger" name={icons.calendar_x}/>
     :meeting_added(_, _) => <Icon class="muted" name={icons.calendar_plus}/>
     :new_terms => <Icon class="muted" name={icons.scale}/>
     else => <Icon class="muted" name={icons.calendar_clock}/>
