@@ -308,6 +308,27 @@ test "a remote booking keeps its fee but isn't cover, while its meeting is on si
   })
 }
 
+test "a remote claim that races with a move on site doesn't cover the meeting" {
+  play(() => {
+    (maya, ivy) = (owner(), interpreter("ivy"))
+    id = helpers.add_remote(maya, "Retro", tuesday, "10:00-11:00")
+    claiming = Server.bookings.claim_stretch(Seen.of(offer_at(ivy, tuesday, "10:00")))
+    edited =
+      calls.Edit.of(helpers.saved(maya, id).plan, helpers.plan("Retro", tuesday, "10:00-11:00"))
+    moving = Server.meetings.change(id, edited)
+    first = each(0, 1)
+    _ = simulate(only: [], () => {
+      tasks.map_index(2, i => if i == first {
+        maya.post_call(moving)
+      } else {
+        ivy.post_call(claiming)
+      })
+    })
+
+    expect covered(maya) == [false]
+  })
+}
+
 // The hours, the billed minutes and the fee of each booking in Monday's first stretch.
 fn mondays_bookings(maya: TestClient) -> List<(Span, Int, Money)> {
   stretches_of(maya, monday)[0].booked.map(it => (it.span, it.billed_minutes, it.fee))
