@@ -1,18 +1,7 @@
 # Notes
 
 ## Open questions
-The brief is silent on these. Each has the answer that the app gives today.
-
-- **Can anyone step in once a stretch has begun?** Only someone who was booked for its start. So if an interpreter drops out, or a late addition makes it need a pair, its remaining meetings can't get another through the app. The alternative is to let others claim the rest, which still wouldn't count as cover.
-- **Does a booking still count when its fee or time zone changes?** Yes. The interpreter is told, and the stretch stays covered until they withdraw. They could be made to claim it again instead.
-- **Can two stretches share one minimum fee?** No. Each stretch is charged by itself, even if a second one falls inside the first one's minimum period. Meetings share a fee by being in one stretch.
-- **May two meetings overlap?** No, since she can't be in both. That and the clock are the only reasons to refuse a time.
-- **Are there meetings at night?** No. They fall between 5:00 and 23:00, so the night is always a sufficient break, and a stretch belongs to one day.
-- **Is there a fee for canceling late?** Not in the app. Time that no meeting needs any more is given back to the interpreter, and costs nothing.
-- **What do interpreters see before they claim?** A stretch's times, its fee, and whether it's on site or remote. They see what a meeting is about once they're booked for it. So any interpreter can read an uncovered meeting by claiming it and withdrawing, though she's told that they did.
-- **Can she change the time zone at any hour?** No. It's refused while a meeting falls between the old clock and the new one, even the first time, so she should change it before she travels. Allowing it would let finished work be canceled, and its fee lost.
-- **How does she change her email address?** She can't, and there's never a second owner. A new ADMIN_EMAIL could hand the calendar over and disable the old account instead.
-- **Is there a limit on one colleague's meetings or changes?** No. Each one mails her, and a script can add thousands in seconds. She can disable its account, but has to cancel them one at a time.
+- **Can two stretches share one minimum fee?** Today they can't. Each stretch is charged by itself, even if a second one falls inside the first one's minimum period. Meetings share a fee by being in one stretch.
 
 ## Rules that must always hold
 
@@ -28,6 +17,7 @@ One server holds one person's calendar.
 
 - A colleague never sees the title, place, notes or organizer of someone else's meeting, and can't change or cancel it.
 - Only the owner sets the terms and gives out roles.
+- There's never a second owner.
 - Only an interpreter can be booked, and only the owner takes someone else off time that a stretch still has.
 
 ### Stretches and cost
@@ -58,12 +48,16 @@ One server holds one person's calendar.
 
 ## Other rules
 - Every time is by the owner's clock, in the zone that she has set, and UTC until then. Changing the zone leaves each meeting at the same time on the clock. If it's still yesterday there, that day is today again for the hours that it has left. It takes her latest terms only if it has no meetings.
+- A new zone is refused while a meeting falls between the old clock and the new one, even the first time.
 - New terms start today, or tomorrow once any of today's meetings has begun, and apply to every later day. The Terms screen says which before she saves. While new terms are waiting, it shows everyone those and their first day, and saving again replaces them. Until she has set any, they're 60 an hour for at least two hours, in steps of 15 minutes, with a solo limit of an hour and a break of 15 minutes.
-- A meeting is at least five minutes long.
+- A meeting is at least five minutes long, and falls between 5:00 and 23:00, so the night is always a sufficient break and a stretch belongs to one day. Only that, the clock and an overlap with another meeting can refuse a time.
+- There's no fee for canceling late. Time that no meeting needs any more is given back to the interpreter, and costs nothing.
 - Up to three other times are suggested, from 9:00 to 17:00 on that day (or today, if it's over) or a weekday in the next six days, and at most one on each day. One is only suggested if it costs less, or costs the same and takes cover from fewer meetings, or if the proposed time can't be had. A meeting that has begun gets no quote and no suggestions.
 - When a change would take a meeting's own cover, the form says so, and how many others would lose theirs. It counts as one more meeting that loses cover when suggestions are chosen and ordered, and such a suggestion is marked. It never blocks the change.
-- An interpreter claims all of a stretch, at the time, zone, fee, currency and venue that they saw. Once it has begun, only someone who was booked for its start can claim the rest. They can withdraw, or be released, until their booking is over.
+- Before they claim a stretch, an interpreter sees its times, its fee, and whether it's on site or remote. They see what a meeting is about once they're booked for it.
+- An interpreter claims all of a stretch, at the time, zone, fee, currency and venue that they saw. Once it has begun, only someone who was booked for its start can claim the rest, so nobody new steps in. They can withdraw, or be released, until their booking is over.
 - Someone who claims a stretch that's all remote has agreed only to remote work. While it has any meeting on site, they stay booked with their fee, but don't count, and they or others can claim it. If it's all remote again, they count again. A claim of an on-site or mixed stretch counts for any venue, as does a booking that was saved before venues were recorded. A new claim replaces whatever they had agreed to in that stretch.
+- A new fee or zone is only told, and needs no new claim.
 - Quotes and suggestions go by the format in the form. A colleague may guess a stretch's venue from its cover, but isn't shown it.
 - When a stretch shrinks or splits, its bookings are cut down to fit, and stay that way. An interpreter who is no longer needed for the time that's left stays booked until they withdraw or the owner releases them.
 - The calendar's costs count every seat that a stretch needs, filled or not. An interpreter's fees are for the time that they're booked for, even if their stretch has outgrown it.

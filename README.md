@@ -6,7 +6,15 @@ A deaf employee's meeting calendar, which works out when adjoining meetings need
 - **Colleagues** see the extra cost of a time as they type it, with cheaper times to choose from. Cost never blocks a meeting.
 - **Interpreters** claim the stretches that they can work, and are told by email when one changes.
 
-NOTES.md has the rules, and the questions that the brief left open.
+NOTES.md has the rules, and the one question that's still open.
+
+## Limits
+- The app can't know whether someone really came. Booked time that has passed is paid for, so an interpreter who never came, and is released after the start, still has at least the minimum fee.
+- If an interpreter drops out of a stretch that has begun, or a late addition makes it need a pair, nobody new can be booked for it through the app.
+- Any interpreter can read an uncovered meeting by claiming it and withdrawing. She's told that they withdrew.
+- She should change the time zone before she travels, since that's refused while a meeting falls between the two clocks.
+- She can't change her email address.
+- There's no limit on a colleague's meetings or changes. Each one mails her, and a script can add thousands in seconds. She can disable its account, but has to cancel them one at a time.
 
 ## Starting it
     ADMIN_EMAIL=maya@example.com ADMIN_PASSWORD=… stet run --watch
@@ -17,43 +25,46 @@ Start reading at share/stretches.stet, which groups and prices meetings, and src
 
 ## What's proved
 Of every change that the server can save, including by a mutation that's added later. These are also checked as each change is saved:
+- No mutation gives anyone the owner's role.
 - Nobody but the owner changes the terms, or someone else's meeting. Only she and colleagues change meetings at all.
 - No change puts her in two meetings at once.
 - Nobody is booked, or has a booking lengthened, by anyone but themselves. They have to be an interpreter, and it has to be for all of a stretch that isn't covered or over.
+- A claim is saved as being only for remote work exactly when its stretch is all remote, and only a new claim by the same interpreter changes that.
 - Every booking lies inside a stretch, however the meetings or the terms change.
-- Only the owner takes someone else off time that a stretch still has. Nobody loses a booking that's over, apart from any gap in it that no stretch has any more.
-- A day that's over by her clock never changes, and keeps its terms. Nor does a meeting that has begun, and none is added at a time that has passed.
+- Only the owner takes someone else off time that a stretch still has. Nobody loses booked time that has passed and is still in a stretch.
+- A day that's over by her clock never changes, and keeps its terms. The same goes for a meeting that has begun, and none is added at a time that has passed.
 - A new time zone doesn't change whether any meeting or booking has begun or is over, or the terms of any day that has meetings.
 
 Of the mutations and the quote, as the page calls them:
 - The owner or a colleague can add a meeting exactly when its time is within working hours, is still ahead, and overlaps no other. The same goes for changing one that they may change, if it hasn't begun and is as they saw it. So cost never blocks either.
-- A time is quoted exactly when it could be had. Adding a meeting there, or moving one there, changes the calendar's cost by just the quote. The meeting is then in the stretch that the quote showed, which is covered just if the quote said so.
+- A time is quoted exactly when it could be had. Adding a meeting there, or giving one that time or format, changes the calendar's cost by just the quote. The meeting is then in the stretch that the quote showed, which is covered just if the quote said so. It has lost its own cover just if the quote said that it would.
 - At most three other times are suggested. Each is free, from 9:00 to 17:00, of the same length, and quoted in the same way. If the proposed time could be had, each costs less, or costs the same and is quoted as taking cover from fewer meetings.
-- New terms apply to today and every later day, and to no earlier one. Neither they nor a claim take any time that a stretch still has from anyone.
-- Disabling an interpreter, or making them a colleague, leaves them no booking that isn't over. The function that ends those takes no needed time from anyone else.
+- New terms apply from today, or from tomorrow if one of today's meetings has begun, and to no earlier day. Neither they nor a claim take any time that a stretch still has from anyone.
+- Disabling an interpreter, or making them a colleague, leaves them no booking that isn't over. The function behind withdrawing and release leaves them none in that stretch. Neither way of ending them takes needed time from anyone else.
 
 Of the functions that decide:
 - Every meeting is in a stretch. There's a sufficient break between any two stretches, and none inside one.
-- A stretch is covered exactly when one interpreter spans all of it, or beyond the solo limit, two different ones do.
+- A stretch is covered exactly when one interpreter spans all of it, or beyond the solo limit, two different ones do. While it has a meeting on site, nobody counts who agreed only to remote work.
 - A fee is the hourly rate for the minimum period, or for the stretch rounded up to the billing step. A stretch beyond the solo limit costs two fees, and a day costs each of its stretches once.
 - One more meeting adds the cost of its stretch, less that of the stretches which it joins. By itself it costs just its own fees, and in a stretch's gap it costs nothing.
 - When bookings are fitted to changed stretches, nobody loses time that's still in a stretch, or keeps time that isn't.
-- A stretch that's covered or over can't be claimed. Any other can be, by an interpreter who isn't on it, though once it has begun they have to have been booked for its start.
+- A stretch that's covered or over can't be claimed. Any other can be, by an interpreter who doesn't count toward it and isn't recorded as having left it, though once it has begun they have to have been booked for its start.
 - The function that sets up the owner's account refuses a second one.
 - Only one function opens a meeting's title, place and notes. It does so just for the owner, the colleague who organized it, and an interpreter who is booked during it.
 
 ### Where the proofs stop
 - They take the time on her clock, and the meeting that an id names, from two helpers that are only tested. A day is over by her present time zone, so a move west can give yesterday its last hours back.
-- They keep a finished booking's time, but not its fee, which new terms change until its day is over.
+- They keep the terms of a meeting that has begun, but not the currency, which is only a label.
 - A quote holds for the calendar as it was when it was given. Someone else's change may come before the save.
 - They say nothing of a call that panics, or that the server refuses because it's full. They trust Stet's libraries for the store and for who is calling.
 - They're about changes, and not rows that another release saved. A new release checks those rows for clashes and for bookings outside a stretch, and doesn't start if it finds one.
 
 ## What's only tested
 - What the week, the month and the list of stretches show, and that a valid claim, withdrawal, cancellation or new zone is accepted. These are compared with a plain calendar over random changes, while days pass and roles change.
+- That someone who leaves a stretch partway can't rejoin it. This is compared with the plain calendar too.
 - How many other meetings a time would take cover from, and that the suggested times are the best ones on the right days. These are compared with the same plain calendar. The reason that a quote gives has cases by hand.
 - That no reply shows what someone else's meeting is about, or who organized it. Scenes are played twice with only that changed, and the replies compared. They don't compare mail or timing.
-- Which interpreters a colleague is shown, that she's warned of each meeting that someone else's change leaves without its cover, and that an interpreter hears of a new venue. These are compared with the plain calendar too.
+- Which interpreters a colleague is shown, that she's warned of each meeting that someone else's change leaves without its cover, that she hears of every withdrawal, that an interpreter hears of a new venue and is asked to claim again, and who is told of new terms. These are compared with the plain calendar too.
 - That only the owner gives out roles, that nobody claims a time or a fee they haven't seen, the updates and their mail, races, lost replies and crashes.
 - The page. Its tests read back each screen's figures and lists.
 
