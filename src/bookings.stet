@@ -102,6 +102,7 @@ fn take_off(edit db: State, edit tx: Tx, interpreter: Str, offer: Offer) -> List
   // Their time to come in that stretch goes, and nothing else does.
   spec earlier = (old db).day(offer.date)
   claim if succeeds { db.days.differs_only_at((old db).days, offer.date) }
+  claim if succeeds and db.wall_time(tx.now) returns clock { offer.date >= clock.date }
   claim if succeeds {
     identical(db.day(offer.date).meetings, earlier.meetings)
       and day_rules.books_nobody(earlier, db.day(offer.date))

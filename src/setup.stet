@@ -75,21 +75,7 @@ export mutation set_profile(
   edit tx: Tx,
   change: Edit<Profile>,
 ) -> Profile {
-  // A day whose row or terms this changes has its bookings fitted again.
-  claim every date: Date {
-    if succeeds and db.has_fitted_bookings(date) returns is_fitted {
-      is_fitted or identical(db.days.row(date), (old db).days.row(date))
-    }
-  }
-
-  claim every first: Date {
-    every date: Date {
-      if succeeds and first <= date and db.has_fitted_bookings(date) returns is_fitted {
-        is_fitted or identical(db.terms.row(first), (old db).terms.row(first))
-      }
-    }
-  }
-
+  claim if succeeds and db.is_fitted_since(old db) returns is_fitted { is_fitted }
   claim if succeeds {
     identical(db.terms, (old db).terms) and identical(db.days, (old db).days)
       or is_refitted(db, old db, db.wall_time(tx.now).date)
@@ -172,6 +158,7 @@ fn apply_terms(edit db: State, edit tx: Tx, first: Date, terms: Terms) {
   proved require first >= db.wall_time(tx.now).date
   claim identical(db, State { ..old db, terms: db.terms, days: db.days, updates: db.updates })
   claim is_refitted(db, old db, today)
+  claim if db.is_fitted_since(old db) returns is_fitted { is_fitted }
   claim every date: Date {
     if db.terms_on(date) returns new and (old db).terms_on(date) returns was {
       new == if date < first { was } else { terms }

@@ -205,7 +205,7 @@ pub State is saved_state.Stored {
 
   // These are proved too, and a new release tests them on all the rows that it starts with.
   fn invariants(before: State, after: State, edit checks: saved_state.Checks) {
-    State { terms, days, .. } = after
+    State { days, .. } = after
 
     // A proof starts from any rows at all, so this excuses a day that already had a clash. A start
     // excuses none, since every row is new to it.
@@ -217,15 +217,18 @@ pub State is saved_state.Stored {
     kept_apart = checks.keeps_rule("she is never in two meetings at once", no_clashes)
     proved require kept_apart
 
-    // A day's stretches change with its row, and with the terms of that day or an earlier one.
-    all_fit = days.all_changes(before.days, (date, _, _) => after.has_fitted_bookings(date))
-      and terms.all_changes(before.terms, (first, _, _) => {
-        days.keys_in(:all).all(date => date < first or after.has_fitted_bookings(date))
-      })
-
+    all_fit = after.is_fitted_since(before)
     kept_fit = checks.keeps_rule("every booking lies inside a stretch", all_fit)
     proved require kept_fit
   }
+}
+
+// A day's stretches change with its row, and with the terms of that day or an earlier one.
+pub fn State.is_fitted_since(self, before: State) -> Bool {
+  @days.all_changes(before.days, (date, _, _) => @has_fitted_bookings(date))
+    and @terms.all_changes(before.terms, (first, _, _) => {
+      @days.keys_in(:all).all(date => date < first or @has_fitted_bookings(date))
+    })
 }
 
 pub fn State.has_fitted_bookings(self, date: Date) -> Bool {
