@@ -1,7 +1,7 @@
 # Notes
 
 ## Open questions
-- **Can two stretches share one minimum fee?** Today they can't. Each stretch is charged by itself, even if a second one falls inside the first one's minimum period. Meetings share a fee by being in one stretch.
+None.
 
 ## Rules that must always hold
 
@@ -16,6 +16,7 @@ One server holds one person's calendar.
 | Someone who has joined, and is waiting | Their own account | Waits for her to let them in |
 
 - A colleague never sees the title, place, notes or organizer of someone else's meeting, and can't change or cancel it.
+- A colleague is given no interpreter's fee or billed time, since those hint at other bookings.
 - Only the owner sets the terms and gives out roles.
 - There's never a second owner.
 - Only an interpreter can be booked, and only the owner takes someone else off time that a stretch still has.
@@ -24,8 +25,12 @@ One server holds one person's calendar.
 - Meetings without a sufficient break between them are one stretch. A break of exactly the sufficient length is enough.
 - A stretch runs from its first meeting's start to its last one's end, with the short gaps counted.
 - A stretch beyond the solo limit needs two interpreters. One of exactly that length needs one.
-- Each interpreter is paid for the minimum period, or if the stretch is longer than that, for all of it, rounded up to the billing step.
-- The extra cost of a time is what the calendar would cost with it, less what it costs now. It may be nothing, or a saving.
+- An interpreter's bookings on one day are paid as visits. Nothing is shared between people or days. With sharing off, each booking is a visit.
+- A visit is paid from its first start to its last end, waiting included. That's the minimum period, or if it's longer than that, all of it, rounded up to the billing step.
+- With sharing on, a visit is one or more of their bookings in a row, and their fees for a day add up to the cheapest split into visits. That's never more than with it off, and pays for all their booked time and at least the minimum.
+- With sharing on, a claim never lowers anyone's pay.
+- Waiting is paid, but isn't booked. It covers no meeting, and lets nobody read one.
+- The extra cost of a time is what the calendar would cost with it, less what it costs now. It may be nothing, or a saving. A quote is exactly what saving changes the calendar's cost by.
 - Cost never blocks a meeting. Nor does the lack of an interpreter.
 - She is never in two meetings at once.
 
@@ -49,20 +54,24 @@ One server holds one person's calendar.
 ## Other rules
 - Every time is by the owner's clock, in the zone that she has set, and UTC until then. Changing the zone leaves each meeting at the same time on the clock. If it's still yesterday there, that day is today again for the hours that it has left. It takes her latest terms only if it has no meetings.
 - A new zone is refused while a meeting falls between the old clock and the new one, even the first time.
-- New terms start today, or tomorrow once any of today's meetings has begun, and apply to every later day. The Terms screen says which before she saves. While new terms are waiting, it shows everyone those and their first day, and saving again replaces them. Until she has set any, they're 60 an hour for at least two hours, in steps of 15 minutes, with a solo limit of an hour and a break of 15 minutes.
+- New terms start today, or tomorrow once any of today's meetings has begun, and apply to every later day. The Terms screen says which before she saves. While new terms are waiting, it shows everyone those and their first day, and saving again replaces them. Until she has set any, they're 60 an hour for at least two hours, in steps of 15 minutes, with a solo limit of an hour, a break of 15 minutes and sharing off. It's also off in terms that were saved before it existed.
 - A meeting is at least five minutes long, and falls between 5:00 and 23:00, so the night is always a sufficient break and a stretch belongs to one day. Only that, the clock and an overlap with another meeting can refuse a time.
 - There's no fee for canceling late. Time that no meeting needs any more is given back to the interpreter, and costs nothing.
 - Up to three other times are suggested, from 9:00 to 17:00 on that day (or today, if it's over) or a weekday in the next six days, and at most one on each day. One is only suggested if it costs less, or costs the same and takes cover from fewer meetings, or if the proposed time can't be had. A meeting that has begun gets no quote and no suggestions.
 - When a change would take a meeting's own cover, the form says so, and how many others would lose theirs. It counts as one more meeting that loses cover when suggestions are chosen and ordered, and such a suggestion is marked. It never blocks the change.
-- Before they claim a stretch, an interpreter sees its times, its fee, and whether it's on site or remote. They see what a meeting is about once they're booked for it.
-- An interpreter claims all of a stretch, at the time, zone, fee, currency and venue that they saw. Once it has begun, only someone who was booked for its start can claim the rest, so nobody new steps in. They can withdraw, or be released, until their booking is over.
+- Before they claim a stretch, an interpreter sees its times, how much it would change their pay for that day, and whether it's on site or remote. That may be nothing, or with sharing off a loss, when one booking replaces two. They see what a meeting is about once they're booked for it.
+- An interpreter claims all of a stretch, at the time, zone, fee, currency and venue that they saw, and for the change in pay that they saw. Once it has begun, only someone who was booked for its start can claim the rest, so nobody new steps in. They can withdraw, or be released, until their booking is over.
+- They can claim several of one day's stretches at once, with sharing on or off, and get all or none. Each has to be one that they could claim alone, and keeps its own venue. The claim is refused if any is no longer as they saw it, which includes what it would add alone, or if what they add together has changed.
 - Someone who claims a stretch that's all remote has agreed only to remote work. While it has any meeting on site, they stay booked with their fee, but don't count, and they or others can claim it. If it's all remote again, they count again. A claim of an on-site or mixed stretch counts for any venue, as does a booking that was saved before venues were recorded. A new claim replaces whatever they had agreed to in that stretch.
 - A new fee or zone is only told, and needs no new claim.
 - Quotes and suggestions go by the format in the form. A colleague may guess a stretch's venue from its cover, but isn't shown it.
 - When a stretch shrinks or splits, its bookings are cut down to fit, and stay that way. An interpreter who is no longer needed for the time that's left stays booked until they withdraw or the owner releases them.
-- The calendar's costs count every seat that a stretch needs, filled or not. An interpreter's fees are for the time that they're booked for, even if their stretch has outgrown it.
+- A day's planned cost counts every seat, filled or not. It's the pay of one interpreter who takes every stretch, plus that of a second who takes every stretch that needs a pair. A stretch's cost is what it adds to that day's earlier stretches. Quotes and suggestions use this cost.
+- An interpreter's fees are for the time that they're booked for, whatever its venue, whether or not it counts as cover, and even if their stretch has outgrown it. A booking's fee is their pay for it and their earlier bookings that day, less their pay for the earlier ones alone. Billed time is divided likewise. Of the splits that cost least, the one that bills the fewest minutes is used.
+- A stretch, a booking or a proposed time that costs less than it would alone is marked as sharing a fee. That includes a proposed time that joins a stretch while sharing is off. A move is marked by what it adds at its new time, and not by what it saves at its old one.
+- The owner sees a month's planned cost, its booked fees and what's owed, which is the fees of bookings that are over. She sees the last two for each interpreter, and each sees their own.
 - Once a booking has begun, withdrawing, release, disabling and a change of role all end it at that minute. Any time that has passed stays, and is paid like any booking of that length. They can still read the meetings in that time, and can't rejoin the stretch.
 - Disabling an interpreter, or making them a colleague, ends all of their bookings that aren't over. A disabled colleague's meetings stay, for the owner to cancel.
 - The currency is only a label. Changing it converts nothing, and relabels earlier months too.
-- A fee is rounded to the nearest cent, for each interpreter.
+- A fee is rounded to the nearest cent, for each visit.
 - People are told of others' changes, in the app for at least 90 days and by email, with times but never titles. An interpreter hears when a booking is canceled, released, shortened or outgrown, when a meeting on site stops it from counting, when a meeting in it changes, of new terms for a day that they're booked on, and of a new currency. A new zone is told to everyone who has a meeting or a booking to come. The owner hears of each colleague's change to a meeting, of every withdrawal with its name and time, and when a stretch loses its cover or a meeting is moved out of its own. An organizer hears when the owner changes their meeting.
