@@ -19,6 +19,7 @@ pub data Terms {
   billing_step: BillingStep,
   solo_limit: SoloLimit,
   sufficient_break: SufficientBreak,
+  shares_fees: Bool = false,  // Bookings in a row can be paid as one visit.
 }
 
 pub Terms is Json  // Everyone may see all of the terms.
