@@ -2,6 +2,8 @@
 import ./spans { Span }
 import ./stretch_lemmas
 import ./terms { Money, Terms }
+import ./visits
+import ./visits { Charge }
 
 // Returns the stretches in order. The meetings may come in any order, and may overlap.
 pub fn group(meetings: [Span], terms: Terms) -> List<Span> {
@@ -92,6 +94,7 @@ pub fn fee(stretch: Span, terms: Terms) -> Money {
   Money.units((terms.hourly_rate.units * billed_minutes(stretch, terms) + 30) / 60)
 }
 
+// What a stretch would cost if it were alone in its day.
 pub fn cost(stretch: Span, terms: Terms) -> Money {
   claim result.units
     == fee(stretch, terms).units
@@ -100,10 +103,13 @@ pub fn cost(stretch: Span, terms: Terms) -> Money {
   fee(stretch, terms) * interpreters_needed(stretch, terms)
 }
 
+// The pay of one interpreter who takes every stretch, and of a second who takes those for a pair.
 pub fn cost_of_day(meetings: [Span], terms: Terms) -> Money {
-  // Each stretch is charged once, and nothing else is.
+  // With sharing off, each stretch is charged once, and nothing else is.
   claim every list: List<Span> {
-    if are_the_stretches(list, meetings, terms) { result.units == total_cents(list, terms) }
+    if not terms.shares_fees and are_the_stretches(list, meetings, terms) {
+      result.units == total_cents(list, terms)
+    }
   }
 
   found = group(meetings, terms)
@@ -115,7 +121,16 @@ pub fn cost_of_day(meetings: [Span], terms: Terms) -> Money {
     stretch_lemmas.order_is_ignored(found, list, meetings, terms)
   }
 
-  found.sum(stretch => cost(stretch, terms))
+  visits.pay(found, terms) + visits.pay(in_pairs(found, terms), terms)
+}
+
+// Divides a day's cost among the seats of its stretches.
+pub fn seats(stretches: [Span], terms: Terms) -> List<Charge> {
+  visits.charges(stretches, terms) + visits.charges(in_pairs(stretches, terms), terms)
+}
+
+pub fn in_pairs(stretches: [Span], terms: Terms) -> List<Span> {
+  stretches.filter(stretch => interpreters_needed(stretch, terms) == 2)
 }
 
 pub spec fn total_cents(stretches: [Span], terms: Terms) -> Int {

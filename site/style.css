@@ -35,3 +35,4 @@ fieldset[name=code] { display: contents }
 }
 
 .stats { margin-bottom: 0.75rem }
+.shared-fee { margin-inline: 0.5rem; letter-spacing: normal; vertical-align: middle }

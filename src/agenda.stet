@@ -4,6 +4,7 @@ import server/backend { Now, User }
 import ../share/spans { Span }
 import ../share/stretches
 import ../share/terms { Currency, Money }
+import ../share/visits { Pay }
 import ../share/wall_time { Progress, WallTime }
 import ./access
 import ./access { Viewer }
@@ -19,7 +20,7 @@ pub data Offer {
   span: Span,
   zone: Text,
   needed: Int,
-  fee: Money,
+  alone: Pay,  // for someone who has nothing else that day
   currency: Currency,
   venue: Venue?,
 }
@@ -55,10 +56,12 @@ pub data Booked {
 // How much of a stretch the viewer has agreed to.
 pub type Share = nothing | part | remote_only | whole | left
 
+// `cost` and `billed_minutes` are what it adds to the plan for its day, whoever claims it.
 pub data Stretch {
   offer: Offer,
-  billed_minutes: Int,
+  billed_minutes: List<Int>,  // for each seat
   cost: Money,
+  shares_a_fee: Bool,
   team_size: Int,
   is_covered: Bool,
   progress: Progress,
@@ -98,20 +101,32 @@ export query upcoming(user: User, db: State, now: Now) -> List<Stretch> {
 
 fn stretches_on(db: State, viewer: Viewer, date: Date, now: WallTime) -> List<Stretch> {
   (day, terms) = (db.day(date), db.terms_on(date))
-  day.stretches(terms).map(span => Stretch {
-    offer: offer(db, viewer, date, span),
-    billed_minutes: stretches.billed_minutes(span, terms),
-    cost: stretches.cost(span, terms),
-    team_size: day.team(span).size,
-    is_covered: day.is_covered(span, terms),
-    progress: now.progress(date, span),
-    meetings: day.meetings_in(span).map(
-      meeting => shown_meeting(db, viewer, day, meeting, now.has_reached(date, meeting.span.start))
-    ),
-    booked: booked_for(db, viewer, date, span, now),
-    my_share: share_of(viewer.id, day, span),
-    may_claim: viewer.may_claim()
-      and day.claim_refusal(viewer.id, span, terms, now.progress(date, span)) is none,
+  spans = day.stretches(terms)
+  seats = stretches.seats(spans, terms)
+  spans.map(span => {
+    own_seats = seats.filter(seat => seat.span == span)
+    Stretch {
+      offer: offer(db, viewer, date, span),
+      billed_minutes: own_seats.map(seat => seat.billed_minutes),
+      cost: own_seats.sum(seat => seat.fee),
+      shares_a_fee: own_seats.any(seat => seat.shares_a_fee),
+      team_size: day.team(span).size,
+      is_covered: day.is_covered(span, terms),
+      progress: now.progress(date, span),
+      meetings: day.meetings_in(span).map(
+        meeting => shown_meeting(
+          db,
+          viewer,
+          day,
+          meeting,
+          now.has_reached(date, meeting.span.start),
+        )
+      ),
+      booked: booked_for(db, viewer, date, span, now),
+      my_share: share_of(viewer.id, day, span),
+      may_claim: viewer.may_claim()
+        and day.claim_refusal(viewer.id, span, terms, now.progress(date, span)) is none,
+    }
   })
 }
 
@@ -122,7 +137,7 @@ pub fn offer(db: State, viewer: Viewer, date: Date, span: Span) -> Offer {
     span,
     zone: db.zone_name(),
     needed: stretches.interpreters_needed(span, terms),
-    fee: stretches.fee(span, terms),
+    alone: Pay.of(span, terms),
     currency: db.currency,
     venue: if viewer.may_see_venues() { venue_of(day.meetings_in(span)) } else { none },
   }

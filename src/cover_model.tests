@@ -39,7 +39,7 @@ pub type Step =
   | both_claim(stretch: Pick)
   | withdraws(who: Who, stretch: Pick)
   | is_released(who: Who, stretch: Pick)
-  | new_terms(solo_limit: Pick, sufficient_break: Pick, price: Pick)
+  | new_terms(solo_limit: Pick, sufficient_break: Pick, price: Pick, shares_fees: Bool)
   | time_passes(length: Pick)
   | role_changes(who: Who, is_disabled: Bool)
   | new_zone(Pick)
@@ -217,13 +217,14 @@ fn Trial.take_step(edit self, step: Step) {
     :is_released(who, pick) => @take_off(maya, who, pick_from(stretches, pick) else return)
     :role_changes(who, is_disabled) => @change_role(who, is_disabled)
     :new_zone(pick) => @change_zone(pick % 3)
-    :new_terms(limit, pause, price) => {
+    :new_terms(limit, pause, price, shares_fees) => {
       terms = Terms {
         hourly_rate: Money.units(3_333 + price * 1_001),
         minimum_period: price % 4 * 40,
         billing_step: 1 + price % 3 * 14,
         solo_limit: 20 + limit * 10,
         sufficient_break: 1 + pause * 3,
+        shares_fees,
       }
 
       change_terms(@clients[maya], terms)
@@ -328,6 +329,8 @@ fn Trial.check_stretches(self) {
     expect shown[i].team_size == @model.team_size(stretch)
     expect shown[i].is_covered == @model.is_covered(stretch)
     expect shown[i].cost.units == @model.cents(stretch)
+    expect shown[i].billed_minutes == @model.seats(stretch).map(it => it.1)
+    expect shown[i].shares_a_fee == (@model.cents(stretch) < @model.cents_alone(stretch))
   }
 
   for who in 2..names.size {
@@ -386,10 +389,16 @@ pub const opening: List<Step> = [
   :claims(4, 2),
 ]
 
-test "cover is always what the interpreters have agreed to" (steps: [Step; 24]) with scenarios {
+// This goes first, since new terms would only start tomorrow once a meeting has begun.
+pub const start_sharing =
+  Step.new_terms(solo_limit: 4, sufficient_break: 4, price: 3, shares_fees: true)
+
+test "cover is always what the interpreters have agreed to" (steps: [Step; 24], shares_fees: Bool)
+    with scenarios {
   set_time_limit(5m)
   play(() => {
     var trial = Trial()
+    if shares_fees { trial.play(start_sharing) }
     for step in opening + steps[..] { trial.play(step) }
   })
 }
@@ -407,7 +416,7 @@ test "a colleague shortens, lengthens or moves a covered meeting" with scenarios
 
 // Nor do they often cover a remote stretch first. This one has a gap from 10:10 to 10:30 tomorrow.
 pub const remote_opening: List<Step> = [
-  :new_terms(solo_limit: 4, sufficient_break: 11, price: 3),
+  :new_terms(solo_limit: 4, sufficient_break: 11, price: 3, shares_fees: false),
   :add(1, When { day: 6, slot: 0, length: 0 }, is_remote: true),
   :add(1, When { day: 6, slot: 2, length: 4 }, is_remote: true),
   :add(1, When { day: 6, slot: 9, length: 0 }, is_remote: false),

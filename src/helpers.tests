@@ -5,12 +5,13 @@ import time { Date }
 import server/scenarios { TestClient }
 import ../share/spans { minute, span }
 import ../share/timing { Timing }
+import ../share/visits { sharing }
 import ./account { signed_in }
 import ./agenda { Offer, Stretch }
 import ./day { Format }
 import ./meetings { OwnMeeting, Plan }
 import ./people { invited }
-import ./setup { move_to }
+import ./setup { change_terms, move_to }
 import ./bookings
 
 pub const monday = Date { year: 2027, month: 3, day: 1 }
@@ -21,6 +22,12 @@ pub const wednesday = Date { year: 2027, month: 3, day: 3 }
 pub fn owner() -> TestClient {
   maya = signed_in("maya")
   move_to(maya, "UTC")
+  maya
+}
+
+pub fn sharing_owner() -> TestClient {
+  maya = owner()
+  change_terms(maya, sharing)
   maya
 }
 
@@ -36,6 +43,11 @@ pub fn plan(title: Str, date: Date, hours: Str) -> Plan {
 // Returns the new meeting's id.
 pub fn add(organizer: TestClient, title: Str, date: Date, hours: Str) -> Text {
   organizer.send(Server.meetings.add(plan(title, date, hours)))
+}
+
+// Adds a meeting at each of these hours, which have spaces between them, and returns their ids.
+pub fn add_all(organizer: TestClient, date: Date, hours: Str) -> List<Text> {
+  hours.split(' ').list().map(it => add(organizer, "Sync", date, it))
 }
 
 pub fn add_remote(organizer: TestClient, title: Str, date: Date, hours: Str) -> Text {

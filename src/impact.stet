@@ -12,25 +12,30 @@ import ./day { Day }
 pub fn extra_cost(others: [Span], span: Span, terms: Terms) -> Money {
   claim result == cost_of_day(others + [span], terms) - cost_of_day(others, terms)
 
-  // That's the cost of the meeting's stretch, less that of the stretches which that one takes in.
+  // With sharing off, that's the cost of the meeting's stretch, less that of those it takes in.
   spec before = group(others, terms)
   claim every joined: Span {
-    if joined.contains(span) and is_stretch(joined, others + [span], terms) {
+    if not terms.shares_fees
+        and joined.contains(span)
+        and is_stretch(joined, others + [span], terms) {
       result.units
         == cost(joined, terms).units - total_cents(before.filter(it => joined.contains(it)), terms)
     }
   }
 
   // So nobody is charged for the rest of the day, or for a gap that's already paid for.
-  claim if others.all(other => has_break(other, span, terms)) { result == cost(span, terms) }
+  claim if others.all(other => has_break(other, span, terms)) {
+    if terms.shares_fees { 0 <= result <= cost(span, terms) } else { result == cost(span, terms) }
+  }
+
   claim if before.any(stretch => stretch.contains(span)) { result == 0 }
 
   meetings = others + [span]
   extra = cost_of_day(meetings, terms) - cost_of_day(others, terms)
   spec after = group(meetings, terms)
-  prove extra.units == total_cents(after, terms) - total_cents(before, terms)
+  prove terms.shares_fees or extra.units == total_cents(after, terms) - total_cents(before, terms)
   prove every joined: Span {
-    if joined.contains(span) and is_stretch(joined, meetings, terms) {
+    if not terms.shares_fees and joined.contains(span) and is_stretch(joined, meetings, terms) {
       extra.units
         == cost(joined, terms).units - total_cents(before.filter(it => joined.contains(it)), terms)
     }

@@ -63,13 +63,45 @@ pub fn Calendar.needed(self, stretch: Period) -> Int {
   if stretch.end - stretch.start > @terms_on(stretch.day()).solo_limit { 2 } else { 1 }
 }
 
-pub fn Calendar.cents(self, stretch: Period) -> Int {
-  (terms, length) = (@terms_on(stretch.day()), stretch.end - stretch.start)
+// The cents and the minutes that a visit is paid.
+pub fn Calendar.visit_pay(self, visit: Period) -> (Int, Int) {
+  (terms, length) = (@terms_on(visit.day()), visit.end - visit.start)
   var paid_for = 0
   while paid_for < length { paid_for += terms.billing_step }
   if length <= terms.minimum_period { paid_for = terms.minimum_period }
-  (terms.hourly_rate.units * paid_for * 2 + 60) / 120 * @needed(stretch)
+  ((terms.hourly_rate.units * paid_for * 2 + 60) / 120, paid_for)
 }
+
+// Tries every split of one day's bookings, which are in order.
+fn Calendar.pay(self, bookings: [Period]) -> (Int, Int) {
+  first = bookings.first() else return (0, 0)
+  longest = if @terms_on(first.day()).shares_fees { bookings.size } else { 1 }
+  var totals = List<(Int, Int)>()
+  for count in 1..=longest {
+    visit = @visit_pay(Period { start: first.start, end: bookings[count - 1].end })
+    rest = @pay(bookings[count..])
+    totals.push((visit.0 + rest.0, visit.1 + rest.1))
+  }
+
+  totals.min() else never
+}
+
+// What one of someone's bookings adds to their earlier ones that day.
+pub fn Calendar.added_by(self, booking: Period, bookings: [Period]) -> (Int, Int) {
+  earlier = bookings.filter(it => it.day() == booking.day() and it.start < booking.start)
+  (with_it, without) = (@pay(earlier + [booking]), @pay(earlier))
+  (with_it.0 - without.0, with_it.1 - without.1)
+}
+
+// What each of a stretch's seats adds to the day's planned cost.
+pub fn Calendar.seats(self, stretch: Period) -> List<(Int, Int)> {
+  all = @stretches()
+  List.filled_by(@needed(stretch), seat => @added_by(stretch, all.filter(it => @needed(it) > seat)))
+}
+
+pub fn Calendar.cents(self, stretch: Period) -> Int { @seats(stretch).sum(it => it.0) }
+
+pub fn Calendar.cents_alone(self, period: Period) -> Int { @visit_pay(period).0 * @needed(period) }
 
 pub fn Person.spans(self, stretch: Period) -> Bool {
   every minute in stretch.start..stretch.end { @agreed.has(minute) }

@@ -21,6 +21,7 @@ pub data Quote {
   date: Date,
   span: Span,
   extra_cost: Money,
+  shares_a_fee: Bool,  // It adds less to that day than it would cost alone.
   impact: Impact,
   is_covered: Bool,
   loses_own_cover: Bool,
@@ -159,10 +160,12 @@ fn answer_for(setting: Setting, now: WallTime, span: Span) -> Answer {
     impact.cover_at_stake(day, others, outcome.stretch, terms)
   }
 
+  added = impact.extra_cost(others, span, terms)
   :quoted(Quote {
     date,
     span,
-    extra_cost: impact.extra_cost(others, span, terms) - saved,
+    extra_cost: added - saved,
+    shares_a_fee: added < stretches.cost(span, terms),
     is_covered,
     loses_own_cover,
     cover_lost: others_lost + if loses_own_cover { 1 } else { 0 },

@@ -1,8 +1,8 @@
 // Compares quotes and suggested times with the plain calendar, which tries each time on a copy.
 import server/scenarios
 import ./cover_model {
-  date_of, format_of, opening, period_of, Pick, pick_from, remote_opening, Step, timing_of, Trial,
-  When,
+  date_of, format_of, opening, period_of, Pick, pick_from, remote_opening, start_sharing, Step,
+  timing_of, Trial, When,
 }
 import ./main { play }
 import ./plain_calendar { Calendar, day_length, Entry, Period }
@@ -12,6 +12,7 @@ import ./quotes { Quote }
 data Outcome {
   period: Period,
   cents: Int,
+  shares_a_fee: Bool,
   stretch: Period,
   needed: Int,
   neighbors: Int,
@@ -24,6 +25,7 @@ fn outcome_in(quote: Quote) -> Outcome {
   Outcome {
     period: period_of(quote.date, quote.span),
     cents: quote.extra_cost.units,
+    shares_a_fee: quote.shares_a_fee,
     stretch: period_of(quote.date, quote.impact.stretch),
     needed: quote.impact.needed,
     neighbors: quote.impact.neighbors,
@@ -46,9 +48,11 @@ fn outcome_of(before: Calendar, id: Str, period: Period, is_remote: Bool) -> Out
       and not after.has_cover(entry)
   })
 
+  added = total_cents(after) - total_cents(Calendar { ..before, entries: others })
   Outcome {
     period,
     cents: total_cents(after) - total_cents(before),
+    shares_a_fee: added < after.cents_alone(period),
     stretch,
     needed: after.needed(stretch),
     neighbors: others.count(other => stretch.has(other.period)),
@@ -102,10 +106,12 @@ fn check_proposal(trial: Trial, moving: Text?, asked: Period, is_remote: Bool) {
 test "a new meeting and a move get the plain calendar's quote and suggestions" (
   steps: [Step; 10],
   questions: [(Pick, When, Bool); 2],
+  shares_fees: Bool,
 ) with scenarios {
   set_time_limit(5m)
   play(() => {
     var trial = Trial()
+    if shares_fees { trial.play(start_sharing) }
     for step in opening + steps[..] { trial.play(step) }
     for (pick, when, is_remote) in questions {
       check_proposal(trial, none, trial.period(when), is_remote)

@@ -145,7 +145,7 @@ fn deal_shown_to(viewer: TestClient) -> (Moment, Text) {
   zone = tzdata.load(profile.zone else "UTC") else panic("it was saved")
   in_utc = time.parse("{offer.date}T00:00:00Z") else panic("that's a time")
   ahead = 1m * (minute_of(zone.to_local(in_utc + 12h).time) - 12 * 60)
-  (in_utc + 1m * offer.span.start - ahead, "{offer.fee} {profile.currency.code()}")
+  (in_utc + 1m * offer.span.start - ahead, "{offer.alone.fee} {profile.currency.code()}")
 }
 
 test "whatever the owner sets, nobody claims or keeps a time or a fee that they don't know of" {

@@ -12,6 +12,7 @@ import ../../src/agenda { Booked, Stretch }
 import ../../src/setup
 import ./cover_status { Status, status_of, StatusBadge }
 import ./layout { Pager, Shell }
+import ./shared_fee { SharedFee }
 
 view CostsScreen(date: Date? = none) at "/costs" in Shell {
   live me = await Server.account.me()
@@ -50,6 +51,7 @@ data CostRow {
   status: Status,
   billed_minutes: Int,
   amount: Money,
+  shares_a_fee: Bool,
   is_over: Bool,
 }
 
@@ -62,8 +64,9 @@ fn cost_row(stretch: Stretch) -> CostRow {
     hours: hours(stretch.offer.span),
     team: stretch.booked.map(team_label).join(", "),
     status: status_of(stretch),
-    billed_minutes: stretch.billed_minutes * stretch.offer.needed,
+    billed_minutes: stretch.billed_minutes.sum(),
     amount: stretch.cost,
+    shares_a_fee: stretch.shares_a_fee,
     is_over: stretch.progress is :over,
   }
 }
@@ -103,7 +106,7 @@ view CostTable(rows: List<CostRow>, currency: Currency) {
     data_table.column("team", "Interpreters"),
     data_table.column("status", "Cover"),
     data_table.column("billed_minutes", "Billed"),
-    data_table.column("amount", "Amount"),
+    data_table.column("amount", "Amount", also_shows: ["shares_a_fee"]),
   ]
 
   live table =
@@ -116,7 +119,10 @@ view CostTable(rows: List<CostRow>, currency: Currency) {
         "start" => "{row.hours}"
         "status" => <StatusBadge status={row.status}/>
         "billed_minutes" => "{length(row.billed_minutes)}"
-        "amount" => "{money(row.amount, currency)}"
+        "amount" => {
+          if row.shares_a_fee { <SharedFee/> }
+          "{money(row.amount, currency)}"
+        }
         else => "{row.team}"
       }
     }

@@ -9,6 +9,7 @@ import ../../share/wording { day_and_hours, hours, length, money }
 import ../../src/day { Format }
 import ../../src/quotes { Answer, Quote }
 import ./day_strip { DayStrip }
+import ./shared_fee { SharedFee }
 
 pub view QuotePanel(
   timing: Timing,
@@ -59,9 +60,12 @@ fn heading(answer: Answer) -> Str {
 }
 
 view Price(quote: Quote, busy: List<Span>, currency: Currency) {
-  <p class="amount" class.success={quote.extra_cost <= 0}>
-    {difference(quote.extra_cost, currency)}
-  </p>
+  <div class="row">
+    <p class="amount" class.success={quote.extra_cost <= 0}>
+      {difference(quote.extra_cost, currency)}
+    </p>
+    if quote.shares_a_fee { <SharedFee/> }
+  </div>
   <p class="reason">{reason(quote)}</p>
   <DayStrip busy={busy} proposed={quote.span} stretch={quote.impact.stretch}/>
   if quote.is_covered {
@@ -98,6 +102,8 @@ fn reason(quote: Quote) -> Text {
   match impact.effect {
     :stands_alone if impact.needed == 2 =>
       "It's a stretch by itself, and is long enough to need two interpreters."
+    :stands_alone if quote.shares_a_fee =>
+      "It's a stretch by itself, and is near enough to another to share one interpreter's fee."
     :stands_alone => "It's a stretch by itself, with its own fee for one interpreter."
     :shares_a_fee => "{joins}, and shares the fee."
     :needs_a_second => "{joins}, which then needs a second interpreter throughout."
@@ -111,6 +117,7 @@ view Alternative(quote: Quote, currency: Currency, ...button) {
   <button type="button" aria-label="Choose {@name}" ...>
     <span>
       {@name}
+      if quote.shares_a_fee { <SharedFee/> }
       if quote.loses_own_cover {
         <small class="warning">{loss(quote)}</small>
       } else if quote.cover_lost > 0 {

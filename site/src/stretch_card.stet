@@ -9,6 +9,7 @@ import ../../src/agenda { Booked, Offer, ShownMeeting, Stretch, Venue }
 import ../../src/bookings
 import ../../src/roles { Role }
 import ./cover_status { open_seats, spare_count, status_of, StatusBadge }
+import ./shared_fee { SharedFee }
 
 pub view StretchCard(stretch: Stretch, role: Role, ...article) {
   live offer = stretch.offer
@@ -35,11 +36,12 @@ pub view StretchCard(stretch: Stretch, role: Role, ...article) {
           <b>{money(mine.sum(it => it.fee), @offer.currency)}</b>
           <small>"Your fee, for {length(mine.sum(it => it.billed_minutes))}"</small>
         } else if role is :interpreter {
-          <b>{money(@offer.fee, @offer.currency)}</b>
-          <small>"Your fee, for {length(stretch.billed_minutes)}"</small>
+          <b>{money(@offer.alone.fee, @offer.currency)}</b>
+          <small>"Your fee, for {length(@offer.alone.billed_minutes)}"</small>
         } else {
           <b>{money(stretch.cost, @offer.currency)}</b>
-          <small>"{@offer.needed} × {length(stretch.billed_minutes)} billed"</small>
+          if stretch.shares_a_fee { <SharedFee/> }
+          <small>"{time_billed(stretch.billed_minutes)} billed"</small>
         }
       </p>
       if role is :interpreter { <ClaimButtons stretch={stretch}/> }
@@ -52,6 +54,11 @@ fn facts(offer: Offer) -> List<Text> {
   found.push(if offer.needed == 2 { "Needs a pair" } else { "One interpreter" })
   if offer.venue is some(venue) { found.push(venue_label(venue)) }
   found
+}
+
+fn time_billed(seats: [Int]) -> Text {
+  if seats.any(it => it != seats[0]) { return seats.map(length).join(" + ") }
+  "{seats.size} × {length(seats[0])}"
 }
 
 table venue_label(venue: Venue) -> Str {

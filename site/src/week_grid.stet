@@ -97,7 +97,10 @@ view StretchBlock(stretch: Stretch, origin: Int, currency: Currency, ...button) 
     </span>
     <span class="rail">
       <b><StatusIcon status={@status}/>"{stretch.team_size}/{stretch.offer.needed}"</b>
-      <small>{money(stretch.cost, currency)}</small>
+      <small>
+        {money(stretch.cost, currency)}
+        if stretch.shares_a_fee { " shared" }
+      </small>
     </span>
   </button>
 }

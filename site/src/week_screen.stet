@@ -61,6 +61,9 @@ view WeekScreen(date: Date? = none) at "/" in Shell {
     <p class="row legend">
       for status in Status.all { <StatusBadge status={status}/> }
       <small class="muted">"1/2 means that one of two interpreters spans the whole stretch."</small>
+      if @stretches.any(stretch => stretch.shares_a_fee) {
+        <small class="muted">"“Shared” means that it shares a fee with an earlier stretch."</small>
+      }
     </p>
   </main>
   if @opened is some(offer) {
