@@ -99,3 +99,6 @@ pub fn Viewer.may_see_venues(self) -> Bool { @role is :owner | :interpreter }
 pub fn Viewer.may_see_booking(self, day: Day, booking: Booking) -> Bool {
   @role is :owner | :interpreter or day.meetings_in(booking.span).any(it => @may_change(it))
 }
+
+// A fee hints at its interpreter's other bookings.
+pub fn Viewer.may_see_pay(self) -> Bool { @role is :owner | :interpreter }

@@ -104,6 +104,28 @@ test "neither a colleague nor an interpreter can tell who organized a meeting" w
   )
 }
 
+test "a colleague can't tell whether their interpreter has another booking that shares its fee"
+    with scenarios {
+  set_time_limit(5m)
+  two_worlds.run(play, worlds => {
+    (maya, bo) = (helpers.sharing_owner(), helpers.colleague("bo"))
+    (ivy, jo) = (helpers.interpreter("ivy"), helpers.interpreter("jo"))
+    _ = helpers.add(maya, "Retro", tuesday, "10:00-11:00")
+    _ = helpers.add(bo, "Demo", tuesday, "11:15-11:45")
+    (by_ivy, by_jo) =
+      (helpers.claiming(ivy, tuesday, "10:00"), helpers.claiming(jo, tuesday, "10:00"))
+    _ = worlds.secretly_either(
+      owner: maya,
+      outsiders: [copy bo],
+      () => ivy.post_call(by_ivy),
+      () => jo.post_call(by_jo),
+    )
+
+    helpers.claim_at(ivy, tuesday, "11:15")
+    _ = bo.post_call(Server.agenda.week(tuesday))
+  })
+}
+
 // Claiming the stretch is meant to tell them.
 test "an interpreter can't tell what a meeting is about, even beside their own booking"
     with scenarios {

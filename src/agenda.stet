@@ -3,8 +3,9 @@ import time { Date }
 import server/backend { Now, User }
 import ../share/spans { Span }
 import ../share/stretches
-import ../share/terms { Currency, Money }
-import ../share/visits { Pay }
+import ../share/terms { Currency, Money, Terms }
+import ../share/visits
+import ../share/visits { Charge, Pay }
 import ../share/wall_time { Progress, WallTime }
 import ./access
 import ./access { Viewer }
@@ -14,14 +15,14 @@ import ./state { State }
 
 pub type Venue = on_site | remote | mixed
 
-// What an interpreter agrees to by claiming a stretch. Colleagues aren't given the `venue`.
+// What an interpreter agrees to by claiming a stretch. Colleagues aren't given the last two.
 pub data Offer {
   date: Date,
   span: Span,
   zone: Text,
   needed: Int,
-  alone: Pay,  // for someone who has nothing else that day
   currency: Currency,
+  alone: Pay?,  // for someone who has nothing else that day
   venue: Venue?,
 }
 
@@ -39,8 +40,8 @@ pub data About {
 // Someone who may not see what it's about only learns that she's busy.
 pub data ShownMeeting { span: Span, about: About? }
 
-// Someone's booking in a stretch. It has its fee whether or not it `counts` toward cover, since
-// that time was agreed.
+// Someone's booking in a stretch. It has its `charge` whether or not it `counts` toward cover,
+// since that time was agreed. Colleagues aren't given that.
 pub data Booked {
   id: Text,
   name: Text,
@@ -49,8 +50,7 @@ pub data Booked {
   spans_all: Bool,
   counts: Bool,
   is_over: Bool,
-  billed_minutes: Int,
-  fee: Money,
+  charge: Charge?,
 }
 
 // How much of a stretch the viewer has agreed to.
@@ -102,7 +102,7 @@ export query upcoming(user: User, db: State, now: Now) -> List<Stretch> {
 fn stretches_on(db: State, viewer: Viewer, date: Date, now: WallTime) -> List<Stretch> {
   (day, terms) = (db.day(date), db.terms_on(date))
   spans = day.stretches(terms)
-  seats = stretches.seats(spans, terms)
+  (seats, charges) = (stretches.seats(spans, terms), charges_by_interpreter(day, terms))
   spans.map(span => {
     own_seats = seats.filter(seat => seat.span == span)
     Stretch {
@@ -122,7 +122,7 @@ fn stretches_on(db: State, viewer: Viewer, date: Date, now: WallTime) -> List<St
           now.has_reached(date, meeting.span.start),
         )
       ),
-      booked: booked_for(db, viewer, date, span, now),
+      booked: booked_for(db, viewer, date, span, now, charges),
       my_share: share_of(viewer.id, day, span),
       may_claim: viewer.may_claim()
         and day.claim_refusal(viewer.id, span, terms, now.progress(date, span)) is none,
@@ -137,8 +137,8 @@ pub fn offer(db: State, viewer: Viewer, date: Date, span: Span) -> Offer {
     span,
     zone: db.zone_name(),
     needed: stretches.interpreters_needed(span, terms),
-    alone: Pay.of(span, terms),
     currency: db.currency,
+    alone: if viewer.may_see_pay() { Pay.of(span, terms) } else { none },
     venue: if viewer.may_see_venues() { venue_of(day.meetings_in(span)) } else { none },
   }
 }
@@ -169,8 +169,20 @@ fn shown_meeting(
   ShownMeeting { span: meeting.span, about }
 }
 
-fn booked_for(db: State, viewer: Viewer, date: Date, stretch: Span, now: WallTime) -> List<Booked> {
-  (day, terms) = (db.day(date), db.terms_on(date))
+fn charges_by_interpreter(day: Day, terms: Terms) -> Map<Text, List<Charge>> {
+  interpreters = Set.of(day.bookings.map(booking => booking.interpreter)).keys()
+  Map.of(interpreters, id => (id, visits.charges(day.booked_by(id), terms)))
+}
+
+fn booked_for(
+  db: State,
+  viewer: Viewer,
+  date: Date,
+  stretch: Span,
+  now: WallTime,
+  charges: Map<Text, List<Charge>>,
+) -> List<Booked> {
+  day = db.day(date)
   shown = day.bookings.filter(it => it.span.overlaps(stretch) and viewer.may_see_booking(day, it))
   shown.map(booking => Booked {
     id: booking.interpreter,
@@ -180,8 +192,11 @@ fn booked_for(db: State, viewer: Viewer, date: Date, stretch: Span, now: WallTim
     spans_all: booking.span.contains(stretch),
     counts: booking.counts(stretch, day.is_remote(stretch)),
     is_over: now.has_reached(date, booking.span.end),
-    billed_minutes: stretches.billed_minutes(booking.span, terms),
-    fee: stretches.fee(booking.span, terms),
+    charge: if viewer.may_see_pay() {
+      charges[booking.interpreter].first_where(it => it.span == booking.span)
+    } else {
+      none
+    },
   })
 }
 

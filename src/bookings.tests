@@ -5,7 +5,8 @@ import ../share/terms { Money, Terms, usual_terms }
 import ./account { signed_in }
 import ./helpers
 import ./helpers {
-  claim_at, colleague, interpreter, monday, offer_at, owner, reschedule, stretches_of, tuesday,
+  charge_of, claim_at, colleague, interpreter, monday, offer_at, owner, reschedule, stretches_of,
+  tuesday,
 }
 import ./main { play }
 import ./people { invited }
@@ -271,7 +272,8 @@ test "a booking that's over stays, even when a later meeting puts its stretch un
       each((ivy, Server.bookings.withdraw(seen)), (maya, Server.bookings.release(seen, ivy_id)))
     expect caller.send(call) fails e and e.message.contains("is over")
     helpers.cancel(ann, id)
-    expect stretches_of(maya, monday).map(it => (it.is_covered, it.booked.sum(one => one.fee)))
+    expect stretches_of(maya, monday)
+        .map(it => (it.is_covered, it.booked.sum(one => charge_of(one).fee)))
       == [(true, 120)]
   })
 }
@@ -296,7 +298,8 @@ test "a remote booking keeps its fee but isn't cover, while its meeting is on si
     claim_at(ivy, tuesday, "10:00")
     helpers.set_format(ann, id, :on_site)
     expect covered(maya) == [false]
-    expect stretches_of(maya, tuesday)[0].booked.map(it => (it.name, it.fee)) == [("ivy", 120)]
+    expect stretches_of(maya, tuesday)[0].booked.map(it => (it.name, charge_of(it).fee))
+      == [("ivy", 120)]
 
     match each("ivy", "jo", "remote") {
       "ivy" => claim_at(ivy, tuesday, "10:00")
@@ -331,7 +334,8 @@ test "a remote claim that races with a move on site doesn't cover the meeting" {
 
 // The hours, the billed minutes and the fee of each booking in Monday's first stretch.
 fn mondays_bookings(maya: TestClient) -> List<(Span, Int, Money)> {
-  stretches_of(maya, monday)[0].booked.map(it => (it.span, it.billed_minutes, it.fee))
+  stretches_of(maya, monday)[0].booked
+    .map(it => (it.span, charge_of(it).billed_minutes, charge_of(it).fee))
 }
 
 test "someone who leaves partway is paid for the time that has passed, and can't rejoin" {

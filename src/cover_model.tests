@@ -341,6 +341,18 @@ fn Trial.check_stretches(self) {
     })
 
     expect booked.sorted() == @model.people[who].agreed.keys().sorted()
+    @check_fees(who, shown)
+  }
+}
+
+fn Trial.check_fees(self, who: Who, shown: [Stretch]) {
+  bookings = @model.people[who].bookings()
+  for stretch in shown {
+    for booked in stretch.booked.filter(it => it.id == @ids[who]) {
+      (period, charge) = (period_of(stretch.offer.date, booked.span), helpers.charge_of(booked))
+      expect (charge.fee.units, charge.billed_minutes) == @model.added_by(period, bookings)
+      expect charge.shares_a_fee == (charge.fee.units < @model.visit_pay(period).0)
+    }
   }
 }
 
@@ -356,8 +368,10 @@ fn Trial.check_details(self, who: Int) {
   opened = shown.flat_map(stretch => stretch.meetings).filter_map(it => it.about?.id)
   expect opened == readable.sorted_by(entry => entry.period.start).map(entry => entry.id)
 
-  // A colleague is shown just the interpreters of their own meetings.
+  // A colleague is shown just the interpreters of their own meetings, and nobody's pay.
   for stretch in shown {
+    expect stretch.booked.all(it => (it.charge is none) == (person.standing is :colleague))
+    expect (stretch.offer.alone is none) == (person.standing is :colleague)
     period = period_of(stretch.offer.date, stretch.offer.span)
     own = readable.map(entry => entry.period).filter(it => period.has(it))
     visible = if person.standing is :colleague { own } else { [period] }

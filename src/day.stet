@@ -81,6 +81,10 @@ pub fn Day.has_booking(self, interpreter: Str, span: Span) -> Bool {
   @bookings.any(booking => booking.is_for(interpreter, span))
 }
 
+pub fn Day.booked_by(self, interpreter: Str) -> List<Span> {
+  @bookings.filter(booking => booking.interpreter == interpreter).map(booking => booking.span)
+}
+
 pub fn Day.was_left_by(self, interpreter: Str, stretch: Span) -> Bool {
   @bookings.any(booking => booking.is_for(interpreter, stretch) and booking.has_left)
 }

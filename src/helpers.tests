@@ -5,9 +5,9 @@ import time { Date }
 import server/scenarios { TestClient }
 import ../share/spans { minute, span }
 import ../share/timing { Timing }
-import ../share/visits { sharing }
+import ../share/visits { Charge, sharing }
 import ./account { signed_in }
-import ./agenda { Offer, Stretch }
+import ./agenda { Booked, Offer, Stretch }
 import ./day { Format }
 import ./meetings { OwnMeeting, Plan }
 import ./people { invited }
@@ -77,14 +77,21 @@ pub fn stretches_of(viewer: TestClient, date: Date) -> List<Stretch> {
   copy viewer.send(Server.agenda.week(date))[date.weekday() - 1].stretches
 }
 
+pub fn charge_of(booked: Booked) -> Charge { booked.charge else panic("the viewer isn't given it") }
+
 // The stretch that starts at this time.
 pub fn offer_at(viewer: TestClient, date: Date, start: Str) -> Offer {
   found = stretches_of(viewer, date).first_where(it => it.offer.span.start == minute(start))
   copy (found else panic("no stretch starts then")).offer
 }
 
+// The call that claims it, as they see it now.
+pub fn claiming(claimant: TestClient, date: Date, start: Str) -> calls.ExportCall<()> {
+  Server.bookings.claim_stretch(Seen.of(offer_at(claimant, date, start)))
+}
+
 pub fn claim_at(claimant: TestClient, date: Date, start: Str) {
-  claimant.send(Server.bookings.claim_stretch(Seen.of(offer_at(claimant, date, start))))
+  claimant.send(claiming(claimant, date, start))
 }
 
 // Whether a block starts that many minutes into what holds it, and is that long.

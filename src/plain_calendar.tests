@@ -103,6 +103,20 @@ pub fn Calendar.cents(self, stretch: Period) -> Int { @seats(stretch).sum(it => 
 
 pub fn Calendar.cents_alone(self, period: Period) -> Int { @visit_pay(period).0 * @needed(period) }
 
+// Each run of minutes that they've agreed to, in order.
+pub fn Person.bookings(self) -> List<Period> {
+  var found = List<Period>()
+  for minute in @agreed.keys().sorted() {
+    if edit found.last() is some(last) and last.end == minute {
+      last.end += 1
+    } else {
+      found.push(Period { start: minute, end: minute + 1 })
+    }
+  }
+
+  found
+}
+
 pub fn Person.spans(self, stretch: Period) -> Bool {
   every minute in stretch.start..stretch.end { @agreed.has(minute) }
 }

@@ -5,7 +5,7 @@ import ../share/terms { Money, usual_terms }
 import ../share/wall_time { minute_of }
 import ./account { sign_in_by_form, signed_in }
 import ./helpers
-import ./helpers { monday, tuesday }
+import ./helpers { charge_of, monday, tuesday }
 import ./main { play }
 import ./people { invited }
 import ./bookings
@@ -131,7 +131,7 @@ test "yesterday's work keeps its fee if the owner moves to a zone where it's sti
     wait(16h)
     change_terms(maya, Terms { ..usual_terms, hourly_rate: 10 })
     move_to(maya, "America/New_York")
-    expect helpers.stretches_of(ivy, monday)[0].booked.map(it => it.fee) == [120]
+    expect helpers.stretches_of(ivy, monday)[0].booked.map(it => charge_of(it).fee) == [120]
 
     wait(4h)
     expect maya.send(Server.setup.current()).terms.hourly_rate == 10
@@ -145,7 +145,10 @@ fn deal_shown_to(viewer: TestClient) -> (Moment, Text) {
   zone = tzdata.load(profile.zone else "UTC") else panic("it was saved")
   in_utc = time.parse("{offer.date}T00:00:00Z") else panic("that's a time")
   ahead = 1m * (minute_of(zone.to_local(in_utc + 12h).time) - 12 * 60)
-  (in_utc + 1m * offer.span.start - ahead, "{offer.alone.fee} {profile.currency.code()}")
+  (
+    in_utc + 1m * offer.span.start - ahead,
+    "{offer.alone?.fee else never} {profile.currency.code()}",
+  )
 }
 
 test "whatever the owner sets, nobody claims or keeps a time or a fee that they don't know of" {

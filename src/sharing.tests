@@ -1,12 +1,17 @@
 // What stretches cost, and what interpreters are paid, when fees are shared.
 import test_tabs { css }
 import time { Date }
-import server/scenarios { TestClient }
+import server/scenarios { TestClient, wait }
 import ../share/terms { Money, usual_terms }
+import ../share/visits { sharing }
 import ./helpers
-import ./helpers { add_all, colleague, sharing_owner, stretches_of, tuesday }
+import ./helpers {
+  add_all, charge_of, claim_at, colleague, interpreter, monday, sharing_owner, stretches_of,
+  tuesday,
+}
 import ./main { play }
 import ./setup { change_terms }
+import ./updates
 
 with scenarios, test_tabs
 
@@ -15,6 +20,11 @@ const two_pairs = "09:00-10:30 10:45-11:00 11:15-12:30"
 
 fn costs(viewer: TestClient, date: Date = tuesday) -> List<Money> {
   stretches_of(viewer, date).map(stretch => stretch.cost)
+}
+
+pub fn fees(earner: TestClient, date: Date = tuesday) -> List<Money> {
+  booked = stretches_of(earner, date).flat_map(stretch => stretch.booked)
+  booked.filter(it => it.is_mine).map(it => charge_of(it).fee)
 }
 
 test "each stretch costs what it adds to the earlier ones, or all of its fees with sharing off" {
@@ -68,5 +78,55 @@ test "a proper break is suggested, at no extra cost, and the form says that it s
     tab.click("Choose Tue, Mar 2, 11:15–11:45 AM")
     expect tab.texts(css(".quote .row > *")) == ["No extra cost", "Shares a fee"]
     expect tab.has_text(css(".reason"), "near enough to another to share")
+  })
+}
+
+test "nothing is shared between people or days, and a remote booking that isn't cover shares" {
+  play(() => {
+    (_, ann, ivy, jo) = (sharing_owner(), colleague("ann"), interpreter("ivy"), interpreter("jo"))
+    call = helpers.add_remote(ann, "Call", tuesday, "10:00-10:30")
+    _ = add_all(ann, tuesday, "10:45-11:15 11:30-12:00")
+    _ = add_all(ann, monday, "10:45-11:15")
+    for start in ["11:30", "10:00"] { claim_at(ivy, tuesday, start) }
+    claim_at(ivy, monday, "10:45")
+    claim_at(jo, tuesday, "10:45")
+    helpers.set_format(ann, call, :on_site)
+    expect fees(ivy) == [120, 0] and fees(ivy, monday) == [120] and fees(jo) == [120]
+
+    tab = ivy.open_tab("/costs")
+    expect tab.texts(css("tbody td:last-child")) == ["$120", "$120", "Shares a fee$0"]
+    tab.visit("/")
+    expect tab.texts(css(".stats dd"))[1] == "$240"
+    tab.click("Tue, Mar 2, 11:30 AM–12:00 PM: Covered")
+    expect tab.texts(css("dialog .price > *")) == ["$0", "Shares a fee", "Your fee, for 0 min"]
+  })
+}
+
+test "canceling the middle of three meetings doesn't double the fee" {
+  play(() => {
+    (maya, ann, ivy) = (sharing_owner(), colleague("ann"), interpreter("ivy"))
+    ids = add_all(ann, tuesday, "10:00-10:20 10:20-10:40 10:40-11:00")
+    claim_at(ivy, tuesday, "10:00")
+    helpers.cancel(ann, ids[1])
+    expect fees(ivy) == [120, 0]
+    expect stretches_of(maya, tuesday).map(it => it.is_covered) == [true, true]
+    helpers.cancel(ann, ids[0])
+    expect fees(ivy) == [120]
+  })
+}
+
+test "sharing starts tomorrow once a meeting has begun, and is told like any new terms" {
+  play(() => {
+    (maya, ann, ivy) = (helpers.owner(), colleague("ann"), interpreter("ivy"))
+    for date in [monday, tuesday] {
+      _ = add_all(ann, date, "09:30-10:00 10:30-11:00")
+      for start in ["09:30", "10:30"] { claim_at(ivy, date, start) }
+    }
+
+    wait(45m)
+    change_terms(maya, sharing)
+    expect costs(maya, monday) == [120, 120] and fees(ivy, monday) == [120, 120]
+    expect costs(maya) == [120, 0] and fees(ivy) == [120, 0]
+    expect ivy.send(Server.updates.list()).map(update => update.news) == [:new_terms]
   })
 }

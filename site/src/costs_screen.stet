@@ -13,6 +13,7 @@ import ../../src/setup
 import ./cover_status { Status, status_of, StatusBadge }
 import ./layout { Pager, Shell }
 import ./shared_fee { SharedFee }
+import ./stretch_card { own_charges }
 
 view CostsScreen(date: Date? = none) at "/costs" in Shell {
   live me = await Server.account.me()
@@ -78,12 +79,13 @@ fn team_label(booked: Booked) -> Text {
 
 // A row for each of the viewer's own bookings in a stretch.
 fn fee_rows(stretch: Stretch) -> List<CostRow> {
-  stretch.booked.filter(booked => booked.is_mine).map(booked => CostRow {
+  own_charges(stretch).map(charge => CostRow {
     ..cost_row(stretch),
-    start: clock_at(booked.span.start),
-    hours: hours(booked.span),
-    billed_minutes: booked.billed_minutes,
-    amount: booked.fee,
+    start: clock_at(charge.span.start),
+    hours: hours(charge.span),
+    billed_minutes: charge.billed_minutes,
+    amount: charge.fee,
+    shares_a_fee: charge.shares_a_fee,
   })
 }
 
@@ -136,9 +138,10 @@ fn earnings_from(stretches: [Stretch]) -> List<Earnings> {
   var by_id = Map<Text, Earnings>()
   for stretch in stretches {
     for booked in stretch.booked {
+      charge = booked.charge else continue
       edit earnings = by_id.get_or_insert(booked.id, Earnings { id: booked.id, name: booked.name })
       earnings.bookings += 1
-      earnings.fees += booked.fee
+      earnings.fees += charge.fee
     }
   }
 

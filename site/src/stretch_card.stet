@@ -4,6 +4,7 @@ import calls
 import icons { Icon }
 import widgets/dialog
 import widgets/toasts
+import ../../share/visits { Charge }
 import ../../share/wording { day_and_hours, day_name, hours, length, money }
 import ../../src/agenda { Booked, Offer, ShownMeeting, Stretch, Venue }
 import ../../src/bookings
@@ -30,23 +31,40 @@ pub view StretchCard(stretch: Stretch, role: Role, ...article) {
     </ul>
     <Team stretch={stretch} may_release={role is :owner}/>
     <footer>
-      <p class="price">
-        if stretch.my_share is :left {
-          mine = stretch.booked.filter(booked => booked.is_mine)
-          <b>{money(mine.sum(it => it.fee), @offer.currency)}</b>
-          <small>"Your fee, for {length(mine.sum(it => it.billed_minutes))}"</small>
-        } else if role is :interpreter {
-          <b>{money(@offer.alone.fee, @offer.currency)}</b>
-          <small>"Your fee, for {length(@offer.alone.billed_minutes)}"</small>
-        } else {
+      if role is :interpreter {
+        <Fee stretch={stretch}/>
+      } else {
+        <p class="price">
           <b>{money(stretch.cost, @offer.currency)}</b>
           if stretch.shares_a_fee { <SharedFee/> }
           <small>"{time_billed(stretch.billed_minutes)} billed"</small>
-        }
-      </p>
+        </p>
+      }
       if role is :interpreter { <ClaimButtons stretch={stretch}/> }
     </footer>
   </article>
+}
+
+pub fn own_charges(stretch: Stretch) -> List<Charge> {
+  stretch.booked.filter(booked => booked.is_mine).filter_map(booked => booked.charge)
+}
+
+view Fee(stretch: Stretch) {
+  live mine = own_charges(stretch)
+  live currency = stretch.offer.currency
+
+  if not @mine.is_empty() {
+    <p class="price">
+      <b>{money(@mine.sum(it => it.fee), @currency)}</b>
+      if @mine.any(it => it.shares_a_fee) { <SharedFee/> }
+      <small>"Your fee, for {length(@mine.sum(it => it.billed_minutes))}"</small>
+    </p>
+  } else if stretch.offer.alone is some(alone) {
+    <p class="price">
+      <b>{money(alone.fee, @currency)}</b>
+      <small>"Its fee by itself, for {length(alone.billed_minutes)}"</small>
+    </p>
+  }
 }
 
 fn facts(offer: Offer) -> List<Text> {

@@ -11,7 +11,7 @@ import ../../src/roles { Role }
 import ../../src/setup
 import ./cover_status { open_seats, Status, StatusBadge }
 import ./layout { Pager, Shell }
-import ./stretch_card { StretchCard }
+import ./stretch_card { own_charges, StretchCard }
 import ./week_grid { WeekGrid }
 
 view WeekScreen(date: Date? = none) at "/" in Shell {
@@ -110,7 +110,7 @@ fn own_meetings(stretch: Stretch) -> Int {
 }
 
 view WorkTotals(stretches: List<Stretch>, currency: Currency) {
-  live mine = stretches.flat_map(stretch => stretch.booked).filter(booked => booked.is_mine)
+  live mine = stretches.flat_map(own_charges)
 
   <dl class="stats">
     <div><dt>"Your bookings"</dt><dd>{@mine.size}</dd></div>
