@@ -10,6 +10,10 @@ pub fn money(amount: Money, currency: Currency) -> Text {
   locale.money(amount, currency.code(), decimals: if amount.units % 100 == 0 { 0 } else { 2 })
 }
 
+pub fn pay_difference(amount: Money, currency: Currency) -> Text {
+  if amount < 0 { "Takes off {money(-amount, currency)}" } else { "Adds {money(amount, currency)}" }
+}
+
 pub fn length(minutes: Int) -> Text {
   match (minutes / 60, minutes % 60) {
     (0, rest) => "{rest} min"

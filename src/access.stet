@@ -46,11 +46,14 @@ pub fn organizer(tx: Tx) -> Viewer {
 
 pub fn interpreter(tx: Tx) -> Viewer {
   caller = writer(tx)
-  if not caller.may_claim() {
+  caller.check_may_claim()
+  caller
+}
+
+pub fn Viewer.check_may_claim(self) {
+  if not @may_claim() {
     fail calls.forbidden("Only interpreters can claim stretches.")
   }
-
-  caller
 }
 
 pub fn Viewer.may_claim(self) -> Bool { @role is :interpreter }

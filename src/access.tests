@@ -100,7 +100,7 @@ test "neither a colleague nor an interpreter can tell who organized a meeting" w
       helpers.reschedule(bo, id, tuesday, "11:00-11:30")
       helpers.cancel(bo, id)
     },
-    except: ["POST /_calls/bookings/claim_stretch"],
+    except: ["POST /_calls/bookings/claim_stretches"],
   )
 }
 
@@ -147,7 +147,7 @@ test "an interpreter can't tell what a meeting is about, even beside their own b
 
       _ = ivy.post_call(Server.agenda.week(tuesday))
     },
-    except: ["POST /_calls/bookings/claim_stretch"],
+    except: ["POST /_calls/bookings/claim_stretches"],
   )
 }
 
@@ -160,7 +160,7 @@ const not_for_the_waiting = """
 const not_for_interpreters = """
   /_calls/* except /_calls/account/* /_calls/reset/* /_calls/session /_calls/sign_out
   /_calls/setup/current /_calls/agenda/* /_calls/quotes/* /_calls/updates/*
-  /_calls/bookings/claim_stretch /_calls/bookings/withdraw
+  /_calls/bookings/choose /_calls/bookings/claim_stretches /_calls/bookings/withdraw
   """
 
 // This is called for each of two colleagues, on one server.

@@ -10,6 +10,7 @@ import ../share/wall_time { Progress, WallTime }
 import ./access
 import ./access { Viewer }
 import ./account
+import ./cover
 import ./day { Day, Details, Format, Meeting }
 import ./state { State }
 
@@ -69,6 +70,7 @@ pub data Stretch {
   booked: List<Booked>,
   my_share: Share,
   may_claim: Bool,
+  pay_change: Money?,  // If they may, this is what that would do to their pay for the day.
 }
 
 pub data ShownDay { key date: Date, stretches: List<Stretch> }
@@ -105,6 +107,8 @@ fn stretches_on(db: State, viewer: Viewer, date: Date, now: WallTime) -> List<St
   (seats, charges) = (stretches.seats(spans, terms), charges_by_interpreter(day, terms))
   spans.map(span => {
     own_seats = seats.filter(seat => seat.span == span)
+    progress = now.progress(date, span)
+    may_claim = viewer.may_claim() and day.claim_refusal(viewer.id, span, terms, progress) is none
     Stretch {
       offer: offer(db, viewer, date, span),
       billed_minutes: own_seats.map(seat => seat.billed_minutes),
@@ -112,7 +116,7 @@ fn stretches_on(db: State, viewer: Viewer, date: Date, now: WallTime) -> List<St
       shares_a_fee: own_seats.any(seat => seat.shares_a_fee),
       team_size: day.team(span).size,
       is_covered: day.is_covered(span, terms),
-      progress: now.progress(date, span),
+      progress,
       meetings: day.meetings_in(span).map(
         meeting => shown_meeting(
           db,
@@ -124,8 +128,8 @@ fn stretches_on(db: State, viewer: Viewer, date: Date, now: WallTime) -> List<St
       ),
       booked: booked_for(db, viewer, date, span, now, charges),
       my_share: share_of(viewer.id, day, span),
-      may_claim: viewer.may_claim()
-        and day.claim_refusal(viewer.id, span, terms, now.progress(date, span)) is none,
+      may_claim,
+      pay_change: if may_claim { day.pay_change(viewer.id, [span], terms) } else { none },
     }
   })
 }
@@ -171,7 +175,7 @@ fn shown_meeting(
 
 fn charges_by_interpreter(day: Day, terms: Terms) -> Map<Text, List<Charge>> {
   interpreters = Set.of(day.bookings.map(booking => booking.interpreter)).keys()
-  Map.of(interpreters, id => (id, visits.charges(day.booked_by(id), terms)))
+  Map.of(interpreters, id => (id, visits.charges(cover.booked_by(day.bookings, id), terms)))
 }
 
 fn booked_for(

@@ -1,8 +1,10 @@
-// Claiming a stretch, and giving it up.
+// Claiming stretches, and giving them up.
 import calls { Seen }
 import time { Date }
-import server/backend { Staff, Tx }
+import server/backend { Now, Staff, Tx, User }
 import ../share/news { Occasion }
+import ../share/spans { Span }
+import ../share/terms { Money }
 import ../share/wall_time { WallTime }
 import ./access
 import ./access { Viewer }
@@ -16,47 +18,79 @@ import ./day_rules
 import ./state { State }
 import ./updates
 
-// Someone who is booked for part of a stretch, or only for remote work, claims it in the same way.
-// That takes the place of what they had.
-export mutation claim_stretch(edit db: State, edit tx: Tx, seen: Seen<Offer>) {
-  // It's for an open stretch on the day that they saw, and nobody loses any time by it.
-  spec wanted = seen.value.date
-  claim if succeeds { db.days.differs_only_at((old db).days, wanted) }
-  claim if succeeds and db.terms_on(wanted) returns terms and db.wall_time(tx.now) returns now {
-    day_rules.books_only_open_stretches((old db).day(wanted), db.day(wanted), terms, wanted, now)
+const no_stretch = "That stretch's meetings have been moved or canceled."
+const new_stretch = "That stretch has changed. Please look at it again."
+
+// What claiming some stretches would do to the viewer's pay for their day.
+pub data PayChange { each_alone: List<Money>, together: Money }
+
+// One or more of a day's stretches, in order.
+pub data Choice { date: Date, offers: List<Offer>, pay: PayChange }
+
+export query choose(user: User, db: State, now: Now, date: Date, times: List<Span>) -> Choice {
+  viewer = access.viewer(user)
+  viewer.check_may_claim()
+  current_choice(db, viewer, db.wall_time(now), date, times)
+}
+
+// They get all of the stretches or none. Someone who is booked for part of one, or only for remote
+// work, claims it in the same way.
+export mutation claim_stretches(
+  edit db: State,
+  edit tx: Tx,
+  date: Date,
+  offers: Seen<List<Offer>>,
+  pay: Seen<PayChange>,
+) {
+  // It's for open stretches on the day that they saw, and nobody loses any time by it.
+  claim if succeeds { db.days.differs_only_at((old db).days, date) }
+  claim if succeeds and db.terms_on(date) returns terms and db.wall_time(tx.now) returns now {
+    day_rules.books_only_open_stretches((old db).day(date), db.day(date), terms, date, now)
   }
 
   claim if succeeds {
-    day_rules.books_the_venue_claimed((old db).day(wanted), db.day(wanted))
+    day_rules.books_the_venue_claimed((old db).day(date), db.day(date))
   }
 
   claim if succeeds {
-    day_rules.books_nobody_else((old db).day(wanted), db.day(wanted), tx.user_id)
+    day_rules.books_nobody_else((old db).day(date), db.day(date), tx.user_id)
   }
 
-  claim if succeeds { keeps_bookings(db, old db, wanted, none) }
+  claim if succeeds { keeps_bookings(db, old db, date, none) }
 
   viewer = access.interpreter(tx)
-  Offer { date, span, .. } = current_offer(db, viewer, seen)
-  (day, progress) = (db.day(date), db.wall_time(tx.now).progress(date, span))
-  if day.claim_refusal(viewer.id, span, db.terms_on(date), progress) is some(refusal) {
-    fail calls.invalid(refusal.message())
+  choice =
+    current_choice(db, viewer, db.wall_time(tx.now), date, offers.value.map(offer => offer.span))
+  offers.check_unchanged(choice.offers, message: new_stretch)
+  pay.check_unchanged(
+    choice.pay,
+    message: "What that would do to your pay has changed. Please look at it again.",
+  )
+
+  day = db.day(date)
+  bookings = day.bookings_with(viewer.id, choice.offers.map(offer => offer.span))
+  day_changes.save(edit db, edit tx, date, Day { ..day, bookings })
+}
+
+// The stretches that are now at those times. It refuses unless they could claim each one.
+fn current_choice(db: State, viewer: Viewer, now: WallTime, date: Date, times: [Span]) -> Choice {
+  (day, terms) = (db.day(date), db.terms_on(date))
+  if times.is_empty() { fail calls.invalid("Choose a stretch to claim.") }
+  spans = day.stretches(terms).filter(span => times.any(it => it.overlaps(span)))
+  if not times.all(it => spans.any(span => it.overlaps(span))) { fail calls.invalid(no_stretch) }
+  for span in spans {
+    if day.claim_refusal(viewer.id, span, terms, now.progress(date, span)) is some(refusal) {
+      fail calls.invalid(refusal.message())
+    }
   }
 
-  whole = Booking { interpreter: viewer.id, span, is_remote_only: day.is_remote(span) }
-  var bookings = day.bookings.filter(booking => not whole.has_time_of(booking))
-  spec claimed = whole
-  bookings.push(whole)
-  spec earlier = day.bookings
-  spec stretches = day.stretches(db.terms_on(date))
-  prove stretches.has(span) and stretches.all(it => it == span or not it.overlaps(span))
-  day_changes.save(edit db, edit tx, date, Day { ..day, bookings })
-
-  // Fitting the bookings leaves the new one whole, since no other stretch overlaps it.
-  prove identical(db.day(date).stretches(db.terms_on(date)), stretches)
-  prove every piece in db.day(date).bookings {
-    (piece.span == span and claimed.includes(piece))
-      or earlier.any(agreed => agreed.includes(piece))
+  Choice {
+    date,
+    offers: spans.map(span => agenda.offer(db, viewer, date, span)),
+    pay: PayChange {
+      each_alone: spans.map(span => day.pay_change(viewer.id, [span], terms)),
+      together: day.pay_change(viewer.id, spans, terms),
+    },
   }
 }
 
@@ -91,9 +125,9 @@ fn current_offer(db: State, viewer: Viewer, seen: Seen<Offer>) -> Offer {
   date = seen.value.date
   (day, terms) = (db.day(date), db.terms_on(date))
   span = day.stretches(terms).first_where(stretch => stretch.overlaps(seen.value.span))
-    else fail calls.invalid("That stretch's meetings have been moved or canceled.")
+    else fail calls.invalid(no_stretch)
   offer = agenda.offer(db, viewer, date, span)
-  seen.check_unchanged(offer, message: "That stretch has changed. Please look at it again.")
+  seen.check_unchanged(offer, message: new_stretch)
   offer
 }
 

@@ -96,7 +96,7 @@ test "nobody claims a time or a fee that they haven't seen" {
   play(() => {
     (maya, ivy) = (owner(), interpreter("ivy"))
     id = helpers.add(maya, "Retro", tuesday, "10:00-10:30")
-    claiming = Server.bookings.claim_stretch(Seen.of(offer_at(ivy, tuesday, "10:00")))
+    claiming = helpers.claiming(ivy, tuesday, "10:00")
     match each("longer", "cheaper", "gone") {
       "longer" => reschedule(maya, id, tuesday, "10:00-10:45")
       "cheaper" => change_terms(maya, Terms { ..usual_terms, hourly_rate: 10 })
@@ -213,7 +213,7 @@ test "a claim that races with the interpreter's leaving doesn't cover the stretc
   play(() => {
     (maya, (ivy, ivy_id)) = (owner(), invited("ivy", :interpreter))
     _ = helpers.add(maya, "Retro", tuesday, "10:00-11:00")
-    claiming = Server.bookings.claim_stretch(Seen.of(offer_at(ivy, tuesday, "10:00")))
+    claiming = helpers.claiming(ivy, tuesday, "10:00")
     leaving =
       each(Server.people.set_disabled(ivy_id, true), Server.people.set_role(ivy_id, :colleague))
     _ = simulate(only: [], () => {
@@ -233,7 +233,7 @@ test "four interpreters race for two seats, and exactly two get one, even after 
     maya = owner()
     _ = helpers.add(maya, "Planning", tuesday, "10:00-12:00")
     racers = ["ivy", "jo", "kit", "lu"].map(name => interpreter(name))
-    claiming = Server.bookings.claim_stretch(Seen.of(offer_at(maya, tuesday, "10:00")))
+    claiming = helpers.claiming(racers[0], tuesday, "10:00")
     replies = tasks.map_index(racers.size, i => racers[i].post_call(claiming))
     expect replies.count(reply => reply.status() == 200) == 2
     kill()
@@ -315,7 +315,7 @@ test "a remote claim that races with a move on site doesn't cover the meeting" {
   play(() => {
     (maya, ivy) = (owner(), interpreter("ivy"))
     id = helpers.add_remote(maya, "Retro", tuesday, "10:00-11:00")
-    claiming = Server.bookings.claim_stretch(Seen.of(offer_at(ivy, tuesday, "10:00")))
+    claiming = helpers.claiming(ivy, tuesday, "10:00")
     edited =
       calls.Edit.of(helpers.saved(maya, id).plan, helpers.plan("Retro", tuesday, "10:00-11:00"))
     moving = Server.meetings.change(id, edited)

@@ -133,6 +133,10 @@ pub spec fn is_piece(piece: Booking, bookings: [Booking], stretches: [Span]) -> 
   }
 }
 
+pub fn booked_by(bookings: [Booking], interpreter: Str) -> List<Span> {
+  bookings.filter(booking => booking.interpreter == interpreter).map(booking => booking.span)
+}
+
 // Whether whoever agreed to this has agreed to that too.
 pub fn Booking.includes(self, other: Booking) -> Bool {
   @has_time_of(other)

@@ -36,6 +36,7 @@ pub type Step =
   | switch_format(by: Pick, meeting: Pick)
   | cancel(by: Pick, meeting: Pick)
   | claims(who: Who, stretch: Pick)
+  | claims_several(who: Who, stretches: [Pick; 3])
   | both_claim(stretch: Pick)
   | withdraws(who: Who, stretch: Pick)
   | is_released(who: Who, stretch: Pick)
@@ -148,10 +149,35 @@ fn Trial.cancel(edit self, by: Int, entry: Entry) {
 }
 
 fn Trial.claim_for(edit self, who: Who, stretch: Period) {
-  claiming = Server.bookings.claim_stretch(@offer(stretch))
-  is_claimed = is_accepted(() => @clients[who].send(claiming))
+  viewer = if @model.people[who].standing is :disabled { maya } else { who }
+  shown = @shown_to(viewer).first_where(it => period_of(it.offer.date, it.offer.span) == stretch)
+  choice = helpers.choice_of(shown else panic("not shown"))
+  is_claimed = is_accepted(() => @clients[who].send(helpers.claim_call(choice)))
   expect is_claimed == @model.may_claim(who, stretch)
-  if is_claimed { @model.book(who, stretch) }
+  if is_claimed { @book(who, [stretch], choice.pay.together) }
+}
+
+// The stretches are all on one day, and may be repeated.
+fn Trial.claim_several(edit self, who: Who, stretches: [Period]) {
+  spans = stretches.map(it => @offer(it).value.span)
+  var shown: Money = 0
+  is_claimed = is_accepted(() => {
+    choice = @clients[who].send(Server.bookings.choose(date_of(stretches[0]), spans))
+    shown = choice.pay.together
+    @clients[who].send(helpers.claim_call(choice))
+  })
+
+  expect is_claimed == stretches.all(it => @model.may_claim(who, it))
+  if is_claimed { @book(who, stretches, shown) }
+}
+
+// Their pay has to change by what they were shown.
+fn Trial.book(edit self, who: Who, stretches: [Period], shown: Money) {
+  day = stretches[0].day()
+  before = @model.cents_for(who, day)
+  for stretch in stretches { @model.book(who, stretch) }
+  expect @model.cents_for(who, day) - before == shown.units
+  if @model.terms_on(day).shares_fees { expect shown >= 0 }
 }
 
 fn Trial.take_off(edit self, by: Int, who: Who, stretch: Period) {
@@ -210,6 +236,11 @@ fn Trial.take_step(edit self, step: Step) {
     }
     :cancel(by, pick) => @cancel(organizer(by), pick_from(entries, pick) else return)
     :claims(who, pick) => @claim_for(who, pick_from(stretches, pick) else return)
+    :claims_several(who, picks) => {
+      day = (pick_from(stretches, picks[0]) else return).day()
+      same_day = stretches.filter(it => it.day() == day)
+      @claim_several(who, picks.filter_map(pick => pick_from(same_day, pick)))
+    }
     :both_claim(pick) => for who in [2, 3] {
       @claim_for(who, pick_from(stretches, pick) else return)
     }
@@ -256,7 +287,7 @@ fn is_someone_elses(step: Step) -> Bool {
   match step {
     :add(by, _, _) | :move(by, _, _, _) | :switch_format(by, _) | :cancel(by, _) =>
       organizer(by) != maya
-    :claims(_, _) | :both_claim(_) | :withdraws(_, _) => true
+    :claims(_, _) | :claims_several(_, _) | :both_claim(_) | :withdraws(_, _) => true
     else => false
   }
 }

@@ -3,8 +3,9 @@ import time { Date }
 import server/private_rows { Private }
 import ../share/spans { Span }
 import ../share/stretches
-import ../share/terms { Terms }
+import ../share/terms { Money, Terms }
 import ../share/timing { working_hours }
+import ../share/visits
 import ../share/wall_time { Progress, WallTime }
 import ./cover
 import ./cover { Booking }
@@ -81,12 +82,21 @@ pub fn Day.has_booking(self, interpreter: Str, span: Span) -> Bool {
   @bookings.any(booking => booking.is_for(interpreter, span))
 }
 
-pub fn Day.booked_by(self, interpreter: Str) -> List<Span> {
-  @bookings.filter(booking => booking.interpreter == interpreter).map(booking => booking.span)
-}
-
 pub fn Day.was_left_by(self, interpreter: Str, stretch: Span) -> Bool {
   @bookings.any(booking => booking.is_for(interpreter, stretch) and booking.has_left)
+}
+
+// The day's bookings once that interpreter has claimed these stretches, each for its own venue.
+// That takes the place of what they had there.
+pub fn Day.bookings_with(self, interpreter: Str, claimed: [Span]) -> List<Booking> {
+  added = claimed.map(span => Booking { interpreter, span, is_remote_only: @is_remote(span) })
+  @bookings.filter(booking => not added.any(whole => whole.has_time_of(booking))) + added
+}
+
+// With sharing off this can be negative, since one booking may take the place of two.
+pub fn Day.pay_change(self, interpreter: Str, claimed: [Span], terms: Terms) -> Money {
+  visits.pay(cover.booked_by(@bookings_with(interpreter, claimed), interpreter), terms)
+    - visits.pay(cover.booked_by(@bookings, interpreter), terms)
 }
 
 // This day once that interpreter's bookings in `span` have been ended at this minute.

@@ -12,7 +12,7 @@ import ./day { Format }
 import ./meetings { OwnMeeting, Plan }
 import ./people { invited }
 import ./setup { change_terms, move_to }
-import ./bookings
+import ./bookings { Choice, PayChange }
 
 pub const monday = Date { year: 2027, month: 3, day: 1 }
 pub const tuesday = Date { year: 2027, month: 3, day: 2 }
@@ -80,14 +80,32 @@ pub fn stretches_of(viewer: TestClient, date: Date) -> List<Stretch> {
 pub fn charge_of(booked: Booked) -> Charge { booked.charge else panic("the viewer isn't given it") }
 
 // The stretch that starts at this time.
-pub fn offer_at(viewer: TestClient, date: Date, start: Str) -> Offer {
+pub fn stretch_at(viewer: TestClient, date: Date, start: Str) -> Stretch {
   found = stretches_of(viewer, date).first_where(it => it.offer.span.start == minute(start))
-  copy (found else panic("no stretch starts then")).offer
+  copy found else panic("no stretch starts then")
+}
+
+pub fn offer_at(viewer: TestClient, date: Date, start: Str) -> Offer {
+  stretch_at(viewer, date, start).offer
+}
+
+// What a stretch's Claim button sends. Someone who has no such button can still try the call.
+pub fn choice_of(stretch: Stretch) -> Choice {
+  (offer, change) = (copy stretch.offer, stretch.pay_change else 0)
+  Choice {
+    date: offer.date,
+    offers: [offer],
+    pay: PayChange { each_alone: [change], together: change },
+  }
+}
+
+pub fn claim_call(choice: Choice) -> calls.ExportCall<()> {
+  Server.bookings.claim_stretches(choice.date, Seen.of(choice.offers), Seen.of(choice.pay))
 }
 
 // The call that claims it, as they see it now.
 pub fn claiming(claimant: TestClient, date: Date, start: Str) -> calls.ExportCall<()> {
-  Server.bookings.claim_stretch(Seen.of(offer_at(claimant, date, start)))
+  claim_call(choice_of(stretch_at(claimant, date, start)))
 }
 
 pub fn claim_at(claimant: TestClient, date: Date, start: Str) {

@@ -93,6 +93,10 @@ pub fn Calendar.added_by(self, booking: Period, bookings: [Period]) -> (Int, Int
   (with_it.0 - without.0, with_it.1 - without.1)
 }
 
+pub fn Calendar.cents_for(self, who: Int, day: Int) -> Int {
+  @pay(@people[who].bookings().filter(it => it.day() == day)).0
+}
+
 // What each of a stretch's seats adds to the day's planned cost.
 pub fn Calendar.seats(self, stretch: Period) -> List<(Int, Int)> {
   all = @stretches()

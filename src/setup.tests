@@ -8,7 +8,6 @@ import ./helpers
 import ./helpers { charge_of, monday, tuesday }
 import ./main { play }
 import ./people { invited }
-import ./bookings
 
 with scenarios
 
@@ -157,7 +156,7 @@ test "whatever the owner sets, nobody claims or keeps a time or a fee that they 
     (ivy, jo) = (helpers.interpreter("ivy"), helpers.interpreter("jo"))
     _ = helpers.add(ann, "Planning", tuesday, "10:00-12:00")
     helpers.claim_at(ivy, tuesday, "10:00")
-    claiming = Server.bookings.claim_stretch(calls.Seen.of(helpers.offer_at(jo, tuesday, "10:00")))
+    claiming = helpers.claiming(jo, tuesday, "10:00")
     was = deal_shown_to(ivy)
 
     // Every field is listed, so that one that's added later has to be tried too.

@@ -15,8 +15,8 @@ import ./updates
 
 with scenarios, test_tabs
 
-const half_hours = "10:00-10:30 10:45-11:15 11:30-12:00"
-const two_pairs = "09:00-10:30 10:45-11:00 11:15-12:30"
+pub const half_hours = "10:00-10:30 10:45-11:15 11:30-12:00"
+pub const two_pairs = "09:00-10:30 10:45-11:00 11:15-12:30"
 
 fn costs(viewer: TestClient, date: Date = tuesday) -> List<Money> {
   stretches_of(viewer, date).map(stretch => stretch.cost)

@@ -34,7 +34,7 @@ test "an interpreter claims a stretch, sees what it's about, and withdraws" {
     expect tab.texts(css("[role=tab]"))
       == ["Open (3)", "Yours (3)", "Changed since you claimed (0)"]
     expect tab.texts(css(".facts"))[0] == "30 min · One interpreter · Remote"
-    expect tab.texts(css(".price b")) == ["$120", "$120", "$120"]
+    expect tab.texts(css(".price b")) == ["Adds $120", "Adds $120", "Adds $120"]
     expect not tab.is_visible("Supplier call")
 
     tab.click("Claim Tue, Mar 2, 3:00–3:30 PM")

@@ -3,12 +3,12 @@ import avatar { Avatar }
 import calls
 import icons { Icon }
 import widgets/dialog
-import widgets/toasts
 import ../../share/visits { Charge }
-import ../../share/wording { day_and_hours, day_name, hours, length, money }
+import ../../share/wording { day_and_hours, day_name, hours, length, money, pay_difference }
 import ../../src/agenda { Booked, Offer, ShownMeeting, Stretch, Venue }
-import ../../src/bookings
+import ../../src/bookings { Choice, PayChange }
 import ../../src/roles { Role }
+import ./claim_button { ClaimButton, note_own_change }
 import ./cover_status { open_seats, spare_count, status_of, StatusBadge }
 import ./shared_fee { SharedFee }
 
@@ -59,10 +59,22 @@ view Fee(stretch: Stretch) {
       if @mine.any(it => it.shares_a_fee) { <SharedFee/> }
       <small>"Your fee, for {length(@mine.sum(it => it.billed_minutes))}"</small>
     </p>
-  } else if stretch.offer.alone is some(alone) {
+  }
+
+  alone = stretch.offer.alone else return
+
+  if stretch.pay_change is some(change) {
+    <p class="price">
+      <b>{pay_difference(change, @currency)}</b>
+      if @mine.is_empty() and change < alone.fee { <SharedFee/> }
+      <small>
+        "Your pay that day, if you claim it. Alone it's {money(alone.fee, @currency)}, for {length(alone.billed_minutes)}."
+      </small>
+    </p>
+  } else if @mine.is_empty() {
     <p class="price">
       <b>{money(alone.fee, @currency)}</b>
-      <small>"Its fee by itself, for {length(alone.billed_minutes)}"</small>
+      <small>"Its fee alone, for {length(alone.billed_minutes)}"</small>
     </p>
   }
 }
@@ -180,27 +192,21 @@ view ClaimButtons(stretch: Stretch) {
           is_destructive: true,
         ) {
           await Server.bookings.withdraw(@decision.seen)
+          note_own_change(stretch.offer.date)
         }
       }
     >
       "Withdraw"
     </button>
   }
-  if stretch.may_claim {
-    <button
-      class="primary"
-      aria-label="Claim {@name}"
-      on.click={
-        booked = "You're booked for {@name}."
-        await Server.bookings.claim_stretch(@decision.seen)
-        toasts.show(booked, kind: :success)
-      }
-    >
+  if stretch.pay_change is some(change) {
+    pay = PayChange { each_alone: [change], together: change }
+    <ClaimButton choice={Choice { date: stretch.offer.date, offers: [stretch.offer], pay }}>
       match stretch.my_share {
         :part => "Claim all of it"
         :remote_only => "Claim it on site"
         else => "Claim"
       }
-    </button>
+    </ClaimButton>
   }
 }
