@@ -10,8 +10,10 @@ pub fn money(amount: Money, currency: Currency) -> Text {
   locale.money(amount, currency.code(), decimals: if amount.units % 100 == 0 { 0 } else { 2 })
 }
 
-pub fn pay_difference(amount: Money, currency: Currency) -> Text {
-  if amount < 0 { "Takes off {money(-amount, currency)}" } else { "Adds {money(amount, currency)}" }
+// What a claim does to someone's pay, as a headline and the words that follow it.
+pub fn pay_difference(amount: Money, currency: Currency) -> (Text, Text) {
+  if amount < 0 { return ("Takes {money(-amount, currency)}", "off your pay that day") }
+  ("Adds {money(amount, currency)}", "to your pay that day")
 }
 
 pub fn length(minutes: Int) -> Text {

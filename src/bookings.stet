@@ -27,10 +27,23 @@ pub data PayChange { each_alone: List<Money>, together: Money }
 // One or more of a day's stretches, in order.
 pub data Choice { date: Date, offers: List<Offer>, pay: PayChange }
 
-export query choose(user: User, db: State, now: Now, date: Date, times: List<Span>) -> Choice {
+// A refusal is an answer, since a page would keep showing the last result of a query that failed.
+pub type Availability = open(Choice) | refused(Text)
+
+export query choose(
+  user: User,
+  db: State,
+  now: Now,
+  date: Date,
+  times: List<Span>,
+) -> Availability {
   viewer = access.viewer(user)
   viewer.check_may_claim()
-  current_choice(db, viewer, db.wall_time(now), date, times)
+  choice = current_choice(db, viewer, db.wall_time(now), date, times) catch refusal {
+    return :refused(refusal.message)
+  }
+
+  :open(choice)
 }
 
 // They get all of the stretches or none. Someone who is booked for part of one, or only for remote

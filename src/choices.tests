@@ -2,7 +2,7 @@
 import calls { Seen }
 import tasks
 import test_tabs { css }
-import server/scenarios { becomes_true, TestClient }
+import server/scenarios { becomes_true, TestClient, wait }
 import ../share/spans { spans }
 import ../share/terms { Money, usual_terms }
 import ./bookings { Choice, PayChange }
@@ -18,7 +18,9 @@ import ./sharing { fees, half_hours, two_pairs }
 with scenarios, test_tabs
 
 pub fn choose(claimant: TestClient, hours: Str) -> Choice {
-  claimant.send(Server.bookings.choose(tuesday, spans(hours)))
+  :open(choice) =
+    claimant.send(Server.bookings.choose(tuesday, spans(hours))) else panic("it was refused")
+  choice
 }
 
 pub fn claim_all(claimant: TestClient, choice: Choice) { claimant.send(helpers.claim_call(choice)) }
@@ -149,7 +151,7 @@ test "a card says what claiming it would do to the day's pay, which with sharing
   play(() => {
     (maya, ivy) = (sharing_owner(), interpreter("ivy"))
     (is_off, expected): (Bool, List<Text>) =
-      each((false, ["$120", "Adds $0"]), (true, ["$240", "Takes off $120"]))
+      each((false, ["$120", "Adds $0"]), (true, ["$240", "Takes $120"]))
     if is_off { change_terms(maya, usual_terms) }
     _ = add_all(maya, tuesday, "10:00-10:20 10:40-11:00")
     claim_all(ivy, choose(ivy, "10:00-10:20 10:40-11:00"))
@@ -202,5 +204,68 @@ test "so does a change to its time, even if they've since claimed another stretc
     expect not covered(maya)[1]
     tab.click("Claim Tue, Mar 2, 11:00–11:45 AM")
     expect covered(maya)[1]
+  })
+}
+
+const bar = "[aria-label='Chosen stretches']"
+
+test "an interpreter ticks three of a day's stretches, sees what they add, and claims them" {
+  play(() => {
+    (maya, ivy) = (sharing_owner(), interpreter("ivy"))
+    _ = add_all(maya, tuesday, "{half_hours} 17:00-17:30")
+    _ = add_all(maya, wednesday, "10:00-10:30 11:00-11:30")
+    _ = add_all(maya, helpers.monday, "15:00-15:30")
+    tab = ivy.open_tab("/stretches")
+    expect tab.count(css("[type=checkbox]")) == 6 and tab.count(css(bar)) == 0
+    for hours in ["11:30 AM–12:00 PM", "10:00–10:30 AM", "5:00–5:30 PM", "10:45–11:15 AM"] {
+      tab.click("Choose Tue, Mar 2, {hours}")
+    }
+
+    expect tab.texts(css("{bar} b")) == ["Adds $240"]
+    expect tab.is_disabled("Choose Wed, Mar 3, 10:00–10:30 AM")
+    tab.click("Choose Tue, Mar 2, 5:00–5:30 PM")
+    expect tab.texts(css("{bar} b")) == ["Adds $120"]
+    expect tab.texts(css("{bar} button")) == ["Clear", "Claim 3 stretches"]
+    tab.click(css("{bar} .primary"))
+    expect covered(maya) == [true, true, true, false] and fees(ivy) == [120, 0, 0]
+    expect tab.count(css(bar)) == 0 and not tab.is_disabled("Choose Wed, Mar 3, 10:00–10:30 AM")
+  })
+}
+
+test "if someone else takes a ticked stretch, the page says so and claims none" {
+  play(() => {
+    (maya, ivy, jo) = (sharing_owner(), interpreter("ivy"), interpreter("jo"))
+    _ = add_all(maya, tuesday, "10:00-10:30 11:00-11:30")
+    tab = ivy.open_tab("/stretches")
+    for hours in ["10:00–10:30 AM", "11:00–11:30 AM"] { tab.click("Choose Tue, Mar 2, {hours}") }
+    if each(false, true) {
+      tab.set_network(:late_request(2s))
+      tab.click(css("{bar} .primary"))
+    }
+
+    claim_at(jo, tuesday, "11:00")
+    wait(20s)
+    expect tab.has_text(
+      css(bar),
+      "These can't all be claimed now. That stretch is already covered.",
+    )
+    expect tab.texts(css("{bar} button")) == ["Clear"] and fees(ivy).is_empty()
+    tab.click("Clear")
+    expect tab.count(css(bar)) == 0 and tab.is_visible("Claim Tue, Mar 2, 10:00–10:30 AM")
+  })
+}
+
+test "a change to a ticked stretch stops the next press" {
+  play(() => {
+    (maya, ivy) = (sharing_owner(), interpreter("ivy"))
+    ids = add_all(maya, tuesday, "10:00-10:30 11:30-12:00")
+    tab = ivy.open_tab("/stretches")
+    for hours in ["10:00–10:30 AM", "11:30 AM–12:00 PM"] { tab.click("Choose Tue, Mar 2, {hours}") }
+    helpers.reschedule(maya, ids[1], tuesday, "11:30-12:30")
+    expect becomes_true(15s, () => tab.texts(css("{bar} b")) == ["Adds $150"])
+    tab.click(css("{bar} .primary"))
+    expect fees(ivy).is_empty()
+    tab.click(css("{bar} .primary"))
+    expect fees(ivy) == [120, 30]
   })
 }

@@ -162,7 +162,8 @@ fn Trial.claim_several(edit self, who: Who, stretches: [Period]) {
   spans = stretches.map(it => @offer(it).value.span)
   var shown: Money = 0
   is_claimed = is_accepted(() => {
-    choice = @clients[who].send(Server.bookings.choose(date_of(stretches[0]), spans))
+    answer = @clients[who].send(Server.bookings.choose(date_of(stretches[0]), spans))
+    :open(choice) = answer else fail calls.invalid("refused")
     shown = choice.pay.together
     @clients[who].send(helpers.claim_call(choice))
   })

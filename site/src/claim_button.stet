@@ -6,13 +6,17 @@ import widgets/toasts
 import ../../share/wording { day_name, hours }
 import ../../src/agenda { Offer }
 import ../../src/bookings { Choice, PayChange }
+import ./choice_bar
 
 // How often they've claimed or withdrawn on each day, in this tab.
 var own_changes = Map<Date, Int>()
 
 // Their own change alters what that day's other stretches would add. That's no surprise to them, so
-// unlike anyone else's change, it doesn't stop their next claim.
-pub fn note_own_change(date: Date) { @own_changes.get_or_insert(date, 0) += 1 }
+// unlike anyone else's change, it doesn't stop their next claim. It does undo that day's ticks.
+pub fn note_own_change(date: Date) {
+  @own_changes.get_or_insert(date, 0) += 1
+  choice_bar.clear(date)
+}
 
 pub view ClaimButton(choice: Choice, children: view()) {
   live decision = calls.deciding_on(choice.offers)

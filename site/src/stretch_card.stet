@@ -12,7 +12,7 @@ import ./claim_button { ClaimButton, note_own_change }
 import ./cover_status { open_seats, spare_count, status_of, StatusBadge }
 import ./shared_fee { SharedFee }
 
-pub view StretchCard(stretch: Stretch, role: Role, ...article) {
+pub view StretchCard(stretch: Stretch, role: Role, children: view() = view() {}, ...article) {
   live offer = stretch.offer
 
   <article class="stretch-card" ...>
@@ -42,8 +42,12 @@ pub view StretchCard(stretch: Stretch, role: Role, ...article) {
       }
       if role is :interpreter { <ClaimButtons stretch={stretch}/> }
     </footer>
+    children()
   </article>
 }
+
+// A stretch stays open, or ticked, while it grows or shrinks.
+pub fn is_same(a: Offer, b: Offer) -> Bool { a.date == b.date and a.span.overlaps(b.span) }
 
 pub fn own_charges(stretch: Stretch) -> List<Charge> {
   stretch.booked.filter(booked => booked.is_mine).filter_map(booked => booked.charge)
@@ -64,11 +68,16 @@ view Fee(stretch: Stretch) {
   alone = stretch.offer.alone else return
 
   if stretch.pay_change is some(change) {
+    (headline, rest) = pay_difference(change, @currency)
     <p class="price">
-      <b>{pay_difference(change, @currency)}</b>
+      <b>{headline}</b>
       if @mine.is_empty() and change < alone.fee { <SharedFee/> }
       <small>
-        "Your pay that day, if you claim it. Alone it's {money(alone.fee, @currency)}, for {length(alone.billed_minutes)}."
+        if change == alone.fee {
+          "{rest}, for {length(alone.billed_minutes)}"
+        } else {
+          "{rest}. Its fee alone is {money(alone.fee, @currency)}."
+        }
       </small>
     </p>
   } else if @mine.is_empty() {

@@ -1,10 +1,12 @@
 // The stretches that are still to come, in any week. Interpreters find work here, and the owner
 // sees what's left to cover.
+import time { Date }
 import widgets/tabs
 import ../../share/wording { zone_label }
 import ../../src/account
 import ../../src/agenda { Stretch }
 import ../../src/setup
+import ./choice_bar { ChoiceBar, ChoiceBox }
 import ./cover_status { spare_count }
 import ./layout { Shell }
 import ./stretch_card { StretchCard }
@@ -27,6 +29,16 @@ fn Shelf.has(self, stretch: Stretch) -> Bool {
   }
 }
 
+// How many stretches the viewer may claim on each day.
+fn count_open(stretches: [Stretch]) -> Map<Date, Int> {
+  var counts = Map<Date, Int>()
+  for stretch in stretches {
+    if stretch.may_claim { counts.get_or_insert(stretch.offer.date, 0) += 1 }
+  }
+
+  counts
+}
+
 view StretchesScreen(edit show: Shelf? = none) at "/stretches" in Shell {
   live me = await Server.account.me()
   live setup = await Server.setup.current()
@@ -40,6 +52,7 @@ view StretchesScreen(edit show: Shelf? = none) at "/stretches" in Shell {
 
   live shelf = @shelves.first_where(it => it == @show) else @shelves[0]
   live shown = @upcoming.filter(stretch => @shelf.has(stretch))
+  live open_counts = count_open(@upcoming)
   live heading = if @is_interpreter { "Your work" } else { "Cover" }
 
   <title>{@heading}</title>
@@ -65,9 +78,14 @@ view StretchesScreen(edit show: Shelf? = none) at "/stretches" in Shell {
       if @shown.is_empty() { <p class="empty">{@shelf.if_empty}</p> }
       <div class="cards">
         for stretch in @shown key (stretch.offer.date, stretch.offer.span.start) {
-          <StretchCard class="card" stretch={stretch} role={@me.role}/>
+          <StretchCard class="card" stretch={stretch} role={@me.role}>
+            if stretch.may_claim {
+              <ChoiceBox offer={stretch.offer} has_others={@open_counts[stretch.offer.date] > 1}/>
+            }
+          </StretchCard>
         }
       </div>
     </tabs.Panel>
+    if @is_interpreter { <ChoiceBar/> }
   </main>
 }

@@ -11,7 +11,7 @@ import ../../src/roles { Role }
 import ../../src/setup
 import ./cover_status { open_seats, Status, StatusBadge }
 import ./layout { Pager, Shell }
-import ./stretch_card { own_charges, StretchCard }
+import ./stretch_card { is_same, own_charges, StretchCard }
 import ./week_grid { WeekGrid }
 
 view WeekScreen(date: Date? = none) at "/" in Shell {
@@ -81,9 +81,6 @@ view WeekScreen(date: Date? = none) at "/" in Shell {
     </dialog.Sheet>
   }
 }
-
-// A stretch stays open while it grows or shrinks.
-fn is_same(a: Offer, b: Offer) -> Bool { a.date == b.date and a.span.overlaps(b.span) }
 
 // The meetings that are counted are the viewer's own, which for the owner is all of them.
 view CoverTotals(stretches: List<Stretch>, role: Role, currency: Currency) {
