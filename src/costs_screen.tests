@@ -1,9 +1,13 @@
+import calls { Seen }
 import test_tabs { css }
 import time { Date }
-import server/scenarios { wait }
+import server/scenarios { TestClient, wait }
+import ./bookings
 import ./helpers
+import ./helpers { add_all, claim_at, colleague, interpreter, monday, sharing_owner, tuesday }
 import ./main { play }
 import ./sample_week { sample_week }
+import ./sharing { fees, half_hours }
 
 with scenarios, test_tabs
 
@@ -19,14 +23,16 @@ test "the owner sees a month's costs, and what each interpreter has claimed of t
     _ = helpers.add(cast.ann, "Kick-off", Date { year: 2027, month: 4, day: 1 }, "10:00-13:00")
     wait(2h)
     tab = cast.maya.open_tab("/costs")
-    expect tab.texts(css(".stats dd")) == ["$120", "$1,020", "$1,140", "19 h"]
+    expect tab.texts(css(".stats dt")) == ["Planned cost", "Booked fees", "Owed", "Time planned"]
+    expect tab.texts(css(".stats dd")) == ["$1,140", "$660", "$120", "19 h"]
     expect tab.texts(css("tbody tr:nth-child(2) td"))
       == ["Tue, Mar 2", "10:00 AM–12:25 PM", "Ivy, Jo", "Covered", "5 h", "$300"]
-    expect tab.texts(css(".earnings b")) == ["$390", "$270"]
-    expect tab.texts(css(".earnings small")) == ["3 bookings", "2 bookings"]
+    expect tab.texts(css(".earnings .booked")) == ["$390", "$270"]
+    expect tab.texts(css(".earnings .owed")) == ["$120", "$0"]
+    expect tab.texts(css(".earnings div small")) == ["3 bookings", "2 bookings"]
 
     tab.click("Next month")
-    expect tab.texts(css(".stats dd")) == ["$0", "$360", "$360", "6 h"]
+    expect tab.texts(css(".stats dd")) == ["$360", "$0", "$0", "6 h"]
     tab.click("Next month")
     expect tab.is_visible("There are no stretches this month.")
   })
@@ -37,7 +43,8 @@ test "an interpreter sees their own fees, and not what the pair costs" {
     tab = sample_week().jo.open_tab("/")
     tab.click("Fees")
     expect tab.texts(css("tbody td:last-child")) == ["$150", "$120"]
-    expect tab.texts(css(".stats dd")) == ["$0", "$270", "$270", "4 h 30 min"]
+    expect tab.texts(css(".stats dt")) == ["Booked fees", "Owed", "Time billed"]
+    expect tab.texts(css(".stats dd")) == ["$270", "$0", "4 h 30 min"]
   })
 }
 
@@ -48,6 +55,47 @@ test "an interpreter whose stretch has grown keeps the fee for the time that the
     tab = cast.jo.open_tab("/costs")
     expect tab.texts(css("tbody tr:last-child td"))
       == ["Wed, Mar 3", "1:00–2:30 PM", "Jo (part)", "Not covered", "2 h", "$120"]
-    expect cast.maya.open_tab("/costs").texts(css(".earnings b")) == ["$390", "$270"]
+    expect cast.maya.open_tab("/costs").texts(css(".earnings .booked")) == ["$390", "$270"]
+  })
+}
+
+// The figures at the top of their screen, and then the owner's for each interpreter.
+fn figures(viewer: TestClient) -> List<Text> {
+  tab = viewer.open_tab("/costs")
+  found = tab.texts(css(".stats dd")) + tab.texts(css(".earnings b"))
+  tab.close()
+  found
+}
+
+test "what's booked depends on who claims what, and a colleague sees only what's planned" {
+  play(() => {
+    (maya, ann, ivy) = (sharing_owner(), colleague("ann"), interpreter("ivy"))
+    _ = add_all(ann, tuesday, half_hours)
+    for start in ["10:00", "11:30"] { claim_at(ivy, tuesday, start) }
+    claim_at(interpreter("jo"), tuesday, "10:45")
+    expect figures(maya) == ["$120", "$240", "$0", "2 h", "$120", "$0", "$120", "$0"]
+    expect figures(ann) == ["$120", "2 h"]
+  })
+}
+
+test "a fee is owed once its booking is over, and a seat that nobody filled never is" {
+  play(() => {
+    (maya, ann, ivy) = (sharing_owner(), colleague("ann"), interpreter("ivy"))
+    _ = add_all(ann, monday, "09:10-09:40 10:00-10:30 11:45-12:45")
+    expect helpers.stretches_of(maya, monday).map(it => it.cost) == [120, 0, 105]
+    for start in ["10:00", "11:45"] { claim_at(ivy, monday, start) }
+    expect fees(ivy, monday) == [120, 45]
+
+    wait(50m)
+    expect figures(maya) == ["$225", "$165", "$0", "3 h 45 min", "$165", "$0"]
+    wait(70m)
+    expect figures(maya) == ["$225", "$165", "$120", "3 h 45 min", "$165", "$120"]
+
+    // Her booking is then over, though its stretch isn't.
+    wait(70m)
+    ivy.send(Server.bookings.withdraw(Seen.of(helpers.offer_at(ivy, monday, "11:45"))))
+    expect fees(ivy, monday) == [120, 15]
+    expect figures(maya) == ["$225", "$135", "$135", "3 h 45 min", "$135", "$135"]
+    expect figures(ivy) == ["$135", "$135", "2 h 15 min"]
   })
 }

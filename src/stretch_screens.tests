@@ -175,6 +175,6 @@ test "someone who withdraws partway sees the fee that they keep, and no way back
     expect tab.is_visible("Only booked for 10:00 AM–12:40 PM")
       and tab.count(css("article button")) == 0
     expect tab.texts(css(".price > *")) == ["$165", "Your fee, for 2 h 45 min"]
-    expect maya.open_tab("/costs").texts(css(".earnings b")) == ["$165"]
+    expect maya.open_tab("/costs").texts(css(".earnings .booked")) == ["$165"]
   })
 }

@@ -9,6 +9,7 @@ import ../../share/wall_time { clock_at }
 import ../../share/wording { day_name, hours, length, money }
 import ../../src/account
 import ../../src/agenda { Booked, Stretch }
+import ../../src/roles { Role }
 import ../../src/setup
 import ./cover_status { Status, status_of, StatusBadge }
 import ./layout { Pager, Shell }
@@ -22,6 +23,7 @@ view CostsScreen(date: Date? = none) at "/costs" in Shell {
   live first = (date else @setup.now.date).with_day(1)
   live is_interpreter = @me.role is :interpreter
   live rows = if @is_interpreter { @month.flat_map(fee_rows) } else { @month.map(cost_row) }
+  live earnings = earnings_from(@month.flat_map(it => it.booked).filter(it => it.is_mine or not @is_interpreter))
   live currency = @setup.profile.currency
   live heading = if @is_interpreter { "Your fees" } else { "Costs" }
 
@@ -36,10 +38,10 @@ view CostsScreen(date: Date? = none) at "/costs" in Shell {
         next="/costs?date={@first.plus_months(1) else @first}"
       />
     </header>
-    <Totals rows={@rows} currency={@currency}/>
+    <Totals rows={@rows} earnings={@earnings} role={@me.role} currency={@currency}/>
     <CostTable rows={@rows} currency={@currency}/>
     if @me.role is :owner {
-      <ByInterpreter stretches={@month} currency={@currency}/>
+      <ByInterpreter everyone={@earnings} currency={@currency}/>
     }
   </main>
 }
@@ -53,7 +55,6 @@ data CostRow {
   billed_minutes: Int,
   amount: Money,
   shares_a_fee: Bool,
-  is_over: Bool,
 }
 
 CostRow is fields.Fields
@@ -68,7 +69,6 @@ fn cost_row(stretch: Stretch) -> CostRow {
     billed_minutes: stretch.billed_minutes.sum(),
     amount: stretch.cost,
     shares_a_fee: stretch.shares_a_fee,
-    is_over: stretch.progress is :over,
   }
 }
 
@@ -89,16 +89,27 @@ fn fee_rows(stretch: Stretch) -> List<CostRow> {
   })
 }
 
-view Totals(rows: List<CostRow>, currency: Currency) {
-  live past = rows.filter(row => row.is_over).sum(row => row.amount)
-  live total = rows.sum(row => row.amount)
-
+// The owner's fees are everyone's, and an interpreter's are their own. A colleague is given none.
+view Totals(rows: List<CostRow>, earnings: List<Earnings>, role: Role, currency: Currency) {
   <dl class="stats">
-    <div><dt>"So far"</dt><dd>{money(@past, currency)}</dd></div>
-    <div><dt>"Still to come"</dt><dd>{money(@total - @past, currency)}</dd></div>
-    <div><dt>"Whole month"</dt><dd>{money(@total, currency)}</dd></div>
-    <div><dt>"Time billed"</dt><dd>{length(rows.sum(row => row.billed_minutes))}</dd></div>
+    if role is not :interpreter {
+      <div><dt>"Planned cost"</dt><dd>{money(rows.sum(row => row.amount), currency)}</dd></div>
+    }
+    if role is not :colleague {
+      <div><dt>"Booked fees"</dt><dd>{money(earnings.sum(it => it.fees), currency)}</dd></div>
+      <div><dt>"Owed"</dt><dd>{money(earnings.sum(it => it.owed), currency)}</dd></div>
+    }
+    <div>
+      <dt>
+        if role is :interpreter { "Time billed" } else { "Time planned" }
+      </dt>
+      <dd>{length(rows.sum(row => row.billed_minutes))}</dd>
+    </div>
   </dl>
+  <p class="muted">
+    if role is not :interpreter { "The planned cost counts every seat that's needed, filled or not. " }
+    if role is not :colleague { "What's owed is the fees of bookings that are over." }
+  </p>
 }
 
 view CostTable(rows: List<CostRow>, currency: Currency) {
@@ -131,39 +142,37 @@ view CostTable(rows: List<CostRow>, currency: Currency) {
   </data_table.DataTable>
 }
 
-data Earnings { key id: Text, name: Text, bookings: Int = 0, fees: Money = 0 }
+data Earnings { key id: Text, name: Text, bookings: Int = 0, fees: Money = 0, owed: Money = 0 }
 
 // The highest comes first.
-fn earnings_from(stretches: [Stretch]) -> List<Earnings> {
+fn earnings_from(bookings: [Booked]) -> List<Earnings> {
   var by_id = Map<Text, Earnings>()
-  for stretch in stretches {
-    for booked in stretch.booked {
-      charge = booked.charge else continue
-      edit earnings = by_id.get_or_insert(booked.id, Earnings { id: booked.id, name: booked.name })
-      earnings.bookings += 1
-      earnings.fees += charge.fee
-    }
+  for booked in bookings {
+    charge = booked.charge else continue
+    edit earnings = by_id.get_or_insert(booked.id, Earnings { id: booked.id, name: booked.name })
+    earnings.bookings += 1
+    earnings.fees += charge.fee
+    if booked.is_over { earnings.owed += charge.fee }
   }
 
   by_id.values().sorted_by(earnings => -earnings.fees)
 }
 
-view ByInterpreter(stretches: List<Stretch>, currency: Currency) {
-  live everyone = earnings_from(stretches)
-
+view ByInterpreter(everyone: List<Earnings>, currency: Currency) {
   <section>
     <h2>"By interpreter"</h2>
     <p class="muted">
-      "These are the fees for the time that each is booked for. The costs above count every seat that's needed, filled or not."
+      "These are the fees for the time that each is booked for. They depend on who claims what, so they can come to more or less than the planned cost."
     </p>
     <ul class="list earnings">
-      for earnings in @everyone {
+      for earnings in everyone {
         <li>
           <Avatar name={earnings.name}/>
           <div>
             {earnings.name}<small>{earnings.bookings.with_noun("booking", "bookings")}</small>
           </div>
-          <b class="number">{money(earnings.fees, currency)}</b>
+          <span class="number"><b class="booked">{money(earnings.fees, currency)}</b><small>"booked"</small></span>
+          <span class="number"><b class="owed">{money(earnings.owed, currency)}</b><small>"owed"</small></span>
         </li>
       }
     </ul>
