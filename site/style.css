@@ -8,6 +8,7 @@
 .me { color: inherit; text-decoration: none }
 @media (width < 64rem) { .me .name { display: none } }
 .fields { display: grid; gap: 1rem; grid-template-columns: repeat(auto-fit, minmax(9rem, 1fr)); align-items: start }
+label [role=combobox] { width: 100% }
 
 .signed-out { visibility: hidden }
 .sign-in-again { width: 26rem; border: 0; background: none; box-shadow: none }

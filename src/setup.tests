@@ -27,7 +27,7 @@ test "a new server has the usual terms, and a sign-out clears every tab" with te
     tab = open_tab("/terms")
     sign_in_by_form(tab, "maya", "a-password")
     expect tab.texts(css(".terms h2"))
-      == ["A break is 15 min", "A pair after 1 h", "$60 an hour each"]
+      == ["A break is 15 min", "A pair after 1 h", "$60 an hour each", "Sharing is off"]
     open_tab("/account").click("Sign out")
     expect tab.is_visible("Sign in") and not tab.is_visible("Terms")
   })
@@ -44,6 +44,8 @@ test "the owner sets her terms, and a colleague reads them but has no form" with
     tab.click("Save terms")
     expect tab.is_visible("Enter from 1 to 240 minutes.")
     tab.type("Sufficient break (min)", "20")
+    expect not tab.is_checked("Let nearby stretches share one minimum fee")
+    tab.click("Let nearby stretches share one minimum fee")
     tab.click("Save terms")
     tab.type("Currency", "GBP")
     tab.click("Save calendar")
@@ -51,11 +53,27 @@ test "the owner sets her terms, and a colleague reads them but has no form" with
     (ann, _) = invited("ann", :colleague)
     reading = ann.open_tab("/terms")
     expect reading.texts(css(".terms h2"))
-      == ["A break is 20 min", "A pair after 45 min", "£72.50 an hour each"]
-    expect reading.has_text(css(".terms"), "at least 1 h 30 min, and then in steps of 30 min.")
+      == ["A break is 20 min", "A pair after 45 min", "£72.50 an hour each", "Sharing is on"]
+    expect reading.has_text(
+      css(".terms"),
+      "Each visit is charged for at least 1 h 30 min, and then in steps of 30 min.",
+    )
     expect not reading.is_visible("Save terms")
     expect ann.send(Server.setup.set_terms(Edit.of(usual_terms, usual_terms))) fails e
       and e.kind is :forbidden
+  })
+}
+
+test "sharing stays on when she changes another term, until she turns it off" with test_tabs {
+  play(() => {
+    maya = helpers.sharing_owner()
+    tab = maya.open_tab("/terms")
+    tab.type("Hourly rate", "70")
+    tab.click("Save terms")
+    expect tab.is_visible("Sharing is on") and tab.is_visible("$70 an hour each")
+    tab.click("Let nearby stretches share one minimum fee")
+    tab.click("Save terms")
+    expect maya.send(Server.setup.current()).terms == Terms { ..usual_terms, hourly_rate: 70 }
   })
 }
 
@@ -237,15 +255,23 @@ test "the Terms screen says when new terms start, and shows everyone those that 
     tab.click("Save terms")
     reading = helpers.interpreter("ivy").open_tab("/terms")
     expect reading.texts(css("main h2")) == [
-      "From Tue, Mar 2", "A break is 15 min", "A pair after 45 min", "$90 an hour each",
-      "Until then", "A break is 15 min", "A pair after 1 h", "$60 an hour each",
+      "From Tue, Mar 2",
+      "A break is 15 min",
+      "A pair after 45 min",
+      "$90 an hour each",
+      "Sharing is off",
+      "Until then",
+      "A break is 15 min",
+      "A pair after 1 h",
+      "$60 an hour each",
+      "Sharing is off",
     ]
 
     tab.close()
     reading.close()
     wait(15h)
     expect maya.open_tab("/terms").texts(css(".terms h2"))
-      == ["A break is 15 min", "A pair after 45 min", "$90 an hour each"]
+      == ["A break is 15 min", "A pair after 45 min", "$90 an hour each", "Sharing is off"]
     expect maya.send(Server.setup.current()).waiting is none
   })
 }

@@ -51,13 +51,19 @@ view TermsExplained(terms: Terms, currency: Currency) {
       "Nobody interprets alone for longer. Two interpreters have to span all of a longer stretch."
     </Term>
     <Term icon={icons.receipt} title="{money(terms.hourly_rate, currency)} an hour each">
-      if terms.minimum_period > 0 {
-        "Each stretch is charged for at least {length(terms.minimum_period)}, and then "
-      } else {
-        "Each stretch is charged "
-      }
+      if terms.shares_fees { "Each visit is charged " } else { "Each stretch is charged " }
+      if terms.minimum_period > 0 { "for at least {length(terms.minimum_period)}, and then " }
       "in steps of {length(terms.billing_step)}."
     </Term>
+    if terms.shares_fees {
+      <Term icon={icons.link} title="Sharing is on">
+        "One interpreter's bookings in a row are paid as one visit, waiting included, whenever that costs less. Each stretch still has to be claimed."
+      </Term>
+    } else {
+      <Term icon={icons.unlink} title="Sharing is off">
+        "Each booking has its own fee, however near the next one is. With sharing on, one interpreter's bookings in a row could be paid as one visit."
+      </Term>
+    }
   </ul>
 }
 
@@ -91,8 +97,6 @@ view TermsForm(setup: Setup) {
         required
       />
       <Field label="Billing step (min)" type="number" value={edit @draft.billing_step} required/>
-    </div>
-    <div class="fields">
       <Field label="Solo limit (min)" type="number" value={edit @draft.solo_limit} required/>
       <Field
         label="Sufficient break (min)"
@@ -101,6 +105,10 @@ view TermsForm(setup: Setup) {
         required
       />
     </div>
+    <label>
+      <input type="checkbox" role="switch" checked={edit @draft.shares_fees}/>
+      "Let nearby stretches share one minimum fee"
+    </label>
     <p class="muted">
       if setup.next_start > setup.now.date { "One of today's meetings has begun. " }
       "New terms start {start_name(setup)}, and regroup and reprice every day from then on. Earlier days keep theirs."
@@ -147,7 +155,7 @@ view ProfileForm(profile: Profile) {
         for currency in Currency.all { <option value={currency.name}>{currency.code()}</option> }
       </select>
     </label>
-    <footer><button>"Save calendar"</button></footer>
+    <footer><button class="primary">"Save calendar"</button></footer>
   </form>
 }
 
