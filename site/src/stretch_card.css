@@ -20,3 +20,4 @@ small:not(.warning) { color: var(--muted-foreground) }
 footer { display: flex; flex-wrap: wrap; align-items: center; gap: 0.5rem; margin-top: auto; padding-top: 0.85rem; border-top: 1px solid var(--border) }
 .price { flex: 1 1 11rem }
 .price b { font-size: 1.15rem }
+.price:has(+ .price), .price + .price { flex-basis: 100% }
