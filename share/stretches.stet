@@ -3,7 +3,7 @@ import ./spans { Span }
 import ./stretch_lemmas
 import ./terms { Money, Terms }
 import ./visits
-import ./visits { Charge }
+import ./visits { Charge, is_pay }
 
 // Returns the stretches in order. The meetings may come in any order, and may overlap.
 pub fn group(meetings: [Span], terms: Terms) -> List<Span> {
@@ -16,7 +16,7 @@ pub fn group(meetings: [Span], terms: Terms) -> List<Span> {
   // Nobody pays for time before the first meeting or after the last, or for a sufficient break.
   claim every stretch in result { is_unbroken(stretch, meetings, terms) }
 
-  claim are_the_stretches(result, meetings, terms)
+  claim are_the_stretches(result, meetings, terms) and result.size <= meetings.size
 
   var stretches = List<Span>()
   in_order = meetings.sorted_by(meeting => meeting.start)
@@ -105,6 +105,11 @@ pub fn cost(stretch: Span, terms: Terms) -> Money {
 
 // The pay of one interpreter who takes every stretch, and of a second who takes those for a pair.
 pub fn cost_of_day(meetings: [Span], terms: Terms) -> Money {
+  claim is_cost(result.units, group(meetings, terms), terms)
+
+  // Sharing never costs more.
+  claim result.units <= total_cents(group(meetings, terms), terms)
+
   // With sharing off, each stretch is charged once, and nothing else is.
   claim every list: List<Span> {
     if not terms.shares_fees and are_the_stretches(list, meetings, terms) {
@@ -121,16 +126,43 @@ pub fn cost_of_day(meetings: [Span], terms: Terms) -> Money {
     stretch_lemmas.order_is_ignored(found, list, meetings, terms)
   }
 
-  visits.pay(found, terms) + visits.pay(in_pairs(found, terms), terms)
+  (first, second) = (visits.pay(found, terms), visits.pay(in_pairs(found, terms), terms))
+  proof stretch_lemmas.two_seats(first.units, second.units, found, terms)
+  first + second
 }
 
 // Divides a day's cost among the seats of its stretches.
 pub fn seats(stretches: [Span], terms: Terms) -> List<Charge> {
-  visits.charges(stretches, terms) + visits.charges(in_pairs(stretches, terms), terms)
+  claim is_cost(result.sum(it => it.fee.units), stretches, terms)
+
+  (first, second) =
+    (visits.charges(stretches, terms), visits.charges(in_pairs(stretches, terms), terms))
+  proof stretch_lemmas.two_seats(
+    first.sum(it => it.fee.units),
+    second.sum(it => it.fee.units),
+    stretches,
+    terms,
+  )
+  first + second
 }
 
-pub fn in_pairs(stretches: [Span], terms: Terms) -> List<Span> {
+fn in_pairs(stretches: [Span], terms: Terms) -> List<Span> {
+  claim result == beyond_solo_limit(stretches, terms)
+
   stretches.filter(stretch => interpreters_needed(stretch, terms) == 2)
+}
+
+pub spec fn beyond_solo_limit(stretches: [Span], terms: Terms) -> [Span] {
+  stretches.filter(it => it.end - it.start > terms.solo_limit)
+}
+
+// Whether it's one interpreter's pay for all of these, and another's for those that need a pair.
+pub spec fn is_cost(cents: Int, stretches: [Span], terms: Terms) -> Bool {
+  opaque
+  any first: Int {
+    is_pay(first, stretches, terms)
+      and is_pay(cents - first, beyond_solo_limit(stretches, terms), terms)
+  }
 }
 
 pub spec fn total_cents(stretches: [Span], terms: Terms) -> Int {

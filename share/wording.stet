@@ -12,7 +12,10 @@ pub fn money(amount: Money, currency: Currency) -> Text {
 
 // What a claim does to someone's pay, as a headline and the words that follow it.
 pub fn pay_difference(amount: Money, currency: Currency) -> (Text, Text) {
-  if amount < 0 { return ("Takes {money(-amount, currency)}", "off your pay that day") }
+  if amount < 0 {
+    return ("Takes {money(-amount, currency)}", "off your pay that day")
+  }
+
   ("Adds {money(amount, currency)}", "to your pay that day")
 }
 

@@ -11,6 +11,7 @@ import ./access { Viewer }
 import ./account
 import ./agenda
 import ./agenda { Offer }
+import ./cover
 import ./cover { Booking }
 import ./day { Day }
 import ./day_changes
@@ -55,6 +56,11 @@ export mutation claim_stretches(
   offers: Seen<List<Offer>>,
   pay: Seen<PayChange>,
 ) {
+  // They get each stretch that they saw.
+  claim if succeeds {
+    offers.value.all(offer => offer.date == date and db.day(date).team(offer.span).has(tx.user_id))
+  }
+
   // It's for open stretches on the day that they saw, and nobody loses any time by it.
   claim if succeeds { db.days.differs_only_at((old db).days, date) }
   claim if succeeds and db.terms_on(date) returns terms and db.wall_time(tx.now) returns now {
@@ -80,18 +86,89 @@ export mutation claim_stretches(
     message: "What that would do to your pay has changed. Please look at it again.",
   )
 
+  book(edit db, edit tx, date, choice.offers.map(offer => offer.span))
+}
+
+fn book(edit db: State, edit tx: Tx, date: Date, spans: [Span]) {
+  spec earlier = (old db).day(date)
+  proved require are_open(db, db.wall_time(tx.now), date, spans)
+  claim db.days.differs_only_at((old db).days, date)
+    and identical(db.day(date).meetings, earlier.meetings)
+  claim if db.terms_on(date) returns terms and db.wall_time(tx.now) returns now {
+    day_rules.is_fitted(db.day(date), terms)
+      and day_rules.books_only_open_stretches(earlier, db.day(date), terms, date, now)
+  }
+
+  claim day_rules.books_the_venue_claimed(earlier, db.day(date))
+  claim day_rules.books_nobody_else(earlier, db.day(date), tx.user_id)
+  claim keeps_bookings(db, old db, date, none)
+  claim spans.all(span => db.day(date).team(span).has(tx.user_id))
+
   day = db.day(date)
-  bookings = day.bookings_with(viewer.id, choice.offers.map(offer => offer.span))
+  bookings = day.bookings_with(tx.user_id, spans)
+  spec claimed = bookings
   day_changes.save(edit db, edit tx, date, Day { ..day, bookings })
+
+  // Fitting the bookings leaves the new ones whole, since no other stretch overlaps them.
+  spec stretches = earlier.stretches(db.terms_on(date))
+  prove every span in spans {
+    stretches.has(span) and stretches.all(it => it == span or not it.overlaps(span))
+  }
+
+  prove identical(db.day(date).stretches(db.terms_on(date)), stretches)
+  prove every piece in db.day(date).bookings {
+    earlier.bookings.any(agreed => agreed.includes(piece))
+      or (spans.has(piece.span)
+        and piece.interpreter == tx.user_id
+        and piece.is_remote_only == earlier.is_remote(piece.span))
+  }
+
+  prove every span in spans {
+    db.day(date).bookings
+      .any(it => it.interpreter == tx.user_id and it.counts(span, db.day(date).is_remote(span)))
+  } by {
+    prove claimed.has(Booking {
+      interpreter: tx.user_id,
+      span,
+      is_remote_only: earlier.is_remote(span),
+    })
+
+    prove cover.has_same_team(db.day(date).bookings, claimed, span)
+    prove db.day(date).is_remote(span) == earlier.is_remote(span)
+  }
+
+  prove every booking in earlier.bookings {
+    claimed.any(
+      it => it.has_time_of(booking) and day_rules.is_kept(it, db.day(date), db.terms_on(date))
+    )
+  }
+}
+
+// Whether each is one of that day's stretches, and is neither covered nor over.
+spec fn are_open(db: State, now: WallTime, date: Date, spans: [Span]) -> Bool {
+  (day, terms) = (db.day(date), db.terms_on(date))
+  spans.all(span => {
+    day.stretches(terms).has(span)
+      and not day.is_covered(span, terms)
+      and not now.has_reached(date, span.end)
+  })
 }
 
 // The stretches that are now at those times. It refuses unless they could claim each one.
 fn current_choice(db: State, viewer: Viewer, now: WallTime, date: Date, times: [Span]) -> Choice {
+  claim if succeeds {
+    date >= now.date
+      and result.offers.all(offer => offer.date == date)
+      and are_open(db, now, date, result.offers.map(offer => offer.span))
+  }
+
   (day, terms) = (db.day(date), db.terms_on(date))
   if times.is_empty() { fail calls.invalid("Choose a stretch to claim.") }
   spans = day.stretches(terms).filter(span => times.any(it => it.overlaps(span)))
   if not times.all(it => spans.any(span => it.overlaps(span))) { fail calls.invalid(no_stretch) }
-  for span in spans {
+  for done, span in spans {
+    invariant are_open(db, now, date, spans[..done])
+
     if day.claim_refusal(viewer.id, span, terms, now.progress(date, span)) is some(refusal) {
       fail calls.invalid(refusal.message())
     }

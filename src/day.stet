@@ -89,6 +89,19 @@ pub fn Day.was_left_by(self, interpreter: Str, stretch: Span) -> Bool {
 // The day's bookings once that interpreter has claimed these stretches, each for its own venue.
 // That takes the place of what they had there.
 pub fn Day.bookings_with(self, interpreter: Str, claimed: [Span]) -> List<Booking> {
+  claim every span in claimed {
+    result.has(Booking { interpreter, span, is_remote_only: @is_remote(span) })
+  }
+
+  claim every it in result {
+    @bookings.has(it)
+      or (it.interpreter == interpreter
+        and claimed.has(it.span)
+        and it.is_remote_only == @is_remote(it.span))
+  }
+
+  claim every booking in @bookings { result.any(it => it.has_time_of(booking)) }
+
   added = claimed.map(span => Booking { interpreter, span, is_remote_only: @is_remote(span) })
   @bookings.filter(booking => not added.any(whole => whole.has_time_of(booking))) + added
 }

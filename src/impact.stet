@@ -6,9 +6,10 @@ import ../share/stretches {
   total_cents,
 }
 import ../share/terms { Money, Terms }
+import ../share/visits { takes_in }
 import ./day { Day }
 
-// This is negative if the meeting joins stretches that each paid a minimum.
+// With sharing off, this is negative if the meeting joins stretches that each paid a minimum.
 pub fn extra_cost(others: [Span], span: Span, terms: Terms) -> Money {
   claim result == cost_of_day(others + [span], terms) - cost_of_day(others, terms)
 
@@ -25,13 +26,17 @@ pub fn extra_cost(others: [Span], span: Span, terms: Terms) -> Money {
 
   // So nobody is charged for the rest of the day, or for a gap that's already paid for.
   claim if others.all(other => has_break(other, span, terms)) {
-    if terms.shares_fees { 0 <= result <= cost(span, terms) } else { result == cost(span, terms) }
+    if terms.shares_fees { result <= cost(span, terms) } else { result == cost(span, terms) }
   }
 
   claim if before.any(stretch => stretch.contains(span)) { result == 0 }
 
+  // With sharing on, no meeting makes a day cheaper, so canceling one never makes it dearer.
+  claim if terms.shares_fees { result >= 0 }
+
   meetings = others + [span]
-  extra = cost_of_day(meetings, terms) - cost_of_day(others, terms)
+  (was, now) = (cost_of_day(others, terms), cost_of_day(meetings, terms))
+  extra = now - was
   spec after = group(meetings, terms)
   prove terms.shares_fees or extra.units == total_cents(after, terms) - total_cents(before, terms)
   prove every joined: Span {
@@ -45,6 +50,13 @@ pub fn extra_cost(others: [Span], span: Span, terms: Terms) -> Money {
 
   proof stretch_lemmas.standing_alone(others, span, before, after, terms)
   proof stretch_lemmas.filling_a_gap(others, span, before, after, terms)
+  prove takes_in(after, before) by {
+    if after.first_where(it => it.contains(span)) is some(joined) {
+      stretch_lemmas.joining(others, span, joined, before, after, terms)
+    }
+  }
+
+  proof stretch_lemmas.sharing(was.units, before, now.units, after, span, terms)
   extra
 }
 

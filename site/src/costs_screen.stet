@@ -23,7 +23,8 @@ view CostsScreen(date: Date? = none) at "/costs" in Shell {
   live first = (date else @setup.now.date).with_day(1)
   live is_interpreter = @me.role is :interpreter
   live rows = if @is_interpreter { @month.flat_map(fee_rows) } else { @month.map(cost_row) }
-  live earnings = earnings_from(@month.flat_map(it => it.booked).filter(it => it.is_mine or not @is_interpreter))
+  live earnings =
+    earnings_from(@month.flat_map(it => it.booked).filter(it => it.is_mine or not @is_interpreter))
   live currency = @setup.profile.currency
   live heading = if @is_interpreter { "Your fees" } else { "Costs" }
 
@@ -107,7 +108,9 @@ view Totals(rows: List<CostRow>, earnings: List<Earnings>, role: Role, currency:
     </div>
   </dl>
   <p class="muted">
-    if role is not :interpreter { "The planned cost counts every seat that's needed, filled or not. " }
+    if role is not :interpreter {
+      "The planned cost counts every seat that's needed, filled or not. "
+    }
     if role is not :colleague { "What's owed is the fees of bookings that are over." }
   </p>
 }
@@ -171,8 +174,12 @@ view ByInterpreter(everyone: List<Earnings>, currency: Currency) {
           <div>
             {earnings.name}<small>{earnings.bookings.with_noun("booking", "bookings")}</small>
           </div>
-          <span class="number"><b class="booked">{money(earnings.fees, currency)}</b><small>"booked"</small></span>
-          <span class="number"><b class="owed">{money(earnings.owed, currency)}</b><small>"owed"</small></span>
+          <span class="number">
+            <b class="booked">{money(earnings.fees, currency)}</b><small>"booked"</small>
+          </span>
+          <span class="number">
+            <b class="owed">{money(earnings.owed, currency)}</b><small>"owed"</small>
+          </span>
         </li>
       }
     </ul>
