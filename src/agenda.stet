@@ -102,6 +102,15 @@ export query upcoming(user: User, db: State, now: Now) -> List<Stretch> {
 }
 
 fn stretches_on(db: State, viewer: Viewer, date: Date, now: WallTime) -> List<Stretch> {
+  // A colleague is given no interpreter's fee or billed time.
+  claim if viewer.role is :colleague {
+    result.all(stretch => {
+      stretch.booked.all(it => it.charge is none)
+        and stretch.offer.alone is none
+        and stretch.pay_change is none
+    })
+  }
+
   (day, terms) = (db.day(date), db.terms_on(date))
   spans = day.stretches(terms)
   (seats, charges) = (stretches.seats(spans, terms), charges_by_interpreter(day, terms))

@@ -61,6 +61,23 @@ export mutation claim_stretches(
     offers.value.all(offer => offer.date == date and db.day(date).team(offer.span).has(tx.user_id))
   }
 
+  // Their pay changes by just what they saw, and with sharing on, nobody's falls. The store's
+  // invariant says that the bookings fitted, but a proof starts from any rows at all.
+  spec earlier = (old db).day(date)
+  claim if succeeds and db.terms_on(date) returns terms and day_rules.is_fitted(earlier, terms) {
+    cover.pay_rise(earlier.bookings, db.day(date).bookings, tx.user_id, terms) == pay.value.together
+  }
+
+  claim every anyone: Text {
+    if succeeds
+        and db.terms_on(date) returns terms
+        and terms.shares_fees
+        and day_rules.is_fitted(earlier, terms)
+        and cover.pay_rise(earlier.bookings, db.day(date).bookings, anyone, terms) returns rise {
+      rise >= 0
+    }
+  }
+
   // It's for open stretches on the day that they saw, and nobody loses any time by it.
   claim if succeeds { db.days.differs_only_at((old db).days, date) }
   claim if succeeds and db.terms_on(date) returns terms and db.wall_time(tx.now) returns now {
@@ -87,6 +104,9 @@ export mutation claim_stretches(
   )
 
   book(edit db, edit tx, date, choice.offers.map(offer => offer.span))
+  prove if day_rules.is_fitted(earlier, db.terms_on(date)) {
+    cover.keeps_all_time(earlier.bookings, db.day(date).bookings)
+  }
 }
 
 fn book(edit db: State, edit tx: Tx, date: Date, spans: [Span]) {
@@ -103,6 +123,9 @@ fn book(edit db: State, edit tx: Tx, date: Date, spans: [Span]) {
   claim day_rules.books_nobody_else(earlier, db.day(date), tx.user_id)
   claim keeps_bookings(db, old db, date, none)
   claim spans.all(span => db.day(date).team(span).has(tx.user_id))
+  claim if day_rules.is_fitted(earlier, db.terms_on(date)) {
+    identical(db.day(date).bookings, earlier.bookings_with(tx.user_id, spans))
+  }
 
   day = db.day(date)
   bookings = day.bookings_with(tx.user_id, spans)
@@ -115,6 +138,7 @@ fn book(edit db: State, edit tx: Tx, date: Date, spans: [Span]) {
     stretches.has(span) and stretches.all(it => it == span or not it.overlaps(span))
   }
 
+  prove if day_rules.is_fitted(earlier, db.terms_on(date)) { cover.fit(claimed, stretches) }
   prove identical(db.day(date).stretches(db.terms_on(date)), stretches)
   prove every piece in db.day(date).bookings {
     earlier.bookings.any(agreed => agreed.includes(piece))
@@ -160,6 +184,11 @@ fn current_choice(db: State, viewer: Viewer, now: WallTime, date: Date, times: [
     date >= now.date
       and result.offers.all(offer => offer.date == date)
       and are_open(db, now, date, result.offers.map(offer => offer.span))
+  }
+
+  claim if succeeds {
+    result.pay.together == db.day(date)
+      .pay_change(viewer.id, result.offers.map(offer => offer.span), db.terms_on(date))
   }
 
   (day, terms) = (db.day(date), db.terms_on(date))

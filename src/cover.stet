@@ -1,7 +1,9 @@
 // Which interpreters are booked for what, and when that covers a stretch.
 import ../share/spans { Span }
 import ../share/stretches { interpreters_needed }
-import ../share/terms { Terms }
+import ../share/terms { Money, Terms }
+import ../share/visit_lemmas
+import ../share/visits
 
 // Time that an interpreter has agreed to. It isn't tied to a stretch, since those are regrouped
 // whenever a meeting or the terms change, and nobody may be taken to have agreed to more.
@@ -112,9 +114,20 @@ pub fn trimmed(bookings: [Booking], stretches: [Span]) -> List<Booking> {
   // So this neither gives a stretch its cover, nor takes that away.
   claim every stretch in stretches { has_same_team(result, bookings, stretch) }
 
+  // Bookings that already fit stay as they are.
+  spec all_fit = fit(bookings, stretches)
+  claim if all_fit { identical(result, bookings) }
+
   var pieces = List<Booking>()
-  for booking in bookings {
-    for stretch in stretches {
+  for done, booking in bookings {
+    invariant if all_fit { identical(pieces, bookings[..done]) }
+
+    for tried, stretch in stretches {
+      invariant if all_fit {
+        is_added = stretches[..tried].any(it => it.contains(booking.span))
+        identical(pieces, bookings[..done + if is_added { 1 } else { 0 }])
+      }
+
       if booking.span.shared_with(stretch) is some(span) {
         pieces.push(Booking { ..booking, span })
       }
@@ -122,6 +135,14 @@ pub fn trimmed(bookings: [Booking], stretches: [Span]) -> List<Booking> {
   }
 
   pieces
+}
+
+// Whether the stretches are apart and in order, and each booking is inside one.
+pub spec fn fit(bookings: [Booking], stretches: [Span]) -> Bool {
+  bookings.all(booking => stretches.any(it => it.contains(booking.span)))
+    and every j in 0..stretches.size {
+      every i in 0..j { stretches[i].end <= stretches[j].start }
+    }
 }
 
 // Whether it's all that one of the bookings has of one of the stretches.
@@ -134,7 +155,36 @@ pub spec fn is_piece(piece: Booking, bookings: [Booking], stretches: [Span]) -> 
 }
 
 pub fn booked_by(bookings: [Booking], interpreter: Str) -> List<Span> {
+  claim every booking in bookings {
+    booking.interpreter != interpreter or result.has(booking.span)
+  }
+
+  claim every span in result {
+    bookings.any(it => it.interpreter == interpreter and it.span == span)
+  }
+
   bookings.filter(booking => booking.interpreter == interpreter).map(booking => booking.span)
+}
+
+// How much more that interpreter is paid for a day that has the bookings `after`.
+pub fn pay_rise(before: [Booking], after: [Booking], interpreter: Str, terms: Terms) -> Money {
+  claim result
+    == visits.pay(booked_by(after, interpreter), terms)
+      - visits.pay(booked_by(before, interpreter), terms)
+  claim if terms.shares_fees and keeps_all_time(before, after) { result >= 0 }
+
+  (had, has) = (booked_by(before, interpreter), booked_by(after, interpreter))
+  (old_pay, new_pay) = (visits.pay(had, terms), visits.pay(has, terms))
+  prove if terms.shares_fees and keeps_all_time(before, after) { old_pay <= new_pay } by {
+    prove visits.takes_in(has, had)
+    visit_lemmas.more_time_pays_more(old_pay.units, had, new_pay.units, has, [], terms)
+  }
+
+  new_pay - old_pay
+}
+
+pub spec fn keeps_all_time(before: [Booking], after: [Booking]) -> Bool {
+  before.all(booking => after.any(it => it.has_time_of(booking)))
 }
 
 // Whether whoever agreed to this has agreed to that too.

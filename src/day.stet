@@ -5,7 +5,6 @@ import ../share/spans { Span }
 import ../share/stretches
 import ../share/terms { Money, Terms }
 import ../share/timing { working_hours }
-import ../share/visits
 import ../share/wall_time { Progress, WallTime }
 import ./cover
 import ./cover { Booking }
@@ -100,7 +99,7 @@ pub fn Day.bookings_with(self, interpreter: Str, claimed: [Span]) -> List<Bookin
         and it.is_remote_only == @is_remote(it.span))
   }
 
-  claim every booking in @bookings { result.any(it => it.has_time_of(booking)) }
+  claim cover.keeps_all_time(@bookings, result)
 
   added = claimed.map(span => Booking { interpreter, span, is_remote_only: @is_remote(span) })
   @bookings.filter(booking => not added.any(whole => whole.has_time_of(booking))) + added
@@ -108,8 +107,7 @@ pub fn Day.bookings_with(self, interpreter: Str, claimed: [Span]) -> List<Bookin
 
 // With sharing off this can be negative, since one booking may take the place of two.
 pub fn Day.pay_change(self, interpreter: Str, claimed: [Span], terms: Terms) -> Money {
-  visits.pay(cover.booked_by(@bookings_with(interpreter, claimed), interpreter), terms)
-    - visits.pay(cover.booked_by(@bookings, interpreter), terms)
+  cover.pay_rise(@bookings, @bookings_with(interpreter, claimed), interpreter, terms)
 }
 
 // This day once that interpreter's bookings in `span` have been ended at this minute.

@@ -44,6 +44,10 @@ pub fn save(edit db: State, edit tx: Tx, date: Date, day: Day, old_terms: Terms?
     cover.has_same_team(db.day(date).bookings, day.bookings, stretch)
   }
 
+  claim if cover.fit(day.bookings, day.stretches(db.terms_on(date))) {
+    identical(db.day(date).bookings, day.bookings)
+  }
+
   terms = db.terms_on(date)
   before = Grouped(db.day(date), old_terms else terms)
   db.put_day(date, day)
