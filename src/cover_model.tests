@@ -516,3 +516,38 @@ test "an interpreter leaves while booked, and the stretch then changes" with sce
     for step in opening + last_steps { trial.play(step) }
   })
 }
+
+// Nor do they often give someone several bookings in a day. Today has four short stretches, from
+// 10:00, 10:45, 11:30 and 12:45.
+pub const shared_opening: List<Step> = [
+  start_sharing,
+  :add(1, When { day: 0, slot: 0, length: 2 }, is_remote: false),
+  :add(1, When { day: 0, slot: 3, length: 2 }, is_remote: true),
+  :add(1, When { day: 0, slot: 6, length: 2 }, is_remote: false),
+  :add(1, When { day: 0, slot: 11, length: 11 }, is_remote: false),
+  :claims_several(2, [0, 1, 3]),
+]
+
+test "shared fees follow a day's changes" with scenarios {
+  set_time_limit(5m)
+  change: Step = each(
+    :cancel(1, 0),
+    :switch_format(1, 1),
+    :add(1, When { day: 0, slot: 2, length: 1 }, is_remote: false),
+    :is_released(2, 1),
+    :claims_several(3, [2, 3, 3]),
+  )
+
+  last_steps: List<Step> = [
+    change,
+    :claims_several(2, [0, 2, 2]),
+    :claims(2, 0),
+    :time_passes(2),
+    :withdraws(2, 0),
+  ]
+
+  play(() => {
+    var trial = Trial()
+    for step in shared_opening + last_steps { trial.play(step) }
+  })
+}

@@ -1,8 +1,8 @@
 // Compares quotes and suggested times with the plain calendar, which tries each time on a copy.
 import server/scenarios
 import ./cover_model {
-  date_of, format_of, opening, period_of, Pick, pick_from, remote_opening, start_sharing, Step,
-  timing_of, Trial, When,
+  date_of, format_of, opening, period_of, Pick, pick_from, remote_opening, shared_opening,
+  start_sharing, Step, timing_of, Trial, When,
 }
 import ./main { play }
 import ./plain_calendar { Calendar, day_length, Entry, Period }
@@ -128,6 +128,18 @@ test "so do times in and around a covered, remote stretch" with scenarios {
     asked = trial.period(When { day: 6, slot: each(0, 1, 4), length: 0 })
     for moving in [none, some(trial.model.entries[0].id), some(trial.model.entries[2].id)] {
       for is_remote in [false, true] { check_proposal(trial, moving, asked, is_remote) }
+    }
+  })
+}
+
+test "and times in and around stretches that share a fee" with scenarios {
+  set_time_limit(5m)
+  play(() => {
+    var trial = Trial()
+    for step in shared_opening { trial.play(step) }
+    asked = trial.period(When { day: each(0, 6), slot: each(2, 8), length: 1 })
+    for moving in [none, some(trial.model.entries[0].id), some(trial.model.entries[3].id)] {
+      check_proposal(trial, moving, asked, false)
     }
   })
 }
