@@ -61,7 +61,7 @@ One server holds one person's calendar.
 - When a change would take a meeting's own cover, the form says so, and how many others would lose theirs. It counts as one more meeting that loses cover when suggestions are chosen and ordered, and such a suggestion is marked. It never blocks the change.
 - Before they claim a stretch, an interpreter sees its times, how much it would change their pay for that day, and whether it's on site or remote. That may be nothing, or with sharing off a loss, when one booking replaces two. They see what a meeting is about once they're booked for it.
 - An interpreter claims all of a stretch, at the time, zone, fee, currency and venue that they saw, and for the change in pay that they saw. Once it has begun, only someone who was booked for its start can claim the rest, so nobody new steps in. They can withdraw, or be released, until their booking is over.
-- They can claim several of one day's stretches at once, with sharing on or off, and get all or none. Each has to be one that they could claim alone, and keeps its own venue. The claim is refused if any is no longer as they saw it, which includes what it would add alone, or if what they add together has changed.
+- They can claim several of one day's stretches at once, with sharing on or off, and get all or none. Each has to be one that they could claim alone, and keeps its own venue. The claim is refused if any is no longer as they saw it, which includes what it would add alone, or if what they add together has changed. They choose them on Your work. If one can no longer be claimed, the page says so and they clear their choice, which their own claim or withdrawal on that day also does.
 - Someone who claims a stretch that's all remote has agreed only to remote work. While it has any meeting on site, they stay booked with their fee, but don't count, and they or others can claim it. If it's all remote again, they count again. A claim of an on-site or mixed stretch counts for any venue, as does a booking that was saved before venues were recorded. A new claim replaces whatever they had agreed to in that stretch.
 - A new fee or zone is only told, and needs no new claim.
 - Quotes and suggestions go by the format in the form. A colleague may guess a stretch's venue from its cover, but isn't shown it.

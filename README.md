@@ -4,14 +4,17 @@ A deaf employee's meeting calendar, which works out when adjoining meetings need
 
 - **She** sets the terms, sees which meetings are covered, and checks each month's costs.
 - **Colleagues** see the extra cost of a time as they type it, with cheaper times to choose from. Cost never blocks a meeting.
-- **Interpreters** claim the stretches that they can work, and are told by email when one changes.
+- **Interpreters** claim the stretches that they can work, one or several at a time, see first what that adds to their pay, and are told by email when one changes.
 
-NOTES.md has the rules, and the one question that's still open.
+If she turns sharing on, an interpreter's bookings in a row are paid as one visit whenever that costs less. Quotes and each stretch's cost are a plan, in which one interpreter takes the whole day and a second joins for the pairs. **What she really pays depends on who claims what.** Three half hours that are planned at $120 cost $360 if three people claim one each. Her Costs screen has the planned cost, the booked fees and what's owed, which is the figure to check an invoice against.
+
+NOTES.md has the rules.
 
 ## Limits
 - The app can't know whether someone really came. Booked time that has passed is paid for, so an interpreter who never came, and is released after the start, still has at least the minimum fee.
 - If an interpreter drops out of a stretch that has begun, or a late addition makes it need a pair, nobody new can be booked for it through the app.
 - Any interpreter can read an uncovered meeting by claiming it and withdrawing. She's told that they withdrew.
+- With sharing on, a booking's fee changes when an earlier one of theirs that day does. They're told of that change, and not of the new fee.
 - She should change the time zone before she travels, since that's refused while a meeting falls between the two clocks.
 - She can't change her email address.
 - There's no limit on a colleague's meetings or changes. Each one mails her, and a script can add thousands in seconds. She can disable its account, but has to cancel them one at a time.
@@ -21,7 +24,7 @@ NOTES.md has the rules, and the one question that's still open.
 
 Open http://127.0.0.1:8081, sign in with those, and fill in the Terms screen. Invite colleagues and interpreters from People, or let them in there once they've joined. Until mail is set up, each message is printed in the log. The server also starts with no settings, but then has no owner to let anyone in. `stet run --watch` and `stet test` need Node 22.15 or later.
 
-Start reading at share/stretches.stet, which groups and prices meetings, and src/cover.stet, which decides cover. src/state.stet has the saved data and its rules, with their details in src/day_rules.stet, src/access.stet says who may see and do what, and site/ is the page.
+Start reading at share/stretches.stet, which groups and prices meetings, share/visits.stet, which works out an interpreter's pay, and src/cover.stet, which decides cover. src/state.stet has the saved data and its rules, with their details in src/day_rules.stet, src/access.stet says who may see and do what, and site/ is the page.
 
 ## What's proved
 Of every change that the server can save, including by a mutation that's added later. These are also checked as each change is saved:
@@ -39,14 +42,19 @@ Of the mutations and the quote, as the page calls them:
 - The owner or a colleague can add a meeting exactly when its time is within working hours, is still ahead, and overlaps no other. The same goes for changing one that they may change, if it hasn't begun and is as they saw it. So cost never blocks either.
 - A time is quoted exactly when it could be had. Adding a meeting there, or giving one that time or format, changes the calendar's cost by just the quote. The meeting is then in the stretch that the quote showed, which is covered just if the quote said so. It has lost its own cover just if the quote said that it would.
 - At most three other times are suggested. Each is free, from 9:00 to 17:00, of the same length, and quoted in the same way. If the proposed time could be had, each costs less, or costs the same and is quoted as taking cover from fewer meetings.
+- A claim that's accepted puts the interpreter on the team of every stretch in it, and changes their pay for the day by just the total that they sent as seen. With sharing on, it lowers nobody's pay.
 - New terms apply from today, or from tomorrow if one of today's meetings has begun, and to no earlier day. Neither they nor a claim take any time that a stretch still has from anyone.
 - Disabling an interpreter, or making them a colleague, leaves them no booking that isn't over. The function behind withdrawing and release leaves them none in that stretch. Neither way of ending them takes needed time from anyone else.
 
 Of the functions that decide:
 - Every meeting is in a stretch. There's a sufficient break between any two stretches, and none inside one.
 - A stretch is covered exactly when one interpreter spans all of it, or beyond the solo limit, two different ones do. While it has a meeting on site, nobody counts who agreed only to remote work.
-- A fee is the hourly rate for the minimum period, or for the stretch rounded up to the billing step. A stretch beyond the solo limit costs two fees, and a day costs each of its stretches once.
-- One more meeting adds the cost of its stretch, less that of the stretches which it joins. By itself it costs just its own fees, and in a stretch's gap it costs nothing.
+- A visit's fee is the hourly rate for the minimum period, or for all of it rounded up to the billing step.
+- With sharing on, the pay for a day's bookings is the fees of visits that take in all of them, and no such visits cost less. It's never more than with sharing off, when each booking has its own fee, and never less than any one of them would pay alone.
+- Each booking's fee is what it adds to the earlier ones, so the fees add up to that pay.
+- A day costs one interpreter's pay for all of its stretches, and another's for those beyond the solo limit. With sharing off, that's each stretch's own fees once, and with it on it's never more.
+- One more meeting costs nothing in a stretch's gap. With sharing off, it adds the cost of its stretch, less that of the stretches which it joins, and by itself it costs just its own fees. With sharing on, it never makes the day cheaper, and by itself it costs at most its own fees.
+- The function behind the week, the month and the list of stretches gives a colleague no booking's fee or billed time.
 - When bookings are fitted to changed stretches, nobody loses time that's still in a stretch, or keeps time that isn't.
 - A stretch that's covered or over can't be claimed. Any other can be, by an interpreter who doesn't count toward it and isn't recorded as having left it, though once it has begun they have to have been booked for its start.
 - The function that sets up the owner's account refuses a second one.
@@ -61,15 +69,16 @@ Of the functions that decide:
 
 ## What's only tested
 - What the week, the month and the list of stretches show, and that a valid claim, withdrawal, cancellation or new zone is accepted. These are compared with a plain calendar over random changes, while days pass and roles change.
+- That those screens give each stretch and booking its own share of the cost, how billed time is divided, that a tie goes to the fewest minutes, and what's marked as sharing a fee. These are compared with trying every split.
 - That someone who leaves a stretch partway can't rejoin it. This is compared with the plain calendar too.
 - How many other meetings a time would take cover from, and that the suggested times are the best ones on the right days. These are compared with the same plain calendar. The reason that a quote gives has cases by hand.
-- That no reply shows what someone else's meeting is about, or who organized it. Scenes are played twice with only that changed, and the replies compared. They don't compare mail or timing.
+- That no reply shows what someone else's meeting is about, or who organized it, or tells a colleague of their interpreter's other bookings. Scenes are played twice with only that changed, and the replies compared. They don't compare mail or timing.
 - Which interpreters a colleague is shown, that she's warned of each meeting that someone else's change leaves without its cover, that she hears of every withdrawal, that an interpreter hears of a new venue and is asked to claim again, and who is told of new terms. These are compared with the plain calendar too.
-- That only the owner gives out roles, that nobody claims a time or a fee they haven't seen, the updates and their mail, races, lost replies and crashes.
-- The page. Its tests read back each screen's figures and lists.
+- That only the owner gives out roles, that nobody claims a time or a fee they haven't seen, that a refused claim books none of its stretches, the updates and their mail, races, lost replies and crashes.
+- The page, which adds up the month's planned cost, booked fees and what's owed. Its tests read back each screen's figures and lists.
 
 ## Ready-made parts
-The page uses Stet's look, data_table, dialog, tabs, toasts, menus, combobox, relative_time, avatar and icons. The week and the strip of one day are drawn by hand, since no part places blocks by time.
+The page uses Stet's look, data_table, dialog, tabs, toasts, menus, combobox, relative_time, avatar and icons. The week and the strip of one day are drawn by hand, since no part places blocks by time. Stretches are chosen with plain checkboxes, and not data_table's selection, since they're cards.
 
 ## Putting it online
 Stet's pages are experimental.
