@@ -27,7 +27,9 @@ proof fn never_negative(visits: [Span], terms: Terms) {
 
 proof fn is_paid_by(visits: List<Span>, bookings: [Span], terms: Terms) {
   require visits.size <= bookings.size, takes_in(visits, bookings)
-  claim is_enough(cents_for(visits, terms), bookings, terms)
+  claim is_enough(cents_for(visits, terms), bookings, terms) by {
+    unfold is_enough(cents_for(visits, terms), bookings, terms) 1
+  }
 }
 
 pub proof fn nothing_booked(bookings: [Span], terms: Terms) {
@@ -99,7 +101,7 @@ proof fn without_one(visits: List<Span>, at: Int, bookings: [Span], cents: Int, 
 
 proof fn costs_at_least(cents: Int, visits: List<Span>, bookings: [Span], terms: Terms) {
   require is_least(cents, bookings, terms), takes_in(visits, bookings)
-  claim cents <= cents_for(visits, terms)
+  claim cents <= cents_for(visits, terms) by { unfold is_least(cents, bookings, terms) 1 }
 }
 
 pub proof fn order_is_ignored(cents: Int, a: [Span], b: [Span], terms: Terms) {

@@ -137,8 +137,10 @@ pub fn trimmed(bookings: [Booking], stretches: [Span]) -> List<Booking> {
   pieces
 }
 
-// Whether the stretches are apart and in order, and each booking is inside one.
+// Whether the stretches are apart and in order, and each booking is inside one. It's opaque
+// because the proofs of the store's rules get lost inside it.
 pub spec fn fit(bookings: [Booking], stretches: [Span]) -> Bool {
+  opaque
   bookings.all(booking => stretches.any(it => it.contains(booking.span)))
     and every j in 0..stretches.size {
       every i in 0..j { stretches[i].end <= stretches[j].start }

@@ -3,6 +3,7 @@
 import calls { Edit }
 import time { Date }
 import server/backend { Now, Tx, User }
+import ../share/stretches
 import ../share/stretches { cost_of_day }
 import ../share/terms { Money }
 import ../share/timing { Timing }
@@ -91,15 +92,22 @@ pub fn moving_does_as_quoted(
   added = impact.extra_cost(others, quote.span, terms)
   prove quote.extra_cost.units == added.units - saved.units
   prove extra.units == added.units - saved.units
+  prove identical(day.busy(), others + [quote.span])
+  prove stretches.is_stretch(stretch, day.busy(), terms)
   prove day.stretches(terms).has(stretch)
-  proof cover.same_team_same_cover(
-    day.bookings,
-    before.day(date).bookings,
-    stretch,
-    day.is_remote(stretch),
-    terms,
-  )
+  prove quote.extra_cost == extra and stretch.contains(quote.span)
+
+  // The quote and the saved day go by the same venue, and the same people.
+  (was, is_remote) = (before.day(date), day.is_remote(stretch))
+  rest = if old_date == date { was.without(meeting) } else { copy was }
+  prove is_remote == (format is :remote and rest.is_remote(stretch))
+  prove identical(rest.bookings, was.bookings)
+    and cover.has_same_team(day.bookings, rest.bookings, stretch)
+  prove quote.is_covered == cover.is_covered(was.bookings, stretch, is_remote, terms)
+  proof cover.same_team_same_cover(day.bookings, was.bookings, stretch, is_remote, terms)
+  prove quote.is_covered == day.is_covered(stretch, terms)
   had_cover = before.day(old_date).has_cover(meeting, before.terms_on(old_date))
+  prove quote.loses_own_cover == (had_cover and not quote.is_covered)
   is_as_quoted(quote, db, date, extra)
     and quote.loses_own_cover == (had_cover and not day.is_covered(stretch, terms))
 }
