@@ -1,7 +1,7 @@
 # Notes
 
 ## Open questions
-None.
+- **What should happen when one of several weeks is already taken?** The ticket doesn't say. For now none is added, and the form marks the dates that are taken, so nobody ends up with fewer weeks than they asked for. They then choose another time, or add the weeks before and after separately. The other way would be to add the free weeks and skip the rest.
 
 ## Rules that must always hold
 
@@ -30,9 +30,10 @@ One server holds one person's calendar.
 - With sharing on, a visit is one or more of their bookings in a row, and their fees for a day add up to the cheapest split into visits. That's never more than with it off, and pays for all their booked time and at least the minimum.
 - With sharing on, a claim never lowers anyone's pay.
 - Waiting is paid, but isn't booked. It covers no meeting, and lets nobody read one.
-- The extra cost of a time is what the calendar would cost with it, less what it costs now. It may be nothing, or a saving. A quote is exactly what saving changes the calendar's cost by.
+- The extra cost of a time is what the calendar would cost with it, less what it costs now. It may be nothing, or a saving. A quote is exactly what saving changes the calendar's cost by, and so is the total for several weeks.
 - Cost never blocks a meeting. Nor does the lack of an interpreter.
 - She is never in two meetings at once.
+- Changing or canceling one week's meeting leaves the other weeks as they were.
 
 ### Cover
 - A stretch is covered only when as many interpreters as it needs each span all of it. Two who each have half don't cover it, and nobody counts twice.
@@ -56,6 +57,8 @@ One server holds one person's calendar.
 - A new zone is refused while a meeting falls between the old clock and the new one, even the first time.
 - New terms start today, or tomorrow once any of today's meetings has begun, and apply to every later day. The Terms screen says which before she saves. While new terms are waiting, it shows everyone those and their first day, and saving again replaces them. Until she has set any, they're 60 an hour for at least two hours, in steps of 15 minutes, with a solo limit of an hour, a break of 15 minutes and sharing off. It's also off in terms that were saved before it existed.
 - A meeting is at least five minutes long, and falls between 5:00 and 23:00, so the night is always a sufficient break and a stretch belongs to one day. Only that, the clock and an overlap with another meeting can refuse a time.
+- A new or repeated meeting is added for 1 to 26 weeks, on the same weekday and at the same time on her clock, with the same length, details and organizer. All of the weeks are added or none is. There's no series afterward, so each is changed, canceled and claimed by itself.
+- For more than one week, the form lists each date with its extra cost, by that date's own terms, and marks those that share a fee. It gives the total, and how many other meetings would lose cover in all, unless one of the dates can't be had. The drawing of the day and the suggestions are about the first date alone, and choosing one keeps the number of weeks.
 - There's no fee for canceling late. Time that no meeting needs any more is given back to the interpreter, and costs nothing.
 - Up to three other times are suggested, from 9:00 to 17:00 on that day (or today, if it's over) or a weekday in the next six days, and at most one on each day. One is only suggested if it costs less, or costs the same and takes cover from fewer meetings, or if the proposed time can't be had. A meeting that has begun gets no quote and no suggestions.
 - When a change would take a meeting's own cover, the form says so, and how many others would lose theirs. It counts as one more meeting that loses cover when suggestions are chosen and ordered, and such a suggestion is marked. It never blocks the change.
@@ -69,9 +72,9 @@ One server holds one person's calendar.
 - A day's planned cost counts every seat, filled or not. It's the pay of one interpreter who takes every stretch, plus that of a second who takes every stretch that needs a pair. A stretch's cost is what it adds to that day's earlier stretches. Quotes and suggestions use this cost.
 - An interpreter's fees are for the time that they're booked for, whatever its venue, whether or not it counts as cover, and even if their stretch has outgrown it. A booking's fee is their pay for it and their earlier bookings that day, less their pay for the earlier ones alone. Billed time is divided likewise. Of the splits that cost least, the one that bills the fewest minutes is used.
 - A stretch, a booking or a proposed time that costs less than it would alone is marked as sharing a fee. That includes a proposed time that joins a stretch while sharing is off. A move is marked by what it adds at its new time, and not by what it saves at its old one.
-- The owner sees a month's planned cost, its booked fees and what's owed, which is the fees of bookings that are over. She sees the last two for each interpreter, and each sees their own.
+- The owner sees a month's planned cost, its booked fees and what's owed, which is the fees of bookings that are over. She sees the last two for each interpreter, and each sees their own. The month's table says "Planned time" and "Planned cost" for her and for colleagues, and "Billed" and "Amount" for an interpreter.
 - Once a booking has begun, withdrawing, release, disabling and a change of role all end it at that minute. Any time that has passed stays, and is paid like any booking of that length. They can still read the meetings in that time, and can't rejoin the stretch.
 - Disabling an interpreter, or making them a colleague, ends all of their bookings that aren't over. A disabled colleague's meetings stay, for the owner to cancel.
 - The currency is only a label. Changing it converts nothing, and relabels earlier months too.
 - A fee is rounded to the nearest cent, for each visit.
-- People are told of others' changes, in the app for at least 90 days and by email, with times but never titles. An interpreter hears when a booking is canceled, released, shortened or outgrown, when a meeting on site stops it from counting, when a meeting in it changes, of new terms for a day that they're booked on, and of a new currency. A new zone is told to everyone who has a meeting or a booking to come. The owner hears of each colleague's change to a meeting, of every withdrawal with its name and time, and when a stretch loses its cover or a meeting is moved out of its own. An organizer hears when the owner changes their meeting.
+- People are told of others' changes, in the app for at least 90 days and by email, with times but never titles. An interpreter hears when a booking is canceled, released, shortened or outgrown, when a meeting on site stops it from counting, when a meeting in it changes, of new terms for a day that they're booked on, and of a new currency. A new zone is told to everyone who has a meeting or a booking to come. The owner hears of each colleague's change to a meeting, of every withdrawal with its name and time, and when a stretch loses its cover or a meeting is moved out of its own. Several weeks that are added at once are one update and one email, with the time and the dates, though lost cover and changed bookings are still told for each day. An organizer hears when the owner changes their meeting.
