@@ -99,3 +99,22 @@ test "a fee is owed once its booking is over, and a seat that nobody filled neve
     expect figures(ivy) == ["$135", "$135", "2 h 15 min"]
   })
 }
+
+test "a stretch's figures are headed as the plan, and only an interpreter's own as pay" {
+  play(() => {
+    (maya, ann, ivy) = (sharing_owner(), colleague("ann"), interpreter("ivy"))
+    _ = helpers.add(ann, "Retro", tuesday, "10:00-10:30")
+    _ = helpers.add(colleague("bo"), "Demo", tuesday, "09:00-09:30")
+    claim_at(ivy, tuesday, "10:00")
+    for viewer in [copy maya, copy ann] {
+      tab = viewer.open_tab("/costs")
+      expect tab.texts(css("th"))[4..] == ["Planned time", "Planned cost"]
+      expect tab.texts(css("tbody tr:last-child td"))[2..]
+        == ["ivy", "Covered", "0 min", "Shares a fee$0"]
+    }
+
+    ivys = ivy.open_tab("/costs")
+    expect ivys.texts(css("th"))[4..] == ["Billed", "Amount"]
+    expect ivys.texts(css("tbody td"))[4..] == ["2 h", "$120"]
+  })
+}

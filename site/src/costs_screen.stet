@@ -40,7 +40,7 @@ view CostsScreen(date: Date? = none) at "/costs" in Shell {
       />
     </header>
     <Totals rows={@rows} earnings={@earnings} role={@me.role} currency={@currency}/>
-    <CostTable rows={@rows} currency={@currency}/>
+    <CostTable rows={@rows} is_pay={@is_interpreter} currency={@currency}/>
     if @me.role is :owner {
       <ByInterpreter everyone={@earnings} currency={@currency}/>
     }
@@ -115,14 +115,15 @@ view Totals(rows: List<CostRow>, earnings: List<Earnings>, role: Role, currency:
   </p>
 }
 
-view CostTable(rows: List<CostRow>, currency: Currency) {
+// An interpreter's rows are their own pay. Anyone else's are the plan, whoever is named beside it.
+view CostTable(rows: List<CostRow>, is_pay: Bool, currency: Currency) {
   live columns = [
     data_table.column("date", "Day"),
     data_table.column("start", "Time", also_shows: ["hours"]),
     data_table.column("team", "Interpreters"),
     data_table.column("status", "Cover"),
-    data_table.column("billed_minutes", "Billed"),
-    data_table.column("amount", "Amount", also_shows: ["shares_a_fee"]),
+    data_table.column("billed_minutes", if is_pay { "Billed" } else { "Planned time" }),
+    data_table.column("amount", if is_pay { "Amount" } else { "Planned cost" }, also_shows: ["shares_a_fee"]),
   ]
 
   live table =
