@@ -4,7 +4,7 @@ import json { Json }
 import locale
 import time { Date }
 import ./spans { Minute, Span }
-import ./wording { clock, day_and_hours, hours, zone_label }
+import ./wording { clock, day_and_hours, hours, weekly_days, zone_label }
 
 pub data Occasion { date: Date, span: Span }
 
@@ -24,6 +24,7 @@ pub type News =
   | booking_on_site(Occasion)
   // `left_at` is none if it hadn't begun.
   | withdrawal(name: Text, was: Occasion, left_at: Minute?)
+  | meetings_added(name: Text, span: Span, dates: List<Date>)
 
 pub News is Json
 pub Occasion is Json
@@ -38,6 +39,7 @@ pub fn News.headline(self) -> Text {
     :cover_lost(_) => "A stretch has lost its cover"
     :withdrawal(name, _, _) => "{name} has withdrawn"
     :meeting_added(name, _) => "{name} added a meeting"
+    :meetings_added(name, _, dates) => "{name} added a meeting for {dates.size} weeks"
     :meeting_moved(name, _, _) => "{name} moved a meeting"
     :meeting_edited(name, _) => "{name} changed a meeting's details"
     :meeting_canceled(name, _) => "{name} canceled a meeting"
@@ -60,6 +62,7 @@ pub fn News.detail(self) -> Text {
     :withdrawal(name, was, some(minute)) =>
       "{name} was booked for {was.text()}, and left at {clock(minute)}."
     :meeting_added(_, it) | :meeting_edited(_, it) => "It's on {it.text()}."
+    :meetings_added(_, span, dates) => "It's at {hours(span)} on {weekly_days(dates)}."
     :meeting_moved(_, was, it) => "It was on {was.text()}, and is now on {it.text()}."
     :meeting_canceled(_, was) => "It was on {was.text()}."
     :new_terms => "They apply to the stretches that you've claimed. Please check your fees."
@@ -75,6 +78,7 @@ pub fn News.date(self) -> Date? {
     :booking_shortened(it, _) | :booking_outgrown(it, _) | :meeting_moved(_, _, it) => it.date
     :meeting_added(_, it) | :meeting_edited(_, it) | :meeting_canceled(_, it) => it.date
     :booking_on_site(it) | :withdrawal(_, it, _) => it.date
+    :meetings_added(_, _, dates) => dates.first()
     :new_zone(_, first) => first
     :new_terms => none
   }

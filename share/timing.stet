@@ -35,3 +35,14 @@ pub fn Timing.span(self) -> Span? {
 pub fn Timing.of(date: Date, span: Span) -> Timing {
   Timing { date, start: clock_at(span.start), minutes: span.minutes() }
 }
+
+pub type Weeks = Int where 1 <= it <= 26, "Enter a whole number from 1 to 26."
+
+// That date and the same weekday of the weeks after it. Returns none if they run past the year
+// 9999.
+pub fn weekly_dates(first: Date, weeks: Weeks) -> List<Date>? {
+  var dates = List<Date>()
+  for week in 0..weeks { dates.push(try first.plus_days(7 * week)) }
+
+  dates
+}

@@ -42,6 +42,12 @@ pub fn day_name(date: Date) -> Text {
 
 pub fn day_and_hours(date: Date, span: Span) -> Text { "{day_name(date)}, {hours(span)}" }
 
+// These all have the same weekday, so that's written once.
+pub fn weekly_days(dates: [Date]) -> Text {
+  first = dates.first() else return ""
+  locale.list([day_name(first)] + dates[1..].map(date => locale.date(date, :month_and_day)))
+}
+
 pub fn zone_label(zone: Text?) -> Text {
   (region, city) = (zone else "UTC").cut_last('/')
   if city is some(name) { "{name.replace("_", " ")} time" } else { region }

@@ -1,11 +1,13 @@
 // Adding, changing and canceling meetings. Nothing here looks at what a meeting costs.
 import calls { Edit, Seen }
+import messages
 import time { Date }
 import server/backend { Now, Tx, User }
 import server/private_rows { Private }
 import ../share/news { News, Occasion }
 import ../share/spans { Span }
-import ../share/timing { Timing }
+import ../share/timing { Timing, weekly_dates, Weeks }
+import ../share/wording { weekly_days }
 import ./access
 import ./access { Viewer }
 import ./account
@@ -26,6 +28,8 @@ pub data Plan {
   notes: Notes = "",
 }
 
+pub fn Plan.on(self, date: Date) -> Plan { Plan { ..self, timing: Timing { ..@timing, date } } }
+
 pub data OwnMeeting { key id: Text, plan: Plan }
 pub data MeetingPage { meeting: OwnMeeting, organizer: Text, has_begun: Bool }
 
@@ -45,18 +49,56 @@ export query one(user: User, db: State, now: Now, id: Text) -> MeetingPage {
   }
 }
 
-export mutation add(edit db: State, edit tx: Tx, plan: Plan) -> Text {
+// Adds a meeting for each week, or none at all, and returns the first one's id. Nothing ties them
+// together afterward.
+export mutation add(edit db: State, edit tx: Tx, plan: Plan, weeks: Weeks = 1) -> Text {
   // Cost never blocks a meeting. Only who asks and the time can.
-  claim succeeds == (is_organizer(old tx) and is_free(old db, (old tx).now, plan.timing, none))
-  claim if succeeds {
-    is_saved(db, (old db).day(plan.timing.date), plan)
-      and db.days.differs_only_at((old db).days, plan.timing.date)
+  spec found = weekly_dates(plan.timing.date, weeks)
+  claim succeeds
+    == (is_organizer(old tx)
+      and found is some(wanted)
+      and wanted.all(date => is_free(old db, (old tx).now, plan.on(date).timing, none)))
+  claim if succeeds and found is some(wanted) {
+    wanted.all(date => is_saved(db, (old db).day(date), plan.on(date))) and every date: Date {
+      wanted.has(date) or identical(db.days.row(date), (old db).days.row(date))
+    }
   }
 
-  (viewer, id) = (access.organizer(tx), tx.new_id())
-  occasion = schedule(edit db, edit tx, db.day(plan.timing.date), id, viewer.id, plan)
-  announce(edit db, edit tx, viewer.id, :meeting_added(account.name_of(db, viewer.id), occasion))
-  id
+  (viewer, dates) = (access.organizer(tx), dates_for(plan.timing, weeks))
+  span = plan.timing.span() else fail calls.invalid(Obstacle.out_of_hours.message())
+  if weeks > 1 { check_none_taken(db, tx, dates, span) }
+
+  var ids = List<Text>()
+  for date in dates {
+    id = tx.new_id()
+    _ = schedule(edit db, edit tx, db.day(date), id, viewer.id, plan.on(date))
+    ids.push(id)
+  }
+
+  name = account.name_of(db, viewer.id)
+  news: News = if weeks == 1 {
+    :meeting_added(name, Occasion { date: plan.timing.date, span })
+  } else {
+    :meetings_added(name, span, dates)
+  }
+
+  announce(edit db, edit tx, viewer.id, news)
+  copy ids[0]
+}
+
+pub fn dates_for(timing: Timing, weeks: Weeks) -> List<Date> {
+  weekly_dates(timing.date, weeks)
+    else fail calls.invalid("The calendar ends before the last week.")
+}
+
+// `schedule` would refuse these too, but wouldn't say which they are.
+fn check_none_taken(db: State, tx: Tx, dates: [Date], span: Span) {
+  now = db.wall_time(tx.now)
+  taken = dates.filter(date => db.day(date).obstacle(date, span, now) is some(:clash))
+  if taken.is_empty() { return }
+
+  days = with Intl = messages.English {} { weekly_days(taken) }
+  fail calls.invalid("There's already a meeting at that time on {days}, so none was added.")
 }
 
 export mutation change(edit db: State, edit tx: Tx, id: Text, change: Edit<Plan>) -> Plan {

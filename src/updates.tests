@@ -18,7 +18,7 @@ import ./bookings
 with scenarios
 
 // Returns what's unread, oldest first, and marks it as read.
-fn read_news(person: TestClient) -> List<Text> {
+pub fn read_news(person: TestClient) -> List<Text> {
   unread = person.send(Server.updates.list()).filter(update => not update.is_read).reversed()
   person.send(Server.updates.mark_read(unread.map(update => update.id)))
   with Intl = messages.English {} {

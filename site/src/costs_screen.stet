@@ -123,7 +123,9 @@ view CostTable(rows: List<CostRow>, is_pay: Bool, currency: Currency) {
     data_table.column("team", "Interpreters"),
     data_table.column("status", "Cover"),
     data_table.column("billed_minutes", if is_pay { "Billed" } else { "Planned time" }),
-    data_table.column("amount", if is_pay { "Amount" } else { "Planned cost" }, also_shows: ["shares_a_fee"]),
+    data_table.column("amount", if is_pay { "Amount" } else { "Planned cost" }, also_shows: [
+      "shares_a_fee",
+    ]),
   ]
 
   live table =

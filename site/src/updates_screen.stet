@@ -56,7 +56,10 @@ view NewsIcon(news: News) {
       | :booking_released(_)
       | :withdrawal(_, _, _)
       | :meeting_canceled(_, _) => <Icon class="danger" name={icons.calendar_x}/>
-    :meeting_added(_, _) => <Icon class="muted" name={icons.calendar_plus}/>
+    :meeting_added(_, _) | :meetings_added(_, _, _) => <Icon
+      class="muted"
+      name={icons.calendar_plus}
+    />
     :new_terms => <Icon class="muted" name={icons.scale}/>
     else => <Icon class="muted" name={icons.calendar_clock}/>
   }
