@@ -24,6 +24,8 @@ test "each route keeps users apart" with scenarios {
     :shared_reply("/_calls/agenda/*"),
     :shared_reply("/_calls/quotes/propose"),
     :shared_input("/_calls/quotes/propose", "date"),
+    :shared_reply("/_calls/quotes/propose_weeks"),
+    :shared_input("/_calls/quotes/propose_weeks", "date"),
   ])
 }
 
@@ -59,6 +61,11 @@ test "a colleague can't tell what Ann's meeting is about, or whether it's remote
     _ = bo.post_call(Server.agenda.week(tuesday))
     _ = bo.post_call(Server.quotes.propose(helpers.timing(tuesday, "09:30-10:00"), :on_site, none))
     _ = bo.post_call(Server.meetings.add(lunch))
+    for hours in ["09:30-10:00", "10:00-10:30"] {
+      _ = bo.post_call(Server.quotes.propose_weeks(helpers.timing(tuesday, hours), :on_site, 2))
+    }
+
+    _ = bo.post_call(Server.meetings.add(lunch, 2))
   })
 }
 
@@ -92,6 +99,9 @@ test "neither a colleague nor an interpreter can tell who organized a meeting" w
         for hours in ["09:00-09:30", "10:30-11:00"] {
           _ = outsider.post_call(
             Server.quotes.propose(helpers.timing(tuesday, hours), :on_site, none)
+          )
+          _ = outsider.post_call(
+            Server.quotes.propose_weeks(helpers.timing(tuesday, hours), :on_site, 2)
           )
         }
       }

@@ -6,7 +6,7 @@ import ../share/spans { Span }
 import ../share/stretches
 import ../share/stretches { cost_of_day }
 import ../share/terms { Money, Terms }
-import ../share/timing { office_hours, Timing }
+import ../share/timing { office_hours, Timing, Weeks }
 import ../share/wall_time { minute_of, WallTime }
 import ./access
 import ./cover
@@ -32,6 +32,12 @@ pub type Answer = quoted(Quote) | refused(Text)
 
 // `busy` has the day's other meetings.
 pub data Proposal { answer: Answer, busy: List<Span>, alternatives: List<Quote> }
+
+pub data Week { date: Date, answer: Answer }
+pub data Total { extra_cost: Money, cover_lost: Int }
+
+// There's no total unless every week can be had, since none would then be added.
+pub data WeeklyProposal { weeks: List<Week>, total: Total? }
 
 // The saved meeting that's being moved. Its present time counts as free, and its cost as saved.
 type Moving = (Date, Meeting)
@@ -121,11 +127,7 @@ export query propose(
     return Proposal { answer: :refused(meetings.begun_message), busy, alternatives: [] }
   }
 
-  answer: Answer = match timing.span() {
-    some(span) => answer_for(setting, wall_time, span)
-    none => :refused(Obstacle.out_of_hours.message())
-  }
-
+  answer = answer_at(setting, wall_time, timing)
   prove identical(moving, found)
   prove every other in db.day(timing.date).meetings {
     found == some((timing.date, other)) or setting.rest.meetings.has(other)
@@ -141,6 +143,42 @@ export query propose(
     answer,
     busy,
   }
+}
+
+// What a new meeting would do in each of several weeks. Days share no fee and no cover, so each is
+// quoted by itself.
+export query propose_weeks(
+  user: User,
+  db: State,
+  now: Now,
+  timing: Timing,
+  format: Format,
+  weeks: Weeks,
+) -> WeeklyProposal {
+  _ = access.viewer(user)
+  wall_time = db.wall_time(now)
+  listed = meetings.dates_for(timing, weeks).map(date => {
+    Week { date, answer: answer_at(Setting(db, date, format, none), wall_time, timing) }
+  })
+
+  WeeklyProposal { total: total_of(listed), weeks: listed }
+}
+
+fn total_of(weeks: [Week]) -> Total? {
+  var total = Total { extra_cost: 0, cover_lost: 0 }
+  for week in weeks {
+    :quoted(quote) = week.answer else return none
+    total.extra_cost += quote.extra_cost
+    total.cover_lost += quote.cover_lost
+  }
+
+  total
+}
+
+// The answer for that time of day, on the setting's date.
+fn answer_at(setting: Setting, now: WallTime, timing: Timing) -> Answer {
+  span = timing.span() else return :refused(Obstacle.out_of_hours.message())
+  answer_for(setting, now, span)
 }
 
 fn answer_for(setting: Setting, now: WallTime, span: Span) -> Answer {

@@ -3,14 +3,15 @@ import calls { Edit }
 import tasks
 import time { Date }
 import server/scenarios { becomes_true, checkpoint, kill, last_as_reply, start, TestClient, wait }
-import ../share/terms { Money }
+import ../share/terms { Money, Terms, usual_terms }
 import ../share/timing { Weeks }
 import ./agenda
 import ./helpers
 import ./helpers { claim_at, colleague, interpreter, monday, owner, plan, saved, tuesday }
 import ./main { play }
 import ./meetings { Plan }
-import ./setup { move_to }
+import ./quotes { Total }
+import ./setup { change_terms, move_to }
 import ./updates { read_news }
 
 with scenarios
@@ -168,5 +169,39 @@ test "the weeks are added and told once, even if they're sent again after the se
     start([])
     add_weeks(same_call, retro(), 3)
     expect plans_of(ann).size == 3 and read_news(maya).size == 1
+  })
+}
+
+// Each week's extra cost, if it can be had, and the total.
+fn quoted(asker: TestClient, first: Plan, weeks: Weeks) -> (List<Money?>, Total?) {
+  proposal = asker.send(Server.quotes.propose_weeks(first.timing, first.format, weeks))
+  costs = proposal.weeks.map(week => {
+    if week.answer is :quoted(quote) { some(quote.extra_cost) } else { none }
+  })
+
+  (costs, proposal.total)
+}
+
+test "each week is quoted by its own day's terms, and the total is what saving adds" {
+  play(() => {
+    (maya, ann) = (owner(), colleague("Ann"))
+    _ = helpers.add(maya, "Stand-up", monday, "09:05-09:10")
+    wait(10m)
+    change_terms(maya, Terms { ..usual_terms, hourly_rate: 90 })
+    first = retro().on(monday)
+    expect quoted(ann, first, 3) == ([120, 180, 180], Total { extra_cost: 480, cover_lost: 0 })
+    before = cost_of_march(maya)
+    add_weeks(ann, first, 3)
+    expect cost_of_march(maya) - before == 480
+  })
+}
+
+test "a week that saves money comes off the total, and one that's taken leaves no total" {
+  play(() => {
+    (maya, ann) = (owner(), colleague("Ann"))
+    _ = helpers.add_all(maya, march(9), "09:45-10:00 10:30-10:45")
+    _ = helpers.add(maya, "Demo", march(16), "10:15-11:00")
+    expect quoted(ann, retro(), 2) == ([120, -120], Total { extra_cost: 0, cover_lost: 0 })
+    expect quoted(ann, retro(), 4) == ([120, -120, none, 120], none)
   })
 }
