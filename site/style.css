@@ -29,6 +29,9 @@ fieldset[name=code] { display: contents }
 /* A meeting's form has its quote at the side, or on a phone, just under the time. */
 .planner { display: grid; gap: 1.25rem 3rem; max-width: none; align-items: start }
 .planner > aside { padding: 1.25rem; border-radius: var(--radius); background: var(--muted) }
+.weeks :is(table, tr, th, td) { --row-background: var(--muted); background: var(--muted) }
+.weeks td { height: auto; padding-block: 0.3rem }
+.weeks td:last-child { white-space: normal }
 @media (width >= 56rem) {
   .planner { grid-template: auto auto 1fr / 1fr 1fr }
   .planner > * { grid-column: 1 }

@@ -7,12 +7,12 @@ import widgets/dialog
 import widgets/toasts
 import ../../share/spans { Minute }
 import ../../share/terms { Currency }
-import ../../share/timing { office_hours, Timing }
+import ../../share/timing { office_hours, Timing, Weeks }
 import ../../share/wall_time { clock_at, WallTime }
 import ../../share/wording { zone_label }
 import ../../src/meetings { OwnMeeting, Plan }
 import ../../src/setup { Setup }
-import ./layout { Shell }
+import ./layout { Field, Shell }
 import ./plan_fields { PlanFields }
 
 view NewMeeting(date: Date? = none, start: Minute? = none) at "/new-meeting" in Shell {
@@ -23,7 +23,6 @@ view NewMeeting(date: Date? = none, start: Minute? = none) at "/new-meeting" in 
   <AddingForm timing={@timing} like={none} setup={@setup}/>
 }
 
-// A regular meeting is booked a week at a time, since each week has its own cost and its own cover.
 view RepeatMeeting(id: Text) at "/meetings/{id}/repeat" in Shell {
   live setup = await Server.setup.current()
   live page = await Server.meetings.one(id)
@@ -45,6 +44,8 @@ view AddingForm(timing: Timing, like: Plan?, setup: Setup) {
     new.timing.set(timing)
   })
 
+  var weeks: Weeks? = 1
+
   <title>"New meeting"</title>
   <main class="flow">
     <hgroup>
@@ -56,18 +57,30 @@ view AddingForm(timing: Timing, like: Plan?, setup: Setup) {
       edits={edit @draft}
       key={1}
       on.submit={
-        week = @draft.timing.date.value()
+        (week, count) = (@draft.timing.date.value(), @weeks)
         _ = await Server.meetings.add(form)
-        leave(week, "The meeting has been added.")
+        leave(week, added_message(count))
       }
     >
-      <PlanFields plan={edit @draft} meeting_id={none} currency={setup.profile.currency}/>
+      <PlanFields
+        plan={edit @draft}
+        weeks={@weeks}
+        meeting_id={none}
+        currency={setup.profile.currency}
+      >
+        <Field label="Weeks" name="weeks" type="number" value={edit @weeks} required/>
+      </PlanFields>
       <footer>
         <button type="button" on.click={leave(timing.date, none)}>"Back"</button>
         <button class="primary">"Add meeting"</button>
       </footer>
     </form>
   </main>
+}
+
+fn added_message(weeks: Weeks?) -> Text {
+  if weeks is some(count) and count > 1 { return "{count} meetings have been added." }
+  "The meeting has been added."
 }
 
 // The time that the form starts with, which is the next whole hour in the office.
@@ -136,7 +149,7 @@ view MeetingEditor(meeting: OwnMeeting, currency: Currency) {
       leave(week, "The meeting has been saved.")
     }
   >
-    <PlanFields plan={edit @draft} meeting_id={meeting.id} currency={currency}/>
+    <PlanFields plan={edit @draft} weeks={1} meeting_id={meeting.id} currency={currency}/>
     <footer>
       <button type="button" class="ghost danger" on.click={cancel_meeting()}>
         "Cancel meeting"

@@ -1,17 +1,27 @@
 // The fields of a meeting's form, with the quote for the time that's in them.
 import editing { Draft }
 import ../../share/terms { Currency }
+import ../../share/timing { Weeks }
 import ../../src/meetings { Plan }
 import ./layout { Field }
 import ./quote_panel { QuotePanel }
+import ./weeks_panel { WeeksPanel }
 
-pub view PlanFields(edit plan: Draft<Plan>, meeting_id: Text?, currency: Currency) {
+// `children` are more fields, which go beside the time.
+pub view PlanFields(
+  edit plan: Draft<Plan>,
+  weeks: Weeks?,
+  meeting_id: Text?,
+  currency: Currency,
+  children: view() = view() {},
+) {
   <div class="stack">
     <Field label="Title" value={edit @plan.title} required autofocus autocomplete="off"/>
     <div class="fields">
       <Field label="Date" type="date" value={edit @plan.timing.date} required/>
       <Field label="Start" type="time" value={edit @plan.timing.start} required/>
       <Field label="Minutes" type="number" value={edit @plan.timing.minutes} required/>
+      children()
     </div>
   </div>
   <aside class="stack" aria-label="Interpreting">
@@ -23,7 +33,14 @@ pub view PlanFields(edit plan: Draft<Plan>, meeting_id: Text?, currency: Currenc
       }
     </h2>
     if @plan.timing.value() is some(timing) and @plan.format.value() is some(format) {
+      count = weeks else 1
+      if weeks is none {
+        <p class="muted">"Enter from 1 to 26 weeks to see what they would cost."</p>
+      } else if count > 1 {
+        <WeeksPanel timing={timing} format={format} weeks={count} currency={currency}/>
+      }
       <QuotePanel
+        is_first_of_several={weeks != 1}
         timing={timing}
         format={format}
         meeting_id={meeting_id}

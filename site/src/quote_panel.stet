@@ -5,7 +5,7 @@ import icons { Icon }
 import ../../share/spans { Span }
 import ../../share/terms { Currency, Money }
 import ../../share/timing { Timing }
-import ../../share/wording { day_and_hours, hours, length, money }
+import ../../share/wording { day_and_hours, day_name, hours, length, money }
 import ../../src/day { Format }
 import ../../src/quotes { Answer, Quote }
 import ./day_strip { DayStrip }
@@ -16,12 +16,14 @@ pub view QuotePanel(
   format: Format,
   meeting_id: Text?,
   currency: Currency,
+  is_first_of_several: Bool,
   on.pick: Timing,
 ) {
   live latest = Server.quotes.propose(timing, format, meeting_id)
   live kept = calls.keep_previous(@latest)
 
-  <div class="stack quote" class.stale={@latest is none}>
+  <div class="stack quote" class.first={is_first_of_several} class.stale={@latest is none}>
+    if is_first_of_several { <h3>"The first date alone, {day_name(timing.date)}"</h3> }
     if @kept.value is some(proposal) {
       <div class="stack" role="status">
         match proposal.answer {
@@ -33,7 +35,10 @@ pub view QuotePanel(
         }
       </div>
       if not proposal.alternatives.is_empty() {
-        <h3>{heading(proposal.answer)}</h3>
+        <h3>
+          {heading(proposal.answer)}
+          if is_first_of_several { ", for the first date" }
+        </h3>
         <div class="alternatives">
           for other in proposal.alternatives key other.date {
             <Alternative
@@ -90,7 +95,7 @@ fn loss(quote: Quote) -> Text {
   "This meeting and {others.with_noun("other", "others")} would lose cover"
 }
 
-fn difference(amount: Money, currency: Currency) -> Text {
+pub fn difference(amount: Money, currency: Currency) -> Text {
   if amount == 0 { return "No extra cost" }
   if amount < 0 { "Saves {money(-amount, currency)}" } else { "{money(amount, currency)} extra" }
 }
