@@ -28,10 +28,13 @@ const names: List<Text> = ["maya", "ann", "ivy", "jo", "kit"]
 pub type Pick = Int where 0 <= it <= 11
 type Who = Int where 2 <= it <= 4  // They start as interpreters.
 
+pub type FewWeeks = Int where 2 <= it <= 3
+
 pub data When { day: Pick, slot: Pick, length: Pick }
 
 pub type Step =
   | add(by: Pick, when: When, is_remote: Bool)
+  | add_weekly(by: Pick, when: When, is_remote: Bool, weeks: FewWeeks)
   | move(by: Pick, meeting: Pick, when: When, is_remote: Bool)
   | switch_format(by: Pick, meeting: Pick)
   | cancel(by: Pick, meeting: Pick)
@@ -83,7 +86,7 @@ pub fn timing_of(period: Period) -> Timing {
 }
 
 pub fn period_of(date: Date, span: Span) -> Period {
-  midnight = (date.day - monday.day) * day_length
+  midnight = time.days_between(monday, date) * day_length
   Period { start: midnight + span.start, end: midnight + span.end }
 }
 
@@ -110,7 +113,12 @@ fn is_accepted(call: fn() fails calls.CallError) -> Bool {
   true
 }
 
-fn Trial.shown_to(self, who: Int) -> List<Stretch> { @clients[who].send(Server.agenda.month(none)) }
+// It stays March, but a meeting's later weeks may be in April.
+fn Trial.shown_to(self, who: Int) -> List<Stretch> {
+  march = @clients[who].send(Server.agenda.month(none))
+  if @model.entries.all(it => date_of(it.period).month == 3) { return march }
+  march + @clients[who].send(Server.agenda.month(monday.plus_months(1)))
+}
 
 fn Trial.offer(self, stretch: Period) -> Seen<Offer> {
   offers = @shown_to(maya).map(it => it.offer)
@@ -128,6 +136,21 @@ fn Trial.add(edit self, by: Int, period: Period, is_remote: Bool) {
   is_added = is_accepted(() => { id = @clients[by].send(adding) })
   expect is_added == (@model.may_organize(by) and @model.has_room(period, ""))
   if is_added { @model.put(Entry { id, organizer: by, period, is_remote }) }
+}
+
+fn Trial.add_weekly(edit self, by: Int, first: Period, is_remote: Bool, weeks: FewWeeks) {
+  plan = Plan { title: "Sync", timing: timing_of(first), format: format_of(is_remote) }
+  is_added = is_accepted(() => { _ = @clients[by].send(Server.meetings.add(plan, weeks)) })
+  periods = first.weekly(weeks)
+  expect is_added == (@model.may_organize(by) and periods.all(it => @model.has_room(it, "")))
+  if not is_added { return }
+
+  for period in periods {
+    shown = helpers.stretches_of(@clients[maya], date_of(period)).flat_map(it => it.meetings)
+    found = shown.first_where(it => period_of(date_of(period), it.span) == period)
+    id = found?.about?.id else panic("not shown")
+    @model.put(Entry { id, organizer: by, period, is_remote })
+  }
 }
 
 fn Trial.move(edit self, by: Int, entry: Entry, period: Period, is_remote: Bool) {
@@ -229,6 +252,8 @@ fn Trial.take_step(edit self, step: Step) {
   (entries, stretches) = (copy @model.entries, @model.stretches())
   match step {
     :add(by, when, is_remote) => @add(organizer(by), @period(when), is_remote)
+    :add_weekly(by, when, is_remote, weeks) =>
+      @add_weekly(organizer(by), @period(when), is_remote, weeks)
     :move(by, pick, when, is_remote) =>
       @move(organizer(by), pick_from(entries, pick) else return, @period(when), is_remote)
     :switch_format(by, pick) => {
@@ -288,6 +313,7 @@ fn is_someone_elses(step: Step) -> Bool {
   match step {
     :add(by, _, _) | :move(by, _, _, _) | :switch_format(by, _) | :cancel(by, _) =>
       organizer(by) != maya
+    :add_weekly(by, _, _, _) => organizer(by) != maya
     :claims(_, _) | :claims_several(_, _) | :both_claim(_) | :withdraws(_, _) => true
     else => false
   }
@@ -549,5 +575,30 @@ test "shared fees follow a day's changes" with scenarios {
   play(() => {
     var trial = Trial()
     for step in shared_opening + last_steps { trial.play(step) }
+  })
+}
+
+// Nor do they often fill a later week. Only the next two Tuesdays have a meeting, from 10:00 to
+// 10:30. Both are covered, and the second is remote.
+pub const weekly_opening: List<Step> = [
+  :add_weekly(1, When { day: 6, slot: 0, length: 4 }, is_remote: false, weeks: 3),
+  :cancel(1, 0),
+  :switch_format(1, 1),
+  :claims(2, 0),
+  :claims(3, 1),
+]
+
+test "a weekly meeting clashes with later weeks, joins them or stands apart" with scenarios {
+  set_time_limit(5m)
+  when = When { day: 6, slot: each(1, 2, 5), length: 2 }
+  last_steps: List<Step> = [
+    :add_weekly(1, when, is_remote: each(false, true), weeks: 3),
+    :switch_format(1, 3),
+    :cancel(1, 2),
+  ]
+
+  play(() => {
+    var trial = Trial()
+    for step in weekly_opening + last_steps { trial.play(step) }
   })
 }

@@ -11,6 +11,12 @@ pub fn Period.day(self) -> Int { @start / day_length }
 pub fn Period.minutes(self) -> List<Int> { List.filled_by(@end - @start, i => @start + i) }
 pub fn Period.has(self, other: Period) -> Bool { @start <= other.start and other.end <= @end }
 
+// The same time in this week and the following ones.
+pub fn Period.weekly(self, weeks: Int) -> List<Period> {
+  week = 7 * day_length
+  List.filled_by(weeks, i => Period { start: @start + i * week, end: @end + i * week })
+}
+
 pub type Standing = owner | colleague | interpreter | disabled
 
 pub data Person {

@@ -2,7 +2,7 @@
 import server/scenarios
 import ./cover_model {
   date_of, format_of, opening, period_of, Pick, pick_from, remote_opening, shared_opening,
-  start_sharing, Step, timing_of, Trial, When,
+  start_sharing, Step, timing_of, Trial, weekly_opening, When,
 }
 import ./main { play }
 import ./plain_calendar { Calendar, day_length, Entry, Period }
@@ -103,6 +103,29 @@ fn check_proposal(trial: Trial, moving: Text?, asked: Period, is_remote: Bool) {
     == others.map(it => it.period).sorted_by(it => it.start)
 }
 
+// The total is compared with a calendar that has all of the weeks in it at once.
+fn check_weeks(trial: Trial, first: Period, is_remote: Bool) {
+  (before, periods) = (copy trial.model, first.weekly(3))
+  proposal =
+    trial.clients[0].send(Server.quotes.propose_weeks(timing_of(first), format_of(is_remote), 3))
+  expect proposal.weeks.map(week => week.date) == periods.map(date_of)
+  for i, week in proposal.weeks {
+    answer = if week.answer is :quoted(quote) { some(outcome_in(quote)) } else { none }
+    expect answer == outcome_of(before, "", periods[i], is_remote)
+  }
+
+  expect (proposal.total is not none) == periods.all(it => before.has_room(it, ""))
+  total = proposal.total else return
+  var after = copy before
+  for i, period in periods {
+    after.put(Entry { id: "week {i}", organizer: 0, period, is_remote })
+  }
+
+  expect total.extra_cost.units == total_cents(after) - total_cents(before)
+  expect total.cover_lost
+    == before.entries.count(it => before.has_cover(it) and not after.has_cover(it))
+}
+
 test "a new meeting and a move get the plain calendar's quote and suggestions" (
   steps: [Step; 10],
   questions: [(Pick, When, Bool); 2],
@@ -115,6 +138,7 @@ test "a new meeting and a move get the plain calendar's quote and suggestions" (
     for step in opening + steps[..] { trial.play(step) }
     for (pick, when, is_remote) in questions {
       check_proposal(trial, none, trial.period(when), is_remote)
+      check_weeks(trial, trial.period(when), is_remote)
       check_proposal(trial, pick_from(trial.model.entries, pick)?.id, trial.period(when), is_remote)
     }
   })
@@ -140,6 +164,20 @@ test "and times in and around stretches that share a fee" with scenarios {
     asked = trial.period(When { day: each(0, 6), slot: each(2, 8), length: 1 })
     for moving in [none, some(trial.model.entries[0].id), some(trial.model.entries[3].id)] {
       check_proposal(trial, moving, asked, false)
+    }
+  })
+}
+
+test "and weeks that clash with later ones, take their cover or share their fees" with scenarios {
+  set_time_limit(5m)
+  play(() => {
+    var trial = Trial()
+    if each(false, true) { trial.play(start_sharing) }
+    for step in weekly_opening { trial.play(step) }
+    for slot in [1, 2, 4, 11] {
+      for is_remote in [false, true] {
+        check_weeks(trial, trial.period(When { day: 6, slot, length: 2 }), is_remote)
+      }
     }
   })
 }
