@@ -41,6 +41,16 @@ pub type Weeks = Int where 1 <= it <= 26, "Enter a whole number from 1 to 26."
 // That date and the same weekday of the weeks after it. Returns none if they run past the year
 // 9999.
 pub fn weekly_dates(first: Date, weeks: Weeks) -> List<Date>? {
+  claim (result is none) == (first.plus_days(7 * (weeks - 1)) is none)
+  claim if result is some(found) {
+    found.size == weeks
+      and found[0] == first
+      and (every week in 0..weeks { first.plus_days(7 * week) == found[week] })
+      and every j in 0..weeks {
+        every i in 0..j { found[i] < found[j] }
+      }
+  }
+
   var dates = List<Date>()
   for week in 0..weeks { dates.push(try first.plus_days(7 * week)) }
 

@@ -68,13 +68,7 @@ export mutation add(edit db: State, edit tx: Tx, plan: Plan, weeks: Weeks = 1) -
   span = plan.timing.span() else fail calls.invalid(Obstacle.out_of_hours.message())
   if weeks > 1 { check_none_taken(db, tx, dates, span) }
 
-  var ids = List<Text>()
-  for date in dates {
-    id = tx.new_id()
-    _ = schedule(edit db, edit tx, db.day(date), id, viewer.id, plan.on(date))
-    ids.push(id)
-  }
-
+  ids = add_on_each(edit db, edit tx, dates, viewer.id, plan)
   name = account.name_of(db, viewer.id)
   news: News = if weeks == 1 {
     :meeting_added(name, Occasion { date: plan.timing.date, span })
@@ -132,6 +126,11 @@ export mutation change(edit db: State, edit tx: Tx, id: Text, change: Edit<Plan>
       }
   }
 
+  // Whatever is changed, every other meeting stays as it was, and so does every other day.
+  claim if succeeds and (old db).find_meeting(id) is some((date, meeting)) {
+    keeps_the_rest(db, old db, meeting, date, result.timing.date)
+  }
+
   viewer = access.writer(tx)
   (date, meeting) = access.meeting_to_change(db, viewer, id)
   old_plan = plan_of(db, viewer, date, meeting)
@@ -159,6 +158,10 @@ export mutation change(edit db: State, edit tx: Tx, id: Text, change: Edit<Plan>
 }
 
 export mutation cancel(edit db: State, edit tx: Tx, seen: Seen<OwnMeeting>) {
+  claim if succeeds and (old db).find_meeting(seen.value.id) is some((date, meeting)) {
+    keeps_the_rest(db, old db, meeting, date, date)
+  }
+
   (viewer, id) = (access.writer(tx), seen.value.id)
   (date, meeting) = access.meeting_to_change(db, viewer, id)
   seen.check_unchanged(OwnMeeting { id, plan: plan_of(db, viewer, date, meeting) })
@@ -168,6 +171,15 @@ export mutation cancel(edit db: State, edit tx: Tx, seen: Seen<OwnMeeting>) {
   news =
     News.meeting_canceled(account.name_of(db, viewer.id), Occasion { date, span: meeting.span })
   announce(edit db, edit tx, meeting.organizer(), news)
+}
+
+// Whether only those two days have changed, and every meeting but this one is still there.
+spec fn keeps_the_rest(db: State, earlier: State, meeting: Meeting, from: Date, to: Date) -> Bool {
+  (every day: Date {
+    day == from or day == to or identical(db.days.row(day), earlier.days.row(day))
+  })
+    and earlier.day(from).meetings.all(it => it == meeting or db.day(from).meetings.has(it))
+    and earlier.day(to).meetings.all(it => it == meeting or db.day(to).meetings.has(it))
 }
 
 spec fn is_organizer(tx: Tx) -> Bool {
@@ -196,6 +208,75 @@ fn check_not_begun(db: State, tx: Tx, date: Date, meeting: Meeting) {
   if db.wall_time(tx.now).has_reached(date, meeting.span.start) {
     fail calls.invalid(begun_message)
   }
+}
+
+// Returns the new meetings' ids.
+fn add_on_each(
+  edit db: State,
+  edit tx: Tx,
+  dates: [Date],
+  organizer: Str,
+  plan: Plan,
+) -> List<Text> {
+  proved require dates.all_distinct(it => it)
+  spec now = (old tx).now
+  claim succeeds == dates.all(date => is_free(old db, now, plan.on(date).timing, none))
+  claim if succeeds {
+    result.size == dates.size and every date: Date {
+      if dates.has(date) {
+        is_added(db, old db, date, now, organizer, plan)
+      } else {
+        identical(db.days.row(date), (old db).days.row(date))
+      }
+    }
+  }
+
+  var ids = List<Text>()
+  for done, date in dates {
+    invariant ids.size == done
+    invariant every it: Date {
+      if not dates[..done].has(it) { identical(db.days.row(it), (old db).days.row(it)) }
+    }
+
+    invariant every i in 0..done { is_free(old db, now, plan.on(dates[i]).timing, none) }
+    invariant every i in 0..done { is_added(db, old db, dates[i], now, organizer, plan) }
+
+    ids.push(add_on(edit db, edit tx, date, organizer, plan))
+  }
+
+  ids
+}
+
+fn add_on(edit db: State, edit tx: Tx, date: Date, organizer: Str, plan: Plan) -> Text {
+  claim succeeds == is_free(old db, (old tx).now, plan.on(date).timing, none)
+  claim if succeeds {
+    is_added(db, old db, date, (old tx).now, organizer, plan)
+      and db.days.differs_only_at((old db).days, date)
+  }
+
+  id = tx.new_id()
+  _ = schedule(edit db, edit tx, db.day(date), id, organizer, plan.on(date))
+  id
+}
+
+// Whether that day has gained this meeting, with all that the store's rules ask of such a change.
+spec fn is_added(
+  db: State,
+  earlier: State,
+  date: Date,
+  now: Moment,
+  organizer: Str,
+  plan: Plan,
+) -> Bool {
+  (before, after, clock) = (earlier.day(date), db.day(date), earlier.wall_time(now))
+  is_saved(db, before, plan.on(date))
+    and date >= clock.date
+    and day_rules.keeps_others_meetings(before, after, organizer)
+    and day_rules.keeps_begun_meetings(before, after, date, clock)
+    and (day_rules.are_apart(after.meetings) or not day_rules.are_apart(before.meetings))
+    and day_rules.books_nobody(before, after)
+    and before.bookings.all(it => day_rules.is_kept(it, after, db.terms_on(date)))
+    and day_rules.is_fitted(after, db.terms_on(date))
 }
 
 // Saves the plan's day as `rest` with this meeting in it, or refuses the time.

@@ -6,7 +6,7 @@ import ../share/spans { Span }
 import ../share/stretches
 import ../share/stretches { cost_of_day }
 import ../share/terms { Money, Terms }
-import ../share/timing { office_hours, Timing, Weeks }
+import ../share/timing { office_hours, Timing, weekly_dates, Weeks }
 import ../share/wall_time { minute_of, WallTime }
 import ./access
 import ./cover
@@ -155,6 +155,18 @@ export query propose_weeks(
   format: Format,
   weeks: Weeks,
 ) -> WeeklyProposal {
+  // Each week is listed, and is quoted like any other time. There's a total just if all could be
+  // saved.
+  claim if succeeds {
+    weekly_dates(timing.date, weeks) is some(dates)
+      and result.weeks.size == dates.size
+      and every i in 0..dates.size {
+        result.weeks[i].date == dates[i] and is_answered(db, now, timing, format, result.weeks[i])
+      }
+  }
+
+  claim if succeeds { is_total(result.total, result.weeks) }
+
   _ = access.viewer(user)
   wall_time = db.wall_time(now)
   listed = meetings.dates_for(timing, weeks).map(date => {
@@ -164,7 +176,26 @@ export query propose_weeks(
   WeeklyProposal { total: total_of(listed), weeks: listed }
 }
 
+spec fn is_answered(db: State, now: Moment, timing: Timing, format: Format, week: Week) -> Bool {
+  (week.answer is :quoted(_))
+      == meetings.is_free(db, now, Timing { ..timing, date: week.date }, none)
+    and if week.answer is :quoted(quote) {
+      quote.span == timing.span() and is_sound(Setting(db, week.date, format, none), quote)
+    }
+}
+
+spec fn is_total(total: Total?, weeks: [Week]) -> Bool {
+  (total is not none) == weeks.all(week => week.answer is :quoted(_))
+    and if total is some(it) { it.extra_cost.units == weeks.sum(quoted_cents) }
+}
+
+pub spec fn quoted_cents(week: Week) -> Int {
+  if week.answer is :quoted(quote) { quote.extra_cost.units } else { 0 }
+}
+
 fn total_of(weeks: [Week]) -> Total? {
+  claim is_total(result, weeks)
+
   var total = Total { extra_cost: 0, cover_lost: 0 }
   for week in weeks {
     :quoted(quote) = week.answer else return none

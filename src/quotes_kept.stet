@@ -6,14 +6,14 @@ import server/backend { Now, Tx, User }
 import ../share/stretches
 import ../share/stretches { cost_of_day }
 import ../share/terms { Money }
-import ../share/timing { Timing }
+import ../share/timing { Timing, Weeks }
 import ./cover
 import ./day { Format }
 import ./impact
 import ./meetings
 import ./meetings { Plan }
 import ./quotes
-import ./quotes { Quote }
+import ./quotes { Quote, WeeklyProposal }
 import ./state { State }
 
 pub fn adding_does_as_quoted(user: User, edit db: State, edit tx: Tx, now: Now, plan: Plan) -> Bool
@@ -43,6 +43,46 @@ pub fn adding_does_as_quoted(user: User, edit db: State, edit tx: Tx, now: Now, 
     terms,
   )
   is_as_quoted(quote, db, date, extra)
+}
+
+pub fn adding_weeks_costs_the_total(
+  user: User,
+  edit db: State,
+  edit tx: Tx,
+  now: Now,
+  plan: Plan,
+  weeks: Weeks,
+) -> WeeklyProposal? fails nothing {
+  // The total is what the listed days' costs change by, each counted once, and no other day's does.
+  claim if result is some(proposal) {
+    proposal.total is some(total)
+      and total.extra_cost.units == proposal.weeks.sum(it => rise(db, old db, it.date))
+      and proposal.weeks.all_distinct(it => it.date)
+      and every date: Date {
+        proposal.weeks.any(it => it.date == date) or rise(db, old db, date) == 0
+      }
+  }
+
+  if now != tx.now { return none }
+  proposal = quotes.propose_weeks(user, db, now, plan.timing, plan.format, weeks) catch _ {
+    return none
+  }
+
+  spec before = db
+  _ = meetings.add(edit db, edit tx, plan, weeks) catch _ { return none }
+  prove identical(db.terms, before.terms)
+  prove every week in proposal.weeks {
+    week.answer is :quoted(quote)
+      and identical(db.day(week.date).busy(), before.day(week.date).busy() + [quote.span])
+  }
+
+  prove every week in proposal.weeks { quotes.quoted_cents(week) == rise(db, before, week.date) }
+  proof sum_same(proposal.weeks, quotes.quoted_cents, it => rise(db, before, it.date))
+  proposal
+}
+
+spec fn rise(db: State, before: State, date: Date) -> Int {
+  cost_on(db, date).units - cost_on(before, date).units
 }
 
 pub fn moving_does_as_quoted(
