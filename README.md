@@ -3,7 +3,7 @@
 A deaf employee's meeting calendar, which works out when adjoining meetings need a second sign language interpreter, and when they can share one fee.
 
 - **She** sets the terms, sees which meetings are covered, and checks each month's costs.
-- **Colleagues** see the extra cost of a time as they type it, with cheaper times to choose from. Cost never blocks a meeting.
+- **Colleagues** see the extra cost of a time as they type it, with cheaper times to choose from. They can add a weekly meeting for up to 26 weeks at once, and see each date's cost and the total first. Cost never blocks a meeting.
 - **Interpreters** claim the stretches that they can work, one or several at a time, see first what that adds to their pay, and are told by email when one changes.
 
 If she turns sharing on, an interpreter's bookings in a row are paid as one visit whenever that costs less. Quotes and each stretch's cost are a plan, in which one interpreter takes the whole day and a second joins for the pairs. **What she really pays depends on who claims what.** Three half hours that are planned at $120 cost $360 if three people claim one each. Her Costs screen has the planned cost, the booked fees and what's owed, which is the figure to check an invoice against.
@@ -15,9 +15,10 @@ NOTES.md has the rules.
 - If an interpreter drops out of a stretch that has begun, or a late addition makes it need a pair, nobody new can be booked for it through the app.
 - Any interpreter can read an uncovered meeting by claiming it and withdrawing. She's told that they withdrew.
 - With sharing on, a booking's fee changes when an earlier one of theirs that day does. They're told of that change, and not of the new fee.
+- If one of several weeks is taken, none is added. Once they're added there's no series, so ending a weekly meeting means canceling each week.
 - She should change the time zone before she travels, since that's refused while a meeting falls between the two clocks.
 - She can't change her email address.
-- There's no limit on a colleague's meetings or changes. Each one mails her, and a script can add thousands in seconds. She can disable its account, but has to cancel them one at a time.
+- There's no limit on a colleague's meetings or changes. Each save mails her, and a script can add thousands in seconds. She can disable its account, but has to cancel them one at a time.
 
 ## Starting it
     ADMIN_EMAIL=maya@example.com ADMIN_PASSWORD=… stet run --watch
@@ -39,8 +40,10 @@ Of every change that the server can save, including by a mutation that's added l
 - A new time zone doesn't change whether any meeting or booking has begun or is over, or the terms of any day that has meetings.
 
 Of the mutations and the quote, as the page calls them:
-- The owner or a colleague can add a meeting exactly when its time is within working hours, is still ahead, and overlaps no other. The same goes for changing one that they may change, if it hasn't begun and is as they saw it. So cost never blocks either.
+- The owner or a colleague can add a meeting exactly when its time is within working hours, is still ahead, and overlaps no other. The same goes for changing one that they may change, if it hasn't begun and is as they saw it. They can add several weeks exactly when they could add each, and the last is before the year 10000. So cost never blocks any of these.
 - A time is quoted exactly when it could be had. Adding a meeting there, or giving one that time or format, changes the calendar's cost by just the quote. The meeting is then in the stretch that the quote showed, which is covered just if the quote said so. It has lost its own cover just if the quote said that it would.
+- Several weeks are listed seven days apart, each quoted like a time by itself, and have a total exactly when all could be had. Saving them adds a meeting at that time and in that format on each date, changes those days' cost by just the total, and changes no other day.
+- Changing or canceling a meeting leaves every other meeting as it was, including its other weeks. No day changes but the one that it was on and the one that it's moved to.
 - At most three other times are suggested. Each is free, from 9:00 to 17:00, of the same length, and quoted in the same way. If the proposed time could be had, each costs less, or costs the same and is quoted as taking cover from fewer meetings.
 - A claim that's accepted puts the interpreter on the team of every stretch in it, and changes their pay for the day by just the total that they sent as seen. With sharing on, it lowers nobody's pay.
 - New terms apply from today, or from tomorrow if one of today's meetings has begun, and to no earlier day. Neither they nor a claim take any time that a stretch still has from anyone.
@@ -71,7 +74,8 @@ Of the functions that decide:
 - What the week, the month and the list of stretches show, and that a valid claim, withdrawal, cancellation or new zone is accepted. These are compared with a plain calendar over random changes, while days pass and roles change.
 - That those screens give each stretch and booking its own share of the cost, how billed time is divided, that a tie goes to the fewest minutes, and what's marked as sharing a fee. These are compared with trying every split.
 - That someone who leaves a stretch partway can't rejoin it. This is compared with the plain calendar too.
-- How many other meetings a time would take cover from, and that the suggested times are the best ones on the right days. These are compared with the same plain calendar. The reason that a quote gives has cases by hand.
+- That each of several weeks has the same title, place and notes, that a refused save adds none of them, and that she gets one update and one email.
+- How many other meetings a time or several weeks would take cover from, and that the suggested times are the best ones on the right days. These are compared with the same plain calendar. The reason that a quote gives has cases by hand.
 - That no reply shows what someone else's meeting is about, or who organized it, or tells a colleague of their interpreter's other bookings. Scenes are played twice with only that changed, and the replies compared. They don't compare mail or timing.
 - Which interpreters a colleague is shown, that she's warned of each meeting that someone else's change leaves without its cover, that she hears of every withdrawal, that an interpreter hears of a new venue and is asked to claim again, and who is told of new terms. These are compared with the plain calendar too.
 - That only the owner gives out roles, that nobody claims a time or a fee they haven't seen, that a refused claim books none of its stretches, the updates and their mail, races, lost replies and crashes.
