@@ -142,7 +142,10 @@ pub fn moving_does_as_quoted(
   rest = if old_date == date { was.without(meeting) } else { copy was }
   prove is_remote == (format is :remote and rest.is_remote(stretch))
   prove identical(rest.bookings, was.bookings)
-    and cover.has_same_team(day.bookings, rest.bookings, stretch)
+  prove old_date != date
+    or cover.has_same_team(day.bookings, was.without(meeting).bookings, stretch)
+  prove old_date == date or cover.has_same_team(day.bookings, was.bookings, stretch)
+  prove cover.has_same_team(day.bookings, rest.bookings, stretch)
   prove quote.is_covered == cover.is_covered(was.bookings, stretch, is_remote, terms)
   proof cover.same_team_same_cover(day.bookings, was.bookings, stretch, is_remote, terms)
   prove quote.is_covered == day.is_covered(stretch, terms)
