@@ -28,50 +28,61 @@ Open http://127.0.0.1:8081, sign in with those, and fill in the Terms screen. In
 Start reading at share/stretches.stet, which groups and prices meetings, share/visits.stet, which works out an interpreter's pay, and src/cover.stet, which decides cover. src/state.stet has the saved data and its rules, with their details in src/day_rules.stet, src/access.stet says who may see and do what, and site/ is the page.
 
 ## What's proved
-Of every change that the server can save, including by a mutation that's added later. These are also checked as each change is saved:
-- No mutation gives anyone the owner's role.
-- Nobody but the owner changes the terms, or someone else's meeting. Only she and colleagues change meetings at all.
-- No change puts her in two meetings at once.
-- Nobody is booked, or has a booking lengthened, by anyone but themselves. They have to be an interpreter, and it has to be for all of a stretch that isn't covered or over.
-- A claim is saved as being only for remote work exactly when its stretch is all remote, and only a new claim by the same interpreter changes that.
+Here, cost always means the planned cost, and pay means what an interpreter gets for their own bookings.
+
+### Whatever is saved
+These hold for every change, even by code that's added later. They're also checked as each change is saved.
+- Nobody is given the owner's role once she has been set up.
+- Only the owner changes the terms, or someone else's meeting. Only she and colleagues change meetings at all.
+- She's never in two meetings at once.
+- Only an interpreter can be booked, and only by their own claim. A claim is for all of a stretch that isn't covered or over.
+- A claim of a stretch that's all remote is for remote work only, and any other claim is for any venue. Only a new claim by the same interpreter changes that.
 - Every booking lies inside a stretch, however the meetings or the terms change.
-- Only the owner takes someone else off time that a stretch still has. Nobody loses booked time that has passed and is still in a stretch.
-- A day that's over by her clock never changes, and keeps its terms. The same goes for a meeting that has begun, and none is added at a time that has passed.
-- A new time zone doesn't change whether any meeting or booking has begun or is over, or the terms of any day that has meetings.
+- While a stretch still has someone's booked time, only they or the owner can take them off it. Nobody can once that time has passed.
+- A day that's over never changes, and keeps its terms. The same goes for a meeting that has begun, and none is added at a time that has passed.
+- A new time zone doesn't change which meetings and bookings have begun or are over, or any meeting's terms.
 
-Of the mutations and the quote, as the page calls them:
-- The owner or a colleague can add a meeting exactly when its time is within working hours, is still ahead, and overlaps no other. The same goes for changing one that they may change, if it hasn't begun and is as they saw it. They can add several weeks exactly when they could add each, and the last is before the year 10000. So cost never blocks any of these.
-- A time is quoted exactly when it could be had. Adding a meeting there, or giving one that time or format, changes the calendar's cost by just the quote. The meeting is then in the stretch that the quote showed, which is covered just if the quote said so. It has lost its own cover just if the quote said that it would.
-- Several weeks are listed seven days apart, each quoted like a time by itself, and have a total exactly when all could be had. Saving them adds a meeting at that time and in that format on each date, changes those days' cost by just the total, and changes no other day.
-- Changing or canceling a meeting leaves every other meeting as it was, including its other weeks. No day changes but the one that it was on and the one that it's moved to.
-- At most three other times are suggested. Each is free, from 9:00 to 17:00, of the same length, and quoted in the same way. If the proposed time could be had, each costs less, or costs the same and is quoted as taking cover from fewer meetings.
-- A claim that's accepted puts the interpreter on the team of every stretch in it, and changes their pay for the day by just the total that they sent as seen. With sharing on, it lowers nobody's pay.
-- New terms apply from today, or from tomorrow if one of today's meetings has begun, and to no earlier day. Neither they nor a claim take any time that a stretch still has from anyone.
-- Disabling an interpreter, or making them a colleague, leaves them no booking that isn't over. The function behind withdrawing and release leaves them none in that stretch. Neither way of ending them takes needed time from anyone else.
+### Adding, changing and claiming
+- Cost never blocks a meeting. The owner or a colleague can add one exactly when its time is within working hours, is still ahead, and overlaps no other. They can add several weeks exactly when they could add each.
+- The same goes for changing a meeting, if they may change it, it hasn't begun, and nobody has changed it since they opened it.
+- A quote gives a price just for a time that could be saved. Adding a meeting there, or giving one that time or format, changes the cost by exactly that price. The meeting is then in the stretch that the quote showed, and is covered or not as the quote said.
+- Several weeks are listed seven days apart, each with its own quote, and have a total just when all could be saved. Saving adds a meeting at that time and in that format on each date, changes the cost by exactly the total, and changes no other day.
+- Changing or canceling a meeting leaves every other meeting's time and details as they were. That includes its other weeks. Cost and cover can change only on its old day and its new one.
+- At most three other times are suggested. Each is free, between 9:00 and 17:00, of the same length, and quoted in the same way. If the proposed time could be saved, each costs less, or costs the same and is quoted as taking cover from fewer meetings.
+- Once a claim is accepted, the interpreter counts toward the cover of each stretch in it, and their pay for the day changes by exactly the amount that they agreed to. With sharing on, a claim lowers nobody's pay.
+- New terms apply from today, or from tomorrow if one of today's meetings has begun, and to no earlier day.
+- Disabling an interpreter, or making them a colleague, leaves them no booking that isn't over.
+- Neither a claim nor new terms cost anyone booked time that a stretch still has.
 
-Of the functions that decide:
+### The sums and decisions behind those
+Each of these is proved of the function that works it out. Beyond what's said above, it's only tested that the screens and saves use its answer.
 - Every meeting is in a stretch. There's a sufficient break between any two stretches, and none inside one.
 - A stretch is covered exactly when one interpreter spans all of it, or beyond the solo limit, two different ones do. While it has a meeting on site, nobody counts who agreed only to remote work.
-- A visit's fee is the hourly rate for the minimum period, or for all of it rounded up to the billing step.
-- With sharing on, the pay for a day's bookings is the fees of visits that take in all of them, and no such visits cost less. It's never more than with sharing off, when each booking has its own fee, and never less than any one of them would pay alone.
-- Each booking's fee is what it adds to the earlier ones, so the fees add up to that pay.
-- A day costs one interpreter's pay for all of its stretches, and another's for those beyond the solo limit. With sharing off, that's each stretch's own fees once, and with it on it's never more.
-- One more meeting costs nothing in a stretch's gap. With sharing off, it adds the cost of its stretch, less that of the stretches which it joins, and by itself it costs just its own fees. With sharing on, it never makes the day cheaper, and by itself it costs at most its own fees.
-- The function behind the week, the month and the list of stretches gives a colleague no booking's fee or billed time.
-- When bookings are fitted to changed stretches, nobody loses time that's still in a stretch, or keeps time that isn't.
-- A stretch that's covered or over can't be claimed. Any other can be, by an interpreter who doesn't count toward it and isn't recorded as having left it, though once it has begun they have to have been booked for its start.
-- The function that sets up the owner's account refuses a second one.
-- Only one function opens a meeting's title, place and notes. It does so just for the owner, the colleague who organized it, and an interpreter who is booked during it.
+- A visit is paid at the hourly rate, for the minimum period, or if it's longer, for all of it rounded up to the billing step. With sharing off, each booking is a visit.
+- With sharing on, an interpreter's pay for a day is the cheapest way to group their bookings into visits. That's never more than with sharing off, and never less than any one booking would pay alone.
+- A booking's fee is what it adds to their earlier ones that day, so the fees add up to their pay.
+- A day costs the pay of one interpreter who takes every stretch, and of a second who takes those that need a pair. Sharing never makes that more.
+- A meeting in a stretch's gap costs nothing.
+- With sharing off, a meeting adds the cost of its stretch, less that of the stretches which it joins. With sharing on, it never makes the day cheaper, and if it joins none, it adds at most its own fees.
+- When stretches change, each booking keeps the time that's still in one, and gives up the rest.
+- An interpreter can claim any stretch that isn't covered or over, unless they already count toward it or have left it. Once it has begun, they also have to have been booked for its start.
+- Withdrawing or being released ends their time to come in that stretch. Neither that, nor disabling them or changing their role, takes needed time from anyone else.
+- A second owner can't be set up.
+- A colleague is given no booking's fee or billed time in the week, the month or the list of stretches.
+- A meeting's title, place and notes are opened only for the owner, the colleague who organized it, and an interpreter who is booked during it. No other function can open them.
 
 ### Where the proofs stop
-- They take the time on her clock, and the meeting that an id names, from two helpers that are only tested. A day is over by her present time zone, so a move west can give yesterday its last hours back.
-- They keep the terms of a meeting that has begun, but not the currency, which is only a label.
-- A quote holds for the calendar as it was when it was given. Someone else's change may come before the save.
-- They say nothing of a call that panics, or that the server refuses because it's full. They trust Stet's libraries for the store and for who is calling.
-- They're about changes, and not rows that another release saved. A new release checks those rows for clashes and for bookings outside a stretch, and doesn't start if it finds one.
+- They say what's true of a quote, a claim, a cancellation or new terms that go through. That a proper request for one isn't refused is only tested.
+- It's only tested that canceling removes the meeting, and that a title, a place, notes and terms are saved as they were typed.
+- They rely on three lookups that are only tested: the time on her clock, which meeting is being changed, and whether it was covered beforehand. So the warning that a change would take a meeting's own cover is only partly proved.
+- A quote holds for the calendar as it was when it was given. If someone else changes it before the save, the cost may differ.
+- A day is over by her present time zone, so a move west can give yesterday its last hours back.
+- The currency is only a label, and isn't one of the terms that the past keeps.
+- They say nothing of a call that stops on an internal error, or that the server refuses because it's full. They trust Stet's libraries to store the data and to say who is calling.
+- They don't cover data that another release saved. A new release checks that for clashes and for bookings outside a stretch, and doesn't start if it finds one.
 
 ## What's only tested
-- What the week, the month and the list of stretches show, and that a valid claim, withdrawal, cancellation or new zone is accepted. These are compared with a plain calendar over random changes, while days pass and roles change.
+- What the week, the month and the list of stretches show, and that a valid claim, withdrawal, cancellation or new zone is accepted. These are compared with a plain calendar, which is a second, simpler version of the rules, over random changes, while days pass and roles change.
 - That those screens give each stretch and booking its own share of the cost, how billed time is divided, that a tie goes to the fewest minutes, and what's marked as sharing a fee. These are compared with trying every split.
 - That someone who leaves a stretch partway can't rejoin it. This is compared with the plain calendar too.
 - That each of several weeks has the same title, place and notes, that a refused save adds none of them, and that she gets one update and one email.
