@@ -225,3 +225,80 @@ test "the owner is told when someone who withdrew partway left" {
     ]
   })
 }
+
+test "an interpreter whose booking is split is told of both halves, and asked to claim just one" {
+  play(() => {
+    (ann, bo, ivy) = (colleague("ann"), colleague("bo"), interpreter("ivy"))
+    _ = helpers.add(ann, "Retro", tuesday, "10:00-10:30")
+    id = helpers.add(bo, "Demo", tuesday, "10:30-11:00")
+    claim_at(ivy, tuesday, "10:00")
+    reschedule(bo, id, tuesday, "10:45-11:15")
+    expect read_news(ivy) == [
+      "Your booking is shorter: Tue, Mar 2, 10:00–11:00 AM is now just 10:00–10:30 AM and 10:45–11:00 AM.",
+      "Your stretch needs claiming again: You agreed to Tue, Mar 2, 10:45–11:00 AM. The stretch is now 10:45–11:15 AM.",
+    ]
+  })
+}
+
+test "an interpreter is told when their stretch shrinks back, and what a small move leaves them" {
+  play(() => {
+    (ann, ivy) = (colleague("ann"), interpreter("ivy"))
+    first = helpers.add(ann, "Retro", tuesday, "10:00-10:30")
+    claim_at(ivy, tuesday, "10:00")
+    helpers.cancel(ann, helpers.add(ann, "Demo", tuesday, "10:30-11:00"))
+    expect read_news(ivy) == [
+      "Your stretch needs claiming again: You agreed to Tue, Mar 2, 10:00–10:30 AM. The stretch is now 10:00–11:00 AM.",
+      "Your booking counts again: Tue, Mar 2, 10:00–10:30 AM counts as cover again, and needs no new claim.",
+    ]
+
+    reschedule(ann, first, tuesday, "10:25-10:55")
+    expect read_news(ivy) == [
+      "Your booking is shorter: Tue, Mar 2, 10:00–10:30 AM is now just 10:25–10:30 AM.",
+      "Your stretch needs claiming again: You agreed to Tue, Mar 2, 10:25–10:30 AM. The stretch is now 10:25–10:55 AM.",
+    ]
+  })
+}
+
+test "a remote interpreter is told whether they count, and isn't asked to claim what's covered" {
+  play(() => {
+    (ann, ivy, jo) = (colleague("ann"), interpreter("ivy"), interpreter("jo"))
+    id = helpers.add_remote(ann, "Retro", tuesday, "10:00-10:30")
+    claim_at(ivy, tuesday, "10:00")
+    changed = "A meeting in your booking has changed: You're still booked for Tue, Mar 2, 10:00–10:30 AM. Please check the details."
+
+    helpers.set_format(ann, id, :on_site)
+    expect read_news(ivy) == [
+      changed,
+      "Your stretch needs claiming again: You agreed to remote work for Tue, Mar 2, 10:00–10:30 AM. That stretch now has a meeting on site.",
+    ]
+
+    claim_at(jo, tuesday, "10:00")
+    helpers.set_format(ann, id, :remote)
+    expect read_news(jo) == [changed]
+      and read_news(ivy) == [
+        changed,
+        "Your booking counts again: Tue, Mar 2, 10:00–10:30 AM counts as cover again, and needs no new claim.",
+      ]
+
+    helpers.set_format(ann, id, :on_site)
+    expect read_news(jo) == [changed]
+      and read_news(ivy) == [
+        changed,
+        "Your booking no longer counts: You're still booked for Tue, Mar 2, 10:00–10:30 AM, but no longer count as its cover.",
+      ]
+  })
+}
+
+test "someone who no longer interprets isn't asked to claim a stretch that outgrows their work" {
+  play(() => {
+    (maya, (ivy, ivy_id)) = (owner(), invited("ivy", :interpreter))
+    _ = helpers.add(maya, "Retro", monday, "10:00-10:30")
+    claim_at(ivy, monday, "10:00")
+    wait(95m)
+    maya.send(Server.people.set_role(ivy_id, :colleague))
+    _ = helpers.add(maya, "Follow-up", monday, "10:40-11:00")
+    expect read_news(ivy) == [
+      "Your booking no longer counts: You're still booked for Mon, Mar 1, 10:00–10:30 AM, but no longer count as its cover.",
+    ]
+  })
+}
