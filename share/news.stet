@@ -25,6 +25,8 @@ pub type News =
   // `left_at` is none if it hadn't begun.
   | withdrawal(name: Text, was: Occasion, left_at: Minute?)
   | meetings_added(name: Text, span: Span, dates: List<Date>)
+  | booking_counts_again(Occasion)
+  | booking_not_counted(Occasion)  // This is for someone who can't claim the stretch again.
 
 pub News is Json
 pub Occasion is Json
@@ -35,6 +37,8 @@ pub fn News.headline(self) -> Text {
     :booking_released(_) => "You've been released from a booking"
     :booking_shortened(_, _) => "Your booking is shorter"
     :booking_outgrown(_, _) | :booking_on_site(_) => "Your stretch needs claiming again"
+    :booking_counts_again(_) => "Your booking counts again"
+    :booking_not_counted(_) => "Your booking no longer counts"
     :booking_altered(_) => "A meeting in your booking has changed"
     :cover_lost(_) => "A stretch has lost its cover"
     :withdrawal(name, _, _) => "{name} has withdrawn"
@@ -56,6 +60,9 @@ pub fn News.detail(self) -> Text {
       "You agreed to {was.text()}. The stretch is now {hours(stretch)}."
     :booking_on_site(it) =>
       "You agreed to remote work for {it.text()}. That stretch now has a meeting on site."
+    :booking_counts_again(it) => "{it.text()} counts as cover again, and needs no new claim."
+    :booking_not_counted(it) =>
+      "You're still booked for {it.text()}, but no longer count as its cover."
     :booking_altered(it) => "You're still booked for {it.text()}. Please check the details."
     :cover_lost(it) => "{it.text()} needs interpreters who span all of it."
     :withdrawal(name, was, none) => "{name} was booked for {was.text()}."
@@ -78,6 +85,7 @@ pub fn News.date(self) -> Date? {
     :booking_shortened(it, _) | :booking_outgrown(it, _) | :meeting_moved(_, _, it) => it.date
     :meeting_added(_, it) | :meeting_edited(_, it) | :meeting_canceled(_, it) => it.date
     :booking_on_site(it) | :withdrawal(_, it, _) => it.date
+    :booking_counts_again(it) | :booking_not_counted(it) => it.date
     :meetings_added(_, _, dates) => dates.first()
     :new_zone(_, first) => first
     :new_terms => none

@@ -19,6 +19,7 @@ import ./people { invited }
 import ./plain_calendar { Calendar, day_length, Entry, Period, Person, Standing }
 import ./setup { change_terms, move_to }
 import ./updates
+import ./updates_model
 
 // These are positions in `names`.
 const maya = 0
@@ -299,14 +300,14 @@ fn Trial.take_step(edit self, step: Step) {
   }
 }
 
-// Returns what's unread, and marks it as read.
+// Returns what's unread, oldest first, and marks it as read.
 fn Trial.read_news(self, who: Int) -> List<News> {
   unread = @clients[who].send(Server.updates.list()).filter(update => not update.is_read)
   if not unread.is_empty() {
     @clients[who].send(Server.updates.mark_read(unread.map(it => it.id)))
   }
 
-  unread.map(update => update.news)
+  unread.reversed().map(update => update.news)
 }
 
 fn is_someone_elses(step: Step) -> Bool {
@@ -319,10 +320,24 @@ fn is_someone_elses(step: Step) -> Bool {
   }
 }
 
+fn is_own(step: Step, who: Int) -> Bool {
+  match step {
+    :add(by, _, _) | :move(by, _, _, _) | :switch_format(by, _) | :cancel(by, _) =>
+      organizer(by) == who
+    :add_weekly(by, _, _, _) => organizer(by) == who
+    :claims(by, _) | :claims_several(by, _) | :withdraws(by, _) => by == who
+    :both_claim(_) => who is 2 | 3
+    else => who == maya
+  }
+}
+
 fn Trial.check_news(self, who: Int, before: Calendar, step: Step) {
   person = @model.people[who]
   if person.standing is :disabled { return }
   news = @read_news(who)
+  if not is_own(step, who) and before.people[who].standing is not :disabled {
+    updates_model.check(news, who, before, @model)
+  }
 
   // Whoever loses time by someone else's change is told.
   has_lost_time = person.agreed.size < before.people[who].agreed.size
@@ -341,7 +356,8 @@ fn Trial.check_news(self, who: Int, before: Calendar, step: Step) {
     }
   }
 
-  // Whoever counted toward a meeting's cover, and is still booked but doesn't, is asked again.
+  // Whoever counted toward a meeting's cover, and is still booked but doesn't, is asked again if
+  // they may claim it.
   for entry in @model.entries {
     stretch = @model.stretch_of(entry.period)
     did_count = before.entries.any(
@@ -349,7 +365,13 @@ fn Trial.check_news(self, who: Int, before: Calendar, step: Step) {
     )
 
     if did_count and person.spans(stretch) and not @model.counts(who, stretch) {
-      expect news.any(it => it.headline().contains("needs claiming again"))
+      words = if @model.may_claim(who, stretch) {
+        "needs claiming again"
+      } else {
+        "no longer counts"
+      }
+
+      expect news.any(it => it.headline().contains(words))
     }
   }
 

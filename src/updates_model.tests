@@ -1,0 +1,121 @@
+// Reads someone's updates as a person would who never opens the calendar, and compares what they
+// then believe with the plain calendar.
+import server/scenarios
+import ../share/news { News, Occasion }
+import ./cover_model { period_of, Step, Trial, When }
+import ./main { play }
+import ./plain_calendar { Calendar, Period }
+
+// The minutes that someone takes to be booked, and those in which they take themselves for cover.
+data Belief { booked: Set<Int>, counted: Set<Int> }
+
+fn Belief.of(calendar: Calendar, who: Int) -> Belief {
+  counted = calendar.stretches().filter(it => calendar.counts(who, it))
+  Belief {
+    booked: calendar.people[who].agreed,
+    counted: Set.of(counted.flat_map(it => it.minutes())),
+  }
+}
+
+fn period(occasion: Occasion) -> Period { period_of(occasion.date, occasion.span) }
+
+fn Belief.read(edit self, news: News) {
+  match news {
+    :booking_canceled(it) | :booking_released(it) => for minute in period(it).minutes() {
+      @booked.swap_remove(minute)
+    }
+    :booking_shortened(was, left) => {
+      for minute in period(was).minutes() { @booked.swap_remove(minute) }
+      for minute in left.flat_map(it => period_of(was.date, it).minutes()) { @booked.add(minute) }
+    }
+    :booking_outgrown(it, _)
+      | :booking_on_site(it)
+      | :booking_not_counted(it) => for minute in period(it).minutes() {
+        @counted.swap_remove(minute)
+      }
+    :booking_counts_again(it) => for minute in period(it).minutes() { @counted.add(minute) }
+    else => {}
+  }
+}
+
+// `news` is what someone else's change told them, in order.
+pub fn check(news: [News], who: Int, before: Calendar, after: Calendar) {
+  var belief = Belief.of(before, who)
+  for item in news {
+    check_is_true(item, who, before, after)
+    belief.read(item)
+  }
+
+  truth = Belief.of(after, who)
+  expect belief.booked.keys().sorted() == truth.booked.keys().sorted()
+  for booking in after.people[who].bookings() {
+    counts = truth.counted.has(booking.start)
+    is_known = booking.minutes().all(it => belief.counted.has(it) == counts)
+
+    // Once it's over, they only hear that it has stopped counting, and not even that if they left.
+    if after.now < booking.end or not (counts or after.has_left(who, booking)) { expect is_known }
+  }
+}
+
+// Nobody is told of a booking that they don't have, or asked for a claim that would be refused.
+fn check_is_true(news: News, who: Int, before: Calendar, after: Calendar) {
+  bookings = after.people[who].bookings()
+  match news {
+    :booking_altered(it) => expect bookings.has(period(it))
+    :booking_outgrown(it, stretch) => {
+      expect bookings.has(period(it)) and after.may_claim(who, after.stretch_of(period(it)))
+      expect after.stretch_of(period(it)) == period_of(it.date, stretch)
+    }
+    :booking_on_site(it) => expect bookings.has(period(it)) and after.may_claim(who, period(it))
+    :booking_not_counted(it) =>
+      expect bookings.has(period(it)) and not after.may_claim(who, after.stretch_of(period(it)))
+    :booking_counts_again(it) => {
+      expect bookings.has(period(it)) and after.now < period(it).end
+      expect not before.counts(who, before.stretch_of(period(it)))
+    }
+    else => {}
+  }
+}
+
+type Few = Int where 0 <= it <= 4
+
+// Changes that are all in the same hour or so, where most of them touch a booking.
+type Nudge =
+  | add(slot: Few, length: Few, is_remote: Bool)
+  | move(meeting: Few, slot: Few, length: Few, is_remote: Bool)
+  | switch_format(meeting: Few)
+  | cancel(meeting: Few)
+  | claims(is_ivy: Bool, stretch: Few)
+  | time_passes(length: Few)
+
+fn step_of(nudge: Nudge) -> Step {
+  match nudge {
+    :add(slot, length, is_remote) => :add(1, When { day: 0, slot, length }, is_remote)
+    :move(meeting, slot, length, is_remote) =>
+      :move(1, meeting, When { day: 0, slot, length }, is_remote)
+    :switch_format(meeting) => :switch_format(1, meeting)
+    :cancel(meeting) => :cancel(1, meeting)
+    :claims(is_ivy, stretch) => :claims(if is_ivy { 2 } else { 3 }, stretch)
+    :time_passes(length) => :time_passes(length)
+  }
+}
+
+test "an interpreter's updates say what they're booked for, and whether it counts" (
+  nudges: [Nudge; 12],
+  is_remote: Bool,
+) with scenarios {
+  set_time_limit(5m)
+
+  // Ivy has claimed three meetings as one stretch, from 10:15 to 11:00.
+  opening: List<Nudge> = [
+    :add(1, 1, is_remote),
+    :add(2, 1, is_remote),
+    :add(3, 1, is_remote),
+    :claims(true, 0),
+  ]
+
+  play(() => {
+    var trial = Trial()
+    for nudge in opening + nudges[..] { trial.play(step_of(nudge)) }
+  })
+}
