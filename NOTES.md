@@ -43,6 +43,7 @@ One server holds one person's calendar.
 - Every booking lies inside a stretch, so a meeting that's added later never looks covered by time that was given back.
 - Nobody can claim a stretch that's already covered.
 - An interpreter who has left doesn't count as cover.
+- Unless they're disabled, an interpreter's emails, read in order, say what others' changes have left them booked for, and whether it counts.
 
 ### The past
 - A day that's over never changes, and keeps the terms that it had.
@@ -77,4 +78,7 @@ One server holds one person's calendar.
 - Disabling an interpreter, or making them a colleague, ends all of their bookings that aren't over. A disabled colleague's meetings stay, for the owner to cancel.
 - The currency is only a label. Changing it converts nothing, and relabels earlier months too.
 - A fee is rounded to the nearest cent, for each visit.
-- People are told of others' changes, in the app for at least 90 days and by email, with times but never titles. An interpreter hears when a booking is canceled, released, shortened or outgrown, when a meeting on site stops it from counting, when a meeting in it changes, of new terms for a day that they're booked on, and of a new currency. A new zone is told to everyone who has a meeting or a booking to come. The owner hears of each colleague's change to a meeting, of every withdrawal with its name and time, and when a stretch loses its cover or a meeting is moved out of its own. Several weeks that are added at once are one update and one email, with the time and the dates, though lost cover and changed bookings are still told for each day. An organizer hears when the owner changes their meeting.
+- People are told of others' changes, in the app for at least 90 days and by email, with times but never titles. An interpreter hears when a booking is canceled, released or shortened, when it stops counting or counts again, when a meeting in it changes, of new terms for a day that they're booked on, and of a new currency. A new zone is told to everyone who has a meeting or a booking to come. The owner hears of each colleague's change to a meeting, of every withdrawal with its name and time, and when a stretch loses its cover or a meeting is moved out of its own. Several weeks that are added at once are one update and one email, with the time and the dates, though lost cover and changed bookings are still told for each day. An organizer hears when the owner changes their meeting.
+- When a booking loses time, its interpreter is told all that's left, and then of each piece that has stopped counting or counts again. Someone who is released partway is told which time has gone, since the rest has passed.
+- When a booking is outgrown, or a meeting on site stops it from counting, its interpreter is asked to claim the stretch only if they may at that moment. Otherwise they're told that they're still booked, but no longer count as its cover. They hear one or the other again whenever that longer stretch's times change, but not when someone else claims it or withdraws. Someone who has left the stretch hears neither.
+- When someone else's change makes a booking that isn't over count again, by its time or its venue, its interpreter is told that it needs no new claim. That's so even if others now cover the stretch too.

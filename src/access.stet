@@ -58,6 +58,13 @@ pub fn Viewer.check_may_claim(self) {
 
 pub fn Viewer.may_claim(self) -> Bool { @role is :interpreter }
 
+// Someone who has been disabled, or made a colleague, keeps their past bookings but can't claim.
+pub fn still_interprets(tx: Tx, id: Str) -> Bool {
+  tx.members.get(id) is some(member)
+    and member.role == Role.interpreter.rank()
+    and not member.disabled
+}
+
 pub fn Viewer.may_change(self, meeting: Meeting) -> Bool {
   @role is :owner or (@role is :colleague and meeting.organizer() == @id)
 }

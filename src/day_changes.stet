@@ -5,6 +5,7 @@ import ../share/news { News, Occasion }
 import ../share/spans { Span, whole_day }
 import ../share/terms { Terms }
 import ../share/wall_time { WallTime }
+import ./access
 import ./cover
 import ./cover { Booking }
 import ./dated_terms
@@ -15,17 +16,30 @@ import ./state { State }
 import ./updates
 
 // A day, with the stretches that its terms give it.
-data Grouped { day: Day, stretches: List<Span>, covered: List<Span> }
+data Grouped { day: Day, terms: Terms, stretches: List<Span>, covered: List<Span> }
 
 fn Grouped.new(day: Day, terms: Terms) -> Grouped {
   stretches = day.stretches(terms)
-  Grouped { day, covered: stretches.filter(it => day.is_covered(it, terms)), stretches }
+  Grouped { day, terms, covered: stretches.filter(it => day.is_covered(it, terms)), stretches }
 }
 
-// The stretches that this booking spans and doesn't count for, since they have a meeting on site.
-fn Grouped.out_of_reach(self, booking: Booking) -> List<Span> {
-  @stretches.filter(it => booking.span.contains(it) and not booking.counts(it, @day.is_remote(it)))
+fn Grouped.stretch_of(self, span: Span) -> Span {
+  @stretches.first_where(it => it.contains(span))
+    else panic("every meeting and booking is in a stretch")
 }
+
+fn Grouped.counts(self, booking: Booking) -> Bool {
+  stretch = @stretch_of(booking.span)
+  booking.counts(stretch, @day.is_remote(stretch))
+}
+
+// Whether it spans its stretch and doesn't count, since that has a meeting on site.
+fn Grouped.is_out_of_reach(self, booking: Booking) -> Bool {
+  @stretches.has(booking.span) and not @counts(booking)
+}
+
+// What a save has done to a day.
+data Change { date: Date, now: WallTime, before: Grouped, after: Grouped }
 
 // Pass `old_terms` if this change has replaced the day's terms.
 pub fn save(edit db: State, edit tx: Tx, date: Date, day: Day, old_terms: Terms? = none) {
@@ -52,15 +66,15 @@ pub fn save(edit db: State, edit tx: Tx, date: Date, day: Day, old_terms: Terms?
   before = Grouped(db.day(date), old_terms else terms)
   db.put_day(date, day)
   after = Grouped(db.day(date), terms)
-  tell_of_change(edit db, edit tx, date, before, after)
+  tell_of_change(edit db, edit tx, Change { date, now: db.wall_time(tx.now), before, after })
 }
 
-fn tell_of_change(edit db: State, edit tx: Tx, date: Date, before: Grouped, after: Grouped) {
+fn tell_of_change(edit db: State, edit tx: Tx, change: Change) {
   claim identical(db, State { ..old db, updates: db.updates })
 
+  Change { date, before, after, .. } = change
   for booking in before.day.bookings {
-    for news in news_of_booking(date, booking, before, after)
-        + news_of_venue(date, booking, before, after) {
+    for news in change.news_of(booking, access.still_interprets(tx, booking.interpreter)) {
       updates.tell(edit db, edit tx, booking.interpreter, news)
     }
   }
@@ -80,8 +94,7 @@ pub fn tell_of_move(edit db: State, edit tx: Tx, earlier: State, was: Occasion, 
 
   (date, terms) = (moved.date, db.terms_on(moved.date))
   (old_day, new_day) = (Grouped(earlier.day(date), terms), Grouped(db.day(date), terms))
-  span = new_day.stretches.first_where(it => it.contains(moved.span))
-    else panic("every meeting is in a stretch")
+  span = new_day.stretch_of(moved.span)
   if not new_day.covered.has(span) and not has_lost_cover(span, old_day, new_day) {
     updates.tell_owner(edit db, edit tx, :cover_lost(Occasion { date, span }))
   }
@@ -166,25 +179,37 @@ spec fn is_within(day: Day, earlier: Day) -> Bool {
   day.bookings.all(booking => earlier.bookings.any(agreed => agreed.includes(booking)))
 }
 
-fn news_of_booking(date: Date, booking: Booking, before: Grouped, after: Grouped) -> List<News> {
-  was = Occasion { date, span: booking.span }
-  pieces = after.day.bookings.filter(it => it.is_for(booking.interpreter, booking.span))
-  if pieces.last() is some(kept) and kept.has_left {
-    return news_for_leaver(was, kept.span, had_left: booking.has_left)
+// First comes all that's left of the booking, and then whether each piece of that counts.
+fn Change.news_of(self, booking: Booking, still_interprets: Bool) -> List<News> {
+  was = Occasion { date: @date, span: booking.span }
+  pieces = @after.day.bookings.filter(it => it.is_for(booking.interpreter, booking.span))
+  last = pieces.last() else {
+    is_needed = @after.stretches.any(stretch => stretch.overlaps(was.span))
+    return [if is_needed { :booking_released(was) } else { :booking_canceled(was) }]
+  }
+
+  if last.has_left {
+    return news_for_leaver(was, last.span, had_left: booking.has_left)
   }
 
   left = pieces.map(it => it.span)
-  resized = news_of_time(was, left, before, after) else {
-    is_altered = before.day.meetings_in(booking.span) != after.day.meetings_in(booking.span)
-    return if is_altered { [:booking_altered(was)] } else { [] }
-  }
-
-  // That only gives the new times, and the same save may have moved a meeting on site.
-  var news: List<News> = [resized]
-  for span in left {
-    if after.day.meetings_in(span).any(it => is_new_or_edited(it, before.day)) {
-      news.push(:booking_altered(Occasion { date, span }))
+  is_shorter = left != [was.span]
+  var news = List<News>()
+  if is_shorter { news.push(:booking_shortened(was, left)) }
+  for piece in pieces {
+    // News of a shorter or outgrown booking already accounts for a meeting's new time.
+    meetings = @after.day.meetings_in(piece.span)
+    is_altered = if is_shorter or @has_outgrown(piece) {
+      meetings.any(it => is_new_or_edited(it, @before.day))
+    } else {
+      meetings != @before.day.meetings_in(piece.span)
     }
+
+    if is_altered {
+      news.push(:booking_altered(Occasion { ..was, span: piece.span }))
+    }
+
+    if @news_of_cover(booking, piece, still_interprets) is some(it) { news.push(it) }
   }
 
   news
@@ -197,26 +222,28 @@ fn news_for_leaver(was: Occasion, kept: Span, had_left: Bool) -> List<News> {
   [:booking_released(Occasion { ..was, span: Span { ..was.span, start: kept.end } })]
 }
 
-// `left` is what remains of the booking.
-fn news_of_time(was: Occasion, left: List<Span>, before: Grouped, after: Grouped) -> News? {
-  stretches = after.stretches.filter(stretch => stretch.overlaps(was.span))
-  if stretches.is_empty() { return :booking_canceled(was) }
-  if left.is_empty() { return :booking_released(was) }
-
-  for stretch in stretches {
-    if not was.span.contains(stretch) and not before.stretches.has(stretch) {
-      return :booking_outgrown(was, stretch)
-    }
+// `piece` is what's left of the booking in one stretch.
+fn Change.news_of_cover(self, booking: Booking, piece: Booking, still_interprets: Bool) -> News? {
+  (occasion, stretch) = (Occasion { date: @date, span: piece.span }, @after.stretch_of(piece.span))
+  if @after.counts(piece) {
+    if @before.counts(booking) or @now.has_reached(@date, piece.span.end) { return none }
+    return :booking_counts_again(occasion)
   }
 
-  if left != [was.span] { :booking_shortened(was, left) } else { none }
+  is_outgrown = @has_outgrown(piece)
+  has_gone_on_site = @after.is_out_of_reach(piece) and not @before.is_out_of_reach(booking)
+  if not (is_outgrown or has_gone_on_site) { return none }
+
+  progress = @now.progress(@date, stretch)
+  refusal = @after.day.claim_refusal(piece.interpreter, stretch, @after.terms, progress)
+  if not still_interprets or refusal is not none { return :booking_not_counted(occasion) }
+  if is_outgrown { :booking_outgrown(occasion, stretch) } else { :booking_on_site(occasion) }
 }
 
-fn news_of_venue(date: Date, booking: Booking, before: Grouped, after: Grouped) -> List<News> {
-  known = before.out_of_reach(booking)
-  after.out_of_reach(booking)
-    .filter(span => not known.any(it => it.contains(span)))
-    .map(span => News.booking_on_site(Occasion { date, span }))
+// Whether it's now just part of a stretch that wasn't there before.
+fn Change.has_outgrown(self, piece: Booking) -> Bool {
+  stretch = @after.stretch_of(piece.span)
+  piece.span != stretch and not @before.stretches.has(stretch)
 }
 
 fn is_new_or_edited(meeting: Meeting, earlier: Day) -> Bool {

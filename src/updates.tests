@@ -42,7 +42,8 @@ test "an interpreter is told of each change to their booking, and of nothing els
     expect read_news(ivy) == [
       "A meeting in your booking has changed: You're still booked for Tue, Mar 2, 10:00–11:00 AM. Please check the details.",
       "Your booking is shorter: Tue, Mar 2, 10:00–11:00 AM is now just 10:00–10:30 AM.",
-      "Your stretch needs claiming again: You agreed to Tue, Mar 2, 10:00–10:30 AM. The stretch is now 10:15–10:45 AM.",
+      "Your booking is shorter: Tue, Mar 2, 10:00–10:30 AM is now just 10:15–10:30 AM.",
+      "Your stretch needs claiming again: You agreed to Tue, Mar 2, 10:15–10:30 AM. The stretch is now 10:15–10:45 AM.",
       "Your booking is canceled: You're no longer booked for Tue, Mar 2, 10:15–10:30 AM.",
     ]
   })

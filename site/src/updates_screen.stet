@@ -60,6 +60,7 @@ view NewsIcon(news: News) {
       class="muted"
       name={icons.calendar_plus}
     />
+    :booking_counts_again(_) => <Icon class="success" name={icons.circle_check}/>
     :new_terms => <Icon class="muted" name={icons.scale}/>
     else => <Icon class="muted" name={icons.calendar_clock}/>
   }
