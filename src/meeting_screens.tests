@@ -1,11 +1,13 @@
 import test_tabs { css }
 import time { Date }
 import server/scenarios { becomes_true, wait }
+import ../share/spans { span }
 import ./account { signed_in }
 import ./helpers
 import ./helpers { colleague, interpreter, monday, owner, saved, stretches_of, tuesday, wednesday }
 import ./main { play }
 import ./sample_week { sample_week }
+import ./agenda
 
 with scenarios, test_tabs
 
@@ -43,6 +45,52 @@ test "a click on a free time starts a meeting there, but not in the past or for 
 
     ivys = interpreter("ivy").open_tab("/")
     expect ivys.count(css(".slot")) == 0 and not ivys.is_visible("New meeting")
+  })
+}
+
+test "late in the day, a free time on today is added today" {
+  play(() => {
+    (days, name) = each((0, "Mon, Mar 1"), (4, "Fri, Mar 5"))
+    ann = colleague("ann")
+    wait(24h * days + 7h + 5m)
+    tab = ann.open_tab("/")
+    tab.click("New meeting on {name} at 4:30 PM")
+    tab.type("Title", "Retro")
+    tab.click("Add meeting")
+    expect ann.send(Server.agenda.upcoming()).map(it => (it.offer.date, it.offer.span))
+      == [(monday.plus_days(days) else never, span("16:30-17:00"))]
+  })
+}
+
+test "a form that's left open keeps the time that was clicked, and is refused once that has passed" {
+  play(() => {
+    ann = colleague("ann")
+    wait(6h + 55m)
+    tab = ann.open_tab("/")
+    tab.click("New meeting on Mon, Mar 1 at 4:30 PM")
+    for delay in [7m, 33m] {
+      wait(delay)
+      expect tab.value("Date") == "2027-03-01" and tab.value("Start") == "16:30"
+    }
+
+    tab.type("Title", "Retro")
+    tab.click("Add meeting")
+    expect tab.has_text(css(".form-error"), "That time has already passed.")
+    expect ann.send(Server.agenda.month(none)).is_empty()
+  })
+}
+
+test "the New meeting button offers the next whole hour in the office, or else ten tomorrow" {
+  play(() => {
+    (delay, date, start) = each((6h + 55m, "2027-03-01", "16:00"), (7h + 5m, "2027-03-02", "10:00"))
+    ann = colleague("ann")
+    wait(delay)
+    tab = ann.open_tab("/")
+    tab.click("New meeting")
+    expect tab.value("Date") == date and tab.value("Start") == start
+    tab.visit("/?date=2027-03-10")
+    tab.click("New meeting")
+    expect tab.value("Date") == "2027-03-08" and tab.value("Start") == "10:00"
   })
 }
 
