@@ -1,7 +1,9 @@
+import messages
 import test_tabs { css }
 import time { Date }
-import server/scenarios { becomes_true, wait }
+import server/scenarios { becomes_true, move_clock, wait }
 import ../share/spans { span }
+import ../share/wording { clock, day_name }
 import ./account { signed_in }
 import ./helpers
 import ./helpers { colleague, interpreter, monday, owner, saved, stretches_of, tuesday, wednesday }
@@ -77,6 +79,42 @@ test "a form that's left open keeps the time that was clicked, and is refused on
     tab.click("Add meeting")
     expect tab.has_text(css(".form-error"), "That time has already passed.")
     expect ann.send(Server.agenda.month(none)).is_empty()
+  })
+}
+
+type Hours = Int where 0 <= it <= 23
+
+test "whenever a slot is clicked and saved, the meeting is at that time or is refused" (
+  hour: Hours,
+  slots_ahead: Hours,
+  hours_open: Hours,
+) {
+  set_time_limit(5m)
+  play(() => {
+    // These widen the week to every slot, from 5:00 to 22:30.
+    ann = colleague("ann")
+    _ = helpers.add_all(ann, monday.plus_days(6) else never, "05:00-05:30 22:30-23:00")
+    move_clock(15h + 1h * hour + 5m)
+
+    // It's now five past that hour on Tuesday. Late in the day, the slot may be one of Wednesday's.
+    slot = max(0, hour * 2 - 9) + slots_ahead
+    (date, start) = (if slot < 36 { tuesday } else { wednesday }, 5 * 60 + slot % 36 * 30)
+    tab = ann.open_tab("/")
+    tab.click(with Intl = messages.English {} {
+      "New meeting on {day_name(date)} at {clock(start)}"
+    })
+
+    move_clock(1h * hours_open)
+    wait(2m)  // The page asks for the time each minute.
+    tab.type("Title", "Retro")
+    tab.click("Add meeting")
+
+    added = ann.send(Server.agenda.month(none)).filter(it => it.offer.date.weekday() != 7)
+    if time.days_between(tuesday, date) * 1_440 + start > (hour + hours_open) * 60 + 7 {
+      expect added.map(it => (it.offer.date, it.offer.span.start)) == [(date, start)]
+    } else {
+      expect added.is_empty() and tab.has_text(css(".form-error"), "That time has already passed.")
+    }
   })
 }
 
