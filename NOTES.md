@@ -58,6 +58,7 @@ One server holds one person's calendar.
 - A new zone is refused while a meeting falls between the old clock and the new one, even the first time.
 - New terms start today, or tomorrow once any of today's meetings has begun, and apply to every later day. The Terms screen says which before she saves. While new terms are waiting, it shows everyone those and their first day, and saving again replaces them. Until she has set any, they're 60 an hour for at least two hours, in steps of 15 minutes, with a solo limit of an hour, a break of 15 minutes and sharing off. It's also off in terms that were saved before it existed.
 - A meeting is at least five minutes long, and falls between 5:00 and 23:00, so the night is always a sufficient break and a stretch belongs to one day. Only that, the clock and an overlap with another meeting can refuse a time.
+- A slot in the week opens the form on its own date and start, at any hour, and those stay until they're changed. If that time has passed by the save, it's refused. The New meeting button offers the next whole hour from 9:00 to 16:00 today, or else 10:00 tomorrow. In a later week, it offers 10:00 on Monday.
 - A new or repeated meeting is added for 1 to 26 weeks, on the same weekday and at the same time on her clock, with the same length, details and organizer. All of the weeks are added or none is. There's no series afterward, so each is changed, canceled and claimed by itself.
 - For more than one week, the form lists each date with its extra cost, by that date's own terms, and marks those that share a fee. It gives the total, and how many other meetings would lose cover in all, unless one of the dates can't be had. The drawing of the day and the suggestions are about the first date alone, and choosing one keeps the number of weeks.
 - There's no fee for canceling late. Time that no meeting needs any more is given back to the interpreter, and costs nothing.

@@ -15,10 +15,13 @@ import ../../src/setup { Setup }
 import ./layout { Field, Shell }
 import ./plan_fields { PlanFields }
 
+// A slot in the week gives a date and a start, which the clock mustn't change. The New meeting
+// button gives only the first day to offer.
 view NewMeeting(date: Date? = none, start: Minute? = none) at "/new-meeting" in Shell {
   live setup = await Server.setup.current()
   live soon = first_offer(@setup.now, date else @setup.now.date)
-  live timing = Timing { date: @soon.date, start: clock_at(start else @soon.minute), minutes: 30 }
+  live day = if start is none { @soon.date } else { date else @soon.date }
+  live timing = Timing { date: @day, start: clock_at(start else @soon.minute), minutes: 30 }
 
   <AddingForm timing={@timing} like={none} setup={@setup}/>
 }
