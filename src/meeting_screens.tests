@@ -312,3 +312,57 @@ test "the form says when going on site would take this meeting's cover, and that
     expect tab.texts(css(".alert")) == ["{losers}, until interpreters claim the whole stretch."]
   })
 }
+
+const too_late = "That stretch has already begun, so nobody new can join it."
+
+test "a time that joins a stretch which has begun isn't suggested, but can be had with a warning" {
+  play(() => {
+    ann = colleague("ann")
+    _ = helpers.add_all(colleague("bo"), monday, "09:30-10:00 15:00-15:30")
+    wait(25m)
+    tab = ann.open_tab("/new-meeting?date=2027-03-01&start=660")
+    for offered in ["10:00–10:30 AM", "2:30–3:00 PM"] {
+      expect tab.texts(css(".alternatives b")) == ["No extra cost"]
+      expect tab.is_visible("Choose Mon, Mar 1, {offered}") and tab.count(css(".alert")) == 0
+      wait(10m)
+    }
+
+    tab.type("Start", "10:00")
+    expect tab.texts(css(".alert")) == [too_late]
+    tab.type("Title", "Retro")
+    tab.click("Add meeting")
+    expect stretches_of(ann, monday).map(it => it.meetings.size) == [2, 1]
+  })
+}
+
+test "a move into a stretch that has begun gets that warning too, beside the one about cover" {
+  play(() => {
+    ann = colleague("ann")
+    _ = helpers.add(colleague("bo"), "Demo", monday, "09:30-10:00")
+    id = helpers.add(ann, "Retro", monday, "14:00-14:30")
+    helpers.claim_at(interpreter("ivy"), monday, "14:00")
+    wait(35m)
+    tab = ann.open_tab("/meetings/{id}")
+    tab.type("Start", "10:00")
+    expect tab.texts(css(".alert")) == [
+      "This meeting would lose its cover, until interpreters claim the whole stretch.",
+      too_late,
+    ]
+    tab.click("Save")
+    expect saved(ann, id).plan.timing == helpers.timing(monday, "10:00-10:30")
+  })
+}
+
+test "a covered gap in a stretch that has begun is still suggested, with no warning" {
+  play(() => {
+    ann = colleague("ann")
+    _ = helpers.add_all(colleague("bo"), monday, "09:30-09:50 10:00-10:30")
+    helpers.claim_at(interpreter("ivy"), monday, "09:30")
+    wait(35m)
+    tab = ann.open_tab("/new-meeting?date=2027-03-01&start=840")
+    tab.type("Minutes", "10")
+    expect tab.texts(css(".alternatives b")) == ["No extra cost"]
+    tab.click("Choose Mon, Mar 1, 9:50–10:00 AM")
+    expect tab.texts(css(".alert")) == ["Interpreters are already booked for this time."]
+  })
+}
