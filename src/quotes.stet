@@ -117,6 +117,13 @@ export query propose(
     }
   }
 
+  // Nobody is led to a time that no interpreter has, and that no new one could take.
+  claim if succeeds and db.wall_time(now) returns clock {
+    result.alternatives.all(other => {
+      other.is_covered or (other.date, other.impact.stretch.start) > (clock.date, clock.minute)
+    })
+  }
+
   (viewer, wall_time) = (access.viewer(user), db.wall_time(now))
   var moving: Moving? = none
   if meeting_id is some(id) { moving = access.meeting_to_change(db, viewer, id) }

@@ -73,6 +73,7 @@ fn suggestions(calendar: Calendar, id: Str, asked: Period, is_remote: Bool) -> L
       start = day * day_length + minute
       other =
         outcome_of(calendar, id, Period { start, end: start + length }, is_remote) else continue
+      if other.stretch.start <= calendar.now and not other.is_covered { continue }
       if answer is some(it) and (other.cents, other.cover_lost) >= (it.cents, it.cover_lost) {
         continue
       }
@@ -152,6 +153,29 @@ test "so do times in and around a covered, remote stretch" with scenarios {
     asked = trial.period(When { day: 6, slot: each(0, 1, 4), length: 0 })
     for moving in [none, some(trial.model.entries[0].id), some(trial.model.entries[2].id)] {
       for is_remote in [false, true] { check_proposal(trial, moving, asked, is_remote) }
+    }
+  })
+}
+
+// Today has a stretch from 10:00 to 10:45, with a gap from 10:20 to 10:30, and one from 12:45.
+test "and times in and around a stretch that's about to begin, is under way or has just ended"
+    with scenarios {
+  set_time_limit(5m)
+  var steps: List<Step> = [
+    :add(1, When { day: 0, slot: 0, length: 2 }, is_remote: true),
+    :add(1, When { day: 0, slot: 2, length: 1 }, is_remote: true),
+    :add(1, When { day: 0, slot: 11, length: 1 }, is_remote: true),
+  ]
+
+  if each(false, true) { steps.push(:claims(2, 0)) }
+  waits: List<Pick> = each([0], [1], [5], [5, 5])
+  play(() => {
+    var trial = Trial()
+    for step in steps + waits.map(it => Step.time_passes(it)) { trial.play(step) }
+    for moving in [none, some(trial.model.entries[2].id)] {
+      for (slot, is_remote) in [(3, true), (7, true), (7, false)] {
+        check_proposal(trial, moving, trial.period(When { day: 0, slot, length: 0 }), is_remote)
+      }
     }
   })
 }
