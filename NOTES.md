@@ -32,6 +32,7 @@ One server holds one person's calendar.
 - Waiting is paid, but isn't booked. It covers no meeting, and lets nobody read one.
 - The extra cost of a time is what the calendar would cost with it, less what it costs now. It may be nothing, or a saving. A quote is exactly what saving changes the calendar's cost by, and so is the total for several weeks.
 - Cost never blocks a meeting. Nor does the lack of an interpreter.
+- No suggestion is for a stretch that has begun and wouldn't be covered. That never blocks a meeting.
 - She is never in two meetings at once.
 - Changing or canceling one week's meeting leaves the other weeks as they were.
 
@@ -63,6 +64,7 @@ One server holds one person's calendar.
 - For more than one week, the form lists each date with its extra cost, by that date's own terms, and marks those that share a fee. It gives the total, and how many other meetings would lose cover in all, unless one of the dates can't be had. The drawing of the day and the suggestions are about the first date alone, and choosing one keeps the number of weeks.
 - There's no fee for canceling late. Time that no meeting needs any more is given back to the interpreter, and costs nothing.
 - Up to three other times are suggested, from 9:00 to 17:00 on that day (or today, if it's over) or a weekday in the next six days, and at most one on each day. One is only suggested if it costs less, or costs the same and takes cover from fewer meetings, or if the proposed time can't be had. A meeting that has begun gets no quote and no suggestions.
+- A time whose stretch would already have begun is only suggested if those who are booked would cover it. That day's best remaining time is considered instead. If such a time is typed, for a new meeting or a move, the form warns that nobody new can join that stretch. The warning doesn't change which other times count as better.
 - When a change would take a meeting's own cover, the form says so, and how many others would lose theirs. It counts as one more meeting that loses cover when suggestions are chosen and ordered, and such a suggestion is marked. It never blocks the change.
 - Before they claim a stretch, an interpreter sees its times, how much it would change their pay for that day, and whether it's on site or remote. That may be nothing, or with sharing off a loss, when one booking replaces two. They see what a meeting is about once they're booked for it.
 - An interpreter claims all of a stretch, at the time, zone, fee, currency and venue that they saw, and for the change in pay that they saw. Once it has begun, only someone who was booked for its start can claim the rest, so nobody new steps in. They can withdraw, or be released, until their booking is over.

@@ -16,7 +16,8 @@ import ./impact { Impact }
 import ./meetings
 import ./state { State }
 
-// `is_covered` says that interpreters who are already booked would cover it.
+// `is_covered` says that interpreters who are already booked would cover it. `is_too_late` says
+// that they wouldn't, and that nobody new can join its stretch, since that has begun.
 pub data Quote {
   date: Date,
   span: Span,
@@ -24,6 +25,7 @@ pub data Quote {
   shares_a_fee: Bool,  // It adds less to that day than it would cost alone.
   impact: Impact,
   is_covered: Bool,
+  is_too_late: Bool,
   loses_own_cover: Bool,
   cover_lost: Int,  // how many meetings would lose their cover, including this one
 }
@@ -117,11 +119,10 @@ export query propose(
     }
   }
 
-  // Nobody is led to a time that no interpreter has, and that no new one could take.
+  // Nobody is led to a time that isn't covered and that nobody new could take, or left unwarned.
   claim if succeeds and db.wall_time(now) returns clock {
-    result.alternatives.all(other => {
-      other.is_covered or (other.date, other.impact.stretch.start) > (clock.date, clock.minute)
-    })
+    result.alternatives.all(other => not is_stranded(other, clock))
+      and if result.answer is :quoted(quote) { quote.is_too_late == is_stranded(quote, clock) }
   }
 
   (viewer, wall_time) = (access.viewer(user), db.wall_time(now))
@@ -221,7 +222,9 @@ fn answer_at(setting: Setting, now: WallTime, timing: Timing) -> Answer {
 
 fn answer_for(setting: Setting, now: WallTime, span: Span) -> Answer {
   claim (result is :quoted(_)) == (setting.rest.obstacle(setting.date, span, now) is none)
-  claim if result is :quoted(quote) { quote.span == span and is_sound(setting, quote) }
+  claim if result is :quoted(quote) {
+    quote.span == span and is_sound(setting, quote) and quote.is_too_late == is_stranded(quote, now)
+  }
 
   Setting { date, day, rest, terms, saved, .. } = setting
   if rest.obstacle(date, span, now) is some(obstacle) { return :refused(obstacle.message()) }
@@ -243,6 +246,7 @@ fn answer_for(setting: Setting, now: WallTime, span: Span) -> Answer {
     extra_cost: added - saved,
     shares_a_fee: added < stretches.cost(span, terms),
     is_covered,
+    is_too_late: not is_covered and now.has_reached(date, outcome.stretch.start),
     loses_own_cover,
     cover_lost: others_lost + if loses_own_cover { 1 } else { 0 },
     impact: outcome,
@@ -270,6 +274,11 @@ spec fn is_offered(setting: Setting, now: WallTime, quote: Quote, minutes: Int) 
     and end - start == minutes
     and setting.rest.obstacle(quote.date, quote.span, now) is none
     and is_sound(setting, quote)
+    and not is_stranded(quote, now)
+}
+
+spec fn is_stranded(quote: Quote, now: WallTime) -> Bool {
+  not quote.is_covered and (quote.date, quote.impact.stretch.start) <= (now.date, now.minute)
 }
 
 fn is_better(other: Quote, answer: Answer) -> Bool {
@@ -300,7 +309,8 @@ fn alternatives(
   best
 }
 
-// Of the cheapest times that day, this is the nearest to the one that was asked for.
+// Of the cheapest times that day that aren't too late to cover, this is the nearest to the one that
+// was asked for.
 fn best_on(setting: Setting, now: WallTime, timing: Timing) -> Quote? {
   claim if result is some(quote) { is_offered(setting, now, quote, timing.minutes) }
 
@@ -309,7 +319,9 @@ fn best_on(setting: Setting, now: WallTime, timing: Timing) -> Quote? {
     invariant quotes.all(quote => is_offered(setting, now, quote, timing.minutes))
 
     span = Span { start, end: start + timing.minutes }
-    if answer_for(setting, now, span) is :quoted(quote) { quotes.push(quote) }
+    if answer_for(setting, now, span) is :quoted(quote) and not quote.is_too_late {
+      quotes.push(quote)
+    }
   }
 
   wanted = minute_of(timing.start)

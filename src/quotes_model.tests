@@ -17,6 +17,7 @@ data Outcome {
   needed: Int,
   neighbors: Int,
   is_covered: Bool,
+  is_too_late: Bool,
   loses_own_cover: Bool,
   cover_lost: Int,
 }
@@ -30,6 +31,7 @@ fn outcome_in(quote: Quote) -> Outcome {
     needed: quote.impact.needed,
     neighbors: quote.impact.neighbors,
     is_covered: quote.is_covered,
+    is_too_late: quote.is_too_late,
     loses_own_cover: quote.loses_own_cover,
     cover_lost: quote.cover_lost,
   }
@@ -57,6 +59,7 @@ fn outcome_of(before: Calendar, id: Str, period: Period, is_remote: Bool) -> Out
     needed: after.needed(stretch),
     neighbors: others.count(other => stretch.has(other.period)),
     is_covered: after.is_covered(stretch),
+    is_too_late: stretch.start <= after.now and not after.is_covered(stretch),
     loses_own_cover: losers.any(it => it.id == id),
     cover_lost: losers.size,
   }
@@ -73,7 +76,7 @@ fn suggestions(calendar: Calendar, id: Str, asked: Period, is_remote: Bool) -> L
       start = day * day_length + minute
       other =
         outcome_of(calendar, id, Period { start, end: start + length }, is_remote) else continue
-      if other.stretch.start <= calendar.now and not other.is_covered { continue }
+      if other.is_too_late { continue }
       if answer is some(it) and (other.cents, other.cover_lost) >= (it.cents, it.cover_lost) {
         continue
       }

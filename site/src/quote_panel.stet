@@ -83,6 +83,12 @@ view Price(quote: Quote, busy: List<Span>, currency: Currency) {
       "{loss(quote)}, until interpreters claim the whole stretch."
     </p>
   }
+  if quote.is_too_late {
+    <p class="alert warning">
+      <Icon name={icons.triangle_alert}/>
+      "That stretch has already begun, so nobody new can join it."
+    </p>
+  }
 }
 
 fn loss(quote: Quote) -> Text {
