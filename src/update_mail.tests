@@ -1,8 +1,11 @@
 import calls
-import server/scenarios { becomes_true, checkpoint, kill, last_as_reply, start, wait }
+import server/scenarios {
+  becomes_true, Checkpoint, checkpoint, kill, last_as_reply, set_peer, start, wait,
+}
 import ./helpers
 import ./helpers { claim_at, colleague, interpreter, tuesday }
 import ./main { play }
+import ./meetings { Plan }
 import ./people { invited }
 import ./account
 import ./bookings
@@ -70,5 +73,34 @@ test "the owner hears by name of someone who gives up one seat of a pair, with n
       "",
       "https://app.example/?date=2027-03-02",
     ]
+  })
+}
+
+fn subjects(since: Checkpoint, name: Str) -> List<Text> {
+  since.outgoing_calls("MAIL {name}@example.com").map(mail => mail.header("subject"))
+}
+
+test "a change that the relay put off is still mailed before the cancellation that followed it" {
+  play(() => {
+    ann = colleague("ann")
+    id = helpers.add(ann, "Retro", tuesday, "10:00-10:30")
+    claim_at(interpreter("ivy"), tuesday, "10:00")
+    wait(1m)
+    set_peer("smtp", :status(421))
+    seen = helpers.saved(ann, id).plan
+    _ = ann.send(Server.meetings.change(id, calls.Edit.of(seen, Plan { ..seen, place: "Room 9" })))
+    wait(20s)
+    if each(false, true) {
+      kill()
+      start([])
+    }
+
+    since = checkpoint()
+    set_peer("smtp", :ok)
+    helpers.cancel(ann, id)
+    wait(30m)
+    expect subjects(since, "ivy")
+      == ["A meeting in your booking has changed", "Your booking is canceled"]
+    expect subjects(since, "maya") == ["ann changed a meeting's details", "ann canceled a meeting"]
   })
 }
