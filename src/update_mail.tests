@@ -1,6 +1,7 @@
 import calls
 import server/scenarios {
-  becomes_true, Checkpoint, checkpoint, kill, last_as_reply, set_peer, start, wait,
+  becomes_true, Behavior, Checkpoint, checkpoint, kill, last_as_reply, PeerResponse, set_peer,
+  set_peer_behavior, start, TestClient, wait,
 }
 import ./helpers
 import ./helpers { claim_at, colleague, interpreter, tuesday }
@@ -9,7 +10,7 @@ import ./meetings { Plan }
 import ./people { invited }
 import ./account
 import ./bookings
-import ./updates
+import ./updates { read_news }
 
 with scenarios
 
@@ -102,5 +103,126 @@ test "a change that the relay put off is still mailed before the cancellation th
     expect subjects(since, "ivy")
       == ["A meeting in your booking has changed", "Your booking is canceled"]
     expect subjects(since, "maya") == ["ann changed a meeting's details", "ann canceled a meeting"]
+  })
+}
+
+// Ann has a meeting that Ivy has claimed. Each time that Ann shortens it, Ivy and Maya get an
+// update that's unlike any other.
+data Cast { maya: TestClient, ann: TestClient, ivy: TestClient, id: Text, since: Checkpoint }
+
+fn Cast.new() -> Cast {
+  (maya, ann, ivy) = (helpers.owner(), colleague("ann"), interpreter("ivy"))
+  date = tuesday.plus_days(21) else never
+  id = helpers.add(ann, "Retro", date, "10:00-11:00")
+  claim_at(ivy, date, "10:00")
+  wait(1m)
+  _ = read_news(maya)
+  Cast { maya, ann, ivy, id, since: checkpoint() }
+}
+
+fn Cast.shorten(self) {
+  seen = helpers.saved(@ann, @id).plan
+  var shorter = copy seen
+  shorter.timing.minutes -= 1
+  _ = @ann.send(Server.meetings.change(@id, calls.Edit.of(seen, shorter)))
+}
+
+// A mail that's sent again straight away, since its first try went unconfirmed, counts once.
+fn Cast.mail_to(self, name: Str) -> List<Text> {
+  var found = List<Text>()
+  for mail in @since.outgoing_calls("MAIL {name}@example.com") {
+    text = "{mail.header("subject")}: {mail.body.lines()[0]}"
+    if found.last() != text { found.push(text) }
+  }
+
+  found
+}
+
+fn answer_for_ivy(response: PeerResponse) {
+  set_peer_behavior("smtp", Behavior { response, path: "ivy@example.com" }, optional: true)
+}
+
+type Relay = works | is_busy | is_down | hangs | hangs_up | puts_ivy_off
+type Seconds = Int where 0 <= it <= 90
+
+data Spell { relay: Relay, seconds: Seconds, restarts: Bool }
+
+fn set_relay(relay: Relay) {
+  response: PeerResponse = match relay {
+    :works | :puts_ivy_off => :ok
+    :is_busy => :status(421)
+    :is_down => :down
+    :hangs => :stall
+    :hangs_up => :drop
+  }
+
+  set_peer("smtp", response, optional: true)
+  if relay is :puts_ivy_off { answer_for_ivy(:status(450)) }
+}
+
+test "each person's emails are their updates in order, whatever the relay and the server do" (
+  spells: [Spell; 5],
+) {
+  set_time_limit(5m)
+  play(() => {
+    cast = Cast()
+    for spell in spells {
+      set_relay(spell.relay)
+      cast.shorten()
+      wait(1s * spell.seconds)
+      if spell.restarts {
+        kill()
+        start([])
+      }
+    }
+
+    set_relay(:works)
+    cast.shorten()
+    wait(30m)
+    expect cast.mail_to("ivy") == read_news(cast.ivy)
+    expect cast.mail_to("maya") == read_news(cast.maya)
+  })
+}
+
+test "mail that waits for one person's address holds up nobody else's" {
+  play(() => {
+    cast = Cast()
+    answer_for_ivy(:status(each(450, 550)))
+    for count in 1..=12 {
+      cast.shorten()
+      wait(1s)
+      expect cast.mail_to("maya").size == count
+    }
+
+    expect cast.mail_to("ivy").is_empty()
+  })
+}
+
+test "an email that's refused is given up, and stops none after it" {
+  play(() => {
+    cast = Cast()
+    answer_for_ivy(:status(550))
+    for _ in 0..2 { cast.shorten() }
+    wait(1s)
+    set_relay(:works)
+    for _ in 0..2 { cast.shorten() }
+    wait(1s)
+    expect cast.mail_to("ivy") == read_news(cast.ivy)[2..] and cast.since.was_logged("gave up")
+  })
+}
+
+test "an email that has failed for three days is given up, and stops none that waited behind it" {
+  set_time_limit(5m)
+  play(() => {
+    cast = Cast()
+    set_relay(each(:puts_ivy_off, :is_down, :hangs))
+    cast.shorten()
+    wait(70h)
+    for _ in 0..2 { cast.shorten() }
+    wait(4h)
+    recovered = Cast { ..cast, since: checkpoint() }
+    set_relay(:works)
+    wait(30m)
+    expect recovered.mail_to("ivy") == read_news(cast.ivy)[1..] and cast.since.was_logged("gave up")
   })
 }
