@@ -1,6 +1,10 @@
 // Sends each update by email too, since an interpreter doesn't sit watching the calendar.
+//
+// A queue tries its jobs in any order, so each person has at most one job, for the oldest update
+// that hasn't been mailed. The change that ends that job adds the one for their next update.
 import error
 import json { Json }
+import logging
 import messages
 import smtp
 import server/backend { Tx }
@@ -9,7 +13,7 @@ import server/mail
 import ../share/news { News }
 import ./mail_settings
 import ./mail_settings { Mailer }
-import ./state { database }
+import ./state { database, State }
 
 data Letter { person: Text, update_id: Text }
 
@@ -22,14 +26,29 @@ Letters is jobs.Queue {
   Value = Letter
 }
 
+// Call this for each new update. If earlier mail is waiting, `add_next` will come to it.
 pub fn add(edit tx: Tx, person: Str, update_id: Str) {
+  if Letters {}.count_for(tx, person) > 0 { return }
   Letters {}.add(edit tx, person, Letter { person, update_id })
+}
+
+fn add_next(db: State, edit tx: Tx, done: Letter) {
+  person = done.person
+  later = db.updates.all().under(person).after((person, done.update_id))
+  for (_, update_id) in later.limit(1).keys() {
+    Letters {}.add(edit tx, person, Letter { person, update_id })
+  }
 }
 
 // Runs until the server stops. account_mail.stet logs what's wrong with the settings.
 pub fn send_all() {
   (mailer, site_url) = (mail_settings.mailer(), mail_settings.site_url()) catch _ { return }
-  Letters {}.run_calls(database, :one_peer, job => send(mailer, site_url, job))
+  Letters {}.run(
+    database,
+    :one_peer,
+    job => send(mailer, site_url, job),
+    (db, tx, letter, _) => add_next(db, edit tx, letter),
+  )
 }
 
 // If this fails, it's called again later. Someone who has left by then is sent nothing.
@@ -39,8 +58,8 @@ fn send(mailer: Mailer, site_url: Href, job: jobs.Job<Letter>) {
   member = database.members().get(person) else return
   if member.disabled { return }
 
-  address =
-    smtp.Address.parse_international(member.name) else fail jobs.give_up(error.other("bad address"))
+  address = smtp.Address.parse_international(member.name)
+    else return give_up(job, error.other("bad address"))
   message = smtp.Mail {
     sender: smtp.Mailbox { name: "Working Week", address: mailer.sender },
     to: [smtp.Mailbox { name: "", address }],
@@ -48,7 +67,15 @@ fn send(mailer: Mailer, site_url: Href, job: jobs.Job<Letter>) {
     text: text_of(update.news, site_url),
   }
 
-  jobs.require_sent(mail.try_send_smtp(mailer.relay, job.idempotency_key, message))
+  verdict = mail.try_send_smtp(mailer.relay, job.idempotency_key, message)
+  jobs.require_sent(verdict) catch e {
+    if verdict is :give_up(_, _) or job.is_last_try { give_up(job, e) } else { fail e }
+  }
+}
+
+// The job then ends as if it had worked. If the queue gave it up, nothing would add the next.
+fn give_up(job: jobs.Job<Letter>, reason: error.Error) {
+  logging.error("gave up on the mail for update {job.value.update_id}: {reason}")
 }
 
 fn text_of(news: News, site_url: Href) -> Text {

@@ -226,3 +226,16 @@ test "an email that has failed for three days is given up, and stops none that w
     expect recovered.mail_to("ivy") == read_news(cast.ivy)[1..] and cast.since.was_logged("gave up")
   })
 }
+
+test "a crash, a bad disk or a lost reply between two emails loses neither, and keeps their order" {
+  set_time_limit(5m)
+  play(() => {
+    cast = Cast()
+    set_relay(:is_down)
+    for _ in 0..2 { cast.shorten() }
+    set_relay(:works)
+    simulate(() => wait(10s))
+    wait(30m)
+    expect cast.mail_to("ivy") == read_news(cast.ivy)
+  })
+}
