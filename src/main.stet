@@ -19,6 +19,7 @@ import ./quotes_kept
 import ./roles { Role }
 import ./routes
 import ./state { database }
+import ./update_mail
 
 // Only access.details can look inside a meeting's details. This doesn't cover a copy of them.
 claim never uses private_rows.read_as except [access.details]
@@ -37,6 +38,7 @@ fn main() {
     // After a deploy, a returning visitor then downloads only what has changed in the scripts.
     earlier_pages.remember(edit page, database.upload_folder().path)
     people.add_owner()
+    update_mail.line_up_waiting()
 
     // Up to four cores serve requests. They share what's provided above, and each has its own
     // copy of anything that's created inside this call (stet doc SERVICE.cores).

@@ -10,6 +10,7 @@ import smtp
 import server/backend { Tx }
 import server/jobs
 import server/mail
+import server/rules
 import ../share/news { News }
 import ./mail_settings
 import ./mail_settings { Mailer }
@@ -38,6 +39,26 @@ fn add_next(db: State, edit tx: Tx, done: Letter) {
   for (_, update_id) in later.limit(1).keys() {
     Letters {}.add(edit tx, person, Letter { person, update_id })
   }
+}
+
+// An earlier release added a job for every update, and may have left several waiting for one
+// person. Call this before `send_all`, or each of those would lead on to all of their later
+// updates.
+pub fn line_up_waiting() {
+  database.change(rules.no_caller(), (db, tx) => {
+    for person in db.names.keys_in(:all) { keep_oldest(edit tx, person) }
+  })
+}
+
+fn keep_oldest(edit tx: Tx, person: Str) {
+  if Letters {}.count_for(tx, person) < 2 { return }
+  var ids = List<Text>()
+  while Letters {}.first_for(tx, person) is some(job) {
+    ids.push(job.value.update_id)
+    Letters {}.cancel(edit tx, job)
+  }
+
+  if ids.min() is some(oldest) { add(edit tx, person, oldest) }
 }
 
 // Runs until the server stops. account_mail.stet logs what's wrong with the settings.

@@ -1,7 +1,8 @@
 import calls
+import server/saved_state
 import server/scenarios {
-  becomes_true, Behavior, Checkpoint, checkpoint, kill, last_as_reply, PeerResponse, set_peer,
-  set_peer_behavior, start, TestClient, wait,
+  becomes_true, Behavior, Checkpoint, checkpoint, kill, last_as_reply, PeerResponse, set_disk_fault,
+  set_peer, set_peer_behavior, start, TestClient, wait,
 }
 import ./helpers
 import ./helpers { claim_at, colleague, interpreter, tuesday }
@@ -237,5 +238,30 @@ test "a crash, a bad disk or a lost reply between two emails loses neither, and 
     simulate(() => wait(10s))
     wait(30m)
     expect cast.mail_to("ivy") == read_news(cast.ivy)
+  })
+}
+
+test "of the jobs that an earlier release left for one person, only the oldest stays" {
+  var tx = saved_state.fake_tx("ann", Moment.epoch())
+  for (person, update_id) in [("ivy", "2"), ("ivy", "1"), ("jo", "4"), ("ivy", "3")] {
+    Letters {}.add(edit tx, person, Letter { person, update_id })
+  }
+
+  for (person, oldest) in [("ivy", "1"), ("jo", "4")] {
+    keep_oldest(edit tx, person)
+    expect Letters {}.count_for(tx, person) == 1
+    expect Letters {}.first_for(tx, person)?.value.update_id == oldest
+  }
+}
+
+test "the server still starts on a full disk while mail is waiting" {
+  play(() => {
+    cast = Cast()
+    set_relay(:is_down)
+    for _ in 0..2 { cast.shorten() }
+    kill()
+    set_disk_fault(:full, optional: true)
+    start([])
+    expect cast.ivy.send(Server.updates.list()).size == 2
   })
 }
