@@ -338,6 +338,21 @@ fn mondays_bookings(maya: TestClient) -> List<(Span, Int, Money)> {
     .map(it => (it.span, charge_of(it).billed_minutes, charge_of(it).fee))
 }
 
+// Ivy is taken off Monday's stretch from 10:00, and is an interpreter afterward.
+fn take_off_in_each_way(maya: TestClient, ivy: TestClient, ivy_id: Str) {
+  seen = Seen.of(offer_at(ivy, monday, "10:00"))
+  match each("withdraws", "is released", "is disabled", "is made a colleague") {
+    "withdraws" => ivy.send(Server.bookings.withdraw(seen))
+    "is released" => maya.send(Server.bookings.release(seen, ivy_id))
+    "is disabled" => for is_disabled in [true, false] {
+      maya.send(Server.people.set_disabled(ivy_id, is_disabled))
+    }
+    else => for role in [Role.colleague, :interpreter] {
+      maya.send(Server.people.set_role(ivy_id, role))
+    }
+  }
+}
+
 test "someone who leaves partway is paid for the time that has passed, and can't rejoin" {
   play(() => {
     (maya, (ivy, ivy_id)) = (owner(), invited("ivy", :interpreter))
@@ -351,18 +366,7 @@ test "someone who leaves partway is paid for the time that has passed, and can't
     )
 
     wait(delay)
-    seen = Seen.of(offer_at(ivy, monday, "10:00"))
-    match each("withdraws", "is released", "is disabled", "is made a colleague") {
-      "withdraws" => ivy.send(Server.bookings.withdraw(seen))
-      "is released" => maya.send(Server.bookings.release(seen, ivy_id))
-      "is disabled" => for is_disabled in [true, false] {
-        maya.send(Server.people.set_disabled(ivy_id, is_disabled))
-      }
-      else => for role in [Role.colleague, :interpreter] {
-        maya.send(Server.people.set_role(ivy_id, role))
-      }
-    }
-
+    take_off_in_each_way(maya, ivy, ivy_id)
     expect mondays_bookings(maya) == kept + [(span("10:00-13:00"), 180, 180)]
     expect not stretches_of(maya, monday)[0].is_covered
     expect claim_at(signed_in("ivy"), monday, "10:00") fails e and e.kind is :invalid
@@ -381,5 +385,61 @@ test "someone who leaves a stretch that they'd lengthened keeps the first meetin
     ivy.send(Server.bookings.withdraw(Seen.of(offer_at(ivy, monday, "10:00"))))
     expect mondays_bookings(maya) == [(span("10:00-10:38"), 120, 120)]
     expect stretches_of(ivy, monday)[0].meetings.map(it => it.about?.title else "") == ["Retro", ""]
+  })
+}
+
+// Ivy has 10:00 to 10:20 and 10:40 to 11:00. It's 10:23, and Bo's meeting has just joined the two.
+// Returns that meeting's id.
+fn between_two_bookings(ivy: TestClient, bo: TestClient) -> Text {
+  _ = helpers.add_all(colleague("ann"), monday, "10:00-10:20 10:40-11:00")
+  for start in ["10:00", "10:40"] { claim_at(ivy, monday, start) }
+  wait(83m)
+  id = helpers.add(bo, "Demo", monday, "10:25-10:35")
+  expect stretches_of(ivy, monday).map(it => (it.offer.span, it.may_claim))
+    == [(span("10:00-11:00"), true)]
+  id
+}
+
+test "someone who leaves between two of their bookings keeps the first, and can't rejoin" {
+  play(() => {
+    (maya, (ivy, ivy_id)) = (owner(), invited("ivy", :interpreter))
+    _ = between_two_bookings(ivy, colleague("bo"))
+    take_off_in_each_way(maya, ivy, ivy_id)
+    if each(false, true) {
+      kill()
+      start([])
+    }
+
+    expect claim_at(signed_in("ivy"), monday, "10:00") fails e
+      and e.message.contains("can't rejoin")
+    expect not stretches_of(maya, monday)[0].is_covered
+    expect mondays_bookings(maya) == [(span("10:00-10:20"), 120, 120)]
+  })
+}
+
+test "someone who has left may claim a part that breaks away, but not the whole if it joins again" {
+  play(() => {
+    (ivy, bo) = (interpreter("ivy"), colleague("bo"))
+    id = between_two_bookings(ivy, bo)
+    ivy.send(Server.bookings.withdraw(Seen.of(offer_at(ivy, monday, "10:00"))))
+    helpers.cancel(bo, id)
+    claim_at(ivy, monday, "10:40")
+    expect stretches_of(bo, monday).map(it => it.is_covered) == [true, true]
+
+    _ = helpers.add(bo, "Demo", monday, "10:25-10:35")
+    expect claim_at(ivy, monday, "10:00") fails e and e.message.contains("can't rejoin")
+  })
+}
+
+test "being disabled for a while doesn't keep someone from a stretch that they weren't taken off" {
+  play(() => {
+    (maya, (ivy, ivy_id)) = (owner(), invited("ivy", :interpreter))
+    _ = helpers.add_all(maya, monday, "10:00-10:20 14:00-14:30")
+    for start in ["10:00", "14:00"] { claim_at(ivy, monday, start) }
+    wait(83m)
+    _ = helpers.add(maya, "Follow-up", monday, "10:25-10:35")
+    for is_disabled in [true, false] { maya.send(Server.people.set_disabled(ivy_id, is_disabled)) }
+    for start in ["10:00", "14:00"] { claim_at(signed_in("ivy"), monday, start) }
+    expect stretches_of(maya, monday).map(it => it.is_covered) == [true, true]
   })
 }
