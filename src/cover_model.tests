@@ -565,6 +565,31 @@ test "an interpreter leaves while booked, and the stretch then changes" with sce
   })
 }
 
+// Here Ivy has both of those, and a meeting from 10:30 joins them.
+test "an interpreter with two bookings in a stretch leaves it at any time, in any way"
+    with scenarios {
+  set_time_limit(5m)
+  leaving: List<Step> = each(
+    [:withdraws(2, 0)],
+    [:is_released(2, 0)],
+    [:role_changes(2, is_disabled: true), :role_changes(2, is_disabled: true)],
+    [:role_changes(2, is_disabled: false), :role_changes(2, is_disabled: false)],
+  )
+
+  // She leaves at 10:00, 10:20, 10:30, 10:40 or 10:45, and tries to come back.
+  first_steps: List<Step> = [
+    :claims(2, 1),
+    :add(1, When { day: 0, slot: 2, length: 0 }, is_remote: false),
+    :time_passes(each(0, 4, 6, 8, 9)),
+    :time_passes(0),
+  ]
+
+  play(() => {
+    var trial = Trial()
+    for step in opening + first_steps + leaving + [Step.claims(2, 0)] { trial.play(step) }
+  })
+}
+
 // Nor do they often give someone several bookings in a day. Today has four short stretches, from
 // 10:00, 10:45, 11:30 and 12:45.
 pub const shared_opening: List<Step> = [

@@ -23,7 +23,7 @@ pub data Person {
   standing: Standing,
   agreed: Set<Int> = Set(),
   will_travel: Set<Int> = Set(),  // They last claimed these in a stretch with a meeting on site.
-  cut_short: Set<Int> = Set(),    // These are in bookings that they left partway.
+  left: Set<Int> = Set(),         // These are the starts of the stretches that they left partway.
 }
 
 // `organizer` is a position in `people`.
@@ -217,8 +217,9 @@ pub fn Calendar.book(edit self, who: Int, stretch: Period) {
   }
 }
 
-pub fn Calendar.has_left(self, who: Int, stretch: Period) -> Bool {
-  any minute in stretch.start..stretch.end { @people[who].cut_short.has(minute) }
+// A stretch that has begun may grow or shrink, but keeps its start.
+pub fn Calendar.has_left(self, who: Int, period: Period) -> Bool {
+  @people[who].left.has(@stretch_of(period).start)
 }
 
 pub fn Calendar.may_take_off(self, who: Int, stretch: Period) -> Bool {
@@ -226,16 +227,10 @@ pub fn Calendar.may_take_off(self, who: Int, stretch: Period) -> Bool {
 }
 
 pub fn Calendar.take_off(edit self, who: Int, stretch: Period) {
+  if not @may_take_off(who, stretch) { return }
   now = @now
   edit person = @people[who]
-  if stretch.start <= now and person.agreed.has(now) {
-    var minute = now - 1
-    while person.agreed.has(minute) {
-      person.cut_short.add(minute)
-      minute -= 1
-    }
-  }
-
+  if stretch.start <= now { person.left.add(stretch.start) }
   person.agreed.retain(minute => not (max(stretch.start, now) <= minute < stretch.end))
 }
 
@@ -250,8 +245,5 @@ pub fn Calendar.set_standing(edit self, who: Int, standing: Standing) {
 // Time that's in no stretch goes back to its interpreter.
 pub fn Calendar.give_back(edit self) {
   needed = Set.of(@stretches().flat_map(stretch => stretch.minutes()))
-  for edit person in @people {
-    person.agreed.retain(minute => needed.has(minute))
-    person.cut_short.retain(minute => needed.has(minute))
-  }
+  for edit person in @people { person.agreed.retain(minute => needed.has(minute)) }
 }

@@ -167,6 +167,27 @@ pub State is saved_state.Stored {
       tx.keeps_rule("a claim is for a whole stretch that isn't covered or over", only_open_seats)
     proved require kept_seats
 
+    records_leaving = days.all_changes(before.days, (date, old_day, new_day) => {
+      day_rules.marks_leavers(
+        old_day else Day {},
+        new_day else Day {},
+        after.terms_on(date),
+        date,
+        now,
+      )
+    })
+
+    kept_leavers =
+      tx.keeps_rule("whoever is taken off a stretch that has begun has left it", records_leaving)
+    proved require kept_leavers
+
+    no_late_claims = days.all_changes(before.days, (date, old_day, new_day) => {
+      day_rules.books_no_latecomer(old_day else Day {}, new_day else Day {}, date, now)
+    })
+
+    kept_out = tx.keeps_rule("nobody joins a stretch late, or rejoins one", no_late_claims)
+    proved require kept_out
+
     only_agreed_venues = days.all_changes(before.days, (_, old_day, new_day) => {
       day_rules.books_the_venue_claimed(old_day else Day {}, new_day else Day {})
     })

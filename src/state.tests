@@ -178,12 +178,52 @@ fn claim_breaks(hours: Str, booked: Str, at: Str) -> Text? {
 
 test "a claim is for a whole stretch that isn't covered or over" {
   rule = "a claim is for a whole stretch that isn't covered or over"
-  expect claim_breaks("10:00-11:00", booked: "10:00-10:30", at: "10:59") is none
+  expect claim_breaks("10:00-11:00", booked: "10:00-10:30", at: "09:59") is none
+  expect own_change_breaks(
+    [booking("ivy", "10:00-10:30")],
+    [booking("ivy", "10:00-11:00")],
+    at: "10:59",
+  ) is none
   expect claim_breaks("10:00-11:00", booked: "10:00-10:30", at: "11:00") == rule
   expect claim_breaks("10:00-11:00", booked: "10:00-11:00", at: "09:00") == rule
   for hours in ["10:30-11:00", "09:59-11:00", "10:00-11:01", "14:00-15:00"] {
     expect claim_breaks(hours, booked: "10:00-10:30", at: "09:00") == rule
   }
+}
+
+// Ivy's bookings in Ann's meeting change from `had` to `has`, by her own doing.
+fn own_change_breaks(had: List<Booking>, has: List<Booking>, at: Str) -> Text? {
+  var before = State { owner_id: "maya" }
+  before.days.put(today, Day { meetings: [meeting("ann", "10:00-11:00")], bookings: had })
+
+  now = Moment.epoch() + 1m * minute(at)
+  var after = copy before, tx = saved_state.fake_tx("ivy", now, Role.interpreter.rank())
+  set_bookings(edit after, has)
+  saved_state.run_rules(before, after, edit tx)
+  tx.broken_rule.map(error => Text(error.text()))
+}
+
+test "whoever is taken off a stretch that has begun has left it" {
+  (first, second) = (booking("ivy", "10:00-10:20"), booking("ivy", "10:40-11:00"))
+  marked = Booking { ..first, has_left: true }
+  expect own_change_breaks([first, second], [first], at: "09:59") is none
+  for at in ["10:00", "10:23", "10:40"] {
+    expect own_change_breaks([first, second], [marked], at) is none
+    expect own_change_breaks([first, second], [first], at)
+      == "whoever is taken off a stretch that has begun has left it"
+  }
+}
+
+test "nobody joins a stretch late, or rejoins one" {
+  rule = "nobody joins a stretch late, or rejoins one"
+  (first, whole) = (booking("ivy", "10:00-10:20"), booking("ivy", "10:00-11:00"))
+  marked = Booking { ..first, has_left: true }
+  expect own_change_breaks([], [whole], at: "09:59") is none
+  expect own_change_breaks([], [whole], at: "10:00") == rule
+  expect own_change_breaks([first], [whole], at: "10:23") is none
+  expect own_change_breaks([booking("ivy", "10:01-10:20")], [whole], at: "10:23") == rule
+  expect own_change_breaks([marked], [whole], at: "10:23") == rule
+  expect own_change_breaks([marked], [first], at: "10:23") is not none
 }
 
 test "a claim is for remote work just if its stretch is remote" {
@@ -210,7 +250,7 @@ test "nobody else changes which venues someone agreed to" {
 
 // Ivy's booking is cut down to these hours, by her or by the owner.
 fn leaving_breaks(left: Str, at: Str, booked: Str = "10:00-11:00") -> List<Text?> {
-  bookings = spans(left).map(span => Booking { interpreter: "ivy", span })
+  bookings = spans(left).map(span => Booking { interpreter: "ivy", span, has_left: true })
   [("maya", Role.owner), ("ivy", Role.interpreter)].map(((user_id, role)) => {
     broken_rule(user_id, role, db => set_bookings(edit db, bookings), booked: booked, at: at)
   })

@@ -86,6 +86,7 @@ type Nudge =
   | switch_format(meeting: Few)
   | cancel(meeting: Few)
   | claims(is_ivy: Bool, stretch: Few)
+  | is_released(is_ivy: Bool, stretch: Few)
   | time_passes(length: Few)
 
 fn step_of(nudge: Nudge) -> Step {
@@ -96,6 +97,7 @@ fn step_of(nudge: Nudge) -> Step {
     :switch_format(meeting) => :switch_format(1, meeting)
     :cancel(meeting) => :cancel(1, meeting)
     :claims(is_ivy, stretch) => :claims(if is_ivy { 2 } else { 3 }, stretch)
+    :is_released(is_ivy, stretch) => :is_released(if is_ivy { 2 } else { 3 }, stretch)
     :time_passes(length) => :time_passes(length)
   }
 }
