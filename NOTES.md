@@ -44,6 +44,7 @@ One server holds one person's calendar.
 - Every booking lies inside a stretch, so a meeting that's added later never looks covered by time that was given back.
 - Nobody can claim a stretch that's already covered.
 - An interpreter who has left doesn't count as cover.
+- Nobody rejoins a stretch that they left after it began.
 - Unless they're disabled, an interpreter's emails, read in order, say what others' changes have left them booked for, and whether it counts.
 
 ### The past
@@ -77,7 +78,8 @@ One server holds one person's calendar.
 - An interpreter's fees are for the time that they're booked for, whatever its venue, whether or not it counts as cover, and even if their stretch has outgrown it. A booking's fee is their pay for it and their earlier bookings that day, less their pay for the earlier ones alone. Billed time is divided likewise. Of the splits that cost least, the one that bills the fewest minutes is used.
 - A stretch, a booking or a proposed time that costs less than it would alone is marked as sharing a fee. That includes a proposed time that joins a stretch while sharing is off. A move is marked by what it adds at its new time, and not by what it saves at its old one.
 - The owner sees a month's planned cost, its booked fees and what's owed, which is the fees of bookings that are over. She sees the last two for each interpreter, and each sees their own. The month's table says "Planned time" and "Planned cost" for her and for colleagues, and "Billed" and "Amount" for an interpreter.
-- Once a booking has begun, withdrawing, release, disabling and a change of role all end it at that minute. Any time that has passed stays, and is paid like any booking of that length. They can still read the meetings in that time, and can't rejoin the stretch.
+- Once a booking has begun, withdrawing, release, disabling and a change of role all end it at that minute. Any time that has passed stays, and is paid like any booking of that length. They can still read the meetings in that time.
+- Whoever is taken off a stretch that has begun, in any of those ways, can't claim it again, even if they were between two of their bookings. If a later part of it becomes a stretch of its own, they may claim that. Someone who had no time to come in a stretch isn't taken off it by being disabled or made a colleague.
 - Disabling an interpreter, or making them a colleague, ends all of their bookings that aren't over. A disabled colleague's meetings stay, for the owner to cancel.
 - The currency is only a label. Changing it converts nothing, and relabels earlier months too.
 - A fee is rounded to the nearest cent, for each visit.

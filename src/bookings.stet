@@ -287,7 +287,8 @@ fn take_off(edit db: State, edit tx: Tx, interpreter: Str, offer: Offer) -> List
     fail calls.invalid("That booking is over, so it stays as it was.")
   }
 
-  day_changes.save(edit db, edit tx, date, day.after_leaving(interpreter, span, date, now))
+  left = day.after_leaving(interpreter, span, db.terms_on(date), date, now)
+  day_changes.save(edit db, edit tx, date, left)
   ending
 }
 

@@ -11,7 +11,7 @@ pub data Booking {
   interpreter: Text,
   span: Span,
   is_remote_only: Bool = false,  // The stretch was all remote when they claimed it.
-  has_left: Bool = false,        // It was ended partway, and `span` is the time that had passed.
+  has_left: Bool = false,        // They left its stretch partway, and `span` had passed by then.
 }
 
 // Whether it counts toward a stretch's cover. `is_remote` says that none of that is on site.

@@ -115,6 +115,7 @@ pub fn Day.after_leaving(
   take self,
   interpreter: Str,
   span: Span,
+  terms: Terms,
   date: Date,
   now: WallTime,
 ) -> Day {
@@ -133,10 +134,22 @@ pub fn Day.after_leaving(
     }
   }
 
+  // They may be between two bookings, so it's the stretch that they leave, with all they have in
+  // it.
+  ending =
+    @bookings.filter(it => it.is_for(interpreter, span) and not now.has_reached(date, it.span.end))
+  left = @stretches(terms).filter(stretch => {
+    now.has_reached(date, stretch.start) and ending.any(it => it.span.overlaps(stretch))
+  })
+
   bookings = @bookings.filter_map(booking => {
     if not booking.is_for(interpreter, span) { return some(copy booking) }
     passed = try now.passed(date, booking.span)
-    Booking { ..booking, span: passed, has_left: booking.has_left or passed != booking.span }
+    Booking {
+      ..booking,
+      span: passed,
+      has_left: booking.has_left or left.any(it => it.overlaps(passed)),
+    }
   })
 
   Day { ..self, bookings }

@@ -157,7 +157,10 @@ fn save_again(
   claim is_saved_again(db, earlier, date, now, leaver)
 
   var day = db.day(date)
-  if leaver is some(id) { day = day.after_leaving(id, whole_day, date, now) }
+  if leaver is some(id) {
+    day = day.after_leaving(id, whole_day, db.terms_on(date), date, now)
+  }
+
   save(edit db, edit tx, date, day, old_terms: old_terms)
 }
 

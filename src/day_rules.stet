@@ -67,19 +67,24 @@ pub fn books_only_open_stretches(
 }
 
 // With `marks_leavers`, this keeps anyone from rejoining a stretch that they left after it began.
-// Either they have a booking in it that's marked, or they have none, and weren't there at its start.
+// Either they have a booking in it that's marked, or they have none, and weren't there at its
+// start.
 pub fn books_no_latecomer(before: Day, after: Day, date: Date, now: WallTime) -> Bool {
-  after.bookings.all(it => was_agreed(before, it) or may_join(before, it.interpreter, it.span, date, now))
+  after.bookings.all(
+    it => was_agreed(before, it) or may_join(before, it.interpreter, it.span, date, now)
+  )
 }
 
 pub fn may_join(day: Day, interpreter: Str, stretch: Span, date: Date, now: WallTime) -> Bool {
   not day.bookings.any(it => it.is_for(interpreter, stretch) and it.has_left)
-    and (not now.has_reached(date, stretch.start) or day.bookings.any(
-      it => it.interpreter == interpreter and it.span.start <= stretch.start < it.span.end
-    ))
+    and (not now.has_reached(date, stretch.start)
+      or day.bookings.any(
+        it => it.interpreter == interpreter and it.span.start <= stretch.start < it.span.end
+      ))
 }
 
-// Whoever loses time that a stretch still has, once it has begun, has left whatever they keep of it.
+// Whoever loses time that a stretch still has, once it has begun, has left whatever they keep of
+// it.
 pub fn marks_leavers(before: Day, after: Day, terms: Terms, date: Date, now: WallTime) -> Bool {
   before.bookings.all(booking => {
     is_kept(booking, after, terms) or after.stretches(terms).all(stretch => {
