@@ -82,6 +82,7 @@ export mutation claim_stretches(
   claim if succeeds { db.days.differs_only_at((old db).days, date) }
   claim if succeeds and db.terms_on(date) returns terms and db.wall_time(tx.now) returns now {
     day_rules.books_only_open_stretches((old db).day(date), db.day(date), terms, date, now)
+      and day_rules.books_no_latecomer((old db).day(date), db.day(date), date, now)
   }
 
   claim if succeeds {
@@ -111,12 +112,13 @@ export mutation claim_stretches(
 
 fn book(edit db: State, edit tx: Tx, date: Date, spans: [Span]) {
   spec earlier = (old db).day(date)
-  proved require are_open(db, db.wall_time(tx.now), date, spans)
+  proved require are_open(db, tx.user_id, db.wall_time(tx.now), date, spans)
   claim db.days.differs_only_at((old db).days, date)
     and identical(db.day(date).meetings, earlier.meetings)
   claim if db.terms_on(date) returns terms and db.wall_time(tx.now) returns now {
     day_rules.is_fitted(db.day(date), terms)
       and day_rules.books_only_open_stretches(earlier, db.day(date), terms, date, now)
+      and day_rules.books_no_latecomer(earlier, db.day(date), date, now)
   }
 
   claim day_rules.books_the_venue_claimed(earlier, db.day(date))
@@ -168,13 +170,15 @@ fn book(edit db: State, edit tx: Tx, date: Date, spans: [Span]) {
   }
 }
 
-// Whether each is one of that day's stretches, and is neither covered nor over.
-spec fn are_open(db: State, now: WallTime, date: Date, spans: [Span]) -> Bool {
+// Whether each is one of that day's stretches, is neither covered nor over, and isn't too late for
+// them.
+spec fn are_open(db: State, interpreter: Str, now: WallTime, date: Date, spans: [Span]) -> Bool {
   (day, terms) = (db.day(date), db.terms_on(date))
   spans.all(span => {
     day.stretches(terms).has(span)
       and not day.is_covered(span, terms)
       and not now.has_reached(date, span.end)
+      and day_rules.may_join(day, interpreter, span, date, now)
   })
 }
 
@@ -183,7 +187,7 @@ fn current_choice(db: State, viewer: Viewer, now: WallTime, date: Date, times: [
   claim if succeeds {
     date >= now.date
       and result.offers.all(offer => offer.date == date)
-      and are_open(db, now, date, result.offers.map(offer => offer.span))
+      and are_open(db, viewer.id, now, date, result.offers.map(offer => offer.span))
   }
 
   claim if succeeds {
@@ -196,7 +200,7 @@ fn current_choice(db: State, viewer: Viewer, now: WallTime, date: Date, times: [
   spans = day.stretches(terms).filter(span => times.any(it => it.overlaps(span)))
   if not times.all(it => spans.any(span => it.overlaps(span))) { fail calls.invalid(no_stretch) }
   for done, span in spans {
-    invariant are_open(db, now, date, spans[..done])
+    invariant are_open(db, viewer.id, now, date, spans[..done])
 
     if day.claim_refusal(viewer.id, span, terms, now.progress(date, span)) is some(refusal) {
       fail calls.invalid(refusal.message())
@@ -252,6 +256,8 @@ fn current_offer(db: State, viewer: Viewer, seen: Seen<Offer>) -> Offer {
 
 // Returns the bookings that it ended, as they were.
 fn take_off(edit db: State, edit tx: Tx, interpreter: Str, offer: Offer) -> List<Booking> {
+  proved require db.day(offer.date).stretches(db.terms_on(offer.date)).has(offer.span)
+
   // Their time to come in that stretch goes, and nothing else does.
   spec earlier = (old db).day(offer.date)
   claim if succeeds { db.days.differs_only_at((old db).days, offer.date) }
@@ -267,6 +273,7 @@ fn take_off(edit db: State, edit tx: Tx, interpreter: Str, offer: Offer) -> List
       and db.wall_time(tx.now) returns clock {
     day_rules.is_fitted(db.day(offer.date), terms)
       and day_rules.keeps_passed_time(earlier, db.day(offer.date), terms, offer.date, clock)
+      and day_rules.marks_leavers(earlier, db.day(offer.date), terms, offer.date, clock)
   }
 
   claim if succeeds and db.wall_time(tx.now) returns clock {
@@ -289,6 +296,7 @@ fn take_off(edit db: State, edit tx: Tx, interpreter: Str, offer: Offer) -> List
 
   left = day.after_leaving(interpreter, span, db.terms_on(date), date, now)
   day_changes.save(edit db, edit tx, date, left)
+  proof day_rules.leaving_is_saved(earlier, left, db.day(date), db.terms_on(date), date, now)
   ending
 }
 

@@ -1,7 +1,7 @@
 // One day of the calendar, as it's saved. Everything that decides a stretch is in this one row.
 import time { Date }
 import server/private_rows { Private }
-import ../share/spans { Span }
+import ../share/spans { Span, whole_day }
 import ../share/stretches
 import ../share/terms { Money, Terms }
 import ../share/timing { working_hours }
@@ -132,6 +132,11 @@ pub fn Day.after_leaving(
     } else if now.passed(date, booking.span) is some(passed) {
       result.bookings.any(it => it.interpreter == interpreter and it.span == passed)
     }
+  }
+
+  // If they lose time in a stretch that has begun, they've left it.
+  claim if span == whole_day or (old self).stretches(terms).has(span) {
+    day_rules.is_proper_leaving(old self, result, terms, date, now)
   }
 
   // They may be between two bookings, so it's the stretch that they leave, with all they have in

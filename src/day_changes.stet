@@ -162,6 +162,7 @@ fn save_again(
   }
 
   save(edit db, edit tx, date, day, old_terms: old_terms)
+  proof day_rules.leaving_is_saved(earlier, day, db.day(date), db.terms_on(date), date, now)
 }
 
 // Whether a day's bookings fit its stretches, and all that has gone is the leaver's time to come.
@@ -174,6 +175,7 @@ spec fn is_saved_again(db: State, earlier: Day, date: Date, now: WallTime, leave
           it => leaver == it.interpreter or day_rules.is_kept(it, day, terms)
         )
         and day_rules.keeps_passed_time(earlier, day, terms, date, now)
+        and day_rules.marks_leavers(earlier, day, terms, date, now)
     }
 }
 

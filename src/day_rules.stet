@@ -130,3 +130,46 @@ pub fn is_fitted(day: Day, terms: Terms) -> Bool {
   stretches = day.stretches(terms)
   day.bookings.all(booking => stretches.any(stretch => stretch.contains(booking.span)))
 }
+
+// Whether `left` has all the booked time that has passed, and has marked whoever left a stretch.
+pub spec fn is_proper_leaving(
+  before: Day,
+  left: Day,
+  terms: Terms,
+  date: Date,
+  now: WallTime,
+) -> Bool {
+  every booking in before.bookings {
+    (if now.passed(date, booking.span) is some(span) {
+      left.bookings.any(it => it.has_time_of(Booking { ..booking, span }))
+    })
+      and (left.bookings.any(it => it.has_time_of(booking))
+        or every stretch in before.stretches(terms) {
+          if stretch.contains(booking.span) and now.has_reached(date, stretch.start) {
+            left.bookings.all(it => not it.is_for(booking.interpreter, stretch) or it.has_left)
+          }
+        })
+  }
+}
+
+// Both of those still hold once the bookings have been fitted to their stretches, which gives
+// `after`.
+pub proof fn leaving_is_saved(
+  before: Day,
+  left: Day,
+  after: Day,
+  terms: Terms,
+  date: Date,
+  now: WallTime,
+) {
+  require is_proper_leaving(before, left, terms, date, now)
+    and identical(after.meetings, before.meetings)
+  require books_nobody(left, after) and left.bookings.all(it => is_kept(it, after, terms))
+  claim keeps_passed_time(before, after, terms, date, now)
+  claim marks_leavers(before, after, terms, date, now)
+
+  prove identical(after.stretches(terms), before.stretches(terms))
+  prove every part: Booking {
+    if left.bookings.any(it => it.has_time_of(part)) { is_kept(part, after, terms) }
+  }
+}
