@@ -1,7 +1,7 @@
 # Notes
 
 ## Open questions
-- **What should happen when one of several weeks is already taken?** The ticket doesn't say. For now none is added, and the form marks the dates that are taken, so nobody ends up with fewer weeks than they asked for. They then choose another time, or add the weeks before and after separately. The other way would be to add the free weeks and skip the rest.
+None.
 
 ## Rules that must always hold
 
@@ -61,7 +61,7 @@ One server holds one person's calendar.
 - New terms start today, or tomorrow once any of today's meetings has begun, and apply to every later day. The Terms screen says which before she saves. While new terms are waiting, it shows everyone those and their first day, and saving again replaces them. Until she has set any, they're 60 an hour for at least two hours, in steps of 15 minutes, with a solo limit of an hour, a break of 15 minutes and sharing off. It's also off in terms that were saved before it existed.
 - A meeting is at least five minutes long, and falls between 5:00 and 23:00, so the night is always a sufficient break and a stretch belongs to one day. Only that, the clock and an overlap with another meeting can refuse a time.
 - A slot in the week opens the form on its own date and start, at any hour, and those stay until they're changed. If that time has passed by the save, it's refused. The New meeting button offers the next whole hour from 9:00 to 16:00 today, or else 10:00 tomorrow. In a later week, it offers 10:00 on Monday.
-- A new or repeated meeting is added for 1 to 26 weeks, on the same weekday and at the same time on her clock, with the same length, details and organizer. All of the weeks are added or none is. There's no series afterward, so each is changed, canceled and claimed by itself.
+- A new or repeated meeting is added for 1 to 26 weeks, on the same weekday and at the same time on her clock, with the same length, details and organizer. If one of the weeks is taken, none is added, and the form marks the dates that are taken. There's no series afterward, so each is changed, canceled and claimed by itself.
 - For more than one week, the form lists each date with its extra cost, by that date's own terms, and marks those that share a fee. It gives the total, and how many other meetings would lose cover in all, unless one of the dates can't be had. The drawing of the day and the suggestions are about the first date alone, and choosing one keeps the number of weeks.
 - There's no fee for canceling late. Time that no meeting needs any more is given back to the interpreter, and costs nothing.
 - Up to three other times are suggested, from 9:00 to 17:00 on that day (or today, if it's over) or a weekday in the next six days, and at most one on each day. One is only suggested if it costs less, or costs the same and takes cover from fewer meetings, or if the proposed time can't be had. A meeting that has begun gets no quote and no suggestions.

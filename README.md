@@ -13,6 +13,7 @@ NOTES.md has the rules.
 ## Limits
 - The app can't know whether someone really came. Booked time that has passed is paid for, so an interpreter who never came, and is released after the start, still has at least the minimum fee.
 - If an interpreter drops out of a stretch that has begun, or a late addition makes it need a pair, nobody new can be booked for it through the app.
+- One person's emails go in order, so while the relay keeps putting one off, their later ones wait, for up to three days each. Their Updates screen doesn't wait.
 - Any interpreter can read an uncovered meeting by claiming it and withdrawing. She's told that they withdrew.
 - With sharing on, a booking's fee changes when an earlier one of theirs that day does. They're told of that change, and not of the new fee.
 - If one of several weeks is taken, none is added. Once they're added there's no series, so ending a weekly meeting means canceling each week.
@@ -36,6 +37,7 @@ These hold for every change, even by code that's added later. They're also check
 - Only the owner changes the terms, or someone else's meeting. Only she and colleagues change meetings at all.
 - She's never in two meetings at once.
 - Only an interpreter can be booked, and only by their own claim. A claim is for all of a stretch that isn't covered or over.
+- Once a stretch has begun, only someone who is booked for its start can claim it. Whoever is then taken off it is recorded as having left, on all the time that they keep there, and nobody with such a record in a stretch can claim it.
 - A claim of a stretch that's all remote is for remote work only, and any other claim is for any venue. Only a new claim by the same interpreter changes that.
 - Every booking lies inside a stretch, however the meetings or the terms change.
 - While a stretch still has someone's booked time, only they or the owner can take them off it. Nobody can once that time has passed.
@@ -49,6 +51,7 @@ These hold for every change, even by code that's added later. They're also check
 - Several weeks are listed seven days apart, each with its own quote, and have a total just when all could be saved. Saving adds a meeting at that time and in that format on each date, changes the cost by exactly the total, and changes no other day.
 - Changing or canceling a meeting leaves every other meeting's time and details as they were. That includes its other weeks. Cost and cover can change only on its old day and its new one.
 - At most three other times are suggested. Each is free, between 9:00 and 17:00, of the same length, and quoted in the same way. If the proposed time could be saved, each costs less, or costs the same and is quoted as taking cover from fewer meetings.
+- No suggested time is in a stretch that has begun, unless it's quoted as covered. A proposed time is quoted as too late for anyone new exactly when its stretch has begun and it isn't quoted as covered.
 - Once a claim is accepted, the interpreter counts toward the cover of each stretch in it, and their pay for the day changes by exactly the amount that they agreed to. With sharing on, a claim lowers nobody's pay.
 - New terms apply from today, or from tomorrow if one of today's meetings has begun, and to no earlier day.
 - Disabling an interpreter, or making them a colleague, leaves them no booking that isn't over.
@@ -84,13 +87,15 @@ Each of these is proved of the function that works it out. Beyond what's said ab
 ## What's only tested
 - What the week, the month and the list of stretches show, and that a valid claim, withdrawal, cancellation or new zone is accepted. These are compared with a plain calendar, which is a second, simpler version of the rules, over random changes, while days pass and roles change.
 - That those screens give each stretch and booking its own share of the cost, how billed time is divided, that a tie goes to the fewest minutes, and what's marked as sharing a fee. These are compared with trying every split.
-- That someone who leaves a stretch partway can't rejoin it. This is compared with the plain calendar too.
+- That the record of someone's leaving keeps them off a stretch through later changes to its meetings, and off no other. This is compared with the plain calendar too.
+- That an interpreter's updates say what they're booked for and whether it counts, and only ask for a claim that they may make. After each random change, what a reader of just those updates would believe is compared with the plain calendar.
+- That each person's emails are their updates, in order, through outages, restarts, crashes and refused addresses, and that one address holds up no other.
 - That each of several weeks has the same title, place and notes, that a refused save adds none of them, and that she gets one update and one email.
 - How many other meetings a time or several weeks would take cover from, and that the suggested times are the best ones on the right days. These are compared with the same plain calendar. The reason that a quote gives has cases by hand.
 - That no reply shows what someone else's meeting is about, or who organized it, or tells a colleague of their interpreter's other bookings. Scenes are played twice with only that changed, and the replies compared. They don't compare mail or timing.
-- Which interpreters a colleague is shown, that she's warned of each meeting that someone else's change leaves without its cover, that she hears of every withdrawal, that an interpreter hears of a new venue and is asked to claim again, and who is told of new terms. These are compared with the plain calendar too.
-- That only the owner gives out roles, that nobody claims a time or a fee they haven't seen, that a refused claim books none of its stretches, the updates and their mail, races, lost replies and crashes.
-- The page, which adds up the month's planned cost, booked fees and what's owed. Its tests read back each screen's figures and lists.
+- Which interpreters a colleague is shown, that she's warned of each meeting that someone else's change leaves without its cover, that she hears of every withdrawal, that an interpreter hears of a new venue, and who is told of new terms. These are compared with the plain calendar too.
+- That only the owner gives out roles, that nobody claims a time or a fee they haven't seen, that a refused claim books none of its stretches, the other updates, races, lost replies and crashes.
+- The page, which adds up the month's planned cost, booked fees and what's owed. Its tests read back each screen's figures and lists, the warning that a stretch has begun, and that a slot's form keeps its date and start at any hour.
 
 ## Ready-made parts
 The page uses Stet's look, data_table, dialog, tabs, toasts, menus, combobox, relative_time, avatar and icons. The week and the strip of one day are drawn by hand, since no part places blocks by time. Stretches are chosen with plain checkboxes, and not data_table's selection, since they're cards.
