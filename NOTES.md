@@ -87,4 +87,4 @@ One server holds one person's calendar.
 - When a booking loses time, its interpreter is told all that's left, and then of each piece that has stopped counting or counts again. Someone who is released partway is told which time has gone, since the rest has passed.
 - When a booking is outgrown, or a meeting on site stops it from counting, its interpreter is asked to claim the stretch only if they may at that moment. Otherwise they're told that they're still booked, but no longer count as its cover. They hear one or the other again whenever that longer stretch's times change, but not when someone else claims it or withdraws. Someone who has left the stretch hears neither.
 - When someone else's change makes a booking that isn't over count again, by its time or its venue, its interpreter is told that it needs no new claim. That's so even if others now cover the stretch too.
-- Each person's emails go in the order of their updates, also after an outage or a restart, so one that the relay puts off holds back that person's later ones, and nobody else's. It's given up, and logged, if the relay refuses it or it has failed for three days, and the next is then sent. One may come twice in a row, if the relay took it and didn't confirm that.
+- Each person's emails go in the order of their updates, also after an outage or a restart, so one that the relay puts off holds back that person's later ones, and nobody else's. It's tried again at once when they get a new update. It's given up, and logged, if the relay refuses it or it has failed for three days, and the next is then sent. One may come twice in a row, if the relay took it and didn't confirm that.

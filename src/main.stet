@@ -38,7 +38,10 @@ fn main() {
     // After a deploy, a returning visitor then downloads only what has changed in the scripts.
     earlier_pages.remember(edit page, database.upload_folder().path)
     people.add_owner()
-    update_mail.line_up_waiting()
+
+    // This goes before any request can retry old mail. If the store can't save yet, the server
+    // still starts, and `send_all` does it later.
+    update_mail.line_up_waiting() catch _ {}
 
     // Up to four cores serve requests. They share what's provided above, and each has its own
     // copy of anything that's created inside this call (stet doc SERVICE.cores).

@@ -16,6 +16,8 @@ import ./mail_settings
 import ./mail_settings { Mailer }
 import ./state { database, State }
 
+const tried_for = 72h
+
 data Letter { person: Text, update_id: Text }
 
 Letter is Json { is_saved = true }
@@ -27,9 +29,10 @@ Letters is jobs.Queue {
   Value = Letter
 }
 
-// Call this for each new update. If earlier mail is waiting, `add_next` will come to it.
+// Call this for each new update. If earlier mail is waiting, `add_next` will come to it. That mail
+// is tried again at once, or urgent news would sit out its wait even though the relay is back.
 pub fn add(edit tx: Tx, person: Str, update_id: Str) {
-  if Letters {}.count_for(tx, person) > 0 { return }
+  if Letters {}.count_for(tx, person) > 0 { return Letters {}.retry_now_for(edit tx, person) }
   Letters {}.add(edit tx, person, Letter { person, update_id })
 }
 
@@ -41,34 +44,38 @@ fn add_next(db: State, edit tx: Tx, done: Letter) {
   }
 }
 
-// An earlier release added a job for every update, and may have left several waiting for one
-// person. Call this before `send_all`, or each of those would lead on to all of their later
-// updates.
+// An earlier release added a job for every update, and kept those that it gave up. Each of those
+// could lead on to all of that person's later updates.
 pub fn line_up_waiting() {
+  has_given_up = database.jobs().count_given_up(Letters {}) > 0
   database.change(rules.no_caller(), (db, tx) => {
-    for person in db.names.keys_in(:all) { keep_oldest(edit tx, person) }
+    for person in db.names.keys_in(:all) {
+      if has_given_up or Letters {}.count_for(tx, person) > 1 { keep_oldest(edit tx, person) }
+    }
   })
 }
 
 fn keep_oldest(edit tx: Tx, person: Str) {
-  if Letters {}.count_for(tx, person) < 2 { return }
   var ids = List<Text>()
   while Letters {}.first_for(tx, person) is some(job) {
     ids.push(job.value.update_id)
     Letters {}.cancel(edit tx, job)
   }
 
+  Letters {}.remove_for(edit tx, person)
   if ids.min() is some(oldest) { add(edit tx, person, oldest) }
 }
 
 // Runs until the server stops. account_mail.stet logs what's wrong with the settings.
 pub fn send_all() {
   (mailer, site_url) = (mail_settings.mailer(), mail_settings.site_url()) catch _ { return }
+  line_up_waiting()
   Letters {}.run(
     database,
     :one_peer,
     job => send(mailer, site_url, job),
     (db, tx, letter, _) => add_next(db, edit tx, letter),
+    options: jobs.Options { give_up: :not_ever },
   )
 }
 
@@ -90,7 +97,8 @@ fn send(mailer: Mailer, site_url: Href, job: jobs.Job<Letter>) {
 
   verdict = mail.try_send_smtp(mailer.relay, job.idempotency_key, message)
   jobs.require_sent(verdict) catch e {
-    if verdict is :give_up(_, _) or job.is_last_try { give_up(job, e) } else { fail e }
+    is_hopeless = verdict is :give_up(_, _) or Clock.now() >= job.added_at + tried_for
+    if is_hopeless { give_up(job, e) } else { fail e }
   }
 }
 

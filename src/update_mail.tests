@@ -199,6 +199,19 @@ test "mail that waits for one person's address holds up nobody else's" {
   })
 }
 
+test "once the relay is back, new mail doesn't sit out the wait of the one ahead of it" {
+  play(() => {
+    cast = Cast()
+    set_relay(each(:is_busy, :is_down, :puts_ivy_off))
+    cast.shorten()
+    wait(each(20s, 1h))
+    set_relay(:works)
+    cast.shorten()
+    wait(2s)
+    expect cast.mail_to("ivy") == read_news(cast.ivy)
+  })
+}
+
 test "an email that's refused is given up, and stops none after it" {
   play(() => {
     cast = Cast()
