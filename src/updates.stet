@@ -10,7 +10,7 @@ const kept_for = 24h * 90
 // Nobody is told of their own change.
 pub fn tell(edit db: State, edit tx: Tx, person: Str, news: News) {
   if person == tx.user_id { return }
-  for key in db.updates.all().under(person).keys() {
+  while db.updates.all().under(person).limit(1).keys() is [key] {
     if db.updates.get(key) is some(update) and update.at + kept_for > tx.now { break }
     db.updates.remove(key)
   }
