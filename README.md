@@ -78,6 +78,7 @@ Each of these is proved of the function that works it out. Beyond what's said ab
 - They say what's true of a quote, a claim, a cancellation or new terms that go through. That a proper request for one isn't refused is only tested.
 - It's only tested that canceling removes the meeting, and that a title, a place, notes and terms are saved as they were typed.
 - They rely on three lookups that are only tested: the time on her clock, which meeting is being changed, and whether it was covered beforehand. So the warning that a change would take a meeting's own cover is only partly proved.
+- The rule that records someone's leaving only looks at a booking that's still all inside one stretch. That covers every way of leaving today, but wouldn't cover a change that also cut that booking by moving a meeting.
 - A quote holds for the calendar as it was when it was given. If someone else changes it before the save, the cost may differ.
 - A day is over by her present time zone, so a move west can give yesterday its last hours back.
 - The currency is only a label, and isn't one of the terms that the past keeps.
