@@ -8,6 +8,7 @@ import ./helpers { add_all, claim_at, colleague, interpreter, monday, sharing_ow
 import ./main { play }
 import ./sample_week { sample_week }
 import ./sharing { fees, half_hours }
+import ./updates { read_news }
 
 with scenarios, test_tabs
 
@@ -116,5 +117,24 @@ test "a stretch's figures are headed as the plan, and only an interpreter's own 
     ivys = ivy.open_tab("/costs")
     expect ivys.texts(css("th"))[4..] == ["Billed", "Amount"]
     expect ivys.texts(css("tbody td"))[4..] == ["2 h", "$120"]
+  })
+}
+
+test "a new currency relabels the whole month, and is told only to those with work to come" {
+  play(() => {
+    (maya, ann) = (helpers.owner(), colleague("ann"))
+    (ivy, jo) = (interpreter("ivy"), interpreter("jo"))
+    for (date, claimant) in [(monday, copy ivy), (helpers.wednesday, copy jo)] {
+      _ = helpers.add(ann, "Retro", date, "10:00-10:30")
+      claim_at(claimant, date, "10:00")
+    }
+
+    wait(24h)
+    tab = maya.open_tab("/terms")
+    tab.type("Currency", "EUR")
+    tab.click("Save calendar")
+    expect figures(maya)[..3] == ["€240", "€240", "€120"]
+    expect read_news(jo).map(news => Text(news.cut(':').0)) == ["The terms have changed"]
+    expect read_news(ivy).is_empty()
   })
 }

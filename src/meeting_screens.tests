@@ -366,3 +366,37 @@ test "a covered gap in a stretch that has begun is still suggested, with no warn
     expect tab.texts(css(".alert")) == ["Interpreters are already booked for this time."]
   })
 }
+
+test "a time that lengthens what's paid for still shares a fee, since it costs less than alone" {
+  play(() => {
+    _ = helpers.add(colleague("bo"), "Workshop", tuesday, "10:00-12:00")
+    tab = colleague("ann").open_tab("/new-meeting?date=2027-03-02&start=720")
+    expect tab.texts(css(".quote .row > *")) == ["$60 extra", "Shares a fee"]
+    expect tab.texts(css(".reason")) == [
+      "It joins 1 other meeting in one stretch, 10:00 AM–12:30 PM (2 h 30 min), which adds to the time that's paid for.",
+    ]
+
+    expect tab.count(css(".alternatives")) == 0
+  })
+}
+
+test "of two times that cost the same, the one that keeps others' cover is suggested first" {
+  play(() => {
+    bo = colleague("bo")
+    for date in [tuesday, wednesday] { _ = helpers.add(bo, "Demo", date, "10:00-10:30") }
+    helpers.claim_at(interpreter("ivy"), tuesday, "10:00")
+    tab = colleague("ann").open_tab("/new-meeting?date=2027-03-02&start=630")
+    keeps_cover = "Wed, Mar 3, 10:30–11:00 AMShares a fee"
+    expect tab.texts(css(".amount")) == ["No extra cost"]
+    expect tab.has_text(css(".alert"), "1 other meeting would lose cover")
+    expect tab.texts(css(".quote h3")) == ["Times that cost less, or keep the cover"]
+    expect tab.texts(css(".alternatives button > span")) == [keeps_cover]
+
+    tab.type("Start", "14:00")
+    expect tab.texts(css(".amount")) == ["$120 extra"]
+    expect tab.texts(css(".alternatives button > span")) == [
+      keeps_cover,
+      "Tue, Mar 2, 10:30–11:00 AMShares a fee Interpreters would have to claim it again",
+    ]
+  })
+}

@@ -87,3 +87,33 @@ test "a start with another ADMIN_EMAIL doesn't add a second owner" with scenario
     expect signed_in("maya").send(Server.people.list()).is_empty()
   })
 }
+
+test "a withdrawn invitation ends its link, and frees its address" with scenarios, test_tabs {
+  play(() => {
+    (maya, since) = (signed_in("maya"), checkpoint())
+    maya.send(Server.people.invite("Kit", "kit@example.com", :colleague))
+    code = mailed_code("kit", since)
+    tab = maya.open_tab("/people")
+    tab.click("Change kit@example.com")
+    tab.click("Withdraw invitation")
+    expect tab.is_visible("Nobody else is here yet.")
+    expect anonymous().send(Server.reset.set_password(code, "a-password")) fails e
+      and e.message == "This link has been used or has expired."
+
+    (kit, _) = invited("Kit", :interpreter)
+    expect kit.send(Server.account.me()).role is :interpreter
+  })
+}
+
+test "a newcomer who is turned away is disabled, and can't sign in" with scenarios, test_tabs {
+  play(() => {
+    (kit, tab) = (joined("kit"), signed_in("maya").open_tab("/people"))
+    expect tab.is_visible("Waiting to be let in")
+    tab.click("Turn kit@example.com away")
+    expect not tab.is_visible("Waiting to be let in") and tab.count(css(".count")) == 0
+    expect tab.texts(css("tbody td"))[0] == "kit" and tab.is_visible("disabled")
+    expect kit.send(Server.account.me()) fails e and e.kind is :signed_out
+    expect anonymous().send(Server.account.sign_in("kit@example.com", "a-password")) fails e
+      and e.message == "That account has been disabled."
+  })
+}

@@ -303,3 +303,52 @@ test "someone who no longer interprets isn't asked to claim a stretch that outgr
     ]
   })
 }
+
+test "a shorter break splits an outgrown booking's stretch, which is told before the new terms" {
+  play(() => {
+    (maya, ivy) = (owner(), interpreter("ivy"))
+    _ = helpers.add(colleague("ann"), "Retro", tuesday, "10:00-10:30")
+    claim_at(ivy, tuesday, "10:00")
+    _ = helpers.add(colleague("bo"), "Demo", tuesday, "10:40-11:00")
+    change_terms(maya, Terms { ..usual_terms, sufficient_break: 10 })
+    expect read_news(ivy).map(news => Text(news.cut(':').0)) == [
+      "Your stretch needs claiming again",
+      "Your booking counts again",
+      "The terms have changed",
+    ]
+
+    expect helpers.stretches_of(maya, tuesday).map(it => (it.cost, it.is_covered))
+      == [(120, true), (120, false)]
+  })
+}
+
+test "someone who withdrew in a gap is told when a cancellation takes some of the time they kept" {
+  play(() => {
+    (maya, ann, ivy) = (owner(), colleague("ann"), interpreter("ivy"))
+    ids = helpers.add_all(ann, monday, "10:00-10:20 10:30-11:00")
+    claim_at(ivy, monday, "10:00")
+    wait(85m)
+    ivy.send(Server.bookings.withdraw(Seen.of(offer_at(ivy, monday, "10:00"))))
+    helpers.cancel(ann, ids[1])
+    expect read_news(ivy)
+      == ["Your booking is shorter: Mon, Mar 1, 10:00–10:25 AM is now just 10:00–10:20 AM."]
+    [stretch] = helpers.stretches_of(maya, monday) else panic("there's one stretch")
+    expect stretch.is_covered and stretch.booked.map(it => helpers.charge_of(it).fee) == [120]
+  })
+}
+
+test "a disabled colleague's meeting stays covered, and its interpreter hears once it's canceled" {
+  play(() => {
+    (maya, (ann, ann_id), ivy) = (owner(), invited("Ann", :colleague), interpreter("Ivy"))
+    id = helpers.add(ann, "Retro", tuesday, "10:00-10:30")
+    claim_at(ivy, tuesday, "10:00")
+    maya.send(Server.people.set_disabled(ann_id, true))
+    stretch = helpers.stretch_at(maya, tuesday, "10:00")
+    expect stretch.is_covered and stretch.meetings.filter_map(it => it.about?.organizer) == ["Ann"]
+    expect read_news(ivy).is_empty()
+
+    helpers.cancel(maya, id)
+    expect read_news(ivy)
+      == ["Your booking is canceled: You're no longer booked for Tue, Mar 2, 10:00–10:30 AM."]
+  })
+}
