@@ -14,6 +14,7 @@ import ./account
 import ./cover
 import ./day { Day, Details, Format, Meeting, Notes, Obstacle, Place, Title }
 import ./day_changes
+import ./day_news
 import ./day_rules
 import ./roles { Role }
 import ./state { State }
@@ -145,7 +146,7 @@ export mutation change(edit db: State, edit tx: Tx, id: Text, change: Edit<Plan>
   occasion = schedule(edit db, edit tx, rest, id, meeting.organizer(), plan)
 
   was = Occasion { date, span: meeting.span }
-  day_changes.tell_of_move(edit db, edit tx, earlier, was, occasion)
+  day_news.tell_of_move(edit db, edit tx, earlier, was, occasion)
   name = account.name_of(db, viewer.id)
   news: News = if occasion == was {
     :meeting_edited(name, was)
