@@ -173,6 +173,24 @@ fn is_between(date: Date, span: Span, first: WallTime, second: WallTime) -> Bool
     and not (first.has_reached(date, span.end) and second.has_reached(date, span.end))
 }
 
+pub fn Day.plus(self, meeting: Meeting) -> Day {
+  claim identical(result.busy(), @busy() + [meeting.span])
+  claim every around: Span {
+    if around.contains(meeting.span) {
+      result.is_remote(around) == (meeting.format is :remote and @is_remote(around))
+    }
+  }
+
+  claim if day_rules.are_apart(@meetings)
+      and not @meetings.any(it => it.span.overlaps(meeting.span)) {
+    day_rules.are_apart(result.meetings)
+  }
+
+  var day = copy self
+  day.meetings.push(meeting)
+  day
+}
+
 pub fn Day.without(self, meeting: Meeting) -> Day {
   claim if day_rules.are_apart(@meetings) { day_rules.are_apart(result.meetings) }
 

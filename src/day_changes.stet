@@ -1,20 +1,21 @@
-// Saves days, with their bookings fitted to their stretches, and has day_news.stet tell whoever that
-// affects. Every mutation changes the calendar through this.
+// Saves days, with their bookings fitted to their stretches, and has day_news.stet tell whoever
+// that affects. Every mutation changes the calendar through this.
 import time { Date }
 import server/backend { Tx }
-import ../share/spans { whole_day }
+import ../share/spans { Span, whole_day }
 import ../share/terms { Terms }
 import ../share/wall_time { WallTime }
 import ./cover
 import ./dated_terms
 import ./dated_terms { DatedTerms }
-import ./day { Day }
+import ./day { Day, Format, Meeting }
 import ./day_news
+import ./day_news { Cause }
 import ./day_rules
 import ./state { State }
 
-// Pass `old_terms` if this change has replaced the day's terms.
-pub fn save(edit db: State, edit tx: Tx, date: Date, day: Day, old_terms: Terms? = none) {
+// Saves one day. Other modules leave `cause` out, and call the functions below that give one.
+pub fn save(edit db: State, edit tx: Tx, date: Date, day: Day, cause: Cause = :direct) {
   claim db.days.differs_only_at(old db.days, date)
   claim identical(db.day(date).meetings, day.meetings) and is_within(db.day(date), day)
   claim day_rules.is_fitted(db.day(date), db.terms_on(date))
@@ -36,7 +37,48 @@ pub fn save(edit db: State, edit tx: Tx, date: Date, day: Day, old_terms: Terms?
 
   before = db.day(date)
   db.put_day(date, day)
-  day_news.tell(edit db, edit tx, date, before, old_terms)
+  day_news.tell(edit db, edit tx, date, before, cause)
+}
+
+// Takes `meeting` off the day `from`, and puts `moved` on the day `to`, which may be the same.
+pub fn move(edit db: State, edit tx: Tx, from: Date, meeting: Meeting, to: Date, moved: Meeting) {
+  claim every date: Date {
+    date == from or date == to or identical(db.days.row(date), (old db).days.row(date))
+  }
+
+  spec old_day = (old db).day(from).without(meeting)
+  spec rest = if to == from { old_day } else { (old db).day(to) }
+  claim to == from or identical(db.day(from).meetings, old_day.meetings)
+  claim rest.meetings.all(it => db.day(to).meetings.has(it))
+  claim (old db).day(from).meetings.all(it => it == meeting or db.day(from).meetings.has(it))
+  claim is_placed(db, to, rest, moved.span, moved.format)
+  claim db.has_fitted_bookings(from) and db.has_fitted_bookings(to)
+  claim if db.is_fitted_since(old db) returns is_fitted { is_fitted }
+
+  day = db.day(from)
+  cause = Cause.move(moved.span, had_cover: day.has_cover(meeting, db.terms_on(from)))
+  if to == from {
+    // This is one save, so that its interpreters keep the time that it still has.
+    save(edit db, edit tx, to, day.without(meeting).plus(moved), cause)
+  } else {
+    save(edit db, edit tx, from, day.without(meeting))
+    save(edit db, edit tx, to, db.day(to).plus(moved), cause)
+  }
+}
+
+// Whether that day is `rest` with a meeting at this time and in this format, and with the
+// interpreters that `rest` gives it.
+pub spec fn is_placed(db: State, date: Date, rest: Day, span: Span, format: Format) -> Bool {
+  (day, terms) = (db.day(date), db.terms_on(date))
+  identical(day.busy(), rest.busy() + [span])
+    and (every around: Span {
+      if around.contains(span) {
+        day.is_remote(around) == (format is :remote and rest.is_remote(around))
+      }
+    })
+    and every stretch in day.stretches(terms) {
+      cover.has_same_team(day.bookings, rest.bookings, stretch)
+    }
 }
 
 // Saves today and every later day again, with any leaver's bookings ended at this minute. That also
@@ -100,7 +142,7 @@ fn save_again(
     day = day.after_leaving(id, whole_day, db.terms_on(date), date, now)
   }
 
-  save(edit db, edit tx, date, day, old_terms: old_terms)
+  save(edit db, edit tx, date, day, cause: :new_terms(old_terms))
   proof day_rules.leaving_is_saved(earlier, day, db.day(date), db.terms_on(date), date, now)
 }
 

@@ -11,64 +11,46 @@ import ./day { Day, Meeting }
 import ./state { State }
 import ./updates
 
-// A day, with the stretches that its terms give it.
-data Grouped { day: Day, terms: Terms, stretches: List<Span>, covered: List<Span> }
-
-fn Grouped.new(day: Day, terms: Terms) -> Grouped {
-  stretches = day.stretches(terms)
-  Grouped { day, terms, covered: stretches.filter(it => day.is_covered(it, terms)), stretches }
-}
-
-fn Grouped.stretch_of(self, span: Span) -> Span {
-  @stretches.first_where(it => it.contains(span))
-    else panic("every meeting and booking is in a stretch")
-}
-
-fn Grouped.counts(self, booking: Booking) -> Bool {
-  stretch = @stretch_of(booking.span)
-  booking.counts(stretch, @day.is_remote(stretch))
-}
-
-// Whether it spans its stretch, but is only for remote work and the stretch has a meeting on site.
-fn Grouped.has_wrong_venue(self, booking: Booking) -> Bool {
-  @stretches.has(booking.span) and not @counts(booking)
-}
+// Why a day was saved, for what comparing it with its earlier self wouldn't show.
+pub type Cause =
+  | direct
+  | new_terms(old_terms: Terms)
+  | move(to: Span, had_cover: Bool)  // The meeting may have come from another day.
 
 // What a save has done to a day.
-data Change { date: Date, now: WallTime, before: Grouped, after: Grouped }
+data Change { date: Date, now: WallTime, cause: Cause, before: Grouped, after: Grouped }
 
 // Call this once the day has been saved, with what it `was`.
-pub fn tell(edit db: State, edit tx: Tx, date: Date, was: Day, old_terms: Terms?) {
+pub fn tell(edit db: State, edit tx: Tx, date: Date, was: Day, cause: Cause) {
   claim identical(db, State { ..old db, updates: db.updates })
 
   terms = db.terms_on(date)
-  (before, after) = (Grouped(was, old_terms else terms), Grouped(db.day(date), terms))
-  change = Change { date, now: db.wall_time(tx.now), before, after }
-  for booking in before.day.bookings {
+  change = Change {
+    date,
+    now: db.wall_time(tx.now),
+    cause,
+    before: Grouped(was, if cause is :new_terms(old_terms) { old_terms } else { terms }),
+    after: Grouped(db.day(date), terms),
+  }
+
+  for booking in was.bookings {
     for news in change.news_of(booking, access.still_interprets(tx, booking.interpreter)) {
       updates.tell(edit db, edit tx, booking.interpreter, news)
     }
   }
 
-  for span in after.stretches {
-    if has_lost_cover(span, before, after) {
+  for span in change.after.stretches {
+    if change.has_lost_cover(span) {
       updates.tell_owner(edit db, edit tx, :cover_lost(Occasion { date, span }))
     }
   }
 }
 
-// Call this once a move has been saved, with the days as they were. `save` only notices lost cover
-// where a stretch overlaps a covered one, and a meeting may have been moved well away from its own.
-pub fn tell_of_move(edit db: State, edit tx: Tx, earlier: State, was: Occasion, moved: Occasion) {
-  before = Grouped(earlier.day(was.date), earlier.terms_on(was.date))
-  if not before.covered.any(it => it.contains(was.span)) { return }
-
-  (date, terms) = (moved.date, db.terms_on(moved.date))
-  (old_day, new_day) = (Grouped(earlier.day(date), terms), Grouped(db.day(date), terms))
-  span = new_day.stretch_of(moved.span)
-  if not new_day.covered.has(span) and not has_lost_cover(span, old_day, new_day) {
-    updates.tell_owner(edit db, edit tx, :cover_lost(Occasion { date, span }))
-  }
+// Whether it isn't covered, though some of its time was, or a meeting that has been moved into it.
+fn Change.has_lost_cover(self, stretch: Span) -> Bool {
+  if @after.covered.has(stretch) { return false }
+  @before.covered.any(it => it.overlaps(stretch))
+    or (@cause is :move(to, had_cover) and had_cover and stretch.contains(to))
 }
 
 // First comes all that's left of the booking, and then whether each piece of that counts.
@@ -142,6 +124,25 @@ fn is_new_or_edited(meeting: Meeting, earlier: Day) -> Bool {
   not earlier.meetings.any(it => Meeting { ..it, span: meeting.span } == meeting)
 }
 
-fn has_lost_cover(stretch: Span, before: Grouped, after: Grouped) -> Bool {
-  not after.covered.has(stretch) and before.covered.any(it => it.overlaps(stretch))
+// A day, with the stretches that its terms give it.
+data Grouped { day: Day, terms: Terms, stretches: List<Span>, covered: List<Span> }
+
+fn Grouped.new(day: Day, terms: Terms) -> Grouped {
+  stretches = day.stretches(terms)
+  Grouped { day, terms, covered: stretches.filter(it => day.is_covered(it, terms)), stretches }
+}
+
+fn Grouped.stretch_of(self, span: Span) -> Span {
+  @stretches.first_where(it => it.contains(span))
+    else panic("every meeting and booking is in a stretch")
+}
+
+fn Grouped.counts(self, booking: Booking) -> Bool {
+  stretch = @stretch_of(booking.span)
+  booking.counts(stretch, @day.is_remote(stretch))
+}
+
+// Whether it spans its stretch, but is only for remote work and the stretch has a meeting on site.
+fn Grouped.has_wrong_venue(self, booking: Booking) -> Bool {
+  @stretches.has(booking.span) and not @counts(booking)
 }

@@ -7,14 +7,13 @@ import server/private_rows { Private }
 import ../share/news { News, Occasion }
 import ../share/spans { Span }
 import ../share/timing { Timing, weekly_dates, Weeks }
+import ../share/wall_time { WallTime }
 import ../share/wording { weekly_days }
 import ./access
 import ./access { Viewer }
 import ./account
-import ./cover
 import ./day { Day, Details, Format, Meeting, Notes, Obstacle, Place, Title }
 import ./day_changes
-import ./day_news
 import ./day_rules
 import ./roles { Role }
 import ./state { State }
@@ -86,7 +85,7 @@ pub fn dates_for(timing: Timing, weeks: Weeks) -> List<Date> {
     else fail calls.invalid("The calendar ends before the last week.")
 }
 
-// `schedule` would refuse these too, but wouldn't say which they are.
+// `meeting_for` would refuse these too, but wouldn't say which they are.
 fn check_none_taken(db: State, tx: Tx, dates: [Date], span: Span) {
   now = db.wall_time(tx.now)
   taken = dates.filter(date => db.day(date).obstacle(date, span, now) is some(:clash))
@@ -139,14 +138,13 @@ export mutation change(edit db: State, edit tx: Tx, id: Text, change: Edit<Plan>
   if plan == old_plan { return plan }
   check_not_begun(db, tx, date, meeting)
 
-  // Within a day it's moved in one step, so that its interpreters keep the time that it still has.
-  (earlier, is_same_day) = (copy db, plan.timing.date == date)
-  if not is_same_day { remove(edit db, edit tx, date, meeting) }
-  rest = if is_same_day { db.day(date).without(meeting) } else { db.day(plan.timing.date) }
-  occasion = schedule(edit db, edit tx, rest, id, meeting.organizer(), plan)
+  new_date = plan.timing.date
+  rest = if new_date == date { db.day(date).without(meeting) } else { db.day(new_date) }
+  moved = meeting_for(plan, id, meeting.organizer(), rest, db.wall_time(tx.now))
+  day_changes.move(edit db, edit tx, date, meeting, new_date, moved)
 
   was = Occasion { date, span: meeting.span }
-  day_news.tell_of_move(edit db, edit tx, earlier, was, occasion)
+  occasion = Occasion { date: new_date, span: moved.span }
   name = account.name_of(db, viewer.id)
   news: News = if occasion == was {
     :meeting_edited(name, was)
@@ -167,7 +165,7 @@ export mutation cancel(edit db: State, edit tx: Tx, seen: Seen<OwnMeeting>) {
   (date, meeting) = access.meeting_to_change(db, viewer, id)
   seen.check_unchanged(OwnMeeting { id, plan: plan_of(db, viewer, date, meeting) })
   check_not_begun(db, tx, date, meeting)
-  remove(edit db, edit tx, date, meeting)
+  day_changes.save(edit db, edit tx, date, db.day(date).without(meeting))
 
   news =
     News.meeting_canceled(account.name_of(db, viewer.id), Occasion { date, span: meeting.span })
@@ -255,8 +253,9 @@ fn add_on(edit db: State, edit tx: Tx, date: Date, organizer: Str, plan: Plan) -
       and db.days.differs_only_at((old db).days, date)
   }
 
-  id = tx.new_id()
-  _ = schedule(edit db, edit tx, db.day(date), id, organizer, plan.on(date))
+  (id, day) = (tx.new_id(), db.day(date))
+  meeting = meeting_for(plan.on(date), id, organizer, day, db.wall_time(tx.now))
+  day_changes.save(edit db, edit tx, date, day.plus(meeting))
   id
 }
 
@@ -280,61 +279,32 @@ spec fn is_added(
     and day_rules.is_fitted(after, db.terms_on(date))
 }
 
-// Saves the plan's day as `rest` with this meeting in it, or refuses the time.
-fn schedule(
-  edit db: State,
-  edit tx: Tx,
-  rest: Day,
-  id: Str,
-  organizer: Str,
-  plan: Plan,
-) -> Occasion {
+// Makes the planned meeting, or refuses its time. `rest` is its day without it.
+fn meeting_for(plan: Plan, id: Str, organizer: Str, rest: Day, now: WallTime) -> Meeting {
   // Cost never blocks a meeting, and nor does anything else but the time.
   claim succeeds
-    == (plan.timing.span() is some(wanted)
-      and rest.obstacle(plan.timing.date, wanted, (old db).wall_time(tx.now)) is none)
-  claim if succeeds and day_rules.are_apart(rest.meetings) {
-    day_rules.are_apart(db.day(plan.timing.date).meetings)
-  }
-
+    == (plan.timing.span() is some(wanted) and rest.obstacle(plan.timing.date, wanted, now) is none)
   claim if succeeds {
-    is_saved(db, rest, plan) and db.days.differs_only_at((old db).days, plan.timing.date)
+    plan.timing.span() == result.span and result.format == plan.format
   }
 
-  date = plan.timing.date
   span = plan.timing.span() else fail calls.invalid(Obstacle.out_of_hours.message())
-  if rest.obstacle(date, span, db.wall_time(tx.now)) is some(obstacle) {
+  if rest.obstacle(plan.timing.date, span, now) is some(obstacle) {
     fail calls.invalid(obstacle.message())
   }
 
   details = Private(organizer, Details { title: plan.title, place: plan.place, notes: plan.notes })
-  var day = copy rest
-  day.meetings.push(Meeting { id, span, format: plan.format, details })
-  day_changes.save(edit db, edit tx, date, day)
-  Occasion { date, span }
+  Meeting { id, span, format: plan.format, details }
 }
 
-// Whether that day is `rest` with a meeting at this time and in this format, and with the
-// interpreters that `rest` gives it.
 spec fn is_saved(db: State, rest: Day, plan: Plan) -> Bool {
-  (day, terms) = (db.day(plan.timing.date), db.terms_on(plan.timing.date))
   plan.timing.span() is some(span)
-    and identical(day.busy(), rest.busy() + [span])
-    and (every around: Span {
-      if around.contains(span) {
-        day.is_remote(around) == (plan.format is :remote and rest.is_remote(around))
-      }
-    })
-    and every stretch in day.stretches(terms) {
-      cover.has_same_team(day.bookings, rest.bookings, stretch)
-    }
-}
-
-fn remove(edit db: State, edit tx: Tx, date: Date, meeting: Meeting) {
-  day_changes.save(edit db, edit tx, date, db.day(date).without(meeting))
+    and day_changes.is_placed(db, plan.timing.date, rest, span, plan.format)
 }
 
 fn announce(edit db: State, edit tx: Tx, organizer: Str, news: News) {
+  claim identical(db, State { ..old db, updates: db.updates })
+
   updates.tell_owner(edit db, edit tx, news)
   if organizer != db.owner_id { updates.tell(edit db, edit tx, organizer, news) }
 }
