@@ -3,7 +3,7 @@ import calls { Seen }
 import time { Date }
 import server/backend { Now, Staff, Tx, User }
 import ../share/news { Occasion }
-import ../share/spans { Span }
+import ../share/spans { Span, whole_day }
 import ../share/terms { Money }
 import ../share/wall_time { WallTime }
 import ./access
@@ -265,21 +265,10 @@ fn take_off(edit db: State, edit tx: Tx, interpreter: Str, offer: Offer) -> List
   claim if succeeds {
     identical(db.day(offer.date).meetings, earlier.meetings)
       and day_rules.books_nobody(earlier, db.day(offer.date))
-      and keeps_bookings(db, old db, offer.date, interpreter)
-  }
-
-  claim if succeeds
-      and db.terms_on(offer.date) returns terms
-      and db.wall_time(tx.now) returns clock {
-    day_rules.is_fitted(db.day(offer.date), terms)
-      and day_rules.keeps_passed_time(earlier, db.day(offer.date), terms, offer.date, clock)
-      and day_rules.marks_leavers(earlier, db.day(offer.date), terms, offer.date, clock)
   }
 
   claim if succeeds and db.wall_time(tx.now) returns clock {
-    db.day(offer.date).bookings.all(
-      it => not it.is_for(interpreter, offer.span) or clock.has_reached(offer.date, it.span.end)
-    )
+    is_taken_off(db, earlier, interpreter, offer.date, offer.span, clock)
   }
 
   Offer { date, span, .. } = offer
@@ -294,23 +283,79 @@ fn take_off(edit db: State, edit tx: Tx, interpreter: Str, offer: Offer) -> List
     fail calls.invalid("That booking is over, so it stays as it was.")
   }
 
-  left = day.after_leaving(interpreter, span, db.terms_on(date), date, now)
-  day_changes.save(edit db, edit tx, date, left)
-  proof day_rules.leaving_is_saved(earlier, left, db.day(date), db.terms_on(date), date, now)
+  end_bookings(edit db, edit tx, interpreter, date, span, now)
   ending
 }
 
 // Someone who can no longer work here mustn't make a stretch look covered.
 pub fn release_all(edit db: State, edit tx: Tx, interpreter: Str) {
-  claim is_released(db, interpreter, (old db).wall_time((old tx).now))
+  spec clock = (old db).wall_time((old tx).now)
+  claim is_released(db, interpreter, clock)
+  claim day_changes.only_trims_bookings(db, old db, clock.date)
   claim every date: Date {
-    if date >= (old db).wall_time((old tx).now).date {
-      keeps_bookings(db, old db, date, interpreter)
+    if date >= clock.date {
+      is_taken_off(db, (old db).day(date), interpreter, date, whole_day, clock)
     }
   }
 
-  terms = copy db.terms
-  day_changes.save_ahead(edit db, edit tx, terms, leaver: interpreter)
+  now = db.wall_time(tx.now)
+  dates = db.days.keys_in(:all)
+  for done, date in dates {
+    invariant day_changes.only_trims_bookings(db, old db, clock.date)
+    invariant every it: Date {
+      if not dates[..done].has(it) { identical(db.days.row(it), (old db).days.row(it)) }
+    }
+
+    invariant every i in 0..done {
+      if dates[i] >= clock.date {
+        is_taken_off(db, (old db).day(dates[i]), interpreter, dates[i], whole_day, clock)
+      }
+    }
+
+    if date >= now.date {
+      end_bookings(edit db, edit tx, interpreter, date, whole_day, now)
+    }
+  }
+}
+
+// Ends their bookings at this minute. `span` is one of that day's stretches, or all of the day.
+fn end_bookings(
+  edit db: State,
+  edit tx: Tx,
+  interpreter: Str,
+  date: Date,
+  span: Span,
+  now: WallTime,
+) {
+  proved require span == whole_day or db.day(date).stretches(db.terms_on(date)).has(span)
+  spec earlier = (old db).day(date)
+  claim db.days.differs_only_at((old db).days, date)
+  claim identical(db.day(date).meetings, earlier.meetings)
+    and day_rules.books_nobody(earlier, db.day(date))
+  claim is_taken_off(db, earlier, interpreter, date, span, now)
+
+  ended = db.day(date).after_leaving(interpreter, span, db.terms_on(date), date, now)
+  day_changes.save(edit db, edit tx, date, ended)
+  proof day_rules.leaving_is_saved(earlier, ended, db.day(date), db.terms_on(date), date, now)
+}
+
+// Whether their time to come in `span` has gone from that day, and nothing else that's needed has.
+spec fn is_taken_off(
+  db: State,
+  earlier: Day,
+  interpreter: Str,
+  date: Date,
+  span: Span,
+  now: WallTime,
+) -> Bool {
+  day = db.day(date)
+  day.bookings.all(it => not it.is_for(interpreter, span) or now.has_reached(date, it.span.end))
+    and if db.terms_on(date) returns terms {
+      day_rules.is_fitted(day, terms)
+        and day_rules.keeps_others_bookings(earlier, day, terms, interpreter)
+        and day_rules.keeps_passed_time(earlier, day, terms, date, now)
+        and day_rules.marks_leavers(earlier, day, terms, date, now)
+    }
 }
 
 // Whether all of their bookings are over.

@@ -2,9 +2,7 @@
 // that affects. Every mutation changes the calendar through this.
 import time { Date }
 import server/backend { Tx }
-import ../share/spans { Span, whole_day }
-import ../share/terms { Terms }
-import ../share/wall_time { WallTime }
+import ../share/spans { Span }
 import ./cover
 import ./dated_terms
 import ./dated_terms { DatedTerms }
@@ -17,7 +15,7 @@ import ./state { State }
 // Saves one day. Other modules leave `cause` out, and call the functions below that give one.
 pub fn save(edit db: State, edit tx: Tx, date: Date, day: Day, cause: Cause = :direct) {
   claim db.days.differs_only_at(old db.days, date)
-  claim identical(db.day(date).meetings, day.meetings) and is_within(db.day(date), day)
+  claim identical(db.day(date).meetings, day.meetings) and day_rules.books_nobody(day, db.day(date))
   claim day_rules.is_fitted(db.day(date), db.terms_on(date))
   claim every piece in db.day(date).bookings {
     cover.is_piece(piece, day.bookings, day.stretches(db.terms_on(date)))
@@ -81,86 +79,45 @@ pub spec fn is_placed(db: State, date: Date, rest: Day, span: Span, format: Form
     }
 }
 
-// Saves today and every later day again, with any leaver's bookings ended at this minute. That also
-// fits the bookings to the stretches that each day now has.
-pub fn save_ahead(edit db: State, edit tx: Tx, old_terms: DatedTerms, leaver: Str?) {
-  spec clock = (old db).wall_time((old tx).now)
-  spec first = clock.date
+// Saves today and every later day again once the terms have changed, which fits their bookings to
+// the stretches that they now have.
+pub fn refit_ahead(edit db: State, edit tx: Tx, old_terms: DatedTerms) {
+  spec first = (old db).wall_time((old tx).now).date
+  claim only_trims_bookings(db, old db, first)
   claim every date: Date {
-    if date < first { identical(db.days.row(date), (old db).days.row(date)) }
+    if date >= first { is_refitted(db, (old db).day(date), date) }
   }
 
-  claim every date: Date {
-    identical(db.day(date).meetings, (old db).day(date).meetings)
-  }
-
-  claim every date: Date { is_within(db.day(date), (old db).day(date)) }
-  claim every date: Date {
-    if date >= first { is_saved_again(db, (old db).day(date), date, clock, leaver) }
-  }
-
-  now = db.wall_time(tx.now)
+  today = db.wall_time(tx.now).date
   dates = db.days.keys_in(:all)
   for done, date in dates {
+    invariant only_trims_bookings(db, old db, first)
     invariant every it: Date {
       if not dates[..done].has(it) { identical(db.days.row(it), (old db).days.row(it)) }
     }
 
     invariant every i in 0..done {
-      if dates[i] >= first {
-        is_saved_again(db, (old db).day(dates[i]), dates[i], clock, leaver)
-      }
+      if dates[i] >= first { is_refitted(db, (old db).day(dates[i]), dates[i]) }
     }
 
-    invariant every it: Date {
-      if it < first { identical(db.days.row(it), (old db).days.row(it)) }
-    }
-
-    invariant every it: Date { identical(db.day(it).meetings, (old db).day(it).meetings) }
-    invariant every it: Date { is_within(db.day(it), (old db).day(it)) }
-
-    if date < now.date { continue }
-    save_again(edit db, edit tx, date, dated_terms.on(old_terms, date), now, leaver)
+    if date < today { continue }
+    save(edit db, edit tx, date, db.day(date), :new_terms(dated_terms.on(old_terms, date)))
   }
 }
 
-fn save_again(
-  edit db: State,
-  edit tx: Tx,
-  date: Date,
-  old_terms: Terms,
-  now: WallTime,
-  leaver: Str?,
-) {
-  spec earlier = (old db).day(date)
-  claim db.days.differs_only_at(old db.days, date)
-  claim identical(db.day(date).meetings, earlier.meetings) and is_within(db.day(date), earlier)
-  claim is_saved_again(db, earlier, date, now, leaver)
-
-  var day = db.day(date)
-  if leaver is some(id) {
-    day = day.after_leaving(id, whole_day, db.terms_on(date), date, now)
+// Whether a day's bookings fit its stretches, and nobody has lost time that those still have.
+spec fn is_refitted(db: State, earlier: Day, date: Date) -> Bool {
+  if db.terms_on(date) returns terms {
+    day_rules.is_fitted(db.day(date), terms)
+      and earlier.bookings.all(it => day_rules.is_kept(it, db.day(date), terms))
   }
-
-  save(edit db, edit tx, date, day, cause: :new_terms(old_terms))
-  proof day_rules.leaving_is_saved(earlier, day, db.day(date), db.terms_on(date), date, now)
 }
 
-// Whether a day's bookings fit its stretches, and all that has gone is the leaver's time to come.
-spec fn is_saved_again(db: State, earlier: Day, date: Date, now: WallTime, leaver: Str?) -> Bool {
-  day = db.day(date)
-  day.bookings.all(it => leaver != it.interpreter or now.has_reached(date, it.span.end))
-    and if db.terms_on(date) returns terms {
-      day_rules.is_fitted(day, terms)
-        and earlier.bookings.all(
-          it => leaver == it.interpreter or day_rules.is_kept(it, day, terms)
-        )
-        and day_rules.keeps_passed_time(earlier, day, terms, date, now)
-        and day_rules.marks_leavers(earlier, day, terms, date, now)
-    }
-}
-
-// Whether each of a day's bookings is part of one that it had earlier.
-spec fn is_within(day: Day, earlier: Day) -> Bool {
-  day.bookings.all(booking => earlier.bookings.any(agreed => agreed.includes(booking)))
+// Whether no day before `first` has changed, and the rest have at most lost booked time.
+pub spec fn only_trims_bookings(db: State, earlier: State, first: Date) -> Bool {
+  every date: Date {
+    (date >= first or identical(db.days.row(date), earlier.days.row(date)))
+      and identical(db.day(date).meetings, earlier.day(date).meetings)
+      and day_rules.books_nobody(earlier.day(date), db.day(date))
+  }
 }

@@ -176,7 +176,7 @@ fn apply_terms(edit db: State, edit tx: Tx, first: Date, terms: Terms) {
 
   old_terms = copy db.terms
   dated_terms.set_from(edit db.terms, first, terms)
-  day_changes.save_ahead(edit db, edit tx, old_terms, leaver: none)
+  day_changes.refit_ahead(edit db, edit tx, old_terms)
   ahead = db.days.all().from(first).keys()
   repriced = ahead.filter(date => dated_terms.on(old_terms, date) != db.terms_on(date))
   tell_of_new_fees(edit db, edit tx, repriced)
