@@ -1,14 +1,12 @@
 import server/access_test { Customer }
 import server/scenarios { anonymous }
 import server/two_worlds
-import ./account { joined, signed_in }
+import ./agenda
 import ./helpers
-import ./helpers { tuesday, wednesday }
+import ./helpers { invited, joined, move_to, signed_in, tuesday, wednesday }
 import ./main { play }
 import ./meetings { Plan }
-import ./people { invited }
-import ./setup { move_to }
-import ./agenda
+import ./people
 import ./quotes
 import ./updates
 

@@ -2,9 +2,10 @@ import server/scenarios { wait }
 import ../share/spans { span, spans }
 import ../share/terms { Terms, usual_terms }
 import ./helpers
-import ./helpers { colleague, interpreter, monday, owner, stretches_of, tuesday, wednesday }
+import ./helpers {
+  change_terms, colleague, interpreter, monday, owner, stretches_of, tuesday, wednesday,
+}
 import ./main { play }
-import ./setup { change_terms }
 
 with scenarios
 

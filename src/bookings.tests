@@ -2,25 +2,18 @@ import tasks
 import server/scenarios { TestClient, kill, start, wait }
 import ../share/spans { Span, span, spans }
 import ../share/terms { Money, Terms, usual_terms }
-import ./account { signed_in }
 import ./helpers
 import ./helpers {
-  charge_of, claim_at, colleague, interpreter, monday, offer_at, owner, reschedule, stretches_of,
-  tuesday,
+  change_terms, charge_of, claim_at, colleague, covered, interpreter, invited, monday, move_to,
+  offer_at, owner, reschedule, signed_in, stretches_of, tuesday,
 }
 import ./main { play }
-import ./people { invited }
-import ./roles { Role }
-import ./setup { change_terms, move_to }
 import ./meetings
+import ./people
+import ./roles { Role }
 import ./updates
 
 with scenarios
-
-// Whether each of Tuesday's stretches is covered.
-fn covered(viewer: TestClient) -> List<Bool> {
-  stretches_of(viewer, tuesday).map(stretch => stretch.is_covered)
-}
 
 test "a long stretch is covered by two interpreters, and not by one who claims it twice" {
   play(() => {

@@ -8,26 +8,20 @@ import ../share/terms { Money, usual_terms }
 import ./bookings { Choice, PayChange }
 import ./helpers
 import ./helpers {
-  add_all, claim_at, claiming, colleague, interpreter, owner, sharing_owner, stretch_at,
-  stretches_of, tuesday, wednesday,
+  add_all, change_terms, claim_at, claiming, colleague, covered, fees, half_hours, interpreter,
+  owner, sharing_owner, stretch_at, stretches_of, tuesday, two_pairs, wednesday,
 }
 import ./main { play }
-import ./setup { change_terms }
-import ./sharing { fees, half_hours, two_pairs }
 
 with scenarios, test_tabs
 
-pub fn choose(claimant: TestClient, hours: Str) -> Choice {
+fn choose(claimant: TestClient, hours: Str) -> Choice {
   :open(choice) =
     claimant.send(Server.bookings.choose(tuesday, spans(hours))) else panic("it was refused")
   choice
 }
 
-pub fn claim_all(claimant: TestClient, choice: Choice) { claimant.send(helpers.claim_call(choice)) }
-
-fn covered(viewer: TestClient) -> List<Bool> {
-  stretches_of(viewer, tuesday).map(stretch => stretch.is_covered)
-}
+fn claim_all(claimant: TestClient, choice: Choice) { claimant.send(helpers.claim_call(choice)) }
 
 test "three stretches are claimed at once, for what they add together, with sharing on or off" {
   play(() => {

@@ -4,11 +4,12 @@ import time { Date }
 import server/scenarios { TestClient, wait }
 import ./bookings
 import ./helpers
-import ./helpers { add_all, claim_at, colleague, interpreter, monday, sharing_owner, tuesday }
+import ./helpers {
+  add_all, claim_at, colleague, fees, half_hours, interpreter, monday, read_headlines, read_news,
+  sharing_owner, tuesday,
+}
 import ./main { play }
 import ./sample_week { sample_week }
-import ./sharing { fees, half_hours }
-import ./updates { read_news }
 
 with scenarios, test_tabs
 
@@ -134,7 +135,7 @@ test "a new currency relabels the whole month, and is told only to those with wo
     tab.type("Currency", "EUR")
     tab.click("Save calendar")
     expect figures(maya)[..3] == ["€240", "€240", "€120"]
-    expect read_news(jo).map(news => Text(news.cut(':').0)) == ["The terms have changed"]
+    expect read_headlines(jo) == ["The terms have changed"]
     expect read_news(ivy).is_empty()
   })
 }

@@ -3,22 +3,18 @@
 import calls { Edit, Seen }
 import time { Date }
 import server/scenarios { TestClient, wait }
-import ../share/news { News }
 import ../share/spans { Span }
 import ../share/terms { Money, Terms }
 import ../share/timing { Timing }
-import ./account { signed_in }
 import ./agenda { Offer, Stretch }
 import ./bookings
 import ./day { Format }
 import ./helpers
-import ./helpers { monday }
+import ./helpers { change_terms, invited, monday, move_to, signed_in }
 import ./main { play }
 import ./meetings { Plan }
-import ./people { invited }
+import ./people
 import ./plain_calendar { Calendar, day_length, Entry, Period, Person, Standing }
-import ./setup { change_terms, move_to }
-import ./updates
 import ./updates_model
 
 // These are positions in `names`.
@@ -300,16 +296,6 @@ fn Trial.take_step(edit self, step: Step) {
   }
 }
 
-// Returns what's unread, oldest first, and marks it as read.
-fn Trial.read_news(self, who: Int) -> List<News> {
-  unread = @clients[who].send(Server.updates.list()).filter(update => not update.is_read)
-  if not unread.is_empty() {
-    @clients[who].send(Server.updates.mark_read(unread.map(it => it.id)))
-  }
-
-  unread.reversed().map(update => update.news)
-}
-
 fn is_someone_elses(step: Step) -> Bool {
   match step {
     :add(by, _, _) | :move(by, _, _, _) | :switch_format(by, _) | :cancel(by, _) =>
@@ -334,7 +320,7 @@ fn is_own(step: Step, who: Int) -> Bool {
 fn Trial.check_news(self, who: Int, before: Calendar, step: Step) {
   person = @model.people[who]
   if person.standing is :disabled { return }
-  news = @read_news(who)
+  news = helpers.take_news(@clients[who])
   if not is_own(step, who) and before.people[who].standing is not :disabled {
     updates_model.check(news, who, before, @model)
   }

@@ -4,12 +4,13 @@ import time { Date }
 import server/scenarios { becomes_true, move_clock, wait }
 import ../share/spans { span }
 import ../share/wording { clock, day_name }
-import ./account { signed_in }
+import ./agenda
 import ./helpers
-import ./helpers { colleague, interpreter, monday, owner, saved, stretches_of, tuesday, wednesday }
+import ./helpers {
+  colleague, interpreter, monday, owner, saved, signed_in, stretches_of, tuesday, wednesday,
+}
 import ./main { play }
 import ./sample_week { sample_week }
-import ./agenda
 
 with scenarios, test_tabs
 

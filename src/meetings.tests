@@ -2,9 +2,11 @@ import tasks
 import server/scenarios { kill, start, wait }
 import ../share/terms { Terms, usual_terms }
 import ./helpers
-import ./helpers { colleague, interpreter, monday, owner, plan, reschedule, saved, timing, tuesday }
+import ./helpers {
+  change_terms, colleague, interpreter, monday, move_to, owner, plan, reschedule, saved, timing,
+  tuesday,
+}
 import ./main { play }
-import ./setup { change_terms, move_to }
 
 with scenarios
 

@@ -1,23 +1,9 @@
 import test_tabs { css, open_tab }
 import server/scenarios { TestClient, anonymous, becomes_true, checkpoint, start }
-import ./account { join_by_form, joined, mailed_code, signed_in }
+import ./helpers { invited, join_by_form, joined, mailed_code, signed_in }
 import ./main { play }
 import ./people
 import ./reset
-
-// Returns someone whom the owner has invited, and their account's id.
-pub fn invited(name: Str, role: GivenRole) -> (TestClient, Text) {
-  (maya, since) = (signed_in("maya"), checkpoint())
-  email = "{name.lower_ascii()}@example.com"
-  maya.send(Server.people.invite(name, email, role))
-  anonymous().send(Server.reset.set_password(mailed_code(name, since), "a-password"))
-  (signed_in(name), id_of(maya, email))
-}
-
-fn id_of(owner: TestClient, email: Str) -> Text {
-  everyone = owner.send(Server.people.list())
-  copy (everyone.first_where(it => it.email == email) else panic("not listed")).id
-}
 
 test "the owner invites an interpreter, makes them a colleague, and disables them"
     with scenarios, test_tabs {

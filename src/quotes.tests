@@ -2,12 +2,13 @@ import calls { Edit }
 import server/scenarios { TestClient, wait }
 import ../share/spans { span }
 import ../share/terms { Terms }
+import ./agenda
 import ./helpers
-import ./helpers { claim_at, colleague, interpreter, monday, owner, timing, tuesday, wednesday }
+import ./helpers {
+  change_terms, claim_at, colleague, interpreter, monday, owner, timing, tuesday, wednesday,
+}
 import ./main { play }
 import ./meetings { Plan }
-import ./setup { change_terms }
-import ./agenda
 
 with scenarios
 

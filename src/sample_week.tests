@@ -1,16 +1,14 @@
 // A realistic week, which the tests of the screens read back. Each stretch's cost is worked out by
 // hand, at the usual terms.
-import time { Date }
 import server/scenarios { TestClient }
 import ../share/terms { usual_terms }
 import ./helpers
-import ./helpers { claim_at, colleague, interpreter, monday, owner, plan, tuesday, wednesday }
+import ./helpers {
+  change_terms, claim_at, colleague, interpreter, monday, owner, plan, thursday, tuesday, wednesday,
+}
 import ./meetings { Plan }
-import ./setup { change_terms }
 
 pub data Cast { maya: TestClient, ann: TestClient, bo: TestClient, ivy: TestClient, jo: TestClient }
-
-pub const thursday = Date { year: 2027, month: 3, day: 4 }
 
 pub fn sample_week() -> Cast {
   (maya, ann, bo) = (owner(), colleague("Ann"), colleague("Bo"))

@@ -3,24 +3,13 @@ import server/scenarios { TestClient, wait }
 import ../share/spans { spans }
 import ../share/terms { Money, usual_terms }
 import ../share/wall_time { minute_of }
-import ./account { sign_in_by_form, signed_in }
 import ./helpers
-import ./helpers { charge_of, monday, tuesday }
+import ./helpers {
+  change_terms, charge_of, invited, monday, move_to, sign_in_by_form, signed_in, tuesday,
+}
 import ./main { play }
-import ./people { invited }
 
 with scenarios
-
-pub fn change_terms(maya: TestClient, terms: Terms) {
-  shown = maya.send(Server.setup.current())
-  seen = shown.waiting?.terms else shown.terms
-  _ = maya.send(Server.setup.set_terms(Edit.of(seen, terms)))
-}
-
-pub fn move_to(maya: TestClient, zone: Str) {
-  seen = maya.send(Server.setup.current()).profile
-  _ = maya.send(Server.setup.set_profile(Edit.of(seen, Profile { ..seen, name: "Maya", zone })))
-}
 
 test "a new server has the usual terms, and a sign-out clears every tab" with test_tabs {
   play(() => {

@@ -6,25 +6,16 @@ import ../share/terms { Money, usual_terms }
 import ../share/visits { sharing }
 import ./helpers
 import ./helpers {
-  add_all, charge_of, claim_at, colleague, interpreter, monday, sharing_owner, stretches_of,
-  tuesday,
+  add_all, change_terms, charge_of, claim_at, colleague, fees, half_hours, interpreter, monday,
+  sharing_owner, stretches_of, tuesday, two_pairs,
 }
 import ./main { play }
-import ./setup { change_terms }
 import ./updates
 
 with scenarios, test_tabs
 
-pub const half_hours = "10:00-10:30 10:45-11:15 11:30-12:00"
-pub const two_pairs = "09:00-10:30 10:45-11:00 11:15-12:30"
-
 fn costs(viewer: TestClient, date: Date = tuesday) -> List<Money> {
   stretches_of(viewer, date).map(stretch => stretch.cost)
-}
-
-pub fn fees(earner: TestClient, date: Date = tuesday) -> List<Money> {
-  booked = stretches_of(earner, date).flat_map(stretch => stretch.booked)
-  booked.filter(it => it.is_mine).map(it => charge_of(it).fee)
 }
 
 test "each stretch costs what it adds to the earlier ones, or all of its fees with sharing off" {

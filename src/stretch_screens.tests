@@ -1,10 +1,9 @@
 import test_tabs { css }
 import server/scenarios { becomes_true, wait }
 import ./helpers
-import ./helpers { claim_at, monday, stretches_of, tuesday, wednesday }
+import ./helpers { claim_at, monday, move_to, stretches_of, tuesday, wednesday }
 import ./main { play }
 import ./sample_week { sample_week }
-import ./setup { move_to }
 
 with scenarios, test_tabs
 

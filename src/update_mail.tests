@@ -4,14 +4,14 @@ import server/scenarios {
   becomes_true, Behavior, Checkpoint, checkpoint, kill, last_as_reply, PeerResponse, set_disk_fault,
   set_peer, set_peer_behavior, start, TestClient, wait,
 }
-import ./helpers
-import ./helpers { claim_at, colleague, interpreter, tuesday }
-import ./main { play }
-import ./meetings { Plan }
-import ./people { invited }
 import ./account
 import ./bookings
-import ./updates { read_news }
+import ./helpers
+import ./helpers { claim_at, colleague, interpreter, invited, read_news, tuesday }
+import ./main { play }
+import ./meetings { Plan }
+import ./people
+import ./updates
 
 with scenarios
 

@@ -1,30 +1,20 @@
 import calls { Edit, Seen }
-import messages
 import test_tabs { css }
 import server/saved_state
 import server/scenarios { TestClient, becomes_true, wait }
 import ../share/terms { Terms, usual_terms }
+import ./bookings
 import ./day { Format }
 import ./helpers
 import ./helpers {
-  claim_at, colleague, interpreter, monday, offer_at, owner, reschedule, tuesday, wednesday,
+  change_terms, claim_at, colleague, interpreter, invited, monday, move_to, offer_at, owner,
+  read_headlines, read_news, reschedule, tuesday, wednesday,
 }
 import ./main { play }
 import ./meetings { Plan }
-import ./people { invited }
-import ./setup { change_terms, move_to }
-import ./bookings
+import ./people
 
 with scenarios
-
-// Returns what's unread, oldest first, and marks it as read.
-pub fn read_news(person: TestClient) -> List<Text> {
-  unread = person.send(Server.updates.list()).filter(update => not update.is_read).reversed()
-  person.send(Server.updates.mark_read(unread.map(update => update.id)))
-  with Intl = messages.English {} {
-    unread.map(update => "{update.news.headline()}: {update.news.detail()}")
-  }
-}
 
 test "an interpreter is told of each change to their booking, and of nothing else" {
   play(() => {
@@ -164,8 +154,7 @@ test "the owner is told when a covered meeting is moved to a time that has no co
     (date, hours) =
       each((tuesday, "10:15-11:15"), (tuesday, "14:00-15:00"), (wednesday, "10:00-11:00"))
     reschedule(ann, id, date, hours)
-    expect read_news(maya).map(news => Text(news.cut(':').0))
-      == ["A stretch has lost its cover", "ann moved a meeting"]
+    expect read_headlines(maya) == ["A stretch has lost its cover", "ann moved a meeting"]
   })
 }
 
@@ -176,12 +165,12 @@ test "when a remote meeting goes on site, its interpreter is asked once, and the
     claim_at(ivy, tuesday, "10:00")
     _ = read_news(maya)
     helpers.set_format(ann, id, :on_site)
-    expect read_news(maya).map(news => Text(news.cut(':').0))
+    expect read_headlines(maya)
       == ["A stretch has lost its cover", "ann changed a meeting's details"]
 
     _ = helpers.add(ann, "Lunch", tuesday, "12:00-13:00")
     claim_at(ivy, tuesday, "10:00")
-    expect read_news(ivy).map(news => Text(news.cut(':').0))
+    expect read_headlines(ivy)
       == ["A meeting in your booking has changed", "Your stretch needs claiming again"]
   })
 }
@@ -194,8 +183,7 @@ test "a claim on site counts for any venue, and its interpreter is told of each 
     for format in [Format.remote, :on_site] {
       helpers.set_format(ann, id, format)
       expect helpers.stretches_of(maya, tuesday)[0].is_covered
-      expect read_news(ivy).map(news => Text(news.cut(':').0))
-        == ["A meeting in your booking has changed"]
+      expect read_headlines(ivy) == ["A meeting in your booking has changed"]
     }
   })
 }
@@ -311,7 +299,7 @@ test "a shorter break splits an outgrown booking's stretch, which is told before
     claim_at(ivy, tuesday, "10:00")
     _ = helpers.add(colleague("bo"), "Demo", tuesday, "10:40-11:00")
     change_terms(maya, Terms { ..usual_terms, sufficient_break: 10 })
-    expect read_news(ivy).map(news => Text(news.cut(':').0)) == [
+    expect read_headlines(ivy) == [
       "Your stretch needs claiming again",
       "Your booking counts again",
       "The terms have changed",

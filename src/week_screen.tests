@@ -1,8 +1,7 @@
 import test_tabs { css }
 import server/scenarios { becomes_true, wait }
-import ./account { signed_in }
 import ./helpers
-import ./helpers { claim_at, wednesday }
+import ./helpers { claim_at, signed_in, wednesday }
 import ./main { play }
 import ./sample_week { sample_week }
 

@@ -7,35 +7,18 @@ import ../share/terms { Money, Terms, usual_terms }
 import ../share/timing { Weeks }
 import ./agenda
 import ./helpers
-import ./helpers { claim_at, colleague, interpreter, monday, owner, plan, saved, tuesday }
+import ./helpers {
+  change_terms, claim_at, colleague, cost_of_march, ids_of, interpreter, march, monday, move_to,
+  owner, plan, plans_of, read_news, retro, saved, tuesday,
+}
 import ./main { play }
 import ./meetings { Plan }
 import ./quotes { Total }
-import ./setup { change_terms, move_to }
-import ./updates { read_news }
 
 with scenarios
 
-pub fn march(day: Int) -> Date { Date.of(2027, 3, day) else panic("March has no such day") }
-
-pub fn retro() -> Plan { plan("Retro", tuesday, "10:00-10:30") }
-
 fn add_weeks(organizer: TestClient, first: Plan, weeks: Weeks) {
   _ = organizer.send(Server.meetings.add(first, weeks))
-}
-
-// The meetings to come that they may read, in order.
-fn ids_of(organizer: TestClient) -> List<Text> {
-  shown = organizer.send(Server.agenda.upcoming()).flat_map(stretch => stretch.meetings)
-  shown.filter_map(meeting => meeting.about?.id)
-}
-
-pub fn plans_of(organizer: TestClient) -> List<Plan> {
-  ids_of(organizer).map(id => saved(organizer, id).plan)
-}
-
-pub fn cost_of_march(viewer: TestClient) -> Money {
-  viewer.send(Server.agenda.month(monday)).sum(stretch => stretch.cost)
 }
 
 test "each week has the same details and organizer, and the owner is told and mailed once" {

@@ -2,12 +2,12 @@
 import test_tabs { BrowserTab, css }
 import server/scenarios { becomes_true, TestClient, wait }
 import ./helpers
-import ./helpers { claim_at, colleague, interpreter, owner, sharing_owner, tuesday }
+import ./helpers {
+  claim_at, colleague, cost_of_march, interpreter, march, move_to, owner, plans_of, read_news,
+  retro, sharing_owner, tuesday,
+}
 import ./main { play }
 import ./meetings { Plan }
-import ./setup { move_to }
-import ./updates { read_news }
-import ./weekly { cost_of_march, march, plans_of, retro }
 
 with scenarios, test_tabs
 
