@@ -5,7 +5,8 @@ import ../share/terms { Money, Terms, usual_terms }
 import ./helpers
 import ./helpers {
   change_terms, charge_of, claim_at, colleague, covered, interpreter, invited, monday, move_to,
-  offer_at, owner, reschedule, signed_in, stretches_of, tuesday,
+  owner, release_at, releasing, reschedule, signed_in, stretches_of, tuesday, withdraw_at,
+  withdrawing,
 }
 import ./main { play }
 import ./meetings
@@ -64,7 +65,7 @@ test "a stretch that splits stays covered, and each piece can be given up by its
     claim_at(ivy, tuesday, "10:00")
     change_terms(maya, Terms { ..usual_terms, sufficient_break: 10 })
     expect covered(maya) == [true, true]
-    ivy.send(Server.bookings.withdraw(Seen.of(offer_at(ivy, tuesday, "10:00"))))
+    withdraw_at(ivy, tuesday, "10:00")
     expect covered(maya) == [false, true]
   })
 }
@@ -113,8 +114,7 @@ test "a stretch that's under way can only be claimed by someone who was there at
 
     wait(1h)
     expect claim_at(jo, monday, "10:00") fails e and e.message.contains("is over")
-    expect ivy.send(Server.bookings.withdraw(Seen.of(offer_at(ivy, monday, "10:00")))) fails e
-      and e.message.contains("is over")
+    expect withdraw_at(ivy, monday, "10:00") fails e and e.message.contains("is over")
   })
 }
 
@@ -138,13 +138,11 @@ test "only interpreters claim, and only the owner releases someone else" {
     }
 
     claim_at(ivy, tuesday, "10:00")
-    (seen, jo) = (Seen.of(offer_at(maya, tuesday, "10:00")), interpreter("jo"))
-    expect jo.send(Server.bookings.withdraw(seen)) fails e and e.message.contains("already gone")
-    for other in [ann, jo] {
-      expect other.send(Server.bookings.release(seen, ivy_id)) fails e and e.kind is :forbidden
-    }
+    (release, jo) = (releasing(maya, ivy_id, tuesday, "10:00"), interpreter("jo"))
+    expect withdraw_at(jo, tuesday, "10:00") fails e and e.message.contains("already gone")
+    for other in [ann, jo] { expect other.send(release) fails e and e.kind is :forbidden }
 
-    maya.send(Server.bookings.release(seen, ivy_id))
+    maya.send(release)
     expect covered(maya) == [false]
   })
 }
@@ -159,7 +157,7 @@ test "an interpreter sees the details while booked, and a colleague sees only th
       == ["Retro", ""]
     expect stretches_of(ann, tuesday)[0].booked.map(it => it.name) == ["ivy"]
     expect stretches_of(bo, tuesday)[0].booked.is_empty() and covered(bo) == [true, false]
-    ivy.send(Server.bookings.withdraw(Seen.of(offer_at(ivy, tuesday, "10:00"))))
+    withdraw_at(ivy, tuesday, "10:00")
     expect stretches_of(ivy, tuesday)[0].meetings[0].about is none
   })
 }
@@ -260,9 +258,11 @@ test "a booking that's over stays, even when a later meeting puts its stretch un
     wait(95m)
     id = helpers.add(ann, "Follow-up", monday, "10:40-11:00")
 
-    seen = Seen.of(offer_at(ivy, monday, "10:00"))
-    (caller, call) =
-      each((ivy, Server.bookings.withdraw(seen)), (maya, Server.bookings.release(seen, ivy_id)))
+    (caller, call) = each(
+      (ivy, withdrawing(ivy, monday, "10:00")),
+      (maya, releasing(maya, ivy_id, monday, "10:00")),
+    )
+
     expect caller.send(call) fails e and e.message.contains("is over")
     helpers.cancel(ann, id)
     expect stretches_of(maya, monday)
@@ -333,10 +333,9 @@ fn mondays_bookings(maya: TestClient) -> List<(Span, Int, Money)> {
 
 // Ivy is taken off Monday's stretch from 10:00, and is an interpreter afterward.
 fn take_off_in_each_way(maya: TestClient, ivy: TestClient, ivy_id: Str) {
-  seen = Seen.of(offer_at(ivy, monday, "10:00"))
   match each("withdraws", "is released", "is disabled", "is made a colleague") {
-    "withdraws" => ivy.send(Server.bookings.withdraw(seen))
-    "is released" => maya.send(Server.bookings.release(seen, ivy_id))
+    "withdraws" => withdraw_at(ivy, monday, "10:00")
+    "is released" => release_at(maya, ivy_id, monday, "10:00")
     "is disabled" => for is_disabled in [true, false] {
       maya.send(Server.people.set_disabled(ivy_id, is_disabled))
     }
@@ -375,7 +374,7 @@ test "someone who leaves a stretch that they'd lengthened keeps the first meetin
     _ = helpers.add(ann, "Follow-up", monday, "10:40-11:00")
     claim_at(ivy, monday, "10:00")
     wait(3m)
-    ivy.send(Server.bookings.withdraw(Seen.of(offer_at(ivy, monday, "10:00"))))
+    withdraw_at(ivy, monday, "10:00")
     expect mondays_bookings(maya) == [(span("10:00-10:38"), 120, 120)]
     expect stretches_of(ivy, monday)[0].meetings.map(it => it.about?.title else "") == ["Retro", ""]
   })
@@ -414,7 +413,7 @@ test "someone who has left may claim a part that breaks away, but not the whole 
   play(() => {
     (ivy, bo) = (interpreter("ivy"), colleague("bo"))
     id = between_two_bookings(ivy, bo)
-    ivy.send(Server.bookings.withdraw(Seen.of(offer_at(ivy, monday, "10:00"))))
+    withdraw_at(ivy, monday, "10:00")
     helpers.cancel(bo, id)
     claim_at(ivy, monday, "10:40")
     expect stretches_of(bo, monday).map(it => it.is_covered) == [true, true]

@@ -2,11 +2,10 @@ import calls { Seen }
 import test_tabs { css }
 import time { Date }
 import server/scenarios { TestClient, wait }
-import ./bookings
 import ./helpers
 import ./helpers {
   add_all, claim_at, colleague, fees, half_hours, interpreter, monday, read_headlines, read_news,
-  sharing_owner, tuesday,
+  sharing_owner, tuesday, withdraw_at,
 }
 import ./main { play }
 import ./sample_week { sample_week }
@@ -95,7 +94,7 @@ test "a fee is owed once its booking is over, and a seat that nobody filled neve
 
     // Her booking is then over, though its stretch isn't.
     wait(70m)
-    ivy.send(Server.bookings.withdraw(Seen.of(helpers.offer_at(ivy, monday, "11:45"))))
+    withdraw_at(ivy, monday, "11:45")
     expect fees(ivy, monday) == [120, 15]
     expect figures(maya) == ["$225", "$135", "$135", "3 h 45 min", "$135", "$135"]
     expect figures(ivy) == ["$135", "$135", "2 h 15 min"]

@@ -214,7 +214,7 @@ pub fn is_drawn_at(tab: BrowserTab, selector: Str, offset: Int, minutes: Int) ->
   style.contains("--from: {offset};") and style.contains("--for: {minutes};")
 }
 
-// Claims
+// Claiming and leaving
 
 // What a stretch's Claim button sends. Someone who has no such button can still try the call.
 pub fn choice_of(stretch: Stretch) -> Choice {
@@ -237,6 +237,24 @@ pub fn claiming(claimant: TestClient, date: Date, start: Str) -> calls.ExportCal
 
 pub fn claim_at(claimant: TestClient, date: Date, start: Str) {
   claimant.send(claiming(claimant, date, start))
+}
+
+// The call that gives it up, as they see it now.
+pub fn withdrawing(leaver: TestClient, date: Date, start: Str) -> calls.ExportCall<()> {
+  Server.bookings.withdraw(Seen.of(offer_at(leaver, date, start)))
+}
+
+pub fn withdraw_at(leaver: TestClient, date: Date, start: Str) {
+  leaver.send(withdrawing(leaver, date, start))
+}
+
+// The call that takes the interpreter with this id off it, as Maya sees it now.
+pub fn releasing(maya: TestClient, id: Str, date: Date, start: Str) -> calls.ExportCall<()> {
+  Server.bookings.release(Seen.of(offer_at(maya, date, start)), id)
+}
+
+pub fn release_at(maya: TestClient, id: Str, date: Date, start: Str) {
+  maya.send(releasing(maya, id, date, start))
 }
 
 // Updates

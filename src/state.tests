@@ -11,7 +11,32 @@ const today = time.date(Moment.epoch())
 const yesterday = time.date(Moment.epoch() - 24h)
 const tomorrow = time.date(Moment.epoch() + 24h)
 
-// Starts from a State in which Ann has a meeting today from 10:00 to 11:00, and Ivy is `booked`.
+// Returns the first rule that's broken when this person edits a State that has just this day, at
+// that time today.
+fn rule_broken_on(
+  day: Day,
+  user_id: Str,
+  role: Role,
+  make_edit: fn(edit State),
+  at: Str = "00:00",
+  date: Date = today,
+) -> Text? {
+  var before = State { owner_id: "maya" }
+  before.days.put(date, day)
+
+  now = Moment.epoch() + 1m * minute(at)
+  var after = copy before, tx = saved_state.fake_tx(user_id, now, role.rank())
+  make_edit(edit after)
+  saved_state.run_rules(before, after, edit tx)
+  tx.broken_rule.map(error => Text(error.text()))
+}
+
+// Ann has a meeting from 10:00 to 11:00.
+fn day_with(bookings: List<Booking>) -> Day {
+  Day { meetings: [meeting("ann", "10:00-11:00")], bookings }
+}
+
+// Starts from Ann's meeting, for which Ivy is `booked`.
 fn broken_rule(
   user_id: Str,
   role: Role,
@@ -19,17 +44,7 @@ fn broken_rule(
   booked: Str = "10:00-11:00",
   at: Str = "00:00",
 ) -> Text? {
-  var before = State { owner_id: "maya" }
-  before.days.put(today, Day {
-    meetings: [meeting("ann", "10:00-11:00")],
-    bookings: [booking("ivy", booked)],
-  })
-
-  now = Moment.epoch() + 1m * minute(at)
-  var after = copy before, tx = saved_state.fake_tx(user_id, now, role.rank())
-  make_edit(edit after)
-  saved_state.run_rules(before, after, edit tx)
-  tx.broken_rule.map(error => Text(error.text()))
+  rule_broken_on(day_with([booking("ivy", booked)]), user_id, role, make_edit, at: at)
 }
 
 test "the calendar never changes hands" {
@@ -193,14 +208,7 @@ test "a claim is for a whole stretch that isn't covered or over" {
 
 // Ivy's bookings in Ann's meeting change from `had` to `has`, by her own doing.
 fn own_change_breaks(had: List<Booking>, has: List<Booking>, at: Str) -> Text? {
-  var before = State { owner_id: "maya" }
-  before.days.put(today, Day { meetings: [meeting("ann", "10:00-11:00")], bookings: had })
-
-  now = Moment.epoch() + 1m * minute(at)
-  var after = copy before, tx = saved_state.fake_tx("ivy", now, Role.interpreter.rank())
-  set_bookings(edit after, has)
-  saved_state.run_rules(before, after, edit tx)
-  tx.broken_rule.map(error => Text(error.text()))
+  rule_broken_on(day_with(had), "ivy", :interpreter, db => set_bookings(edit db, has), at: at)
 }
 
 test "whoever is taken off a stretch that has begun has left it" {
@@ -228,13 +236,9 @@ test "nobody joins a stretch late, or rejoins one" {
 
 test "a claim is for remote work just if its stretch is remote" {
   (format, is_remote_only) = (each(Format.on_site, :remote), each(false, true))
-  var before = State { owner_id: "maya" }
-  before.days.put(today, Day { meetings: [Meeting { ..meeting("ann", "10:00-11:00"), format }] })
-
-  var after = copy before, tx = saved_state.fake_tx("jo", Moment.epoch(), Role.interpreter.rank())
-  add_booking(edit after, Booking { ..booking("jo", "10:00-11:00"), is_remote_only })
-  saved_state.run_rules(before, after, edit tx)
-  expect tx.broken_rule?.text()
+  day = Day { meetings: [Meeting { ..meeting("ann", "10:00-11:00"), format }] }
+  claimed = Booking { ..booking("jo", "10:00-11:00"), is_remote_only }
+  expect rule_broken_on(day, "jo", :interpreter, db => add_booking(edit db, claimed))
     == if is_remote_only == (format is :remote) {
       none
     } else {
@@ -326,13 +330,10 @@ test "every booking lies inside a stretch" {
 }
 
 test "new terms can't split a stretch and leave its booking across the break" {
-  var before = State { owner_id: "maya" }
   date = each(today, time.date(Moment.epoch() + 24h * 30))
   meetings = [meeting("ann", "10:00-10:20"), meeting("ann", "10:30-11:00")]
-  before.days.put(date, Day { meetings, bookings: [booking("ivy", "10:00-11:00")] })
-
-  var after = copy before, tx = saved_state.fake_tx("maya", Moment.epoch(), Role.owner.rank())
-  after.terms.put(today, Terms { ..usual_terms, sufficient_break: 10 })
-  saved_state.run_rules(before, after, edit tx)
-  expect tx.broken_rule?.text() == "every booking lies inside a stretch"
+  day = Day { meetings, bookings: [booking("ivy", "10:00-11:00")] }
+  shorter_break = Terms { ..usual_terms, sufficient_break: 10 }
+  expect rule_broken_on(day, "maya", :owner, db => db.terms.put(today, shorter_break), date: date)
+    == "every booking lies inside a stretch"
 }

@@ -5,9 +5,8 @@ import server/scenarios {
   set_peer, set_peer_behavior, start, TestClient, wait,
 }
 import ./account
-import ./bookings
 import ./helpers
-import ./helpers { claim_at, colleague, interpreter, invited, read_news, tuesday }
+import ./helpers { claim_at, colleague, interpreter, invited, read_news, tuesday, withdraw_at }
 import ./main { play }
 import ./meetings { Plan }
 import ./people
@@ -66,7 +65,7 @@ test "the owner hears by name of someone who gives up one seat of a pair, with n
     _ = helpers.add(maya, "Pay review", tuesday, "10:00-12:00")
     claim_at(ivy, tuesday, "10:00")
     since = checkpoint()
-    ivy.send(Server.bookings.withdraw(calls.Seen.of(helpers.offer_at(ivy, tuesday, "10:00"))))
+    withdraw_at(ivy, tuesday, "10:00")
     expect maya.send(Server.updates.list()).map(it => it.news.headline()) == ["ivy has withdrawn"]
 
     expect becomes_true(1m, () => not since.outgoing_calls("MAIL maya@example.com").is_empty())

@@ -3,12 +3,11 @@ import test_tabs { css }
 import server/saved_state
 import server/scenarios { TestClient, becomes_true, wait }
 import ../share/terms { Terms, usual_terms }
-import ./bookings
 import ./day { Format }
 import ./helpers
 import ./helpers {
-  change_terms, claim_at, colleague, interpreter, invited, monday, move_to, offer_at, owner,
-  read_headlines, read_news, reschedule, tuesday, wednesday,
+  change_terms, claim_at, colleague, interpreter, invited, monday, move_to, owner, read_headlines,
+  read_news, release_at, reschedule, tuesday, wednesday, withdraw_at,
 }
 import ./main { play }
 import ./meetings { Plan }
@@ -47,7 +46,7 @@ test "the owner is told of her colleagues' meetings, and whenever a stretch lose
     id = helpers.add(ann, "Demo", tuesday, "10:30-11:00")
     claim_at(ivy, tuesday, "10:00")
     helpers.cancel(ann, id)
-    ivy.send(Server.bookings.withdraw(Seen.of(offer_at(ivy, tuesday, "10:00"))))
+    withdraw_at(ivy, tuesday, "10:00")
     expect read_news(maya) == [
       "A stretch has lost its cover: Tue, Mar 2, 10:00–11:00 AM needs interpreters who span all of it.",
       "ann added a meeting: It's on Tue, Mar 2, 10:30–11:00 AM.",
@@ -64,7 +63,7 @@ test "an organizer is told when the owner moves their meeting, and an interprete
     id = helpers.add(ann, "Retro", tuesday, "10:00-11:00")
     reschedule(maya, id, wednesday, "14:00-15:00")
     claim_at(ivy, wednesday, "14:00")
-    maya.send(Server.bookings.release(Seen.of(offer_at(maya, wednesday, "14:00")), ivy_id))
+    release_at(maya, ivy_id, wednesday, "14:00")
     expect read_news(ann) == [
       "Maya moved a meeting: It was on Tue, Mar 2, 10:00–11:00 AM, and is now on Wed, Mar 3, 2:00–3:00 PM.",
     ]
@@ -194,7 +193,7 @@ test "someone who is released partway is told which time has gone, and isn't ask
     _ = helpers.add(maya, "Retro", monday, "10:00-11:00")
     claim_at(ivy, monday, "10:00")
     wait(80m)
-    maya.send(Server.bookings.release(Seen.of(offer_at(maya, monday, "10:00")), ivy_id))
+    release_at(maya, ivy_id, monday, "10:00")
     _ = helpers.add(maya, "Follow-up", monday, "11:00-11:30")
     expect read_news(ivy) == [
       "You've been released from a booking: You're no longer booked for Mon, Mar 1, 10:20–11:00 AM.",
@@ -208,7 +207,7 @@ test "the owner is told when someone who withdrew partway left" {
     _ = helpers.add(maya, "Workshop", monday, "10:00-13:00")
     claim_at(ivy, monday, "10:00")
     wait(220m)
-    ivy.send(Server.bookings.withdraw(Seen.of(offer_at(ivy, monday, "10:00"))))
+    withdraw_at(ivy, monday, "10:00")
     expect read_news(maya) == [
       "ivy has withdrawn: ivy was booked for Mon, Mar 1, 10:00 AM–1:00 PM, and left at 12:40 PM.",
     ]
@@ -316,7 +315,7 @@ test "someone who withdrew in a gap is told when a cancellation takes some of th
     ids = helpers.add_all(ann, monday, "10:00-10:20 10:30-11:00")
     claim_at(ivy, monday, "10:00")
     wait(85m)
-    ivy.send(Server.bookings.withdraw(Seen.of(offer_at(ivy, monday, "10:00"))))
+    withdraw_at(ivy, monday, "10:00")
     helpers.cancel(ann, ids[1])
     expect read_news(ivy)
       == ["Your booking is shorter: Mon, Mar 1, 10:00–10:25 AM is now just 10:00–10:20 AM."]
