@@ -1,13 +1,14 @@
 // Compares quotes and suggested times with the plain calendar, which tries each time on a copy.
 import server/scenarios
-import ./cover_model {
-  date_of, format_of, opening, period_of, Pick, pick_from, remote_opening, shared_opening,
-  start_sharing, Step, timing_of, Trial, weekly_opening, When,
-}
+import ./cover_model { opening, remote_opening, shared_opening, start_sharing, weekly_opening }
 import ./main { play }
 import ./plain_calendar { Calendar, day_length, Entry, Period }
 import ./quotes
 import ./quotes { Quote }
+import ./trial {
+  ann, date_of, format_of, ivy, maya, period_of, Pick, pick_from, Step, timing_of, today, tomorrow,
+  Trial, When,
+}
 
 data Outcome {
   period: Period,
@@ -43,7 +44,7 @@ fn total_cents(calendar: Calendar) -> Int { calendar.stretches().sum(it => calen
 fn outcome_of(before: Calendar, id: Str, period: Period, is_remote: Bool) -> Outcome? {
   if not before.has_room(period, id) { return none }
   var after = copy before
-  after.put(Entry { id, organizer: 0, period, is_remote })
+  after.put(Entry { id, organizer: maya, period, is_remote })
   (stretch, others) = (after.stretch_of(period), before.entries.filter(it => it.id != id))
   losers = after.entries.filter(entry => {
     before.entries.any(it => it.id == entry.id and before.has_cover(it))
@@ -96,7 +97,7 @@ fn suggestions(calendar: Calendar, id: Str, asked: Period, is_remote: Bool) -> L
 
 fn check_proposal(trial: Trial, moving: Text?, asked: Period, is_remote: Bool) {
   proposal =
-    trial.clients[0].send(Server.quotes.propose(timing_of(asked), format_of(is_remote), moving))
+    trial.clients[maya].send(Server.quotes.propose(timing_of(asked), format_of(is_remote), moving))
   id = moving else ""
   answer = if proposal.answer is :quoted(quote) { some(outcome_in(quote)) } else { none }
   expect answer == outcome_of(trial.model, id, asked, is_remote)
@@ -111,7 +112,7 @@ fn check_proposal(trial: Trial, moving: Text?, asked: Period, is_remote: Bool) {
 fn check_weeks(trial: Trial, first: Period, is_remote: Bool) {
   (before, periods) = (copy trial.model, first.weekly(3))
   proposal =
-    trial.clients[0].send(Server.quotes.propose_weeks(timing_of(first), format_of(is_remote), 3))
+    trial.clients[maya].send(Server.quotes.propose_weeks(timing_of(first), format_of(is_remote), 3))
   expect proposal.weeks.map(week => week.date) == periods.map(date_of)
   for i, week in proposal.weeks {
     answer = if week.answer is :quoted(quote) { some(outcome_in(quote)) } else { none }
@@ -122,7 +123,7 @@ fn check_weeks(trial: Trial, first: Period, is_remote: Bool) {
   total = proposal.total else return
   var after = copy before
   for i, period in periods {
-    after.put(Entry { id: "week {i}", organizer: 0, period, is_remote })
+    after.put(Entry { id: "week {i}", organizer: maya, period, is_remote })
   }
 
   expect total.extra_cost.units == total_cents(after) - total_cents(before)
@@ -153,7 +154,7 @@ test "so do times in and around a covered, remote stretch" with scenarios {
   play(() => {
     var trial = Trial()
     for step in remote_opening { trial.play(step) }
-    asked = trial.period(When { day: 6, slot: each(0, 1, 4), length: 0 })
+    asked = trial.period(When { day: tomorrow, slot: each(0, 1, 4), length: 0 })
     for moving in [none, some(trial.model.entries[0].id), some(trial.model.entries[2].id)] {
       for is_remote in [false, true] { check_proposal(trial, moving, asked, is_remote) }
     }
@@ -165,19 +166,19 @@ test "and times in and around a stretch that's about to begin, is under way or h
     with scenarios {
   set_time_limit(5m)
   var steps: List<Step> = [
-    :add(1, When { day: 0, slot: 0, length: 2 }, is_remote: true),
-    :add(1, When { day: 0, slot: 2, length: 1 }, is_remote: true),
-    :add(1, When { day: 0, slot: 11, length: 1 }, is_remote: true),
+    :add(ann, When { day: today, slot: 0, length: 2 }, is_remote: true),
+    :add(ann, When { day: today, slot: 2, length: 1 }, is_remote: true),
+    :add(ann, When { day: today, slot: 11, length: 1 }, is_remote: true),
   ]
 
-  if each(false, true) { steps.push(:claims(2, 0)) }
+  if each(false, true) { steps.push(:claims(ivy, 0)) }
   waits: List<Pick> = each([0], [1], [5], [5, 5])
   play(() => {
     var trial = Trial()
     for step in steps + waits.map(it => Step.time_passes(it)) { trial.play(step) }
     for moving in [none, some(trial.model.entries[2].id)] {
       for (slot, is_remote) in [(3, true), (7, true), (7, false)] {
-        check_proposal(trial, moving, trial.period(When { day: 0, slot, length: 0 }), is_remote)
+        check_proposal(trial, moving, trial.period(When { day: today, slot, length: 0 }), is_remote)
       }
     }
   })
@@ -188,7 +189,7 @@ test "and times in and around stretches that share a fee" with scenarios {
   play(() => {
     var trial = Trial()
     for step in shared_opening { trial.play(step) }
-    asked = trial.period(When { day: each(0, 6), slot: each(2, 8), length: 1 })
+    asked = trial.period(When { day: each(today, tomorrow), slot: each(2, 8), length: 1 })
     for moving in [none, some(trial.model.entries[0].id), some(trial.model.entries[3].id)] {
       check_proposal(trial, moving, asked, false)
     }
@@ -203,7 +204,7 @@ test "and weeks that clash with later ones, take their cover or share their fees
     for step in weekly_opening { trial.play(step) }
     for slot in [1, 2, 4, 11] {
       for is_remote in [false, true] {
-        check_weeks(trial, trial.period(When { day: 6, slot, length: 2 }), is_remote)
+        check_weeks(trial, trial.period(When { day: tomorrow, slot, length: 2 }), is_remote)
       }
     }
   })

@@ -1,10 +1,62 @@
-// Reads someone's updates as a person would who never opens the calendar, and compares what they
-// then believe with the plain calendar.
+// Compares what each person is told of a change with what that did to the plain calendar.
 import server/scenarios
 import ../share/news { News, Occasion }
-import ./cover_model { period_of, Step, Trial, When }
 import ./main { play }
-import ./plain_calendar { Calendar, Period }
+import ./plain_calendar { Calendar, day_length, Period }
+import ./trial { ann, ivy, jo, kit, maya, names, period_of, Step, today, Trial, When }
+
+// `news` is all that they've been told since they last looked, in order.
+pub fn check(news: [News], who: Int, step: Step, before: Calendar, after: Calendar) {
+  if step.is_taken_by(who) {
+    expect news.is_empty()
+  } else if before.people[who].standing is :disabled {
+    // This is the news of all the time that they were disabled, when they could claim nothing.
+    expect not news.any(it => it is :booking_outgrown(_, _) | :booking_on_site(_))
+  } else {
+    check_belief(news, who, before, after)
+  }
+
+  check_new_terms(news, who, before, after)
+  check_new_venues(news, who, before, after)
+  check_withdrawals(news, who, step, before, after)
+  if who == maya and not step.is_taken_by(maya) { check_lost_cover(news, before, after) }
+}
+
+// New terms are told to just those who are booked on a day that they change.
+fn check_new_terms(news: [News], who: Int, before: Calendar, after: Calendar) {
+  is_repriced = after.people[who].agreed.keys()
+    .any(it => after.terms_on(it / day_length) != before.terms_on(it / day_length))
+  expect news.has(:new_terms) == is_repriced
+}
+
+// Whoever has to work a meeting in another way than they agreed to is told.
+fn check_new_venues(news: [News], who: Int, before: Calendar, after: Calendar) {
+  for entry in after.entries {
+    is_altered = before.entries.any(it => it.id == entry.id and it.is_remote != entry.is_remote)
+    if is_altered and after.people[who].is_booked_in(entry.period) {
+      expect news.any(it => it is :booking_altered(_))
+    }
+  }
+}
+
+// The owner hears by name of anyone who gives up time, and nobody else does.
+fn check_withdrawals(news: [News], who: Int, step: Step, before: Calendar, after: Calendar) {
+  for other in ivy..=kit {
+    has_withdrawn = step is :withdraws(_, _)
+      and after.people[other].agreed.size < before.people[other].agreed.size
+    expect news.any(it => it.headline() == "{names[other]} has withdrawn")
+      == (has_withdrawn and who == maya)
+  }
+}
+
+// The owner is warned once of each meeting that someone else's change leaves without its cover.
+fn check_lost_cover(news: [News], before: Calendar, after: Calendar) {
+  for entry in after.entries {
+    had_cover = before.entries.any(it => it.id == entry.id and before.has_cover(it))
+    warnings = news.count(it => it is :cover_lost(lost) and period(lost).has(entry.period))
+    if after.has_cover(entry) { expect warnings == 0 } else if had_cover { expect warnings == 1 }
+  }
+}
 
 // The minutes that someone takes to be booked, and those in which they take themselves for cover.
 data Belief { booked: Set<Int>, counted: Set<Int> }
@@ -38,8 +90,9 @@ fn Belief.read(edit self, news: News) {
   }
 }
 
-// `news` is what someone else's change told them, in order.
-pub fn check(news: [News], who: Int, before: Calendar, after: Calendar) {
+// Reads the news as someone would who never opens the calendar. They then have to know what they're
+// booked for, and whether it counts.
+fn check_belief(news: [News], who: Int, before: Calendar, after: Calendar) {
   var belief = Belief.of(before, who)
   for item in news {
     check_is_true(item, who, before, after)
@@ -91,13 +144,13 @@ type Nudge =
 
 fn step_of(nudge: Nudge) -> Step {
   match nudge {
-    :add(slot, length, is_remote) => :add(1, When { day: 0, slot, length }, is_remote)
+    :add(slot, length, is_remote) => :add(ann, When { day: today, slot, length }, is_remote)
     :move(meeting, slot, length, is_remote) =>
-      :move(1, meeting, When { day: 0, slot, length }, is_remote)
-    :switch_format(meeting) => :switch_format(1, meeting)
-    :cancel(meeting) => :cancel(1, meeting)
-    :claims(is_ivy, stretch) => :claims(if is_ivy { 2 } else { 3 }, stretch)
-    :is_released(is_ivy, stretch) => :is_released(if is_ivy { 2 } else { 3 }, stretch)
+      :move(ann, meeting, When { day: today, slot, length }, is_remote)
+    :switch_format(meeting) => :switch_format(ann, meeting)
+    :cancel(meeting) => :cancel(ann, meeting)
+    :claims(is_ivy, stretch) => :claims(if is_ivy { ivy } else { jo }, stretch)
+    :is_released(is_ivy, stretch) => :is_released(if is_ivy { ivy } else { jo }, stretch)
     :time_passes(length) => :time_passes(length)
   }
 }
