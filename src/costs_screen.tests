@@ -1,4 +1,3 @@
-import calls { Seen }
 import test_tabs { css }
 import time { Date }
 import server/scenarios { TestClient, wait }
