@@ -16,6 +16,7 @@ import ./cover { Booking }
 import ./day { Day }
 import ./day_changes
 import ./day_rules
+import ./leaving_lemmas
 import ./state { State }
 import ./updates
 
@@ -93,7 +94,9 @@ export mutation claim_stretches(
     day_rules.books_nobody_else((old db).day(date), db.day(date), tx.user_id)
   }
 
-  claim if succeeds { keeps_bookings(db, old db, date, none) }
+  claim if succeeds and db.terms_on(date) returns terms {
+    day_rules.keeps_all_bookings((old db).day(date), db.day(date), terms)
+  }
 
   viewer = access.interpreter(tx)
   choice =
@@ -123,7 +126,10 @@ fn book(edit db: State, edit tx: Tx, date: Date, spans: [Span]) {
 
   claim day_rules.books_the_venue_claimed(earlier, db.day(date))
   claim day_rules.books_nobody_else(earlier, db.day(date), tx.user_id)
-  claim keeps_bookings(db, old db, date, none)
+  claim if db.terms_on(date) returns terms {
+    day_rules.keeps_all_bookings(earlier, db.day(date), terms)
+  }
+
   claim spans.all(span => db.day(date).team(span).has(tx.user_id))
   claim if day_rules.is_fitted(earlier, db.terms_on(date)) {
     identical(db.day(date).bookings, earlier.bookings_with(tx.user_id, spans))
@@ -336,7 +342,7 @@ fn end_bookings(
 
   ended = db.day(date).after_leaving(interpreter, span, db.terms_on(date), date, now)
   day_changes.save(edit db, edit tx, date, ended)
-  proof day_rules.leaving_is_saved(earlier, ended, db.day(date), db.terms_on(date), date, now)
+  proof leaving_lemmas.leaving_is_saved(earlier, ended, db.day(date), db.terms_on(date), date, now)
 }
 
 // Whether their time to come in `span` has gone from that day, and nothing else that's needed has.
@@ -364,13 +370,5 @@ pub spec fn is_released(db: State, interpreter: Str, now: WallTime) -> Bool {
     every booking in db.day(date).bookings {
       booking.interpreter != interpreter or now.has_reached(date, booking.span.end)
     }
-  }
-}
-
-// Whether everyone else still has all of their time that's in one of that day's stretches.
-pub spec fn keeps_bookings(db: State, earlier: State, date: Date, except: Str?) -> Bool {
-  if db.terms_on(date) returns terms {
-    earlier.day(date).bookings
-      .all(it => except == it.interpreter or day_rules.is_kept(it, db.day(date), terms))
   }
 }

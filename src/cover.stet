@@ -137,8 +137,8 @@ pub fn trimmed(bookings: [Booking], stretches: [Span]) -> List<Booking> {
   pieces
 }
 
-// Whether the stretches are apart and in order, and each booking is inside one. It's opaque
-// because the proofs of the store's rules get lost inside it.
+// Whether the stretches are apart and in order, and each booking is inside one. It overlaps with
+// day_rules.is_fitted, but has to be opaque, or the proofs of the store's rules get lost inside it.
 pub spec fn fit(bookings: [Booking], stretches: [Span]) -> Bool {
   opaque
   bookings.all(booking => stretches.any(it => it.contains(booking.span)))

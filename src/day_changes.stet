@@ -21,10 +21,7 @@ pub fn save(edit db: State, edit tx: Tx, date: Date, day: Day, cause: Cause = :d
     cover.is_piece(piece, day.bookings, day.stretches(db.terms_on(date)))
   }
 
-  claim every booking in day.bookings {
-    day_rules.is_kept(booking, db.day(date), db.terms_on(date))
-  }
-
+  claim day_rules.keeps_all_bookings(day, db.day(date), db.terms_on(date))
   claim every stretch in day.stretches(db.terms_on(date)) {
     cover.has_same_team(db.day(date).bookings, day.bookings, stretch)
   }
@@ -85,7 +82,7 @@ pub fn refit_ahead(edit db: State, edit tx: Tx, old_terms: DatedTerms) {
   spec first = (old db).wall_time((old tx).now).date
   claim only_trims_bookings(db, old db, first)
   claim every date: Date {
-    if date >= first { is_refitted(db, (old db).day(date), date) }
+    if date >= first { fits_without_loss(db, (old db).day(date), date) }
   }
 
   today = db.wall_time(tx.now).date
@@ -97,7 +94,7 @@ pub fn refit_ahead(edit db: State, edit tx: Tx, old_terms: DatedTerms) {
     }
 
     invariant every i in 0..done {
-      if dates[i] >= first { is_refitted(db, (old db).day(dates[i]), dates[i]) }
+      if dates[i] >= first { fits_without_loss(db, (old db).day(dates[i]), dates[i]) }
     }
 
     if date < today { continue }
@@ -106,10 +103,10 @@ pub fn refit_ahead(edit db: State, edit tx: Tx, old_terms: DatedTerms) {
 }
 
 // Whether a day's bookings fit its stretches, and nobody has lost time that those still have.
-spec fn is_refitted(db: State, earlier: Day, date: Date) -> Bool {
+spec fn fits_without_loss(db: State, earlier: Day, date: Date) -> Bool {
   if db.terms_on(date) returns terms {
     day_rules.is_fitted(db.day(date), terms)
-      and earlier.bookings.all(it => day_rules.is_kept(it, db.day(date), terms))
+      and day_rules.keeps_all_bookings(earlier, db.day(date), terms)
   }
 }
 

@@ -1,5 +1,5 @@
-// What a change may do to one day. The store's rules and invariants apply these to each day that
-// has changed. No mutation runs them, so a slip in one isn't repeated here.
+// What a change may do to one day. store_rules.stet applies these to each day that has changed, and
+// claims use them too. No mutation runs them, so a slip in one isn't repeated here.
 import time { Date }
 import ../share/spans { Span }
 import ../share/terms { Terms }
@@ -8,12 +8,16 @@ import ./cover
 import ./cover { Booking }
 import ./day { Day, Meeting }
 
+// Meetings
+
 pub fn keeps_others_meetings(before: Day, after: Day, user_id: Str) -> Bool {
   before.meetings.all(meeting => meeting.organizer() == user_id or after.meetings.has(meeting))
     and after.meetings.all(
       meeting => meeting.organizer() == user_id or before.meetings.has(meeting)
     )
 }
+
+// The past
 
 // Nor is one added at a time that has passed.
 pub fn keeps_begun_meetings(before: Day, after: Day, date: Date, now: WallTime) -> Bool {
@@ -32,18 +36,14 @@ pub fn has_same_progress(day: Day, date: Date, was: WallTime, now: WallTime) -> 
     and day.bookings.all(it => was.progress(date, it.span) == now.progress(date, it.span))
 }
 
-pub fn are_apart(meetings: [Meeting]) -> Bool {
-  every j in 0..meetings.size {
-    every i in 0..j { not meetings[i].span.overlaps(meetings[j].span) }
-  }
+// Claims
+
+pub fn books_nobody(before: Day, after: Day) -> Bool {
+  after.bookings.all(booking => was_agreed(before, booking))
 }
 
 pub fn books_nobody_else(before: Day, after: Day, user_id: Str) -> Bool {
   after.bookings.all(booking => booking.interpreter == user_id or was_agreed(before, booking))
-}
-
-pub fn books_nobody(before: Day, after: Day) -> Bool {
-  after.bookings.all(booking => was_agreed(before, booking))
 }
 
 pub fn books_only_open_stretches(
@@ -83,6 +83,24 @@ pub fn may_join(day: Day, interpreter: Str, stretch: Span, date: Date, now: Wall
       ))
 }
 
+pub fn books_the_venue_claimed(before: Day, after: Day) -> Bool {
+  after.bookings.all(it => was_agreed(before, it) or it.is_remote_only == after.is_remote(it.span))
+}
+
+fn was_agreed(before: Day, booking: Booking) -> Bool {
+  before.bookings.any(agreed => agreed.includes(booking))
+}
+
+// Leaving
+
+pub fn keeps_all_bookings(before: Day, after: Day, terms: Terms) -> Bool {
+  before.bookings.all(booking => is_kept(booking, after, terms))
+}
+
+pub fn keeps_others_bookings(before: Day, after: Day, terms: Terms, user_id: Str) -> Bool {
+  before.bookings.all(booking => booking.interpreter == user_id or is_kept(booking, after, terms))
+}
+
 // Whoever loses time that a stretch still has, once it has begun, has left whatever they keep of
 // it.
 pub fn marks_leavers(before: Day, after: Day, terms: Terms, date: Date, now: WallTime) -> Bool {
@@ -92,18 +110,6 @@ pub fn marks_leavers(before: Day, after: Day, terms: Terms, date: Date, now: Wal
         or after.bookings.all(it => not it.is_for(booking.interpreter, stretch) or it.has_left)
     })
   })
-}
-
-pub fn books_the_venue_claimed(before: Day, after: Day) -> Bool {
-  after.bookings.all(it => was_agreed(before, it) or it.is_remote_only == after.is_remote(it.span))
-}
-
-fn was_agreed(before: Day, booking: Booking) -> Bool {
-  before.bookings.any(agreed => agreed.includes(booking))
-}
-
-pub fn keeps_others_bookings(before: Day, after: Day, terms: Terms, user_id: Str) -> Bool {
-  before.bookings.all(booking => booking.interpreter == user_id or is_kept(booking, after, terms))
 }
 
 pub fn keeps_passed_time(before: Day, after: Day, terms: Terms, date: Date, now: WallTime) -> Bool {
@@ -125,51 +131,16 @@ pub fn is_kept(booking: Booking, after: Day, terms: Terms) -> Bool {
   })
 }
 
+// Every day
+
+pub fn are_apart(meetings: [Meeting]) -> Bool {
+  every j in 0..meetings.size {
+    every i in 0..j { not meetings[i].span.overlaps(meetings[j].span) }
+  }
+}
+
 // Booked time that's in no stretch would make a meeting that's added there later look covered.
 pub fn is_fitted(day: Day, terms: Terms) -> Bool {
   stretches = day.stretches(terms)
   day.bookings.all(booking => stretches.any(stretch => stretch.contains(booking.span)))
-}
-
-// Whether `left` has all the booked time that has passed, and has marked whoever left a stretch.
-pub spec fn is_proper_leaving(
-  before: Day,
-  left: Day,
-  terms: Terms,
-  date: Date,
-  now: WallTime,
-) -> Bool {
-  every booking in before.bookings {
-    (if now.passed(date, booking.span) is some(span) {
-      left.bookings.any(it => it.has_time_of(Booking { ..booking, span }))
-    })
-      and (left.bookings.any(it => it.has_time_of(booking))
-        or every stretch in before.stretches(terms) {
-          if stretch.contains(booking.span) and now.has_reached(date, stretch.start) {
-            left.bookings.all(it => not it.is_for(booking.interpreter, stretch) or it.has_left)
-          }
-        })
-  }
-}
-
-// Both of those still hold once the bookings have been fitted to their stretches, which gives
-// `after`.
-pub proof fn leaving_is_saved(
-  before: Day,
-  left: Day,
-  after: Day,
-  terms: Terms,
-  date: Date,
-  now: WallTime,
-) {
-  require is_proper_leaving(before, left, terms, date, now)
-    and identical(after.meetings, before.meetings)
-  require books_nobody(left, after) and left.bookings.all(it => is_kept(it, after, terms))
-  claim keeps_passed_time(before, after, terms, date, now)
-  claim marks_leavers(before, after, terms, date, now)
-
-  prove identical(after.stretches(terms), before.stretches(terms))
-  prove every part: Booking {
-    if left.bookings.any(it => it.has_time_of(part)) { is_kept(part, after, terms) }
-  }
 }

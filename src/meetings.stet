@@ -275,7 +275,7 @@ spec fn is_added(
     and day_rules.keeps_begun_meetings(before, after, date, clock)
     and (day_rules.are_apart(after.meetings) or not day_rules.are_apart(before.meetings))
     and day_rules.books_nobody(before, after)
-    and before.bookings.all(it => day_rules.is_kept(it, after, db.terms_on(date)))
+    and day_rules.keeps_all_bookings(before, after, db.terms_on(date))
     and day_rules.is_fitted(after, db.terms_on(date))
 }
 

@@ -8,7 +8,6 @@ import ../share/wall_time { WallTime }
 import ./access
 import ./account
 import ./account { UserName }
-import ./bookings
 import ./dated_terms
 import ./day_changes
 import ./day_rules
@@ -144,7 +143,9 @@ export mutation set_terms(_: Staff, edit db: State, edit tx: Tx, change: Edit<Te
 
   claim if succeeds { is_refitted(db, old db, clock.date) }
   claim every date: Date {
-    if succeeds and date >= clock.date { bookings.keeps_bookings(db, old db, date, none) }
+    if succeeds and date >= clock.date and db.terms_on(date) returns new {
+      day_rules.keeps_all_bookings((old db).day(date), db.day(date), new)
+    }
   }
 
   now = db.wall_time(tx.now)
@@ -171,7 +172,9 @@ fn apply_terms(edit db: State, edit tx: Tx, first: Date, terms: Terms) {
   }
 
   claim every date: Date {
-    if date >= today { bookings.keeps_bookings(db, old db, date, none) }
+    if date >= today and db.terms_on(date) returns new {
+      day_rules.keeps_all_bookings((old db).day(date), db.day(date), new)
+    }
   }
 
   old_terms = copy db.terms
