@@ -11,7 +11,7 @@ pub data Occasion { date: Date, span: Span }
 pub type News =
   | booking_canceled(Occasion)
   | booking_released(Occasion)
-  | booking_shortened(was: Occasion, left: List<Span>)
+  | booking_shortened(was: Occasion, remaining: List<Span>)
   | booking_outgrown(was: Occasion, stretch: Span)
   | booking_altered(Occasion)
   | cover_lost(Occasion)
@@ -55,7 +55,8 @@ pub fn News.headline(self) -> Text {
 pub fn News.detail(self) -> Text {
   match self {
     :booking_canceled(was) | :booking_released(was) => "You're no longer booked for {was.text()}."
-    :booking_shortened(was, left) => "{was.text()} is now just {locale.list(left.map(hours))}."
+    :booking_shortened(was, remaining) =>
+      "{was.text()} is now just {locale.list(remaining.map(hours))}."
     :booking_outgrown(was, stretch) =>
       "You agreed to {was.text()}. The stretch is now {hours(stretch)}."
     :booking_on_site(it) =>

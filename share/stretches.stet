@@ -3,7 +3,7 @@ import ./spans { Span }
 import ./stretch_lemmas
 import ./terms { Money, Terms }
 import ./visits
-import ./visits { Charge, is_pay }
+import ./visits { Charge, fee, is_pay }
 
 // Returns the stretches in order. The meetings may come in any order, and may overlap.
 pub fn group(meetings: [Span], terms: Terms) -> List<Span> {
@@ -70,31 +70,7 @@ pub fn interpreters_needed(stretch: Span, terms: Terms) -> Headcount {
   if stretch.minutes() > terms.solo_limit { 2 } else { 1 }
 }
 
-// The time that each interpreter is paid for.
-pub fn billed_minutes(stretch: Span, terms: Terms) -> Int {
-  // An interpreter is paid for all of the stretch, and for at least the minimum period.
-  claim result >= stretch.end - stretch.start and result >= terms.minimum_period
-
-  // Nobody pays for more than the minimum, or beyond that, for more whole steps than it takes.
-  claim if stretch.end - stretch.start <= terms.minimum_period {
-    result == terms.minimum_period
-  } else {
-    result % terms.billing_step == 0 and result - terms.billing_step < stretch.end - stretch.start
-  }
-
-  if stretch.minutes() <= terms.minimum_period { return terms.minimum_period }
-  stretch.minutes().ceil_div(terms.billing_step) * terms.billing_step
-}
-
-// What one interpreter charges for a stretch.
-pub fn fee(stretch: Span, terms: Terms) -> Money {
-  // That's the hourly rate for the billed time, to the nearest cent.
-  claim -30 < result.units * 60 - terms.hourly_rate.units * billed_minutes(stretch, terms) <= 30
-
-  Money.units((terms.hourly_rate.units * billed_minutes(stretch, terms) + 30) / 60)
-}
-
-// What a stretch would cost if it were alone in its day.
+// What a stretch would cost if it were alone in its day, which makes it one visit for each seat.
 pub fn cost(stretch: Span, terms: Terms) -> Money {
   claim result.units
     == fee(stretch, terms).units

@@ -25,24 +25,7 @@ test "the gaps in a stretch count toward the solo limit" {
   expect cost_of_day(spans("09:00-09:30 09:35-10:05"), usual_terms) == 240
 }
 
-test "each interpreter is paid the minimum, and then by whole steps" {
-  expect fee(span("09:00-09:10"), usual_terms) == 120
-  expect fee(span("09:00-11:00"), usual_terms) == 120
-  expect fee(span("09:00-11:01"), usual_terms) == 135
-  expect cost(span("09:00-11:15"), usual_terms) == 270
-}
-
-test "a minimum that isn't a whole number of steps is charged as it is" {
-  odd = Terms { ..usual_terms, minimum_period: 90, billing_step: 60 }
-  expect billed_minutes(span("09:00-10:30"), odd) == 90
-  expect billed_minutes(span("09:00-10:31"), odd) == 120
-}
-
-test "a fee is rounded to the nearest cent" {
-  by_minute = Terms { ..usual_terms, hourly_rate: 100, minimum_period: 0, billing_step: 1 }
-  expect fee(span("09:00-09:01"), by_minute) == 1.67
-  expect fee(span("09:00-09:02"), by_minute) == 3.33
-}
+test "a pair's stretch costs two fees" { expect cost(span("09:00-11:15"), usual_terms) == 270 }
 
 // This goes through the day a minute at a time, counting how long she has been free.
 fn group_slowly(meetings: [Span], terms: Terms) -> List<Span> {

@@ -1,8 +1,9 @@
 // Facts about visits that the proofs of pay rest on. Nothing here runs.
 import ./spans { Span }
-import ./stretches { billed_minutes, fee }
 import ./terms { Terms }
-import ./visits { cents_for, is_enough, is_in_order, is_least, is_pay, Pay, takes_in }
+import ./visits {
+  billed_minutes, cents_for, fee, is_enough, is_in_order, is_least, is_pay, Pay, takes_in,
+}
 
 proof fn fee_grows(short: Span, long: Span, terms: Terms) {
   require long.contains(short)

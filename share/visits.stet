@@ -1,9 +1,33 @@
-// What one interpreter is paid for a day's bookings. With sharing on, several in a row can be one
-// visit, which is paid like a booking from its first start to its last end.
+// What one interpreter is paid for a day's bookings. They're paid by the visit, from its first
+// start to its last end. With sharing off each booking is a visit, and with it on, several in a row
+// can be.
 import ./spans { Span }
-import ./stretches { billed_minutes, fee }
 import ./terms { Money, Terms }
 import ./visit_lemmas
+
+// The time that a visit is paid for.
+pub fn billed_minutes(visit: Span, terms: Terms) -> Int {
+  // An interpreter is paid for all of the visit, and for at least the minimum period.
+  claim result >= visit.end - visit.start and result >= terms.minimum_period
+
+  // Nobody pays for more than the minimum, or beyond that, for more whole steps than it takes.
+  claim if visit.end - visit.start <= terms.minimum_period {
+    result == terms.minimum_period
+  } else {
+    result % terms.billing_step == 0 and result - terms.billing_step < visit.end - visit.start
+  }
+
+  if visit.minutes() <= terms.minimum_period { return terms.minimum_period }
+  visit.minutes().ceil_div(terms.billing_step) * terms.billing_step
+}
+
+// What one interpreter charges for a visit.
+pub fn fee(visit: Span, terms: Terms) -> Money {
+  // That's the hourly rate for the billed time, to the nearest cent.
+  claim -30 < result.units * 60 - terms.hourly_rate.units * billed_minutes(visit, terms) <= 30
+
+  Money.units((terms.hourly_rate.units * billed_minutes(visit, terms) + 30) / 60)
+}
 
 pub data Pay { fee: Money, billed_minutes: Int }
 

@@ -1,4 +1,4 @@
-import ./spans { spans }
+import ./spans { span, spans }
 import ./terms { usual_terms }
 
 pub const sharing = Terms { ..usual_terms, shares_fees: true }
@@ -9,6 +9,24 @@ fn fees(bookings: Str, terms: Terms = sharing) -> List<Money> {
 
 fn billed(bookings: Str, terms: Terms = sharing) -> List<Int> {
   charges(spans(bookings), terms).map(it => it.billed_minutes)
+}
+
+test "each interpreter is paid the minimum, and then by whole steps" {
+  expect fee(span("09:00-09:10"), usual_terms) == 120
+  expect fee(span("09:00-11:00"), usual_terms) == 120
+  expect fee(span("09:00-11:01"), usual_terms) == 135
+}
+
+test "a minimum that isn't a whole number of steps is charged as it is" {
+  odd = Terms { ..usual_terms, minimum_period: 90, billing_step: 60 }
+  expect billed_minutes(span("09:00-10:30"), odd) == 90
+  expect billed_minutes(span("09:00-10:31"), odd) == 120
+}
+
+test "a fee is rounded to the nearest cent" {
+  by_minute = Terms { ..usual_terms, hourly_rate: 100, minimum_period: 0, billing_step: 1 }
+  expect fee(span("09:00-09:01"), by_minute) == 1.67
+  expect fee(span("09:00-09:02"), by_minute) == 3.33
 }
 
 test "three half hours within one minimum are one fee, or three with sharing off" {

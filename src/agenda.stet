@@ -55,7 +55,7 @@ pub data Booked {
 }
 
 // How much of a stretch the viewer has agreed to.
-pub type Share = nothing | part | remote_only | whole | left
+pub type Commitment = nothing | part | remote_only | whole | has_left
 
 // `cost` and `billed_minutes` are what it adds to the plan for its day, whoever claims it.
 pub data Stretch {
@@ -68,7 +68,7 @@ pub data Stretch {
   progress: Progress,
   meetings: List<ShownMeeting>,
   booked: List<Booked>,
-  my_share: Share,
+  my_commitment: Commitment,
   may_claim: Bool,
   pay_change: Money?,  // If they may, this is what that would do to their pay for the day.
 }
@@ -136,7 +136,7 @@ fn stretches_on(db: State, viewer: Viewer, date: Date, now: WallTime) -> List<St
         )
       ),
       booked: booked_for(db, viewer, date, span, now, charges),
-      my_share: share_of(viewer.id, day, span),
+      my_commitment: commitment_of(viewer.id, day, span),
       may_claim,
       pay_change: if may_claim { day.pay_change(viewer.id, [span], terms) } else { none },
     }
@@ -213,9 +213,9 @@ fn booked_for(
   })
 }
 
-fn share_of(interpreter: Str, day: Day, stretch: Span) -> Share {
+fn commitment_of(interpreter: Str, day: Day, stretch: Span) -> Commitment {
   if day.team(stretch).has(interpreter) { return :whole }
-  if day.was_left_by(interpreter, stretch) { return :left }
+  if day.was_left_by(interpreter, stretch) { return :has_left }
   booking = day.bookings.first_where(it => it.is_for(interpreter, stretch)) else return :nothing
   if booking.span.contains(stretch) { :remote_only } else { :part }
 }

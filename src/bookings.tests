@@ -37,7 +37,7 @@ test "a stretch that grows isn't covered until it has been claimed again" {
     claim_at(ivy, tuesday, "10:00")
     _ = helpers.add(colleague("bo"), "Demo", tuesday, "11:05-11:30")
     claim_at(jo, tuesday, "10:00")
-    expect covered(maya) == [false] and stretches_of(ivy, tuesday)[0].my_share is :part
+    expect covered(maya) == [false] and stretches_of(ivy, tuesday)[0].my_commitment is :part
     claim_at(ivy, tuesday, "10:00")
     expect covered(maya) == [true]
     expect stretches_of(maya, tuesday)[0].booked.map(it => it.span)

@@ -144,7 +144,7 @@ pub fn Day.after_leaving(
   // it.
   ending =
     @bookings.filter(it => it.is_for(interpreter, span) and not now.has_reached(date, it.span.end))
-  left = @stretches(terms).filter(stretch => {
+  begun = @stretches(terms).filter(stretch => {
     now.has_reached(date, stretch.start) and ending.any(it => it.span.overlaps(stretch))
   })
 
@@ -154,7 +154,7 @@ pub fn Day.after_leaving(
     Booking {
       ..booking,
       span: passed,
-      has_left: booking.has_left or left.any(it => it.overlaps(passed)),
+      has_left: booking.has_left or begun.any(it => it.overlaps(passed)),
     }
   })
 

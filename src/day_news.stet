@@ -53,7 +53,7 @@ fn Change.has_lost_cover(self, stretch: Span) -> Bool {
     or (@cause is :move(to, had_cover) and had_cover and stretch.contains(to))
 }
 
-// First comes all that's left of the booking, and then whether each piece of that counts.
+// First comes all that remains of the booking, and then whether each piece of that counts.
 fn Change.news_of(self, booking: Booking, still_interprets: Bool) -> List<News> {
   was = Occasion { date: @date, span: booking.span }
   pieces = @after.day.bookings.filter(it => it.is_for(booking.interpreter, booking.span))
@@ -66,10 +66,10 @@ fn Change.news_of(self, booking: Booking, still_interprets: Bool) -> List<News> 
     return news_for_leaver(was, last.span, had_left: booking.has_left)
   }
 
-  left = pieces.map(it => it.span)
-  is_shorter = left != [was.span]
+  remaining = pieces.map(it => it.span)
+  is_shorter = remaining != [was.span]
   var news = List<News>()
-  if is_shorter { news.push(:booking_shortened(was, left)) }
+  if is_shorter { news.push(:booking_shortened(was, remaining)) }
   for piece in pieces {
     // News of a shorter or outgrown booking already accounts for a meeting's new time.
     meetings = @after.day.meetings_in(piece.span)
@@ -96,7 +96,7 @@ fn news_for_leaver(was: Occasion, kept: Span, had_left: Bool) -> List<News> {
   [:booking_released(Occasion { ..was, span: Span { ..was.span, start: kept.end } })]
 }
 
-// `piece` is what's left of the booking in one stretch.
+// `piece` is what remains of the booking in one stretch.
 fn Change.news_of_cover(self, booking: Booking, piece: Booking, still_interprets: Bool) -> News? {
   (occasion, stretch) = (Occasion { date: @date, span: piece.span }, @after.stretch_of(piece.span))
   if @after.counts(piece) {

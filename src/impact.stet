@@ -62,7 +62,7 @@ pub fn extra_cost(others: [Span], span: Span, terms: Terms) -> Money {
 
 pub type Effect =
   | stands_alone
-  | shares_a_fee    // It joins other meetings, and the day costs no more than without it.
+  | costs_no_more   // It joins other meetings, and the day costs no more than without it.
   | needs_a_second  // It joins meetings that one interpreter could have worked alone.
   | lengthens       // It joins other meetings, and takes them past the time that's paid for.
 
@@ -81,7 +81,7 @@ pub fn impact(others: [Span], span: Span, terms: Terms) -> Impact {
   } else if joined.all(it => interpreters_needed(it, terms) < needed) {
     :needs_a_second
   } else if extra_cost(others, span, terms) <= 0 {
-    :shares_a_fee
+    :costs_no_more
   } else {
     :lengthens
   }

@@ -111,7 +111,7 @@ export mutation change(edit db: State, edit tx: Tx, id: Text, change: Edit<Plan>
       and (result.timing.date != date
         or result.timing.span() != meeting.span
         or result.format != meeting.format) {
-    left = (old db).day(date).without(meeting)
+    old_day = (old db).day(date).without(meeting)
     is_free(old db, (old tx).now, result.timing, some((date, meeting)))
       and (every day: Date {
         day == date
@@ -119,10 +119,10 @@ export mutation change(edit db: State, edit tx: Tx, id: Text, change: Edit<Plan>
           or identical(db.days.row(day), (old db).days.row(day))
       })
       and if result.timing.date == date {
-        is_saved(db, left, result)
+        is_saved(db, old_day, result)
       } else {
         is_saved(db, (old db).day(result.timing.date), result)
-          and identical(db.day(date).meetings, left.meetings)
+          and identical(db.day(date).meetings, old_day.meetings)
       }
   }
 

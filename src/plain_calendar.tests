@@ -23,7 +23,7 @@ pub data Person {
   standing: Standing,
   agreed: Set<Int> = Set(),
   will_travel: Set<Int> = Set(),  // They last claimed these in a stretch with a meeting on site.
-  left: Set<Int> = Set(),         // These are the starts of the stretches that they left partway.
+  abandoned: Set<Int> = Set(),    // These are the starts of the stretches that they left partway.
 }
 
 // `organizer` is a position in `people`.
@@ -219,7 +219,7 @@ pub fn Calendar.book(edit self, who: Int, stretch: Period) {
 
 // A stretch that has begun may grow or shrink, but keeps its start.
 pub fn Calendar.has_left(self, who: Int, period: Period) -> Bool {
-  @people[who].left.has(@stretch_of(period).start)
+  @people[who].abandoned.has(@stretch_of(period).start)
 }
 
 pub fn Calendar.may_take_off(self, who: Int, stretch: Period) -> Bool {
@@ -230,7 +230,7 @@ pub fn Calendar.take_off(edit self, who: Int, stretch: Period) {
   if not @may_take_off(who, stretch) { return }
   now = @now
   edit person = @people[who]
-  if stretch.start <= now { person.left.add(stretch.start) }
+  if stretch.start <= now { person.abandoned.add(stretch.start) }
   person.agreed.retain(minute => not (max(stretch.start, now) <= minute < stretch.end))
 }
 

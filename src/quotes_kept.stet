@@ -126,9 +126,9 @@ pub fn moving_does_as_quoted(
   }
 
   // Both come to what it adds at its new time, less what it cost at its old one.
-  left = before.day(old_date).without(meeting).busy()
-  others = if old_date == date { copy left } else { before.day(date).busy() }
-  saved = cost_on(before, old_date) - cost_of_day(left, before.terms_on(old_date))
+  remaining = before.day(old_date).without(meeting).busy()
+  others = if old_date == date { copy remaining } else { before.day(date).busy() }
+  saved = cost_on(before, old_date) - cost_of_day(remaining, before.terms_on(old_date))
   added = impact.extra_cost(others, quote.span, terms)
   prove quote.extra_cost.units == added.units - saved.units
   prove extra.units == added.units - saved.units

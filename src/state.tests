@@ -253,8 +253,8 @@ test "nobody else changes which venues someone agreed to" {
 }
 
 // Ivy's booking is cut down to these hours, by her or by the owner.
-fn leaving_breaks(left: Str, at: Str, booked: Str = "10:00-11:00") -> List<Text?> {
-  bookings = spans(left).map(span => Booking { interpreter: "ivy", span, has_left: true })
+fn leaving_breaks(kept: Str, at: Str, booked: Str = "10:00-11:00") -> List<Text?> {
+  bookings = spans(kept).map(span => Booking { interpreter: "ivy", span, has_left: true })
   [("maya", Role.owner), ("ivy", Role.interpreter)].map(((user_id, role)) => {
     broken_rule(user_id, role, db => set_bookings(edit db, bookings), booked: booked, at: at)
   })
@@ -262,14 +262,14 @@ fn leaving_breaks(left: Str, at: Str, booked: Str = "10:00-11:00") -> List<Text?
 
 test "nobody loses booked time that has passed" {
   rule = "nobody loses booked time that has passed"
-  for (left, at) in [("", "10:00"), ("10:00-10:20", "10:20"), ("10:00-10:59", "10:59")] {
-    expect leaving_breaks(left, at).all(it => it is none)
+  for (kept, at) in [("", "10:00"), ("10:00-10:20", "10:20"), ("10:00-10:59", "10:59")] {
+    expect leaving_breaks(kept, at).all(it => it is none)
   }
 
-  for (left, at) in [
+  for (kept, at) in [
     ("", "10:01"), ("10:00-10:19", "10:20"), ("10:01-11:00", "10:20"), ("", "11:00"),
   ] {
-    expect leaving_breaks(left, at).all(it => it == rule)
+    expect leaving_breaks(kept, at).all(it => it == rule)
   }
 
   expect leaving_breaks("", "10:30", booked: "10:00-10:30").all(it => it == rule)
@@ -304,12 +304,12 @@ test "a new zone doesn't change any meeting's terms" {
 
 test "only the owner releases someone else" {
   rule = "only the owner releases someone else"
-  left =
+  kept =
     each([], ["10:00-10:59"], ["10:00-10:20", "10:30-11:00"]).map(hours => booking("ivy", hours))
-  expect broken_rule("ivy", :interpreter, db => set_bookings(edit db, left)) is none
-  expect broken_rule("maya", :owner, db => set_bookings(edit db, left)) is none
-  expect broken_rule("jo", :interpreter, db => set_bookings(edit db, left)) == rule
-  expect broken_rule("ann", :colleague, db => set_bookings(edit db, left)) == rule
+  expect broken_rule("ivy", :interpreter, db => set_bookings(edit db, kept)) is none
+  expect broken_rule("maya", :owner, db => set_bookings(edit db, kept)) is none
+  expect broken_rule("jo", :interpreter, db => set_bookings(edit db, kept)) == rule
+  expect broken_rule("ann", :colleague, db => set_bookings(edit db, kept)) == rule
 }
 
 test "a colleague who shortens a meeting takes just that time from its interpreter" {
@@ -324,9 +324,9 @@ test "a colleague who shortens a meeting takes just that time from its interpret
 
 test "every booking lies inside a stretch" {
   rule = "every booking lies inside a stretch"
-  left =
+  kept =
     each([], ["10:00-10:59"], ["10:00-10:20", "10:35-11:00"]).map(hours => meeting("ann", hours))
-  expect broken_rule("ann", :colleague, db => set_meetings(edit db, left)) == rule
+  expect broken_rule("ann", :colleague, db => set_meetings(edit db, kept)) == rule
 }
 
 test "new terms can't split a stretch and leave its booking across the break" {

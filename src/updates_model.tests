@@ -76,9 +76,11 @@ fn Belief.read(edit self, news: News) {
     :booking_canceled(it) | :booking_released(it) => for minute in period(it).minutes() {
       @booked.swap_remove(minute)
     }
-    :booking_shortened(was, left) => {
+    :booking_shortened(was, remaining) => {
       for minute in period(was).minutes() { @booked.swap_remove(minute) }
-      for minute in left.flat_map(it => period_of(was.date, it).minutes()) { @booked.add(minute) }
+      for minute in remaining.flat_map(it => period_of(was.date, it).minutes()) {
+        @booked.add(minute)
+      }
     }
     :booking_outgrown(it, _)
       | :booking_on_site(it)

@@ -116,7 +116,7 @@ fn reason(quote: Quote) -> Text {
     :stands_alone if quote.shares_a_fee =>
       "It's a stretch by itself, and is near enough to another to share one interpreter's fee."
     :stands_alone => "It's a stretch by itself, with its own fee for one interpreter."
-    :shares_a_fee => "{joins}, and shares the fee."
+    :costs_no_more => "{joins}, and shares the fee."
     :needs_a_second => "{joins}, which then needs a second interpreter throughout."
     :lengthens => "{joins}, which adds to the time that's paid for."
   }

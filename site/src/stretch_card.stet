@@ -211,7 +211,7 @@ view ClaimButtons(stretch: Stretch) {
   if stretch.pay_change is some(change) {
     pay = PayChange { each_alone: [change], together: change }
     <ClaimButton choice={Choice { date: stretch.offer.date, offers: [stretch.offer], pay }}>
-      match stretch.my_share {
+      match stretch.my_commitment {
         :part => "Claim all of it"
         :remote_only => "Claim it on site"
         else => "Claim"

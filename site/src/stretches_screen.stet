@@ -22,8 +22,8 @@ table Shelf  | label: Str                  | if_empty: Str {
 fn Shelf.has(self, stretch: Stretch) -> Bool {
   match self {
     :open => stretch.may_claim
-    :unfinished => stretch.my_share is :part | :remote_only
-    :mine => stretch.my_share is not :nothing
+    :unfinished => stretch.my_commitment is :part | :remote_only
+    :mine => stretch.my_commitment is not :nothing
     :uncovered => not stretch.is_covered
     :overbooked => spare_count(stretch) > 0
   }

@@ -84,7 +84,7 @@ view StretchBlock(stretch: Stretch, origin: Int, currency: Currency, ...button) 
 
   <button
     class="plain stretch {@status.name}"
-    class.mine={stretch.my_share is not :nothing}
+    class.mine={stretch.my_commitment is not :nothing}
     style.--from={@span.start - origin}
     style.--for={@span.minutes()}
     aria-label="{day_and_hours(stretch.offer.date, @span)}: {@status.label}"
