@@ -1,7 +1,8 @@
 import calls { Edit }
+import time { Date }
 import server/scenarios { TestClient, wait }
 import ../share/spans { span }
-import ../share/terms { Terms }
+import ../share/terms { Money, Terms }
 import ./agenda
 import ./helpers
 import ./helpers {

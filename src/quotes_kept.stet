@@ -9,12 +9,13 @@ import ../share/terms { Money }
 import ../share/timing { Timing, Weeks }
 import ./cover
 import ./day { Format }
+import ./day_quotes { Quote }
 import ./impact
 import ./meetings
 import ./meetings { Plan }
 import ./quotes
-import ./quotes { Quote, WeeklyProposal }
 import ./state { State }
+import ./weekly_quotes { quoted_cents, WeeklyProposal }
 
 pub fn adding_does_as_quoted(user: User, edit db: State, edit tx: Tx, now: Now, plan: Plan) -> Bool
     fails nothing {
@@ -76,8 +77,8 @@ pub fn adding_weeks_costs_the_total(
       and identical(db.day(week.date).busy(), before.day(week.date).busy() + [quote.span])
   }
 
-  prove every week in proposal.weeks { quotes.quoted_cents(week) == rise(db, before, week.date) }
-  proof sum_same(proposal.weeks, quotes.quoted_cents, it => rise(db, before, it.date))
+  prove every week in proposal.weeks { quoted_cents(week) == rise(db, before, week.date) }
+  proof sum_same(proposal.weeks, quoted_cents, it => rise(db, before, it.date))
   proposal
 }
 

@@ -1,10 +1,10 @@
 // Compares quotes and suggested times with the plain calendar, which tries each time on a copy.
 import server/scenarios
 import ./cover_model { opening, remote_opening, shared_opening, start_sharing, weekly_opening }
+import ./day_quotes { Quote }
 import ./main { play }
 import ./plain_calendar { Calendar, day_length, Entry, Period }
 import ./quotes
-import ./quotes { Quote }
 import ./trial {
   ann, date_of, format_of, ivy, maya, period_of, Pick, pick_from, Step, timing_of, today, tomorrow,
   Trial, When,

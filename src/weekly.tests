@@ -13,7 +13,8 @@ import ./helpers {
 }
 import ./main { play }
 import ./meetings { Plan }
-import ./quotes { Total }
+import ./quotes
+import ./weekly_quotes { Total }
 
 with scenarios
 

@@ -7,7 +7,8 @@ import ../../share/terms { Currency, Money }
 import ../../share/timing { Timing }
 import ../../share/wording { day_and_hours, day_name, hours, length, money }
 import ../../src/day { Format }
-import ../../src/quotes { Answer, Quote }
+import ../../src/day_quotes { Answer, Quote }
+import ../../src/quotes
 import ./day_strip { DayStrip }
 import ./shared_fee { SharedFee }
 

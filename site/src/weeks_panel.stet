@@ -8,7 +8,8 @@ import ../../share/terms { Currency, Money }
 import ../../share/timing { Timing, Weeks }
 import ../../share/wording { day_name, weekly_days }
 import ../../src/day { Format }
-import ../../src/quotes { Total, Week }
+import ../../src/quotes
+import ../../src/weekly_quotes { Total, Week }
 import ./quote_panel { difference }
 import ./shared_fee { SharedFee }
 
