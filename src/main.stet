@@ -14,12 +14,12 @@ import server/members
 import server/private_rows
 import server/saved_state
 import ./access
+import ./earlier_mail
 import ./people
 import ./quotes_kept
 import ./roles { Role }
 import ./routes
 import ./state { database }
-import ./update_mail
 
 // Only access.details can look inside a meeting's details. This doesn't cover a copy of them.
 claim never uses private_rows.read_as except [access.details]
@@ -40,8 +40,8 @@ fn main() {
     people.add_owner()
 
     // This goes before any request can retry old mail. If the store can't save yet, the server
-    // still starts, and `send_all` does it later.
-    update_mail.line_up_waiting() catch _ {}
+    // still starts, and `update_mail.send_all` does it later.
+    earlier_mail.line_up_waiting() catch _ {}
 
     // Up to four cores serve requests. They share what's provided above, and each has its own
     // copy of anything that's created inside this call (stet doc SERVICE.cores).

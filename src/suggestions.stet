@@ -16,7 +16,9 @@ pub fn best_times(
   moving: Moving?,
 ) -> List<Quote> {
   claim result.size <= 3
-    and result.all(it => is_offered(QuoteBasis(db, it.date, format, moving), now, it, timing.minutes))
+    and result.all(
+      it => is_offered(QuoteBasis(db, it.date, format, moving), now, it, timing.minutes)
+    )
 
   first = if timing.date < now.date { now.date } else { timing.date }
   later =

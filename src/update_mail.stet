@@ -10,21 +10,21 @@ import smtp
 import server/backend { Tx }
 import server/jobs
 import server/mail
-import server/rules
 import ../share/news { News }
+import ./earlier_mail
 import ./mail_settings
 import ./mail_settings { Mailer }
 import ./state { database, State }
 
 const tried_for = 72h
 
-data Letter { person: Text, update_id: Text }
+pub data Letter { person: Text, update_id: Text }
 
 Letter is Json { is_saved = true }
 
-data Letters {}
+pub data Letters {}
 
-Letters is jobs.Queue {
+pub Letters is jobs.Queue {
   name = "update_mail"
   Value = Letter
 }
@@ -44,32 +44,10 @@ fn add_next(db: State, edit tx: Tx, done: Letter) {
   }
 }
 
-// An earlier release added a job for every update, and kept those that it gave up. Each of those
-// could lead on to all of that person's later updates.
-pub fn line_up_waiting() {
-  has_given_up = database.jobs().count_given_up(Letters {}) > 0
-  database.change(rules.no_caller(), (db, tx) => {
-    for person in db.names.keys_in(:all) {
-      if has_given_up or Letters {}.count_for(tx, person) > 1 { keep_oldest(edit tx, person) }
-    }
-  })
-}
-
-fn keep_oldest(edit tx: Tx, person: Str) {
-  var ids = List<Text>()
-  while Letters {}.first_for(tx, person) is some(job) {
-    ids.push(job.value.update_id)
-    Letters {}.cancel(edit tx, job)
-  }
-
-  Letters {}.remove_for(edit tx, person)
-  if ids.min() is some(oldest) { add(edit tx, person, oldest) }
-}
-
 // Runs until the server stops. account_mail.stet logs what's wrong with the settings.
 pub fn send_all() {
   (mailer, site_url) = (mail_settings.mailer(), mail_settings.site_url()) catch _ { return }
-  line_up_waiting()
+  earlier_mail.line_up_waiting()  // in case the store couldn't save as the server started
   Letters {}.run(
     database,
     :one_peer,

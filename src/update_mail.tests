@@ -1,5 +1,4 @@
 import calls
-import server/saved_state
 import server/scenarios {
   becomes_true, Behavior, Checkpoint, checkpoint, kill, last_as_reply, PeerResponse, set_disk_fault,
   set_peer, set_peer_behavior, start, TestClient, wait,
@@ -251,19 +250,6 @@ test "a crash, a bad disk or a lost reply between two emails loses neither, and 
     wait(30m)
     expect cast.mail_to("ivy") == read_news(cast.ivy)
   })
-}
-
-test "of the jobs that an earlier release left for one person, only the oldest stays" {
-  var tx = saved_state.fake_tx("ann", Moment.epoch())
-  for (person, update_id) in [("ivy", "2"), ("ivy", "1"), ("jo", "4"), ("ivy", "3")] {
-    Letters {}.add(edit tx, person, Letter { person, update_id })
-  }
-
-  for (person, oldest) in [("ivy", "1"), ("jo", "4")] {
-    keep_oldest(edit tx, person)
-    expect Letters {}.count_for(tx, person) == 1
-    expect Letters {}.first_for(tx, person)?.value.update_id == oldest
-  }
 }
 
 test "the server still starts on a full disk while mail is waiting" {

@@ -1,5 +1,5 @@
-// The quotes for a meeting in several weeks, and their total. Days share no fee and no cover, so each
-// is quoted by itself.
+// The quotes for a meeting in several weeks, and their total. Days share no fee and no cover, so
+// each is quoted by itself.
 import time { Date }
 import ../share/terms { Money }
 import ../share/timing { Timing }
@@ -15,7 +15,13 @@ pub data Total { extra_cost: Money, cover_lost: Int }
 // There's no total unless every week can be had, since none would then be added.
 pub data WeeklyProposal { weeks: List<Week>, total: Total? }
 
-pub fn proposal(db: State, now: WallTime, timing: Timing, format: Format, dates: [Date]) -> WeeklyProposal {
+pub fn proposal(
+  db: State,
+  now: WallTime,
+  timing: Timing,
+  format: Format,
+  dates: [Date],
+) -> WeeklyProposal {
   weeks = dates.map(date => {
     Week { date, answer: answer_at(QuoteBasis(db, date, format, none), now, timing) }
   })
@@ -36,7 +42,13 @@ fn total_of(weeks: [Week]) -> Total? {
   total
 }
 
-pub spec fn is_answered(db: State, now: Moment, timing: Timing, format: Format, week: Week) -> Bool {
+pub spec fn is_answered(
+  db: State,
+  now: Moment,
+  timing: Timing,
+  format: Format,
+  week: Week,
+) -> Bool {
   (week.answer is :quoted(_))
       == meetings.is_free(db, now, Timing { ..timing, date: week.date }, none)
     and if week.answer is :quoted(quote) {
