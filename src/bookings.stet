@@ -11,12 +11,12 @@ import ./access { Viewer }
 import ./account
 import ./agenda
 import ./agenda { Offer }
+import ./booking_lemmas
 import ./cover
 import ./cover { Booking }
 import ./day { Day }
 import ./day_changes
 import ./day_rules
-import ./leaving_lemmas
 import ./state { State }
 import ./updates
 
@@ -148,13 +148,15 @@ fn book(edit db: State, edit tx: Tx, date: Date, spans: [Span]) {
 
   prove if day_rules.is_fitted(earlier, db.terms_on(date)) { cover.fit(claimed, stretches) }
   prove identical(db.day(date).stretches(db.terms_on(date)), stretches)
-  prove every piece in db.day(date).bookings {
-    earlier.bookings.any(agreed => agreed.includes(piece))
-      or (spans.has(piece.span)
-        and piece.interpreter == tx.user_id
-        and piece.is_remote_only == earlier.is_remote(piece.span))
-  }
-
+  proof booking_lemmas.only_open_are_booked(
+    earlier,
+    db.day(date),
+    tx.user_id,
+    spans,
+    db.terms_on(date),
+    date,
+    db.wall_time(tx.now),
+  )
   prove every span in spans {
     db.day(date).bookings
       .any(it => it.interpreter == tx.user_id and it.counts(span, db.day(date).is_remote(span)))
@@ -169,23 +171,17 @@ fn book(edit db: State, edit tx: Tx, date: Date, spans: [Span]) {
     prove db.day(date).is_remote(span) == earlier.is_remote(span)
   }
 
-  prove every booking in earlier.bookings {
-    claimed.any(
-      it => it.has_time_of(booking) and day_rules.is_kept(it, db.day(date), db.terms_on(date))
-    )
-  }
+  proof booking_lemmas.time_is_kept(
+    earlier,
+    Day { ..earlier, bookings: claimed },
+    db.day(date),
+    db.terms_on(date),
+  )
 }
 
-// Whether each is one of that day's stretches, is neither covered nor over, and isn't too late for
-// them.
 spec fn are_open(db: State, interpreter: Str, now: WallTime, date: Date, spans: [Span]) -> Bool {
   (day, terms) = (db.day(date), db.terms_on(date))
-  spans.all(span => {
-    day.stretches(terms).has(span)
-      and not day.is_covered(span, terms)
-      and not now.has_reached(date, span.end)
-      and day_rules.may_join(day, interpreter, span, date, now)
-  })
+  spans.all(span => booking_lemmas.is_open(day, terms, interpreter, now, date, span))
 }
 
 // The stretches that are now at those times. It refuses unless they could claim each one.
@@ -342,7 +338,7 @@ fn end_bookings(
 
   ended = db.day(date).after_leaving(interpreter, span, db.terms_on(date), date, now)
   day_changes.save(edit db, edit tx, date, ended)
-  proof leaving_lemmas.leaving_is_saved(earlier, ended, db.day(date), db.terms_on(date), date, now)
+  proof booking_lemmas.leaving_is_saved(earlier, ended, db.day(date), db.terms_on(date), date, now)
 }
 
 // Whether their time to come in `span` has gone from that day, and nothing else that's needed has.

@@ -6,10 +6,10 @@ import ../share/stretches
 import ../share/terms { Money, Terms }
 import ../share/timing { working_hours }
 import ../share/wall_time { Progress, WallTime }
+import ./booking_lemmas
 import ./cover
 import ./cover { Booking }
 import ./day_rules
-import ./leaving_lemmas
 
 // A form shows the message that follows each `where`.
 pub type Title = Text
@@ -137,7 +137,7 @@ pub fn Day.after_leaving(
 
   // If they lose time in a stretch that has begun, they've left it.
   claim if span == whole_day or (old self).stretches(terms).has(span) {
-    leaving_lemmas.is_proper_leaving(old self, result, terms, date, now)
+    booking_lemmas.is_proper_leaving(old self, result, terms, date, now)
   }
 
   // They may be between two bookings, so it's the stretch that they leave, with all they have in

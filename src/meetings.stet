@@ -131,6 +131,9 @@ export mutation change(edit db: State, edit tx: Tx, id: Text, change: Edit<Plan>
     keeps_the_rest(db, old db, meeting, date, result.timing.date)
   }
 
+  // This is one of the store's invariants, whose proof can't follow a save of two days by itself.
+  claim if succeeds and db.is_fitted_since(old db) returns is_fitted { is_fitted }
+
   viewer = access.writer(tx)
   (date, meeting) = access.meeting_to_change(db, viewer, id)
   old_plan = plan_of(db, viewer, date, meeting)
