@@ -14,6 +14,13 @@ pub proof fn night_is_a_break(terms: Terms) {
 // Times are only suggested within these, and a drawing of a day shows at least these.
 pub const office_hours = Span { start: 9 * 60, end: 17 * 60 }
 
+// Office hours, widened to whole hours around anything that's outside them.
+pub fn hours_around(spans: [Span]) -> Span {
+  var start = office_hours.start, end = office_hours.end
+  for span in spans { (start, end) = (min(start, span.start), max(end, span.end)) }
+  Span { start: start / 60 * 60, end: end.ceil_div(60) * 60 }
+}
+
 pub type StartTime = TimeOfDay where it.second == 0 and it.ms == 0, "Leave out the seconds."
 pub type Length = Int where 5 <= it <= 1_080, "Enter from 5 to 1,080 minutes."
 

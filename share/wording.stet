@@ -10,6 +10,12 @@ pub fn money(amount: Money, currency: Currency) -> Text {
   locale.money(amount, currency.code(), decimals: if amount.units % 100 == 0 { 0 } else { 2 })
 }
 
+// What a meeting does to the cost.
+pub fn cost_difference(amount: Money, currency: Currency) -> Text {
+  if amount == 0 { return "No extra cost" }
+  if amount < 0 { "Saves {money(-amount, currency)}" } else { "{money(amount, currency)} extra" }
+}
+
 // What a claim does to someone's pay, as a headline and the words that follow it.
 pub fn pay_difference(amount: Money, currency: Currency) -> (Text, Text) {
   if amount < 0 {

@@ -1,7 +1,8 @@
-// The steps from a claim, or from ending someone's bookings, to the store's rules. Nothing here runs.
+// The steps from a claim, or from ending someone's bookings, to the store's rules. Nothing here
+// runs.
 //
-// Those rules are about a day as it's saved, with its bookings fitted to its stretches, while the code
-// changes the day before that. These lemmas carry what it knows across the save.
+// Those rules are about a day as it's saved, with its bookings fitted to its stretches, while the
+// code changes the day before that. These lemmas carry what it knows across the save.
 import time { Date }
 import ../share/spans { Span }
 import ../share/terms { Terms }

@@ -6,16 +6,11 @@ import ../../share/wording { day_and_hours, day_name, hours, pay_difference }
 import ../../src/agenda { Offer }
 import ../../src/bookings { Choice }
 import ./claim_button { ClaimButton }
-import ./stretch_card { is_same }
-
-// These are all on one day, and are as they were when they were ticked. One that someone else then
-// takes stays here, so that nobody claims the rest while thinking that they have it too.
-var ticked: List<Offer> = []
-
-pub fn clear(date: Date) { @ticked.retain(offer => offer.date != date) }
+import ./claiming
+import ./stretch_facts { is_same_stretch }
 
 pub view ChoiceBox(offer: Offer, has_others: Bool) {
-  live is_ticked = @ticked.any(it => is_same(it, offer))
+  live is_ticked = claiming.ticked.any(it => is_same_stretch(it, offer))
 
   if has_others or @is_ticked {
     <label>
@@ -23,11 +18,8 @@ pub view ChoiceBox(offer: Offer, has_others: Bool) {
         type="checkbox"
         aria-label="Choose {day_and_hours(offer.date, offer.span)}"
         checked={@is_ticked}
-        disabled={@ticked.any(it => it.date != offer.date)}
-        on.change={
-          @ticked.retain(it => not is_same(it, offer))
-          if checked { @ticked.push(offer) }
-        }
+        disabled={claiming.ticked.any(it => it.date != offer.date)}
+        on.change={claiming.set_ticked(offer, checked)}
       />
       "Choose, to claim with others that day"
     </label>
@@ -35,8 +27,8 @@ pub view ChoiceBox(offer: Offer, has_others: Bool) {
 }
 
 pub view ChoiceBar() {
-  first = @ticked.first() else return
-  times = @ticked.map(offer => offer.span).sorted_by(span => span.start)
+  first = claiming.ticked.first() else return
+  times = claiming.ticked.map(offer => offer.span).sorted_by(span => span.start)
 
   <aside class="card row" aria-label="Chosen stretches">
     <Chosen key={times.map(hours).join(" ")} date={first.date} times={times}/>
@@ -59,7 +51,7 @@ view Chosen(date: Date, times: List<Span>) {
     }
   </div>
   <div class="row end">
-    <button on.click={clear(date)}>"Clear"</button>
+    <button on.click={claiming.clear_ticks(date)}>"Clear"</button>
     if @latest is some(:open(choice)) {
       <ClaimButton choice={choice}>
         "Claim {choice.offers.size.with_noun("stretch", "stretches")}"

@@ -14,7 +14,7 @@ import ../../src/setup
 import ./cover_status { Status, status_of, StatusBadge }
 import ./layout { Pager, Shell }
 import ./shared_fee { SharedFee }
-import ./stretch_card { own_charges }
+import ./stretch_facts { own_charges }
 
 view CostsScreen(date: Date? = none) at "/costs" in Shell {
   live me = await Server.account.me()

@@ -1,7 +1,7 @@
 // One day along a line, with a proposed meeting and the stretch that it would be in.
 import ../../share/spans { Span }
+import ../../share/timing { hours_around }
 import ../../share/wording { clock }
-import ./week_grid { hours_around }
 
 pub view DayStrip(busy: List<Span>, proposed: Span?, stretch: Span?) {
   live shown = hours_around(if proposed is some(span) { busy + [span] } else { busy })

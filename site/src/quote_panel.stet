@@ -3,9 +3,9 @@
 import calls
 import icons { Icon }
 import ../../share/spans { Span }
-import ../../share/terms { Currency, Money }
+import ../../share/terms { Currency }
 import ../../share/timing { Timing }
-import ../../share/wording { day_and_hours, day_name, hours, length, money }
+import ../../share/wording { cost_difference, day_and_hours, day_name, hours, length }
 import ../../src/day { Format }
 import ../../src/day_quotes { Answer, Quote }
 import ../../src/quotes
@@ -68,7 +68,7 @@ fn heading(answer: Answer) -> Str {
 view Price(quote: Quote, busy: List<Span>, currency: Currency) {
   <div class="row">
     <p class="amount" class.success={quote.extra_cost <= 0}>
-      {difference(quote.extra_cost, currency)}
+      {cost_difference(quote.extra_cost, currency)}
     </p>
     if quote.shares_a_fee { <SharedFee/> }
   </div>
@@ -102,11 +102,6 @@ fn loss(quote: Quote) -> Text {
   "This meeting and {others.with_noun("other", "others")} would lose cover"
 }
 
-pub fn difference(amount: Money, currency: Currency) -> Text {
-  if amount == 0 { return "No extra cost" }
-  if amount < 0 { "Saves {money(-amount, currency)}" } else { "{money(amount, currency)} extra" }
-}
-
 fn reason(quote: Quote) -> Text {
   impact = quote.impact
   stretch = "{hours(impact.stretch)} ({length(impact.stretch.minutes())})"
@@ -136,6 +131,6 @@ view Alternative(quote: Quote, currency: Currency, ...button) {
         <small class="warning">"Interpreters would have to claim it again"</small>
       }
     </span>
-    <b class.success={quote.extra_cost <= 0}>{difference(quote.extra_cost, currency)}</b>
+    <b class.success={quote.extra_cost <= 0}>{cost_difference(quote.extra_cost, currency)}</b>
   </button>
 }

@@ -3,14 +3,15 @@ import avatar { Avatar }
 import calls
 import icons { Icon }
 import widgets/dialog
-import ../../share/visits { Charge }
 import ../../share/wording { day_and_hours, day_name, hours, length, money, pay_difference }
 import ../../src/agenda { Booked, Offer, ShownMeeting, Stretch, Venue }
 import ../../src/bookings { Choice, PayChange }
 import ../../src/roles { Role }
-import ./claim_button { ClaimButton, note_own_change }
+import ./claim_button { ClaimButton }
+import ./claiming
 import ./cover_status { open_seats, spare_count, status_of, StatusBadge }
 import ./shared_fee { SharedFee }
+import ./stretch_facts { own_charges }
 
 pub view StretchCard(stretch: Stretch, role: Role, children: view() = view() {}, ...article) {
   live offer = stretch.offer
@@ -44,13 +45,6 @@ pub view StretchCard(stretch: Stretch, role: Role, children: view() = view() {},
     </footer>
     children()
   </article>
-}
-
-// A stretch stays open, or ticked, while it grows or shrinks.
-pub fn is_same(a: Offer, b: Offer) -> Bool { a.date == b.date and a.span.overlaps(b.span) }
-
-pub fn own_charges(stretch: Stretch) -> List<Charge> {
-  stretch.booked.filter(booked => booked.is_mine).filter_map(booked => booked.charge)
 }
 
 view Fee(stretch: Stretch) {
@@ -201,7 +195,7 @@ view ClaimButtons(stretch: Stretch) {
           is_destructive: true,
         ) {
           await Server.bookings.withdraw(@decision.seen)
-          note_own_change(stretch.offer.date)
+          claiming.note_own_change(stretch.offer.date)
         }
       }
     >

@@ -4,7 +4,7 @@ import locale
 import time { Date }
 import ../../share/spans { Span }
 import ../../share/terms { Currency }
-import ../../share/timing { office_hours }
+import ../../share/timing { hours_around }
 import ../../share/wall_time { WallTime }
 import ../../share/wording { clock, day_and_hours, day_name, hours, money }
 import ../../src/agenda { Offer, ShownDay, ShownMeeting, Stretch }
@@ -22,13 +22,6 @@ pub view WeekGrid(days: List<ShownDay>, setup: Setup, may_add: Bool, on.open: Of
       <DayColumn day={day} shown={@shown} setup={setup} may_add={may_add} on.open={on.open(value)}/>
     }
   </div>
-}
-
-// Office hours, widened to whole hours around anything that's outside them.
-pub fn hours_around(spans: [Span]) -> Span {
-  var start = office_hours.start, end = office_hours.end
-  for span in spans { (start, end) = (min(start, span.start), max(end, span.end)) }
-  Span { start: start / 60 * 60, end: end.ceil_div(60) * 60 }
 }
 
 view DayColumn(day: ShownDay, shown: Span, setup: Setup, may_add: Bool, on.open: Offer) {

@@ -11,7 +11,8 @@ import ../../src/roles { Role }
 import ../../src/setup
 import ./cover_status { open_seats, Status, StatusBadge }
 import ./layout { Pager, Shell }
-import ./stretch_card { is_same, own_charges, StretchCard }
+import ./stretch_card { StretchCard }
+import ./stretch_facts { is_same_stretch, own_charges }
 import ./week_grid { WeekGrid }
 
 view WeekScreen(date: Date? = none) at "/" in Shell {
@@ -72,7 +73,8 @@ view WeekScreen(date: Date? = none) at "/" in Shell {
         <button class="ghost icon end" aria-label="Close" on.click={@opened = none}>
           <Icon name={icons.x}/>
         </button>
-        if @stretches.first_where(stretch => is_same(stretch.offer, offer)) is some(stretch) {
+        if @stretches.first_where(stretch => is_same_stretch(stretch.offer, offer))
+            is some(stretch) {
           <StretchCard stretch={stretch} role={@me.role}/>
         } else {
           <p class="empty">"This stretch's meetings have been moved or canceled."</p>

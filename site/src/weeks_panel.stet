@@ -6,11 +6,10 @@ import time { Date }
 import extra/data_table
 import ../../share/terms { Currency, Money }
 import ../../share/timing { Timing, Weeks }
-import ../../share/wording { day_name, weekly_days }
+import ../../share/wording { cost_difference, day_name, weekly_days }
 import ../../src/day { Format }
 import ../../src/quotes
 import ../../src/weekly_quotes { Total, Week }
-import ./quote_panel { difference }
 import ./shared_fee { SharedFee }
 
 pub view WeeksPanel(timing: Timing, format: Format, weeks: Weeks, currency: Currency) {
@@ -38,7 +37,7 @@ pub view WeeksPanel(timing: Timing, format: Format, weeks: Weeks, currency: Curr
 
 view InAll(total: Total, weeks: Int, currency: Currency) {
   <p class="total">
-    <b class.success={total.extra_cost <= 0}>{difference(total.extra_cost, currency)}</b>
+    <b class.success={total.extra_cost <= 0}>{cost_difference(total.extra_cost, currency)}</b>
     " in all, for {weeks} weeks"
   </p>
   if total.cover_lost > 0 {
@@ -87,7 +86,7 @@ view WeekTable(rows: List<WeekRow>, currency: Currency) {
         "{day_name(row.date)}"
       } else if row.extra_cost is some(amount) {
         if row.shares_a_fee { <SharedFee/> }
-        <span class.success={amount <= 0}>{difference(amount, currency)}</span>
+        <span class.success={amount <= 0}>{cost_difference(amount, currency)}</span>
       } else {
         <span class="danger">{row.refusal}</span>
       }
