@@ -14,6 +14,8 @@ import ../../src/meetings { OwnMeeting, Plan }
 import ../../src/setup { Setup }
 import ./layout { Field, Shell }
 import ./plan_fields { PlanFields }
+import ./quote_panel { QuotePanel }
+import ./weeks_panel { WeeksPanel }
 
 // A slot in the week gives a date and a start, which the clock mustn't change. The New meeting
 // button gives only the first day to offer.
@@ -48,6 +50,7 @@ view AddingForm(timing: Timing, like: Plan?, setup: Setup) {
   })
 
   var weeks: Weeks? = 1
+  live currency = setup.profile.currency
 
   <title>"New meeting"</title>
   <main class="flow">
@@ -65,13 +68,22 @@ view AddingForm(timing: Timing, like: Plan?, setup: Setup) {
         leave(week, added_message(count))
       }
     >
-      <PlanFields
-        plan={edit @draft}
-        weeks={@weeks}
-        meeting_id={none}
-        currency={setup.profile.currency}
-      >
+      <PlanFields plan={edit @draft} quote_heading="Interpreting at this time">
         <Field label="Weeks" name="weeks" type="number" value={edit @weeks} required/>
+        view quote(typed, format) {
+          if @weeks is none {
+            <p class="muted">"Enter from 1 to 26 weeks to see what they would cost."</p>
+          } else if @weeks is some(count) and count > 1 {
+            <WeeksPanel timing={typed} format={format} weeks={count} currency={@currency}/>
+          }
+          <QuotePanel
+            timing={typed}
+            format={format}
+            currency={@currency}
+            is_first_of_several={@weeks != 1}
+            on.pick={@draft.timing.set(value)}
+          />
+        }
       </PlanFields>
       <footer>
         <button type="button" on.click={leave(timing.date, none)}>"Back"</button>
@@ -152,7 +164,17 @@ view MeetingEditor(meeting: OwnMeeting, currency: Currency) {
       leave(week, "The meeting has been saved.")
     }
   >
-    <PlanFields plan={edit @draft} weeks={1} meeting_id={meeting.id} currency={currency}/>
+    <PlanFields plan={edit @draft} quote_heading="Compared with its present time">
+      view quote(typed, format) {
+        <QuotePanel
+          timing={typed}
+          format={format}
+          currency={currency}
+          meeting_id={meeting.id}
+          on.pick={@draft.timing.set(value)}
+        />
+      }
+    </PlanFields>
     <footer>
       <button type="button" class="ghost danger" on.click={cancel_meeting()}>
         "Cancel meeting"

@@ -1,18 +1,16 @@
 // The fields of a meeting's form, with the quote for the time that's in them.
 import editing { Draft }
-import ../../share/terms { Currency }
-import ../../share/timing { Weeks }
+import ../../share/timing { Timing }
+import ../../src/day { Format }
 import ../../src/meetings { Plan }
 import ./layout { Field }
-import ./quote_panel { QuotePanel }
-import ./weeks_panel { WeeksPanel }
 
-// `children` are more fields, which go beside the time.
+// `quote` goes under `quote_heading`, once a time has been entered. `children` are more fields,
+// which go beside the time.
 pub view PlanFields(
   edit plan: Draft<Plan>,
-  weeks: Weeks?,
-  meeting_id: Text?,
-  currency: Currency,
+  quote_heading: Str,
+  quote: view(Timing, Format),
   children: view() = view() {},
 ) {
   <div class="stack">
@@ -25,28 +23,9 @@ pub view PlanFields(
     </div>
   </div>
   <aside class="stack" aria-label="Interpreting">
-    <h2>
-      if meeting_id is none {
-        "Interpreting at this time"
-      } else {
-        "Compared with its present time"
-      }
-    </h2>
+    <h2>{quote_heading}</h2>
     if @plan.timing.value() is some(timing) and @plan.format.value() is some(format) {
-      count = weeks else 1
-      if weeks is none {
-        <p class="muted">"Enter from 1 to 26 weeks to see what they would cost."</p>
-      } else if count > 1 {
-        <WeeksPanel timing={timing} format={format} weeks={count} currency={currency}/>
-      }
-      <QuotePanel
-        is_first_of_several={weeks != 1}
-        timing={timing}
-        format={format}
-        meeting_id={meeting_id}
-        currency={currency}
-        on.pick={@plan.timing.set(value)}
-      />
+      quote(timing, format)
     } else {
       <p class="muted">"Enter a date, a start and a length to see what it would cost."</p>
     }

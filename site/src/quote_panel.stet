@@ -15,9 +15,9 @@ import ./shared_fee { SharedFee }
 pub view QuotePanel(
   timing: Timing,
   format: Format,
-  meeting_id: Text?,
   currency: Currency,
-  is_first_of_several: Bool,
+  meeting_id: Text? = none,
+  is_first_of_several: Bool = false,
   on.pick: Timing,
 ) {
   live latest = Server.quotes.propose(timing, format, meeting_id)
