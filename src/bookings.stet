@@ -17,6 +17,7 @@ import ./cover { Booking }
 import ./day { Day }
 import ./day_changes
 import ./day_rules
+import ./roles { Role }
 import ./state { State }
 import ./updates
 
@@ -79,23 +80,27 @@ export mutation claim_stretches(
     }
   }
 
-  // It's for open stretches on the day that they saw, and nobody loses any time by it.
-  claim if succeeds { db.days.differs_only_at((old db).days, date) }
+  // The rest is what the store's rules ask of a claim, since their proofs don't look inside this
+  // function. It's for open stretches on the day that they saw, and nobody loses any time by it.
+  claim if succeeds {
+    tx.role == Role.interpreter.rank()
+      and db.days.differs_only_at((old db).days, date)
+      and identical(db.day(date).meetings, earlier.meetings)
+      and day_rules.books_nobody_else(earlier, db.day(date), tx.user_id)
+      and day_rules.books_the_venue_claimed(earlier, db.day(date))
+  }
+
+  claim if succeeds and db.wall_time(tx.now) returns now {
+    date >= now.date and day_rules.books_no_latecomer(earlier, db.day(date), date, now)
+  }
+
   claim if succeeds and db.terms_on(date) returns terms and db.wall_time(tx.now) returns now {
-    day_rules.books_only_open_stretches((old db).day(date), db.day(date), terms, date, now)
-      and day_rules.books_no_latecomer((old db).day(date), db.day(date), date, now)
-  }
-
-  claim if succeeds {
-    day_rules.books_the_venue_claimed((old db).day(date), db.day(date))
-  }
-
-  claim if succeeds {
-    day_rules.books_nobody_else((old db).day(date), db.day(date), tx.user_id)
+    day_rules.books_only_open_stretches(earlier, db.day(date), terms, date, now)
   }
 
   claim if succeeds and db.terms_on(date) returns terms {
-    day_rules.keeps_all_bookings((old db).day(date), db.day(date), terms)
+    day_rules.is_fitted(db.day(date), terms)
+      and day_rules.keeps_all_bookings(earlier, db.day(date), terms)
   }
 
   viewer = access.interpreter(tx)

@@ -44,10 +44,16 @@ pub fn move(edit db: State, edit tx: Tx, from: Date, meeting: Meeting, to: Date,
   spec old_day = (old db).day(from).without(meeting)
   spec rest = if to == from { old_day } else { (old db).day(to) }
   claim to == from or identical(db.day(from).meetings, old_day.meetings)
+  claim identical(db.day(to).meetings, rest.plus(moved).meetings)
+  claim is_placed(db, to, rest, moved.span, moved.format)
+
+  // The proofs of the store's rules don't look inside this function, so it says what they need.
   claim rest.meetings.all(it => db.day(to).meetings.has(it))
   claim (old db).day(from).meetings.all(it => it == meeting or db.day(from).meetings.has(it))
-  claim is_placed(db, to, rest, moved.span, moved.format)
-  claim db.has_fitted_bookings(from) and db.has_fitted_bookings(to)
+  claim fits_without_loss(db, (old db).day(from), from)
+    and fits_without_loss(db, (old db).day(to), to)
+  claim day_rules.books_nobody((old db).day(from), db.day(from))
+    and day_rules.books_nobody((old db).day(to), db.day(to))
   claim if db.is_fitted_since(old db) returns is_fitted { is_fitted }
 
   day = db.day(from)

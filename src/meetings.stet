@@ -164,6 +164,14 @@ export mutation cancel(edit db: State, edit tx: Tx, seen: Seen<OwnMeeting>) {
     keeps_the_rest(db, old db, meeting, date, date)
   }
 
+  // The meeting hadn't begun, and is all that has gone. The store's rules about the past need this.
+  claim if succeeds
+      and (old db).find_meeting(seen.value.id) is some((date, meeting))
+      and db.wall_time(tx.now) returns clock {
+    not clock.has_reached(date, meeting.span.start)
+      and identical(db.day(date).meetings, (old db).day(date).without(meeting).meetings)
+  }
+
   (viewer, id) = (access.writer(tx), seen.value.id)
   (date, meeting) = access.meeting_to_change(db, viewer, id)
   seen.check_unchanged(OwnMeeting { id, plan: plan_of(db, viewer, date, meeting) })

@@ -80,6 +80,21 @@ export mutation set_profile(
       or is_refitted(db, old db, db.wall_time(tx.now).date)
   }
 
+  // No meeting changes, nobody is booked, and nobody loses time that a stretch still has.
+  claim every date: Date {
+    if succeeds {
+      identical(db.day(date).meetings, (old db).day(date).meetings)
+        and day_rules.books_nobody((old db).day(date), db.day(date))
+    }
+  }
+
+  claim every date: Date {
+    if succeeds and db.terms_on(date) returns new {
+      identical(db.days.row(date), (old db).days.row(date))
+        or day_rules.keeps_all_bookings((old db).day(date), db.day(date), new)
+    }
+  }
+
   claim every date: Date {
     if succeeds
         and (old db).days.row(date) is not none

@@ -62,7 +62,14 @@ pub State is saved_state.Stored {
   // each change, and if one is broken, nothing is saved.
   fn rules(before: State, after: State, edit tx: saved_state.Tx) {
     // A new field won't compile until it's listed here, so that someone thinks about its rules.
-    State { owner_id: _, zone: _, currency: _, names: _, terms: _, days: _, updates: _ } = after
+    State { owner_id, zone: _, currency: _, names: _, terms: _, days: _, updates: _ } = after
+
+    // This rule has to stay here. Without a `proved require` of its own, this function would have
+    // to prove those in store_rules.stet of any two States, and couldn't leave them to each
+    // mutation.
+    keeps_owner = before.owner_id.is_empty() or owner_id == before.owner_id
+    kept_owner = tx.keeps_rule("the calendar never changes hands", keeps_owner)
+    proved require kept_owner
 
     now = after.wall_time(tx.now)
     store_rules.about_the_owner(before, after, edit tx)
@@ -74,7 +81,18 @@ pub State is saved_state.Stored {
 
   // These are proved too, and a new release tests them on all the rows that it starts with.
   fn invariants(before: State, after: State, edit checks: saved_state.Checks) {
-    store_rules.about_every_day(before, after, edit checks)
+    // A proof starts from any rows at all, so this excuses a day that already had a clash. A start
+    // excuses none, since every row is new to it.
+    no_clashes = store_rules.all_changed_days(before, after, (_, was, day) => {
+      day_rules.are_apart(day.meetings) or not day_rules.are_apart(was.meetings)
+    })
+
+    kept_apart = checks.keeps_rule("she is never in two meetings at once", no_clashes)
+    proved require kept_apart
+
+    all_fit = after.is_fitted_since(before)
+    kept_fit = checks.keeps_rule("every booking lies inside a stretch", all_fit)
+    proved require kept_fit
   }
 }
 

@@ -1,11 +1,11 @@
-// The rules that every change to the State has to keep, by subject. day_rules.stet has what they
-// ask of each day, in the same order.
+// The rules that every change to the State has to keep, by subject. `State.rules` runs them, and
+// day_rules.stet has what they ask of each day, in the same order.
 //
 // Each rule ends in two lines. `keeps_rule` checks it as a change is saved, and `proved require`
 // has it proved for every mutation. The pair is written out each time so that a failed proof names
 // its rule.
 import time { Date }
-import server/saved_state { Checks, Tx }
+import server/saved_state { Tx }
 import ../share/wall_time { WallTime }
 import ./day { Day }
 import ./day_rules
@@ -13,10 +13,6 @@ import ./roles { Role }
 import ./state { State }
 
 pub fn about_the_owner(before: State, after: State, edit tx: Tx) {
-  keeps_owner = before.owner_id.is_empty() or after.owner_id == before.owner_id
-  kept_owner = tx.keeps_rule("the calendar never changes hands", keeps_owner)
-  proved require kept_owner
-
   // This one is only checked. The claim that proves it of every call is in main.stet.
   only_one_owner = tx.members.new_roles()
     .all(given => given.role < Role.owner.rank() or given.id == after.owner_id)
@@ -150,26 +146,14 @@ pub fn about_leaving(before: State, after: State, edit tx: Tx, now: WallTime) {
   proved require kept_work
 }
 
-// These are true of each saved day, and not just of a change to it.
-pub fn about_every_day(before: State, after: State, edit checks: Checks) {
-  // A proof starts from any rows at all, so this excuses a day that already had a clash. A start
-  // excuses none, since every row is new to it.
-  no_clashes = all_changed_days(before, after, (_, was, day) => {
-    day_rules.are_apart(day.meetings) or not day_rules.are_apart(was.meetings)
-  })
-
-  kept_apart = checks.keeps_rule("she is never in two meetings at once", no_clashes)
-  proved require kept_apart
-
-  all_fit = after.is_fitted_since(before)
-  kept_fit = checks.keeps_rule("every booking lies inside a stretch", all_fit)
-  proved require kept_fit
-}
-
 fn is_owner(tx: Tx) -> Bool { tx.role >= Role.owner.rank() }
 
 // `rule` is given each changed day's date, what it was and what it is. A day with no row is empty.
-inline fn all_changed_days(before: State, after: State, rule: fn(Date, Day, Day) -> Bool) -> Bool {
+pub inline fn all_changed_days(
+  before: State,
+  after: State,
+  rule: fn(Date, Day, Day) -> Bool,
+) -> Bool {
   after.days.all_changes(before.days, (date, was, day) => {
     rule(date, was else Day {}, day else Day {})
   })
