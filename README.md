@@ -1,102 +1,115 @@
 # Working Week
 
-A deaf employee's meeting calendar, which works out when adjoining meetings need a second sign language interpreter, and when they can share one fee.
+Working Week is the meeting calendar of one deaf employee, who is its **owner**. Sign language interpreters charge for a minimum period, and work in pairs when a job runs long, so the time that a colleague picks for a meeting can add a whole fee, or cost nothing. This app shows that before the meeting is added, and shows the owner which of her meetings have an interpreter.
 
-- **She** sets the terms, sees which meetings are covered, and checks each month's costs.
-- **Colleagues** see the extra cost of a time as they type it, with cheaper times to choose from. They can add a weekly meeting for up to 26 weeks at once, and see each date's cost and the total first. Cost never blocks a meeting.
-- **Interpreters** claim the stretches that they can work, one or several at a time, see first what that adds to their pay, and are told by email when one changes.
+- **The owner** sets the terms, lets people in, sees which meetings are covered, and checks each month's costs.
+- **Colleagues** add meetings, for one week or up to 26. They see the extra cost of a time as they type it, with cheaper times to choose from. Cost never blocks a meeting.
+- **Interpreters** choose the work that they can do, see first what it adds to their pay, and are told by email when it changes.
 
-If she turns sharing on, an interpreter's bookings in a row are paid as one visit whenever that costs less. Quotes and each stretch's cost are a plan, in which one interpreter takes the whole day and a second joins for the pairs. **What she really pays depends on who claims what.** Three half hours that are planned at $120 cost $360 if three people claim one each. Her Costs screen has the planned cost, the booked fees and what's owed, which is the figure to check an invoice against.
+## The words that it uses
+- A **stretch** is a run of meetings with no sufficient break between them. It's staffed and priced as one job, and a meeting by itself is a stretch too.
+- The **terms** are the owner's settings for that. The usual ones are $60 an hour for each interpreter, for at least two hours and then in steps of 15 minutes. A sufficient break is 15 minutes, and the **solo limit** is an hour, so a longer stretch needs two interpreters.
+- An interpreter **claims** a stretch to take it on, which gives them a **booking** for that time. They can **withdraw** from it, and the owner can **release** them.
+- A stretch is **covered** when as many interpreters as it needs are each booked for all of it. If it then grows, it loses its cover until it's claimed again.
+- A **quote** is what a proposed time would add to the **planned cost**, which supposes that one interpreter takes all of a day's stretches and a second joins for the long ones.
+- Interpreters are paid by the **visit**. With **sharing** off, as it usually is, each booking is a visit. With it on, someone's bookings in a row are paid as one visit whenever that costs less.
 
-NOTES.md has the rules.
+**What the owner really pays depends on who claims what.** With sharing on, three nearby half hours that are planned at $120 cost $360 if three people claim one each. Her Costs screen has the planned cost, the booked fees and what's owed. What's owed is the figure to check an invoice against.
 
-## Limits
-- The app can't know whether someone really came. Booked time that has passed is paid for, so an interpreter who never came, and is released after the start, still has at least the minimum fee.
-- If an interpreter drops out of a stretch that has begun, or a late addition makes it need a pair, nobody new can be booked for it through the app.
-- One person's emails go in order, so while the relay keeps putting one off, their later ones wait, for up to three days each. Their Updates screen doesn't wait.
-- Any interpreter can read an uncovered meeting by claiming it and withdrawing. She's told that they withdrew.
-- With sharing on, a booking's fee changes when an earlier one of theirs that day does. They're told of that change, and not of the new fee.
-- If one of several weeks is taken, none is added. Once they're added there's no series, so ending a weekly meeting means canceling each week.
-- She should change the time zone before she travels, since that's refused while a meeting falls between the two clocks.
-- She can't change her email address.
-- There's no limit on a colleague's meetings or changes. Each save mails her, and a script can add thousands in seconds. She can disable its account, but has to cancel them one at a time.
+## Trying it
+Start the server from this folder. It needs Stet, and Node 22.15 or later. It creates the owner's account, and saves the calendar in a new folder, data/.
 
-## Starting it
-    ADMIN_EMAIL=maya@example.com ADMIN_PASSWORD=… stet run --watch
+    ADMIN_EMAIL=maya@example.com ADMIN_PASSWORD=a-long-password stet run
 
-Open http://127.0.0.1:8081, sign in with those, and fill in the Terms screen. Invite colleagues and interpreters from People, or let them in there once they've joined. Until mail is set up, each message is printed in the log. The server also starts with no settings, but then has no owner to let anyone in. `stet run --watch` and `stet test` need Node 22.15 or later.
+1. Open http://127.0.0.1:8080, and sign in with that address and password. The calendar is empty, and has the usual terms.
+2. Press the arrow for the next week, and then **New meeting**. The form offers 30 minutes at 10:00 on Monday, and quotes **$120 extra**, which is one interpreter's minimum. Type the title Stand-up, and press **Add meeting**.
+3. Press **New meeting** again, type the title Retro, and change Start to 10:30. The quote is **No extra cost**, since the two meetings make one stretch of an hour.
+4. Change Minutes to 45. The quote is now **$120 extra**, since the stretch would need a second interpreter. Change it back to 30, and press **Add meeting**. The week costs **$120**, and **0 of 2** meetings are covered.
+5. Go to **People**, and invite Ivy, at ivy@example.com, as an interpreter. Mail isn't set up, so the server prints her link in the terminal. Open that link in a private window, choose a password, and sign in as Ivy.
+6. As Ivy, go to **Your work**. Monday's stretch from 10:00 to 11:00 says **Adds $120**. Press **Claim**.
+7. As Maya, go back to next week. The stretch is covered, and so are **2 of 2** meetings. **Costs**, for that Monday's month, has a planned cost of **$120**, booked fees of **$120**, and **$0** owed, since the work is still to come.
 
-Start reading at share/stretches.stet, which groups and prices meetings, share/visits.stet, which works out an interpreter's pay, and src/cover.stet, which decides cover. src/state.stet has the saved data and its rules, with their details in src/day_rules.stet, src/access.stet says who may see and do what, and site/ is the page.
+For real use, first set your name, time zone and terms on the Terms screen. People can also create their own accounts, and then wait until the owner lets them in from People.
+
+NOTES.md has the exact rules, and AGENTS.md has a map of the code. `stet test` runs the tests, and `stet prove` checks the proofs.
 
 ## What's proved
-Here, cost always means the planned cost, and pay means what an interpreter gets for their own bookings.
+Stet's prover has shown these for every calendar and every input. Cost here means the planned cost. These six matter most.
 
-### Whatever is saved
-These hold for every change, even by code that's added later. They're also checked as each change is saved.
-- Nobody is given the owner's role once she has been set up.
-- Only the owner changes the terms, or someone else's meeting. Only she and colleagues change meetings at all.
-- She's never in two meetings at once.
-- Only an interpreter can be booked, and only by their own claim. A claim is for all of a stretch that isn't covered or over.
-- Once a stretch has begun, only someone who is booked for its start can claim it. Whoever is then taken off it is recorded as having left, on all the time that they keep there, and nobody with such a record in a stretch can claim it.
-- A claim of a stretch that's all remote is for remote work only, and any other claim is for any venue. Only a new claim by the same interpreter changes that.
-- Every booking lies inside a stretch, however the meetings or the terms change.
-- While a stretch still has someone's booked time, only they or the owner can take them off it. Nobody can once that time has passed.
-- A day that's over never changes, and keeps its terms. The same goes for a meeting that has begun, and none is added at a time that has passed.
-- A new time zone doesn't change which meetings and bookings have begun or are over, or any meeting's terms.
+1. **A stretch is covered only when enough interpreters each span all of it.** That takes two different people beyond the solo limit, and nobody counts for a meeting on site who agreed only to remote work. That the screens show this answer is only tested.
+2. **A quote is exact.** Adding or moving a meeting changes the cost by just what was quoted, and leaves the meeting covered or not as the quote said. Adding several weeks changes the cost by just their total.
+3. **Cost never blocks a meeting.** The owner or a colleague can add one exactly when its time is within working hours, is still ahead, and overlaps no other. The owner is never in two meetings at once.
+4. **Colleagues can change only their own meetings.** A meeting's title, place and notes are opened only for the owner, its organizer, and an interpreter who is booked during it. That no reply gives them away by another route is only tested.
+5. **Nobody is booked for time that they didn't agree to,** and a claim changes their pay by exactly the amount that they were shown.
+6. **The past doesn't change.** A day that's over, and a meeting that has begun, keep their times and their terms. Nobody loses booked time that has passed and is still in a stretch.
 
-### Adding, changing and claiming
-- Cost never blocks a meeting. The owner or a colleague can add one exactly when its time is within working hours, is still ahead, and overlaps no other. They can add several weeks exactly when they could add each.
-- The same goes for changing a meeting, if they may change it, it hasn't begun, and nobody has changed it since they opened it.
-- A quote gives a price just for a time that could be saved. Adding a meeting there, or giving one that time or format, changes the cost by exactly that price. The meeting is then in the stretch that the quote showed, and is covered or not as the quote said.
-- Several weeks are listed seven days apart, each with its own quote, and have a total just when all could be saved. Saving adds a meeting at that time and in that format on each date, changes the cost by exactly the total, and changes no other day.
-- Changing or canceling a meeting leaves every other meeting's time and details as they were. That includes its other weeks. Cost and cover can change only on its old day and its new one.
-- At most three other times are suggested. Each is free, between 9:00 and 17:00, of the same length, and quoted in the same way. If the proposed time could be saved, each costs less, or costs the same and is quoted as taking cover from fewer meetings.
-- No suggested time is in a stretch that has begun, unless it's quoted as covered. A proposed time is quoted as too late for anyone new exactly when its stretch has begun and it isn't quoted as covered.
-- Once a claim is accepted, the interpreter counts toward the cover of each stretch in it, and their pay for the day changes by exactly the amount that they agreed to. With sharing on, a claim lowers nobody's pay.
-- New terms apply from today, or from tomorrow if one of today's meetings has begun, and to no earlier day.
-- Disabling an interpreter, or making them a colleague, leaves them no booking that isn't over.
-- Neither a claim nor new terms cost anyone booked time that a stretch still has.
+### The rest of what's proved
+**Of every change that's saved,** even by code that's added later:
+- There's never a second owner, and only the owner changes the terms. Only she and colleagues change meetings, and none is added at a time that has passed.
+- Only an interpreter is booked. Their claim is for all of a stretch that isn't covered or over, and is for remote work only just when that stretch is all remote.
+- Every booking lies inside a stretch. While a stretch still has someone's booked time, only they or the owner can take them off it.
+- Once a stretch has begun, only someone who is booked for its start can claim it. Whoever is then taken off it is recorded as having left, and nobody with that record in a stretch can claim it.
+- A new time zone doesn't change what has begun or is over, or any meeting's terms.
 
-### The sums and decisions behind those
-Each of these is proved of the function that works it out. Beyond what's said above, it's only tested that the screens and saves use its answer.
-- Every meeting is in a stretch. There's a sufficient break between any two stretches, and none inside one.
-- A stretch is covered exactly when one interpreter spans all of it, or beyond the solo limit, two different ones do. While it has a meeting on site, nobody counts who agreed only to remote work.
-- A visit is paid at the hourly rate, for the minimum period, or if it's longer, for all of it rounded up to the billing step. With sharing off, each booking is a visit.
-- With sharing on, an interpreter's pay for a day is the cheapest way to group their bookings into visits. That's never more than with sharing off, and never less than any one booking would pay alone.
-- A booking's fee is what it adds to their earlier ones that day, so the fees add up to their pay.
-- A day costs the pay of one interpreter who takes every stretch, and of a second who takes those that need a pair. Sharing never makes that more.
-- A meeting in a stretch's gap costs nothing.
-- With sharing off, a meeting adds the cost of its stretch, less that of the stretches which it joins. With sharing on, it never makes the day cheaper, and if it joins none, it adds at most its own fees.
-- When stretches change, each booking keeps the time that's still in one, and gives up the rest.
-- An interpreter can claim any stretch that isn't covered or over, unless they already count toward it or have left it. Once it has begun, they also have to have been booked for its start.
-- Withdrawing or being released ends their time to come in that stretch. Neither that, nor disabling them or changing their role, takes needed time from anyone else.
-- A second owner can't be set up.
-- A colleague is given no booking's fee or billed time in the week, the month or the list of stretches.
-- A meeting's title, place and notes are opened only for the owner, the colleague who organized it, and an interpreter who is booked during it. No other function can open them.
+**Of meetings and quotes:**
+- A time is quoted just when it could be saved, and several weeks have a total just when each could be. Saving those adds a meeting on each date, seven days apart, and changes no other day.
+- Only its new time can refuse a change to a meeting, if the caller may change it, it hasn't begun, and nobody else has changed it meanwhile. Changing or canceling one leaves every other meeting as it was.
+- At most three other times are suggested. Each is free, between 9:00 and 17:00, and of the same length. If the proposed time could be saved, each costs less, or costs the same and is quoted as taking cover from fewer meetings.
+- A time whose stretch has begun, and which isn't quoted as covered, is never suggested. A proposed time is marked as too late in just that case.
+
+**Of bookings and terms:**
+- Once a claim is accepted, the interpreter counts toward the cover of each stretch in it. With sharing on, it lowers nobody's pay.
+- Withdrawing or being released ends someone's time to come in that stretch. Disabling an interpreter, or making them a colleague, ends all of their time to come.
+- New terms apply from today, or from tomorrow if one of today's meetings has begun. Neither they nor a claim cost anyone booked time that a stretch still has.
+
+**Of the functions that work things out.** Beyond what's said above, it's only tested that the screens and saves use their answers.
+- Every meeting is in a stretch, and there's a sufficient break between any two stretches and none inside one. When stretches change, each booking keeps the time that's still in one.
+- A visit is paid at the hourly rate, for the minimum period, or if it's longer, for all of it rounded up to the billing step. With sharing on, a day's pay is the cheapest way to group the bookings into visits. The bookings' fees add up to that pay.
+- A day costs the pay of one interpreter who takes every stretch, and of a second who takes those that need a pair. Sharing never makes that more, and a meeting in a stretch's gap costs nothing.
+- An interpreter may claim any stretch that's ahead and isn't covered, unless they already count toward it or have left it.
+- The week, the month and the list of stretches give a colleague no booking's fee or billed time.
 
 ### Where the proofs stop
 - They say what's true of a quote, a claim, a cancellation or new terms that go through. That a proper request for one isn't refused is only tested.
-- It's only tested that canceling removes the meeting, and that a title, a place, notes and terms are saved as they were typed.
-- They rely on three lookups that are only tested: the time on her clock, which meeting is being changed, and whether it was covered beforehand. So the warning that a change would take a meeting's own cover is only partly proved.
-- The rule that records someone's leaving only looks at a booking that's still all inside one stretch. That covers every way of leaving today, but wouldn't cover a change that also cut that booking by moving a meeting.
+- They rely on three lookups that are only tested: the time on the owner's clock, which meeting is being changed, and whether it was covered beforehand.
 - A quote holds for the calendar as it was when it was given. If someone else changes it before the save, the cost may differ.
-- A day is over by her present time zone, so a move west can give yesterday its last hours back.
-- The currency is only a label, and isn't one of the terms that the past keeps.
+- A day is over by the owner's present time zone, so a move west can give yesterday its last hours back. The currency isn't one of the terms that the past keeps.
+- The rule that records someone's leaving only looks at a booking that's still all inside one stretch. That covers every way of leaving today, but wouldn't cover a change that also cut that booking by moving a meeting.
 - They say nothing of a call that stops on an internal error, or that the server refuses because it's full. They trust Stet's libraries to store the data and to say who is calling.
 - They don't cover data that another release saved. A new release checks that for clashes and for bookings outside a stretch, and doesn't start if it finds one.
 
 ## What's only tested
-- What the week, the month and the list of stretches show, and that a valid claim, withdrawal, cancellation or new zone is accepted. These are compared with a plain calendar, which is a second, simpler version of the rules, over random changes, while days pass and roles change.
-- That those screens give each stretch and booking its own share of the cost, how billed time is divided, that a tie goes to the fewest minutes, and what's marked as sharing a fee. These are compared with trying every split.
-- That the record of someone's leaving keeps them off a stretch through later changes to its meetings, and off no other. This is compared with the plain calendar too.
-- That an interpreter's updates say what they're booked for and whether it counts, and only ask for a claim that they may make. After each random change, what a reader of just those updates would believe is compared with the plain calendar.
-- That each person's emails are their updates, in order, through outages, restarts, crashes and refused addresses, and that one address holds up no other.
-- That each of several weeks has the same title, place and notes, that a refused save adds none of them, and that she gets one update and one email.
-- How many other meetings a time or several weeks would take cover from, and that the suggested times are the best ones on the right days. These are compared with the same plain calendar. The reason that a quote gives has cases by hand.
-- That no reply shows what someone else's meeting is about, or who organized it, or tells a colleague of their interpreter's other bookings. Scenes are played twice with only that changed, and the replies compared. They don't compare mail or timing.
-- Which interpreters a colleague is shown, that she's warned of each meeting that someone else's change leaves without its cover, that she hears of every withdrawal, that an interpreter hears of a new venue, and who is told of new terms. These are compared with the plain calendar too.
-- That only the owner gives out roles, that nobody claims a time or a fee they haven't seen, that a refused claim books none of its stretches, the other updates, races, lost replies and crashes.
-- The page, which adds up the month's planned cost, booked fees and what's owed. Its tests read back each screen's figures and lists, the warning that a stretch has begun, and that a slot's form keeps its date and start at any hour.
+- **What each person is shown.** Random changes are played on the server and on a plain calendar, which is a second, simpler version of the rules, while days pass and roles change. Both have to accept the same changes, and give the same stretches, cover, costs, fees and suggested times.
+- **Who is told what.** After each of those changes, someone who reads only their updates has to know what they're booked for and whether it counts. The owner has to hear of each withdrawal, and of each meeting that someone else leaves without its cover.
+- **That each person's emails are their updates, in order,** through outages, restarts, crashes and refused addresses.
+- **That no reply shows what someone else's meeting is about,** or who organized it, or tells a colleague of their interpreter's other bookings. Scenes are played twice with only that changed, and the replies are compared. Mail and timing aren't.
+- **That what's typed is what's saved,** that canceling removes the meeting, and that a refused save or claim changes nothing.
+- **Accounts and roles, races between people, lost replies and crashes.** These have scenes that were written by hand.
+- **The page.** Its tests read back each screen's figures, lists and warnings, including the month's totals, which the page adds up. The example above is one of those tests.
+
+## Limits
+**Bookings**
+- The app can't know whether someone really came. Booked time that has passed is paid for, so an interpreter who never came, and is released after the start, still has at least the minimum fee.
+- If an interpreter drops out of a stretch that has begun, or a late addition makes it need a pair, nobody new can be booked for it through the app.
+- Someone who was booked for a stretch's start can claim all of it once it has grown, including hours that have passed, and the owner isn't told.
+- Someone who is released before a stretch begins can claim it again.
+- Any interpreter can read an uncovered meeting by claiming it and withdrawing. The owner is told that they withdrew.
+
+**Terms and fees**
+- New terms can take away a stretch's cover, and reprice bookings that were already agreed, with no warning to the owner.
+- With sharing on, a booking's fee changes when an earlier one of theirs that day does. They're told of that change, and not of the new fee.
+- The currency is only a label. Changing it converts nothing, and relabels earlier months too.
+- The owner should change the time zone before she travels, since that's refused while a meeting falls between the two clocks.
+
+**Meetings**
+- If one of several weeks is taken, none is added. Once they're added there's no series, so each week is changed, canceled and claimed by itself.
+- There's no limit on a colleague's meetings or changes. Each save mails the owner, and a script can add thousands in seconds. She can disable its account, but its meetings stay until she cancels them one at a time.
+
+**Accounts and email**
+- A disabled interpreter gets no email that their bookings have ended, so the owner has to tell them.
+- If the owner creates an account before ADMIN_EMAIL is set, that address can't become the owner's. She then needs another address, or an empty data folder.
+- The owner can't change her email address.
+- One person's emails go in order, so while the mail relay keeps putting one off, their later ones wait, for up to three days each. Their Updates screen doesn't wait.
 
 ## Ready-made parts
 The page uses Stet's look, data_table, dialog, tabs, toasts, menus, combobox, relative_time, avatar and icons. The week and the strip of one day are drawn by hand, since no part places blocks by time. Stretches are chosen with plain checkboxes, and not data_table's selection, since they're cards.
