@@ -14,10 +14,11 @@ One server holds one person's calendar, and there's never a second owner.
 |-|-|-|
 | The owner | Everything | Sets the terms, gives out roles, adds, changes or cancels any meeting, and releases an interpreter |
 | A colleague | When she's busy, what each stretch costs and whether it's covered. For their own meetings, the details and who is interpreting | Adds meetings, and changes or cancels their own |
-| An interpreter | Each stretch, its venue, its fee and who is on it. The details of the meetings that they're booked for | Claims a stretch, and withdraws from it |
+| An interpreter | Each stretch, its fee and who is on it. The details of the meetings that they're booked for | Claims a stretch, and withdraws from it |
 | Someone who has joined, and is waiting | Their own account | Waits for her to let them in |
 
-Nobody sees or does more than that. So a colleague never sees the title, place, notes or organizer of someone else's meeting, and isn't shown a stretch's venue, or any interpreter's fee or billed time.
+- Only the people that the table names may do each of those things, and only an interpreter can be booked.
+- A colleague never sees the title, place, notes or organizer of someone else's meeting. Nor are they given any interpreter's fee or billed time, since those hint at other bookings.
 
 ### Stretches and cost
 - Meetings without a sufficient break between them are one stretch, from the first one's start to the last one's end. A break of exactly the sufficient length is enough.
@@ -53,16 +54,16 @@ Nobody sees or does more than that. So a colleague never sees the title, place, 
 - The Terms screen says whether new terms would start today or tomorrow. While they're waiting, it shows everyone those and their first day, and saving again replaces them.
 
 ### Meetings and their form
-- A meeting is at least five minutes long, and working hours are from 5:00 to 23:00, so a stretch belongs to one day.
+- A meeting is at least five minutes long. The night is always a sufficient break, so a stretch belongs to one day.
 - A slot in the week opens the form on its own date and start, at any hour, and those stay until they're changed. The New meeting button offers the next whole hour from 9:00 to 16:00 today, or else 10:00 tomorrow. In a later week, it offers 10:00 on Monday.
 - A new or repeated meeting's weeks all have the same time on her clock, and the same length, details and organizer. The form lists each date with its extra cost, by that date's own terms, or marks it as taken. Unless one can't be had, it gives the total, and how many other meetings would lose cover in all. The drawing of the day and the suggestions are about the first date alone, and choosing one keeps the number of weeks.
 - A quote goes by the format in the form. It says how many meetings would lose cover, counting this one, and warns if nobody new could join the stretch because it has begun. A meeting that has begun gets no quote and no suggestions.
 - Suggestions are for the proposed day (or today, if that's over) and the weekdays in the next six days, with the best time on each day that isn't too late to cover. They're ordered by cost, and then by how many meetings lose cover, and one that takes any cover is marked. If the proposed time can't be had, any free time counts as better.
 
 ### Claiming and leaving
-- An interpreter claims a stretch at the time, zone, fee, currency and venue that they saw, and for the change in that day's pay that they saw. That change may be nothing, or with sharing off a loss, when one booking replaces two. A new claim replaces whatever they had agreed to in that stretch.
+- An interpreter claims a stretch at the time, zone, fee, currency and venue that they saw, and for the change in that day's pay that they saw. That change may be nothing, or with sharing off a loss, when one booking replaces two. A new claim replaces whatever they had agreed to in that stretch, and a later change of fee or zone needs none.
 - On Your work, they can claim several of one day's stretches at once, and get all or none. Each has to be one that they could claim alone, and keeps its own venue. The claim is refused if what any would add alone has changed, or what they add together. If a chosen one can no longer be claimed, the page says so and they clear their choice, which their own claim or withdrawal on that day also does.
-- A claim of a stretch that's all remote is for remote work only. While that has any meeting on site, they stay booked but don't count, and they or others can claim it. Any other booking counts for any venue, including one that was saved before venues were recorded.
+- An interpreter is shown whether a stretch is on site or remote, and a colleague isn't, though they may guess it from its cover. A claim of a stretch that's all remote is for remote work only. While that has any meeting on site, they stay booked but don't count, and they or others can claim it. Any other booking counts for any venue, including one that was saved before venues were recorded.
 - When a stretch shrinks or splits, its bookings are cut down to fit, and stay that way. There's no fee for the time that's given back, however late. An interpreter who is no longer needed for what remains stays booked until they withdraw or are released.
 - Withdrawing, release, being disabled and being made a colleague all end a booking at that minute, unless it's over. The time that has passed is paid like any booking of that length, and they can still read the meetings in it. If its stretch has begun, they've left that stretch, even between two of their bookings, though they may claim a later part that becomes a stretch of its own. Someone who had no time to come in a stretch hasn't left it.
 

@@ -17,7 +17,7 @@ Working Week is the meeting calendar of one deaf employee, who is its **owner**.
 **What the owner really pays depends on who claims what.** With sharing on, three nearby half hours that are planned at $120 cost $360 if three people claim one each. Her Costs screen has the planned cost, the booked fees and what's owed. What's owed is the figure to check an invoice against.
 
 ## Trying it
-Start the server from this folder. It needs Stet, and Node 22.15 or later. It creates the owner's account, and saves the calendar in a new folder, data/.
+With Stet installed, start the server from this folder. It creates the owner's account, and saves the calendar in a new folder, data/.
 
     ADMIN_EMAIL=maya@example.com ADMIN_PASSWORD=a-long-password stet run
 
@@ -31,14 +31,14 @@ Start the server from this folder. It needs Stet, and Node 22.15 or later. It cr
 
 For real use, first set your name, time zone and terms on the Terms screen. People can also create their own accounts, and then wait until the owner lets them in from People.
 
-NOTES.md has the exact rules, and AGENTS.md has a map of the code. `stet test` runs the tests, and `stet prove` checks the proofs.
+NOTES.md has the exact rules, and AGENTS.md has a map of the code. `stet prove` checks the proofs, `stet test` runs the tests, and `stet run --watch` serves the app on port 8081 as you edit it. The last two need Node 22.15 or later.
 
 ## What's proved
 Stet's prover has shown these for every calendar and every input. Cost here means the planned cost. These six matter most.
 
 1. **A stretch is covered only when enough interpreters each span all of it.** That takes two different people beyond the solo limit, and nobody counts for a meeting on site who agreed only to remote work. That the screens show this answer is only tested.
 2. **A quote is exact.** Adding or moving a meeting changes the cost by just what was quoted, and leaves the meeting covered or not as the quote said. Adding several weeks changes the cost by just their total.
-3. **Cost never blocks a meeting.** The owner or a colleague can add one exactly when its time is within working hours, is still ahead, and overlaps no other. The owner is never in two meetings at once.
+3. **Cost never blocks a meeting.** The owner or a colleague can add one exactly when its time is between 5:00 and 23:00, is still ahead, and overlaps no other. The owner is never in two meetings at once.
 4. **Colleagues can change only their own meetings.** A meeting's title, place and notes are opened only for the owner, its organizer, and an interpreter who is booked during it. That no reply gives them away by another route is only tested.
 5. **Nobody is booked for time that they didn't agree to,** and a claim changes their pay by exactly the amount that they were shown.
 6. **The past doesn't change.** A day that's over, and a meeting that has begun, keep their times and their terms. Nobody loses booked time that has passed and is still in a stretch.
